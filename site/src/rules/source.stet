@@ -1,0 +1,83 @@
+// A source, and what it claims about who owned the object.
+import unicode
+import ./dates { DocumentDate, Span }
+
+// Someone who is said to have owned the object. Sources mean the same owner if the keys are equal,
+// so a change of case or spacing can't pass a repetition off as a new claim.
+pub type Owner { pub readonly name: Text, pub readonly key: Text }
+
+// Returns none for a blank name.
+pub fn Owner.named(typed: Str) -> Owner? {
+  name = unicode.words(typed).map(word => Text(word)).join(" ")
+  if name.is_empty() { return none }
+  Owner { name, key: unicode.name_key(name) }
+}
+
+pub Owner is StandIn {
+  fn stand_in(self) -> Text { @name }
+  fn from_stand_in(take name: Text) -> Owner? { Owner.named(name) }
+}
+
+// How sure a source sounds, from the least to the most.
+pub table Wording | label: Str {
+  rumored         | "said to be"
+  probable        | "probably"
+  certain         | "stated as fact"
+}
+
+// One ownership claim. `is_approximate` says that its dates came with a "circa".
+pub data Tenure {
+  owner: Owner,
+  years: Span,
+  wording: Wording = :certain,
+  is_approximate: Bool = false,
+}
+
+pub fn Tenure.dates(self) -> Text {
+  if @is_approximate { "c. {@years}" } else { "{@years}" }
+}
+
+// What the source says about the owner, such as "probably c. 1950–1968".
+pub fn Tenure.phrase(self) -> Text {
+  if @wording == :certain { @dates() } else { "{@wording.label} {@dates()}" }
+}
+
+pub fn Tenure.contradicts(self, other: Tenure) -> Bool {
+  @owner.key != other.owner.key and @years.collides_with(other.years)
+}
+
+pub table Kind | label: Str {
+  catalog      | "Catalog"
+  letter       | "Letter"
+  invoice      | "Invoice"
+  register     | "Register"
+  photograph   | "Photograph"
+  publication  | "Publication"
+  other        | "Other"
+}
+
+pub type SourceId = Int
+
+// `relied_on` is the source that this one copied, which an original doesn't have.
+pub data Source {
+  key id: SourceId,
+  title: Text,
+  kind: Kind = :other,
+  date: DocumentDate,
+  relied_on: SourceId? = none,
+  tenures: List<Tenure> = [],
+  note: Text = "",
+  is_doubted: Bool = false,
+}
+  where tenures.all(tenure => tenure.years.to <= date.year),
+    "can't speak for years after its own date"
+
+pub fn Source.names(self, owner: Owner) -> Bool {
+  @tenures.any(tenure => tenure.owner.key == owner.key)
+}
+
+test "an owner is the same in any case and spacing" {
+  expect Owner.named("  BARON  von\u{a0}Éssen ")?.key == Owner.named("Baron von éssen")?.key
+  expect Owner.named(" Baron  von Essen")?.name == "Baron von Essen"
+  expect Owner.named(" \t") is none
+}
