@@ -1,0 +1,32 @@
+// Short ways to write sources in a test.
+import ./dates { DocumentDate, Span, Year }
+import ./source { Owner, Source, SourceId, Tenure, Wording }
+
+pub fn owner(name: Str) -> Owner { Owner.named(name) else panic("a blank name") }
+
+pub fn held(
+  name: Str,
+  from: Year,
+  to: Year,
+  wording: Wording = :certain,
+  circa: Bool = false,
+) -> Tenure {
+  Tenure { owner: owner(name), years: Span { from, to }, wording, is_approximate: circa }
+}
+
+pub fn document(
+  id: SourceId,
+  date: Str,
+  tenures: List<Tenure> = [],
+  under: SourceId? = none,
+  is_doubted: Bool = false,
+) -> Source {
+  Source {
+    id,
+    title: "Source {id}",
+    date: DocumentDate.read(date) else panic("not a date"),
+    relied_on: under,
+    tenures,
+    is_doubted,
+  }
+}
