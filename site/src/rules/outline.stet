@@ -70,6 +70,20 @@ pub fn Outline.add(edit self, source: Source) {
   @entries.push(Entry { source, above })
 }
 
+pub fn Outline.set_doubt(edit self, at: Size, is_doubted: Bool) {
+  require at < @entries.size
+  claim differs_only_by_doubt(old self, self, at) and @entries[at].source.is_doubted == is_doubted
+
+  @entries[at].source.is_doubted = is_doubted
+}
+
+pub spec fn differs_only_by_doubt(before: Outline, after: Outline, at: Size) -> Bool {
+  after.entries.size == before.entries.size and every i, entry in before.entries {
+    is_doubted = if i == at { after.entries[i].source.is_doubted } else { entry.source.is_doubted }
+    after.entries[i] == Entry { ..entry, source: Source { ..entry.source, is_doubted } }
+  }
+}
+
 // Builds an outline from sources in any order. It has them as they're read, from the top down, and
 // with the earliest first among the copies of one source.
 pub fn Outline.of(sources: [Source]) -> Outline {

@@ -1,0 +1,120 @@
+// Who counts as a witness. All the support that the page shows is counted here.
+import ./outline { Entry, Outline, differs_only_by_doubt }
+import ./source { Owner, SourceId, Tenure }
+
+// A claim that `witness` is the first in its line of descent to make, and that isn't in doubt.
+// `original` is the source at the top of that line, which may be the witness itself.
+pub data Testimony { witness: SourceId, original: SourceId, tenure: Tenure }
+
+pub fn Testimony.covers(self, owner: Owner, year: Int) -> Bool {
+  @tenure.owner.key == owner.key and @tenure.years.has(year)
+}
+
+// A source that names an owner whom one above it has named is repeating, whatever dates it gives.
+// That holds even if the one above is doubted, so a copy is never promoted to take its place.
+pub fn is_repeating(outline: Outline, entry: Entry, owner: Owner) -> Bool {
+  entry.above.any(up => outline.entries[up].source.names(owner))
+}
+
+fn original_of(outline: Outline, entry: Entry) -> SourceId {
+  if entry.above.first() is some(top) { outline.entries[top].source.id } else { entry.source.id }
+}
+
+fn testimony_of(outline: Outline, entry: Entry) -> List<Testimony> {
+  if entry.source.is_doubted { return [] }
+  entry.source.tenures
+    .filter(tenure => not is_repeating(outline, entry, tenure.owner))
+    .map(tenure => Testimony {
+      witness: entry.source.id,
+      original: original_of(outline, entry),
+      tenure,
+    })
+}
+
+pub fn testimony(outline: Outline) -> List<Testimony> {
+  claim every given: Testimony {
+    result.has(given) == any entry in outline.entries { gives(outline, entry, given) }
+  }
+
+  outline.entries.flat_map(entry => testimony_of(outline, entry))
+}
+
+spec fn gives(outline: Outline, entry: Entry, given: Testimony) -> Bool {
+  given.witness == entry.source.id
+    and given.original == original_of(outline, entry)
+    and entry.source.tenures.has(given.tenure)
+    and not entry.source.is_doubted
+    and every up in entry.above {
+      every earlier in outline.entries[up].source.tenures {
+        earlier.owner.key != given.tenure.owner.key
+      }
+    }
+}
+
+// How many independent witnesses say that `owner` had the object in `year`. Those that descend from
+// one original aren't independent of each other, so together they count as one.
+pub fn count_witnesses(all: [Testimony], owner: Owner, year: Int) -> Size {
+  claim (result >= 1) == any given in all { given.covers(owner, year) }
+  claim (result >= 2) == any a in all {
+    any b in all {
+      a.covers(owner, year) and b.covers(owner, year) and a.original != b.original
+    }
+  }
+
+  originals_for(all, owner, year).size
+}
+
+fn originals_for(all: [Testimony], owner: Owner, year: Int) -> Set<SourceId> {
+  claim every id: SourceId {
+    result.has(id) == any given in all { given.covers(owner, year) and given.original == id }
+  }
+
+  Set.of(all.filter(given => given.covers(owner, year)).map(given => given.original))
+}
+
+// Adding a source that repeats an owner leaves that owner's witnesses as they were, in every year.
+pub proof fn repeating_adds_no_witness(
+  before: Outline,
+  after: Outline,
+  added: Entry,
+  owner: Owner,
+  year: Int,
+) {
+  require after.entries == before.entries + [added]
+  require any up in added.above { after.entries[up].source.names(owner) }
+  claim count_witnesses(testimony(after), owner, year)
+    == count_witnesses(testimony(before), owner, year)
+
+  prove every entry in before.entries {
+    every given: Testimony { gives(after, entry, given) == gives(before, entry, given) }
+  }
+
+  prove every given: Testimony {
+    if given.covers(owner, year) { testimony(after).has(given) == testimony(before).has(given) }
+  }
+
+  prove originals_for(testimony(after), owner, year)
+    == originals_for(testimony(before), owner, year)
+}
+
+// Doubting a source takes away its own testimony, and neither takes nor adds any other.
+pub proof fn doubt_removes_only_its_own(before: Outline, after: Outline, at: Size) {
+  require at < before.entries.size and differs_only_by_doubt(before, after, at)
+  require after.entries[at].source.is_doubted
+  claim every given: Testimony {
+    testimony(after).has(given)
+      == (testimony(before).has(given) and given.witness != before.entries[at].source.id)
+  }
+}
+
+// However many copies there are, and whatever they say, one original never yields two witnesses.
+pub proof fn copies_never_corroborate(outline: Outline, owner: Owner, year: Int) {
+  require every at, entry in outline.entries { at == 0 or entry.source.relied_on is not none }
+  claim count_witnesses(testimony(outline), owner, year) <= 1
+
+  prove every at in 0..outline.entries.size {
+    original_of(outline, outline.entries[at]) == outline.entries[0].source.id
+  }
+
+  prove every given in testimony(outline) { given.original == outline.entries[0].source.id }
+}
