@@ -1,0 +1,76 @@
+// The changes that a researcher can make to an outline. Each builds a new one, so a change that's
+// refused leaves nothing half done.
+import ./outline { Entry, Outline, Refusal }
+import ./source { Owner, Source, SourceId, Tenure }
+
+// Whether the entry is the source that has this id, or descends from it.
+fn is_in_branch(outline: Outline, entry: Entry, id: SourceId) -> Bool {
+  entry.source.id == id or entry.above.any(up => outline.entries[up].source.id == id)
+}
+
+// A source, and all that descends from it.
+pub fn branch(outline: Outline, id: SourceId) -> List<Source> {
+  outline.entries.filter(entry => is_in_branch(outline, entry, id)).map(entry => entry.source)
+}
+
+// Every source that's neither this one nor descended from it.
+pub fn outside_branch(outline: Outline, id: SourceId) -> List<Source> {
+  outline.entries.filter(entry => not is_in_branch(outline, entry, id)).map(entry => entry.source)
+}
+
+// Adds a source, or replaces the one that has its id.
+pub fn with_source(outline: Outline, source: Source) -> Outline {
+  if source.relied_on == source.id
+      or branch(outline, source.id).any(own => source.relied_on == own.id) {
+    fail Refusal.inside_itself
+  }
+
+  var sources = outline.sources()
+  if outline.position_of(source.id) is some(at) {
+    sources[at] = source
+  } else {
+    sources.push(source)
+  }
+
+  Outline.of(sources)
+}
+
+// Nests a source and its copies under `parent`, or with none makes it an original.
+pub fn with_move(outline: Outline, id: SourceId, parent: SourceId?) -> Outline {
+  source = outline.find(id) else fail Refusal.missing
+  with_source(outline, Source { ..source, relied_on: parent })
+}
+
+pub fn with_doubt(outline: Outline, id: SourceId, is_doubted: Bool) -> Outline {
+  var changed = outline
+  changed.set_doubt(outline.position_of(id) else fail Refusal.missing, is_doubted)
+  changed
+}
+
+// A source's copies go with it. If they stayed, each would pass for a witness to what it copied.
+pub fn without_branch(outline: Outline, id: SourceId) -> Outline {
+  Outline.of(outside_branch(outline, id))
+}
+
+// Renames an owner in every source. If another owner has the new name, the two become one.
+pub fn with_owner_renamed(outline: Outline, from: Owner, to: Owner) -> Outline {
+  Outline.of(outline.sources().map(source => Source {
+    ..source,
+    tenures: source.tenures.map(tenure => {
+      if tenure.owner.key == from.key or tenure.owner.key == to.key {
+        Tenure { ..tenure, owner: to }
+      } else {
+        tenure
+      }
+    }),
+  }))
+}
+
+pub fn explain(refusal: Refusal) -> Text {
+  match refusal {
+    :from_the_future(copier, original) => "“{copier.title}” ({copier.date.in_words()}) can't descend from “{original.title}” ({original.date.in_words()}), which is later."
+    :inside_itself => "A source can't descend from itself or from one of its own copies."
+    :missing => "That source is no longer in the outline."
+    :duplicate => "That source is already in the outline."
+  }
+}
