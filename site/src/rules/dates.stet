@@ -20,6 +20,21 @@ pub fn Span.shared_with(self, other: Span) -> Span? {
   if from <= to { Span { from, to } } else { none }
 }
 
+// The runs of these years that none of `others` has.
+pub fn Span.without(self, others: [Span]) -> List<Span> {
+  var left = List<Span>(), next: Int = @from
+  for other in others.sorted_by(other => other.from) {
+    if next < other.from and next <= @to {
+      left.push(Span { from: Year(next), to: Year(min(@to, other.from - 1)) })
+    }
+
+    next = max(next, other.to + 1)
+  }
+
+  if next <= @to { left.push(Span { from: Year(next), to: @to }) }
+  left
+}
+
 // Whether two different owners can't have had these years. An object changes hands during a year,
 // so one owner may end in the year when the other begins.
 pub fn Span.collides_with(self, other: Span) -> Bool { @from < other.to and other.from < @to }

@@ -27,3 +27,20 @@ test "two owners may share the year of a sale, and no more" {
   expect seller.collides_with(Span { from: 1964, to: 1974 })
   expect seller.collides_with(Span { from: 1960, to: 1960 })
 }
+
+type FewYears = Int where 1990 <= it <= 2000
+
+fn span(ends: (FewYears, FewYears)) -> Span {
+  Span { from: min(ends.0, ends.1), to: max(ends.0, ends.1) }
+}
+
+test "what's left of a span has each of the other years once" (
+  whole: (FewYears, FewYears),
+  cuts: List<(FewYears, FewYears)>,
+) {
+  left = span(whole).without(cuts.map(span))
+  for year in 1989..=2001 {
+    is_left = span(whole).has(year) and not cuts.any(cut => span(cut).has(year))
+    expect left.count(part => part.has(year)) == if is_left { 1 } else { 0 }
+  }
+}
