@@ -1,0 +1,120 @@
+// What stands behind each year of the object's history.
+import ./dates { Span, Year }
+import ./outline { Outline }
+import ./source { Owner, Tenure }
+import ./tellings { Telling, owners, tellings }
+import ./witnesses { Testimony, count_witnesses, testimony }
+
+// The best that can be said of a year is that two witnesses agree on it.
+pub table Standing | label: Str                | is_supported: Bool {
+  corroborated     | "Two or more witnesses"   | true
+  single           | "One witness"             | true
+  contested        | "Witnesses disagree"      | true
+  retold           | "Only in retellings"      | false
+  doubted          | "Only in doubted sources" | false
+  unclaimed        | "No source"               | false
+}
+
+pub data Run { years: Span, standing: Standing }
+pub data Lane { owner: Owner, runs: List<Run> }
+
+// `years` goes from the first year that anyone claims to the date of the latest source.
+pub data Timeline { years: Span, overall: List<Run>, lanes: List<Lane> }
+
+// Returns none if no source makes a claim.
+pub fn Timeline.of(outline: Outline) -> Timeline? {
+  claim if result is some(timeline) { is_faithful(timeline.overall, testimony(outline)) }
+
+  (given, told) = (testimony(outline), tellings(outline))
+  years = Span {
+    from: try told.map(telling => telling.tenure.years.from).min(),
+    to: try outline.entries.map(entry => entry.source.date.year).max(),
+  }
+
+  Timeline {
+    years,
+    overall: runs(years, given, given, told),
+    lanes: owners(told).map(owner => lane(years, owner, given, told)),
+  }
+}
+
+// A run is shown as supported just when each of its years has a witness.
+spec fn is_faithful(runs: [Run], given: [Testimony]) -> Bool {
+  every run in runs {
+    every year in run.years.from..=run.years.to {
+      run.standing.is_supported == any one in given { one.tenure.years.has(year) }
+    }
+  }
+}
+
+fn lane(years: Span, owner: Owner, given: [Testimony], told: [Telling]) -> Lane {
+  own_given = given.filter(one => one.tenure.owner.key == owner.key)
+  own_told = told.filter(telling => telling.tenure.owner.key == owner.key)
+  Lane {
+    owner,
+    runs: runs(years, own_given, given, own_told).filter(run => run.standing != :unclaimed),
+  }
+}
+
+// Judges a year by the testimony that's `given` and the claims that are `told`. `rivals` is the
+// testimony that might contradict it.
+fn standing(year: Int, given: [Testimony], rivals: [Testimony], told: [Telling]) -> Standing {
+  claim result.is_supported == any one in given { one.tenure.years.has(year) }
+  claim if result == :corroborated {
+    any a in given {
+      any b in given {
+        a.tenure.years.has(year) and b.covers(a.tenure.owner, year) and a.original != b.original
+      }
+    }
+  }
+
+  present = given.filter(one => one.tenure.years.has(year))
+  if present.any(one => is_disputed(one.tenure, year, rivals)) { return :contested }
+  if present.any(one => count_witnesses(present, one.tenure.owner, year) >= 2) {
+    return :corroborated
+  }
+
+  if not present.is_empty() { return :single }
+  if told.any(telling => telling.tenure.years.has(year) and not telling.is_doubted) {
+    return :retold
+  }
+
+  if told.any(telling => telling.tenure.years.has(year)) { :doubted } else { :unclaimed }
+}
+
+fn is_disputed(tenure: Tenure, year: Int, rivals: [Testimony]) -> Bool {
+  rivals.any(rival => rival.tenure.years.has(year) and rival.tenure.contradicts(tenure))
+}
+
+// Joins neighboring years that have the same standing.
+fn runs(years: Span, given: [Testimony], rivals: [Testimony], told: [Telling]) -> List<Run> {
+  claim is_faithful(result, given)
+
+  var found = List<Run>()
+  for year in years.from..=years.to {
+    invariant is_faithful(found, given)
+    invariant if found.last() is some(last) { last.years.to == year - 1 }
+
+    now = standing(year, given, rivals, told)
+    if edit found.last() is some(last) and last.standing == now {
+      last.years.to = Year(year)
+    } else {
+      found.push(Run { years: Span { from: Year(year), to: Year(year) }, standing: now })
+    }
+  }
+
+  found
+}
+
+fn Timeline.years_where(self, test: fn(Standing) -> Bool) -> Int {
+  @overall.filter(run => test(run.standing)).sum(run => run.years.length())
+}
+
+pub fn Timeline.years_of(self, wanted: Standing) -> Int {
+  @years_where(standing => standing == wanted)
+}
+
+pub fn Timeline.claimed_years(self) -> Int { @years_where(standing => standing != :unclaimed) }
+pub fn Timeline.supported_years(self) -> Int { @years_where(standing => standing.is_supported) }
+
+pub fn Timeline.gaps(self) -> List<Run> { @overall.filter(run => not run.standing.is_supported) }
