@@ -1,0 +1,134 @@
+// Compares the rules with a slow model, which is written from the brief and follows `relied_on`
+// by itself, over outlines that random edits have built.
+import ./changes
+import ./findings { leads }
+import ./outline { Outline }
+import ./samples { document, held }
+import ./source { Source, Tenure }
+import ./tellings { tellings }
+import ./timeline { Run, Standing, Timeline }
+
+// With so few ids, owners and years, random steps often meet.
+type Id = Int where 0 <= it <= 5
+type Name = ann | bo | cy
+type Early = Int where 1990 <= it <= 1996
+type When = Int where 0 <= it <= 4
+
+type Step =
+  | put(Id, When, List<(Name, Early, Early)>, Id?)
+  | nest(Id, Id?)
+  | doubt(Id, Bool)
+  | remove(Id)
+
+const dates: List<Text> = ["1996", "1997-03", "1997", "1997-06", "1998"]
+
+fn apply(outline: Outline, step: Step) -> Outline {
+  match step {
+    :put(id, when, spells, under) => {
+      tenures = spells.first_items(3).map(((name, a, b)) => held(name.name, min(a, b), max(a, b)))
+      changes.with_source(
+        outline,
+        document(id, dates[when], tenures, under: under.map(up => Int(up))),
+      )
+    }
+    :nest(id, under) => changes.with_move(outline, id, under.map(up => Int(up)))
+    :doubt(id, is_doubted) => changes.with_doubt(outline, id, is_doubted)
+    :remove(id) => changes.without_branch(outline, id)
+  }
+}
+
+fn ancestors(sources: [Source], source: Source) -> List<Source> {
+  parent = sources.first_where(other => source.relied_on == other.id) else return []
+  ancestors(sources, parent) + [parent]
+}
+
+fn mentions(source: Source, name: Str) -> Bool {
+  source.tenures.any(tenure => tenure.owner.name == name)
+}
+
+data Said { top: Int, name: Text, from: Int, to: Int, is_copied: Bool, is_doubted: Bool }
+
+fn said_of(sources: [Source], year: Int) -> List<Said> {
+  sources.flat_map(source => {
+    line = ancestors(sources, source)
+    source.tenures
+      .filter(tenure => tenure.years.from <= year <= tenure.years.to)
+      .map(tenure => Said {
+        top: line.first()?.id else source.id,
+        name: tenure.owner.name,
+        from: tenure.years.from,
+        to: tenure.years.to,
+        is_copied: line.any(up => mentions(up, tenure.owner.name)),
+        is_doubted: source.is_doubted
+          or line.any(up => up.is_doubted and mentions(up, tenure.owner.name)),
+      })
+  })
+}
+
+// The standing of a year for one owner, or with none for the object.
+fn model_standing(sources: [Source], year: Int, name: Str?) -> Standing {
+  everyone = said_of(sources, year)
+  said = everyone.filter(one => name is none or name == one.name)
+  witnesses = said.filter(one => not one.is_copied and not one.is_doubted)
+  rivals = everyone.filter(one => not one.is_copied and not one.is_doubted)
+  if witnesses.any(a => rivals.any(b => a.name != b.name and a.to > b.from and b.to > a.from)) {
+    return :contested
+  }
+
+  if witnesses.any(a => witnesses.any(b => a.name == b.name and a.top != b.top)) {
+    return :corroborated
+  }
+
+  if witnesses.size > 0 { return :single }
+  if said.is_empty() {
+    :unclaimed
+  } else if said.all(one => one.is_doubted) {
+    :doubted
+  } else {
+    :retold
+  }
+}
+
+fn standing_in(runs: [Run], year: Int) -> Standing {
+  runs.first_where(run => run.years.has(year))?.standing else :unclaimed
+}
+
+fn supported(outline: Outline) -> Int { Timeline.of(outline)?.supported_years() else 0 }
+
+fn check(outline: Outline) {
+  sources = outline.sources()
+  for source in sources {
+    expect not ancestors(sources, source).any(up => up.date.earliest() > source.date.latest())
+  }
+
+  timeline = Timeline.of(outline) else return
+  for year in 1989..=1999 {
+    expect standing_in(timeline.overall, year) == model_standing(sources, year, none)
+    for lane in timeline.lanes {
+      expect standing_in(lane.runs, year) == model_standing(sources, year, lane.owner.name)
+    }
+  }
+
+  // What a lead says is at stake is what doubting it, or clearing it, really changes.
+  for lead in leads(outline, tellings(outline)) {
+    flipped = changes.with_doubt(outline, lead.source.id, not lead.source.is_doubted)
+    gain = supported(flipped) - supported(outline)
+    expect gain == if lead.source.is_doubted { lead.sole_years } else { -lead.sole_years }
+  }
+}
+
+test "the timeline agrees with the model after any edits" (steps: List<Step>) {
+  var outline = Outline.of([
+    document(0, "1996", [held("ann", 1990, 1993)]),
+    document(1, "1997", [held("ann", 1990, 1995)], under: 0),
+    document(2, "1997-06", [held("bo", 1993, 1996)]),
+  ])
+
+  for step in steps.first_items(12) {
+    outline = apply(outline, step) catch _ { continue }
+    check(outline)
+
+    // Saving and loading loses nothing.
+    expect Outline.from_stand_in(outline.stand_in()) == outline
+  }
+}
