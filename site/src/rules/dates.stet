@@ -1,10 +1,12 @@
 // Runs of years, and the dates that documents carry.
+import json { Json }
 import time
 
 pub type Year = Int where 1000 <= it <= 9999, "Write a year with four digits."
 
 // A run of years, which includes both of its ends.
 pub data Span { from: Year, to: Year } where from <= to
+pub Span is Json
 
 pub fn Span.length(self) -> Int { @to - @from + 1 }
 

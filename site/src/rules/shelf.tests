@@ -1,0 +1,11 @@
+import ./example
+
+test "a dossier reads back as it was written" {
+  expect json.try_decode<Dossier>(json.encode(example.dossier(1))) == example.dossier(1)
+}
+
+test "a file in which a source descends from a later one isn't read" {
+  text = json.encode(example.dossier(1))
+  expect json.try_decode<Dossier>(text.replace(`"1975"`, `"1974"`)) is not none
+  expect json.try_decode<Dossier>(text.replace(`"1975"`, `"1974-01"`)) is none
+}
