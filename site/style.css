@@ -8,9 +8,9 @@
   --radius: 6px;
   --paper: light-dark(#f6f0e5, #171311);
   --corroborated: light-dark(#35241d, #f6d9bd);
-  --single: light-dark(#c8693c, #c8693c);
+  --single: #c8693c;
   --contested: light-dark(#7b3fa0, #b98ae0);
-  --retold: light-dark(#d9a21b, #d9a21b);
+  --retold: #d9a21b;
   --doubted: light-dark(#a39d95, #7a746d);
 }
 

@@ -1,7 +1,9 @@
 import site
+import widgets/toasts
 import widgets/tooltips
 import ./desk
 import ./views/chart
+import ./views/sources { Sources }
 import ./views/summary { Summary }
 
 const config = site.Config { base: "./" }
@@ -19,10 +21,12 @@ view Page() {
               <chart.Lanes timeline={timeline} scale={scale}/>
               <chart.Legend scale={scale}/>
             }
+            <Sources key={dossier.id}/>
           </div>
         </div>
       }
     </main>
+    <toasts.ToastList/>
     <tooltips.Tooltips/>
   </div>
 }

@@ -23,5 +23,5 @@ test "the timeline shows what stands behind each year" {
     "2011–2026: One witness",
   ]
   expect tab.texts(css(".lane:nth-child(4) :is(.owner, .run)"))
-    == ["Dr. Miriam Ashby", "1974–1980: Only in retellings", "1981–1988: Two or more witnesses"]
+    == ["Ashby Collection", "1974–1980: Only in retellings", "1981–1988: Two or more witnesses"]
 }

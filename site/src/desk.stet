@@ -1,18 +1,42 @@
 // The page's state: the saved dossiers, which one is open, and all that follows from it.
 import storage
+import widgets/toasts
+import ./rules/changes
 import ./rules/example
-import ./rules/outline { Outline }
+import ./rules/outline { Outline, Refusal }
 import ./rules/scale { Scale }
-import ./rules/shelf { Shelf }
+import ./rules/shelf { Dossier, Shelf }
+import ./rules/source { SourceId }
 import ./rules/tellings { tellings }
 import ./rules/timeline { Timeline }
 
 live store = storage.slot("shelf", Shelf { dossiers: [example.dossier(1)] })
 
 var open_id = 1
+var selected_id: SourceId? = none
 
 pub live dossier = @store.value.open(@open_id)
 pub live outline = @dossier?.outline else Outline()
 pub live told = tellings(@outline)
 pub live timeline = Timeline.of(@outline)
 pub live scale = @timeline.map(found => Scale.around(found.years))
+pub live selected = if @selected_id is some(id) { @outline.find(id) } else { none }
+
+pub fn select(id: SourceId?) { @selected_id = id }
+
+fn save_outline(changed: Outline) {
+  updated = Dossier { ..(@dossier else return), outline: changed }
+  @store.change(shelf => shelf.put(updated))
+}
+
+fn show_refusal(refusal: Refusal) {
+  toasts.show(changes.explain(refusal), kind: :warning, duration: 8s)
+}
+
+pub fn set_doubt(id: SourceId, is_doubted: Bool) {
+  save_outline(changes.with_doubt(@outline, id, is_doubted)) catch refusal { show_refusal(refusal) }
+}
+
+pub fn nest(id: SourceId, parent: SourceId?) {
+  save_outline(changes.with_move(@outline, id, parent)) catch refusal { show_refusal(refusal) }
+}

@@ -5,8 +5,8 @@ import ./shelf { Dossier }
 import ./source { Kind, Owner, Source, SourceId, Tenure, Wording }
 
 const baron = "Baron von Aldenhoven"
-const dealer = "Galerie Reiss"
-const ashby = "Dr. Miriam Ashby"
+const dealer = "Reiss Gallery"
+const ashby = "Ashby Collection"
 const foundation = "Lindqvist Foundation"
 
 pub fn dossier(id: Int) -> Dossier {
@@ -32,7 +32,7 @@ fn the_letter_and_its_copies() -> List<Source> {
       ]),
       note: "“I am told that it was with the old Baron from about 1950, though the family kept no papers.”",
     },
-    cited(2, "Galerie Reiss stock list", :catalog, "1975", 1, [
+    cited(2, "Reiss Gallery stock list", :catalog, "1975", 1, [
       roughly(baron, 1950, 1968, :probable),
       gallery,
     ]),

@@ -1,0 +1,18 @@
+// Ways for a test to read the page, and to point at its parts.
+import test_tabs { BrowserTab, css }
+
+pub const letter = "Letter from the dealer Anton Reiss"
+
+pub fn row(title: Str) -> Text { css(".source .title", text: title) }
+
+// The years that are claimed, supported, corroborated and disputed.
+pub fn figures(tab: BrowserTab) -> List<Int> {
+  tab.texts(css(".figures dd")).map(text => text.cut(' ').0.to_int() else panic("not a number"))
+}
+
+pub fn strip(tab: BrowserTab) -> List<Text> { tab.texts(css(".whole .run")) }
+
+// The titles of the sources at one depth, where the originals are at 1.
+pub fn titles_at(tab: BrowserTab, level: Int) -> List<Text> {
+  tab.texts(css("[role=treeitem][aria-level='{level}'] .title"))
+}

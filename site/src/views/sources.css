@@ -1,0 +1,66 @@
+.sources-header {
+  display: flex;
+  flex-wrap: wrap;
+  align-items: center;
+  gap: 0.25rem 1rem;
+  padding: 0.7rem var(--edge) 0.4rem;
+  border-top: 1px solid var(--border);
+}
+
+h2 { margin: 0; font: 600 1.1rem/1.2 var(--font-heading); letter-spacing: 0 }
+.sources-header p { flex: 1 1 16rem; margin: 0; font-size: 0.8rem; color: var(--muted-foreground) }
+.sources-header p :global(svg) { display: inline; vertical-align: -0.2em }
+
+/* A row's track is pinned to its end, so that it lines up with the timeline at any depth. */
+.sources { margin: 0; padding: 0; border: 0 }
+
+.sources :global(.tree-row) {
+  position: relative;
+  height: 2.1rem;
+  padding-inline: 0.3rem calc(var(--track) + var(--edge) + 0.4rem);
+  border-radius: 0;
+}
+
+.sources :global(.tree-row[aria-selected="true"]) { background: color-mix(in srgb, var(--single) 13%, var(--card)) }
+/* A long chain of copies stops indenting before it crowds out the titles. */
+.sources :global(.tree-row)::before { max-width: 7rem }
+.sources :global(.tree-text) { flex: 1; min-width: 0 }
+.sources :global(.tree-buttons) { display: none }
+.source { flex: 1; min-width: 0 }
+.source :global(.track) { position: absolute; inset-block: 0; right: var(--edge); width: var(--track) }
+
+.about { display: flex; align-items: center; gap: 0.45rem; font-size: 0.85rem }
+.year { font-size: 0.75rem; font-variant-numeric: tabular-nums; color: var(--muted-foreground) }
+.title { flex: 1; overflow: hidden; text-overflow: ellipsis; white-space: nowrap }
+.original .title { font-weight: 600 }
+.doubted .title { text-decoration: line-through; color: var(--muted-foreground) }
+.doubt { flex: none; border-radius: 50% }
+.doubt[aria-pressed="true"] { background: var(--foreground); color: var(--card) }
+
+.telling { border: 1px solid var(--single); border-radius: 2px }
+.telling.first:not(.is-doubted) { background: var(--single); box-shadow: 0 0 0 1px var(--card) }
+.telling.is-doubted { border-color: var(--doubted) }
+.bar.telling, .bar.stretch { top: auto; bottom: 0.3rem; height: 0.7rem; translate: none }
+.bar.telling { container-type: inline-size }
+
+/* The owner's name goes over a bar that has room for some of it. */
+.bar.telling::after {
+  content: attr(data-owner) / "";
+  position: absolute;
+  inset: auto 0.3rem 100% 0;
+  overflow: hidden;
+  font-size: 0.66rem;
+  line-height: 0.95rem;
+  color: var(--muted-foreground);
+  text-overflow: ellipsis;
+  white-space: nowrap;
+}
+
+@container (max-width: 2.2rem) {
+  .bar.telling::after { content: none }
+}
+
+@media (max-width: 40rem) {
+  .sources :global(.tree-row) { height: 3.6rem; padding-inline-end: var(--edge); padding-bottom: 1.5rem }
+  .source :global(.track) { top: auto; height: 1.8rem }
+}

@@ -1,0 +1,108 @@
+// The outline of sources. Each row draws its claims on the timeline's axis, so a claim can be seen
+// to stretch as it's copied down the page.
+import icons { Icon }
+import extra/tree_view
+import extra/tree_view/movable
+import extra/viewers/trees
+import ../desk
+import ../rules/scale { Scale }
+import ../rules/source { Source, SourceId }
+import ../rules/tellings { Telling }
+import ./chart { Bar, Track }
+
+fn source_id(row_id: Str) -> SourceId { row_id.to_int() else panic("a row's id is its source's") }
+
+pub view Sources() {
+  live content = trees.from_records(
+    desk.outline.sources(),
+    source => trees.Item { id: "{source.id}", label: source.title, starts_open: true },
+    source => source.relied_on.map(id => "{id}"),
+  )
+  live selected = desk.selected.map(source => "{source.id}")
+  live tree = tree_view.tree(
+    @content,
+    selected: @selected,
+    selects_branches: true,
+    on.select: desk.select(source_id(value)),
+  )
+
+  <header class="sources-header">
+    <h2>"Who copied whom"</h2>
+    <p>
+      "Drag a source onto the one it relied on. Press "
+      <Icon name={icons.circle_question_mark}/>
+      " to doubt it."
+    </p>
+  </header>
+  <movable.Movable
+    tree={@tree}
+    label="Sources"
+    class="sources"
+    into_leaves
+    on.move={desk.nest(source_id(value.id), value.parent.map(id => source_id(id)))}
+  >
+    view text(row) {
+      if desk.outline.find(source_id(row.id)) is some(source) { <SourceRow source={source}/> }
+    }
+  </movable.Movable>
+  <ul class="legend" aria-label="Key to the sources">
+    <li><span class="swatch telling first"></span>"Claim first appears"</li>
+    <li><span class="swatch telling"></span>"Repeated"</li>
+    <li><span class="swatch is-retold"></span>"Years added in the retelling"</li>
+    <li><span class="swatch is-doubted"></span>"Passes through a doubted source"</li>
+  </ul>
+}
+
+view SourceRow(source: Source) {
+  <div class="source" class.original={source.relied_on is none} class.doubted={source.is_doubted}>
+    <span class="about">
+      <span class="year">"{source.date.year} "</span>
+      <span class="title">{source.title}</span>
+      <button
+        class="doubt ghost icon small"
+        tabindex="-1"
+        aria-label="Doubt {source.title}"
+        aria-pressed={source.is_doubted}
+        data-tip={if source.is_doubted { "Stop doubting this source" } else { "Doubt this source" }}
+        on.click={
+          event.stop_propagation()
+          desk.set_doubt(source.id, not source.is_doubted)
+        }
+      >
+        <Icon name={icons.circle_question_mark}/>
+      </button>
+    </span>
+    if desk.scale is some(scale) {
+      <Track scale={scale}>
+        for at, telling in desk.told.filter(telling => telling.source == source.id) key at {
+          <ClaimBar telling={telling} scale={scale}/>
+        }
+      </Track>
+    }
+  </div>
+}
+
+view ClaimBar(telling: Telling, scale: Scale) {
+  tenure = telling.tenure
+  role = if telling.is_first() { "first appears here" } else { "repeated" }
+  doubt = if telling.is_doubted { ", in doubt" } else { "" }
+
+  if not telling.is_doubted {
+    for years in telling.stretch key years.from {
+      <span
+        class="bar stretch is-retold"
+        style.left="{scale.offset(years.from)}%"
+        style.width="{scale.width(years)}%"
+      ></span>
+    }
+  }
+  <Bar
+    years={tenure.years}
+    scale={scale}
+    label="{tenure.owner.name}, {tenure.phrase()}: {role}{doubt}"
+    class="bar telling"
+    class.first={telling.is_first()}
+    class.is-doubted={telling.is_doubted}
+    data-owner={tenure.owner.name}
+  />
+}

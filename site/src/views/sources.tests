@@ -1,0 +1,92 @@
+import test_tabs { css, open_tab }
+import ../reading { figures, letter, row, strip, titles_at }
+
+with test_tabs
+
+test "each source is under the one it relied on, with its claims" {
+  tab = open_tab("/")
+  expect titles_at(tab, 1) == [
+    "Restorer's daybook, Naples",
+    letter,
+    "Lindqvist accession register",
+    "Online collectors' database",
+  ]
+  expect titles_at(tab, 3) == ["Vases in Private Hands", "Harcourt & Vane sale"]
+  expect tab.texts(css("[aria-level='3'] .telling")) == [
+    "Baron von Aldenhoven, probably c. 1950–1968: repeated",
+    "Baron von Aldenhoven, c. 1945–1968: repeated",
+    "Reiss Gallery, 1968–1974: repeated",
+    "Ashby Collection, 1981–1988: first appears here",
+  ]
+}
+
+test "doubting the letter takes its years from all six catalogs, and leaves what they knew themselves" {
+  tab = open_tab("/")
+  tab.click("Doubt {letter}")
+  expect figures(tab) == [99, 43, 23, 0]
+  expect strip(tab)[..5] == [
+    "1921–1962: Only in doubted sources",
+    "1963–1966: One witness",
+    "1967–1973: Only in doubted sources",
+    "1974–1980: Only in retellings",
+    "1981–1988: Two or more witnesses",
+  ]
+
+  tab.reload()
+  expect figures(tab) == [99, 43, 23, 0]
+  tab.click("Doubt {letter}")
+  expect figures(tab) == [99, 64, 23, 4]
+}
+
+test "doubting a mere copy takes no support away" {
+  tab = open_tab("/")
+  tab.click("Doubt Gods and Water exhibition")
+  expect figures(tab) == [99, 64, 23, 4]
+  expect strip(tab)[..3] == [
+    "1921–1944: Only in doubted sources",
+    "1945–1949: Only in retellings",
+    "1950–1962: One witness",
+  ]
+}
+
+test "a source that's dragged onto the one it copied is no longer a second witness" {
+  tab = open_tab("/")
+  tab.resize(1360, 1000)
+  tab.drag(row("Online collectors' database"), row("Harcourt & Vane sale"))
+  expect titles_at(tab, 4) == ["Gods and Water exhibition", "Online collectors' database"]
+  expect figures(tab) == [99, 64, 15, 4]
+}
+
+test "a source that's dragged onto a later one stays where it was, and the page says why" {
+  tab = open_tab("/")
+  tab.resize(1360, 1000)
+  tab.drag(row(letter), row("Lindqvist accession register"))
+  expect tab.has_text(
+    css(".toast"),
+    "“{letter}” (12 Mar 1974) can't descend from “Lindqvist accession register” (2010), which is later.",
+  )
+  expect titles_at(tab, 1).has(letter)
+}
+
+test "a source stays in sight when it's nested under one that had no copies" {
+  tab = open_tab("/")
+  tab.resize(1360, 1000)
+  tab.drag(row("Online collectors' database"), row("Lindqvist accession register"))
+  expect titles_at(tab, 2) == ["Reiss Gallery stock list", "Online collectors' database"]
+}
+
+test "a claim is drawn under the same years of the timeline, at any depth" {
+  tab = open_tab("/")
+  tab.resize(each(1360, 390), 1600)
+  run = tab.bounding_box(css(".whole .run", text: "2011–2026: One witness"))
+  bar = tab.bounding_box(css(".telling", showing: "Geneva collector"))
+  expect (run.x - bar.x).abs() < 1.0 and (run.width - bar.width).abs() < 1.0
+
+  // The axis has the 106 years from 1921 to 2026.
+  track = tab.bounding_box(css(".whole .track"))
+  expect (run.x - track.x - track.width * 90.0 / 106.0).abs() < 1.0
+  expect (run.width - track.width * 16.0 / 106.0).abs() < 1.0
+
+  added = tab.bounding_boxes(css("[aria-level='6'] .stretch"))[0]
+  expect (added.x - track.x).abs() < 1.0 and (added.width - track.width * 29.0 / 106.0).abs() < 1.0
+}
