@@ -33,6 +33,8 @@ html, body { background: var(--paper) }
 .workspace { display: grid; grid-template-columns: minmax(0, 1fr) 21rem; gap: 1rem; align-items: start }
 .sheet { background: var(--card); border: 1px solid var(--border); border-radius: 10px }
 
+.margin { display: grid; grid-template-columns: minmax(0, 1fr); gap: 1rem }
+
 /* The chart. Each row ends in a track of the same width, so a year is at one place in all of them. */
 .chart { container-type: inline-size; --track: 60cqw; --edge: 1rem }
 

@@ -3,6 +3,7 @@ import widgets/toasts
 import widgets/tooltips
 import ./desk
 import ./views/chart
+import ./views/findings { Findings }
 import ./views/sources { Sources }
 import ./views/summary { Summary }
 
@@ -23,6 +24,9 @@ view Page() {
             }
             <Sources key={dossier.id}/>
           </div>
+          <aside class="margin" aria-label="Findings">
+            if desk.timeline is some(timeline) { <Findings timeline={timeline}/> }
+          </aside>
         </div>
       }
     </main>

@@ -3,6 +3,7 @@ import storage
 import widgets/toasts
 import ./rules/changes
 import ./rules/example
+import ./rules/findings
 import ./rules/outline { Outline, Refusal }
 import ./rules/scale { Scale }
 import ./rules/shelf { Dossier, Shelf }
@@ -20,6 +21,8 @@ pub live outline = @dossier?.outline else Outline()
 pub live told = tellings(@outline)
 pub live timeline = Timeline.of(@outline)
 pub live scale = @timeline.map(found => Scale.around(found.years))
+pub live leads = findings.leads(@outline, @told)
+pub live contradictions = findings.contradictions(@told)
 pub live selected = if @selected_id is some(id) { @outline.find(id) } else { none }
 
 pub fn select(id: SourceId?) { @selected_id = id }

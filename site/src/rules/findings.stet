@@ -43,12 +43,14 @@ pub data Lead {
   lookalike: Source?,
 }
 
+pub fn Lead.years_at_stake(self) -> Int { @sole_years + @disputed_years }
+
 // The most years at stake come first.
 pub fn leads(outline: Outline, told: [Telling]) -> List<Lead> {
   given = testimony(outline)
   outline.sources()
     .filter_map(source => lead(outline, source, told, given))
-    .sorted_by(lead => (-(lead.sole_years + lead.disputed_years), -lead.repeaters))
+    .sorted_by(lead => (-lead.years_at_stake(), -lead.repeaters))
 }
 
 fn lead(outline: Outline, source: Source, told: [Telling], given: [Testimony]) -> Lead? {

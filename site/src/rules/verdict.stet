@@ -1,4 +1,5 @@
 // What the page concludes. It counts years, and has no words for the object itself.
+import ./findings { Lead }
 import ./timeline { Timeline }
 
 pub const caveat = "This weighs the paperwork only. It can't show that an object is authentic, or that it was lawfully traded."
@@ -10,4 +11,27 @@ pub fn headline(timeline: Timeline) -> Text {
     1 => "{claimed} 1 has independent support."
     else => "{claimed} {timeline.supported_years()} have independent support."
   }
+}
+
+// Why a source is worth checking.
+pub fn stakes(lead: Lead) -> Text {
+  var reasons = List<Text>()
+  (sole, disputed) =
+    (lead.sole_years.with_noun("year", "years"), lead.disputed_years.with_noun("year", "years"))
+  if lead.sole_years > 0 {
+    reasons.push(
+      if lead.source.is_doubted {
+        "Clearing it would restore {sole}."
+      } else {
+        "The only witness for {sole}."
+      }
+    )
+  }
+
+  if lead.disputed_years > 0 { reasons.push("Contradicted for {disputed}.") }
+  if lead.repeaters > 0 {
+    reasons.push("Repeated by {lead.repeaters.with_noun("source", "sources")}.")
+  }
+
+  reasons.join(" ")
 }
