@@ -16,6 +16,8 @@
 
 html, body { background: var(--paper) }
 
+h2 { margin: 0; font: 600 1.1rem/1.2 var(--font-heading); letter-spacing: 0 }
+
 .page { max-width: 96rem; margin: 0 auto; padding: 0 1.5rem 3rem }
 .page > main { display: grid; grid-template-columns: minmax(0, 1fr); gap: 1rem; padding: 0 }
 
@@ -30,10 +32,10 @@ html, body { background: var(--paper) }
 
 .masthead .name { margin-inline-end: auto; font: italic 600 1.15rem/1.1 var(--font-heading) }
 
-.workspace { display: grid; grid-template-columns: minmax(0, 1fr) 21rem; gap: 1rem; align-items: start }
+.workspace { display: grid; grid-template-columns: minmax(0, 1fr) 21rem; grid-template-rows: auto 1fr; gap: 1rem; align-items: start }
 .sheet { background: var(--card); border: 1px solid var(--border); border-radius: 10px }
 
-.margin { display: grid; grid-template-columns: minmax(0, 1fr); gap: 1rem }
+.margin { display: flex; flex-direction: column; gap: 1rem; grid-area: 1 / 2 / 3; align-self: stretch }
 
 /* The chart. Each row ends in a track of the same width, so a year is at one place in all of them. */
 .chart { container-type: inline-size; --track: 60cqw; --edge: 1rem }
@@ -105,6 +107,7 @@ html, body { background: var(--paper) }
 
 @media (max-width: 64rem) {
   .workspace { grid-template-columns: minmax(0, 1fr) }
+  .margin { grid-area: auto }
 }
 
 /* On a phone, each row's words go above its track. */

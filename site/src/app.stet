@@ -6,6 +6,7 @@ import ./views/chart
 import ./views/findings { Findings }
 import ./views/sources { Sources }
 import ./views/summary { Summary }
+import ./views/trails { Trails }
 
 const config = site.Config { base: "./" }
 
@@ -27,6 +28,7 @@ view Page() {
           <aside class="margin" aria-label="Findings">
             if desk.timeline is some(timeline) { <Findings timeline={timeline}/> }
           </aside>
+          <Trails/>
         </div>
       }
     </main>

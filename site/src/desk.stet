@@ -10,6 +10,7 @@ import ./rules/shelf { Dossier, Shelf }
 import ./rules/source { SourceId }
 import ./rules/tellings { tellings }
 import ./rules/timeline { Timeline }
+import ./rules/trails { trails }
 
 live store = storage.slot("shelf", Shelf { dossiers: [example.dossier(1)] })
 
@@ -23,6 +24,7 @@ pub live timeline = Timeline.of(@outline)
 pub live scale = @timeline.map(found => Scale.around(found.years))
 pub live leads = findings.leads(@outline, @told)
 pub live contradictions = findings.contradictions(@told)
+pub live claim_trails = trails(@outline, @told)
 pub live selected = if @selected_id is some(id) { @outline.find(id) } else { none }
 
 pub fn select(id: SourceId?) { @selected_id = id }

@@ -3,7 +3,7 @@ import ./changes { outside_branch }
 import ./dates { Span }
 import ./outline { Outline }
 import ./source { Source, SourceId, Tenure }
-import ./tellings { Telling }
+import ./tellings { Telling, count_sources }
 import ./witnesses { Testimony, testimony }
 
 // Two claims that give the object different owners at once.
@@ -68,7 +68,7 @@ fn lead(outline: Outline, source: Source, told: [Telling], given: [Testimony]) -
       own,
       (tenure, year) => others.any(other => other.years.has(year) and other.contradicts(tenure)),
     ),
-    repeaters: Set.of(repeats.map(telling => telling.source)).size,
+    repeaters: count_sources(repeats),
     lookalike: lookalike(outline, source),
   }
 }

@@ -37,6 +37,8 @@ pub fn Telling.is_first(self) -> Bool { @via.is_empty() }
 
 pub fn Telling.first_source(self) -> SourceId { @via.first() else @source }
 
+pub fn count_sources(all: [Telling]) -> Int { Set.of(all.map(telling => telling.source)).size }
+
 // Every claim of every source, in the outline's order.
 pub fn tellings(outline: Outline) -> List<Telling> {
   outline.entries.flat_map(

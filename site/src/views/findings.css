@@ -1,7 +1,7 @@
 .findings { font-size: 0.85rem }
 section { padding: 0.75rem 1rem }
 section + section { border-top: 1px solid var(--border) }
-h2 { margin: 0 0 0.4rem; font: 600 1.1rem/1.2 var(--font-heading); letter-spacing: 0 }
+h2 { margin-bottom: 0.4rem }
 ol, ul { display: grid; gap: 0.45rem; margin: 0; padding: 0; list-style: none }
 li, p { margin: 0 }
 p, small { line-height: 1.35; color: var(--muted-foreground) }

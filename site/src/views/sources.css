@@ -7,7 +7,6 @@
   border-top: 1px solid var(--border);
 }
 
-h2 { margin: 0; font: 600 1.1rem/1.2 var(--font-heading); letter-spacing: 0 }
 .sources-header p { flex: 1 1 16rem; margin: 0; font-size: 0.8rem; color: var(--muted-foreground) }
 .sources-header p :global(svg) { display: inline; vertical-align: -0.2em }
 

@@ -46,7 +46,7 @@ pub view Sources() {
     }
   </movable.Movable>
   <ul class="legend" aria-label="Key to the sources">
-    <li><span class="swatch telling first"></span>"Claim first appears"</li>
+    <li><span class="swatch telling first"></span>"Claim starts here"</li>
     <li><span class="swatch telling"></span>"Repeated"</li>
     <li><span class="swatch is-retold"></span>"Years added in the retelling"</li>
     <li><span class="swatch is-doubted"></span>"Passes through a doubted source"</li>
@@ -84,7 +84,7 @@ view SourceRow(source: Source) {
 
 view ClaimBar(telling: Telling, scale: Scale) {
   tenure = telling.tenure
-  role = if telling.is_first() { "first appears here" } else { "repeated" }
+  role = if telling.is_first() { "starts here" } else { "repeated" }
   doubt = if telling.is_doubted { ", in doubt" } else { "" }
 
   if not telling.is_doubted {

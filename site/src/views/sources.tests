@@ -16,7 +16,7 @@ test "each source is under the one it relied on, with its claims" {
     "Baron von Aldenhoven, probably c. 1950–1968: repeated",
     "Baron von Aldenhoven, c. 1945–1968: repeated",
     "Reiss Gallery, 1968–1974: repeated",
-    "Ashby Collection, 1981–1988: first appears here",
+    "Ashby Collection, 1981–1988: starts here",
   ]
 }
 
