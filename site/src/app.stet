@@ -1,18 +1,43 @@
 import site
+import widgets/dialog
+import widgets/shortcuts
 import widgets/toasts
 import widgets/tooltips
 import ./desk
+import ./views/card { SourceCard }
 import ./views/chart
 import ./views/findings { Findings }
+import ./views/masthead { Masthead }
 import ./views/sources { Sources }
 import ./views/summary { Summary }
 import ./views/trails { Trails }
 
 const config = site.Config { base: "./" }
 
+type Shortcut = undo | redo | close_card
+
+const commands: List<shortcuts.Command<Shortcut>> = [
+  shortcuts.Command { id: Shortcut.undo, label: "Undo", keys: "mod+z" },
+  shortcuts.Command { id: Shortcut.redo, label: "Redo", keys: "mod+shift+z" },
+  shortcuts.Command { id: Shortcut.close_card, label: "Close the source", keys: "escape" },
+]
+
+fn run(shortcut: Shortcut) {
+  match shortcut {
+    :undo => desk.undo()
+    :redo => desk.redo()
+    :close_card => desk.select(none)
+  }
+}
+
 view Page() {
-  <div class="page">
-    <header class="masthead"><span class="name">"Who Is Repeating Whom"</span></header>
+  var listener = shortcuts.Listener()
+
+  <div
+    class="page"
+    on.keydown={if @listener.press(event, commands) is some(shortcut) { run(shortcut) }}
+  >
+    <Masthead/>
     <main>
       if desk.dossier is some(dossier) {
         <Summary dossier={dossier} timeline={desk.timeline}/>
@@ -26,12 +51,14 @@ view Page() {
             <Sources key={dossier.id}/>
           </div>
           <aside class="margin" aria-label="Findings">
+            if desk.selected is some(source) { <SourceCard source={source}/> }
             if desk.timeline is some(timeline) { <Findings timeline={timeline}/> }
           </aside>
           <Trails/>
         </div>
       }
     </main>
+    <dialog.ConfirmDialog/>
     <toasts.ToastList/>
     <tooltips.Tooltips/>
   </div>

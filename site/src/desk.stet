@@ -1,5 +1,6 @@
 // The page's state: the saved dossiers, which one is open, and all that follows from it.
 import storage
+import extra/undo { History }
 import widgets/toasts
 import ./rules/changes
 import ./rules/example
@@ -12,7 +13,14 @@ import ./rules/tellings { tellings }
 import ./rules/timeline { Timeline }
 import ./rules/trails { trails }
 
-live store = storage.slot("shelf", Shelf { dossiers: [example.dossier(1)] })
+// An Undo from before another tab's change would erase that change.
+live store = storage.slot(
+  "shelf",
+  Shelf { dossiers: [example.dossier(1)] },
+  on.outside_change: @history.clear(),
+)
+
+var history = History<Shelf>.new(max_steps: 100)
 
 var open_id = 1
 var selected_id: SourceId? = none
@@ -27,11 +35,30 @@ pub live contradictions = findings.contradictions(@told)
 pub live claim_trails = trails(@outline, @told)
 pub live selected = if @selected_id is some(id) { @outline.find(id) } else { none }
 
+pub live can_undo = @history.can_undo()
+pub live can_redo = @history.can_redo()
+
 pub fn select(id: SourceId?) { @selected_id = id }
 
+// Saves a dossier, as one step for Undo.
+fn save_dossier(changed: Dossier) {
+  if @dossier == changed { return }
+  @history.record(@store.value)
+  @store.change(shelf => shelf.put(changed))
+}
+
 fn save_outline(changed: Outline) {
-  updated = Dossier { ..(@dossier else return), outline: changed }
-  @store.change(shelf => shelf.put(updated))
+  save_dossier(Dossier { ..(@dossier else return), outline: changed })
+}
+
+pub fn undo() {
+  var shelf = copy @store.value
+  if @history.undo(edit shelf) { @store.set(shelf) }
+}
+
+pub fn redo() {
+  var shelf = copy @store.value
+  if @history.redo(edit shelf) { @store.set(shelf) }
 }
 
 fn show_refusal(refusal: Refusal) {
@@ -44,4 +71,8 @@ pub fn set_doubt(id: SourceId, is_doubted: Bool) {
 
 pub fn nest(id: SourceId, parent: SourceId?) {
   save_outline(changes.with_move(@outline, id, parent)) catch refusal { show_refusal(refusal) }
+}
+
+pub fn remove_branch(id: SourceId) {
+  save_outline(changes.without_branch(@outline, id)) catch refusal { show_refusal(refusal) }
 }

@@ -1,0 +1,58 @@
+import test_tabs { css, open_tab }
+import ../reading { figures, letter, row, titles_at }
+
+with test_tabs
+
+test "a source's card says where it got each claim" {
+  tab = open_tab("/")
+  tab.click(row("Gods and Water exhibition"))
+  expect tab.texts(css(".source-card > .descent")) == ["Relied on Harcourt & Vane sale"]
+  expect tab.texts(css(".source-card li")) == [
+    "Baron von Aldenhoven, 1932–1968 Goes back to {letter} drops “circa” adds 1932–1944",
+    "Reiss Gallery, 1968–1974 Goes back to {letter}",
+    "Ashby Collection, 1974–1988 Goes back to Harcourt & Vane sale adds 1974–1980",
+  ]
+
+  tab.click(css(".source-card > .descent button"))
+  expect tab.texts(css(".source-card h2")) == ["Harcourt & Vane sale"]
+  tab.press("escape")
+  expect not tab.is_visible(css(".source-card"))
+}
+
+test "a source can be doubted from its card, and that can be undone and redone" {
+  tab = open_tab("/")
+  expect tab.is_disabled("Undo")
+  tab.click(css(".leads button", text: letter))
+  tab.click("Doubt it")
+  expect figures(tab) == [99, 43, 23, 0] and tab.is_visible("Stop doubting")
+  tab.press("ctrl+z")
+  expect figures(tab) == [99, 64, 23, 4] and tab.is_disabled("Undo")
+  tab.click("Redo")
+  expect figures(tab) == [99, 43, 23, 0]
+}
+
+test "removing a source asks before it takes its copies" {
+  tab = open_tab("/")
+  tab.click(row(letter))
+  tab.click("Remove")
+  expect tab.is_visible("Remove “{letter}” and its 6 copies?")
+  tab.click("Cancel")
+  expect tab.count(css(".source")) == 10
+
+  tab.click("Remove")
+  tab.click("Remove them")
+  expect tab.count(css(".source")) == 3 and not tab.is_visible(css(".source-card"))
+  expect figures(tab) == [27, 27, 0, 0]
+  tab.click("Undo")
+  expect titles_at(tab, 6) == ["Our draft for lot 42"]
+}
+
+test "two tabs keep each other's changes, and Undo can't erase the other's" {
+  (one, other) = (open_tab("/"), open_tab("/"))
+  one.click("Doubt {letter}")
+  other.click("Doubt Our draft for lot 42")
+  expect figures(one) == [99, 28, 23, 0] and figures(other) == [99, 28, 23, 0]
+  expect one.is_disabled("Undo")
+  other.click("Undo")
+  expect figures(one) == [99, 43, 23, 0]
+}
