@@ -1,0 +1,63 @@
+import ./example
+import ./samples { document, held, owner }
+
+const today = DocumentDate { year: 2027, month: 3, day: 1 }
+
+fn filled(from: Str, to: Str, name: Str = "Baron") -> Form {
+  Form {
+    id: 1,
+    title: " Letter ",
+    date: "1974",
+    rows: [Row { id: 4 }, Row { id: 5, owner: name, from, to }],
+  }
+}
+
+test "a source that's opened and saved again is unchanged" {
+  for source in example.dossier(1).outline.sources() {
+    expect Form.of(source).read(today) == source
+  }
+
+  twice = document(1, "1980", [held("Dealer", 1950, 1952), held("Dealer", 1970, 1972)])
+  expect Form.of(twice).read(today) == twice
+}
+
+test "a blank row is dropped, and a claim with no last year is for one year" {
+  expect filled("1960", "").read(today).tenures == [held("Baron", 1960, 1960)]
+}
+
+test "each mistake points at its field" {
+  expect Form { ..filled("1950", "1960"), title: " " }.read(today) fails Problem {
+    field: :title,
+    ..,
+  }
+
+  expect Form { ..filled("1950", "1960"), date: "the 70s" }.read(today) fails Problem {
+    field: :date,
+    ..,
+  }
+
+  expect Form { ..filled("1950", "1960"), date: "2027-03-02" }.read(today) fails Problem {
+    field: :date,
+    ..,
+  }
+
+  expect filled("1950", "1960", name: "").read(today) fails Problem { field: :owner(5), .. }
+  expect filled("", "1960").read(today) fails Problem { field: :from(5), .. }
+  expect filled("50", "1960").read(today) fails Problem { field: :from(5), .. }
+  expect filled("1975", "").read(today) fails Problem { field: :from(5), .. }
+  expect filled("1960", "1950").read(today) fails Problem { field: :to(5), .. }
+  expect filled("1960", "1975").read(today) fails Problem { field: :to(5), .. }
+}
+
+test "copying claims leaves alone those that have been typed" {
+  var form = filled("1940", "1960", name: "baron")
+  form.copy_claims(document(2, "1974", [held("Baron", 1950, 1968), held("Dealer", 1968, 1974)]))
+  expect form.read(today).tenures == [held("baron", 1940, 1960), held("Dealer", 1968, 1974)]
+}
+
+test "a claim is traced past the source that the form relies on" {
+  (form, outline) = (Form { id: 99, relied_on: 4 }, example.dossier(1).outline)
+  expect form.first_told(outline, owner("Reiss Gallery"))?.id == 1
+  expect form.first_told(outline, owner("Ashby Collection"))?.id == 4
+  expect form.first_told(outline, owner("Caruso workshop")) is none
+}
