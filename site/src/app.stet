@@ -6,6 +6,7 @@ import widgets/tooltips
 import ./desk
 import ./views/card { SourceCard }
 import ./views/chart
+import ./views/editor { Editor }
 import ./views/findings { Findings }
 import ./views/masthead { Masthead }
 import ./views/sources { Sources }
@@ -58,6 +59,7 @@ view Page() {
         </div>
       }
     </main>
+    <Editor/>
     <dialog.ConfirmDialog/>
     <toasts.ToastList/>
     <tooltips.Tooltips/>

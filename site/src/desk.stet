@@ -8,7 +8,7 @@ import ./rules/findings
 import ./rules/outline { Outline, Refusal }
 import ./rules/scale { Scale }
 import ./rules/shelf { Dossier, Shelf }
-import ./rules/source { SourceId }
+import ./rules/source { Source, SourceId }
 import ./rules/tellings { tellings }
 import ./rules/timeline { Timeline }
 import ./rules/trails { trails }
@@ -63,6 +63,16 @@ pub fn redo() {
 
 fn show_refusal(refusal: Refusal) {
   toasts.show(changes.explain(refusal), kind: :warning, duration: 8s)
+}
+
+// Ids are random, so that two tabs don't give out the same one.
+pub fn new_id() -> Int { Random.below(1 << 50) }
+
+// Adds or replaces a source, and selects it. Editing a source leaves any doubt on it.
+pub fn put_source(source: Source) {
+  is_doubted = @outline.find(source.id)?.is_doubted else false
+  save_outline(changes.with_source(@outline, Source { ..source, is_doubted }))
+  select(source.id)
 }
 
 pub fn set_doubt(id: SourceId, is_doubted: Bool) {

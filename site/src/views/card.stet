@@ -5,6 +5,7 @@ import ../desk
 import ../rules/changes
 import ../rules/source { Source }
 import ../rules/tellings { Telling }
+import ./editor
 import ./link { SourceLink }
 import ./trails { Badges }
 
@@ -51,13 +52,11 @@ pub view SourceCard(source: Source) {
       if @told.is_empty() { <li class="muted">"It names no owner."</li> }
     </ul>
     <footer>
-      <button
-        class="small"
-        class.primary={not source.is_doubted}
-        on.click={desk.set_doubt(source.id, not source.is_doubted)}
-      >
+      <button class="small" on.click={desk.set_doubt(source.id, not source.is_doubted)}>
         if source.is_doubted { "Stop doubting" } else { "Doubt it" }
       </button>
+      <button class="small" on.click={editor.edit_source(source)}>"Edit"</button>
+      <button class="small" on.click={editor.add_copy_of(source)}>"Add a copy"</button>
       <button
         class="ghost icon small end"
         aria-label="Remove"

@@ -9,6 +9,7 @@ import ../rules/scale { Scale }
 import ../rules/source { Source, SourceId }
 import ../rules/tellings { Telling }
 import ./chart { Bar, Track }
+import ./editor
 
 fn source_id(row_id: Str) -> SourceId { row_id.to_int() else panic("a row's id is its source's") }
 
@@ -33,6 +34,9 @@ pub view Sources() {
       <Icon name={icons.circle_question_mark}/>
       " to doubt it."
     </p>
+    <button class="primary small" on.click={editor.add_source()}>
+      <Icon name={icons.plus}/>"Add a source"
+    </button>
   </header>
   <movable.Movable
     tree={@tree}

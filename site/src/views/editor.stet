@@ -1,0 +1,161 @@
+// The dialog in which a source is entered or changed.
+import icons { Icon }
+import locale
+import widgets/dialog
+import ../desk
+import ../rules/changes
+import ../rules/dates { DocumentDate }
+import ../rules/form { Field, Form, Problem }
+import ../rules/source { Kind, Source }
+import ./claim_fields { ClaimFields, ProblemNote, field_id }
+
+// What the open dialog began with. It belongs to one dossier, which another tab might delete.
+data Session { dossier_id: Int, start: Form, is_new: Bool }
+
+var session: Session? = none
+
+fn begin(start: Form, is_new: Bool) {
+  @session = Session { dossier_id: (desk.dossier else return).id, start, is_new }
+}
+
+pub fn add_source() { begin(Form { id: desk.new_id() }, true) }
+
+pub fn add_copy_of(source: Source) {
+  var start = Form { id: desk.new_id(), relied_on: source.id }
+  start.copy_claims(source)
+  begin(start, true)
+}
+
+pub fn edit_source(source: Source) { begin(Form.of(source), false) }
+
+fn today() -> DocumentDate {
+  day = locale.local_date(Clock.now()) else panic("the clock is out of range")
+  DocumentDate.read("{day}") else panic("the clock is out of range")
+}
+
+pub view Editor() {
+  if @session is some(open) { <SourceDialog key={open.start.id} open={open}/> }
+}
+
+view SourceDialog(open: Session) {
+  var typed = open.start
+  var problem: Problem? = none
+
+  live heading = if open.is_new { "Add a source" } else { "Edit the source" }
+  live parent = if @typed.relied_on is some(id) { desk.outline.find(id) } else { none }
+
+  fn show(found: Problem) {
+    @problem = found
+    Window.focus(field_id(found.field))
+  }
+
+  fn save() {
+    source = @typed.read(today()) catch found { return show(found) }
+    if desk.dossier?.id != open.dossier_id {
+      return show(Problem { field: :title, message: "This object was deleted in another tab." })
+    }
+
+    desk.put_source(source) catch refusal {
+      field: Field = if refusal is :from_the_future(_, _) { :date } else { :relied_on }
+      return show(Problem { field, message: changes.explain(refusal) })
+    }
+
+    @session = none
+  }
+
+  action cancel() {
+    skip if running
+
+    if @typed == open.start
+        or await dialog.confirm(
+          "Discard what you've typed?",
+          accept: "Discard",
+          decline: "Keep editing",
+          is_destructive: true,
+        ) {
+      @session = none
+    }
+  }
+
+  <dialog.AlertDialog aria-label={@heading} class="editor" on.close={cancel()}>
+    <form on.submit={save()} on.input={@problem = none}>
+      <h2>{@heading}</h2>
+      <div class="fields">
+        <label class="span-2">
+          "Title"
+          <input
+            id="title"
+            autofocus
+            autocomplete="off"
+            value={edit @typed.title}
+            aria-invalid={@problem?.field == :title}
+          />
+        </label>
+        <label>
+          "Kind"
+          <select value={edit @typed.kind}>
+            for kind in Kind.all { <option value={kind.name}>{kind.label}</option> }
+          </select>
+        </label>
+        <label>
+          "Date"
+          <input
+            id="date"
+            autocomplete="off"
+            placeholder="1974 or 1974-03-12"
+            value={edit @typed.date}
+            aria-invalid={@problem?.field == :date}
+          />
+        </label>
+        <label class="span-2">
+          "Relied on"
+          <select id="relied-on" value={edit @typed.relied_on}>
+            <option value="">"Nothing here: it's an original"</option>
+            if @typed.relied_on is some(id) and @parent is none {
+              <option value="{id}">"A source that has been removed"</option>
+            }
+            for source in changes.outside_branch(desk.outline, @typed.id) {
+              <option value="{source.id}">"{source.title} ({source.date.year})"</option>
+            }
+          </select>
+        </label>
+      </div>
+      <ProblemNote problem={@problem} fields={[:title, :date, :relied_on]}/>
+      <fieldset>
+        <legend>"Who it says owned the object"</legend>
+        for at, row in @typed.rows {
+          // allow(old-index): ClaimFields never waits, and a row only moves when one is removed by hand.
+          <ClaimFields
+            row={edit @typed.rows[at]}
+            number={at + 1}
+            form={@typed}
+            problem={@problem}
+            on.remove={@typed.rows.retain(other => other.id != row.id)}
+          />
+        }
+        <div class="row">
+          <button
+            type="button"
+            class="small"
+            on.click={
+              Window.focus(field_id(:owner(@typed.next_row)))
+              @typed.add_row()
+            }
+          >
+            <Icon name={icons.plus}/>"Add a claim"
+          </button>
+          if @parent is some(relied_on) and not @typed.claims_to_copy(relied_on).is_empty() {
+            <button type="button" class="small ghost" on.click={@typed.copy_claims(relied_on)}>
+              <Icon name={icons.copy_plus}/>"Copy the claims that it relied on"
+            </button>
+          }
+        </div>
+      </fieldset>
+      <label>"Quotation or note" <textarea rows="2" value={edit @typed.note}></textarea></label>
+      <footer>
+        <button type="button" class="ghost" on.click={cancel()}>"Cancel"</button>
+        <button class="primary">"Save"</button>
+      </footer>
+    </form>
+  </dialog.AlertDialog>
+}

@@ -1,0 +1,124 @@
+import test_tabs { BrowserTab, css, open_tab, role }
+import ../reading { figures, letter, row, strip, titles_at }
+
+with test_tabs
+
+fn start_invoice(tab: BrowserTab) {
+  tab.click("Add a source")
+  tab.type("Title", "Shipping invoice")
+  tab.type("Date", "1993-05")
+  tab.type("Owner 1", "Freeport depot")
+  tab.type("From 1", "1990")
+  tab.type("To 1", "1993")
+}
+
+test "a new original fills part of a gap" {
+  tab = open_tab("/")
+  start_invoice(tab)
+  tab.type("Kind", "Invoice")
+  tab.click("Circa 1")
+  tab.type("Wording 1", "probably")
+  tab.click("Add a claim")
+  expect tab.is_focused("Owner 2")
+  tab.click("Save")
+  expect figures(tab) == [103, 68, 23, 4]
+  expect strip(tab)[6..9] == ["1989: No source", "1990–1993: One witness", "1994–1995: No source"]
+  expect tab.texts(css(".source-card :is(.kind, li)"))
+    == ["Invoice · May 1993", "Freeport depot, probably c. 1990–1993 starts here"]
+}
+
+test "one more copy adds no witness, however it stretches the claim" {
+  tab = open_tab("/")
+  tab.click(row("Vases in Private Hands"))
+  tab.click("Add a copy")
+  expect tab.value("Owner 1") == "Baron von Aldenhoven" and tab.value("From 1") == "1950"
+  expect tab.texts(css(".lineage")) == ["Repeats a claim from “{letter}”, and adds no witness."]
+  tab.type("Title", "A blog")
+  tab.type("Date", "2020")
+  tab.type("From 1", "1900")
+  tab.click("Save")
+  expect titles_at(tab, 4) == ["A blog", "Gods and Water exhibition"]
+  expect figures(tab) == [120, 64, 23, 4]
+}
+
+test "an owner is picked from those already named, and claims are copied from the source relied on" {
+  tab = open_tab("/")
+  tab.click("Add a source")
+  tab.type("Owner 1", "alden")
+  tab.click(role(:option, "Baron von Aldenhoven"))
+  expect tab.texts(css(".lineage")) == ["This claim starts here."]
+  tab.type("Relied on", "{letter} (1974)")
+  tab.click("Copy the claims that it relied on")
+  expect [tab.value("Owner 1"), tab.value("Owner 2")] == ["Baron von Aldenhoven", "Reiss Gallery"]
+  tab.click("Remove claim 1")
+  expect tab.value("Owner 1") == "Reiss Gallery" and tab.count(css(".claim")) == 1
+}
+
+test "a mistake is explained at its field, and nothing that was typed is lost" {
+  tab = open_tab("/")
+  start_invoice(tab)
+  tab.type("To 1", "1995")
+  tab.click("Save")
+  expect tab.texts(css(".problem")) == ["A source from 1993 can't speak for 1995."]
+    and tab.is_focused("To 1")
+  tab.type("To 1", "1993")
+  expect not tab.is_visible(css(".problem"))
+
+  tab.type("Relied on", "Lindqvist accession register (2010)")
+  tab.click("Save")
+  expect tab.texts(css(".problem")) == [
+    "“Shipping invoice” (May 1993) can't descend from “Lindqvist accession register” (2010), which is later.",
+  ]
+  expect tab.value("Owner 1") == "Freeport depot" and figures(tab) == [99, 64, 23, 4]
+}
+
+test "a source can't be redated to after its copies, and isn't offered them to rely on" {
+  tab = open_tab("/")
+  tab.click(row(letter))
+  tab.click("Edit")
+  expect tab.count(css("#relied-on option")) == 4
+  tab.type("Date", "1980")
+  tab.click("Save")
+  expect tab.texts(css(".problem"))
+    == ["“Reiss Gallery stock list” (1975) can't descend from “{letter}” (1980), which is later."]
+}
+
+test "editing a doubted source leaves it doubted" {
+  tab = open_tab("/")
+  tab.click(row(letter))
+  tab.click("Doubt it")
+  tab.click("Edit")
+  tab.type("Title", "The letter")
+  tab.press("enter")
+  expect titles_at(tab, 1).has("The letter") and tab.count(css(".source")) == 10
+  expect figures(tab) == [99, 43, 23, 0]
+}
+
+test "Escape asks before it discards a half-filled form" {
+  tab = open_tab("/")
+  tab.click("Add a source")
+  tab.press("escape")
+  expect not tab.is_visible(css(".editor"))
+
+  start_invoice(tab)
+  tab.press("escape")
+  tab.click("Keep editing")
+  expect tab.value("Title") == "Shipping invoice"
+  tab.click("Cancel")
+  tab.click("Discard")
+  tab.click("Add a source")
+  expect tab.value("Title") == "" and tab.count(css(".source")) == 10
+}
+
+test "a copy isn't saved if another tab has removed its source meanwhile" {
+  (one, other) = (open_tab("/"), open_tab("/"))
+  one.click(row("Vases in Private Hands"))
+  one.click("Add a copy")
+  one.type("Title", "A blog")
+  one.type("Date", "2020")
+  other.click(row("Vases in Private Hands"))
+  other.click("Remove")
+  one.click("Save")
+  expect one.texts(css(".problem")) == ["That source is no longer in the outline."]
+  expect one.is_visible(css(".editor")) and one.count(css(".source")) == 9
+}
