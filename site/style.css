@@ -35,6 +35,10 @@ h2 { margin: 0; font: 600 1.1rem/1.2 var(--font-heading); letter-spacing: 0 }
 .workspace { display: grid; grid-template-columns: minmax(0, 1fr) 21rem; grid-template-rows: auto 1fr; gap: 1rem; align-items: start }
 .sheet { background: var(--card); border: 1px solid var(--border); border-radius: 10px }
 
+.blank { display: grid; justify-items: center; gap: 0.8rem; padding: 4rem 1.5rem; text-align: center }
+.blank h2 { font-size: 1.4rem }
+.blank p { max-width: 28rem; margin: 0; color: var(--muted-foreground) }
+
 .margin { display: flex; flex-direction: column; gap: 1rem; grid-area: 1 / 2 / 3; align-self: stretch }
 
 /* The chart. Each row ends in a track of the same width, so a year is at one place in all of them. */

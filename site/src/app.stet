@@ -4,12 +4,14 @@ import widgets/shortcuts
 import widgets/toasts
 import widgets/tooltips
 import ./desk
+import ./rules/shelf { Dossier }
 import ./views/card { SourceCard }
 import ./views/chart
 import ./views/editor { Editor }
 import ./views/findings { Findings }
 import ./views/masthead { Masthead }
-import ./views/sources { Sources }
+import ./views/objects
+import ./views/sources { NoSources, Sources }
 import ./views/summary { Summary }
 import ./views/trails { Trails }
 
@@ -41,27 +43,34 @@ view Page() {
     <Masthead/>
     <main>
       if desk.dossier is some(dossier) {
-        <Summary dossier={dossier} timeline={desk.timeline}/>
-        <div class="workspace">
-          <div class="sheet chart">
-            if desk.timeline is some(timeline) and desk.scale is some(scale) {
-              <chart.Overview timeline={timeline} scale={scale}/>
-              <chart.Lanes timeline={timeline} scale={scale}/>
-              <chart.Legend scale={scale}/>
-            }
-            <Sources key={dossier.id}/>
-          </div>
-          <aside class="margin" aria-label="Findings">
-            if desk.selected is some(source) { <SourceCard source={source}/> }
-            if desk.timeline is some(timeline) { <Findings timeline={timeline}/> }
-          </aside>
-          <Trails/>
-        </div>
+        <Workspace key={dossier.id} dossier={dossier}/>
+      } else {
+        <objects.NoObjects/>
       }
     </main>
+    <objects.ObjectDialog/>
     <Editor/>
     <dialog.ConfirmDialog/>
     <toasts.ToastList/>
     <tooltips.Tooltips/>
+  </div>
+}
+
+view Workspace(dossier: Dossier) {
+  <Summary dossier={dossier} timeline={desk.timeline}/>
+  <div class="workspace">
+    <div class="sheet chart">
+      if desk.timeline is some(timeline) and desk.scale is some(scale) {
+        <chart.Overview timeline={timeline} scale={scale}/>
+        <chart.Lanes timeline={timeline} scale={scale}/>
+        <chart.Legend scale={scale}/>
+      }
+      if dossier.outline.entries.is_empty() { <NoSources/> } else { <Sources/> }
+    </div>
+    <aside class="margin" aria-label="Findings">
+      if desk.selected is some(source) { <SourceCard source={source}/> }
+      if desk.timeline is some(timeline) { <Findings timeline={timeline}/> }
+    </aside>
+    <Trails/>
   </div>
 }

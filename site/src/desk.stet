@@ -13,18 +13,23 @@ import ./rules/tellings { tellings }
 import ./rules/timeline { Timeline }
 import ./rules/trails { trails }
 
+const example_id = 1
+
 // An Undo from before another tab's change would erase that change.
 live store = storage.slot(
   "shelf",
-  Shelf { dossiers: [example.dossier(1)] },
+  Shelf { dossiers: [example.dossier(example_id)] },
   on.outside_change: @history.clear(),
 )
 
 var history = History<Shelf>.new(max_steps: 100)
 
-var open_id = 1
+// Each tab has its own dossier open, and a new tab begins with the one that was opened last.
+live last_opened = storage.slot("last-opened", example_id)
+var open_id = @last_opened.value
 var selected_id: SourceId? = none
 
+pub live dossiers = @store.value.dossiers
 pub live dossier = @store.value.open(@open_id)
 pub live outline = @dossier?.outline else Outline()
 pub live told = tellings(@outline)
@@ -40,11 +45,24 @@ pub live can_redo = @history.can_redo()
 
 pub fn select(id: SourceId?) { @selected_id = id }
 
-// Saves a dossier, as one step for Undo.
-fn save_dossier(changed: Dossier) {
+pub fn open(id: Int) {
+  if @open_id != id { select(none) }
+  @open_id = id
+  @last_opened.set(id)
+}
+
+// Adds or replaces a dossier, as one step for Undo, and opens it.
+pub fn save_dossier(changed: Dossier) {
   if @dossier == changed { return }
   @history.record(@store.value)
   @store.change(shelf => shelf.put(changed))
+  open(changed.id)
+}
+
+pub fn delete_dossier(id: Int) {
+  @history.record(@store.value)
+  @store.change(shelf => shelf.dossiers.retain(dossier => dossier.id != id))
+  select(none)
 }
 
 fn save_outline(changed: Outline) {
@@ -53,12 +71,21 @@ fn save_outline(changed: Outline) {
 
 pub fn undo() {
   var shelf = copy @store.value
-  if @history.undo(edit shelf) { @store.set(shelf) }
+  if @history.undo(edit shelf) { restore(shelf) }
 }
 
 pub fn redo() {
   var shelf = copy @store.value
-  if @history.redo(edit shelf) { @store.set(shelf) }
+  if @history.redo(edit shelf) { restore(shelf) }
+}
+
+// Opens the dossier that changes, so that nothing is undone out of sight.
+fn restore(shelf: Shelf) {
+  if shelf.dossiers.first_where(dossier => not @dossiers.has(dossier)) is some(changed) {
+    open(changed.id)
+  }
+
+  @store.set(shelf)
 }
 
 fn show_refusal(refusal: Refusal) {

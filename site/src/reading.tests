@@ -16,3 +16,32 @@ pub fn strip(tab: BrowserTab) -> List<Text> { tab.texts(css(".whole .run")) }
 pub fn titles_at(tab: BrowserTab, level: Int) -> List<Text> {
   tab.texts(css("[role=treeitem][aria-level='{level}'] .title"))
 }
+
+pub fn object_title(tab: BrowserTab) -> Text { tab.texts(css("h1")).join(", ") }
+
+pub fn pick_from_menu(tab: BrowserTab, item: Str) {
+  tab.click("Objects")
+  tab.click(item)
+}
+
+pub fn start_object(tab: BrowserTab, title: Str) {
+  tab.click("New object")
+  tab.type("Object", title)
+  tab.click("Save")
+}
+
+// Enters an original that makes one claim.
+pub fn add_original(tab: BrowserTab, title: Str, date: Str, owner: Str, from: Str, to: Str) {
+  tab.click("Add a source")
+  for (field, text) in [
+    ("Title", title),
+    ("Date", date),
+    ("Owner 1", owner),
+    ("From 1", from),
+    ("To 1", to),
+  ] {
+    tab.type(field, text)
+  }
+
+  tab.click("Save")
+}

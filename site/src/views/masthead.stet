@@ -1,9 +1,12 @@
 import icons { Icon }
 import ../desk
+import ./objects { NewObjectButton, ObjectMenu }
 
 pub view Masthead() {
   <header class="masthead">
     <span class="name">"Who Is Repeating Whom"</span>
+    <NewObjectButton/>
+    <ObjectMenu/>
     <button
       class="ghost icon"
       aria-label="Undo"

@@ -57,6 +57,18 @@ pub view Sources() {
   </ul>
 }
 
+pub view NoSources() {
+  <div class="blank">
+    <h2>"Begin with the oldest document that you have"</h2>
+    <p>
+      "Enter its date and who it says owned the object. Then add each later source beneath the one that it relied on."
+    </p>
+    <button class="primary" on.click={editor.add_source()}>
+      <Icon name={icons.plus}/>"Add a source"
+    </button>
+  </div>
+}
+
 view SourceRow(source: Source) {
   <div class="source" class.original={source.relied_on is none} class.doubted={source.is_doubted}>
     <span class="about">

@@ -1,0 +1,122 @@
+// Choosing, adding, renaming and deleting the objects that are being researched.
+import icons { Icon }
+import unicode
+import widgets/dialog
+import widgets/menus
+import widgets/toasts
+import ../desk
+import ../rules/example
+import ../rules/outline { Outline }
+import ../rules/shelf { Dossier }
+
+type Naming = new | existing(id: Int)
+
+var naming: Naming? = none
+
+fn add_example() { desk.save_dossier(example.dossier(desk.new_id())) }
+
+action delete(dossier: Dossier) {
+  skip if running
+
+  sources = dossier.outline.entries.size.with_noun("source", "sources")
+  if await dialog.confirm(
+    "Delete “{dossier.title}” and its {sources}?",
+    accept: "Delete",
+    is_destructive: true,
+  ) {
+    desk.delete_dossier(dossier.id)
+  }
+}
+
+pub view ObjectMenu() {
+  <menus.Menu class="ghost" aria-label="Objects">
+    view label() {
+      <Icon name={icons.amphora}/> <span class="wide-only">"Objects"</span> <Icon
+        name={icons.chevron_down}
+      />
+    }
+    for dossier in desk.dossiers {
+      <menus.RadioItem checked={desk.dossier?.id == dossier.id} on.click={desk.open(dossier.id)}>
+        {dossier.title}
+      </menus.RadioItem>
+    }
+    <hr/>
+    <menus.MenuItem on.click={@naming = :new}>"New object…"</menus.MenuItem>
+    <menus.MenuItem on.click={add_example()}>"Add the example"</menus.MenuItem>
+    if desk.dossier is some(dossier) {
+      <hr/>
+      <menus.MenuItem on.click={@naming = :existing(dossier.id)}>
+        "Rename this object…"
+      </menus.MenuItem>
+      <menus.MenuItem on.click={delete(dossier)}>"Delete this object…"</menus.MenuItem>
+    }
+  </menus.Menu>
+}
+
+pub view NewObjectButton() {
+  <button class="ghost wide-only" on.click={@naming = :new}>
+    <Icon name={icons.plus}/>"New object"
+  </button>
+}
+
+pub view NoObjects() {
+  <div class="sheet blank">
+    <h2>"There's no object on the desk"</h2>
+    <p>"Name one, and find out how much of its ownership history has independent support."</p>
+    <div class="row">
+      <button class="primary" on.click={@naming = :new}>"Name an object"</button>
+      <button on.click={add_example()}>"See the example"</button>
+    </div>
+  </div>
+}
+
+pub view ObjectDialog() {
+  if @naming is some(which) { <NameForm which={which}/> }
+}
+
+fn named(which: Naming) -> Dossier? {
+  :existing(id) = which else return none
+  desk.dossiers.first_where(dossier => dossier.id == id)
+}
+
+view NameForm(which: Naming) {
+  var title = named(which)?.title else ""
+  var description = named(which)?.description else ""
+
+  live heading = if which == :new { "New object" } else { "Rename the object" }
+
+  fn save() {
+    @naming = none
+    before = match which {
+      :new => Dossier { id: desk.new_id(), title: "", outline: Outline() }
+      :existing(_) => named(which)
+        else return toasts.show("That object was deleted in another tab.", kind: :warning)
+    }
+
+    desk.save_dossier(Dossier {
+      ..before,
+      title: unicode.trim(@title),
+      description: unicode.trim(@description),
+    })
+  }
+
+  <dialog.Dialog aria-label={@heading} on.close={@naming = none}>
+    <form on.submit={save()}>
+      <h2>{@heading}</h2>
+      <label>
+        "Object"
+        <input
+          autofocus
+          autocomplete="off"
+          placeholder="Marble head of a youth"
+          value={edit @title}
+        />
+      </label>
+      <label>"Lot or description" <input autocomplete="off" value={edit @description}/></label>
+      <footer>
+        <button type="button" class="ghost" on.click={@naming = none}>"Cancel"</button>
+        <button class="primary" disabled={unicode.trim(@title).is_empty()}>"Save"</button>
+      </footer>
+    </form>
+  </dialog.Dialog>
+}
