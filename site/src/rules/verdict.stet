@@ -1,6 +1,7 @@
 // What the page concludes. It counts years, and has no words for the object itself.
 import ./findings { Lead }
 import ./timeline { Timeline }
+import ./trails { Trail }
 
 pub const caveat = "This weighs the paperwork only. It can't show that an object is authentic, or that it was lawfully traded."
 
@@ -34,4 +35,9 @@ pub fn stakes(lead: Lead) -> Text {
   }
 
   reasons.join(" ")
+}
+
+pub fn tally(trail: Trail) -> Text {
+  witnesses = trail.witnesses.with_noun("independent witness", "independent witnesses")
+  "{trail.sources.with_noun("source", "sources")}, {witnesses}"
 }

@@ -4,6 +4,7 @@ import ../rules/findings { Contradiction, Lead }
 import ../rules/tellings { Telling }
 import ../rules/timeline { Run, Timeline }
 import ../rules/verdict
+import ./files { ReportButton }
 import ./link { SourceLink }
 
 const leads_at_first = 3
@@ -14,6 +15,7 @@ pub view Findings(timeline: Timeline) {
     <Lookalikes leads={desk.leads.filter(lead => lead.lookalike is not none)}/>
     <Contradictions all={desk.contradictions}/>
     <Gaps gaps={timeline.gaps()}/>
+    <section><ReportButton/></section>
   </div>
 }
 

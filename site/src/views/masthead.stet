@@ -1,5 +1,6 @@
 import icons { Icon }
 import ../desk
+import ./files { FileButtons }
 import ./objects { NewObjectButton, ObjectMenu }
 
 pub view Masthead() {
@@ -7,6 +8,7 @@ pub view Masthead() {
     <span class="name">"Who Is Repeating Whom"</span>
     <NewObjectButton/>
     <ObjectMenu/>
+    <FileButtons/>
     <button
       class="ghost icon"
       aria-label="Undo"

@@ -12,7 +12,6 @@ h2 { padding: 0.85rem 1rem }
 
 h3 { margin: 0; font: italic 600 1.05rem/1.3 var(--font-heading); letter-spacing: 0; overflow-wrap: anywhere }
 .tally { margin: 0; font-size: 0.8rem; color: var(--muted-foreground) }
-.tally strong { font-weight: 600; color: var(--foreground) }
 
 .origins { display: grid; gap: 0.4rem; align-content: start }
 ol { margin: 0; padding: 0; list-style: none }

@@ -2,6 +2,7 @@
 import ../desk
 import ../rules/tellings { Telling }
 import ../rules/trails { Origin, Trail }
+import ../rules/verdict
 import ./link { SourceLink }
 
 pub view Trails() {
@@ -17,10 +18,7 @@ view OwnerTrail(trail: Trail) {
   <article class="trail">
     <header>
       <h3>{trail.owner.name}</h3>
-      <p class="tally">
-        "{trail.sources.with_noun("source", "sources")}, "
-        <strong>{trail.witnesses.with_noun("independent witness", "independent witnesses")}</strong>
-      </p>
+      <p class="tally">{verdict.tally(trail)}</p>
     </header>
     <div class="origins">
       for at, origin in trail.origins key origin.source.id {

@@ -1,0 +1,72 @@
+// The findings as plain text, to paste into a lot's file or an email.
+import ./findings { Contradiction, contradictions, leads }
+import ./outline { Outline }
+import ./shelf { Dossier }
+import ./source { SourceId }
+import ./tellings { Telling, tellings }
+import ./timeline { Timeline }
+import ./trails { Trail, trails }
+import ./verdict
+
+pub fn report(dossier: Dossier, timeline: Timeline) -> Text {
+  // The findings never leave the page without the warning.
+  claim result.ends_with(verdict.caveat)
+
+  findings_text(dossier, timeline) + verdict.caveat
+}
+
+fn findings_text(dossier: Dossier, timeline: Timeline) -> Text {
+  outline = dossier.outline
+  told = tellings(outline)
+  worth_checking = leads(outline, told).filter(lead => lead.years_at_stake() > 0)
+  doubted = outline.sources().filter(source => source.is_doubted)
+  sections: List<Text> = [
+    "{dossier.title}\n{verdict.headline(timeline)}\n\n",
+    section("Year by year", timeline.overall.map(run => "{run.years}: {run.standing.label}")),
+    section("Claims", trails(outline, told).map(trail => describe_trail(outline, trail))),
+    section(
+      "Contradictions",
+      contradictions(told).map(found => describe_contradiction(outline, found)),
+    ),
+    section(
+      "Most worth checking",
+      worth_checking.map(lead => "{cite(outline, lead.source.id)}. {verdict.stakes(lead)}"),
+    ),
+    section("Doubted", doubted.map(source => cite(outline, source.id))),
+  ]
+
+  sections.join("")
+}
+
+fn section(heading: Str, lines: [Text]) -> Text {
+  if lines.is_empty() { return "" }
+  "{heading}\n{lines.map(line => "- {line}\n").join("")}\n"
+}
+
+fn cite(outline: Outline, id: SourceId) -> Text {
+  source = outline.find(id) else panic("a finding names a source of its outline")
+  "{source.title} ({source.date.in_words()})"
+}
+
+fn describe_trail(outline: Outline, trail: Trail) -> Text {
+  var text = "{trail.owner.name}: {verdict.tally(trail)}."
+  for origin in trail.origins {
+    for telling in origin.first {
+      text += "\n  {cite(outline, telling.source)}: {telling.tenure.phrase()}"
+    }
+
+    for telling in origin.grown() {
+      text += "\n    {cite(outline, telling.source)}: {telling.growth.map(change => "{change}").join(", ")}"
+    }
+  }
+
+  text
+}
+
+fn describe_contradiction(outline: Outline, found: Contradiction) -> Text {
+  "{found.years}: {describe_side(outline, found.one)}, but {describe_side(outline, found.other)}"
+}
+
+fn describe_side(outline: Outline, telling: Telling) -> Text {
+  "{telling.tenure.owner.name} in {cite(outline, telling.source)}"
+}
