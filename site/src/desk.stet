@@ -1,5 +1,6 @@
 // The page's state: the saved dossiers, which one is open, and all that follows from it.
 import storage
+import text_search
 import extra/undo { History }
 import widgets/toasts
 import ./rules/changes
@@ -8,7 +9,7 @@ import ./rules/findings
 import ./rules/outline { Outline, Refusal }
 import ./rules/scale { Scale }
 import ./rules/shelf { Dossier, Shelf }
-import ./rules/source { Source, SourceId }
+import ./rules/source { Owner, Source, SourceId }
 import ./rules/tellings { tellings }
 import ./rules/timeline { Timeline }
 import ./rules/trails { trails }
@@ -42,6 +43,13 @@ pub live selected = if @selected_id is some(id) { @outline.find(id) } else { non
 
 pub live can_undo = @history.can_undo()
 pub live can_redo = @history.can_redo()
+
+// The owners' names that a person who has typed this much may be after.
+pub fn owner_names_like(typed: Str) -> List<Text> {
+  @claim_trails
+    .map(trail => trail.owner.name)
+    .filter(name => name != typed and text_search.contains(name, typed))
+}
 
 pub fn select(id: SourceId?) { @selected_id = id }
 
@@ -112,4 +120,10 @@ pub fn nest(id: SourceId, parent: SourceId?) {
 
 pub fn remove_branch(id: SourceId) {
   save_outline(changes.without_branch(@outline, id)) catch refusal { show_refusal(refusal) }
+}
+
+pub fn rename_owner(from: Owner, to: Owner) {
+  save_outline(changes.with_owner_renamed(@outline, from, to)) catch refusal {
+    show_refusal(refusal)
+  }
 }

@@ -1,6 +1,5 @@
 // The editor's fields for one ownership claim.
 import icons { Icon }
-import text_search
 import widgets/combobox
 import ../desk
 import ../rules/form { Field, Form, Problem, Row }
@@ -18,10 +17,6 @@ pub fn field_id(field: Field) -> HtmlName {
 }
 
 pub view ClaimFields(edit row: Row, number: Int, form: Form, problem: Problem?, on.remove) {
-  live known_owners = desk.claim_trails
-    .map(trail => trail.owner.name)
-    .filter(name => name != @row.owner and text_search.contains(name, @row.owner))
-
   <div class="claim">
     <div class="owner field">
       <span>"Owner"</span>
@@ -30,7 +25,7 @@ pub view ClaimFields(edit row: Row, number: Int, form: Form, problem: Problem?, 
         aria-label="Owner {number}"
         aria-invalid={problem?.field == :owner(@row.id)}
         text={@row.owner}
-        options={@known_owners}
+        options={desk.owner_names_like(@row.owner)}
         no_options=""
         on.input={@row.owner = value}
         on.pick={@row.owner = value}

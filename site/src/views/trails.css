@@ -11,6 +11,7 @@ h2 { padding: 0.85rem 1rem }
 }
 
 h3 { margin: 0; font: italic 600 1.05rem/1.3 var(--font-heading); letter-spacing: 0; overflow-wrap: anywhere }
+.name { display: flex; align-items: center; gap: 0.2rem }
 .tally { margin: 0; font-size: 0.8rem; color: var(--muted-foreground) }
 
 .origins { display: grid; gap: 0.4rem; align-content: start }

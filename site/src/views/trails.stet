@@ -4,6 +4,7 @@ import ../rules/tellings { Telling }
 import ../rules/trails { Origin, Trail }
 import ../rules/verdict
 import ./link { SourceLink }
+import ./rename_owner { RenameButton }
 
 pub view Trails() {
   if desk.claim_trails.is_empty() { return }
@@ -17,7 +18,10 @@ pub view Trails() {
 view OwnerTrail(trail: Trail) {
   <article class="trail">
     <header>
-      <h3>{trail.owner.name}</h3>
+      <div class="name">
+        <h3>{trail.owner.name}</h3>
+        <RenameButton owner={trail.owner}/>
+      </div>
       <p class="tally">{verdict.tally(trail)}</p>
     </header>
     <div class="origins">
