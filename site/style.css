@@ -16,7 +16,11 @@
 
 html, body { background: var(--paper) }
 
+/* What's scrolled into view mustn't end up under the timeline's strip. */
+html { scroll-padding-top: 6rem }
+
 h2 { margin: 0; font: 600 1.1rem/1.2 var(--font-heading); letter-spacing: 0 }
+dialog h2 { font-size: 1.4rem }
 
 .page { max-width: 96rem; margin: 0 auto; padding: 0 1.5rem 3rem }
 .page > main { display: grid; grid-template-columns: minmax(0, 1fr); gap: 1rem; padding: 0 }
@@ -30,11 +34,13 @@ h2 { margin: 0; font: 600 1.1rem/1.2 var(--font-heading); letter-spacing: 0 }
   border-bottom: 1px solid var(--border);
 }
 
+.masthead .name small { margin-inline-start: 0.6rem; font: 0.8rem var(--font-sans); color: var(--muted-foreground) }
 .masthead .name { margin-inline-end: auto; font: italic 600 1.15rem/1.1 var(--font-heading) }
 
 .workspace { display: grid; grid-template-columns: minmax(0, 1fr) 21rem; grid-template-rows: auto 1fr; gap: 1rem; align-items: start }
 .sheet { background: var(--card); border: 1px solid var(--border); border-radius: 10px }
 
+.workspace:has(.blank) { display: block }
 .blank { display: grid; justify-items: center; gap: 0.8rem; padding: 4rem 1.5rem; text-align: center }
 .blank h2 { font-size: 1.4rem }
 .blank p { max-width: 28rem; margin: 0; color: var(--muted-foreground) }
@@ -78,7 +84,7 @@ h2 { margin: 0; font: 600 1.1rem/1.2 var(--font-heading); letter-spacing: 0 }
 .legend {
   display: flex;
   flex-wrap: wrap;
-  gap: 0.15rem 0.9rem;
+  gap: 0.15rem 0.7rem;
   margin: 0;
   padding: 0.6rem var(--edge);
   list-style: none;
@@ -86,7 +92,7 @@ h2 { margin: 0; font: 600 1.1rem/1.2 var(--font-heading); letter-spacing: 0 }
   color: var(--muted-foreground);
 }
 
-.legend li { display: flex; align-items: center; gap: 0.35rem; margin: 0 }
+.legend li { display: flex; align-items: center; gap: 0.25rem; margin: 0 }
 .swatch { display: inline-block; flex: none; width: 1rem; height: 0.7rem }
 .swatch.unesco { width: 0; height: 0.9rem }
 .bar, .swatch { print-color-adjust: exact; forced-color-adjust: none }
@@ -112,12 +118,26 @@ h2 { margin: 0; font: 600 1.1rem/1.2 var(--font-heading); letter-spacing: 0 }
 @media (max-width: 64rem) {
   .workspace { grid-template-columns: minmax(0, 1fr) }
   .margin { grid-area: auto }
+  .masthead .name small { display: none }
+
+  /* The open source covers the foot of the window, so leave room to scroll past it. */
+  .page:has(.source-card) { padding-bottom: 52dvh }
 }
 
 /* On a phone, each row's words go above its track. */
 @media (max-width: 40rem) {
   .page { padding-inline: 0.6rem }
+  .masthead { flex-wrap: wrap; justify-content: space-between; gap: 0; padding-top: 0.6rem }
+  .masthead .name { flex-basis: 100% }
+  .whole { margin-top: -1.5rem }
+  .whole strong { margin-bottom: 1.4rem }
+  .axis { position: relative; top: 1.4rem }
   .chart { --track: calc(100cqw - 2 * var(--edge)); --edge: 0.75rem }
   .chart-row { grid-template-columns: minmax(0, 1fr) }
   .lane .track { min-height: 1.1rem }
+}
+
+@media print {
+  .masthead button, .page :is(.doubt, .source-card, .sources-header button, .findings button.small, .trail button.icon) { display: none }
+  .overview { position: static }
 }

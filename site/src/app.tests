@@ -1,4 +1,6 @@
-import test_tabs { css, open_tab }
+import test_tabs { css, open_blank_tab, open_tab }
+import ./reading { add_original, figures, letter, row, start_object, titles_at }
+import ./rules/verdict
 
 with test_tabs
 
@@ -24,4 +26,52 @@ test "the timeline shows what stands behind each year" {
   ]
   expect tab.texts(css(".lane:nth-child(4) :is(.owner, .run)"))
     == ["Ashby Collection", "1974–1980: Only in retellings", "1981–1988: Two or more witnesses"]
+}
+
+test "even an unbroken, corroborated history isn't called authentic" {
+  tab = open_tab("/")
+  start_object(tab, "Marble head")
+  add_original(tab, "Inventory", "2020", "The museum", "1820", "2020")
+  add_original(tab, "Ledger", "2020", "The museum", "1820", "2020")
+  expect figures(tab) == [201, 201, 201, 0] and tab.is_visible(verdict.caveat)
+
+  tab.click("Copy as a report")
+  said = (tab.screen() + (tab.copied() else "")).replace(verdict.caveat, "").lower_ascii()
+  for word in ["authentic", "genuine", "verified", "proven", "confirmed", "legal", "lawful"] {
+    expect not said.contains(word)
+  }
+}
+
+test "the keys do what the help says" {
+  tab = open_tab("/")
+  tab.click("How it counts")
+  expect tab.has_text(css(".help"), "Alt, Shift and Left or Right changes its nesting")
+  tab.click("Done")
+
+  tab.click(row("Lindqvist accession register"))
+  tab.press("down")
+  tab.press("enter")
+  expect tab.texts(css(".source-card h2")) == ["Online collectors' database"]
+  tab.press("alt+shift+right")
+  expect titles_at(tab, 2).has("Online collectors' database")
+  tab.press("alt+shift+left")
+  expect titles_at(tab, 1).has("Online collectors' database")
+}
+
+test "the page fits a phone" {
+  tab = open_blank_tab()
+  tab.add_touch_screen()
+  tab.resize(360, 740)
+  tab.visit("/")
+  expect not tab.overflows_horizontally(css("html"))
+  tab.tap("Doubt {letter}")
+  expect figures(tab) == [99, 43, 23, 0]
+  tab.tap(row("Harcourt & Vane sale"))
+  tab.tap("Edit")
+  expect not tab.overflows_horizontally(css(".editor"))
+}
+
+test "nothing that a person does at random breaks the page" {
+  set_time_limit(120s)
+  open_tab("/").run_random_steps(120)
 }

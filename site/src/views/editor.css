@@ -1,6 +1,5 @@
 .editor { width: min(44rem, 100vw - 1rem); max-width: none }
 form { display: grid; grid-template-columns: minmax(0, 1fr); gap: 0.8rem; max-width: none }
-h2 { font-size: 1.4rem }
 .fields { display: grid; grid-template-columns: repeat(3, minmax(0, 1fr)); gap: 0.7rem }
 .fields :is(input, select) { width: 100% }
 .span-2 { grid-column: span 2 }

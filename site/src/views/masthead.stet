@@ -1,11 +1,15 @@
 import icons { Icon }
 import ../desk
 import ./files { FileButtons }
+import ./help { HelpButton }
 import ./objects { NewObjectButton, ObjectMenu }
 
 pub view Masthead() {
   <header class="masthead">
-    <span class="name">"Who Is Repeating Whom"</span>
+    <span class="name">
+      "Who Is Repeating Whom " <small>"An ownership history, less what was only copied"</small>
+    </span>
+    <HelpButton/>
     <NewObjectButton/>
     <ObjectMenu/>
     <FileButtons/>

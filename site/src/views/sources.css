@@ -60,6 +60,8 @@
 }
 
 @media (max-width: 40rem) {
+  .sources-header { justify-content: space-between }
+  .sources-header p { order: 1 }
   .sources :global(.tree-row) { height: 3.6rem; padding-inline-end: var(--edge); padding-bottom: 1.5rem }
   .source :global(.track) { top: auto; height: 1.8rem }
 }
