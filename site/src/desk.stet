@@ -4,8 +4,9 @@ import text_search
 import extra/undo { History }
 import widgets/toasts
 import ./rules/changes
+import ./rules/contradictions { contradictions }
 import ./rules/example
-import ./rules/findings
+import ./rules/leads { leads }
 import ./rules/outline { Outline, Refusal }
 import ./rules/scale { Scale }
 import ./rules/shelf { Dossier, Shelf }
@@ -36,8 +37,8 @@ pub live outline = @dossier?.outline else Outline()
 pub live told = tellings(@outline)
 pub live timeline = Timeline.of(@outline)
 pub live scale = @timeline.map(found => Scale.around(found.years))
-pub live leads = findings.leads(@outline, @told)
-pub live contradictions = findings.contradictions(@told)
+pub live ranked_leads = leads(@outline, @told)
+pub live disputes = contradictions(@told)
 pub live claim_trails = trails(@outline, @told)
 pub live selected = if @selected_id is some(id) { @outline.find(id) } else { none }
 

@@ -1,7 +1,7 @@
 // Compares the rules with a slow model, which is written from the brief and follows `relied_on`
 // by itself, over outlines that random edits have built.
 import ./changes
-import ./findings { leads }
+import ./leads { leads }
 import ./outline { Outline }
 import ./samples { document, held }
 import ./source { Source, Tenure }

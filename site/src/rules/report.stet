@@ -1,9 +1,10 @@
 // The findings as plain text, to paste into a lot's file or an email.
-import ./findings { Contradiction, contradictions, leads }
+import ./contradictions { Contradiction, Side, contradictions }
+import ./leads { leads }
 import ./outline { Outline }
 import ./shelf { Dossier }
 import ./source { SourceId }
-import ./tellings { Telling, tellings }
+import ./tellings { tellings }
 import ./timeline { Timeline }
 import ./trails { Trail, trails }
 import ./verdict
@@ -67,6 +68,6 @@ fn describe_contradiction(outline: Outline, found: Contradiction) -> Text {
   "{found.years}: {describe_side(outline, found.one)}, but {describe_side(outline, found.other)}"
 }
 
-fn describe_side(outline: Outline, telling: Telling) -> Text {
-  "{telling.tenure.owner.name} in {cite(outline, telling.source)}"
+fn describe_side(outline: Outline, side: Side) -> Text {
+  "{side.owner.name} in {side.tellings.map(telling => cite(outline, telling.source)).join(" and ")}"
 }

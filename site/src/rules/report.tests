@@ -30,8 +30,8 @@ test "a report has the findings, and ends with the warning" {
     - 1963–1966: Restorer in Source 3 (1966), but Baron in Source 1 (Mar 1974)
 
     Most worth checking
-    - Source 1 (Mar 1974). The only witness for 15 years. Contradicted for 4 years. Repeated by 1 source.
-    - Source 3 (1966). Contradicted for 4 years.
+    - Source 1 (Mar 1974). It alone supports 15 years. Others dispute 4 of its years. Repeated by 1 source.
+    - Source 3 (1966). Others dispute 4 of its years.
 
     Doubted
     - Source 4 (1970)

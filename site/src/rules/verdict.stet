@@ -1,5 +1,5 @@
 // What the page concludes. It counts years, and has no words for the object itself.
-import ./findings { Lead }
+import ./leads { Lead }
 import ./timeline { Timeline }
 import ./trails { Trail }
 
@@ -17,19 +17,21 @@ pub fn headline(timeline: Timeline) -> Text {
 // Why a source is worth checking.
 pub fn stakes(lead: Lead) -> Text {
   var reasons = List<Text>()
-  (sole, disputed) =
-    (lead.sole_years.with_noun("year", "years"), lead.disputed_years.with_noun("year", "years"))
+  sole = lead.sole_years.with_noun("year", "years")
   if lead.sole_years > 0 {
     reasons.push(
       if lead.source.is_doubted {
         "Clearing it would restore {sole}."
       } else {
-        "The only witness for {sole}."
+        "It alone supports {sole}."
       }
     )
   }
 
-  if lead.disputed_years > 0 { reasons.push("Contradicted for {disputed}.") }
+  if lead.disputed_years > 0 {
+    reasons.push("Others dispute {lead.disputed_years} of its years.")
+  }
+
   if lead.repeaters > 0 {
     reasons.push("Repeated by {lead.repeaters.with_noun("source", "sources")}.")
   }

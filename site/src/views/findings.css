@@ -19,7 +19,9 @@ strong { font-weight: 600 }
   color: var(--primary-text);
 }
 
-.more { margin: 0.4rem 0 0 1.4rem; font-size: 0.8rem }
+.more { margin-top: 0.4rem; font-size: 0.8rem }
+.leads .more { margin-inline-start: 1.4rem }
+.contradictions p:has(.owner) { margin-top: 0.2rem }
 .lookalikes li > button { margin-top: 0.4rem }
 .contradictions li, .gaps li { display: flex; align-items: baseline; gap: 0.45rem }
 .owner { color: var(--foreground); overflow-wrap: anywhere }

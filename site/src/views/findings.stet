@@ -1,19 +1,32 @@
 // What the researcher should look into next.
 import ../desk
-import ../rules/findings { Contradiction, Lead }
-import ../rules/tellings { Telling }
+import ../rules/contradictions { Contradiction, Side }
+import ../rules/leads { Lead }
 import ../rules/timeline { Run, Timeline }
 import ../rules/verdict
 import ./files { ReportButton }
 import ./link { SourceLink }
 
-const leads_at_first = 3
+// A long list begins with this many, so that it doesn't bury the lists below it.
+const few = 3
+
+fn shown<T>(items: [T], shows_all: Bool) -> [T] {
+  items.first_items(if shows_all { items.size } else { few })
+}
+
+view More(total: Int, edit shows_all: Bool) {
+  if total <= few { return }
+
+  <button class="link more" on.click={@shows_all = not @shows_all}>
+    if @shows_all { "Show fewer" } else { "Show {total - few} more" }
+  </button>
+}
 
 pub view Findings(timeline: Timeline) {
   <div class="sheet findings">
-    <Leads leads={desk.leads.filter(lead => lead.years_at_stake() > 0)}/>
-    <Lookalikes leads={desk.leads.filter(lead => lead.lookalike is not none)}/>
-    <Contradictions all={desk.contradictions}/>
+    <Leads leads={desk.ranked_leads.filter(lead => lead.years_at_stake() > 0)}/>
+    <Lookalikes leads={desk.ranked_leads.filter(lead => lead.lookalike is not none)}/>
+    <Contradictions all={desk.disputes}/>
     <Gaps gaps={timeline.gaps()}/>
     <section><ReportButton/></section>
   </div>
@@ -26,35 +39,32 @@ view Leads(leads: [Lead]) {
     <h2>"Most worth checking"</h2>
     if leads.is_empty() { <p class="muted">"No year depends on a single source."</p> }
     <ol>
-      for lead in leads.first_items(if @shows_all { leads.size } else { leads_at_first })
-          key lead.source.id {
+      for lead in shown(leads, @shows_all) key lead.source.id {
         <li>
           <strong><SourceLink id={lead.source.id}/></strong>
           <p>{verdict.stakes(lead)}</p>
         </li>
       }
     </ol>
-    if leads.size > leads_at_first {
-      <button class="link more" on.click={@shows_all = not @shows_all}>
-        if @shows_all { "Show fewer" } else { "Show {leads.size - leads_at_first} more" }
-      </button>
-    }
+    <More total={leads.size} shows_all={edit @shows_all}/>
   </section>
 }
 
 view Lookalikes(leads: [Lead]) {
+  var shows_all = false
+
   if leads.is_empty() { return }
 
   <section class="lookalikes">
     <h2>"Possibly a copy"</h2>
     <ul>
-      for lead in leads key lead.source.id {
+      for lead in shown(leads, @shows_all) key lead.source.id {
         earlier = lead.lookalike else continue
         <li>
           <p>
             <SourceLink id={lead.source.id}/>
             " has the very dates of "
-            <SourceLink id={earlier.id}/> "."
+            <SourceLink id={earlier.id}/>
           </p>
           <button
             class="small"
@@ -66,6 +76,7 @@ view Lookalikes(leads: [Lead]) {
         </li>
       }
     </ul>
+    <More total={leads.size} shows_all={edit @shows_all}/>
   </section>
 }
 
@@ -81,8 +92,8 @@ view Contradictions(all: [Contradiction]) {
           <span class="swatch is-contested"></span>
           <div>
             <strong>"{found.years}"</strong>
-            <Side telling={found.one}/>
-            <Side telling={found.other}/>
+            <Account side={found.one}/>
+            <Account side={found.other}/>
           </div>
         </li>
       }
@@ -90,12 +101,16 @@ view Contradictions(all: [Contradiction]) {
   </section>
 }
 
-view Side(telling: Telling) {
-  <p>
-    <span class="owner">{telling.tenure.owner.name}</span>
-    if telling.is_first() { ", says " } else { ", as retold by " }
-    <SourceLink id={telling.source}/>
-  </p>
+view Account(side: Side) {
+  var shows_all = false
+
+  <p><span class="owner">{side.owner.name}</span> ", according to"</p>
+  for telling in shown(side.tellings, @shows_all) key telling.source {
+    <p>
+      <SourceLink id={telling.source}/> if not telling.is_first() { " (in the retelling)" }
+    </p>
+  }
+  <More total={side.tellings.size} shows_all={edit @shows_all}/>
 }
 
 view Gaps(gaps: [Run]) {

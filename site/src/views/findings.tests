@@ -6,14 +6,14 @@ with test_tabs
 test "the findings name the gaps, the contradictions and what to check" {
   tab = open_tab("/")
   expect tab.texts(css(".leads li")) == [
-    "{letter} The only witness for 21 years. Contradicted for 4 years. Repeated by 6 sources.",
-    "Our draft for lot 42 The only witness for 15 years.",
-    "Restorer's daybook, Naples Contradicted for 4 years.",
+    "{letter} It alone supports 21 years. Others dispute 4 of its years. Repeated by 6 sources.",
+    "Our draft for lot 42 It alone supports 15 years.",
+    "Restorer's daybook, Naples Others dispute 4 of its years.",
   ]
   expect tab.texts(css(".contradictions li :is(strong, p)")) == [
     "1963–1966",
-    "Caruso workshop, says Restorer's daybook, Naples",
-    "Baron von Aldenhoven, says {letter}",
+    "Caruso workshop, according to", "Restorer's daybook, Naples",
+    "Baron von Aldenhoven, according to", letter,
   ]
   expect tab.texts(css(".gaps li")) == [
     "1921–1949 Only in retellings 29 yr",
@@ -26,9 +26,9 @@ test "doubting a source redraws the findings" {
   tab = open_tab("/")
   tab.click("Doubt {letter}")
   expect tab.texts(css(".leads li p")) == [
-    "Clearing it would restore 21 years. Contradicted for 4 years. Repeated by 6 sources.",
-    "The only witness for 15 years.",
-    "The only witness for 4 years.",
+    "Clearing it would restore 21 years. Others dispute 4 of its years. Repeated by 6 sources.",
+    "It alone supports 15 years.",
+    "It alone supports 4 years.",
   ]
   expect tab.texts(css(".contradictions p")) == ["None among the sources that you don't doubt."]
   expect tab.texts(css(".gaps strong")) == ["1921–1962", "1967–1973", "1974–1980", "1989–1995"]
@@ -37,11 +37,11 @@ test "doubting a source redraws the findings" {
 test "a likely copy is nested with one press, and what it copied then stands alone" {
   tab = open_tab("/")
   expect tab.texts(css(".lookalikes p"))
-    == ["Online collectors' database has the very dates of Harcourt & Vane sale."]
+    == ["Online collectors' database has the very dates of Harcourt & Vane sale"]
   tab.click("Nest it there: Online collectors' database")
   expect figures(tab) == [99, 64, 15, 4] and not tab.is_visible(css(".lookalikes"))
   expect tab.texts(css(".leads li"))[2]
-    == "Harcourt & Vane sale The only witness for 8 years. Repeated by 4 sources."
+    == "Harcourt & Vane sale It alone supports 8 years. Repeated by 4 sources."
   tab.click("Show 1 more")
   expect tab.count(css(".leads li")) == 4
 }

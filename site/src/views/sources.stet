@@ -73,7 +73,7 @@ view SourceRow(source: Source) {
   <div class="source" class.original={source.relied_on is none} class.doubted={source.is_doubted}>
     <span class="about">
       <span class="year">"{source.date.year} "</span>
-      <span class="title">{source.title}</span>
+      <span class="title" title={source.title}>{source.title}</span>
       <button
         class="doubt ghost icon small"
         tabindex="-1"

@@ -1,35 +1,9 @@
 import ./samples { document, held }
 import ./tellings { tellings }
 
-fn clashes(sources: [Source]) -> List<Text> {
-  contradictions(tellings(Outline.of(sources)))
-    .map(found => "{found.years}: {found.one.source} and {found.other.source}")
-}
-
 fn leads_of(sources: [Source]) -> List<Lead> {
   outline = Outline.of(sources)
   leads(outline, tellings(outline))
-}
-
-test "a contradiction is listed once, however often it's copied" {
-  copy_of_letter = document(2, "1980", [held("Baron", 1950, 1968)], under: 1)
-  restorer = document(3, "1976", [held("Restorer", 1963, 1966)])
-  expect clashes([document(1, "1974", [held("Baron", 1950, 1968)]), copy_of_letter, restorer])
-    == ["1963–1966: 1 and 3"]
-  expect clashes([
-    document(1, "1974", [held("Baron", 1950, 1968)], is_doubted: true),
-    copy_of_letter,
-    restorer,
-  ]) == []
-}
-
-test "a copy that stretches a claim into someone else's years contradicts them" {
-  expect clashes([
-    document(1, "1974", [held("Baron", 1950, 1968)]),
-    document(2, "1980", [held("Baron", 1932, 1968)], under: 1),
-    document(3, "1990", [held("Baron", 1932, 1968)], under: 2),
-    document(4, "1995", [held("Excavator", 1930, 1935)]),
-  ]) == ["1932–1935: 2 and 4"]
 }
 
 test "leads are ranked by the years at stake, and a mere copy isn't one" {

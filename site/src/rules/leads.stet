@@ -1,33 +1,9 @@
-// What a researcher should look into: contradictions, and the sources that the most depends on.
+// The sources that are most worth checking, since the most depends on them.
 import ./changes { outside_branch }
-import ./dates { Span }
 import ./outline { Outline }
 import ./source { Source, SourceId, Tenure }
 import ./tellings { Telling, count_sources }
 import ./witnesses { Testimony, testimony }
-
-// Two claims that give the object different owners at once.
-pub data Contradiction { years: Span, one: Telling, other: Telling }
-
-// Lists each contradiction once, against the sources that brought it in and not their copies.
-// Claims that are in doubt contradict nothing.
-pub fn contradictions(told: [Telling]) -> List<Contradiction> {
-  standing = told.filter(telling => not telling.is_doubted and not telling.new_years.is_empty())
-  var found = List<Contradiction>()
-  for at, one in standing {
-    for other in standing[at + 1..] {
-      if not one.tenure.contradicts(other.tenure) or not share_a_new_year(one, other) { continue }
-      years = one.tenure.years.shared_with(other.tenure.years) else panic("the claims overlap")
-      found.push(Contradiction { years, one, other })
-    }
-  }
-
-  found.sorted_by(contradiction => contradiction.years.from)
-}
-
-fn share_a_new_year(one: Telling, other: Telling) -> Bool {
-  one.new_years.any(a => other.new_years.any(b => a.shared_with(b) is not none))
-}
 
 // A source in which some claim first appears, and what's at stake in checking it.
 pub data Lead {
