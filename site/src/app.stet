@@ -42,6 +42,11 @@ view Page() {
   >
     <Masthead/>
     <main>
+      if desk.is_unreadable {
+        <p class="alert warning" role="alert">
+          "The work that was saved in this browser can't be read, so this is the example. If you downloaded your objects, open those files."
+        </p>
+      }
       if desk.dossier is some(dossier) {
         <Workspace key={dossier.id} dossier={dossier}/>
       } else {

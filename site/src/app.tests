@@ -75,3 +75,22 @@ test "nothing that a person does at random breaks the page" {
   set_time_limit(120s)
   open_tab("/").run_random_steps(120)
 }
+
+test "the page says so if what was saved can't be read, and keeps that text" {
+  tab = open_blank_tab()
+  tab.store(:local, "shelf", "damaged")
+  tab.visit("/")
+  expect tab.has_text(css(".alert"), "can't be read")
+  tab.click("Doubt {letter}")
+  expect not tab.is_visible(css(".alert")) and tab.stored(:local, "shelf.unread") == "damaged"
+}
+
+test "the page says so if it can't save, and the work can still be downloaded" {
+  tab = open_tab("/")
+  tab.set_storage_full(true)
+  tab.click("Doubt {letter}")
+  tab.click("Doubt Our draft for lot 42")
+  expect tab.has_text(css("#notices"), "couldn't be saved") and figures(tab) == [99, 28, 23, 0]
+  tab.click("Download this object")
+  expect tab.downloads().size == 1
+}
