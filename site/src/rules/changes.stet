@@ -1,6 +1,6 @@
 // The changes that a researcher can make to an outline. Each builds a new one, so a change that's
 // refused leaves nothing half done.
-import ./outline { Entry, Outline, Refusal }
+import ./outline { Entry, Outline, Refusal, differs_only_by_doubt }
 import ./source { Owner, Source, SourceId, Tenure }
 
 // Whether the entry is the source that has this id, or descends from it.
@@ -42,6 +42,12 @@ pub fn with_move(outline: Outline, id: SourceId, parent: SourceId?) -> Outline {
 }
 
 pub fn with_doubt(outline: Outline, id: SourceId, is_doubted: Bool) -> Outline {
+  claim if outline.position_of(id) is some(at) {
+    succeeds
+      and differs_only_by_doubt(outline, result, at)
+      and result.entries[at].source.is_doubted == is_doubted
+  }
+
   var changed = outline
   changed.set_doubt(outline.position_of(id) else fail Refusal.missing, is_doubted)
   changed

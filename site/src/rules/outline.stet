@@ -21,6 +21,11 @@ pub type Outline { pub readonly entries: List<Entry> = [] }
         and entry.above == @entries[parent].above + [parent]
     }
   }
+  // Every line of descent begins at an original.
+  claim every entry in @entries {
+    if entry.above.first() is some(top) { @entries[top].source.relied_on is none }
+  }
+  // No two sources have the same id.
   claim every at, entry in @entries {
     every earlier in 0..at { @entries[earlier].source.id != entry.source.id }
   }

@@ -17,6 +17,15 @@ pub fn is_repeating(outline: Outline, entry: Entry, owner: Owner) -> Bool {
 }
 
 fn original_of(outline: Outline, entry: Entry) -> SourceId {
+  // It relied on nothing, and it's this source or one above it.
+  claim if outline.entries.has(entry) {
+    any at, top in outline.entries {
+      top.source.id == result
+        and top.source.relied_on is none
+        and (top == entry or entry.above.has(at))
+    }
+  }
+
   if entry.above.first() is some(top) { outline.entries[top].source.id } else { entry.source.id }
 }
 
