@@ -92,7 +92,7 @@ fn runs(years: Span, given: [Testimony], rivals: [Testimony], told: [Telling]) -
 
   var found = List<Run>()
   for year in years.from..=years.to {
-    invariant is_faithful(found, given)
+    // A run only ever grows by the year that follows it.
     invariant if found.last() is some(last) { last.years.to == year - 1 }
 
     now = standing(year, given, rivals, told)

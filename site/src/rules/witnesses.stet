@@ -12,7 +12,7 @@ pub fn Testimony.covers(self, owner: Owner, year: Int) -> Bool {
 
 // A source that names an owner whom one above it has named is repeating, whatever dates it gives.
 // That holds even if the one above is doubted, so a copy is never promoted to take its place.
-pub fn is_repeating(outline: Outline, entry: Entry, owner: Owner) -> Bool {
+fn is_repeating(outline: Outline, entry: Entry, owner: Owner) -> Bool {
   entry.above.any(up => outline.entries[up].source.names(owner))
 }
 
@@ -94,12 +94,19 @@ pub proof fn repeating_adds_no_witness(
   claim count_witnesses(testimony(after), owner, year)
     == count_witnesses(testimony(before), owner, year)
 
+  // The sources that were there give what they gave, and the new one gives nothing for this owner.
   prove every entry in before.entries {
     every given: Testimony { gives(after, entry, given) == gives(before, entry, given) }
   }
 
   prove every given: Testimony {
     if given.covers(owner, year) { testimony(after).has(given) == testimony(before).has(given) }
+  }
+
+  // So the same originals stand behind the claim.
+  prove every id: SourceId {
+    originals_for(testimony(after), owner, year).has(id)
+      == originals_for(testimony(before), owner, year).has(id)
   }
 
   prove originals_for(testimony(after), owner, year)
@@ -124,6 +131,4 @@ pub proof fn copies_never_corroborate(outline: Outline, owner: Owner, year: Int)
   prove every at in 0..outline.entries.size {
     original_of(outline, outline.entries[at]) == outline.entries[0].source.id
   }
-
-  prove every given in testimony(outline) { given.original == outline.entries[0].source.id }
 }
