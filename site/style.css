@@ -68,6 +68,7 @@ dialog h2 { font-size: 1.4rem }
   top: 0;
   z-index: 2;
   padding: 0.4rem var(--edge) 0.3rem;
+  border-bottom: 1px solid var(--border);
   border-radius: 10px 10px 0 0;
   background: var(--card);
 }
@@ -77,7 +78,7 @@ dialog h2 { font-size: 1.4rem }
 .whole .bar { height: 1.75rem }
 .whole strong { font: 600 1.1rem/1.2 var(--font-heading) }
 
-.lanes { margin: 0; padding: 0 var(--edge); list-style: none }
+.lanes { margin: 0; padding: 0.3rem var(--edge) 0; list-style: none }
 .lane { margin: 0; font-size: 0.85rem }
 .lane .owner { overflow: hidden; text-overflow: ellipsis; white-space: nowrap }
 

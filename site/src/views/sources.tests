@@ -90,3 +90,26 @@ test "a claim is drawn under the same years of the timeline, at any depth" {
   added = tab.bounding_boxes(css("[aria-level='6'] .stretch"))[0]
   expect (added.x - track.x).abs() < 1.0 and (added.width - track.width * 29.0 / 106.0).abs() < 1.0
 }
+
+test "a drag that's given up changes nothing" {
+  tab = open_tab("/")
+  tab.resize(1360, 1000)
+  tab.hover(row("Online collectors' database"))
+  tab.pointer_down()
+  for x in [30.0, 40.0] { tab.point_at(row("Harcourt & Vane sale"), x, 9.0) }
+  tab.press("escape")
+  tab.pointer_up()
+  expect titles_at(tab, 1).has("Online collectors' database") and tab.is_disabled("Undo")
+}
+
+test "a claim that passed through a doubted source is drawn as doubted" {
+  tab = open_tab("/")
+  tab.click("Doubt Reiss Gallery stock list")
+  expect tab.texts(css("[aria-level='3'] .telling.is-doubted")) == [
+    "Baron von Aldenhoven, probably c. 1950–1968: repeated, in doubt",
+    "Baron von Aldenhoven, c. 1945–1968: repeated, in doubt",
+    "Reiss Gallery, 1968–1974: repeated, in doubt",
+  ]
+  expect tab.texts(css("[aria-level='3'] .telling.first"))
+    == ["Ashby Collection, 1981–1988: starts here"]
+}

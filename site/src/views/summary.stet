@@ -43,6 +43,8 @@ view Figure(label: Str, years: Int, ...div) {
 
 const body = "M30 2H70V7C63 9 61 12 61 18V27C76 29 87 37 87 52C87 76 68 96 58 108C58 112 63 114 68 116V120H32V116C37 114 42 112 42 108C32 96 13 76 13 52C13 37 24 29 39 27V18C39 12 37 9 30 7Z"
 const handles = "M15 56C2 54 1 42 6 39M85 56C98 54 99 42 94 39"
+const foot_y = 120.0
+const height_per_percent = 1.18
 
 // The timeline again, from the foot to the lip. As on a restored pot, what's missing is plaster.
 view Vase(timeline: Timeline?) {
@@ -58,8 +60,8 @@ view Vase(timeline: Timeline?) {
             class="band-{run.standing.name}"
             x="0"
             width="100"
-            y={120.0 - scale.offset(run.years.to + 1) * 1.18}
-            height={scale.width(run.years) * 1.18}
+            y={foot_y - scale.offset(run.years.to + 1) * height_per_percent}
+            height={scale.width(run.years) * height_per_percent}
           />
         }
       </g>
