@@ -104,3 +104,13 @@ test "the vase has the same years, with the earliest at its foot" {
   expect (band.y - whole.y - whole.height * 60.0 / 106.0).abs() < 1.0
   expect (band.height - whole.height * 4.0 / 106.0).abs() < 1.0
 }
+
+test "the axis's years are over their places on the strip" {
+  tab = open_tab("/")
+  expect tab.texts(css(".tick")) == ["1940", "1960", "1980", "2000", "2020"]
+  track = tab.bounding_box(css(".whole .track"))
+  tick = tab.bounding_box(css(".tick", text: "1960"))
+  expect (tick.x + tick.width / 2.0 - track.x - track.width * 39.0 / 106.0).abs() < 1.0
+  expect (tab.bounding_box(css(".whole .unesco")).x - track.x - track.width * 49.0 / 106.0).abs()
+    < 1.0
+}

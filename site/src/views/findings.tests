@@ -1,5 +1,5 @@
 import test_tabs { css, open_tab }
-import ../reading { figures, letter }
+import ../reading { add_original, figures, letter }
 
 with test_tabs
 
@@ -44,4 +44,17 @@ test "a likely copy is nested with one press, and what it copied then stands alo
     == "Harcourt & Vane sale It alone supports 8 years. Repeated by 4 sources."
   tab.click("Show 1 more")
   expect tab.count(css(".leads li")) == 4
+}
+
+test "a new witness contradicts years that were only added in the retelling, and takes them" {
+  tab = open_tab("/")
+  add_original(tab, "Excavation diary", "1930", "The excavator", "1928", "1930")
+  expect tab.texts(css(".contradictions li:first-child :is(strong, p)")) == [
+    "1928–1930",
+    "The excavator, according to",
+    "Excavation diary",
+    "Baron von Aldenhoven, according to",
+    "Our draft for lot 42 (in the retelling)",
+  ]
+  expect figures(tab) == [99, 67, 23, 4]
 }

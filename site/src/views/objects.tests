@@ -82,3 +82,11 @@ test "a source isn't saved into another object if its own is deleted meanwhile" 
   expect one.texts(css(".problem")) == ["This object was deleted in another tab."]
   expect other.count(css(".source")) == 10
 }
+
+test "a source's card closes when another object is opened" {
+  tab = open_tab("/")
+  tab.click(css(".leads button", text: letter))
+  expect tab.is_visible(css(".source-card"))
+  pick_from_menu(tab, "Add the example")
+  expect not tab.is_visible(css(".source-card"))
+}
