@@ -17,7 +17,7 @@ It opens on an invented example. Press the **?** beside the dealer's letter, and
 2. **Nest it** under the source that it relied on, by dragging or with "Relied on" in its form. **Add a copy** begins a new source with the claims of the one that's open.
 3. **Doubt** a source. The timeline is redrawn, with its gaps, its contradictions and the sources most worth checking.
 
-Below the outline, each claim is followed from where it first appears through each retelling that dropped a "said to be" or a "circa", or added years. Work is saved in the browser, and any change can be undone. An object can be downloaded as a file, or copied as a plain report.
+Below the outline, each claim is followed from where it first appears through each retelling that dropped a "said to be" or a "circa", or added years. Work is saved in the browser, and the last 100 changes can be undone until the page is reloaded. An object can be downloaded as a file, or copied as a plain report.
 
 ## Open questions
 
@@ -45,11 +45,11 @@ All else is only tested. The strip and the owners' lanes are compared with a slo
 ## Smaller rules
 
 - Owners are the same if their names differ only in case or spacing. Any other spelling passes for a new claim, so the form says whether each claim is a repeat, and the pencil beside an owner merges two spellings.
-- Claims are in whole years, with both ends included. Two owners may share the year of a sale, but any more is a contradiction.
+- Claims are in whole years, with both ends included. Two owners may share the year of a sale, but any other overlap is a contradiction.
 - A source's date is a year, a month or a day. 1974 is neither before nor after March 1974. A source can't speak for years after its date, and the form refuses a date that hasn't come.
 - The timeline runs from the earliest claimed year to the latest source. The dashed line is the 1970 UNESCO Convention, and affects no count.
 - A contradiction names the sources that brought it in, and not their copies. Years that were added in a retelling can be in one, but only two witnesses make a year disputed on the timeline.
-- Sources are ranked by the years that rest on them alone, plus the years in which another witness disputes them. A doubted source is ranked by what clearing it would bring back.
+- Sources are ranked by the years that rest on them alone, plus the years in which another witness disputes them. A doubted source is ranked as if it had been cleared.
 - An original that gives an owner exactly the years of an earlier source is pointed out as a possible copy. It counts as a witness until it's nested.
 - Removing a source removes its copies, which would otherwise pass for witnesses. Sources at one level are in order of date.
 - An opened file becomes a new object. A change in another tab clears this tab's Undo.
