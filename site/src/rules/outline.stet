@@ -40,6 +40,9 @@ pub type Refusal =
 pub fn Outline.new() -> Outline { Outline {} }
 
 pub fn Outline.position_of(self, id: SourceId) -> Size? {
+  claim (result is none) == every entry in @entries { entry.source.id != id }
+  claim if result is some(at) { @entries[at].source.id == id }
+
   @entries.find_where(entry => entry.source.id == id)
 }
 
@@ -49,6 +52,8 @@ pub fn Outline.sources(self) -> List<Source> { @entries.map(entry => entry.sourc
 
 // The positions that would be above `source`, or none if what it relied on isn't here.
 pub fn Outline.line_above(self, source: Source) -> List<Size>? {
+  claim (result is none) == (source.relied_on is some(id) and @position_of(id) is none)
+
   parent_id = source.relied_on else return []
   parent = try @position_of(parent_id)
   @entries[parent].above + [parent]
