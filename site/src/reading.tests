@@ -30,8 +30,8 @@ pub fn start_object(tab: BrowserTab, title: Str) {
   tab.click("Save")
 }
 
-// Enters an original that makes one claim.
-pub fn add_original(tab: BrowserTab, title: Str, date: Str, owner: Str, from: Str, to: Str) {
+// Opens the form for a new source, and fills it in with one claim.
+pub fn type_source(tab: BrowserTab, title: Str, date: Str, owner: Str, from: Str, to: Str) {
   tab.click("Add a source")
   for (field, text) in [
     ("Title", title),
@@ -42,6 +42,10 @@ pub fn add_original(tab: BrowserTab, title: Str, date: Str, owner: Str, from: St
   ] {
     tab.type(field, text)
   }
+}
 
+// Enters an original that makes one claim.
+pub fn add_original(tab: BrowserTab, title: Str, date: Str, owner: Str, from: Str, to: Str) {
+  type_source(tab, title, date, owner, from, to)
   tab.click("Save")
 }
