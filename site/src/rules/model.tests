@@ -4,18 +4,25 @@ import ./changes
 import ./leads { leads }
 import ./outline { Outline }
 import ./samples { document, held }
-import ./source { Source, Tenure }
+import ./source { Owner, Source, Tenure }
 import ./tellings { tellings }
 import ./timeline { Run, Standing, Timeline }
 
 // With so few ids, owners and years, random steps often meet.
 type Id = Int where 0 <= it <= 5
-type Name = ann | bo | cy
 type Early = Int where 1990 <= it <= 1996
 type When = Int where 0 <= it <= 4
+type Way = Int where 0 <= it <= 2
+
+// The model knows an owner by this table, and not by a key.
+table Name | spellings: List<Text> {
+  ann      | ["Ann Lee", "ANN LEE", "annlee"]
+  bo       | ["B. O. Lee", "B.O. Lee", "b . o . lee"]
+  cy       | ["Cy d'Este", "cy d’este", "Cy D‘ Este"]
+}
 
 type Step =
-  | put(Id, When, List<(Name, Early, Early)>, Id?)
+  | put(Id, When, List<(Name, Way, Early, Early)>, Id?)
   | nest(Id, Id?)
   | doubt(Id, Bool)
   | remove(Id)
@@ -25,7 +32,8 @@ const dates: List<Text> = ["1996", "1997-03", "1997", "1997-06", "1998"]
 fn apply(outline: Outline, step: Step) -> Outline {
   match step {
     :put(id, when, spells, under) => {
-      tenures = spells.first_items(3).map(((name, a, b)) => held(name.name, min(a, b), max(a, b)))
+      tenures = spells.first_items(3)
+        .map(((name, way, a, b)) => held(name.spellings[way], min(a, b), max(a, b)))
       changes.with_source(
         outline,
         document(id, dates[when], tenures, under: under.map(up => Int(up))),
@@ -42,11 +50,15 @@ fn ancestors(sources: [Source], source: Source) -> List<Source> {
   ancestors(sources, parent) + [parent]
 }
 
-fn mentions(source: Source, name: Str) -> Bool {
-  source.tenures.any(tenure => tenure.owner.name == name)
+fn who(owner: Owner) -> Name {
+  Name.all.first_where(name => name.spellings.has(owner.name)) else panic("not in the table")
 }
 
-data Said { top: Int, name: Text, from: Int, to: Int, is_copied: Bool, is_doubted: Bool }
+fn mentions(source: Source, name: Name) -> Bool {
+  source.tenures.any(tenure => who(tenure.owner) == name)
+}
+
+data Said { top: Int, name: Name, from: Int, to: Int, is_copied: Bool, is_doubted: Bool }
 
 fn said_of(sources: [Source], year: Int) -> List<Said> {
   sources.flat_map(source => {
@@ -55,18 +67,18 @@ fn said_of(sources: [Source], year: Int) -> List<Said> {
       .filter(tenure => tenure.years.from <= year <= tenure.years.to)
       .map(tenure => Said {
         top: line.first()?.id else source.id,
-        name: tenure.owner.name,
+        name: who(tenure.owner),
         from: tenure.years.from,
         to: tenure.years.to,
-        is_copied: line.any(up => mentions(up, tenure.owner.name)),
+        is_copied: line.any(up => mentions(up, who(tenure.owner))),
         is_doubted: source.is_doubted
-          or line.any(up => up.is_doubted and mentions(up, tenure.owner.name)),
+          or line.any(up => up.is_doubted and mentions(up, who(tenure.owner))),
       })
   })
 }
 
 // The standing of a year for one owner, or with none for the object.
-fn model_standing(sources: [Source], year: Int, name: Str?) -> Standing {
+fn model_standing(sources: [Source], year: Int, name: Name?) -> Standing {
   everyone = said_of(sources, year)
   said = everyone.filter(one => name is none or name == one.name)
   witnesses = said.filter(one => not one.is_copied and not one.is_doubted)
@@ -102,10 +114,12 @@ fn check(outline: Outline) {
   }
 
   timeline = Timeline.of(outline) else return
+  expect timeline.lanes.size
+    == Name.all.count(name => sources.any(source => mentions(source, name)))
   for year in 1989..=1999 {
     expect standing_in(timeline.overall, year) == model_standing(sources, year, none)
     for lane in timeline.lanes {
-      expect standing_in(lane.runs, year) == model_standing(sources, year, lane.owner.name)
+      expect standing_in(lane.runs, year) == model_standing(sources, year, who(lane.owner))
     }
   }
 
@@ -119,9 +133,9 @@ fn check(outline: Outline) {
 
 test "the timeline agrees with the model after any edits" (steps: List<Step>) {
   var outline = Outline.of([
-    document(0, "1996", [held("ann", 1990, 1993)]),
-    document(1, "1997", [held("ann", 1990, 1995)], under: 0),
-    document(2, "1997-06", [held("bo", 1993, 1996)]),
+    document(0, "1996", [held("Ann Lee", 1990, 1993)]),
+    document(1, "1997", [held("Ann Lee", 1990, 1995)], under: 0),
+    document(2, "1997-06", [held("B. O. Lee", 1993, 1996)]),
   ])
 
   for step in steps.first_items(12) {
