@@ -30,7 +30,7 @@ The brief leaves these open. The page takes the cautious answer to the first two
 
 ## The rules, and what's proved
 
-**Repeating a claim never adds an independent witness.** It's proved that the witnesses to an owner are just the undoubted sources that name that owner when nothing above them does, that adding a source which repeats an owner leaves that owner's count the same in every year, and that one original and its copies never make two witnesses. Matching owners by their names is only tested.
+**Repeating a claim never adds an independent witness.** It's proved that the witnesses to an owner are just the undoubted sources that name that owner when nothing above them does, that adding a source which repeats an owner leaves that owner's count the same in every year, and that one original and its copies never make two witnesses. Matching owners by their names is only tested, on names that are drawn in any case, spacing and apostrophes.
 
 **A source can't descend from a later one.** It's proved that no outline can have a source below a later one, at any distance, or below itself. That covers dragging, editing and opening a file. It's also proved that adding a source to an outline is refused only for a later source above it, a missing parent or a repeated id. That a move or an edit keeps all the other sources is only tested.
 
@@ -44,7 +44,8 @@ All else is only tested. The strip and the owners' lanes are compared with a slo
 
 ## Smaller rules
 
-- Owners are the same if their names differ only in case or spacing. Any other spelling passes for a new claim, so the form says whether each claim is a repeat, and the pencil beside an owner merges two spellings.
+- Owners are the same if their names differ only in case, in spaces (more, fewer or none), or in a straight or curly apostrophe (' ’ ‘ ʼ). Names are shown with their spaces, and saved work is counted by this rule whenever it was written.
+- Any other spelling is another owner until it's merged, even if it differs only by a period, a hyphen or an accent, or by Turkish İ for i or I for ı. It passes for a new claim, so the form says whether each claim is a repeat, and the pencil beside an owner merges two spellings.
 - Claims are in whole years, with both ends included. Two owners may share the year of a sale, but any other overlap is a contradiction.
 - A source's date is a year, a month or a day. 1974 is neither before nor after March 1974. A source can't speak for years after its date, and the form refuses a date that hasn't come.
 - The timeline runs from the earliest claimed year to the latest source. The dashed line is the 1970 UNESCO Convention, and affects no count.

@@ -10,7 +10,7 @@ import ./rules/leads { leads }
 import ./rules/outline { Outline, Refusal }
 import ./rules/scale { Scale }
 import ./rules/shelf { Dossier, Shelf }
-import ./rules/source { Owner, Source, SourceId }
+import ./rules/source { NameKey, Owner, Source, SourceId }
 import ./rules/tellings { tellings }
 import ./rules/timeline { Timeline }
 import ./rules/trails { trails }
@@ -48,9 +48,11 @@ pub live can_redo = @history.can_redo()
 
 // The owners' names that a person who has typed this much may be after.
 pub fn owner_names_like(typed: Str) -> List<Text> {
+  wanted = NameKey.of(typed)
   @claim_trails
-    .map(trail => trail.owner.name)
-    .filter(name => name != typed and text_search.contains(name, typed))
+    .map(trail => trail.owner)
+    .filter(owner => owner.name != typed and text_search.contains(owner.key.text, wanted.text))
+    .map(owner => owner.name)
 }
 
 pub fn select(id: SourceId?) { @selected_id = id }

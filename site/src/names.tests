@@ -1,4 +1,5 @@
 // Which names the page takes for one owner.
+import json
 import test_tabs { BrowserTab, css, open_blank_tab, open_tab, role }
 import ./reading { add_original, figures, start_object, strip, type_source }
 
@@ -48,6 +49,10 @@ test "work that was saved earlier is counted by the same rule" {
   tab.store(:local, "shelf", "\{\"dossiers\":[{earlier_work}]}")
   tab.visit("/")
   expect figures(tab) == [39, 19, 0, 0]
+
+  // Each source keeps the name as it wrote it.
+  tab.click("Download this object")
+  expect tab.downloads().map(file => file.text()) == [json.pretty(earlier_work)]
 }
 
 test "two originals agree on an owner, whether the apostrophe is straight or curly" {

@@ -2,15 +2,24 @@
 import unicode
 import ./dates { DocumentDate, Span }
 
+// What's left of a name without its case, its spaces and the shape of its apostrophes.
+pub type NameKey { pub readonly text: Text }
+
+pub fn NameKey.of(name: Str) -> NameKey {
+  folded = unicode.name_key(unicode.words(name).join(""))
+  NameKey { text: folded.replace("’", "'").replace("‘", "'").replace("ʼ", "'") }
+}
+
 // Someone who is said to have owned the object. Sources mean the same owner if the keys are equal,
-// so a change of case or spacing can't pass a repetition off as a new claim.
-pub type Owner { pub readonly name: Text, pub readonly key: Text }
+// so a change of case, spacing or apostrophe can't pass a repetition off as a new claim. Only the
+// name is saved, and the key is worked out as it's read.
+pub type Owner { pub readonly name: Text, pub readonly key: NameKey }
 
 // Returns none for a blank name.
 pub fn Owner.named(typed: Str) -> Owner? {
   name = unicode.words(typed).map(word => Text(word)).join(" ")
   if name.is_empty() { return none }
-  Owner { name, key: unicode.name_key(name) }
+  Owner { name, key: NameKey.of(name) }
 }
 
 pub Owner is StandIn {

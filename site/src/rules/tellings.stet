@@ -1,7 +1,7 @@
 // Traces each claim back to where it first appears, and notes how it changed on the way.
 import ./dates { Span }
 import ./outline { Entry, Outline }
-import ./source { Owner, Source, SourceId, Tenure, Wording }
+import ./source { NameKey, Owner, Source, SourceId, Tenure, Wording }
 
 // A way in which a copy is more confident than what it copied.
 pub type Growth = firmer(from: Wording, to: Wording) | lost_circa | added(years: Span)
@@ -95,7 +95,7 @@ fn growth(before: Tenure, after: Tenure, new_years: [Span]) -> List<Growth> {
 
 // Each owner once, in the order in which they're said to have had the object.
 pub fn owners(all: [Telling]) -> List<Owner> {
-  var found = Map<Text, Owner>()
+  var found = Map<NameKey, Owner>()
   for telling in all.sorted_by(
     told => (not told.is_first(), told.tenure.years.from, told.tenure.years.to)
   ) {
