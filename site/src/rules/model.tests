@@ -58,7 +58,7 @@ fn mentions(source: Source, name: Name) -> Bool {
   source.tenures.any(tenure => who(tenure.owner) == name)
 }
 
-data Said { top: Int, name: Name, from: Int, to: Int, is_copied: Bool, is_doubted: Bool }
+data Said { id: Int, top: Int, name: Name, from: Int, to: Int, is_copied: Bool, is_doubted: Bool }
 
 fn said_of(sources: [Source], year: Int) -> List<Said> {
   sources.flat_map(source => {
@@ -66,6 +66,7 @@ fn said_of(sources: [Source], year: Int) -> List<Said> {
     source.tenures
       .filter(tenure => tenure.years.from <= year <= tenure.years.to)
       .map(tenure => Said {
+        id: source.id,
         top: line.first()?.id else source.id,
         name: who(tenure.owner),
         from: tenure.years.from,
@@ -83,7 +84,9 @@ fn model_standing(sources: [Source], year: Int, name: Name?) -> Standing {
   said = everyone.filter(one => name is none or name == one.name)
   witnesses = said.filter(one => not one.is_copied and not one.is_doubted)
   rivals = everyone.filter(one => not one.is_copied and not one.is_doubted)
-  if witnesses.any(a => rivals.any(b => a.name != b.name and a.to > b.from and b.to > a.from)) {
+  if witnesses.any(
+    a => rivals.any(b => a.id != b.id and a.name != b.name and a.to > b.from and b.to > a.from)
+  ) {
     return :contested
   }
 

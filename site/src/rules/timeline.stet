@@ -24,6 +24,14 @@ pub data Timeline { years: Span, overall: List<Run>, lanes: List<Lane> }
 // Returns none if no source makes a claim.
 pub fn Timeline.of(outline: Outline) -> Timeline? {
   claim if result is some(timeline) { is_faithful(timeline.overall, testimony(outline)) }
+  claim if result is some(timeline) {
+    marks_disputes(timeline.overall, testimony(outline), testimony(outline))
+      and every lane in timeline.lanes { marks_its_disputes(lane, testimony(outline)) }
+  }
+  // Nobody is sent looking for a second document that doesn't exist.
+  claim if result is some(timeline) and outline.entries.size == 1 {
+    every run in timeline.overall { run.standing != :contested }
+  }
 
   (given, told) = (testimony(outline), tellings(outline))
   years = Span {
@@ -47,7 +55,33 @@ spec fn is_faithful(runs: [Run], given: [Testimony]) -> Bool {
   }
 }
 
+// Two different sources give the object two owners in this year, and not just by a sale in it.
+spec fn are_at_odds(a: Testimony, b: Testimony, year: Int) -> Bool {
+  (one, other) = (a.tenure.years, b.tenure.years)
+  a.witness != b.witness
+    and a.tenure.owner.key != b.tenure.owner.key
+    and one.has(year)
+    and other.has(year)
+    and one.to != other.from
+    and other.to != one.from
+}
+
+// A run is shown as disputed just when, in each of its years, a rival is at odds with a witness.
+spec fn marks_disputes(runs: [Run], given: [Testimony], rivals: [Testimony]) -> Bool {
+  every run in runs {
+    every year in run.years.from..=run.years.to {
+      (run.standing == :contested) == any a in given { any b in rivals { are_at_odds(a, b, year) } }
+    }
+  }
+}
+
+spec fn marks_its_disputes(lane: Lane, given: [Testimony]) -> Bool {
+  marks_disputes(lane.runs, given.filter(one => one.tenure.owner.key == lane.owner.key), given)
+}
+
 fn lane(years: Span, owner: Owner, given: [Testimony], told: [Telling]) -> Lane {
+  claim marks_its_disputes(result, given)
+
   own_given = given.filter(one => one.tenure.owner.key == owner.key)
   own_told = told.filter(telling => telling.tenure.owner.key == owner.key)
   Lane {
@@ -60,6 +94,7 @@ fn lane(years: Span, owner: Owner, given: [Testimony], told: [Telling]) -> Lane 
 // testimony that might contradict it.
 fn standing(year: Int, given: [Testimony], rivals: [Testimony], told: [Telling]) -> Standing {
   claim result.is_supported == any one in given { one.tenure.years.has(year) }
+  claim (result == :contested) == any a in given { any b in rivals { are_at_odds(a, b, year) } }
   claim if result == :corroborated {
     any a in given {
       any b in given {
@@ -88,7 +123,7 @@ fn is_disputed(tenure: Tenure, year: Int, rivals: [Testimony]) -> Bool {
 
 // Joins neighboring years that have the same standing.
 fn runs(years: Span, given: [Testimony], rivals: [Testimony], told: [Telling]) -> List<Run> {
-  claim is_faithful(result, given)
+  claim is_faithful(result, given) and marks_disputes(result, given, rivals)
 
   var found = List<Run>()
   for year in years.from..=years.to {
