@@ -38,6 +38,8 @@ The brief leaves these open. The page takes the cautious answer to the first two
 
 **The page never declares an object authentic.** It has no such verdict, and its summary always says so. That's only tested, on an unbroken and corroborated history. It's proved that a copied report ends with the same warning.
 
+**A year is disputed only between two different sources.** It's proved that a year is marked as disputed, on the main strip and in each owner's lane, just when two different sources are witnesses to different owners in it, other than as the year of a sale. So the strip of an object with one source has no disputed year. Counting those years for the summary, and listing them in the report, is only tested.
+
 It's also proved that each run of years on the timeline's main strip is marked as supported if every year in it has a witness, and as unsupported if none does, and that no run is mixed.
 
 All else is only tested. The strip and the owners' lanes are compared with a slow model over random edits, and so are the years that rest on each source alone. The totals, contradictions, changes of wording, ranking, forms, files, saving and drawing have tests with answers worked out by hand.
@@ -49,7 +51,7 @@ All else is only tested. The strip and the owners' lanes are compared with a slo
 - Claims are in whole years, with both ends included. Two owners may share the year of a sale, but any other overlap is a contradiction.
 - A source's date is a year, a month or a day. 1974 is neither before nor after March 1974. A source can't speak for years after its date, and the form refuses a date that hasn't come.
 - The timeline runs from the earliest claimed year to the latest source. The dashed line is the 1970 UNESCO Convention, and affects no count.
-- A contradiction names the sources that brought it in, and not their copies. Years that were added in a retelling can be in one, but only two witnesses make a year disputed on the timeline.
+- A contradiction names the sources that brought it in, and not their copies. Years that were added in a retelling can be in one, and so can a source that contradicts only itself. Neither makes a year disputed. That takes witnesses in two different sources, whether or not they descend from one original.
 - Sources are ranked by the years that rest on them alone, plus the years in which another witness disputes them. A doubted source is ranked as if it had been cleared.
 - An original that gives an owner exactly the years of an earlier source is pointed out as a possible copy. It counts as a witness until it's nested.
 - Removing a source removes its copies, which would otherwise pass for witnesses. Sources at one level are in order of date.

@@ -1,7 +1,7 @@
 // What stands behind each year of the object's history.
 import ./dates { Span, Year }
 import ./outline { Outline }
-import ./source { Owner, Tenure }
+import ./source { Owner }
 import ./tellings { Telling, owners, tellings }
 import ./witnesses { Testimony, count_witnesses, testimony }
 
@@ -28,6 +28,7 @@ pub fn Timeline.of(outline: Outline) -> Timeline? {
     marks_disputes(timeline.overall, testimony(outline), testimony(outline))
       and every lane in timeline.lanes { marks_its_disputes(lane, testimony(outline)) }
   }
+
   // Nobody is sent looking for a second document that doesn't exist.
   claim if result is some(timeline) and outline.entries.size == 1 {
     every run in timeline.overall { run.standing != :contested }
@@ -70,7 +71,9 @@ spec fn are_at_odds(a: Testimony, b: Testimony, year: Int) -> Bool {
 spec fn marks_disputes(runs: [Run], given: [Testimony], rivals: [Testimony]) -> Bool {
   every run in runs {
     every year in run.years.from..=run.years.to {
-      (run.standing == :contested) == any a in given { any b in rivals { are_at_odds(a, b, year) } }
+      (run.standing == :contested) == any a in given {
+        any b in rivals { are_at_odds(a, b, year) }
+      }
     }
   }
 }
@@ -94,7 +97,10 @@ fn lane(years: Span, owner: Owner, given: [Testimony], told: [Telling]) -> Lane 
 // testimony that might contradict it.
 fn standing(year: Int, given: [Testimony], rivals: [Testimony], told: [Telling]) -> Standing {
   claim result.is_supported == any one in given { one.tenure.years.has(year) }
-  claim (result == :contested) == any a in given { any b in rivals { are_at_odds(a, b, year) } }
+  claim (result == :contested) == any a in given {
+    any b in rivals { are_at_odds(a, b, year) }
+  }
+
   claim if result == :corroborated {
     any a in given {
       any b in given {
@@ -104,7 +110,7 @@ fn standing(year: Int, given: [Testimony], rivals: [Testimony], told: [Telling])
   }
 
   present = given.filter(one => one.tenure.years.has(year))
-  if present.any(one => is_disputed(one.tenure, year, rivals)) { return :contested }
+  if present.any(one => is_disputed(one, year, rivals)) { return :contested }
   if present.any(one => count_witnesses(present, one.tenure.owner, year) >= 2) {
     return :corroborated
   }
@@ -117,8 +123,13 @@ fn standing(year: Int, given: [Testimony], rivals: [Testimony], told: [Telling])
   if told.any(telling => telling.tenure.years.has(year)) { :doubted } else { :unclaimed }
 }
 
-fn is_disputed(tenure: Tenure, year: Int, rivals: [Testimony]) -> Bool {
-  rivals.any(rival => rival.tenure.years.has(year) and rival.tenure.contradicts(tenure))
+// A source can contradict itself, but it takes another to dispute it.
+fn is_disputed(one: Testimony, year: Int, rivals: [Testimony]) -> Bool {
+  rivals.any(rival => {
+    rival.witness != one.witness
+      and rival.tenure.years.has(year)
+      and rival.tenure.contradicts(one.tenure)
+  })
 }
 
 // Joins neighboring years that have the same standing.
