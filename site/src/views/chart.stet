@@ -72,7 +72,7 @@ view Runs(runs: [Run], scale: Scale) {
   }
 }
 
-pub view Bar(years: Span, scale: Scale, label: Str, ...span) {
+pub view Bar(years: Span, scale: Scale, label: Str, children: view(), ...span) {
   <span
     data-tip={label}
     style.left="{scale.offset(years.from)}%"
@@ -80,5 +80,6 @@ pub view Bar(years: Span, scale: Scale, label: Str, ...span) {
     ...
   >
     <span class="sr-only">{label}</span>
+    children()
   </span>
 }

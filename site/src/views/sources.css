@@ -40,13 +40,13 @@
 .telling.first:not(.is-doubted) { background: var(--single); box-shadow: 0 0 0 1px var(--card) }
 .telling.is-doubted { border-color: var(--doubted) }
 .bar.telling, .bar.stretch { top: auto; bottom: 0.3rem; height: 0.7rem; translate: none }
-.bar.telling { container-type: inline-size }
 
 /* The owner's name goes over a bar that has room for some of it. */
-.bar.telling::after {
+.bar-name { position: absolute; inset: auto 0.3rem 100% 0; container-type: inline-size }
+
+.bar-name::after {
   content: attr(data-owner) / "";
-  position: absolute;
-  inset: auto 0.3rem 100% 0;
+  display: block;
   overflow: hidden;
   font-size: 0.66rem;
   line-height: 0.95rem;
@@ -55,8 +55,8 @@
   white-space: nowrap;
 }
 
-@container (max-width: 2.2rem) {
-  .bar.telling::after { content: none }
+@container (max-width: 1.9rem) {
+  .bar-name::after { content: none }
 }
 
 @media (max-width: 40rem) {

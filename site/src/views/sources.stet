@@ -119,6 +119,7 @@ view ClaimBar(telling: Telling, scale: Scale) {
     class="bar telling"
     class.first={telling.is_first()}
     class.is-doubted={telling.is_doubted}
-    data-owner={tenure.owner.name}
-  />
+  >
+    <span class="bar-name" data-owner={tenure.owner.name}></span>
+  </Bar>
 }
