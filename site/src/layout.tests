@@ -1,6 +1,8 @@
 // Long titles and names have to stay where they belong.
 import json
-import test_tabs { BoundingBox, BrowserTab, css, open_blank_tab }
+import test_tabs { BoundingBox, BrowserTab, css, open_blank_tab, role, wait }
+import ./reading { pick_from_menu }
+import ./rules/dates { Year }
 import ./rules/outline { Outline }
 import ./rules/samples { document, held }
 import ./rules/shelf { Dossier, Shelf }
@@ -45,4 +47,107 @@ test "a trail shows a long title, its years and its badges, with none over anoth
   expect_apart(boxes)
   expect boxes.all(box => is_inside(box, panel))
   expect not tab.overflows_horizontally(parts) and not tab.overflows_horizontally(css("html"))
+}
+
+// Text that wraps at its spaces, and text that has nowhere to wrap, such as a file's name.
+const fillers: List<Text> = [" {sale}".repeat(3), "_of_Antiquities".repeat(20)]
+
+// Every text that a person enters is long, and each list of findings has something in it.
+fn open_filled_with(filler: Str) -> BrowserTab {
+  (baron, gallery) = ("Baron{filler}", "Gallery{filler}")
+  sources = [
+    document(1, "1974", [held(baron, 1950, 1968, wording: :rumored), held(gallery, 1968, 1974)]),
+    document(2, "1988", [held(baron, 1930, 1968), held("Ashby{filler}", 1960, 1988)], under: 1),
+    document(3, "1990", [held(gallery, 1968, 1974)]),
+  ]
+  open_with(
+    sources.map(source => Source { ..source, title: source.title + filler, note: filler }),
+    title: "Vase{filler}",
+  )
+}
+
+// Whatever text is drawn is in one of these. The chart's rows cut theirs short inside them.
+const blocks = "html, section, article, header, form, h1, h2, h3, p, li, small, button, dialog, .where, .about, [role=option], [role=tooltip], .toast, .toast > *"
+
+fn expect_nothing_spills(tab: BrowserTab, width: Int) {
+  expect not tab.overflows_horizontally(css(blocks))
+
+  // What floats over the page can leave the window without making it scroll.
+  for box in tab.bounding_boxes(css(blocks)) {
+    expect box.x >= 0.0 and box.x + box.width <= F64(width)
+  }
+}
+
+test "no long text spills out of its place, at any width" {
+  tab = open_filled_with(fillers[each(0..fillers.size)])
+  tab.click(css("[aria-level='2'] .title"))
+
+  // These are on each side of the widths at which the layout changes.
+  for width in [360, 390, 520, 560, 640, 641, 800, 830, 1024, 1025, 1120, 1121, 1200, 1360, 1920] {
+    tab.resize(width, 900)
+    expect_nothing_spills(tab, width)
+    expect_apart(tab.bounding_boxes(css(".trail :is(h3, .icon, .tally, .where > *, .what > *)")))
+  }
+}
+
+// All that shows a title or a name over the page.
+type Overlay = form | suggestions | renaming | menu | question | tooltip | toast
+
+fn show(tab: BrowserTab, overlay: Overlay, filler: Str) {
+  match overlay {
+    :form => {
+      tab.click(css("[aria-level='2'] .title"))
+      tab.click("Add a copy")
+      tab.click("Remove claim 2")
+      tab.type("Title", "Copy{filler}")
+      tab.type("Date", "1970")
+      tab.click("Save")
+      expect tab.count(css(".lineage, .problem"), showing: filler) == 2
+    }
+    :suggestions => {
+      tab.click("Add a source")
+      tab.type("Owner 1", "Baron")
+      expect tab.has_text(css(".floating-panel"), filler)
+    }
+    :renaming => tab.click("Rename or merge Baron{filler}")
+    :menu => tab.click("Objects")
+    :question => pick_from_menu(tab, "Delete this object…")
+    :tooltip => {
+      // If the page had to scroll to the bar, that could close the tooltip.
+      tab.resize(360, 4000)
+      tab.hover(css(".telling", showing: "Ashby"))
+      wait(1s)
+      expect tab.has_text(role(:tooltip), filler)
+    }
+    :toast => {
+      tab.add_file("Vase{filler}.json", "application/json", "".bytes)
+      tab.type(css("input[type=file]"), "Vase{filler}.json")
+      expect tab.has_text(css(".toast"), filler)
+    }
+  }
+}
+
+test "no long text spills out of a dialog, a menu or a message" {
+  set_time_limit(120s)
+  filler = fillers.join("")
+  tab = open_filled_with(filler)
+  tab.resize(360, 900)
+  show(tab, Overlay.all[each(0..Overlay.all.size)], filler)
+  expect_nothing_spills(tab, 360)
+  tab.resize(1360, 900)
+  expect_nothing_spills(tab, 1360)
+}
+
+test "the names over a source's bars are apart, however its claims overlap" {
+  // Each source has a pair of claims, which meet in every way that two runs of years can.
+  years = [1950, 1960, 1970, 1980]
+  spans = years.flat_map(from => years.filter(to => to >= from).map(to => (from, to)))
+  tab = open_with(spans.map(((from, to)) => document(from * 10_000 + to, "1980", [
+    held("Baron {sale}", 1960, 1970),
+    held("Gallery {sale}", Year(from), Year(to)),
+  ])))
+  tab.resize(each(1360, 360), 2400)
+  names = tab.bounding_boxes(css(".bar-name")).filter(name => name.height > 0.0)
+  expect_apart(names)
+  expect names.size >= spans.size
 }
