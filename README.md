@@ -42,7 +42,7 @@ The brief leaves these open. The page takes the cautious answer to the first two
 
 It's also proved that each run of years on the timeline's main strip is marked as supported if every year in it has a witness, and as unsupported if none does, and that no run is mixed.
 
-All else is only tested. The strip and the owners' lanes are compared with a slow model over random edits, and so are the years that rest on each source alone. The totals, contradictions, changes of wording, ranking, forms, files, saving and drawing have tests with answers worked out by hand.
+All else is only tested. The strip and the owners' lanes are compared with a slow model over random edits, and so are the years that rest on each source alone. The totals, contradictions, changes of wording, ranking, forms, files, saving and drawing have tests with answers worked out by hand. Long titles and names are measured in Chromium, on the page at 15 widths from 360 to 1920 pixels, and in its dialogs, menus and messages at two.
 
 ## Smaller rules
 
@@ -55,6 +55,7 @@ All else is only tested. The strip and the owners' lanes are compared with a slo
 - Sources are ranked by the years that rest on them alone, plus the years in which another witness disputes them. A doubted source is ranked as if it had been cleared.
 - An original that gives an owner exactly the years of an earlier source is pointed out as a possible copy. It counts as a witness until it's nested.
 - Removing a source removes its copies, which would otherwise pass for witnesses. Sources at one level are in order of date.
+- However long a title or a name is, it covers no other text and doesn't widen the page, at any width from 360 pixels up. It wraps, except in a field or a row of the chart, which cuts it short. A name over a bar stops where the source's next bar begins, and of bars that begin together only the longest is named.
 - An opened file becomes a new object. A change in another tab clears this tab's Undo.
 
 ## The code

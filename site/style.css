@@ -22,6 +22,11 @@ html { scroll-padding-top: 6rem }
 h2 { margin: 0; font: 600 1.1rem/1.2 var(--font-heading); letter-spacing: 0 }
 dialog h2 { font-size: 1.4rem }
 
+/* These quote titles and names, which may have no space to wrap at. */
+dialog, .floating-panel, .toast { overflow-wrap: anywhere }
+.floating-panel :is([role="option"], [role="menuitemradio"]) { padding-block: 0.25rem; white-space: normal }
+.floating-panel [role="menuitemradio"]::after { flex: none }
+
 .page { max-width: 96rem; margin: 0 auto; padding: 0 1.5rem 3rem }
 .page > main { display: grid; grid-template-columns: minmax(0, 1fr); gap: 1rem; padding: 0 }
 

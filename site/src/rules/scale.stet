@@ -27,6 +27,27 @@ pub fn Scale.ticks(self) -> List<Int> {
   ticks
 }
 
+// The percentage of `bars[at]` that its name can take before the next bar of its row begins. Of
+// bars that begin together, only the longest has any room.
+pub fn room_for_name(bars: [Span], at: Size) -> F64 {
+  own = bars[at]
+  var years = own.length()
+  for position, other in bars {
+    if (other.from, other.to, position) > (own.from, own.to, at) {
+      years = min(years, other.from - own.from)
+    }
+  }
+
+  F64(years) * 100.0 / F64(own.length())
+}
+
+test "a name stops where the next bar begins" {
+  bars = [(1959, 1959), (1959, 1970), (1950, 1959), (1980, 1990), (1980, 1990)].map(
+    ((from, to)) => Span { from, to }
+  )
+  expect [0, 1, 2, 3, 4].map(at => room_for_name(bars, at)) == [0.0, 100.0, 90.0, 0.0, 100.0]
+}
+
 test "the years fill the axis, and it's marked at round numbers" {
   scale = Scale.around(Span { from: 1921, to: 2020 })
   expect scale.ticks() == [1940, 1960, 1980, 2000, 2020]

@@ -1,5 +1,6 @@
 .source-link {
   display: inline;
+  flex-shrink: 1;
   font: inherit;
   color: inherit;
   text-align: start;

@@ -5,7 +5,7 @@ import extra/tree_view
 import extra/tree_view/movable
 import extra/viewers/trees
 import ../desk
-import ../rules/scale { Scale }
+import ../rules/scale { Scale, room_for_name }
 import ../rules/source { Source, SourceId }
 import ../rules/tellings { Telling }
 import ./chart { Bar, Track }
@@ -90,15 +90,17 @@ view SourceRow(source: Source) {
     </span>
     if desk.scale is some(scale) {
       <Track scale={scale}>
-        for at, telling in desk.told.filter(telling => telling.source == source.id) key at {
-          <ClaimBar telling={telling} scale={scale}/>
+        told = desk.told.filter(telling => telling.source == source.id)
+        bars = told.map(telling => telling.tenure.years)
+        for at, telling in told key at {
+          <ClaimBar telling={telling} scale={scale} name_width={room_for_name(bars, at)}/>
         }
       </Track>
     }
   </div>
 }
 
-view ClaimBar(telling: Telling, scale: Scale) {
+view ClaimBar(telling: Telling, scale: Scale, name_width: F64) {
   tenure = telling.tenure
   role = if telling.is_first() { "starts here" } else { "repeated" }
   doubt = if telling.is_doubted { ", in doubt" } else { "" }
@@ -120,6 +122,6 @@ view ClaimBar(telling: Telling, scale: Scale) {
     class.first={telling.is_first()}
     class.is-doubted={telling.is_doubted}
   >
-    <span class="bar-name" data-owner={tenure.owner.name}></span>
+    <span class="bar-name" style.max-width="{name_width}%" data-owner={tenure.owner.name}></span>
   </Bar>
 }
