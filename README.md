@@ -19,14 +19,12 @@ It opens on an invented example. Press the **?** beside the dealer's letter, and
 
 Below the outline, each claim is followed from where it first appears through each retelling that dropped a "said to be" or a "circa", or added years. Work is saved in the browser, and the last 100 changes can be undone until the page is reloaded. An object can be downloaded as a file, or copied as a plain report.
 
-## Open questions
+## What counts as a witness
 
-The brief leaves these open. The page takes the cautious answer to the first two.
-
-- **Can a copy be a witness?** Only to an owner whom no source above it names, as a sale catalog is to its own consignor. Years that it adds to an inherited claim have no support, even if it knew them at first hand. If it did, enter that knowledge as a separate original.
-- **Are two copies of one original independent?** No, even on a claim that the original didn't make. Together they're one witness.
-- **Is one witness "independent support"?** Yes, however hedged its words. Years with two are shown apart, as corroborated. Years on which witnesses disagree still count as supported, and are shown apart too.
-- **What if a source relied on two others?** It has one place in the outline, so enter it twice, each time with the claims that it took from there.
+- **A copy is a witness only to an owner whom no source above it names,** as a sale catalog is to its own consignor. Years that it adds to an inherited claim have no support, even if it knew them at first hand. If it did, enter that knowledge as a separate original.
+- **Two copies of one original aren't independent,** even on a claim that the original didn't make. Together they're one witness.
+- **One witness is independent support,** however hedged its words. Years with two are shown apart, as corroborated. Years on which witnesses disagree still count as supported, and are shown apart too.
+- **A source that relied on two others is entered twice,** since it has one place in the outline. Each entry has the claims that it took from there. Its own claims go in only one of the two, since it would otherwise corroborate itself. The page can't tell that two entries are one source, so that's up to you.
 
 ## The rules, and what's proved
 
