@@ -30,6 +30,10 @@ fn original_of(outline: Outline, entry: Entry) -> SourceId {
 }
 
 fn testimony_of(outline: Outline, entry: Entry) -> List<Testimony> {
+  claim if outline.entries.has(entry) {
+    every given: Testimony { result.has(given) == gives(outline, entry, given) }
+  }
+
   if entry.source.is_doubted { return [] }
   entry.source.tenures
     .filter(tenure => not is_repeating(outline, entry, tenure.owner))
