@@ -36,7 +36,7 @@ Below the outline, each claim is followed from where it first appears through ea
 
 **The page never declares an object authentic.** It has no such verdict, and its summary always says so. That's only tested, on an unbroken and corroborated history. It's proved that a copied report ends with the same warning.
 
-**A year is disputed only between two different sources.** It's proved that a year is marked as disputed, on the main strip and in each owner's lane, just when two different sources are witnesses to different owners in it, other than as the year of a sale. So the strip of an object with one source has no disputed year. Counting those years for the summary, and listing them in the report, is only tested.
+**A year is disputed only between two different sources.** It's proved that each run of years on the main strip is marked as disputed just when, in each of its years, two different sources are witnesses to different owners, other than as seller and buyer. The same is proved of each owner's lane, where one of the two has to speak for that owner. So the strip of an object with one source has no disputed year. That no run is left out is only tested, and so are the summary's count and the report's list.
 
 It's also proved that each run of years on the timeline's main strip is marked as supported if every year in it has a witness, and as unsupported if none does, and that no run is mixed.
 
