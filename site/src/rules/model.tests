@@ -1,25 +1,17 @@
 // Compares the rules with a slow model, which is written from the brief and follows `relied_on`
 // by itself, over outlines that random edits have built.
 import ./changes
+import ./drawn { Early, Name, Sketch, Way, ancestors, drawn, is_in_doubt, mentions, who }
 import ./leads { leads }
 import ./outline { Outline }
 import ./samples { document, held }
-import ./source { Owner, Source, Tenure }
+import ./source { Source }
 import ./tellings { tellings }
 import ./timeline { Run, Standing, Timeline }
 
-// With so few ids, owners and years, random steps often meet.
+// With so few ids and dates, random steps often meet.
 type Id = Int where 0 <= it <= 5
-type Early = Int where 1990 <= it <= 1996
 type When = Int where 0 <= it <= 4
-type Way = Int where 0 <= it <= 2
-
-// The model knows an owner by this table, and not by a key.
-table Name | spellings: List<Text> {
-  ann      | ["Ann Lee", "ANN LEE", "annlee"]
-  bo       | ["B. O. Lee", "B.O. Lee", "b . o . lee"]
-  cy       | ["Cy d'Este", "cy d’este", "Cy D‘ Este"]
-}
 
 type Step =
   | put(Id, When, List<(Name, Way, Early, Early)>, Id?)
@@ -45,19 +37,6 @@ fn apply(outline: Outline, step: Step) -> Outline {
   }
 }
 
-fn ancestors(sources: [Source], source: Source) -> List<Source> {
-  parent = sources.first_where(other => source.relied_on == other.id) else return []
-  ancestors(sources, parent) + [parent]
-}
-
-fn who(owner: Owner) -> Name {
-  Name.all.first_where(name => name.spellings.has(owner.name)) else panic("not in the table")
-}
-
-fn mentions(source: Source, name: Name) -> Bool {
-  source.tenures.any(tenure => who(tenure.owner) == name)
-}
-
 data Said { id: Int, top: Int, name: Name, from: Int, to: Int, is_copied: Bool, is_doubted: Bool }
 
 fn said_of(sources: [Source], year: Int) -> List<Said> {
@@ -72,8 +51,7 @@ fn said_of(sources: [Source], year: Int) -> List<Said> {
         from: tenure.years.from,
         to: tenure.years.to,
         is_copied: line.any(up => mentions(up, who(tenure.owner))),
-        is_doubted: source.is_doubted
-          or line.any(up => up.is_doubted and mentions(up, who(tenure.owner))),
+        is_doubted: is_in_doubt(sources, source, who(tenure.owner)),
       })
   })
 }
@@ -148,4 +126,8 @@ test "the timeline agrees with the model after any edits" (steps: List<Step>) {
     // Saving and loading loses nothing.
     expect Outline.from_stand_in(outline.stand_in()) == outline
   }
+}
+
+test "the timeline of any outline agrees with the model" (sketches: List<Sketch>) {
+  check(drawn(sketches))
 }

@@ -1,0 +1,66 @@
+// Outlines for tests to draw, and what the slow models know about them. Nothing here reads an
+// entry's `above` or an owner's key, so a slip in those can't be in a model too.
+import ./outline { Outline }
+import ./samples { document, held }
+import ./source { Owner, Source, Tenure, Wording }
+
+// With so few owners and years, drawn claims often meet.
+pub type Early = Int where 1990 <= it <= 1996
+pub type Way = Int where 0 <= it <= 2
+
+// A model knows an owner by this table.
+pub table Name | spellings: List<Text> {
+  ann      | ["Ann Lee", "ANN LEE", "annlee"]
+  bo       | ["B. O. Lee", "B.O. Lee", "b . o . lee"]
+  cy       | ["Cy d'Este", "cy d’este", "Cy D‘ Este"]
+}
+
+pub fn who(owner: Owner) -> Name {
+  Name.all.first_where(name => name.spellings.has(owner.name)) else panic("not in the table")
+}
+
+pub fn mentions(source: Source, name: Name) -> Bool {
+  source.tenures.any(tenure => who(tenure.owner) == name)
+}
+
+// All that a source descends from, beginning with the original.
+pub fn ancestors(sources: [Source], source: Source) -> List<Source> {
+  parent = sources.first_where(other => source.relied_on == other.id) else return []
+  ancestors(sources, parent) + [parent]
+}
+
+pub fn has_year(tenure: Tenure, year: Int) -> Bool { tenure.years.from <= year <= tenure.years.to }
+
+// Whether what the source says of this owner comes from a doubted source, or through one.
+pub fn is_in_doubt(sources: [Source], source: Source, name: Name) -> Bool {
+  source.is_doubted or ancestors(sources, source).any(up => up.is_doubted and mentions(up, name))
+}
+
+pub data Spell { name: Name, way: Way, ends: (Early, Early), wording: Wording, circa: Bool }
+
+pub fn Spell.tenure(self) -> Tenure {
+  (from, to) = (min(@ends.0, @ends.1), max(@ends.0, @ends.1))
+  held(@name.spellings[@way], from, to, wording: @wording, circa: @circa)
+}
+
+type Few = Int where 0 <= it <= 4
+
+// A source, which relied on the one `back` places before it if there is one, and came `delay` years
+// after that. One in five is doubted.
+pub data Sketch { spells: List<Spell>, back: Few, delay: Way, luck: Few }
+
+pub fn drawn(sketches: [Sketch]) -> Outline {
+  var sources = List<Source>()
+  for id, sketch in sketches.first_items(8) {
+    parent = sources.get(id - sketch.back)
+    sources.push(document(
+      id,
+      "{(parent?.date.year else 1996) + sketch.delay}",
+      sketch.spells.first_items(4).map(spell => spell.tenure()),
+      under: parent?.id,
+      is_doubted: sketch.luck == 3,
+    ))
+  }
+
+  Outline.of(sources) catch _ { panic("a drawn outline keeps the rules") }
+}
