@@ -29,21 +29,31 @@ pub fn contradictions(told: [Telling]) -> List<Contradiction> {
 }
 
 fn clashes(told: [Telling]) -> List<Clash> {
-  standing = told.filter(telling => not telling.is_doubted and not telling.new_years.is_empty())
+  standing = told.filter(telling => not telling.is_doubted and not is_within_its_source(telling))
   var found = List<Clash>()
   for at, one in standing {
     for other in standing[at + 1..] {
-      if not one.tenure.contradicts(other.tenure) or not share_a_new_year(one, other) { continue }
+      if not one.tenure.contradicts(other.tenure) { continue }
       years = one.tenure.years.shared_with(other.tenure.years) else panic("the claims overlap")
-      found.push(Clash { years, one, other })
+      retold = inherited_against(one, other) + inherited_against(other, one)
+      if not years.without(retold).is_empty() { found.push(Clash { years, one, other }) }
     }
   }
 
   found
 }
 
-fn share_a_new_year(one: Telling, other: Telling) -> Bool {
-  one.new_years.any(a => other.new_years.any(b => a.shared_with(b) is not none))
+// Such a claim can contradict nothing that the spell it copied didn't.
+fn is_within_its_source(telling: Telling) -> Bool {
+  telling.inherited.any(
+    spell => spell.has(telling.tenure.years.from) and spell.has(telling.tenure.years.to)
+  )
+}
+
+// The spells above a claim that already overlapped its rival. One that only met the rival in the
+// year of a sale didn't, so a copy that runs on through that year brings the contradiction in.
+fn inherited_against(telling: Telling, rival: Telling) -> List<Span> {
+  telling.inherited.filter(spell => spell.collides_with(rival.tenure.years))
 }
 
 fn side_of(telling: Telling) -> Side { Side { owner: telling.tenure.owner, tellings: [telling] } }

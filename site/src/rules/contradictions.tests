@@ -1,6 +1,7 @@
+import ./drawn { Name, Sketch, all_spells, ancestors, drawn, has_year, is_in_doubt, who }
 import ./outline { Outline }
 import ./samples { document, held }
-import ./source { Source }
+import ./source { Source, Tenure }
 import ./tellings { tellings }
 
 fn cited(side: Side) -> Text { side.tellings.map(telling => "{telling.source}").join(", ") }
@@ -39,4 +40,124 @@ test "witnesses who take the same side of a dispute are listed together" {
     document(4, "1977", [held("Restorer", 1965, 1969)]),
     document(5, "1978", [held("Restorer", 1952, 1953)]),
   ]) == ["1952–1953: 1 and 5", "1963–1969: 1, 3 and 2, 4"]
+}
+
+test "a copy that stretches a claim past a one-year owner contradicts that owner" {
+  letter = document(1, "1974", [held("Baron", 1950, 1960)])
+  invoice = document(2, "1975", [held("Dealer", 1960, 1960)])
+  expect listed([letter, invoice]) == []
+  expect listed([letter, invoice, document(3, "1980", [held("Baron", 1950, 1965)], under: 1)])
+    == ["1960: 3 and 2"]
+}
+
+test "a copy that joins two spells contradicts the owner who came between them" {
+  expect listed([
+    document(1, "1974", [
+      held("Baron", 1950, 1960),
+      held("Dealer", 1960, 1961),
+      held("Baron", 1961, 1970),
+    ]),
+    document(2, "1980", [held("Baron", 1950, 1970)], under: 1),
+  ]) == ["1960–1961: 1 and 2"]
+}
+
+// A slow model, which looks at every two claims in every year. `earlier` has the claims about the
+// same owner in the sources above.
+data Said { id: Int, name: Name, tenure: Tenure, earlier: List<Tenure> }
+
+fn undoubted(sources: [Source]) -> List<Said> {
+  sources.flat_map(source => {
+    above = ancestors(sources, source).flat_map(up => up.tenures)
+    source.tenures
+      .filter(tenure => not is_in_doubt(sources, source, who(tenure.owner)))
+      .map(tenure => Said {
+        id: source.id,
+        name: who(tenure.owner),
+        tenure,
+        earlier: above.filter(other => who(other.owner) == who(tenure.owner)),
+      })
+  })
+}
+
+fn overlap_in(a: Tenure, b: Tenure, year: Int) -> Bool {
+  is_sale = a.years.to == b.years.from or b.years.to == a.years.from
+  has_year(a, year) and has_year(b, year) and not is_sale
+}
+
+fn brings_in(a: Said, b: Said, year: Int) -> Bool {
+  overlap_in(a.tenure, b.tenure, year)
+    and not a.earlier.any(up => overlap_in(up, b.tenure, year))
+    and not b.earlier.any(up => overlap_in(a.tenure, up, year))
+}
+
+fn is_between(found: Contradiction, a: Name, b: Name) -> Bool {
+  [who(found.one.owner), who(found.other.owner)].all(name => name == a or name == b)
+}
+
+fn check(outline: Outline) {
+  (all, said) = (contradictions(tellings(outline)), undoubted(outline.sources()))
+  expect all.map(found => found.years.from) == all.map(found => found.years.from).sorted()
+
+  // Each year in which two owners overlap is listed once, and no other year is.
+  for (a, b) in [(Name.ann, Name.bo), (Name.ann, Name.cy), (Name.bo, Name.cy)] {
+    for year in 1989..=1997 {
+      do_overlap = said.any(one => said.any(other => {
+        one.name == a and other.name == b and overlap_in(one.tenure, other.tenure, year)
+      }))
+
+      expect all.count(found => is_between(found, a, b) and found.years.has(year))
+        == if do_overlap { 1 } else { 0 }
+    }
+  }
+
+  // Each side names the sources that brought in one of its years, once each.
+  for found in all {
+    for (side, rival) in [(found.one, found.other), (found.other, found.one)] {
+      expect who(side.owner) != who(rival.owner)
+      expect side.tellings.all(telling => who(telling.tenure.owner) == who(side.owner))
+      var ids = Set<Int>()
+      for one in said.filter(one => one.name == who(side.owner)) {
+        for other in said.filter(other => other.name == who(rival.owner)) {
+          for year in found.years.from..=found.years.to {
+            if brings_in(one, other, year) { _ = ids.add(one.id) }
+          }
+        }
+      }
+
+      expect side.tellings.size == ids.size
+      expect Set.of(side.tellings.map(telling => telling.source)) == ids
+    }
+  }
+}
+
+test "every overlap of two owners is listed once, with those who brought it in" (
+  sketches: List<Sketch>,
+) {
+  check(drawn(sketches))
+}
+
+// Drawn claims seldom meet in just one year, so this tries every way in which four can meet.
+test "every overlap is listed, however a copy joins or stretches two spells" {
+  spells = all_spells(:ann, 1993)
+  for first in spells {
+    for second in spells.filter(spell => spell.years.from >= first.years.from) {
+      for retold in spells {
+        for rival in all_spells(:bo, 1993) {
+          check(Outline.of([
+            document(1, "1996", [first, second]),
+            document(2, "1997", [retold], under: 1),
+            document(3, "1998", [rival]),
+          ]))
+        }
+      }
+    }
+  }
+}
+
+test "copying a source word for word changes no contradiction" (sketches: List<Sketch>) {
+  sources = drawn(sketches).sources()
+  for source in sources {
+    expect listed(sources + [document(99, "2020", source.tenures, under: source.id)])
+      == listed(sources)
+  }
 }

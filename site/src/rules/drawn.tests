@@ -1,5 +1,6 @@
 // Outlines for tests to draw, and what the slow models know about them. Nothing here reads an
 // entry's `above` or an owner's key, so a slip in those can't be in a model too.
+import ./dates { Year }
 import ./outline { Outline }
 import ./samples { document, held }
 import ./source { Owner, Source, Tenure, Wording }
@@ -10,9 +11,9 @@ pub type Way = Int where 0 <= it <= 2
 
 // A model knows an owner by this table.
 pub table Name | spellings: List<Text> {
-  ann      | ["Ann Lee", "ANN LEE", "annlee"]
-  bo       | ["B. O. Lee", "B.O. Lee", "b . o . lee"]
-  cy       | ["Cy d'Este", "cy d’este", "Cy D‘ Este"]
+  ann          | ["Ann Lee", "ANN LEE", "annlee"]
+  bo           | ["B. O. Lee", "B.O. Lee", "b . o . lee"]
+  cy           | ["Cy d'Este", "cy d’este", "Cy D‘ Este"]
 }
 
 pub fn who(owner: Owner) -> Name {
@@ -53,14 +54,26 @@ pub fn drawn(sketches: [Sketch]) -> Outline {
   var sources = List<Source>()
   for id, sketch in sketches.first_items(8) {
     parent = sources.get(id - sketch.back)
-    sources.push(document(
-      id,
-      "{(parent?.date.year else 1996) + sketch.delay}",
-      sketch.spells.first_items(4).map(spell => spell.tenure()),
-      under: parent?.id,
-      is_doubted: sketch.luck == 3,
-    ))
+    sources.push(
+      document(
+        id,
+        "{(parent?.date.year else 1996) + sketch.delay}",
+        sketch.spells.first_items(4).map(spell => spell.tenure()),
+        under: parent?.id,
+        is_doubted: sketch.luck == 3,
+      )
+    )
   }
 
   Outline.of(sources) catch _ { panic("a drawn outline keeps the rules") }
+}
+
+// Every claim that gives this owner some of the years from 1990 to `last`.
+pub fn all_spells(name: Name, last: Year) -> List<Tenure> {
+  var found = List<Tenure>()
+  for from in 1990..=last {
+    for to in from..=last { found.push(held(name.spellings[0], Year(from), Year(to))) }
+  }
+
+  found
 }

@@ -26,8 +26,8 @@ pub data Telling {
   via: List<SourceId>,
   // Whether this source, or one of those, is doubted.
   is_doubted: Bool,
-  // Its years that no source above it gave.
-  new_years: List<Span>,
+  // The spells that those sources gave the owner.
+  inherited: List<Span>,
   // Its years that the claim didn't have when it first appeared.
   stretch: List<Span>,
   growth: List<Growth>,
@@ -49,7 +49,7 @@ pub fn tellings(outline: Outline) -> List<Telling> {
 fn trace_back(outline: Outline, entry: Entry, tenure: Tenure) -> Telling {
   earlier =
     entry.above.map(up => outline.entries[up].source).filter(source => source.names(tenure.owner))
-  new_years = tenure.years.without(earlier.flat_map(source => years_given(source, tenure.owner)))
+  inherited = earlier.flat_map(source => years_given(source, tenure.owner))
   Telling {
     source: entry.source.id,
     tenure,
@@ -61,11 +61,11 @@ fn trace_back(outline: Outline, entry: Entry, tenure: Tenure) -> Telling {
       []
     },
     growth: if earlier.last() is some(nearest) {
-      growth(closest_tenure(nearest, tenure), tenure, new_years)
+      growth(closest_tenure(nearest, tenure), tenure, tenure.years.without(inherited))
     } else {
       []
     },
-    new_years,
+    inherited,
   }
 }
 
