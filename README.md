@@ -50,6 +50,7 @@ All else is only tested. The strip and the owners' lanes are compared with a slo
 - A source's date is a year, a month or a day. 1974 is neither before nor after March 1974. A source can't speak for years after its date, and the form refuses a date that hasn't come.
 - The timeline runs from the earliest claimed year to the latest source. The dashed line is the 1970 UNESCO Convention, and affects no count.
 - A contradiction names the sources that brought it in, and not their copies. Years that were added in a retelling can be in one, and so can a source that contradicts only itself. Neither makes a year disputed. That takes witnesses in two different sources, whether or not they descend from one original.
+- A copy drops a hedge if it's surer of some year than the nearest source above it that gave that year. If all its years are new, it's compared with the closest spell in the nearest source that names the owner.
 - Sources are ranked by the years that rest on them alone, plus the years in which another witness disputes them. A doubted source is ranked as if it had been cleared.
 - An original that gives an owner exactly the years of an earlier source is pointed out as a possible copy. It counts as a witness until it's nested.
 - Removing a source removes its copies, which would otherwise pass for witnesses. Sources at one level are in order of date.

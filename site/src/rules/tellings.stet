@@ -49,23 +49,16 @@ pub fn tellings(outline: Outline) -> List<Telling> {
 fn trace_back(outline: Outline, entry: Entry, tenure: Tenure) -> Telling {
   earlier =
     entry.above.map(up => outline.entries[up].source).filter(source => source.names(tenure.owner))
-  inherited = earlier.flat_map(source => years_given(source, tenure.owner))
+  line = earlier.map(source => tenures_of(source, tenure.owner))
+  inherited = line.flat_map(years_of)
   Telling {
     source: entry.source.id,
     tenure,
     via: earlier.map(source => source.id),
     is_doubted: entry.source.is_doubted or earlier.any(source => source.is_doubted),
-    stretch: if earlier.first() is some(first) {
-      tenure.years.without(years_given(first, tenure.owner))
-    } else {
-      []
-    },
-    growth: if earlier.last() is some(nearest) {
-      growth(closest_tenure(nearest, tenure), tenure, tenure.years.without(inherited))
-    } else {
-      []
-    },
     inherited,
+    stretch: if line.first() is some(first) { tenure.years.without(years_of(first)) } else { [] },
+    growth: growth(line, inherited, tenure),
   }
 }
 
@@ -73,24 +66,53 @@ fn tenures_of(source: Source, owner: Owner) -> List<Tenure> {
   source.tenures.filter(tenure => tenure.owner.key == owner.key)
 }
 
-fn years_given(source: Source, owner: Owner) -> List<Span> {
-  tenures_of(source, owner).map(tenure => tenure.years)
+fn years_of(spells: List<Tenure>) -> List<Span> { spells.map(spell => spell.years) }
+
+// `line` has the spells that each source above gave the owner, with the nearest source last.
+fn growth(line: [List<Tenure>], inherited: [Span], tenure: Tenure) -> List<Growth> {
+  nearest = line.last() else return []
+  added = tenure.years.without(inherited)
+  hedges = if added == [tenure.years] {
+    closest = closest_spell(nearest, tenure.years)
+    dropped_hedges([[closest]], closest.years, tenure)
+  } else {
+    dropped_hedges(line, tenure.years, tenure)
+  }
+
+  hedges + added.map(years => Growth.added(years))
 }
 
-// A dealer may have had the object twice, so a copy is compared with the spell that it overlaps
-// most.
-fn closest_tenure(source: Source, copied: Tenure) -> Tenure {
-  tenures_of(source, copied.owner).max_by(tenure => {
-    min(tenure.years.to, copied.years.to) - max(tenure.years.from, copied.years.from)
-  }) else panic("the source names this owner")
+// A claim whose years are all new has no year to be compared in, so this spell stands for it.
+fn closest_spell(spells: [Tenure], years: Span) -> Tenure {
+  spells.min_by(spell => max(spell.years.from - years.to, years.from - spell.years.to))
+    else panic("the source names this owner")
 }
 
-fn growth(before: Tenure, after: Tenure, new_years: [Span]) -> List<Growth> {
+// How the retelling is surer than `line` was of any of these years.
+fn dropped_hedges(line: [List<Tenure>], years: Span, retold: Tenure) -> List<Growth> {
   var found = List<Growth>()
-  if Int(after.wording) > Int(before.wording) { found.push(:firmer(before.wording, after.wording)) }
-  if before.is_approximate and not after.is_approximate { found.push(:lost_circa) }
-  for years in new_years { found.push(:added(years)) }
+  weakest = Wording.all.first_where(wording => {
+    Int(wording) < Int(retold.wording)
+      and was_hedged(line, years, spell => Int(spell.wording) <= Int(wording))
+  })
+
+  if weakest is some(wording) { found.push(:firmer(wording, retold.wording)) }
+  if not retold.is_approximate and was_hedged(line, years, spell => spell.is_approximate) {
+    found.push(:lost_circa)
+  }
+
   found
+}
+
+// Whether the nearest source to give one of these years gave it only with a hedge. A source may
+// have several spells for one owner, so whole spells can't be compared.
+fn was_hedged(line: [List<Tenure>], years: Span, is_hedged: fn(Tenure) -> Bool) -> Bool {
+  for year in years.from..=years.to {
+    nearest = line.last_where(spells => spells.any(spell => spell.years.has(year))) else continue
+    if nearest.all(spell => not spell.years.has(year) or is_hedged(spell)) { return true }
+  }
+
+  false
 }
 
 // Each owner once, in the order in which they're said to have had the object.

@@ -1,3 +1,4 @@
+import ./drawn { Sketch, Spell, ancestors, drawn, has_year, is_in_doubt, mentions, who }
 import ./samples { document, held }
 
 fn growth_in(sources: [Source]) -> List<List<Text>> {
@@ -54,4 +55,117 @@ test "owners are in the order of their first tellings" {
     document(2, "1990", [held("ASHBY", 1900, 1988)], under: 1),
   ]))
   expect owners(all).map(owner => owner.name) == ["Baron", "Ashby"]
+}
+
+test "a word-for-word copy of a spell that's partly certain hasn't grown" {
+  spells = [held("Baron", 1950, 1968, wording: :rumored, circa: true), held("Baron", 1955, 1960)]
+  expect growth_in([
+    document(1, "1974", spells.list()),
+    document(2, "1976", spells.list(), under: 1),
+  ]) == [[], [], [], []]
+}
+
+test "a copy that joins a hedged spell to a longer, certain one drops the hedge" {
+  spells = [held("Baron", 1945, 1949, wording: :rumored, circa: true), held("Baron", 1950, 1968)]
+  expect growth_in([
+    document(1, "1974", spells.list()),
+    document(2, "1976", [held("Baron", 1945, 1968)], under: 1),
+  ]) == [[], [], ["drops “said to be”", "drops “circa”"]]
+}
+
+test "a hedge is dropped even if a source in between left its years out" {
+  expect growth_in([
+    document(1, "1974", [held("Baron", 1945, 1949, wording: :rumored), held("Baron", 1950, 1968)]),
+    document(2, "1976", [held("Baron", 1950, 1968)], under: 1),
+    document(3, "1980", [held("Baron", 1945, 1968)], under: 2),
+  ]) == [[], [], [], ["drops “said to be”"]]
+}
+
+test "a copy that moves a spell to other years is compared with the closest one" {
+  expect growth_in([
+    document(1, "1974", [
+      held("Dealer", 1940, 1942),
+      held("Dealer", 1950, 1952, wording: :rumored),
+    ]),
+    document(2, "1976", [held("Dealer", 1953, 1954)], under: 1),
+    document(3, "1977", [held("Dealer", 1943, 1944)], under: 1),
+  ]) == [[], [], ["drops “said to be”", "adds 1953–1954"], ["adds 1943–1944"]]
+}
+
+const by_confidence = [Wording.rumored, Wording.probable, Wording.certain]
+
+fn rank(wording: Wording) -> Int { by_confidence.find(wording) else panic("not in the list") }
+
+// A slow model of one telling. `line` has what each source above it says of the same owner.
+fn check(telling: Telling, line: [List<Tenure>]) {
+  tenure = telling.tenure
+  var ranks = List<Int>(), was_circa = false
+  for year in 1989..=1997 {
+    said = line.map(spells => spells.filter(spell => has_year(spell, year)))
+    is_retold = has_year(tenure, year) and not line.is_empty()
+    is_added = is_retold and said.all(spells => spells.is_empty())
+    expect telling.growth.count(change => change is :added(years) and years.has(year))
+      == if is_added { 1 } else { 0 }
+    expect telling.stretch.count(years => years.has(year))
+      == if is_retold and said[0].is_empty() { 1 } else { 0 }
+
+    if is_retold and said.last_where(spells => not spells.is_empty()) is some(nearest) {
+      ranks.push(nearest.map(spell => rank(spell.wording)).max() else panic("it isn't empty"))
+      if nearest.all(spell => spell.is_approximate) { was_circa = true }
+    }
+  }
+
+  // A claim whose years are all new is compared with the first of the spells that are closest.
+  if ranks.is_empty() and line.last() is some(spells) {
+    closest = spells.sorted_by(
+      spell => max(spell.years.from - tenure.years.to, tenure.years.from - spell.years.to)
+    )[0]
+    ranks.push(rank(closest.wording))
+    was_circa = closest.is_approximate
+  }
+
+  var dropped = List<Growth>()
+  if ranks.min() is some(lowest) and lowest < rank(tenure.wording) {
+    dropped.push(:firmer(by_confidence[lowest], tenure.wording))
+  }
+
+  if was_circa and not tenure.is_approximate { dropped.push(:lost_circa) }
+  expect telling.growth.filter(change => change is not :added(_)) == dropped
+}
+
+fn check_all(outline: Outline) {
+  (sources, all) = (outline.sources(), tellings(outline))
+  expect all.map(telling => (telling.source, telling.tenure))
+    == sources.flat_map(source => source.tenures.map(tenure => (source.id, tenure)))
+  for source in sources {
+    for telling in all.filter(telling => telling.source == source.id) {
+      name = who(telling.tenure.owner)
+      line = ancestors(sources, source).filter(up => mentions(up, name))
+      expect telling.via == line.map(up => up.id)
+      expect telling.is_doubted == is_in_doubt(sources, source, name)
+      check(telling, line.map(up => up.tenures.filter(tenure => who(tenure.owner) == name)))
+    }
+  }
+}
+
+test "every dropped hedge and added year is listed, and nothing else is" (sketches: List<Sketch>) {
+  check_all(drawn(sketches))
+}
+
+// With one owner in one line of descent, nearly every claim is a retelling.
+test "every change is listed along a chain of copies" (chain: List<List<Spell>>) {
+  check_all(drawn(chain.map(spells => Sketch {
+    spells: spells.map(spell => Spell { ..spell, name: :ann }),
+    back: 1,
+    delay: 0,
+    luck: 0,
+  })))
+}
+
+test "a word-for-word copy is never accused of a change" (sketches: List<Sketch>) {
+  sources = drawn(sketches).sources()
+  for source in sources {
+    all = tellings(Outline.of(sources + [document(99, "2020", source.tenures, under: source.id)]))
+    expect all.filter(telling => telling.source == 99).all(telling => telling.growth.is_empty())
+  }
 }
