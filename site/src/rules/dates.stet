@@ -24,8 +24,25 @@ pub fn Span.shared_with(self, other: Span) -> Span? {
 
 // The runs of these years that none of `others` has.
 pub fn Span.without(self, others: [Span]) -> List<Span> {
+  claim every year: Int {
+    (any part in result { part.has(year) })
+      == (@has(year) and not any other in others { other.has(year) })
+  }
+
   var left = List<Span>(), next: Int = @from
-  for other in others.sorted_by(other => other.from) {
+  in_order = others.sorted_by(other => other.from)
+  for at, other in in_order {
+    // All before `next` is settled: no span that's still to come can reach what's been left.
+    invariant next >= @from and every done in in_order[..at] { done.to < next }
+    invariant every part in left {
+      every later in in_order[at..] { part.to < later.from }
+    }
+
+    invariant every year: Int {
+      (any part in left { part.has(year) })
+        == (@has(year) and year < next and not any done in in_order[..at] { done.has(year) })
+    }
+
     if next < other.from and next <= @to {
       left.push(Span { from: Year(next), to: Year(min(@to, other.from - 1)) })
     }
