@@ -29,6 +29,22 @@ pub fn Timeline.of(outline: Outline) -> Timeline? {
       and every lane in timeline.lanes { marks_its_disputes(lane, testimony(outline)) }
   }
 
+  // The strip has every claimed year, in order and once, with the standing that it deserves.
+  claim (result is none) == every entry in outline.entries { entry.source.tenures.is_empty() }
+  claim if result is some(timeline) {
+    spans(timeline.years, outline)
+      and fills(timeline.overall, timeline.years.from, timeline.years.to)
+      and is_judged(timeline.overall, testimony(outline), testimony(outline), tellings(outline))
+  }
+
+  // Each owner has one lane, and it shows what stands behind that owner alone.
+  claim if result is some(timeline) {
+    timeline.lanes.map(lane => lane.owner) == owners(tellings(outline))
+      and every lane in timeline.lanes {
+        shows_its_owner(lane, timeline.years, testimony(outline), tellings(outline))
+      }
+  }
+
   // Nobody is sent looking for a second document that doesn't exist.
   claim if result is some(timeline) and outline.entries.size == 1 {
     every run in timeline.overall { run.standing != :contested }
@@ -44,6 +60,86 @@ pub fn Timeline.of(outline: Outline) -> Timeline? {
     years,
     overall: runs(years, given, given, told),
     lanes: owners(told).map(owner => lane(years, owner, given, told)),
+  }
+}
+
+// The years go from the first that anyone claims to the latest source, so no claim is outside them.
+spec fn spans(years: Span, outline: Outline) -> Bool {
+  (every entry in outline.entries {
+    entry.source.date.year <= years.to and every tenure in entry.source.tenures {
+      years.from <= tenure.years.from and tenure.years.to <= years.to
+    }
+  })
+    and (any entry in outline.entries { entry.source.date.year == years.to })
+    and any entry in outline.entries {
+      any tenure in entry.source.tenures { tenure.years.from == years.from }
+    }
+}
+
+// Each run begins in the year after the one before it, where the standing changes.
+pub spec fn fills(runs: [Run], from: Int, to: Int) -> Bool {
+  if runs.is_empty() { return to == from - 1 }
+  runs[0].years.from == from and runs[runs.size - 1].years.to == to and every at in 1..runs.size {
+    runs[at].years.from == runs[at - 1].years.to + 1 and runs[at].standing != runs[at - 1].standing
+  }
+}
+
+pub spec fn has_witness(given: [Testimony], year: Int) -> Bool {
+  any one in given { one.tenure.years.has(year) }
+}
+
+pub spec fn has_dispute(given: [Testimony], rivals: [Testimony], year: Int) -> Bool {
+  any a in given {
+    any b in rivals { are_at_odds(a, b, year) }
+  }
+}
+
+// Witnesses from two different originals agree on an owner.
+pub spec fn has_agreement(given: [Testimony], year: Int) -> Bool {
+  any a in given {
+    any b in given {
+      a.tenure.years.has(year) and b.covers(a.tenure.owner, year) and a.original != b.original
+    }
+  }
+}
+
+pub spec fn deserved(
+  year: Int,
+  given: [Testimony],
+  rivals: [Testimony],
+  told: [Telling],
+) -> Standing {
+  if has_dispute(given, rivals, year) { return :contested }
+  if has_agreement(given, year) { return :corroborated }
+  if has_witness(given, year) { return :single }
+  if every telling in told { not telling.tenure.years.has(year) } { return :unclaimed }
+  if every telling in told { telling.is_doubted or not telling.tenure.years.has(year) } {
+    :doubted
+  } else {
+    :retold
+  }
+}
+
+pub spec fn is_judged(
+  runs: [Run],
+  given: [Testimony],
+  rivals: [Testimony],
+  told: [Telling],
+) -> Bool {
+  every run in runs {
+    every year in run.years.from..=run.years.to {
+      run.standing == deserved(year, given, rivals, told)
+    }
+  }
+}
+
+// The lane is judged by what's said of its owner, and is blank just where nothing is.
+spec fn shows_its_owner(lane: Lane, years: Span, given: [Testimony], told: [Telling]) -> Bool {
+  own_given = given.filter(one => one.tenure.owner.key == lane.owner.key)
+  own_told = told.filter(telling => telling.tenure.owner.key == lane.owner.key)
+  is_judged(lane.runs, own_given, given, own_told) and every year in years.from..=years.to {
+    (any run in lane.runs { run.years.has(year) })
+      == (deserved(year, own_given, given, own_told) != :unclaimed)
   }
 }
 
@@ -84,6 +180,7 @@ spec fn marks_its_disputes(lane: Lane, given: [Testimony]) -> Bool {
 
 fn lane(years: Span, owner: Owner, given: [Testimony], told: [Telling]) -> Lane {
   claim marks_its_disputes(result, given)
+  claim result.owner == owner and shows_its_owner(result, years, given, told)
 
   own_given = given.filter(one => one.tenure.owner.key == owner.key)
   own_told = told.filter(telling => telling.tenure.owner.key == owner.key)
@@ -108,6 +205,8 @@ fn standing(year: Int, given: [Testimony], rivals: [Testimony], told: [Telling])
       }
     }
   }
+
+  claim result == deserved(year, given, rivals, told)
 
   present = given.filter(one => one.tenure.years.has(year))
   if present.any(one => is_disputed(one, year, rivals)) { return :contested }
@@ -135,11 +234,16 @@ fn is_disputed(one: Testimony, year: Int, rivals: [Testimony]) -> Bool {
 // Joins neighboring years that have the same standing.
 fn runs(years: Span, given: [Testimony], rivals: [Testimony], told: [Telling]) -> List<Run> {
   claim is_faithful(result, given) and marks_disputes(result, given, rivals)
+  claim fills(result, years.from, years.to) and is_judged(result, given, rivals, told)
+  claim every year in years.from..=years.to {
+    any run in result { run.years.has(year) }
+  }
 
   var found = List<Run>()
   for year in years.from..=years.to {
     // A run only ever grows by the year that follows it.
     invariant if found.last() is some(last) { last.years.to == year - 1 }
+    invariant fills(found, years.from, year - 1)
 
     now = standing(year, given, rivals, told)
     if edit found.last() is some(last) and last.standing == now {
