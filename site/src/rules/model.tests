@@ -104,6 +104,22 @@ fn check(outline: Outline) {
     }
   }
 
+  standings = timeline.overall.flat_map(run => List.filled(run.years.length(), run.standing))
+  var modeled = List<Standing>()
+  for year in timeline.years.from..=timeline.years.to {
+    modeled.push(model_standing(sources, year, none))
+  }
+
+  expect standings == modeled
+  expect timeline.claimed_years() == modeled.count(standing => standing != :unclaimed)
+  expect timeline.supported_years()
+    == modeled.count(standing => standing is :single | :corroborated | :contested)
+  for standing in Standing.all {
+    expect timeline.years_of(standing) == modeled.count(other => other == standing)
+  }
+
+  expect timeline.gaps().sum(gap => gap.years.length()) == modeled.size - timeline.supported_years()
+
   // What a lead says is at stake is what doubting it, or clearing it, really changes.
   for lead in leads(outline, tellings(outline)) {
     flipped = changes.with_doubt(outline, lead.source.id, not lead.source.is_doubted)

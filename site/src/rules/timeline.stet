@@ -5,6 +5,8 @@ import ./source { Owner }
 import ./tellings { Telling, owners, tellings }
 import ./witnesses { Testimony, count_witnesses, testimony }
 
+part proofs/totals
+
 // The best that can be said of a year is that two witnesses agree on it.
 pub table Standing | label: Str                | is_supported: Bool {
   corroborated     | "Two or more witnesses"   | true
@@ -77,25 +79,25 @@ spec fn spans(years: Span, outline: Outline) -> Bool {
 }
 
 // Each run begins in the year after the one before it, where the standing changes.
-pub spec fn fills(runs: [Run], from: Int, to: Int) -> Bool {
+spec fn fills(runs: [Run], from: Int, to: Int) -> Bool {
   if runs.is_empty() { return to == from - 1 }
   runs[0].years.from == from and runs[runs.size - 1].years.to == to and every at in 1..runs.size {
     runs[at].years.from == runs[at - 1].years.to + 1 and runs[at].standing != runs[at - 1].standing
   }
 }
 
-pub spec fn has_witness(given: [Testimony], year: Int) -> Bool {
+spec fn has_witness(given: [Testimony], year: Int) -> Bool {
   any one in given { one.tenure.years.has(year) }
 }
 
-pub spec fn has_dispute(given: [Testimony], rivals: [Testimony], year: Int) -> Bool {
+spec fn has_dispute(given: [Testimony], rivals: [Testimony], year: Int) -> Bool {
   any a in given {
     any b in rivals { are_at_odds(a, b, year) }
   }
 }
 
 // Witnesses from two different originals agree on an owner.
-pub spec fn has_agreement(given: [Testimony], year: Int) -> Bool {
+spec fn has_agreement(given: [Testimony], year: Int) -> Bool {
   any a in given {
     any b in given {
       a.tenure.years.has(year) and b.covers(a.tenure.owner, year) and a.original != b.original
@@ -103,12 +105,7 @@ pub spec fn has_agreement(given: [Testimony], year: Int) -> Bool {
   }
 }
 
-pub spec fn deserved(
-  year: Int,
-  given: [Testimony],
-  rivals: [Testimony],
-  told: [Telling],
-) -> Standing {
+spec fn deserved(year: Int, given: [Testimony], rivals: [Testimony], told: [Telling]) -> Standing {
   if has_dispute(given, rivals, year) { return :contested }
   if has_agreement(given, year) { return :corroborated }
   if has_witness(given, year) { return :single }
@@ -120,12 +117,7 @@ pub spec fn deserved(
   }
 }
 
-pub spec fn is_judged(
-  runs: [Run],
-  given: [Testimony],
-  rivals: [Testimony],
-  told: [Telling],
-) -> Bool {
+spec fn is_judged(runs: [Run], given: [Testimony], rivals: [Testimony], told: [Telling]) -> Bool {
   every run in runs {
     every year in run.years.from..=run.years.to {
       run.standing == deserved(year, given, rivals, told)

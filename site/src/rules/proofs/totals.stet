@@ -1,0 +1,126 @@
+// The four totals of the summary, which are what a researcher quotes.
+part of timeline
+
+// They're counted here over every year that there can be, with no runs and no timeline.
+pub proof fn totals_are_right(outline: Outline, timeline: Timeline) {
+  require Timeline.of(outline) == timeline
+
+  spec given = testimony(outline)
+  claim timeline.claimed_years() == all_years().count(year => is_claimed(outline, year))
+  claim timeline.supported_years() == all_years().count(year => has_witness(given, year))
+  claim timeline.years_of(:contested) == all_years().count(year => has_dispute(given, given, year))
+  claim timeline.years_of(:corroborated)
+    == all_years().count(year => has_agreement(given, year) and not has_dispute(given, given, year))
+
+  // The summary says "of which", so no figure can be more than the one that it's part of.
+  claim timeline.years_of(:corroborated) + timeline.years_of(:contested)
+    <= timeline.supported_years()
+    <= timeline.claimed_years()
+
+  spec told = tellings(outline)
+  sum_le(
+    timeline.overall,
+    run => if run.standing.is_supported { run.years.length() } else { 0 },
+    run => if run.standing != :unclaimed { run.years.length() } else { 0 },
+  )
+  filter_sum(timeline.overall, run => run.standing.is_supported, run => run.years.length())
+  filter_sum(timeline.overall, run => run.standing != :unclaimed, run => run.years.length())
+  prove every year: Year {
+    is_sorted_out(outline, year, deserved(year, given, given, told))
+  } by {
+    sorts_out(outline, told, year)
+  }
+
+  prove every run in timeline.overall {
+    every year in run.years.from..=run.years.to { is_sorted_out(outline, year, run.standing) }
+  }
+
+  prove every year in all_years() {
+    if has_witness(given, year) { is_claimed(outline, year) }
+  }
+
+  prove every year in all_years() {
+    if is_claimed(outline, year) { timeline.years.has(year) }
+  }
+
+  counts_all(timeline, standing => standing != :unclaimed, year => is_claimed(outline, year))
+  counts_all(timeline, standing => standing.is_supported, year => has_witness(given, year))
+  counts_all(timeline, standing => standing == :contested, year => has_dispute(given, given, year))
+  counts_all(
+    timeline,
+    standing => standing == :corroborated,
+    year => has_agreement(given, year) and not has_dispute(given, given, year),
+  )
+}
+
+spec fn all_years() -> [Int] { range_list(1000, 10_000) }
+
+spec fn is_claimed(outline: Outline, year: Int) -> Bool {
+  any entry in outline.entries {
+    any tenure in entry.source.tenures { tenure.years.has(year) }
+  }
+}
+
+spec fn is_sorted_out(outline: Outline, year: Year, standing: Standing) -> Bool {
+  given = testimony(outline)
+  (standing != :unclaimed) == is_claimed(outline, year)
+    and standing.is_supported == has_witness(given, year)
+    and (standing == :contested) == has_dispute(given, given, year)
+    and (standing == :corroborated)
+      == (has_agreement(given, year) and not has_dispute(given, given, year))
+}
+
+proof fn sorts_out(outline: Outline, told: [Telling], year: Year) {
+  require is_claimed(outline, year) == any telling in told { telling.tenure.years.has(year) }
+
+  spec given = testimony(outline)
+  claim is_sorted_out(outline, year, deserved(year, given, given, told))
+
+  prove if has_witness(given, year) { is_claimed(outline, year) }
+}
+
+proof fn counts_all(timeline: Timeline, test: fn(Standing) -> Bool, counts: fn(Int) -> Bool) {
+  require fills(timeline.overall, timeline.years.from, timeline.years.to)
+  require every run in timeline.overall {
+    every year in run.years.from..=run.years.to { test(run.standing) == counts(year) }
+  }
+
+  require every year in all_years() {
+    if counts(year) { timeline.years.has(year) }
+  }
+
+  claim timeline.years_where(test) == all_years().count(counts)
+
+  counts_runs(timeline.overall, timeline.years.from, timeline.years.to, test, counts)
+  range_list_join(1000, timeline.years.from, 10_000)
+  range_list_join(timeline.years.from, timeline.years.to + 1, 10_000)
+  count_range(range_list(1000, timeline.years.from), counts)
+  count_range(range_list(timeline.years.to + 1, 10_000), counts)
+}
+
+proof fn counts_runs(
+  runs: [Run],
+  from: Year,
+  to: Year,
+  test: fn(Standing) -> Bool,
+  counts: fn(Int) -> Bool,
+) {
+  require not runs.is_empty() and fills(runs, from, to)
+  require every run in runs {
+    every year in run.years.from..=run.years.to { test(run.standing) == counts(year) }
+  }
+
+  claim from <= to
+  claim runs.filter(run => test(run.standing)).sum(run => run.years.length())
+    == range_list(from, to + 1).count(counts)
+
+  if runs.last() is some(last) {
+    if runs.size > 1 {
+      counts_runs(runs[..runs.size - 1], from, runs[runs.size - 2].years.to, test, counts)
+    }
+
+    range_list_join(from, last.years.from, to + 1)
+    prove range_list(last.years.from, to + 1).count(counts)
+      == if test(last.standing) { last.years.length() } else { 0 }
+  }
+}
