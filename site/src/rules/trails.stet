@@ -2,7 +2,7 @@
 import ./outline { Outline }
 import ./source { Owner, Source }
 import ./tellings { Telling, count_sources, owners }
-import ./witnesses { testimony }
+import ./witnesses { tally_witnesses, testimony }
 
 // A source in which a claim first appears, with what it said and all that came of that.
 pub data Origin { source: Source, first: List<Telling>, repeats: List<Telling> }
@@ -18,15 +18,19 @@ pub fn Origin.plain_repeaters(self) -> Int { count_sources(@repeats) - count_sou
 pub data Trail { owner: Owner, sources: Int, witnesses: Int, origins: List<Origin> }
 
 pub fn trails(outline: Outline, told: [Telling]) -> List<Trail> {
+  claim result.map(trail => trail.owner) == owners(told)
+  claim every trail in result {
+    trail.witnesses == tally_witnesses(testimony(outline), trail.owner)
+  }
+
   given = testimony(outline)
   by_date = outline.sources().sorted_by(source => source.date.earliest())
   owners(told).map(owner => {
     about = told.filter(telling => telling.tenure.owner.key == owner.key)
-    originals = given.filter(one => one.tenure.owner.key == owner.key).map(one => one.original)
     Trail {
       owner,
       sources: count_sources(about),
-      witnesses: Set.of(originals).size,
+      witnesses: tally_witnesses(given, owner),
       origins: by_date.filter_map(source => origin(source, about)),
     }
   })

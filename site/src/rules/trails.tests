@@ -1,3 +1,4 @@
+import ./drawn { Name, Sketch, ancestors, drawn, mentions, who }
 import ./samples { document, held }
 import ./tellings { tellings }
 
@@ -10,4 +11,49 @@ test "two copies of one original that each bring in an owner are one witness" {
   [trail] = trails(outline, tellings(outline)) else panic("expected one owner")
   expect (trail.sources, trail.witnesses) == (2, 1)
   expect trail.origins.map(found => found.source.id) == [2, 3]
+}
+
+test "witnesses to different years of one owner are all in the tally" {
+  outline = Outline.of([
+    document(1, "1974", [held("Baron", 1950, 1955)]),
+    document(2, "1975", [held("Baron", 1960, 1965)]),
+  ])
+  expect trails(outline, tellings(outline)).map(trail => trail.witnesses) == [2]
+}
+
+// The source where a claim about this owner first appears, on the way down to `source`.
+fn beginning(sources: [Source], source: Source, name: Name) -> Source {
+  ancestors(sources, source).first_where(up => mentions(up, name)) else source
+}
+
+test "each owner's trail agrees with a model" (sketches: List<Sketch>) {
+  outline = drawn(sketches)
+  (sources, told) = (outline.sources(), tellings(outline))
+  all = trails(outline, told)
+  for name in Name.all {
+    naming = sources.filter(source => mentions(source, name))
+    expect all.count(trail => who(trail.owner) == name) == min(naming.size, 1)
+    trail = all.first_where(trail => who(trail.owner) == name) else continue
+
+    firsts = naming.filter(source => beginning(sources, source, name) == source)
+    tops = firsts
+      .filter(source => not source.is_doubted)
+      .map(source => ancestors(sources, source).first()?.id else source.id)
+    expect (trail.sources, trail.witnesses) == (naming.size, Set.of(tops).size)
+    expect trail.origins.map(found => found.source) == firsts.sorted_by(source => source.date.year)
+
+    // Every claim is under the source where it began, and each repeater is shown or counted.
+    about = told.filter(telling => who(telling.tenure.owner) == name)
+    for found in trail.origins {
+      repeaters = naming
+        .filter(
+          source => source != found.source and beginning(sources, source, name) == found.source
+        )
+        .map(source => source.id)
+      grown = about.filter(telling => repeaters.has(telling.source) and telling.growth != [])
+      expect found.first == about.filter(telling => telling.source == found.source.id)
+      expect found.grown() == grown
+      expect found.plain_repeaters() == repeaters.count(id => grown.all(one => one.source != id))
+    }
+  }
 }

@@ -6,6 +6,8 @@ import ./source { Owner, SourceId, Tenure }
 // `original` is the source at the top of that line, which may be the witness itself.
 pub data Testimony { witness: SourceId, original: SourceId, tenure: Tenure }
 
+pub fn Testimony.is_for(self, owner: Owner) -> Bool { @tenure.owner.key == owner.key }
+
 pub fn Testimony.covers(self, owner: Owner, year: Int) -> Bool {
   @tenure.owner.key == owner.key and @tenure.years.has(year)
 }
@@ -85,7 +87,49 @@ fn originals_for(all: [Testimony], owner: Owner, year: Int) -> Set<SourceId> {
   Set.of(all.filter(given => given.covers(owner, year)).map(given => given.original))
 }
 
-// Adding a source that repeats an owner leaves that owner's witnesses as they were, in every year.
+// How many independent witnesses speak for `owner` at all, whichever years they give.
+pub fn tally_witnesses(all: [Testimony], owner: Owner) -> Size {
+  // No year has more, and a year that they all speak for has just as many.
+  claim every year: Int { count_witnesses(all, owner, year) <= result }
+  claim every year: Int {
+    if every given in all { given.is_for(owner) == given.covers(owner, year) } {
+      count_witnesses(all, owner, year) == result
+    }
+  }
+
+  claim (result >= 1) == any given in all { given.is_for(owner) }
+  claim (result >= 2) == any a in all {
+    any b in all {
+      a.is_for(owner) and b.is_for(owner) and a.original != b.original
+    }
+  }
+
+  ever = originals_ever(all, owner)
+  prove every year: Int { count_witnesses(all, owner, year) <= ever.size } by {
+    pigeonhole(originals_for(all, owner, year).items(), id => id, ever.items())
+  }
+
+  prove every year: Int {
+    if every given in all { given.is_for(owner) == given.covers(owner, year) } {
+      ever.size <= count_witnesses(all, owner, year)
+    }
+  } by {
+    pigeonhole(ever.items(), id => id, originals_for(all, owner, year).items())
+  }
+
+  ever.size
+}
+
+fn originals_ever(all: [Testimony], owner: Owner) -> Set<SourceId> {
+  claim every id: SourceId {
+    result.has(id) == any given in all { given.is_for(owner) and given.original == id }
+  }
+
+  Set.of(all.filter(given => given.is_for(owner)).map(given => given.original))
+}
+
+// Adding a source that repeats an owner leaves that owner's witnesses as they were, in every year
+// and in the tally.
 pub proof fn repeating_adds_no_witness(
   before: Outline,
   after: Outline,
@@ -97,6 +141,7 @@ pub proof fn repeating_adds_no_witness(
   require any up in added.above { after.entries[up].source.names(owner) }
   claim count_witnesses(testimony(after), owner, year)
     == count_witnesses(testimony(before), owner, year)
+  claim tally_witnesses(testimony(after), owner) == tally_witnesses(testimony(before), owner)
 
   // The sources that were there give what they gave, and the new one gives nothing for this owner.
   prove every entry in before.entries {
@@ -104,7 +149,7 @@ pub proof fn repeating_adds_no_witness(
   }
 
   prove every given: Testimony {
-    if given.covers(owner, year) { testimony(after).has(given) == testimony(before).has(given) }
+    if given.is_for(owner) { testimony(after).has(given) == testimony(before).has(given) }
   }
 
   // So the same originals stand behind the claim.
@@ -115,6 +160,12 @@ pub proof fn repeating_adds_no_witness(
 
   prove originals_for(testimony(after), owner, year)
     == originals_for(testimony(before), owner, year)
+  prove every id: SourceId {
+    originals_ever(testimony(after), owner).has(id)
+      == originals_ever(testimony(before), owner).has(id)
+  }
+
+  prove originals_ever(testimony(after), owner) == originals_ever(testimony(before), owner)
 }
 
 // Doubting a source takes away its own testimony, and neither takes nor adds any other.
@@ -131,6 +182,7 @@ pub proof fn doubt_removes_only_its_own(before: Outline, after: Outline, at: Siz
 pub proof fn copies_never_corroborate(outline: Outline, owner: Owner, year: Int) {
   require every at, entry in outline.entries { at == 0 or entry.source.relied_on is not none }
   claim count_witnesses(testimony(outline), owner, year) <= 1
+  claim tally_witnesses(testimony(outline), owner) <= 1
 
   prove every at in 0..outline.entries.size {
     original_of(outline, outline.entries[at]) == outline.entries[0].source.id
