@@ -18,8 +18,18 @@ pub fn outside_branch(outline: Outline, id: SourceId) -> List<Source> {
   outline.entries.filter(entry => not is_in_branch(outline, entry, id)).map(entry => entry.source)
 }
 
+// `after` has this source, and every other one just as it was, and no more.
+spec fn differs_only_by(before: Outline, after: Outline, changed: Source) -> Bool {
+  every source: Source {
+    after.holds(source)
+      == if source.id == changed.id { source == changed } else { before.holds(source) }
+  }
+}
+
 // Adds a source, or replaces the one that has its id.
 pub fn with_source(outline: Outline, source: Source) -> Outline {
+  claim if succeeds { differs_only_by(outline, result, source) }
+
   if source.relied_on == source.id
       or branch(outline, source.id).any(own => source.relied_on == own.id) {
     fail Refusal.inside_itself
@@ -37,6 +47,13 @@ pub fn with_source(outline: Outline, source: Source) -> Outline {
 
 // Nests a source and its copies under `parent`, or with none makes it an original.
 pub fn with_move(outline: Outline, id: SourceId, parent: SourceId?) -> Outline {
+  claim if succeeds {
+    any entry in outline.entries {
+      entry.source.id == id
+        and differs_only_by(outline, result, Source { ..entry.source, relied_on: parent })
+    }
+  }
+
   source = outline.find(id) else fail Refusal.missing
   with_source(outline, Source { ..source, relied_on: parent })
 }
@@ -55,12 +72,37 @@ pub fn with_doubt(outline: Outline, id: SourceId, is_doubted: Bool) -> Outline {
 
 // A source's copies go with it. If they stayed, each would pass for a witness to what it copied.
 pub fn without_branch(outline: Outline, id: SourceId) -> Outline {
+  claim if succeeds {
+    every source: Source {
+      result.holds(source) == any entry in outline.entries {
+        entry.source == source
+          and source.id != id
+          and every up in entry.above { outline.entries[up].source.id != id }
+      }
+    }
+  }
+
   Outline.of(outside_branch(outline, id))
 }
 
 // Renames an owner in every source. If another owner has the new name, the two become one.
 pub fn with_owner_renamed(outline: Outline, from: Owner, to: Owner) -> Outline {
-  Outline.of(outline.sources().map(source => Source {
+  claim if succeeds {
+    (every entry in outline.entries {
+      any now in result.entries { is_renamed(entry.source, now.source, from, to) }
+    })
+      and every now in result.entries {
+        any entry in outline.entries { is_renamed(entry.source, now.source, from, to) }
+      }
+  }
+
+  Outline.of(outline.sources().map(source => renamed(source, from, to)))
+}
+
+fn renamed(source: Source, from: Owner, to: Owner) -> Source {
+  claim is_renamed(source, result, from, to)
+
+  Source {
     ..source,
     tenures: source.tenures.map(tenure => {
       if tenure.owner.key == from.key or tenure.owner.key == to.key {
@@ -69,7 +111,22 @@ pub fn with_owner_renamed(outline: Outline, from: Owner, to: Owner) -> Outline {
         tenure
       }
     }),
-  }))
+  }
+}
+
+// The claims about either owner have the new name, and nothing else in the source has changed.
+spec fn is_renamed(before: Source, after: Source, from: Owner, to: Owner) -> Bool {
+  (after.id, after.title, after.kind, after.date)
+      == (before.id, before.title, before.kind, before.date)
+    and (after.relied_on, after.note, after.is_doubted)
+      == (before.relied_on, before.note, before.is_doubted)
+    and after.tenures.size == before.tenures.size
+    and every at, tenure in before.tenures {
+      after.tenures[at] == Tenure {
+        ..tenure,
+        owner: if [from.key, to.key].has(tenure.owner.key) { to } else { tenure.owner },
+      }
+    }
 }
 
 pub fn explain(refusal: Refusal) -> Text {

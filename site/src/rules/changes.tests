@@ -1,3 +1,4 @@
+import ./drawn { Name, Sketch, Spell, Way, ancestors, drawn, who }
 import ./samples { document, held, owner }
 
 fn chain() -> Outline {
@@ -46,4 +47,96 @@ test "two names for one owner can be merged" {
   merged = with_owner_renamed(chain(), owner("the baron"), owner("BARON"))
   expect merged.sources().flat_map(source => source.tenures.map(tenure => tenure.owner.name))
     == ["BARON", "BARON", "Ashby"]
+}
+
+// The proofs say what a change leaves if it's accepted. A plain list of sources says when it is.
+type Id = Int where 0 <= it <= 6
+type When = Int where 0 <= it <= 6
+
+type Edit =
+  | put(Id, When, List<Spell>, under: Id?)
+  | nest(Id, under: Id?)
+  | doubt(Id, Bool)
+  | remove(Id)
+  | merge(Name, into: Name, Way)
+
+const dates: List<Text> = ["1996", "1997", "1997-03", "1997-06", "1997-06-09", "1998", "2002"]
+
+fn entered(id: Id, when: When, spells: [Spell], under: Id?) -> Source {
+  document(id, dates[when], spells.map(spell => spell.tenure()), under: under.map(up => Int(up)))
+}
+
+fn edited(outline: Outline, change: Edit) -> Outline {
+  match change {
+    :put(id, when, spells, under) => with_source(outline, entered(id, when, spells, under))
+    :nest(id, under) => with_move(outline, id, under.map(up => Int(up)))
+    :doubt(id, is_doubted) => with_doubt(outline, id, is_doubted)
+    :remove(id) => without_branch(outline, id)
+    :merge(name, into, way) =>
+      with_owner_renamed(outline, owner(name.spellings[0]), owner(into.spellings[way]))
+  }
+}
+
+// The sources that an edit asks for, or none if it's about one that isn't there.
+fn asked_for(take sources: List<Source>, change: Edit) -> List<Source>? {
+  var after = sources
+  match change {
+    :put(id, when, spells, under) => {
+      after.retain(source => source.id != id)
+      after.push(entered(id, when, spells, under))
+    }
+    :nest(id, under) =>
+      after[try after.find_where(source => source.id == id)].relied_on = under.map(up => Int(up))
+    :doubt(id, is_doubted) =>
+      after[try after.find_where(source => source.id == id)].is_doubted = is_doubted
+    :remove(id) => after.retain(source => {
+      source.id != id and ancestors(sources, source).all(up => up.id != id)
+    })
+    :merge(name, into, way) => for edit source in after {
+      for edit tenure in source.tenures {
+        if [name, into].has(who(tenure.owner)) { tenure.owner = owner(into.spellings[way]) }
+      }
+    }
+  }
+
+  after
+}
+
+// Whether going up from the source comes to an original, and past nothing later.
+fn has_a_place(sources: [Source], source: Source) -> Bool {
+  var parent_id = source.relied_on
+  for _ in sources {
+    id = parent_id else return true
+    parent = sources.first_where(other => other.id == id) else return false
+    if parent.date.earliest() > source.date.latest() { return false }
+    parent_id = parent.relied_on
+  }
+
+  false
+}
+
+// The sources under `parent`, each followed by its copies, with the earliest first.
+fn reading_order(sources: [Source], parent: SourceId?) -> List<Source> {
+  sources
+    .filter(source => source.relied_on == parent)
+    .sorted_by(source => source.date.earliest())
+    .flat_map(source => [source] + reading_order(sources, source.id))
+}
+
+test "an edit is refused only if it breaks a rule, and otherwise does just what it asks" (
+  sketches: List<Sketch>,
+  edits: List<Edit>,
+) {
+  var outline = drawn(sketches)
+  for change in edits {
+    wanted = asked_for(outline.sources(), change)
+    if wanted is some(sources) and sources.all(source => has_a_place(sources, source)) {
+      outline = edited(outline, change)
+      expect outline.sources().sorted_by(source => source.id)
+        == sources.sorted_by(source => source.id)
+      expect outline.sources() == reading_order(outline.sources(), none)
+    } else {
+      expect edited(outline, change) fails _
+    }
+  }
 }

@@ -48,6 +48,11 @@ pub fn Outline.position_of(self, id: SourceId) -> Size? {
 
 pub fn Outline.find(self, id: SourceId) -> Source? { @entries[try @position_of(id)].source }
 
+// Whether the outline has this very source, with its date, its claims, its doubt and its parent.
+pub spec fn Outline.holds(self, source: Source) -> Bool {
+  any entry in @entries { entry.source == source }
+}
+
 pub fn Outline.sources(self) -> List<Source> { @entries.map(entry => entry.source) }
 
 // The positions that would be above `source`, or none if what it relied on isn't here.
@@ -97,13 +102,25 @@ pub spec fn differs_only_by_doubt(before: Outline, after: Outline, at: Size) -> 
 // Builds an outline from sources in any order. It has them as they're read, from the top down, and
 // with the earliest first among the copies of one source.
 pub fn Outline.of(sources: [Source]) -> Outline {
+  claim if succeeds {
+    every source: Source { result.holds(source) == sources.has(source) }
+  }
+
   by_date = sources.sorted_by(source => source.date.earliest())
   parents = by_date.map(source => by_date.find_where(other => source.relied_on == other.id))
   var outline = Outline()
+
+  // Every position is in the order once, so every source is added.
+  spec var added: [Size] = []
   for at in nesting.nest(parents.map(parent => parent.map(at => Size(at)))).order {
+    invariant every earlier in added { earlier < by_date.size and outline.holds(by_date[earlier]) }
+
     outline.add(by_date[at])
+    spec added += [at]
   }
 
+  prove every at in 0..by_date.size { added.count_of(at) == 1 }
+  prove every at in 0..by_date.size { added.has(at) } by { count_of_positive(added, at) }
   outline
 }
 
