@@ -147,3 +147,20 @@ test "the timeline agrees with the model after any edits" (steps: List<Step>) {
 test "the timeline of any outline agrees with the model" (sketches: List<Sketch>) {
   check(drawn(sketches))
 }
+
+test "nesting an original never adds a supported or a disputed year" (sketches: List<Sketch>) {
+  outline = drawn(sketches)
+  before = Timeline.of(outline) else return
+  for original in outline.sources().filter(source => source.relied_on is none) {
+    for parent in outline.sources() {
+      moved = changes.with_move(outline, original.id, parent.id) catch _ { continue }
+      after = Timeline.of(moved) else panic("the claims are still there")
+      expect after.claimed_years() == before.claimed_years()
+      for year in 1990..=1996 {
+        (was, now) = (standing_in(before.overall, year), standing_in(after.overall, year))
+        expect was.is_supported or not now.is_supported
+        expect was == :contested or now != :contested
+      }
+    }
+  }
+}

@@ -1,6 +1,9 @@
 // Who counts as a witness. All the support that the page shows is counted here.
+import ./changes
 import ./outline { Entry, Outline, differs_only_by_doubt }
-import ./source { Owner, SourceId, Tenure }
+import ./source { Owner, Source, SourceId, Tenure }
+
+part proofs/nesting
 
 // A claim that `witness` is the first in its line of descent to make, and that isn't in doubt.
 // `original` is the source at the top of that line, which may be the witness itself.
