@@ -1,7 +1,10 @@
 // Finds the years in which sources give the object two owners at once.
 import ./dates { Span }
+import ./outline { Outline }
 import ./source { Owner }
-import ./tellings { Telling }
+import ./tellings { Telling, are_all_told, tellings, tells }
+
+part proofs/overlaps
 
 // An owner, and a telling from each source that speaks for them.
 pub data Side { owner: Owner, tellings: List<Telling> }
@@ -12,8 +15,20 @@ data Clash { years: Span, one: Telling, other: Telling }
 // Lists each dispute between two owners once, however many sources take part. It names those that
 // brought it in and not their copies, and claims that are in doubt contradict nothing.
 pub fn contradictions(told: [Telling]) -> List<Contradiction> {
+  // Nothing is listed without cause.
+  claim every found in result { has_cause(found, told) }
+
+  // Two claims that overlap are listed in each year that neither inherited the overlap in.
+  claim lists_what_is_brought_in(result, told)
+
   var found = List<Contradiction>()
-  for clash in clashes(told).sorted_by(clash => clash.years.from) {
+  in_order = clashes(told).sorted_by(clash => clash.years.from)
+  for at, clash in in_order {
+    invariant every known in found { has_cause(known, told) }
+    invariant every done in in_order[..at] {
+      any known in found { known.takes_in(done) }
+    }
+
     if edit found.last_where(known => known.goes_on_in(clash)) is some(same) {
       same.join(clash)
     } else {
@@ -28,19 +43,126 @@ pub fn contradictions(told: [Telling]) -> List<Contradiction> {
   found
 }
 
+// Both claims have the year, and not just as that of a sale from one owner to the other.
+spec fn overlap_in(one: Span, other: Span, year: Int) -> Bool {
+  one.has(year) and other.has(year) and one.to != other.from and other.to != one.from
+}
+
+spec fn conflict_in(one: Telling, other: Telling, year: Int) -> Bool {
+  not one.is_doubted
+    and not other.is_doubted
+    and one.tenure.owner.key != other.tenure.owner.key
+    and overlap_in(one.tenure.years, other.tenure.years, year)
+}
+
+spec fn brings_in(one: Telling, other: Telling, year: Int) -> Bool {
+  conflict_in(one, other, year)
+    and (every spell in one.inherited { not overlap_in(spell, other.tenure.years, year) })
+    and every spell in other.inherited { not overlap_in(spell, one.tenure.years, year) }
+}
+
+spec fn Contradiction.is_between(self, a: Owner, b: Owner) -> Bool {
+  (@one.owner.key == a.key and @other.owner.key == b.key)
+    or (@one.owner.key == b.key and @other.owner.key == a.key)
+}
+
+spec fn lists(all: [Contradiction], a: Owner, b: Owner, year: Int) -> Bool {
+  any found in all { found.is_between(a, b) and found.years.has(year) }
+}
+
+spec fn lists_what_is_brought_in(all: [Contradiction], told: [Telling]) -> Bool {
+  every one in told {
+    every other in told {
+      every year: Int {
+        if brings_in(one, other, year) { lists(all, one.tenure.owner, other.tenure.owner, year) }
+      }
+    }
+  }
+}
+
+spec fn has_cause(found: Contradiction, told: [Telling]) -> Bool {
+  every year in found.years.from..=found.years.to {
+    any one in told {
+      any other in told {
+        found.is_between(one.tenure.owner, other.tenure.owner) and conflict_in(one, other, year)
+      }
+    }
+  }
+}
+
+spec fn Contradiction.takes_in(self, clash: Clash) -> Bool {
+  @is_between(clash.one.tenure.owner, clash.other.tenure.owner)
+    and @years.from <= clash.years.from
+    and clash.years.to <= @years.to
+}
+
+spec fn Clash.is_real(self, told: [Telling]) -> Bool {
+  told.has(@one)
+    and told.has(@other)
+    and @one.tenure.owner.key != @other.tenure.owner.key
+    and every year in @years.from..=@years.to { conflict_in(@one, @other, year) }
+}
+
+spec fn Clash.is_of(self, one: Telling, other: Telling) -> Bool {
+  one.tenure.years.shared_with(other.tenure.years) == @years
+    and ((@one == one and @other == other) or (@one == other and @other == one))
+}
+
+spec fn notes(all: [Clash], one: Telling, other: Telling) -> Bool {
+  (every year: Int { not brings_in(one, other, year) })
+    or any clash in all { clash.is_of(one, other) }
+}
+
 fn clashes(told: [Telling]) -> List<Clash> {
+  claim every clash in result { clash.is_real(told) }
+  claim every one in told {
+    every other in told { notes(result, one, other) }
+  }
+
   standing = told.filter(telling => not telling.is_doubted and not is_within_its_source(telling))
   var found = List<Clash>()
   for at, one in standing {
-    for other in standing[at + 1..] {
+    invariant every i in 0..at {
+      every j in i + 1..standing.size { notes(found, standing[i], standing[j]) }
+    }
+
+    for next in at + 1..standing.size {
+      invariant every i in 0..at {
+        every j in i + 1..standing.size { notes(found, standing[i], standing[j]) }
+      }
+
+      invariant every j in at + 1..next { notes(found, one, standing[j]) }
+
+      other = standing[next]
       if not one.tenure.contradicts(other.tenure) { continue }
       years = one.tenure.years.shared_with(other.tenure.years) else panic("the claims overlap")
-      retold = inherited_against(one, other) + inherited_against(other, one)
-      if not years.without(retold).is_empty() { found.push(Clash { years, one, other }) }
+      if is_new(years, one, other) { found.push(Clash { years, one, other }) }
+    }
+  }
+
+  prove every one in standing {
+    every other in standing { notes(found, one, other) }
+  }
+
+  prove every one in told {
+    every other in told {
+      every year: Int {
+        if brings_in(one, other, year) { standing.has(one) and standing.has(other) }
+      }
     }
   }
 
   found
+}
+
+// Whether the two overlap in a year in which nothing above either of them did.
+fn is_new(shared: Span, one: Telling, other: Telling) -> Bool {
+  claim every year: Int {
+    if shared.has(year) and brings_in(one, other, year) { result }
+  }
+
+  retold = inherited_against(one, other) + inherited_against(other, one)
+  not shared.without(retold).is_empty()
 }
 
 // Such a claim can contradict nothing that the spell it copied didn't.
@@ -67,6 +189,9 @@ fn Contradiction.goes_on_in(self, clash: Clash) -> Bool {
 }
 
 fn Contradiction.join(edit self, clash: Clash) {
+  claim @one.owner == old @one.owner and @other.owner == old @other.owner
+  claim @years.from == old @years.from and @years.to == max(old @years.to, clash.years.to)
+
   @years.to = max(@years.to, clash.years.to)
   for telling in [clash.one, clash.other] {
     edit side = if @one.is_for(telling) { @one } else { @other }

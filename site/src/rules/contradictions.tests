@@ -1,8 +1,6 @@
 import ./drawn { Name, Sketch, all_spells, ancestors, drawn, has_year, is_in_doubt, who }
-import ./outline { Outline }
 import ./samples { document, held }
 import ./source { Source, Tenure }
-import ./tellings { tellings }
 
 fn cited(side: Side) -> Text { side.tellings.map(telling => "{telling.source}").join(", ") }
 
@@ -79,18 +77,18 @@ fn undoubted(sources: [Source]) -> List<Said> {
   })
 }
 
-fn overlap_in(a: Tenure, b: Tenure, year: Int) -> Bool {
+fn meet_in(a: Tenure, b: Tenure, year: Int) -> Bool {
   is_sale = a.years.to == b.years.from or b.years.to == a.years.from
   has_year(a, year) and has_year(b, year) and not is_sale
 }
 
-fn brings_in(a: Said, b: Said, year: Int) -> Bool {
-  overlap_in(a.tenure, b.tenure, year)
-    and not a.earlier.any(up => overlap_in(up, b.tenure, year))
-    and not b.earlier.any(up => overlap_in(a.tenure, up, year))
+fn is_first_in(a: Said, b: Said, year: Int) -> Bool {
+  meet_in(a.tenure, b.tenure, year)
+    and not a.earlier.any(up => meet_in(up, b.tenure, year))
+    and not b.earlier.any(up => meet_in(a.tenure, up, year))
 }
 
-fn is_between(found: Contradiction, a: Name, b: Name) -> Bool {
+fn has_owners(found: Contradiction, a: Name, b: Name) -> Bool {
   [who(found.one.owner), who(found.other.owner)].all(name => name == a or name == b)
 }
 
@@ -102,10 +100,10 @@ fn check(outline: Outline) {
   for (a, b) in [(Name.ann, Name.bo), (Name.ann, Name.cy), (Name.bo, Name.cy)] {
     for year in 1989..=1997 {
       do_overlap = said.any(one => said.any(other => {
-        one.name == a and other.name == b and overlap_in(one.tenure, other.tenure, year)
+        one.name == a and other.name == b and meet_in(one.tenure, other.tenure, year)
       }))
 
-      expect all.count(found => is_between(found, a, b) and found.years.has(year))
+      expect all.count(found => has_owners(found, a, b) and found.years.has(year))
         == if do_overlap { 1 } else { 0 }
     }
   }
@@ -119,7 +117,7 @@ fn check(outline: Outline) {
       for one in said.filter(one => one.name == who(side.owner)) {
         for other in said.filter(other => other.name == who(rival.owner)) {
           for year in found.years.from..=found.years.to {
-            if brings_in(one, other, year) { _ = ids.add(one.id) }
+            if is_first_in(one, other, year) { _ = ids.add(one.id) }
           }
         }
       }

@@ -41,19 +41,22 @@ pub fn count_sources(all: [Telling]) -> Int { Set.of(all.map(telling => telling.
 
 // Every claim of every source, in the outline's order.
 pub fn tellings(outline: Outline) -> List<Telling> {
-  claim every telling in result {
-    any entry in outline.entries { tells(outline, entry, telling) }
-  }
-
-  claim every entry in outline.entries {
-    every tenure in entry.source.tenures {
-      any telling in result { telling.tenure == tenure and tells(outline, entry, telling) }
-    }
-  }
+  claim are_all_told(outline, result)
 
   outline.entries.flat_map(
     entry => entry.source.tenures.map(tenure => trace_back(outline, entry, tenure))
   )
+}
+
+pub spec fn are_all_told(outline: Outline, told: [Telling]) -> Bool {
+  (every telling in told {
+    any entry in outline.entries { tells(outline, entry, telling) }
+  })
+    and every entry in outline.entries {
+      every tenure in entry.source.tenures {
+        any telling in told { telling.tenure == tenure and tells(outline, entry, telling) }
+      }
+    }
 }
 
 // The telling is one of this source's claims. It's in doubt just when it passed through a doubted
@@ -62,12 +65,21 @@ pub spec fn tells(outline: Outline, entry: Entry, telling: Telling) -> Bool {
   owner = telling.tenure.owner
   telling.source == entry.source.id
     and entry.source.tenures.has(telling.tenure)
+    and (every years in telling.inherited { is_spell_above(outline, entry, owner, years) })
     and telling.is_first()
       == (every up in entry.above { not outline.entries[up].source.names(owner) })
     and telling.is_doubted
       == (entry.source.is_doubted or any up in entry.above {
         outline.entries[up].source.is_doubted and outline.entries[up].source.names(owner)
       })
+}
+
+spec fn is_spell_above(outline: Outline, entry: Entry, owner: Owner, years: Span) -> Bool {
+  any up in entry.above {
+    any spell in outline.entries[up].source.tenures {
+      spell.owner.key == owner.key and spell.years == years
+    }
+  }
 }
 
 fn trace_back(outline: Outline, entry: Entry, tenure: Tenure) -> Telling {
@@ -119,6 +131,8 @@ fn trace_back(outline: Outline, entry: Entry, tenure: Tenure) -> Telling {
     (any spell in inherited { spell.has(year) })
       == is_given_above(outline, entry, tenure.owner, year)
   }
+
+  prove every years in inherited { is_spell_above(outline, entry, tenure.owner, years) }
 
   Telling {
     source: entry.source.id,

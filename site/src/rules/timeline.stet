@@ -53,6 +53,12 @@ pub fn Timeline.of(outline: Outline) -> Timeline? {
   }
 
   (given, told) = (testimony(outline), tellings(outline))
+
+  // A lone source is the only witness.
+  prove if outline.entries.size == 1 {
+    every one in given { one.witness == outline.entries[0].source.id }
+  }
+
   years = Span {
     from: try told.map(telling => telling.tenure.years.from).min(),
     to: try outline.entries.map(entry => entry.source.date.year).max(),

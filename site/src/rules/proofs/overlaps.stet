@@ -1,0 +1,103 @@
+// No overlap of two owners goes unlisted, however the claims were handed down.
+part of contradictions
+
+pub proof fn every_overlap_is_listed(outline: Outline) {
+  claim if tellings(outline) returns told and contradictions(told) returns all {
+    every one in told {
+      every other in told {
+        every year: Int {
+          if conflict_in(one, other, year) {
+            lists(all, one.tenure.owner, other.tenure.owner, year)
+          }
+        }
+      }
+    }
+  }
+
+  if tellings(outline) returns told and contradictions(told) returns all {
+    prove every one in told {
+      every other in told {
+        every year: Int {
+          if conflict_in(one, other, year) {
+            lists(all, one.tenure.owner, other.tenure.owner, year)
+          }
+        }
+      }
+    } by {
+      is_listed(outline, told, all, one, other, year)
+    }
+  }
+}
+
+spec fn place(outline: Outline, telling: Telling) -> Size {
+  outline.position_of(telling.source) else 0
+}
+
+// An overlap that a claim inherited is listed for the claim above, and so on up to where it began.
+proof fn is_listed(
+  outline: Outline,
+  told: [Telling],
+  all: [Contradiction],
+  one: Telling,
+  other: Telling,
+  year: Int,
+) {
+  decreases place(outline, one) + place(outline, other)
+  require are_all_told(outline, told) and lists_what_is_brought_in(all, told)
+  require told.has(one) and told.has(other) and conflict_in(one, other, year)
+  claim lists(all, one.tenure.owner, other.tenure.owner, year)
+
+  if one.inherited.first_where(spell => overlap_in(spell, other.tenure.years, year))
+      is some(spell) {
+    was_told_above(outline, told, one, spell)
+    if told.first_where(earlier => hands_down(outline, earlier, spell, one)) is some(earlier) {
+      is_listed(outline, told, all, earlier, other, year)
+    }
+  } else if other.inherited.first_where(spell => overlap_in(spell, one.tenure.years, year))
+      is some(spell) {
+    was_told_above(outline, told, other, spell)
+    if told.first_where(earlier => hands_down(outline, earlier, spell, other)) is some(earlier) {
+      is_listed(outline, told, all, one, earlier, year)
+    }
+  } else {
+    prove brings_in(one, other, year)
+  }
+}
+
+spec fn hands_down(outline: Outline, earlier: Telling, spell: Span, later: Telling) -> Bool {
+  earlier.tenure.years == spell
+    and earlier.tenure.owner.key == later.tenure.owner.key
+    and not earlier.is_doubted
+    and place(outline, earlier) < place(outline, later)
+}
+
+proof fn was_told_above(outline: Outline, told: [Telling], later: Telling, spell: Span) {
+  require are_all_told(outline, told)
+    and told.has(later)
+    and not later.is_doubted
+    and later.inherited.has(spell)
+  claim any earlier in told { hands_down(outline, earlier, spell, later) }
+
+  spec at = place(outline, later)
+  prove at < outline.entries.size and tells(outline, outline.entries[at], later)
+  has_all_above(outline, at)
+  prove every up in outline.entries[at].above {
+    every earlier in told {
+      if tells(outline, outline.entries[up], earlier)
+          and earlier.tenure.owner.key == later.tenure.owner.key {
+        not earlier.is_doubted and place(outline, earlier) == up
+      }
+    }
+  }
+}
+
+// Whatever is above a source's ancestor is above the source too.
+proof fn has_all_above(outline: Outline, at: Size) {
+  decreases at
+  require at < outline.entries.size
+  claim every up in outline.entries[at].above {
+    every higher in outline.entries[up].above { outline.entries[at].above.has(higher) }
+  }
+
+  if outline.entries[at].above.last() is some(parent) { has_all_above(outline, parent) }
+}
