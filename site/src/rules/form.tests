@@ -1,5 +1,7 @@
+import ./drawn { Sketch, drawn }
 import ./example
 import ./samples { document, held, owner }
+import ./tellings { tellings }
 
 const today = DocumentDate { year: 2027, month: 3, day: 1 }
 
@@ -60,4 +62,17 @@ test "a claim is traced past the source that the form relies on" {
   expect form.first_told(outline, owner("Reiss Gallery"))?.id == 1
   expect form.first_told(outline, owner("Ashby Collection"))?.id == 4
   expect form.first_told(outline, owner("Caruso workshop")) is none
+}
+
+test "the form keeps any source's claims, and traces them as the outline does" (
+  sketches: List<Sketch>,
+) {
+  outline = drawn(sketches)
+  for source in outline.sources() {
+    form = Form.of(source)
+    expect form.read(today) == Source { ..source, is_doubted: false }
+    for telling in tellings(outline).filter(telling => telling.source == source.id) {
+      expect form.first_told(outline, telling.tenure.owner)?.id == telling.via.first()
+    }
+  }
 }

@@ -20,6 +20,11 @@ pub fn Shelf.open(self, id: Int) -> Dossier? {
 
 // Adds a dossier, or replaces the one that has its id.
 pub fn Shelf.put(edit self, dossier: Dossier) {
+  claim @open(dossier.id) == dossier
+  claim every at, other in old @dossiers { other.id == dossier.id or @dossiers[at] == other }
+  claim @dossiers.size
+    == old @dossiers.size + Int(every other in old @dossiers { other.id != dossier.id })
+
   if @dossiers.find_where(other => other.id == dossier.id) is some(at) {
     @dossiers[at] = dossier
   } else {

@@ -1,3 +1,4 @@
+import ./drawn { Sketch, drawn }
 import ./example
 
 test "a dossier reads back as it was written" {
@@ -8,4 +9,9 @@ test "a file in which a source descends from a later one isn't read" {
   text = json.encode(example.dossier(1))
   expect json.try_decode<Dossier>(text.replace(`"1975"`, `"1974"`)) is not none
   expect json.try_decode<Dossier>(text.replace(`"1975"`, `"1974-01"`)) is none
+}
+
+test "any outline reads back from a file, with its hedges and doubts" (sketches: List<Sketch>) {
+  dossier = Dossier { id: 1, title: "Vase", outline: drawn(sketches) }
+  expect json.try_decode<Dossier>(json.encode(dossier)) == dossier
 }
