@@ -1,5 +1,5 @@
 import test_tabs { css, open_tab }
-import ../reading { figures, letter, row, titles_at }
+import ../reading { add_original, figures, letter, row, start_object, titles_at }
 
 with test_tabs
 
@@ -55,4 +55,17 @@ test "two tabs keep each other's changes, and Undo can't erase the other's" {
   expect one.is_disabled("Undo")
   other.click("Undo")
   expect figures(one) == [99, 43, 23, 0]
+}
+
+test "the last 100 changes can be undone, and no more" {
+  set_time_limit(120s)
+  tab = open_tab("/")
+  start_object(tab, "Vase")
+  add_original(tab, "Letter", "1974", "Baron", "1950", "1968")
+  for _ in 0..101 { tab.click("Doubt Letter") }
+  for _ in 0..100 { tab.click("Undo") }
+  expect tab.is_disabled("Undo") and figures(tab) == [19, 0, 0, 0]
+  tab.click(row("Letter"))
+  tab.press("ctrl+shift+z")
+  expect figures(tab) == [19, 19, 0, 0]
 }

@@ -1,5 +1,5 @@
 import test_tabs { css, open_tab }
-import ../reading { add_original, figures, letter }
+import ../reading { add_original, figures, letter, start_object, type_source }
 
 with test_tabs
 
@@ -57,4 +57,24 @@ test "a new witness contradicts years that were only added in the retelling, and
     "Our draft for lot 42 (in the retelling)",
   ]
   expect figures(tab) == [99, 67, 23, 4]
+}
+
+test "a copy that runs on past a one-year owner is listed against that owner" {
+  tab = open_tab("/")
+  start_object(tab, "Vase")
+  add_original(tab, "Letter", "1974", "Baron", "1950", "1960")
+  add_original(tab, "Invoice", "1975", "Dealer", "1960", "1960")
+  expect tab.count(css(".contradictions li")) == 0
+
+  type_source(tab, "Catalog", "1988", "Baron", "1950", "1965")
+  tab.type("Relied on", "Letter (1974)")
+  tab.click("Save")
+  expect tab.texts(css(".contradictions li :is(strong, p)")) == [
+    "1960",
+    "Baron, according to",
+    "Catalog (in the retelling)",
+    "Dealer, according to",
+    "Invoice",
+  ]
+  expect figures(tab) == [16, 11, 0, 0]
 }
