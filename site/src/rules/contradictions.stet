@@ -161,8 +161,16 @@ fn is_new(shared: Span, one: Telling, other: Telling) -> Bool {
     if shared.has(year) and brings_in(one, other, year) { result }
   }
 
-  retold = inherited_against(one, other) + inherited_against(other, one)
-  not shared.without(retold).is_empty()
+  var year: Int = shared.from
+  while year <= shared.to {
+    invariant every done in shared.from..year { not brings_in(one, other, done) }
+
+    spell =
+      inherited_overlap(one, other, year) else inherited_overlap(other, one, year) else return true
+    year = spell.to + 1
+  }
+
+  false
 }
 
 // Such a claim can contradict nothing that the spell it copied didn't.
@@ -172,10 +180,13 @@ fn is_within_its_source(telling: Telling) -> Bool {
   )
 }
 
-// The spells above a claim that already overlapped its rival. One that only met the rival in the
-// year of a sale didn't, so a copy that runs on through that year brings the contradiction in.
-fn inherited_against(telling: Telling, rival: Telling) -> List<Span> {
-  telling.inherited.filter(spell => spell.collides_with(rival.tenure.years))
+// A spell above the claim that already overlapped its rival in this year. One that only met the
+// rival in the year of a sale didn't, so a copy that runs on through that year brings the
+// contradiction in.
+fn inherited_overlap(telling: Telling, rival: Telling, year: Int) -> Span? {
+  telling.inherited.first_where(
+    spell => spell.has(year) and spell.collides_with(rival.tenure.years)
+  )
 }
 
 fn side_of(telling: Telling) -> Side { Side { owner: telling.tenure.owner, tellings: [telling] } }
