@@ -24,7 +24,6 @@ pub fn contradictions(told: [Telling]) -> List<Contradiction> {
   var found = List<Contradiction>()
   in_order = clashes(told).sorted_by(clash => clash.years.from)
   for at, clash in in_order {
-    invariant every known in found { has_cause(known, told) }
     invariant every done in in_order[..at] {
       any known in found { known.takes_in(done) }
     }
@@ -41,6 +40,95 @@ pub fn contradictions(told: [Telling]) -> List<Contradiction> {
   }
 
   found
+}
+
+fn clashes(told: [Telling]) -> List<Clash> {
+  claim every clash in result { clash.is_real(told) }
+  claim every one in told {
+    every other in told { notes(result, one, other) }
+  }
+
+  standing = told.filter(telling => not telling.is_doubted and not is_within_its_source(telling))
+  var found = List<Clash>()
+  for at, one in standing {
+    for next in at + 1..standing.size {
+      invariant every i in 0..at {
+        every j in i + 1..standing.size { notes(found, standing[i], standing[j]) }
+      }
+
+      invariant every j in at + 1..next { notes(found, one, standing[j]) }
+
+      other = standing[next]
+      if not one.tenure.contradicts(other.tenure) { continue }
+      years = one.tenure.years.shared_with(other.tenure.years) else panic("the claims overlap")
+      if is_new(years, one, other) { found.push(Clash { years, one, other }) }
+    }
+  }
+
+  prove every one in told {
+    every other in told {
+      every year: Int {
+        if brings_in(one, other, year) { standing.has(one) and standing.has(other) }
+      }
+    }
+  }
+
+  found
+}
+
+// Whether the two overlap in a year in which nothing above either of them did.
+fn is_new(shared: Span, one: Telling, other: Telling) -> Bool {
+  claim every year: Int {
+    if shared.has(year) and brings_in(one, other, year) { result }
+  }
+
+  var year: Int = shared.from
+  while year <= shared.to {
+    spell =
+      inherited_overlap(one, other, year) else inherited_overlap(other, one, year) else return true
+    year = spell.to + 1
+  }
+
+  false
+}
+
+// Such a claim can contradict nothing that the spell it copied didn't.
+fn is_within_its_source(telling: Telling) -> Bool {
+  telling.inherited.any(
+    spell => spell.has(telling.tenure.years.from) and spell.has(telling.tenure.years.to)
+  )
+}
+
+// A spell above the claim that already overlapped its rival in this year. One that only met the
+// rival in the year of a sale didn't, so a copy that runs on through that year brings the
+// contradiction in.
+fn inherited_overlap(telling: Telling, rival: Telling, year: Int) -> Span? {
+  telling.inherited.first_where(
+    spell => spell.has(year) and spell.collides_with(rival.tenure.years)
+  )
+}
+
+fn side_of(telling: Telling) -> Side { Side { owner: telling.tenure.owner, tellings: [telling] } }
+
+fn Side.is_for(self, telling: Telling) -> Bool { @owner.key == telling.tenure.owner.key }
+
+fn Contradiction.goes_on_in(self, clash: Clash) -> Bool {
+  @years.has(clash.years.from)
+    and (@one.is_for(clash.one) or @other.is_for(clash.one))
+    and (@one.is_for(clash.other) or @other.is_for(clash.other))
+}
+
+fn Contradiction.join(edit self, clash: Clash) {
+  claim @one.owner == old @one.owner and @other.owner == old @other.owner
+  claim @years.from == old @years.from and @years.to == max(old @years.to, clash.years.to)
+
+  @years.to = max(@years.to, clash.years.to)
+  for telling in [clash.one, clash.other] {
+    edit side = if @one.is_for(telling) { @one } else { @other }
+    if not side.tellings.any(known => known.source == telling.source) {
+      side.tellings.push(telling)
+    }
+  }
 }
 
 // Both claims have the year, and not just as that of a sale from one owner to the other.
@@ -86,128 +174,6 @@ spec fn has_cause(found: Contradiction, told: [Telling]) -> Bool {
       any other in told {
         found.is_between(one.tenure.owner, other.tenure.owner) and conflict_in(one, other, year)
       }
-    }
-  }
-}
-
-spec fn Contradiction.takes_in(self, clash: Clash) -> Bool {
-  @is_between(clash.one.tenure.owner, clash.other.tenure.owner)
-    and @years.from <= clash.years.from
-    and clash.years.to <= @years.to
-}
-
-spec fn Clash.is_real(self, told: [Telling]) -> Bool {
-  told.has(@one)
-    and told.has(@other)
-    and @one.tenure.owner.key != @other.tenure.owner.key
-    and every year in @years.from..=@years.to { conflict_in(@one, @other, year) }
-}
-
-spec fn Clash.is_of(self, one: Telling, other: Telling) -> Bool {
-  one.tenure.years.shared_with(other.tenure.years) == @years
-    and ((@one == one and @other == other) or (@one == other and @other == one))
-}
-
-spec fn notes(all: [Clash], one: Telling, other: Telling) -> Bool {
-  (every year: Int { not brings_in(one, other, year) })
-    or any clash in all { clash.is_of(one, other) }
-}
-
-fn clashes(told: [Telling]) -> List<Clash> {
-  claim every clash in result { clash.is_real(told) }
-  claim every one in told {
-    every other in told { notes(result, one, other) }
-  }
-
-  standing = told.filter(telling => not telling.is_doubted and not is_within_its_source(telling))
-  var found = List<Clash>()
-  for at, one in standing {
-    invariant every i in 0..at {
-      every j in i + 1..standing.size { notes(found, standing[i], standing[j]) }
-    }
-
-    for next in at + 1..standing.size {
-      invariant every i in 0..at {
-        every j in i + 1..standing.size { notes(found, standing[i], standing[j]) }
-      }
-
-      invariant every j in at + 1..next { notes(found, one, standing[j]) }
-
-      other = standing[next]
-      if not one.tenure.contradicts(other.tenure) { continue }
-      years = one.tenure.years.shared_with(other.tenure.years) else panic("the claims overlap")
-      if is_new(years, one, other) { found.push(Clash { years, one, other }) }
-    }
-  }
-
-  prove every one in standing {
-    every other in standing { notes(found, one, other) }
-  }
-
-  prove every one in told {
-    every other in told {
-      every year: Int {
-        if brings_in(one, other, year) { standing.has(one) and standing.has(other) }
-      }
-    }
-  }
-
-  found
-}
-
-// Whether the two overlap in a year in which nothing above either of them did.
-fn is_new(shared: Span, one: Telling, other: Telling) -> Bool {
-  claim every year: Int {
-    if shared.has(year) and brings_in(one, other, year) { result }
-  }
-
-  var year: Int = shared.from
-  while year <= shared.to {
-    invariant every done in shared.from..year { not brings_in(one, other, done) }
-
-    spell =
-      inherited_overlap(one, other, year) else inherited_overlap(other, one, year) else return true
-    year = spell.to + 1
-  }
-
-  false
-}
-
-// Such a claim can contradict nothing that the spell it copied didn't.
-fn is_within_its_source(telling: Telling) -> Bool {
-  telling.inherited.any(
-    spell => spell.has(telling.tenure.years.from) and spell.has(telling.tenure.years.to)
-  )
-}
-
-// A spell above the claim that already overlapped its rival in this year. One that only met the
-// rival in the year of a sale didn't, so a copy that runs on through that year brings the
-// contradiction in.
-fn inherited_overlap(telling: Telling, rival: Telling, year: Int) -> Span? {
-  telling.inherited.first_where(
-    spell => spell.has(year) and spell.collides_with(rival.tenure.years)
-  )
-}
-
-fn side_of(telling: Telling) -> Side { Side { owner: telling.tenure.owner, tellings: [telling] } }
-
-fn Side.is_for(self, telling: Telling) -> Bool { @owner.key == telling.tenure.owner.key }
-
-fn Contradiction.goes_on_in(self, clash: Clash) -> Bool {
-  @years.has(clash.years.from)
-    and (@one.is_for(clash.one) or @other.is_for(clash.one))
-    and (@one.is_for(clash.other) or @other.is_for(clash.other))
-}
-
-fn Contradiction.join(edit self, clash: Clash) {
-  claim @one.owner == old @one.owner and @other.owner == old @other.owner
-  claim @years.from == old @years.from and @years.to == max(old @years.to, clash.years.to)
-
-  @years.to = max(@years.to, clash.years.to)
-  for telling in [clash.one, clash.other] {
-    edit side = if @one.is_for(telling) { @one } else { @other }
-    if not side.tellings.any(known => known.source == telling.source) {
-      side.tellings.push(telling)
     }
   }
 }

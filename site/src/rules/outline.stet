@@ -119,8 +119,7 @@ pub fn Outline.of(sources: [Source]) -> Outline {
     spec added += [at]
   }
 
-  prove every at in 0..by_date.size { added.count_of(at) == 1 }
-  prove every at in 0..by_date.size { added.has(at) } by { count_of_positive(added, at) }
+  prove every at in 0..by_date.size { added.has(at) }
   outline
 }
 

@@ -59,6 +59,10 @@ pub fn Timeline.of(outline: Outline) -> Timeline? {
     every one in given { one.witness == outline.entries[0].source.id }
   }
 
+  prove if outline.entries.size == 1 {
+    every year: Int { not has_dispute(given, given, year) }
+  }
+
   years = Span {
     from: try told.map(telling => telling.tenure.years.from).min(),
     to: try outline.entries.map(entry => entry.source.date.year).max(),

@@ -14,7 +14,6 @@ pub proof fn nesting_adds_no_support(
   }
 
   if changes.with_move(before, id, parent) returns after {
-    prove every now in after.entries { after.holds(now.source) }
     adds_no_support(before, after, owner, year)
   }
 }
@@ -25,7 +24,6 @@ pub proof fn removing_adds_no_support(before: Outline, id: SourceId, owner: Owne
   }
 
   if changes.without_branch(before, id) returns after {
-    prove every now in after.entries { after.holds(now.source) }
     adds_no_support(before, after, owner, year)
   }
 }
@@ -82,10 +80,8 @@ proof fn keeps_its_line(before: Outline, after: Outline, was_at: Size, now_at: S
 
   claim original_of(after, now) == top_of(after, original_of(before, was))
 
-  prove is_kept(was.source, now.source)
   if was.above.last() is some(parent) and now.above.last() is some(new_parent) {
     keeps_its_line(before, after, parent, new_parent)
-    prove is_kept(before.entries[parent].source, after.entries[new_parent].source)
   }
 }
 
@@ -100,11 +96,6 @@ proof fn testified_before(before: Outline, after: Outline, given: Testimony) {
   if after.position_of(given.witness) is some(now_at)
       and before.position_of(given.witness) is some(was_at) {
     keeps_its_line(before, after, was_at, now_at)
-    spec was = before.entries[was_at]
-    spec earlier = Testimony { ..given, original: original_of(before, was) }
-    prove gives(after, after.entries[now_at], given)
-    prove is_kept(was.source, after.entries[now_at].source)
-    prove gives(before, was, earlier)
   }
 }
 

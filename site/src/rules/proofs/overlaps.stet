@@ -60,6 +60,7 @@ proof fn is_listed(
       is_listed(outline, told, all, one, earlier, year)
     }
   } else {
+    // Neither inherited it, so this is where it began.
     prove brings_in(one, other, year)
   }
 }
@@ -100,4 +101,29 @@ proof fn has_all_above(outline: Outline, at: Size) {
   }
 
   if outline.entries[at].above.last() is some(parent) { has_all_above(outline, parent) }
+}
+
+// The rest are for the claims on the way from clashes to contradictions.
+spec fn Contradiction.takes_in(self, clash: Clash) -> Bool {
+  @is_between(clash.one.tenure.owner, clash.other.tenure.owner)
+    and @years.from <= clash.years.from
+    and clash.years.to <= @years.to
+}
+
+spec fn Clash.is_real(self, told: [Telling]) -> Bool {
+  told.has(@one)
+    and told.has(@other)
+    and @one.tenure.owner.key != @other.tenure.owner.key
+    and every year in @years.from..=@years.to { conflict_in(@one, @other, year) }
+}
+
+spec fn Clash.is_of(self, one: Telling, other: Telling) -> Bool {
+  one.tenure.years.shared_with(other.tenure.years) == @years
+    and ((@one == one and @other == other) or (@one == other and @other == one))
+}
+
+// The two have their clash, unless they need none.
+spec fn notes(all: [Clash], one: Telling, other: Telling) -> Bool {
+  (every year: Int { not brings_in(one, other, year) })
+    or any clash in all { clash.is_of(one, other) }
 }

@@ -12,27 +12,15 @@ pub proof fn totals_are_right(outline: Outline, timeline: Timeline) {
   claim timeline.years_of(:corroborated)
     == all_years().count(year => has_agreement(given, year) and not has_dispute(given, given, year))
 
-  // The summary says "of which", so no figure can be more than the one that it's part of.
-  claim timeline.years_of(:corroborated) + timeline.years_of(:contested)
-    <= timeline.supported_years()
-    <= timeline.claimed_years()
-
   spec told = tellings(outline)
-  sum_le(
-    timeline.overall,
-    run => if run.standing.is_supported { run.years.length() } else { 0 },
-    run => if run.standing != :unclaimed { run.years.length() } else { 0 },
-  )
-  filter_sum(timeline.overall, run => run.standing.is_supported, run => run.years.length())
-  filter_sum(timeline.overall, run => run.standing != :unclaimed, run => run.years.length())
   prove every year: Year {
-    is_sorted_out(outline, year, deserved(year, given, given, told))
+    counts_right(outline, year, deserved(year, given, given, told))
   } by {
-    sorts_out(outline, told, year)
+    deserved_counts_right(outline, told, year)
   }
 
   prove every run in timeline.overall {
-    every year in run.years.from..=run.years.to { is_sorted_out(outline, year, run.standing) }
+    every year in run.years.from..=run.years.to { counts_right(outline, year, run.standing) }
   }
 
   prove every year in all_years() {
@@ -53,6 +41,28 @@ pub proof fn totals_are_right(outline: Outline, timeline: Timeline) {
   )
 }
 
+// The summary says "of which", so no figure can be more than the one that it's part of.
+pub proof fn totals_are_parts(timeline: Timeline) {
+  claim timeline.years_of(:corroborated) + timeline.years_of(:contested)
+    <= timeline.supported_years()
+    <= timeline.claimed_years()
+
+  are_parts(timeline.overall)
+}
+
+spec fn length_where(runs: [Run], test: fn(Standing) -> Bool) -> Int {
+  runs.filter(run => test(run.standing)).sum(run => run.years.length())
+}
+
+proof fn are_parts(runs: [Run]) {
+  claim length_where(runs, standing => standing == :corroborated)
+      + length_where(runs, standing => standing == :contested)
+    <= length_where(runs, standing => standing.is_supported)
+    <= length_where(runs, standing => standing != :unclaimed)
+
+  if not runs.is_empty() { are_parts(runs[..runs.size - 1]) }
+}
+
 spec fn all_years() -> [Int] { range_list(1000, 10_000) }
 
 spec fn is_claimed(outline: Outline, year: Int) -> Bool {
@@ -61,7 +71,8 @@ spec fn is_claimed(outline: Outline, year: Int) -> Bool {
   }
 }
 
-spec fn is_sorted_out(outline: Outline, year: Year, standing: Standing) -> Bool {
+// A year of this standing goes into just the totals that it belongs in.
+spec fn counts_right(outline: Outline, year: Year, standing: Standing) -> Bool {
   given = testimony(outline)
   (standing != :unclaimed) == is_claimed(outline, year)
     and standing.is_supported == has_witness(given, year)
@@ -70,15 +81,16 @@ spec fn is_sorted_out(outline: Outline, year: Year, standing: Standing) -> Bool 
       == (has_agreement(given, year) and not has_dispute(given, given, year))
 }
 
-proof fn sorts_out(outline: Outline, told: [Telling], year: Year) {
+proof fn deserved_counts_right(outline: Outline, told: [Telling], year: Year) {
   require is_claimed(outline, year) == any telling in told { telling.tenure.years.has(year) }
 
   spec given = testimony(outline)
-  claim is_sorted_out(outline, year, deserved(year, given, given, told))
+  claim counts_right(outline, year, deserved(year, given, given, told))
 
   prove if has_witness(given, year) { is_claimed(outline, year) }
 }
 
+// Years outside the timeline count for nothing.
 proof fn counts_all(timeline: Timeline, test: fn(Standing) -> Bool, counts: fn(Int) -> Bool) {
   require fills(timeline.overall, timeline.years.from, timeline.years.to)
   require every run in timeline.overall {
@@ -98,6 +110,7 @@ proof fn counts_all(timeline: Timeline, test: fn(Standing) -> Bool, counts: fn(I
   count_range(range_list(timeline.years.to + 1, 10_000), counts)
 }
 
+// Adding up the lengths of runs is the same as counting their years.
 proof fn counts_runs(
   runs: [Run],
   from: Year,
