@@ -28,19 +28,55 @@ Below the outline, each claim is followed from where it first appears through ea
 
 ## The rules, and what's proved
 
-**Repeating a claim never adds an independent witness.** It's proved that the witnesses to an owner are just the undoubted sources that name that owner when nothing above them does, that adding a source which repeats an owner leaves that owner's count the same in every year, and that one original and its copies never make two witnesses. Matching owners by their names is only tested, on names that are drawn in any case, spacing and apostrophes.
+The proofs are about the functions in site/src/rules/, for any outline. They take owners as already matched by name, and say nothing of a call that panics or runs out of memory. That the page calls those functions, and shows and saves their answers, is only tested.
 
-**A source can't descend from a later one.** It's proved that no outline can have a source below a later one, at any distance, or below itself. That covers dragging, editing and opening a file. It's also proved that adding a source to an outline is refused only for a later source above it, a missing parent or a repeated id. That a move or an edit keeps all the other sources is only tested.
+**Repeating a claim never adds an independent witness.**
 
-**Doubting a source removes only the support that passes through it.** It's proved that doubting changes nothing else in the outline, takes away that source's own testimony, and neither takes nor adds any other. So its copies never take its place. Which claims are drawn as "in doubt" is only tested.
+- Proved: the witnesses to an owner are just the undoubted sources that name that owner when nothing above them does. Adding a source which repeats an owner leaves that owner's count the same, in every year and in the tally under "Where each claim first appears". One original and its copies never make two witnesses.
+- Proved: the tally is never below the owner's count in any year, and equals it in a year that all of that owner's testimony covers. It's 0 just when the owner has no witness, and 2 or more just when witnesses descend from two originals.
+- Proved: nesting an original under another source, or removing a source, makes no source a witness to anything new, and raises no owner's count or tally. Moving a copy out from under its source can, as it should.
+- Only tested: matching owners by their names, on names that are drawn in any case, spacing and apostrophes.
 
-**The page never declares an object authentic.** It has no such verdict, and its summary always says so. That's only tested, on an unbroken and corroborated history. It's proved that a copied report ends with the same warning.
+**A source can't descend from a later one.**
 
-**A year is disputed only between two different sources.** It's proved that each run of years on the main strip is marked as disputed just when, in each of its years, two different sources are witnesses to different owners, other than as seller and buyer. The same is proved of each owner's lane, where one of the two has to speak for that owner. So the strip of an object with one source has no disputed year. That no run is left out is only tested, and so are the summary's count and the report's list.
+- Proved: no outline can have a source below a later one, at any distance, or below itself. That covers dragging, editing and opening a file. Adding one source to the end of an outline is refused only for a later source above it, a missing parent or a repeated id.
+- Only tested: that a move or an edit is refused only if it breaks a rule, and that a removal or a merge never is. Each of those builds the whole outline again, in an order that isn't proved.
 
-It's also proved that each run of years on the timeline's main strip is marked as supported if every year in it has a witness, and as unsupported if none does, and that no run is mixed.
+**A change loses nothing else.**
 
-All else is only tested. The strip and the owners' lanes are compared with a slow model over random edits, and so are the years that rest on each source alone. The totals, contradictions, changes of wording, ranking, forms, files, saving and drawing have tests with answers worked out by hand. Long titles and names are measured in Chromium, on the page at 15 widths from 360 to 1920 pixels, and in its dialogs, menus and messages at two.
+- Proved, of a change that's accepted: a move changes only what that source relied on, and an edit only that source. A removal takes just the source and its copies. A merge changes only the two owners' names. Every other source keeps its claims, its doubt and what it relied on, and none appears. Putting an object on the shelf leaves the others as they were.
+- Only tested: that the edited source itself keeps its doubt, and that the form, a file and the browser's storage give back what was put in.
+
+**Doubting a source removes only the support that passes through it.**
+
+- Proved: doubting changes nothing else in the outline, takes away that source's own testimony, and neither takes nor adds any other. So its copies never take its place. A claim counts as "in doubt" just when its source is doubted, or one above it that names the same owner is.
+
+**The page never declares an object authentic.** It has no such verdict, and its summary always says so.
+
+- Proved: a copied report ends with the same warning.
+- Only tested: the rest, on an unbroken and corroborated history.
+
+**The timeline and its totals say what stands behind each year.**
+
+- Proved: the main strip has every year from the earliest claim to the latest source, once and in order. Each year has the right one of the six standings in the key.
+- Proved: a year is disputed just when two different sources are witnesses to different owners in it, other than as seller and buyer. So the strip of an object with one source has no disputed year.
+- Proved: each owner who is named has one lane. It shows the right standing for that owner in each year that's claimed for them, and is blank in the others. A dispute there needs one of its two sources to speak for that owner.
+- Proved: the four totals are the numbers of years that some source claims, that have a witness, that have two independent witnesses to one owner and no dispute, and that are disputed. The last two together are never more than the supported years, nor those more than the claimed.
+- Only tested: the order of the lanes, the list of gaps, and the words of the headline and the report.
+
+**Every overlap of two owners is listed.**
+
+- Proved: each year in which two claims that aren't in doubt give different owners, other than as seller and buyer, is in a contradiction between those owners. No other year is.
+- Only tested: that it's listed just once, in order, and which sources are named on each side.
+
+**A retelling is blamed for what it changed.**
+
+- Proved: the years that it "adds" are just those that no source above it gave that owner. If it's surer of a year than the source it relied on, or drops that year's "circa", that's noted. A claim that's copied word for word from that source has no change noted.
+- Only tested: which wording it's said to have dropped, hedges that come from higher up, and that no hedge is noted without cause in a claim that was altered.
+
+All else is only tested. On drawn outlines of up to eight sources, slow models check the strip, the lanes, the totals, the contradictions, the changes of wording, the trails, the sources most worth checking, the possible copies and every kind of edit. The contradictions are also checked for each way in which two spells, a copy and a rival can meet within four years. The page, its forms, files, saving and drawing have tests with answers worked out by hand. Long titles and names are measured in Chromium, on the page at 15 widths from 360 to 1920 pixels, and in its dialogs, menus and messages at two.
+
+Two rules are checked at run time, whenever a value is made or read from a file: a claim's years have four digits and are in order, and a source doesn't speak for years after its date.
 
 ## Smaller rules
 
@@ -49,7 +85,7 @@ All else is only tested. The strip and the owners' lanes are compared with a slo
 - Claims are in whole years, with both ends included. Two owners may share the year of a sale, but any other overlap is a contradiction.
 - A source's date is a year, a month or a day. 1974 is neither before nor after March 1974. A source can't speak for years after its date, and the form refuses a date that hasn't come.
 - The timeline runs from the earliest claimed year to the latest source. The dashed line is the 1970 UNESCO Convention, and affects no count.
-- A contradiction names the sources that brought it in, and not their copies. Years that were added in a retelling can be in one, and so can a source that contradicts only itself. Neither makes a year disputed. That takes witnesses in two different sources, whether or not they descend from one original.
+- A contradiction names the sources that brought it in, and not their copies. A copy brings one in if it adds overlapping years, or runs on through a year in which its source only met the other owner in a sale. So a retelling can be in one, and so can a source that contradicts only itself. Neither makes a year disputed. That takes witnesses in two different sources, whether or not they descend from one original.
 - A copy drops a hedge if it's surer of some year than the nearest source above it that gave that year. If all its years are new, it's compared with the closest spell in the nearest source that names the owner.
 - Sources are ranked by the years that rest on them alone, plus the years in which another witness disputes them. A doubted source is ranked as if it had been cleared.
 - An original that gives an owner exactly the years of an earlier source is pointed out as a possible copy. It counts as a witness until it's nested.
@@ -59,9 +95,9 @@ All else is only tested. The strip and the owners' lanes are compared with a slo
 
 ## The code
 
-- site/src/rules/ has the rules, as plain functions. Begin with outline.stet and witnesses.stet, which have the main claims.
+- site/src/rules/ has the rules, as plain functions. Begin with outline.stet and witnesses.stet, which have the main claims. The longer lemmas are in its proofs/ folder, and drawn.tests draws outlines for the models.
 - site/src/desk.stet has the state, and site/src/views/ draws it.
-- saved/ records the types that are saved, and proofs/ the proofs that took a long search.
+- saved/ records the types that are saved, and proofs/found/ the proofs that took a long search.
 
 It uses Stet's look, icons, tree_view, undo, uploads, dialog, menus, toasts, tooltips, combobox and shortcuts. These were left:
 
