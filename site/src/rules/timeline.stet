@@ -59,20 +59,14 @@ pub fn Timeline.of(outline: Outline) -> Timeline? {
     every one in given { one.witness == outline.entries[0].source.id }
   }
 
-  prove if outline.entries.size == 1 {
-    every year: Int { not has_dispute(given, given, year) }
-  }
-
   years = Span {
     from: try told.map(telling => telling.tenure.years.from).min(),
     to: try outline.entries.map(entry => entry.source.date.year).max(),
   }
 
-  Timeline {
-    years,
-    overall: runs(years, given, given, told),
-    lanes: owners(told).map(owner => lane(years, owner, given, told)),
-  }
+  overall = runs(years, given, given, told)
+  proof takes_two_to_dispute(overall, given)
+  Timeline { years, overall, lanes: owners(told).map(owner => lane(years, owner, given, told)) }
 }
 
 // The years go from the first that anyone claims to the latest source, so no claim is outside them.
@@ -173,6 +167,20 @@ spec fn marks_disputes(runs: [Run], given: [Testimony], rivals: [Testimony]) -> 
         any b in rivals { are_at_odds(a, b, year) }
       }
     }
+  }
+}
+
+proof fn takes_two_to_dispute(runs: [Run], given: [Testimony]) {
+  require marks_disputes(runs, given, given)
+  claim if every a in given {
+    every b in given { a.witness == b.witness }
+  } {
+    every run in runs { run.standing != :contested }
+  }
+
+  // Every run has a first year, which settles it.
+  prove every run in runs {
+    (run.standing == :contested) == has_dispute(given, given, run.years.from)
   }
 }
 
