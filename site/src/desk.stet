@@ -17,6 +17,9 @@ import ./rules/trails { trails }
 
 const example_id = 1
 
+pub data ObjectDeleted {}
+pub const deleted_message = "This object was deleted in another tab."
+
 // An Undo from before another tab's change would erase that change.
 live store = storage.slot(
   "shelf",
@@ -33,6 +36,7 @@ var selected_id: SourceId? = none
 
 pub live dossiers = @store.value.dossiers
 pub live dossier = @store.value.open(@open_id)
+pub live shown_id = @dossier?.id else @open_id
 pub live outline = @dossier?.outline else Outline()
 pub live told = tellings(@outline)
 pub live timeline = Timeline.of(@outline)
@@ -77,8 +81,21 @@ pub fn delete_dossier(id: Int) {
   select(none)
 }
 
-fn save_outline(changed: Outline) {
-  save_dossier(Dossier { ..(@dossier else return), outline: changed })
+// Two dossiers can have the same ids for their sources, so a change names the one that it's for.
+fn change_outline(dossier_id: Int, changed: fn(Outline) -> Outline fails Refusal) {
+  before = @store.value.find(dossier_id) else fail ObjectDeleted {}
+  save_dossier(Dossier { ..before, outline: changed(before.outline) })
+}
+
+fn change_or_explain(dossier_id: Int, changed: fn(Outline) -> Outline fails Refusal) {
+  change_outline(dossier_id, changed) catch failure {
+    message: Text = match failure {
+      Refusal(refusal) => changes.explain(refusal)
+      ObjectDeleted(_) => deleted_message
+    }
+
+    toasts.show(message, kind: :warning, duration: 8s)
+  }
 }
 
 pub fn undo() {
@@ -100,34 +117,31 @@ fn restore(shelf: Shelf) {
   @store.set(shelf)
 }
 
-fn show_refusal(refusal: Refusal) {
-  toasts.show(changes.explain(refusal), kind: :warning, duration: 8s)
-}
-
 // Ids are random, so that two tabs don't give out the same one.
 pub fn new_id() -> Int { Random.below(1 << 50) }
 
 // Adds or replaces a source, and selects it. Editing a source leaves any doubt on it.
-pub fn put_source(source: Source) {
-  is_doubted = @outline.find(source.id)?.is_doubted else false
-  save_outline(changes.with_source(@outline, Source { ..source, is_doubted }))
+pub fn put_source(dossier_id: Int, source: Source) {
+  change_outline(dossier_id, outline => {
+    is_doubted = outline.find(source.id)?.is_doubted else false
+    changes.with_source(outline, Source { ..source, is_doubted })
+  })
+
   select(source.id)
 }
 
 pub fn set_doubt(id: SourceId, is_doubted: Bool) {
-  save_outline(changes.with_doubt(@outline, id, is_doubted)) catch refusal { show_refusal(refusal) }
+  change_or_explain(@shown_id, outline => changes.with_doubt(outline, id, is_doubted))
 }
 
 pub fn nest(id: SourceId, parent: SourceId?) {
-  save_outline(changes.with_move(@outline, id, parent)) catch refusal { show_refusal(refusal) }
+  change_or_explain(@shown_id, outline => changes.with_move(outline, id, parent))
 }
 
-pub fn remove_branch(id: SourceId) {
-  save_outline(changes.without_branch(@outline, id)) catch refusal { show_refusal(refusal) }
+pub fn remove_branch(dossier_id: Int, id: SourceId) {
+  change_or_explain(dossier_id, outline => changes.without_branch(outline, id))
 }
 
 pub fn rename_owner(from: Owner, to: Owner) {
-  save_outline(changes.with_owner_renamed(@outline, from, to)) catch refusal {
-    show_refusal(refusal)
-  }
+  change_or_explain(@shown_id, outline => changes.with_owner_renamed(outline, from, to))
 }

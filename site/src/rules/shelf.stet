@@ -13,10 +13,10 @@ pub Dossier is Json {
 pub data Shelf { dossiers: List<Dossier> }
 pub Shelf is Json
 
+pub fn Shelf.find(self, id: Int) -> Dossier? { @dossiers.first_where(dossier => dossier.id == id) }
+
 // The dossier that has this id, or else the first.
-pub fn Shelf.open(self, id: Int) -> Dossier? {
-  @dossiers.first_where(dossier => dossier.id == id) else @dossiers.first()
-}
+pub fn Shelf.open(self, id: Int) -> Dossier? { @find(id) else @dossiers.first() }
 
 // Adds a dossier, or replaces the one that has its id.
 pub fn Shelf.put(edit self, dossier: Dossier) {

@@ -12,6 +12,8 @@ import ./trails { Badges }
 action remove(source: Source) {
   skip if running
 
+  // Another object may be showing by the time that the question is answered.
+  dossier_id = copy desk.shown_id
   copies = changes.branch(desk.outline, source.id).size - 1
   if copies > 0 {
     is_sure = await dialog.confirm(
@@ -23,7 +25,7 @@ action remove(source: Source) {
     if not is_sure { return }
   }
 
-  desk.remove_branch(source.id)
+  desk.remove_branch(dossier_id, source.id)
 }
 
 pub view SourceCard(source: Source) {

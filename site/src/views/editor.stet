@@ -6,6 +6,7 @@ import ../desk
 import ../rules/changes
 import ../rules/dates { DocumentDate }
 import ../rules/form { Field, Form, Problem }
+import ../rules/outline { Refusal }
 import ../rules/source { Kind, Source }
 import ./claim_fields { ClaimFields, ProblemNote, field_id }
 
@@ -15,7 +16,7 @@ data Session { dossier_id: Int, start: Form, is_new: Bool }
 var session: Session? = none
 
 fn begin(start: Form, is_new: Bool) {
-  @session = Session { dossier_id: (desk.dossier else return).id, start, is_new }
+  @session = Session { dossier_id: desk.shown_id, start, is_new }
 }
 
 pub fn add_source() { begin(Form { id: desk.new_id() }, true) }
@@ -31,6 +32,11 @@ pub fn edit_source(source: Source) { begin(Form.of(source), false) }
 fn today() -> DocumentDate {
   day = locale.local_date(Clock.now()) else panic("the clock is out of range")
   DocumentDate.read("{day}") else panic("the clock is out of range")
+}
+
+fn problem_of(refusal: Refusal) -> Problem {
+  field: Field = if refusal is :from_the_future(_, _) { :date } else { :relied_on }
+  Problem { field, message: changes.explain(refusal) }
 }
 
 pub view Editor() {
@@ -51,13 +57,11 @@ view SourceDialog(open: Session) {
 
   fn save() {
     source = @typed.read(today()) catch found { return show(found) }
-    if desk.dossier?.id != open.dossier_id {
-      return show(Problem { field: :title, message: "This object was deleted in another tab." })
-    }
-
-    desk.put_source(source) catch refusal {
-      field: Field = if refusal is :from_the_future(_, _) { :date } else { :relied_on }
-      return show(Problem { field, message: changes.explain(refusal) })
+    desk.put_source(open.dossier_id, source) catch failure {
+      return show(match failure {
+        Refusal(refusal) => problem_of(refusal)
+        desk.ObjectDeleted(_) => Problem { field: :title, message: desk.deleted_message }
+      })
     }
 
     @session = none
