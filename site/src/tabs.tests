@@ -1,7 +1,7 @@
 // What happens to a change when another tab has made one meanwhile.
 import json
 import test_tabs { BrowserTab, css, open_blank_tab, open_tab }
-import ./reading { letter, pick_from_menu, row, type_source }
+import ./reading { add_original, letter, pick_from_menu, row, type_source }
 import ./rules/example
 import ./rules/shelf { Dossier, Shelf }
 
@@ -81,4 +81,23 @@ test "no change to an object that's deleted meanwhile touches any other" {
   // An owner's dialog goes with its object.
   if deed == :merge { expect not tab.is_visible("Merge") } else { tab.click(deed.last_press) }
   expect saved(tab) == [example.dossier(2)]
+}
+
+test "a tab that was asleep doesn't erase what another saved meanwhile" {
+  tab = open_first_of_twins()
+  elsewhere = json.encode(Shelf { dossiers: saved(tab) }).replace("Vases in Private", "Pots in")
+  tab.store(:local, "shelf", elsewhere, is_heard: false)
+  tab.click("Doubt {letter}")
+  expect saved(tab)[0].outline.find(3)?.title == "Pots in Hands"
+  expect saved(tab)[0].outline.find(1)?.is_doubted == true
+}
+
+test "Undo in a tab that couldn't save doesn't erase what another has saved since" {
+  (one, other) = (open_tab("/"), open_tab("/"))
+  one.set_storage_full(true)
+  one.click("Doubt {letter}")
+  one.set_storage_full(false)
+  add_original(other, "Invoice", "1993", "Depot", "1990", "1993")
+  one.click("Undo")
+  expect other.count(css(".source")) == 11
 }
