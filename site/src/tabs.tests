@@ -2,8 +2,11 @@
 import json
 import test_tabs { BrowserTab, css, open_blank_tab, open_tab }
 import ./reading { add_original, letter, pick_from_menu, row, type_source }
+import ./rules/changes
 import ./rules/example
+import ./rules/samples { document, held }
 import ./rules/shelf { Dossier, Shelf }
+import ./rules/source { Source }
 
 with test_tabs
 
@@ -20,19 +23,26 @@ test "a removal isn't made in another object if its own is deleted while the pag
   expect one.has_text(css(".toast"), "This object was deleted in another tab.")
 }
 
-// Every way to change an object, and the press that completes it.
-table Deed | last_press: Str {
-  add      | "Save"
-  revise   | "Save"
-  remove   | "Remove them"
-  merge    | "Merge"
-  rename   | "Save"
-  delete   | "Delete"
+// Every way to change an object, the press that completes it, and whether that's in a dialog.
+table Deed | last_press: Str                              | has_dialog: Bool {
+  doubt    | "Doubt Our draft for lot 42"                 | false
+  nest     | "Nest it there: Online collectors' database" | false
+  undo     | "Undo"                                       | false
+  redo     | "Redo"                                       | false
+  add      | "Save"                                       | true
+  revise   | "Save"                                       | true
+  remove   | "Remove them"                                | true
+  merge    | "Merge"                                      | true
+  rename   | "Save"                                       | true
+  delete   | "Delete"                                     | true
 }
 
 // Does all but the last press.
 fn begin(tab: BrowserTab, deed: Deed) {
   match deed {
+    :doubt | :nest => {}
+    :undo => tab.click("Doubt {letter}")
+    :redo => for press in ["Doubt {letter}", "Undo"] { tab.click(press) }
     :add => type_source(tab, "Invoice", "1993", "Depot", "1990", "1993")
     :revise => {
       tab.click(row(letter))
@@ -55,9 +65,10 @@ fn begin(tab: BrowserTab, deed: Deed) {
   }
 }
 
-// The page hears of this as it would of another tab's save.
-fn save_elsewhere(tab: BrowserTab, dossiers: List<Dossier>) {
-  tab.store(:local, "shelf", json.encode(Shelf { dossiers }))
+// Saves as another tab would. A tab that's frozen, or whose own save has failed, doesn't hear of
+// it.
+fn save_elsewhere(tab: BrowserTab, dossiers: List<Dossier>, is_heard: Bool = true) {
+  tab.store(:local, "shelf", json.encode(Shelf { dossiers }), is_heard: is_heard)
 }
 
 fn saved(tab: BrowserTab) -> List<Dossier> {
@@ -74,7 +85,8 @@ fn open_first_of_twins() -> BrowserTab {
 
 test "no change to an object that's deleted meanwhile touches any other" {
   set_time_limit(120s)
-  (tab, deed) = (open_first_of_twins(), Deed.all[each(0..Deed.all.size)])
+  deeds = Deed.all.filter(deed => deed.has_dialog)
+  (tab, deed) = (open_first_of_twins(), deeds[each(0..deeds.size)])
   begin(tab, deed)
   save_elsewhere(tab, [example.dossier(2)])
 
@@ -100,4 +112,58 @@ test "Undo in a tab that couldn't save doesn't erase what another has saved sinc
   add_original(other, "Invoice", "1993", "Depot", "1990", "1993")
   one.click("Undo")
   expect other.count(css(".source")) == 11
+}
+
+test "no change in a tab that missed a deletion brings the object back, or touches any other" {
+  set_time_limit(120s)
+  (tab, deed) = (open_first_of_twins(), Deed.all[each(0..Deed.all.size)])
+  begin(tab, deed)
+  save_elsewhere(tab, [example.dossier(2)], is_heard: false)
+  tab.click(deed.last_press)
+  expect saved(tab) == [example.dossier(2)]
+}
+
+// A new source's id is random.
+fn without_new_ids(dossiers: [Dossier]) -> List<(Text, Text, List<Source>)> {
+  dossiers.map(
+    dossier => (
+      dossier.title,
+      dossier.description,
+      dossier.outline.sources().map(source => Source { ..source, id: min(source.id, 100) }),
+    )
+  )
+}
+
+// Makes a change while another tab makes its own. That has to end just as it does if this tab opens
+// after the other's change, and has no steps from before it to undo or redo.
+fn expect_as_if_in_turn(deed: Deed, elsewhere: fn(Dossier) -> Dossier, is_heard: Bool) {
+  tab = open_first_of_twins()
+  begin(tab, deed)
+  theirs = saved(tab).map(elsewhere)
+  save_elsewhere(tab, theirs, is_heard: is_heard)
+  if tab.is_enabled(deed.last_press) { tab.click(deed.last_press) }
+  at_once = saved(tab)
+
+  save_elsewhere(tab, theirs)
+  if deed is not :undo | :redo {
+    tab.reload()
+    begin(tab, deed)
+    tab.click(deed.last_press)
+    expect saved(tab) != theirs
+  }
+
+  expect without_new_ids(at_once) == without_new_ids(saved(tab))
+}
+
+fn with_photograph(dossier: Dossier) -> Dossier {
+  photograph = document(11, "2020", [held("Geneva collector", 2015, 2020)], under: 9)
+  Dossier {
+    ..dossier,
+    outline: changes.with_source(dossier.outline, photograph) catch _ { panic("it fits") },
+  }
+}
+
+test "every change in a tab that missed a save is made to what was saved" {
+  set_time_limit(120s)
+  expect_as_if_in_turn(Deed.all[each(0..Deed.all.size)], with_photograph, false)
 }
