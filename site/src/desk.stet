@@ -67,27 +67,43 @@ pub fn open(id: Int) {
   @last_opened.set(id)
 }
 
-// Adds or replaces a dossier, as one step for Undo, and opens it.
-pub fn save_dossier(changed: Dossier) {
-  if @dossier == changed { return }
-  @history.record(@store.value)
-  @store.change(shelf => shelf.put(changed))
-  open(changed.id)
+// Makes one step for Undo. It starts from the newest saved shelf, and not from the one that shows,
+// since a tab that was frozen or couldn't save hasn't heard of another's changes.
+fn change_shelf<E>(make_change: pure fn(edit Shelf) fails E) fails E {
+  before = @store.change(shelf => {
+    was = copy shelf
+    make_change(edit shelf)
+    was
+  })
+
+  if before != @store.value { @history.record(before) }
+}
+
+pub fn add_dossier(added: Dossier) {
+  change_shelf(shelf => shelf.put(added))
+  open(added.id)
 }
 
 pub fn delete_dossier(id: Int) {
-  @history.record(@store.value)
-  @store.change(shelf => shelf.dossiers.retain(dossier => dossier.id != id))
+  change_shelf(shelf => shelf.dossiers.retain(dossier => dossier.id != id))
   select(none)
 }
 
 // Two dossiers can have the same ids for their sources, so a change names the one that it's for.
-fn change_outline(dossier_id: Int, changed: fn(Outline) -> Outline fails Refusal) {
-  before = @store.value.find(dossier_id) else fail ObjectDeleted {}
-  save_dossier(Dossier { ..before, outline: changed(before.outline) })
+fn change_dossier<E>(id: Int, changed: pure fn(Dossier) -> Dossier fails E) {
+  change_shelf(shelf => shelf.put(changed(shelf.find(id) else fail ObjectDeleted {})))
+  open(id)
 }
 
-fn change_or_explain(dossier_id: Int, changed: fn(Outline) -> Outline fails Refusal) {
+pub fn rename_dossier(id: Int, title: Str, description: Str) {
+  change_dossier(id, dossier => Dossier { ..dossier, title, description })
+}
+
+fn change_outline<E>(dossier_id: Int, changed: pure fn(Outline) -> Outline fails E) {
+  change_dossier(dossier_id, dossier => Dossier { ..dossier, outline: changed(dossier.outline) })
+}
+
+fn change_or_explain(dossier_id: Int, changed: pure fn(Outline) -> Outline fails Refusal) {
   change_outline(dossier_id, changed) catch failure {
     message: Text = match failure {
       Refusal(refusal) => changes.explain(refusal)
@@ -110,11 +126,19 @@ pub fn redo() {
 
 // Opens the dossier that changes, so that nothing is undone out of sight.
 fn restore(shelf: Shelf) {
-  if shelf.dossiers.first_where(dossier => not @dossiers.has(dossier)) is some(changed) {
+  shown = copy @store.value
+
+  // The step doesn't apply to a shelf that another tab has changed.
+  is_restored = @store.change(newest => {
+    is_current = newest == shown
+    if is_current { newest = copy shelf }
+    is_current
+  })
+
+  if is_restored
+      and shelf.dossiers.first_where(dossier => not shown.dossiers.has(dossier)) is some(changed) {
     open(changed.id)
   }
-
-  @store.set(shelf)
 }
 
 // Ids are random, so that two tabs don't give out the same one.

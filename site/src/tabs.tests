@@ -1,7 +1,7 @@
 // What happens to a change when another tab has made one meanwhile.
 import json
 import test_tabs { BrowserTab, css, open_blank_tab, open_tab }
-import ./reading { add_original, letter, pick_from_menu, row, type_source }
+import ./reading { add_original, figures, letter, pick_from_menu, row, type_source }
 import ./rules/changes
 import ./rules/example
 import ./rules/samples { document, held }
@@ -111,7 +111,7 @@ test "Undo in a tab that couldn't save doesn't erase what another has saved sinc
   one.set_storage_full(false)
   add_original(other, "Invoice", "1993", "Depot", "1990", "1993")
   one.click("Undo")
-  expect other.count(css(".source")) == 11
+  expect other.count(css(".source")) == 11 and figures(one)[1] == 64
 }
 
 test "no change in a tab that missed a deletion brings the object back, or touches any other" {
@@ -166,4 +166,22 @@ fn with_photograph(dossier: Dossier) -> Dossier {
 test "every change in a tab that missed a save is made to what was saved" {
   set_time_limit(120s)
   expect_as_if_in_turn(Deed.all[each(0..Deed.all.size)], with_photograph, false)
+}
+
+test "Undo takes back only this tab's change, after it has missed another's" {
+  tab = open_first_of_twins()
+  tab.click("Doubt {letter}")
+  theirs = saved(tab).map(with_photograph)
+  save_elsewhere(tab, theirs, is_heard: false)
+  tab.click(Deed.doubt.last_press)
+  tab.click("Undo")
+  expect saved(tab) == theirs and tab.is_disabled("Undo")
+}
+
+test "a step that's refused for a missed save can't be taken by Redo either" {
+  tab = open_first_of_twins()
+  tab.click("Doubt {letter}")
+  save_elsewhere(tab, saved(tab).map(with_photograph), is_heard: false)
+  tab.click("Undo")
+  expect tab.count(css(".source")) == 11 and tab.is_disabled("Undo") and tab.is_disabled("Redo")
 }

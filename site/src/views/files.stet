@@ -14,7 +14,7 @@ action open_file(file: File) {
 
   text = await Files.read_text(file) else ""
   if json.try_decode<Dossier>(text) is some(dossier) {
-    desk.save_dossier(Dossier { ..dossier, id: desk.new_id() })
+    desk.add_dossier(Dossier { ..dossier, id: desk.new_id() })
   } else {
     toasts.show(
       "“{Files.name(file)}” isn't a file from this page, or its sources break the rules.",

@@ -13,7 +13,7 @@ type Naming = new | existing(id: Int)
 
 var naming: Naming? = none
 
-fn add_example() { desk.save_dossier(example.dossier(desk.new_id())) }
+fn add_example() { desk.add_dossier(example.dossier(desk.new_id())) }
 
 action delete(dossier: Dossier) {
   skip if running
@@ -87,17 +87,18 @@ view NameForm(which: Naming) {
 
   fn save() {
     @naming = none
-    before = match which {
-      :new => Dossier { id: desk.new_id(), title: "", outline: Outline() }
-      :existing(_) => named(which)
-        else return toasts.show("That object was deleted in another tab.", kind: :warning)
+    (new_title, new_description) = (unicode.trim(@title), unicode.trim(@description))
+    match which {
+      :new => desk.add_dossier(Dossier {
+        id: desk.new_id(),
+        title: new_title,
+        description: new_description,
+        outline: Outline(),
+      })
+      :existing(id) => desk.rename_dossier(id, new_title, new_description) catch _ {
+        toasts.show(desk.deleted_message, kind: :warning)
+      }
     }
-
-    desk.save_dossier(Dossier {
-      ..before,
-      title: unicode.trim(@title),
-      description: unicode.trim(@description),
-    })
   }
 
   <dialog.Dialog aria-label={@heading} on.close={@naming = none}>
