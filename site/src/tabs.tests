@@ -185,3 +185,13 @@ test "a step that's refused for a missed save can't be taken by Redo either" {
   tab.click("Undo")
   expect tab.count(css(".source")) == 11 and tab.is_disabled("Undo") and tab.is_disabled("Redo")
 }
+
+test "saving a new title doesn't make an original of a source that was nested meanwhile" {
+  (one, other) = (open_tab("/"), open_tab("/"))
+  one.click(row("Online collectors' database"))
+  one.click("Edit")
+  other.click("Nest it there: Online collectors' database")
+  one.type("Title", "The database")
+  one.click("Save")
+  expect figures(one) == [99, 64, 15, 4] and one.is_visible(row("The database"))
+}
