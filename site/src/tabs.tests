@@ -6,7 +6,7 @@ import ./rules/changes
 import ./rules/example
 import ./rules/samples { document, held }
 import ./rules/shelf { Dossier, Shelf }
-import ./rules/source { Source }
+import ./rules/source { Source, Tenure }
 
 with test_tabs
 
@@ -194,4 +194,23 @@ test "saving a new title doesn't make an original of a source that was nested me
   one.type("Title", "The database")
   one.click("Save")
   expect figures(one) == [99, 64, 15, 4] and one.is_visible(row("The database"))
+}
+
+// Changes each part of the letter and of its object, but for the titles that the deeds change.
+fn with_all_else_changed(dossier: Dossier) -> Dossier {
+  tenures: List<Tenure> = [held("Geneva collector", 1970, 1973)]
+  revised = Source {
+    ..document(1, "1973", tenures, under: 8, is_doubted: true),
+    title: letter,
+    note: "Seen at the archive.",
+  }
+
+  outline = changes.with_source(dossier.outline, revised) catch _ { panic("it fits") }
+  Dossier { ..dossier, description: "Lot 7", outline }
+}
+
+test "a dialog saves only what was changed in it" {
+  set_time_limit(120s)
+  deeds = Deed.all.filter(deed => deed.has_dialog)
+  expect_as_if_in_turn(deeds[each(0..deeds.size)], with_all_else_changed, true)
 }
