@@ -8,6 +8,7 @@ import ./rules/contradictions { contradictions }
 import ./rules/example
 import ./rules/leads { leads }
 import ./rules/outline { Outline, Refusal }
+import ./rules/revision { Revision, revised, with_revision }
 import ./rules/scale { Scale }
 import ./rules/shelf { Dossier, Shelf }
 import ./rules/source { NameKey, Owner, Source, SourceId }
@@ -95,8 +96,13 @@ fn change_dossier<E>(id: Int, changed: pure fn(Dossier) -> Dossier fails E) {
   open(id)
 }
 
-pub fn rename_dossier(id: Int, title: Str, description: Str) {
-  change_dossier(id, dossier => Dossier { ..dossier, title, description })
+// `before` is the dossier as the form began, so a field that's unchanged keeps what's saved now.
+pub fn rename_dossier(before: Dossier, title: Text, description: Text) {
+  change_dossier(before.id, now => Dossier {
+    ..now,
+    title: revised(before.title, title, now.title),
+    description: revised(before.description, description, now.description),
+  })
 }
 
 fn change_outline<E>(dossier_id: Int, changed: pure fn(Outline) -> Outline fails E) {
@@ -144,14 +150,14 @@ fn restore(shelf: Shelf) {
 // Ids are random, so that two tabs don't give out the same one.
 pub fn new_id() -> Int { Random.below(1 << 50) }
 
-// Adds or replaces a source, and selects it. Editing a source leaves any doubt on it.
-pub fn put_source(dossier_id: Int, source: Source) {
-  change_outline(dossier_id, outline => {
-    is_doubted = outline.find(source.id)?.is_doubted else false
-    changes.with_source(outline, Source { ..source, is_doubted })
-  })
-
+pub fn add_source(dossier_id: Int, source: Source) {
+  change_outline(dossier_id, outline => changes.with_source(outline, source))
   select(source.id)
+}
+
+pub fn revise_source(dossier_id: Int, revision: Revision, seen: Source?) {
+  change_outline(dossier_id, outline => with_revision(outline, revision, seen))
+  select(revision.before.id)
 }
 
 pub fn set_doubt(id: SourceId, is_doubted: Bool) {

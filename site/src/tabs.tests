@@ -4,6 +4,7 @@ import test_tabs { BrowserTab, css, open_blank_tab, open_tab }
 import ./reading { add_original, figures, letter, pick_from_menu, row, type_source }
 import ./rules/changes
 import ./rules/example
+import ./rules/outline { Outline }
 import ./rules/samples { document, held }
 import ./rules/shelf { Dossier, Shelf }
 import ./rules/source { Source, Tenure }
@@ -213,4 +214,18 @@ test "a dialog saves only what was changed in it" {
   set_time_limit(120s)
   deeds = Deed.all.filter(deed => deed.has_dialog)
   expect_as_if_in_turn(deeds[each(0..deeds.size)], with_all_else_changed, true)
+}
+
+test "a form warns once before it replaces another tab's change, or undoes its removal" {
+  (tab, is_removed) = (open_first_of_twins(), each(false, true))
+  begin(tab, :revise)
+  source = example.dossier(1).outline.find(1) else panic("it's the letter")
+  sources: List<Source> = if is_removed { [] } else { [Source { ..source, title: "Theirs" }] }
+  theirs = Dossier { id: 1, title: "Vase", outline: Outline.of(sources) }
+  save_elsewhere(tab, [theirs])
+  tab.click("Save")
+  expect tab.has_text(css(".problem"), if is_removed { "put it back" } else { "replace that" })
+  expect saved(tab) == [theirs] and tab.value("Title") == "The letter"
+  tab.click("Save")
+  expect saved(tab)[0].outline.sources() == [Source { ..source, title: "The letter" }]
 }

@@ -7,27 +7,29 @@ import ../rules/changes
 import ../rules/dates { DocumentDate }
 import ../rules/form { Field, Form, Problem }
 import ../rules/outline { Refusal }
+import ../rules/revision { Overtaken, Revision }
 import ../rules/source { Kind, Source }
 import ./claim_fields { ClaimFields, ProblemNote, field_id }
 
 // What the open dialog began with. It belongs to one dossier, which another tab might delete.
-data Session { dossier_id: Int, start: Form, is_new: Bool }
+// `before` is the source that's being edited, or none for a new one.
+data Session { dossier_id: Int, start: Form, before: Source? }
 
 var session: Session? = none
 
-fn begin(start: Form, is_new: Bool) {
-  @session = Session { dossier_id: desk.shown_id, start, is_new }
+fn begin(start: Form, take before: Source?) {
+  @session = Session { dossier_id: desk.shown_id, start, before }
 }
 
-pub fn add_source() { begin(Form { id: desk.new_id() }, true) }
+pub fn add_source() { begin(Form { id: desk.new_id() }, none) }
 
 pub fn add_copy_of(source: Source) {
   var start = Form { id: desk.new_id(), relied_on: source.id }
   start.copy_claims(source)
-  begin(start, true)
+  begin(start, none)
 }
 
-pub fn edit_source(source: Source) { begin(Form.of(source), false) }
+pub fn edit_source(source: Source) { begin(Form.of(source), source) }
 
 fn today() -> DocumentDate {
   day = locale.local_date(Clock.now()) else panic("the clock is out of range")
@@ -39,6 +41,14 @@ fn problem_of(refusal: Refusal) -> Problem {
   Problem { field, message: changes.explain(refusal) }
 }
 
+fn warning_of(overtaken: Overtaken) -> Text {
+  if overtaken.now is none {
+    "This source was removed in another tab. Save again to put it back."
+  } else {
+    "Another tab has changed the same part of this source. Save again to replace that change."
+  }
+}
+
 pub view Editor() {
   if @session is some(open) { <SourceDialog key={open.start.id} open={open}/> }
 }
@@ -46,8 +56,9 @@ pub view Editor() {
 view SourceDialog(open: Session) {
   var typed = open.start
   var problem: Problem? = none
+  var seen = open.before
 
-  live heading = if open.is_new { "Add a source" } else { "Edit the source" }
+  live heading = if open.before is none { "Add a source" } else { "Edit the source" }
   live parent = if @typed.relied_on is some(id) { desk.outline.find(id) } else { none }
 
   fn show(found: Problem) {
@@ -55,13 +66,24 @@ view SourceDialog(open: Session) {
     Window.focus(field_id(found.field))
   }
 
+  fn put(source: Source) {
+    before = open.before else return desk.add_source(open.dossier_id, source)
+    desk.revise_source(open.dossier_id, Revision { before, after: source }, @seen)
+  }
+
   fn save() {
     source = @typed.read(today()) catch found { return show(found) }
-    desk.put_source(open.dossier_id, source) catch failure {
-      return show(match failure {
-        Refusal(refusal) => problem_of(refusal)
-        desk.ObjectDeleted(_) => Problem { field: :title, message: desk.deleted_message }
-      })
+    put(source) catch failure {
+      match failure {
+        Refusal(refusal) => show(problem_of(refusal))
+        desk.ObjectDeleted(_) => show(Problem { field: :title, message: desk.deleted_message })
+        Overtaken(overtaken) => {
+          @seen = overtaken.now
+          show(Problem { field: :title, message: warning_of(overtaken) })
+        }
+      }
+
+      return
     }
 
     @session = none

@@ -9,7 +9,7 @@ import ../rules/example
 import ../rules/outline { Outline }
 import ../rules/shelf { Dossier }
 
-type Naming = new | existing(id: Int)
+type Naming = new | existing(before: Dossier)
 
 var naming: Naming? = none
 
@@ -45,9 +45,7 @@ pub view ObjectMenu() {
     <menus.MenuItem on.click={add_example()}>"Add the example"</menus.MenuItem>
     if desk.dossier is some(dossier) {
       <hr/>
-      <menus.MenuItem on.click={@naming = :existing(dossier.id)}>
-        "Rename this object…"
-      </menus.MenuItem>
+      <menus.MenuItem on.click={@naming = :existing(dossier)}>"Rename this object…"</menus.MenuItem>
       <menus.MenuItem on.click={delete(dossier)}>"Delete this object…"</menus.MenuItem>
     }
   </menus.Menu>
@@ -74,14 +72,9 @@ pub view ObjectDialog() {
   if @naming is some(which) { <NameForm which={which}/> }
 }
 
-fn named(which: Naming) -> Dossier? {
-  :existing(id) = which else return none
-  desk.dossiers.first_where(dossier => dossier.id == id)
-}
-
 view NameForm(which: Naming) {
-  var title = named(which)?.title else ""
-  var description = named(which)?.description else ""
+  var title = if which is :existing(before) { before.title } else { "" }
+  var description = if which is :existing(before) { before.description } else { "" }
 
   live heading = if which == :new { "New object" } else { "Rename the object" }
 
@@ -95,7 +88,7 @@ view NameForm(which: Naming) {
         description: new_description,
         outline: Outline(),
       })
-      :existing(id) => desk.rename_dossier(id, new_title, new_description) catch _ {
+      :existing(before) => desk.rename_dossier(before, new_title, new_description) catch _ {
         toasts.show(desk.deleted_message, kind: :warning)
       }
     }
