@@ -122,3 +122,10 @@ test "a copy isn't saved if another tab has removed its source meanwhile" {
   expect one.texts(css(".problem")) == ["That source is no longer in the outline."]
   expect one.is_visible(css(".editor")) and one.count(css(".source")) == 9
 }
+
+test "the browser asks before a reload loses a half-filled form" {
+  tab = open_tab("/")
+  start_invoice(tab)
+  tab.reload()
+  expect tab.browser_messages() == ["Leave site?"]
+}
