@@ -9,6 +9,7 @@ import ./views/card { SourceCard }
 import ./views/chart
 import ./views/editor { Editor }
 import ./views/findings { Findings }
+import ./views/leave_guard { LeaveGuard }
 import ./views/masthead { Masthead }
 import ./views/objects
 import ./views/sources { NoSources, Sources }
@@ -55,6 +56,7 @@ view Page() {
     </main>
     <objects.ObjectDialog/>
     <Editor/>
+    <LeaveGuard has_unsaved_work={desk.has_failed_to_save}/>
     <dialog.ConfirmDialog/>
     <toasts.ToastList/>
     <tooltips.Tooltips/>

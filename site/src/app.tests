@@ -92,7 +92,7 @@ test "the page says so if it can't save, and the work can still be downloaded" {
   tab.click("Doubt Our draft for lot 42")
   expect tab.has_text(css("#notices"), "couldn't be saved") and figures(tab) == [99, 28, 23, 0]
   tab.click("Download this object")
-  expect tab.downloads().size == 1
+  expect tab.downloads().size == 1 and tab.browser_messages() == []
 }
 
 test "the vase has the same years, with the earliest at its foot" {

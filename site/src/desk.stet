@@ -48,6 +48,7 @@ pub live claim_trails = trails(@outline, @told)
 pub live selected = if @selected_id is some(id) { @outline.find(id) } else { none }
 
 pub live is_unreadable = @store.is_unreadable
+pub live has_failed_to_save = @store.has_failed
 pub live can_undo = @history.can_undo()
 pub live can_redo = @history.can_redo()
 

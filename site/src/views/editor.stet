@@ -10,6 +10,7 @@ import ../rules/outline { Refusal }
 import ../rules/revision { Overtaken, Revision }
 import ../rules/source { Kind, Source }
 import ./claim_fields { ClaimFields, ProblemNote, field_id }
+import ./leave_guard { LeaveGuard }
 
 // What the open dialog began with. It belongs to one dossier, which another tab might delete.
 // `before` is the source that's being edited, or none for a new one.
@@ -103,6 +104,7 @@ view SourceDialog(open: Session) {
     }
   }
 
+  <LeaveGuard has_unsaved_work={@typed != open.start}/>
   <dialog.AlertDialog aria-label={@heading} class="editor" on.close={cancel()}>
     <form on.submit={save()} on.input={@problem = none}>
       <h2>{@heading}</h2>

@@ -8,6 +8,7 @@ import ../desk
 import ../rules/example
 import ../rules/outline { Outline }
 import ../rules/shelf { Dossier }
+import ./leave_guard { LeaveGuard }
 
 type Naming = new | existing(before: Dossier)
 
@@ -72,9 +73,14 @@ pub view ObjectDialog() {
   if @naming is some(which) { <NameForm which={which}/> }
 }
 
+// The title and the description that the form begins with.
+fn Naming.fields(self) -> (Text, Text) {
+  if self is :existing(before) { (before.title, before.description) } else { ("", "") }
+}
+
 view NameForm(which: Naming) {
-  var title = if which is :existing(before) { before.title } else { "" }
-  var description = if which is :existing(before) { before.description } else { "" }
+  var title = which.fields().0
+  var description = which.fields().1
 
   live heading = if which == :new { "New object" } else { "Rename the object" }
 
@@ -94,6 +100,7 @@ view NameForm(which: Naming) {
     }
   }
 
+  <LeaveGuard has_unsaved_work={(@title, @description) != which.fields()}/>
   <dialog.Dialog aria-label={@heading} on.close={@naming = none}>
     <form on.submit={save()}>
       <h2>{@heading}</h2>

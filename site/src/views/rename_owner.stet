@@ -4,6 +4,7 @@ import widgets/combobox
 import widgets/dialog
 import ../desk
 import ../rules/source { Owner }
+import ./leave_guard { LeaveGuard }
 
 pub view RenameButton(owner: Owner) {
   var is_open = false
@@ -34,6 +35,7 @@ view RenameDialog(owner: Owner, on.close) {
     desk.rename_owner(owner, to)
   }
 
+  <LeaveGuard has_unsaved_work={@name != owner.name}/>
   <dialog.Dialog aria-label="Rename or merge an owner" on.close={on.close()}>
     <form on.submit={save()}>
       <h2>"Rename {owner.name}"</h2>
