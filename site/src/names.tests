@@ -82,3 +82,9 @@ test "an owner is suggested however the spaces and apostrophes are typed" {
   tab.type("Owner 1", each("J.P.", "d'Es"))
   expect tab.texts(css(".floating-panel [role=option]")) == ["J. P. d’Este"]
 }
+
+test "a copy whose owner was pasted with a soft hyphen is no witness" {
+  tab = type_catalog_naming("J. P. Mor\u{ad}gan")
+  tab.click("Save")
+  expect figures(tab) == [39, 19, 0, 0] and tab.count(css(".lane")) == 1
+}
