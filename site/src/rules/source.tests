@@ -36,3 +36,16 @@ test "a name with a character added, dropped or changed is another owner" (
   names = [start] + Character.all.map(character => start + written(character, stroke))
   expect Set.of(names.map(typed => owner(typed).key)).size == names.size
 }
+
+test "no character that Unicode calls invisible makes another owner, wherever it is" {
+  ends = unicode.property_ranges("Default_Ignorable_Code_Point") else panic("it's a property")
+  expect not ends.is_empty()
+  for range in ends.chunks(2) {
+    for code in range[0]..=range[1] {
+      unseen = Char.of(code) else panic("it's a character")
+      for name in ["{unseen}Éssen", "E{unseen}\u{301}ssen", "És{unseen}sen", "Éssen {unseen}"] {
+        expect owner(name).key == owner("Éssen").key
+      }
+    }
+  }
+}
