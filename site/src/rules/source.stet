@@ -2,11 +2,14 @@
 import unicode
 import ./dates { DocumentDate, Span }
 
-// What's left of a name without its case, its spaces and the shape of its apostrophes.
+// What's left of a name without its case, its spaces, the shape of its apostrophes, and the
+// invisible characters that come with pasted text.
 pub type NameKey { pub readonly text: Text }
 
+fn is_unseen(char: Char) -> Bool { char.is_space() or unicode.is_default_ignorable(char) }
+
 pub fn NameKey.of(name: Str) -> NameKey {
-  folded = unicode.name_key(unicode.words(name).join(""))
+  folded = unicode.name_key(unicode.split_where(name, is_unseen).join(""))
   NameKey { text: folded.replace("’", "'").replace("‘", "'").replace("ʼ", "'") }
 }
 

@@ -49,3 +49,9 @@ test "no character that Unicode calls invisible makes another owner, wherever it
     }
   }
 }
+
+// If it weren't read, nor would any of the work that was saved with it be.
+test "a saved name is read back as it was written, even if none of it can be seen" {
+  name = each("Mor\u{ad}gan", "\u{200b}")
+  expect Owner.from_stand_in(name)?.stand_in() == name
+}
