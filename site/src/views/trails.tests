@@ -1,5 +1,5 @@
 import test_tabs { css, open_tab }
-import ../reading { letter }
+import ../reading { add_original, letter, start_object }
 
 with test_tabs
 
@@ -36,4 +36,13 @@ test "each owner's sources are counted against its witnesses" {
 
   tab.click("Doubt {letter}")
   expect tab.texts(css(".tally"))[0] == "7 sources, 0 independent witnesses"
+}
+
+test "a letter of March 1974 isn't said to retell what a catalog of 1974 had first" {
+  tab = open_tab("/")
+  start_object(tab, "Vase")
+  add_original(tab, "Letter", "1974-03", "Baron", "1950", "1968")
+  add_original(tab, "Catalog", "1974", "Baron", "1950", "1968")
+  expect tab.texts(css(".trail li"))
+    == ["1974 Catalog 1950–1968 first appears", "1974 Letter 1950–1968 first appears"]
 }
