@@ -5,7 +5,8 @@ import ./tellings { Telling, count_sources, owners }
 import ./witnesses { tally_witnesses, testimony }
 
 // A source in which a claim first appears, with what it said and all that came of that.
-pub data Origin { source: Source, first: List<Telling>, repeats: List<Telling> }
+// `is_earliest` says that the claim wasn't made before, in any line of descent.
+pub data Origin { source: Source, is_earliest: Bool, first: List<Telling>, repeats: List<Telling> }
 
 pub fn Origin.grown(self) -> List<Telling> {
   @repeats.filter(telling => not telling.growth.is_empty())
@@ -23,24 +24,35 @@ pub fn trails(outline: Outline, told: [Telling]) -> List<Trail> {
     trail.witnesses == tally_witnesses(testimony(outline), trail.owner)
   }
 
+  // A source is called the earliest just when none that names the owner is certainly earlier.
+  claim every trail in result {
+    every found in trail.origins {
+      found.is_earliest == every entry in outline.entries {
+        not (entry.source.names(trail.owner) and found.source.date.is_after(entry.source.date))
+      }
+    }
+  }
+
   given = testimony(outline)
   by_date = outline.sources().sorted_by(source => source.date.earliest())
   owners(told).map(owner => {
     about = told.filter(telling => telling.tenure.owner.key == owner.key)
+    first_id = by_date.first_where(source => origin(source, about, true) is not none)?.id
     Trail {
       owner,
       sources: count_sources(about),
       witnesses: tally_witnesses(given, owner),
-      origins: by_date.filter_map(source => origin(source, about)),
+      origins: by_date.filter_map(source => origin(source, about, first_id == source.id)),
     }
   })
 }
 
-fn origin(source: Source, about: [Telling]) -> Origin? {
+fn origin(source: Source, about: [Telling], is_earliest: Bool) -> Origin? {
   line = about.filter(telling => telling.first_source() == source.id)
   if line.is_empty() { return none }
   Origin {
     source,
+    is_earliest,
     first: line.filter(telling => telling.is_first()),
     repeats: line.filter(telling => not telling.is_first()),
   }

@@ -25,17 +25,17 @@ view OwnerTrail(trail: Trail) {
       <p class="tally">{verdict.tally(trail)}</p>
     </header>
     <div class="origins">
-      for at, origin in trail.origins key origin.source.id {
-        <Steps origin={origin} is_earliest={at == 0}/>
+      for origin in trail.origins key origin.source.id {
+        <Steps origin={origin}/>
       }
     </div>
   </article>
 }
 
-view Steps(origin: Origin, is_earliest: Bool) {
+view Steps(origin: Origin) {
   <ol>
     for at, telling in origin.first + origin.grown() key at {
-      <Step telling={telling} is_earliest={is_earliest}/>
+      <Step telling={telling} is_earliest={origin.is_earliest}/>
     }
     if origin.plain_repeaters() > 0 {
       <li class="rest">
