@@ -5,7 +5,7 @@ import ./tellings { Telling, count_sources, owners }
 import ./witnesses { tally_witnesses, testimony }
 
 // A source in which a claim first appears, with what it said and all that came of that.
-// `is_earliest` says that the claim wasn't made before, in any line of descent.
+// `is_earliest` says that no source is known to have made it before, which may be so of several.
 pub data Origin { source: Source, is_earliest: Bool, first: List<Telling>, repeats: List<Telling> }
 
 pub fn Origin.grown(self) -> List<Telling> {
@@ -37,22 +37,23 @@ pub fn trails(outline: Outline, told: [Telling]) -> List<Trail> {
   by_date = outline.sources().sorted_by(source => source.date.earliest())
   owners(told).map(owner => {
     about = told.filter(telling => telling.tenure.owner.key == owner.key)
-    first_id = by_date.first_where(source => origin(source, about, true) is not none)?.id
     Trail {
       owner,
       sources: count_sources(about),
       witnesses: tally_witnesses(given, owner),
-      origins: by_date.filter_map(source => origin(source, about, first_id == source.id)),
+      origins: by_date.filter_map(source => origin(outline, source, owner, about)),
     }
   })
 }
 
-fn origin(source: Source, about: [Telling], is_earliest: Bool) -> Origin? {
+fn origin(outline: Outline, source: Source, owner: Owner, about: [Telling]) -> Origin? {
   line = about.filter(telling => telling.first_source() == source.id)
   if line.is_empty() { return none }
   Origin {
     source,
-    is_earliest,
+    is_earliest: not outline.entries.any(
+      entry => entry.source.names(owner) and source.date.is_after(entry.source.date)
+    ),
     first: line.filter(telling => telling.is_first()),
     repeats: line.filter(telling => not telling.is_first()),
   }

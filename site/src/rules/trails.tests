@@ -41,6 +41,7 @@ test "each owner's trail agrees with a model" (sketches: List<Sketch>) {
       .map(source => ancestors(sources, source).first()?.id else source.id)
     expect (trail.sources, trail.witnesses) == (naming.size, Set.of(tops).size)
     expect trail.origins.map(found => found.source) == firsts.sorted_by(source => source.date.year)
+    expect trail.origins.any(found => found.is_earliest)
 
     // Every claim is under the source where it began, and each repeater is shown or counted.
     about = told.filter(telling => who(telling.tenure.owner) == name)
