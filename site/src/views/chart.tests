@@ -1,0 +1,22 @@
+import test_tabs { BrowserTab, css, open_tab, role, wait }
+
+with test_tabs
+
+// The tooltips that Tab brings up between the page's first buttons and the sources.
+fn tips_by_keyboard(tab: BrowserTab) -> List<Text> {
+  var tips = List<Text>()
+  tab.focus("Download this object")
+  for _ in 0..20 {
+    tab.press("tab")
+    if tab.is_focused("Add a source") { return tips }
+    wait(1s)
+    tips.extend(tab.texts(role(:tooltip)))
+  }
+
+  panic("Tab never came to the sources")
+}
+
+test "an owner's years and their standings can be read with the keyboard" {
+  expect tips_by_keyboard(open_tab("/"))
+    .has("1974–1980: Only in retellings · 1981–1988: Two or more witnesses")
+}
