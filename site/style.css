@@ -26,6 +26,7 @@ dialog h2 { font-size: 1.4rem }
 dialog, .floating-panel, .toast { overflow-wrap: anywhere }
 .floating-panel :is([role="option"], [role="menuitemradio"]) { padding-block: 0.25rem; white-space: normal }
 .floating-panel [role="menuitemradio"]::after { flex: none }
+[role="tooltip"] { white-space: pre-line }
 
 .page { max-width: 96rem; margin: 0 auto; padding: 0 1.5rem 3rem }
 .page > main { display: grid; grid-template-columns: minmax(0, 1fr); gap: 1rem; padding: 0 }

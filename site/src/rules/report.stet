@@ -23,7 +23,7 @@ fn findings_text(dossier: Dossier, timeline: Timeline) -> Text {
   doubted = outline.sources().filter(source => source.is_doubted)
   sections: List<Text> = [
     "{dossier.title}\n{verdict.headline(timeline)}\n\n",
-    section("Year by year", timeline.overall.map(run => "{run.years}: {run.standing.label}")),
+    section("Year by year", timeline.overall.map(run => run.in_words())),
     section("Claims", trails(outline, told).map(trail => describe_trail(outline, trail))),
     section(
       "Contradictions",

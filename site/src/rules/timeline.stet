@@ -18,6 +18,9 @@ pub table Standing | label: Str                | is_supported: Bool {
 }
 
 pub data Run { years: Span, standing: Standing }
+
+pub fn Run.in_words(self) -> Text { "{@years}: {@standing.label}" }
+
 pub data Lane { owner: Owner, runs: List<Run> }
 
 // `years` goes from the first year that anyone claims to the date of the latest source.

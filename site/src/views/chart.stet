@@ -6,6 +6,9 @@ import ../rules/timeline { Run, Standing, Timeline }
 // Museums and auction houses ask above all where an antiquity was by this year.
 const unesco_year = 1970
 
+// A bar's own tooltip needs a pointer, so a row's name takes the focus and lists all its bars.
+fn in_words(runs: [Run]) -> Text { runs.map(run => run.in_words()).join("\n") }
+
 // The axis and the object's own strip, which stay in sight while the sources scroll past.
 pub view Overview(timeline: Timeline, scale: Scale) {
   <div class="overview">
@@ -18,7 +21,9 @@ pub view Overview(timeline: Timeline, scale: Scale) {
       </div>
     </div>
     <div class="chart-row whole">
-      <strong>"What stands behind each year"</strong>
+      <strong tabindex="0" data-tip={in_words(timeline.overall)}>
+        "What stands behind each year"
+      </strong>
       <Track scale={scale}><Runs runs={timeline.overall} scale={scale}/></Track>
     </div>
   </div>
@@ -28,7 +33,7 @@ pub view Lanes(timeline: Timeline, scale: Scale) {
   <ul class="lanes" aria-label="Owners">
     for lane in timeline.lanes key lane.owner.key {
       <li class="chart-row lane">
-        <span class="owner">{lane.owner.name}</span>
+        <span class="owner" tabindex="0" data-tip={in_words(lane.runs)}>{lane.owner.name}</span>
         <Track scale={scale}><Runs runs={lane.runs} scale={scale}/></Track>
       </li>
     }
@@ -66,7 +71,7 @@ view Runs(runs: [Run], scale: Scale) {
     <Bar
       years={run.years}
       scale={scale}
-      label="{run.years}: {run.standing.label}"
+      label={run.in_words()}
       class="bar run is-{run.standing.name}"
     />
   }

@@ -18,14 +18,14 @@ fn tips_by_keyboard(tab: BrowserTab) -> List<Text> {
 
 test "an owner's years and their standings can be read with the keyboard" {
   expect tips_by_keyboard(open_tab("/"))
-    .has("1974–1980: Only in retellings · 1981–1988: Two or more witnesses")
+    .has("1974–1980: Only in retellings 1981–1988: Two or more witnesses")
 }
 
 test "whatever a tooltip tells the mouse, the keyboard can find out too" {
   tab = open_tab("/")
   rows = 1 + tab.count(css(".lane"))
   tips = tips_by_keyboard(tab)
-  expect tips.size == rows and tips.join(" · ") == tab.texts(css(".run")).join(" · ")
+  expect tips.size == rows and tips.join(" ") == tab.texts(css(".run")).join(" ")
 
   // Any other is on something that Tab reaches, or in a source's row, whose card says the same.
   expect tab.count(css("[data-tip]:not(.run, button, [tabindex='0'], :has(input), .source *)")) == 0

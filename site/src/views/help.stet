@@ -31,7 +31,7 @@ pub view HelpButton() {
         </dd>
       </dl>
       <p class="muted">
-        "In the outline, the arrow keys move, Enter opens a source, and Alt, Shift and Left or Right changes its nesting. Your work stays in this browser, so download a copy to keep or share it."
+        "Tab to a row of the timeline to read its years. In the outline, the arrow keys move, Enter opens a source, and Alt, Shift and Left or Right changes its nesting. Your work stays in this browser, so download a copy to keep or share it."
       </p>
       <footer><button class="primary" on.click={@is_open = false}>"Done"</button></footer>
     </dialog.Dialog>
