@@ -1,6 +1,6 @@
-import test_tabs { css, open_tab }
+import test_tabs { BrowserTab, css, open_tab }
 import ../reading {
-  add_original, figures, letter, object_title, pick_from_menu, start_object, strip,
+  add_original, figures, letter, object_title, pick_from_menu, row, start_object, strip,
 }
 
 with test_tabs
@@ -89,4 +89,18 @@ test "a source's card closes when another object is opened" {
   expect tab.is_visible(css(".source-card"))
   pick_from_menu(tab, "Add the example")
   expect not tab.is_visible(css(".source-card"))
+}
+
+fn delete_object(tab: BrowserTab) {
+  pick_from_menu(tab, "Delete this object…")
+  tab.click("Delete")
+}
+
+test "a source's card stays open when it's doubted, after another object was deleted" {
+  tab = open_tab("/")
+  start_object(tab, "Marble head")
+  delete_object(tab)
+  tab.click(row(letter))
+  tab.click("Doubt it")
+  expect tab.is_visible("Stop doubting")
 }
