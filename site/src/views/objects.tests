@@ -104,3 +104,29 @@ test "a source's card stays open when it's doubted, after another object was del
   tab.click("Doubt it")
   expect tab.is_visible("Stop doubting")
 }
+
+type Departure = deleted | deleted_elsewhere | undone | redone
+
+test "however an object goes, its card goes too, and the next one's card stays open" {
+  set_time_limit(120s)
+  tab = open_tab("/")
+  pick_from_menu(tab, "Add the example")
+  departure = Departure.all[each(0..Departure.all.size)]
+  if departure == :redone {
+    delete_object(tab)
+    tab.click("Undo")
+  }
+
+  tab.click(row(letter))
+  match departure {
+    :deleted => delete_object(tab)
+    :deleted_elsewhere => delete_object(open_tab("/"))
+    :undone => tab.click("Undo")
+    :redone => tab.click("Redo")
+  }
+
+  expect not tab.is_visible(css(".source-card"))
+  tab.click(row(letter))
+  tab.click("Doubt it")
+  expect tab.is_visible("Stop doubting")
+}
