@@ -33,7 +33,9 @@ var history = History<Shelf>.new(max_steps: 100)
 // Each tab has its own dossier open, and a new tab begins with the one that was opened last.
 live last_opened = storage.slot("last-opened", example_id)
 var open_id = @last_opened.value
-var selected_id: SourceId? = none
+
+// The open source's dossier and id, since another dossier may have a source with that id.
+var selection: (Int, SourceId)? = none
 
 pub live dossiers = @store.value.dossiers
 pub live dossier = @store.value.open(@open_id)
@@ -45,7 +47,12 @@ pub live scale = @timeline.map(found => Scale.around(found.years))
 pub live ranked_leads = leads(@outline, @told)
 pub live disputes = contradictions(@told)
 pub live claim_trails = trails(@outline, @told)
-pub live selected = if @selected_id is some(id) { @outline.find(id) } else { none }
+
+pub live selected = if @selection is some((dossier_id, id)) and dossier_id == @shown_id {
+  @outline.find(id)
+} else {
+  none
+}
 
 pub live is_unreadable = @store.is_unreadable
 pub live has_failed_to_save = @store.has_failed
@@ -61,10 +68,10 @@ pub fn owner_names_like(typed: Str) -> List<Text> {
     .map(owner => owner.name)
 }
 
-pub fn select(id: SourceId?) { @selected_id = id }
+pub fn select(id: SourceId?) { @selection = id.map(source_id => (@shown_id, source_id)) }
 
 pub fn open(id: Int) {
-  if @open_id != id { select(none) }
+  if @shown_id != id { select(none) }
   @open_id = id
   @last_opened.set(id)
 }
@@ -88,7 +95,6 @@ pub fn add_dossier(added: Dossier) {
 
 pub fn delete_dossier(id: Int) {
   change_shelf(shelf => shelf.dossiers.retain(dossier => dossier.id != id))
-  select(none)
 }
 
 // Two dossiers can have the same ids for their sources, so a change names the one that it's for.
