@@ -130,3 +130,13 @@ test "however an object goes, its card goes too, and the next one's card stays o
   tab.click("Doubt it")
   expect tab.is_visible("Stop doubting")
 }
+
+test "Redo says so when it deletes an object that isn't showing" {
+  tab = open_tab("/")
+  start_object(tab, "Marble head")
+  delete_object(tab)
+  tab.click("Undo")
+  pick_from_menu(tab, hydria)
+  tab.click("Redo")
+  expect tab.has_text(css("body"), "“Marble head” has been removed.")
+}
