@@ -1,4 +1,4 @@
-import test_tabs { BrowserTab, css, open_tab }
+import test_tabs { BrowserTab, css, open_tab, wait }
 import ../reading {
   add_original, figures, letter, object_title, pick_from_menu, row, start_object, strip,
 }
@@ -139,4 +139,25 @@ test "Redo says so when it deletes an object that isn't showing" {
   pick_from_menu(tab, hydria)
   tab.click("Redo")
   expect tab.has_text(css("body"), "“Marble head” has been removed.")
+}
+
+type Step = addition | change | deletion
+
+test "no Undo or Redo passes unseen, whichever object is showing" {
+  set_time_limit(120s)
+  tab = open_tab("/")
+  start_object(tab, "Marble head")
+  match Step.all[each(0..Step.all.size)] {
+    :addition => {}
+    :change => add_original(tab, "Photograph", "1961", "Mrs. Gray", "1961", "")
+    :deletion => delete_object(tab)
+  }
+
+  for press in ["Undo", "Redo"] {
+    pick_from_menu(tab, hydria)
+    expect not tab.has_text(css("body"), "Marble head")
+    tab.click(press)
+    expect tab.has_text(css("body"), "Marble head")
+    wait(1m)
+  }
 }
