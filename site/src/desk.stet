@@ -137,7 +137,8 @@ pub fn redo() {
   if @history.redo(edit shelf) { restore(shelf) }
 }
 
-// Opens the dossier that changes, so that nothing is undone out of sight.
+// Opens the dossier that changes, or names the one that goes, so that nothing is undone out of
+// sight.
 fn restore(shelf: Shelf) {
   shown = copy @store.value
 
@@ -148,9 +149,13 @@ fn restore(shelf: Shelf) {
     is_current
   })
 
-  if is_restored
-      and shelf.dossiers.first_where(dossier => not shown.dossiers.has(dossier)) is some(changed) {
+  if not is_restored { return }
+  if shelf.dossiers.first_where(dossier => not shown.dossiers.has(dossier)) is some(changed) {
     open(changed.id)
+  }
+
+  if shown.dossiers.first_where(dossier => shelf.find(dossier.id) is none) is some(gone) {
+    toasts.show("“{gone.title}” has been removed.")
   }
 }
 
