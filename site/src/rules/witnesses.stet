@@ -3,6 +3,7 @@ import ./changes
 import ./outline { Entry, Outline, differs_only_by_doubt }
 import ./source { Owner, Source, SourceId, Tenure }
 
+part proofs/adding
 part proofs/nesting
 
 // A claim that `witness` is the first in its line of descent to make, and that isn't in doubt.
@@ -131,8 +132,8 @@ fn originals_ever(all: [Testimony], owner: Owner) -> Set<SourceId> {
   Set.of(all.filter(given => given.is_for(owner)).map(given => given.original))
 }
 
-// Adding a source that repeats an owner leaves that owner's witnesses as they were, in every year
-// and in the tally.
+// Adding a source at the end that repeats an owner leaves that owner's witnesses as they were, in
+// every year and in the tally. proofs/adding.stet has the same for a source that the page saves.
 pub proof fn repeating_adds_no_witness(
   before: Outline,
   after: Outline,
@@ -146,29 +147,7 @@ pub proof fn repeating_adds_no_witness(
     == count_witnesses(testimony(before), owner, year)
   claim tally_witnesses(testimony(after), owner) == tally_witnesses(testimony(before), owner)
 
-  // The sources that were there give what they gave, and the new one gives nothing for this owner.
-  prove every entry in before.entries {
-    every given: Testimony { gives(after, entry, given) == gives(before, entry, given) }
-  }
-
-  prove every given: Testimony {
-    if given.is_for(owner) { testimony(after).has(given) == testimony(before).has(given) }
-  }
-
-  // So the same originals stand behind the claim.
-  prove every id: SourceId {
-    originals_for(testimony(after), owner, year).has(id)
-      == originals_for(testimony(before), owner, year).has(id)
-  }
-
-  prove originals_for(testimony(after), owner, year)
-    == originals_for(testimony(before), owner, year)
-  prove every id: SourceId {
-    originals_ever(testimony(after), owner).has(id)
-      == originals_ever(testimony(before), owner).has(id)
-  }
-
-  prove originals_ever(testimony(after), owner) == originals_ever(testimony(before), owner)
+  has_the_same_witnesses(before, after, owner, year)
 }
 
 // Doubting a source takes away its own testimony, and neither takes nor adds any other.
