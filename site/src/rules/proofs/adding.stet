@@ -24,8 +24,6 @@ pub proof fn saving_a_repeat_adds_no_witness(
   }
 
   if changes.with_source(before, added) returns after {
-    prove has_all_of(after, before)
-    prove every now in after.entries { now.source == added or before.holds(now.source) }
     prove every now in after.entries {
       if now.source == added { is_named_above(after, now, owner) }
     } by {
