@@ -16,3 +16,9 @@ test "the headline quotes the claimed and the supported years, even if that's no
   expect headline_of([Source { ..letter, is_doubted: false }, invoice])
     == "Sources claim 20 years of ownership. 20 have independent support."
 }
+
+// The other tests and the report's claim go by the constant, so they'd pass whatever it said.
+test "the warning says that the page can't show an object to be authentic" {
+  expect caveat
+    == "This weighs the paperwork only. It can't show that an object is authentic, or that it was lawfully traded."
+}
