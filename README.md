@@ -9,6 +9,16 @@ It's written in Stet, and runs in the browser with no server. Stet's pages are e
     stet prove          # proves the claims
     stet release        # writes the site to site/dist
 
+## Open questions
+
+Each says what the page does today, and then what it could do.
+
+- **Should a copy be pointed out when it has the very dates of a source in another line?** A catalog under the letter that also repeats an invoice's owner corroborates that invoice, until it's entered twice. Only originals are listed under "Possibly a copy", and only against a source that's certainly earlier, so the same document entered twice isn't either. Both could be listed, and the report could have that list too.
+- **Should "Most worth checking" rank a line of descent as well as a source?** If two copies of one original each bring in an owner, those years have one witness, but rest on neither copy alone. So neither is ranked for them. The two could be listed together.
+- **Should a file be refused for a date that hasn't come, or a blank title?** The form refuses both. A file that was written by hand can have them, and its future years count as supported.
+- **Should saved work outlast a crash?** A browser that's killed can lose the last minute of saves. Stet's `:unsent` area wouldn't, but an earlier release wouldn't find work that had been moved there.
+- **Should work that can't be read be offered as a download?** If one saved object is damaged, none opens. The text is kept in the browser, under "shelf.unread", where only its developer tools reach it.
+
 ## Using it
 
 It opens on an invented example. Press the **?** beside the dealer's letter, and 21 years of its history go. For your own work, press **New object**.
@@ -32,10 +42,10 @@ The proofs are about the functions in site/src/rules/, for any outline. They tak
 
 **Repeating a claim never adds an independent witness.**
 
-- Proved: the witnesses to an owner are just the undoubted sources that name that owner when nothing above them does. Adding a source which repeats an owner leaves that owner's count the same, in every year and in the tally under "Where each claim first appears". One original and its copies never make two witnesses.
+- Proved: the witnesses to an owner are just the undoubted sources that name that owner when nothing above them does. Adding a source which repeats an owner, anywhere in the outline, leaves that owner's count the same, in every year and in the tally under "Where each claim first appears". One original and its copies never make two witnesses.
 - Proved: the tally is never below the owner's count in any year, and equals it in a year that all of that owner's testimony covers. It's 0 just when the owner has no witness, and 2 or more just when witnesses descend from two originals.
 - Proved: nesting an original under another source, or removing a source, makes no source a witness to anything new, and raises no owner's count or tally. Moving a copy out from under its source can, as it should.
-- Only tested: matching owners by their names, on names that are drawn in any case, spacing and apostrophes.
+- Only tested: matching owners by their names, on names that are drawn in any case, spacing and apostrophes, and with each invisible character.
 
 **A source can't descend from a later one.**
 
@@ -45,7 +55,8 @@ The proofs are about the functions in site/src/rules/, for any outline. They tak
 **A change loses nothing else.**
 
 - Proved, of a change that's accepted: a move changes only what that source relied on, and an edit only that source. A removal takes just the source and its copies. A merge changes only the two owners' names. Every other source keeps its claims, its doubt and what it relied on, and none appears. Putting an object on the shelf leaves the others as they were.
-- Only tested: that the edited source itself keeps its doubt, and that the form, a file and the browser's storage give back what was put in.
+- Proved, of a source's form that's saved: what was changed in it is kept, and so is the source's doubt. What another tab changed in that source meanwhile is kept too, unless the person has been warned, and nor does a source that it removed come back without a warning.
+- Only tested: that the form warns only when it has to, and that the form, a file and the browser's storage give back what was put in. Each kind of change is also tested against another tab's save and deletion, to see that it's made to the newest work and in its own object.
 
 **Doubting a source removes only the support that passes through it.**
 
@@ -54,7 +65,7 @@ The proofs are about the functions in site/src/rules/, for any outline. They tak
 **The page never declares an object authentic.** It has no such verdict, and its summary always says so.
 
 - Proved: a copied report ends with the same warning.
-- Only tested: the rest, on an unbroken and corroborated history.
+- Only tested: the words of that warning, and the rest, on an unbroken and corroborated history.
 
 **The timeline and its totals say what stands behind each year.**
 
@@ -69,6 +80,11 @@ The proofs are about the functions in site/src/rules/, for any outline. They tak
 - Proved: each year in which two claims that aren't in doubt give different owners, other than as seller and buyer, is in a contradiction between those owners. No other year is.
 - Only tested: that it's listed just once, in order, and which sources are named on each side.
 
+**A claim "first appears" where nothing is known to be earlier.**
+
+- Proved: a source that begins a claim is called the earliest just when no source that names that owner is certainly earlier. So two of one date both are.
+- Only tested: which sources are listed as beginning it.
+
 **A retelling is blamed for what it changed.**
 
 - Proved: the years that it "adds" are just those that no source above it gave that owner. If it's surer of a year than the source it relied on, or drops that year's "circa", that's noted. A claim that's copied word for word from that source has no change noted.
@@ -80,7 +96,7 @@ Two rules are checked at run time, whenever a value is made or read from a file:
 
 ## Smaller rules
 
-- Owners are the same if their names differ only in case, in spaces (more, fewer or none), or in a straight or curly apostrophe (' ’ ‘ ʼ). Names are shown with their spaces, and saved work is counted by this rule whenever it was written.
+- Owners are the same if their names differ only in case, in spaces (more, fewer or none), in a straight or curly apostrophe (' ’ ‘ ʼ), or in characters that can't be seen, such as a soft hyphen in pasted text. Names are shown with their spaces, and saved work is counted by this rule whenever it was written.
 - Any other spelling is another owner until it's merged, even if it differs only by a period, a hyphen or an accent, or by Turkish İ for i or I for ı. It passes for a new claim, so the form says whether each claim is a repeat, and the pencil beside an owner merges two spellings.
 - Claims are in whole years, with both ends included. Two owners may share the year of a sale, but any other overlap is a contradiction.
 - A source's date is a year, a month or a day. 1974 is neither before nor after March 1974. A source can't speak for years after its date, and the form refuses a date that hasn't come.
@@ -91,7 +107,10 @@ Two rules are checked at run time, whenever a value is made or read from a file:
 - An original that gives an owner exactly the years of an earlier source is pointed out as a possible copy. It counts as a witness until it's nested.
 - Removing a source removes its copies, which would otherwise pass for witnesses. Sources at one level are in order of date.
 - However long a title or a name is, it covers no other text and doesn't widen the page, at any width from 360 pixels up. It wraps, except in a field or a row of the chart, which cuts it short. A name over a bar stops where the source's next bar begins, and of bars that begin together only the longest is named.
-- An opened file becomes a new object. A change in another tab clears this tab's Undo.
+- Tab reaches the name of each row of the timeline, which then lists that row's years.
+- An opened file becomes a new object. An Undo or a Redo opens the object that it changes, or names the one that it removes.
+- A change in another tab clears this tab's Undo. A form saves only what was changed in it. If another tab has changed the same part of that source, or removed it, the form says so and takes a second Save. A source's date and its claims are one part. Of two new titles for an object, the later stands.
+- The browser asks before the page is left with something typed in a dialog, or after a save has failed.
 
 ## The code
 
