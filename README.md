@@ -55,7 +55,7 @@ The proofs are about the functions in site/src/rules/, for any outline. They tak
 **A change loses nothing else.**
 
 - Proved, of a change that's accepted: a move changes only what that source relied on, and an edit only that source. A removal takes just the source and its copies. A merge changes only the two owners' names. Every other source keeps its claims, its doubt and what it relied on, and none appears. Putting an object on the shelf leaves the others as they were.
-- Proved, of a source's form that's saved: what was changed in it is kept, and so is the source's doubt. What another tab changed in that source meanwhile is kept too, unless the person has been warned, and nor does a source that it removed come back without a warning.
+- Proved, of an edit that's saved to a source that's still there: what was changed in the form is kept, and so is the source's doubt. What another tab changed in it meanwhile is kept too, unless the person has been warned. A source that was removed doesn't come back without a warning.
 - Only tested: that the form warns only when it has to, and that the form, a file and the browser's storage give back what was put in. Each kind of change is also tested against another tab's save and deletion, to see that it's made to the newest work and in its own object.
 
 **Doubting a source removes only the support that passes through it.**
