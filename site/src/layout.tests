@@ -1,24 +1,13 @@
 // Long titles and names have to stay where they belong.
-import json
-import test_tabs { BoundingBox, BrowserTab, css, open_blank_tab, role, wait }
-import ./reading { pick_from_menu }
+import test_tabs { BoundingBox, BrowserTab, css, role, wait }
+import ./reading { open_with, pick_from_menu }
 import ./rules/dates { Year }
-import ./rules/outline { Outline }
 import ./rules/samples { document, held }
-import ./rules/shelf { Dossier, Shelf }
 import ./rules/source { Source }
 
 with test_tabs
 
 const sale = "Sale of Greek, Etruscan and Roman Antiquities, London, 11 July 1988, lot 112"
-
-fn open_with(sources: [Source], title: Str = "Vase") -> BrowserTab {
-  dossier = Dossier { id: 1, title, description: title, outline: Outline.of(sources) }
-  tab = open_blank_tab()
-  tab.store(:local, "shelf", json.encode(Shelf { dossiers: [dossier] }))
-  tab.visit("/")
-  tab
-}
 
 fn is_inside(box: BoundingBox, frame: BoundingBox) -> Bool {
   frame.x <= box.x

@@ -1,7 +1,20 @@
 // Ways for a test to read the page, and to point at its parts.
-import test_tabs { BrowserTab, css }
+import json
+import test_tabs { BrowserTab, css, open_blank_tab }
+import ./rules/outline { Outline }
+import ./rules/shelf { Dossier, Shelf }
+import ./rules/source { Source }
 
 pub const letter = "Letter from the dealer Anton Reiss"
+
+// Opens the page in a browser that has one object saved, with these sources.
+pub fn open_with(sources: [Source], title: Str = "Vase") -> BrowserTab {
+  dossier = Dossier { id: 1, title, description: title, outline: Outline.of(sources) }
+  tab = open_blank_tab()
+  tab.store(:local, "shelf", json.encode(Shelf { dossiers: [dossier] }))
+  tab.visit("/")
+  tab
+}
 
 pub fn row(title: Str) -> Text { css(".source .title", text: title) }
 
@@ -11,6 +24,14 @@ pub fn figures(tab: BrowserTab) -> List<Int> {
 }
 
 pub fn strip(tab: BrowserTab) -> List<Text> { tab.texts(css(".whole .run")) }
+
+// The lines under one heading of the copied report, or none if it has no such heading.
+pub fn reported(tab: BrowserTab, heading: Str) -> List<Text>? {
+  tab.click("Copy as a report")
+  report = tab.copied() else panic("nothing was copied")
+  rest = try report.cut_text("\n\n{heading}\n").1
+  rest.cut_text("\n\n").0.lines().map(line => Text(line))
+}
 
 // The titles of the sources at one depth, where the originals are at 1.
 pub fn titles_at(tab: BrowserTab, level: Int) -> List<Text> {

@@ -20,10 +20,11 @@ pub fn document(
   tenures: List<Tenure> = [],
   under: SourceId? = none,
   is_doubted: Bool = false,
+  title: Str? = none,
 ) -> Source {
   Source {
     id,
-    title: "Source {id}",
+    title: title else "Source {id}",
     date: DocumentDate.read(date) else panic("not a date"),
     relied_on: under,
     tenures,

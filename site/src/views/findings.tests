@@ -1,5 +1,8 @@
 import test_tabs { css, open_tab }
-import ../reading { add_original, figures, letter, start_object, type_source }
+import ../reading { add_original, figures, letter, open_with, reported, start_object, type_source }
+import ../rules/dates { Year }
+import ../rules/samples { document, held }
+import ../rules/source { Source }
 
 with test_tabs
 
@@ -77,4 +80,45 @@ test "a copy that runs on past a one-year owner is listed against that owner" {
     "Invoice",
   ]
   expect figures(tab) == [16, 11, 0, 0]
+}
+
+// The catalog is under the letter, and also has the invoice's owner.
+fn with_two_lines(marsh_until: Year) -> List<Source> {
+  (baron, marsh) = (held("Baron", 1950, 1968), held("Marsh", 1975, marsh_until))
+  [
+    document(1, "1974", [baron], title: "Letter"),
+    document(2, "1985", [held("Marsh", 1975, 1985)], title: "Invoice"),
+    document(3, "1990", [baron, marsh], under: 1, title: "Catalog"),
+    document(4, "2000", [baron, marsh], under: 3, title: "Sale"),
+  ]
+}
+
+test "a copy with the very dates of a source in another line is pointed out, and left there" {
+  tab = open_with(with_two_lines(1985))
+  expect tab.texts(css(".lookalikes li")) == ["Catalog has the very dates of Invoice"]
+  expect reported(tab, "Possibly a copy")
+    == ["- Catalog (1990) has the very dates of Invoice (1985)"]
+  expect figures(tab) == [30, 30, 11, 0]
+}
+
+test "a copy whose dates differ by a year isn't pointed out" {
+  tab = open_with(with_two_lines(1986))
+  expect not tab.is_visible(css(".lookalikes")) and reported(tab, "Possibly a copy") is none
+}
+
+test "a letter that was entered twice is pointed out, and can be nested" {
+  tab = open_tab("/")
+  start_object(tab, "Vase")
+  add_original(tab, "Letter", "1974", "Baron", "1950", "1968")
+  add_original(tab, "Letter again", "1974", "Baron", "1950", "1968")
+  expect tab.texts(css(".lookalikes p")) == ["Letter again has the very dates of Letter"]
+  expect figures(tab) == [19, 19, 19, 0]
+  tab.click("Nest it there: Letter again")
+  expect figures(tab) == [19, 19, 0, 0] and not tab.is_visible(css(".lookalikes"))
+}
+
+test "the example's report has its one possible copy" {
+  expect reported(open_tab("/"), "Possibly a copy") == [
+    "- Online collectors' database (2019) has the very dates of Harcourt & Vane sale (11 Jul 1988)",
+  ]
 }
