@@ -1,5 +1,5 @@
 // The sources that are most worth checking, since the most depends on them.
-import ./changes { outside_branch }
+import ./lookalikes { lookalike }
 import ./outline { Outline }
 import ./source { Source, SourceId, Tenure }
 import ./tellings { Telling, count_sources }
@@ -24,12 +24,14 @@ pub fn Lead.years_at_stake(self) -> Int { @sole_years + @disputed_years }
 // The most years at stake come first.
 pub fn leads(outline: Outline, told: [Telling]) -> List<Lead> {
   given = testimony(outline)
-  outline.sources()
-    .filter_map(source => lead(outline, source, told, given))
+  List
+    .filled_by(outline.entries.size, at => lead(outline, at, told, given))
+    .filter_map(found => found)
     .sorted_by(lead => (-lead.years_at_stake(), -lead.repeaters))
 }
 
-fn lead(outline: Outline, source: Source, told: [Telling], given: [Testimony]) -> Lead? {
+fn lead(outline: Outline, at: Size, told: [Telling], given: [Testimony]) -> Lead? {
+  source = outline.entries[at].source
   own = told
     .filter(telling => telling.source == source.id and telling.is_first())
     .map(telling => telling.tenure)
@@ -45,7 +47,7 @@ fn lead(outline: Outline, source: Source, told: [Telling], given: [Testimony]) -
       (tenure, year) => others.any(other => other.years.has(year) and other.contradicts(tenure)),
     ),
     repeaters: count_sources(repeats),
-    lookalike: lookalike(outline, source),
+    lookalike: lookalike(outline, at),
   }
 }
 
@@ -59,16 +61,4 @@ fn count_years(tenures: [Tenure], counts: fn(Tenure, Int) -> Bool) -> Int {
   }
 
   years.size
-}
-
-// An original that gives an owner exactly the years that an earlier source gave may be a copy.
-fn lookalike(outline: Outline, source: Source) -> Source? {
-  if source.relied_on is not none { return none }
-  outside_branch(outline, source.id)
-    .filter(other => source.date.is_after(other.date) and share_a_claim(source, other))
-    .min_by(other => other.date.earliest())
-}
-
-fn share_a_claim(one: Source, other: Source) -> Bool {
-  one.tenures.any(a => other.tenures.any(b => a.owner.key == b.owner.key and a.years == b.years))
 }

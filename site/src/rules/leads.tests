@@ -70,21 +70,62 @@ test "the leads and their order agree with a model" (sketches: List<Sketch>) {
     == expected
 }
 
-test "each original that echoes an earlier source is pointed to the earliest" (
-  sketches: List<Sketch>,
-) {
-  sources = drawn(sketches).sources()
-  found = leads_of(sources)
-  for source in sources {
-    echoed = sources.filter(other => {
-      source.relied_on is none
-        and other.date.year < source.date.year
-        and other.tenures.any(
-          a => source.tenures.any(b => who(a.owner) == who(b.owner) and a.years == b.years)
-        )
-    })
+// What each source may have copied, by the ids of both, in the outline's order.
+fn model_lookalikes(sources: [Source]) -> List<(SourceId, SourceId)> {
+  var found = List<(SourceId, SourceId)>()
+  for at, source in sources {
+    var echoed = List<Source>()
+    for place, other in sources {
+      is_before =
+        source.date.is_after(other.date) or (place < at and not other.date.is_after(source.date))
+      is_shared = own_claims(sources, source)
+        .any(a => other.tenures.any(b => who(a.owner) == who(b.owner) and a.years == b.years))
+      if is_before and is_shared and top(sources, source) != top(sources, other) {
+        echoed.push(other)
+      }
+    }
 
-    lead = found.first_where(lead => lead.source == source)
-    expect lead?.lookalike == echoed.min_by(other => other.date.year)
+    earliest = echoed.first_where(one => not echoed.any(other => one.date.is_after(other.date)))
+    if earliest is some(one) { found.push((source.id, one.id)) }
+  }
+
+  found
+}
+
+fn top(sources: [Source], source: Source) -> SourceId {
+  ancestors(sources, source).first()?.id else source.id
+}
+
+fn expect_the_models_lookalikes(sources: [Source]) {
+  listed = leads_of(sources).filter_map(lead => (lead.source.id, try lead.lookalike?.id))
+  expect listed.sorted() == model_lookalikes(sources).sorted()
+}
+
+test "each source that echoes another line is pointed to the earliest" (sketches: List<Sketch>) {
+  expect_the_models_lookalikes(drawn(sketches).sources())
+}
+
+// Drawn outlines seldom have the very same claim three times, and their dates have no months.
+test "so it is for three sources with one claim, however they're dated and nested" {
+  dates: List<Text> = ["1996", "1997", "1997-03", "1997-06"]
+  claims: List<Tenure> = [held("Ann Lee", 1990, 1993)]
+  tops = [document(4, "1996"), document(5, "1997-03")]
+  var ways = List<(Text, SourceId?)>()
+  for date in dates {
+    for under in [none, some(4), some(5)] { ways.push((date, under)) }
+  }
+
+  for a in ways {
+    for b in ways {
+      for c in ways {
+        three = [
+          document(1, a.0, claims, under: a.1),
+          document(2, b.0, claims, under: b.1),
+          document(3, c.0, claims, under: c.1),
+        ]
+        outline = Outline.of(tops[..] + three) catch _ { continue }
+        expect_the_models_lookalikes(outline.sources())
+      }
+    }
   }
 }
