@@ -13,7 +13,6 @@ It's written in Stet, and runs in the browser with no server. Stet's pages are e
 
 Each says what the page does today, and then what it could do.
 
-- **Should a copy be pointed out when it has the very dates of a source in another line?** A catalog under the letter that also repeats an invoice's owner corroborates that invoice, until it's entered twice. Only originals are listed under "Possibly a copy", and only against a source that's certainly earlier, so the same document entered twice isn't either. Both could be listed, and the report could have that list too.
 - **Should "Most worth checking" rank a line of descent as well as a source?** If two copies of one original each bring in an owner, those years have one witness, but rest on neither copy alone. So neither is ranked for them. The two could be listed together.
 - **Should a file be refused for a date that hasn't come, or a blank title?** The form refuses both. A file that was written by hand can have them, and its future years count as supported.
 - **Should saved work outlast a crash?** A browser that's killed can lose the last minute of saves. Stet's `:unsent` area wouldn't, but an earlier release wouldn't find work that had been moved there.
@@ -34,7 +33,7 @@ Below the outline, each claim is followed from where it first appears through ea
 - **A copy is a witness only to an owner whom no source above it names,** as a sale catalog is to its own consignor. Years that it adds to an inherited claim have no support, even if it knew them at first hand. If it did, enter that knowledge as a separate original.
 - **Two copies of one original aren't independent,** even on a claim that the original didn't make. Together they're one witness.
 - **One witness is independent support,** however hedged its words. Years with two are shown apart, as corroborated. Years on which witnesses disagree still count as supported, and are shown apart too.
-- **A source that relied on two others is entered twice,** since it has one place in the outline. Each entry has the claims that it took from there. Its own claims go in only one of the two, since it would otherwise corroborate itself. The page can't tell that two entries are one source, so that's up to you.
+- **A source that relied on two others is entered twice,** since it has one place in the outline. Each entry has the claims that it took from there. Its own claims go in only one of the two, since it would otherwise corroborate itself. The page points out the very same owner and years in two lines, but it can't tell that two entries are one source, so that's up to you.
 
 ## The rules, and what's proved
 
@@ -85,6 +84,11 @@ The proofs are about the functions in site/src/rules/, for any outline. They tak
 - Proved: a source that begins a claim is called the earliest just when no source that names that owner is certainly earlier. So two of one date both are.
 - Only tested: which sources are listed as beginning it.
 
+**A repetition across two lines of descent is pointed out.**
+
+- Proved: a source is found to be a possible copy just when a claim begins in it with the very owner and years of one in another line, in a source that's certainly earlier or, where the dates can't tell, higher. It's matched with the earliest of those, and of equals the highest.
+- Only tested: that each one that's found is listed, and just once, on the page and in the report.
+
 **A retelling is blamed for what it changed.**
 
 - Proved: the years that it "adds" are just those that no source above it gave that owner. If it's surer of a year than the source it relied on, or drops that year's "circa", that's noted. A claim that's copied word for word from that source has no change noted.
@@ -104,7 +108,7 @@ Two rules are checked at run time, whenever a value is made or read from a file:
 - A contradiction names the sources that brought it in, and not their copies. A copy brings one in if it adds overlapping years, or runs on through a year in which its source only met the other owner in a sale. So a retelling can be in one, and so can a source that contradicts only itself. Neither makes a year disputed. That takes witnesses in two different sources, whether or not they descend from one original.
 - A copy drops a hedge if it's surer of some year than the nearest source above it that gave that year. If all its years are new, it's compared with the closest spell in the nearest source that names the owner.
 - Sources are ranked by the years that rest on them alone, plus the years in which another witness disputes them. A doubted source is ranked as if it had been cleared.
-- An original that gives an owner exactly the years of an earlier source is pointed out as a possible copy. It counts as a witness until it's nested.
+- A line of descent is an original and all that's under it. A source is listed under "Possibly a copy", on the page and in the report, if a claim begins in it with exactly the owner and years of any claim in another line. The other source has to be certainly earlier, or higher in the outline where the dates can't tell. Of several, it's the highest that no other is certainly earlier than. The list is in the order of the sources' ranks, and neither doubt nor wording keeps a source off it. Being listed changes no count, and only an original is offered "Nest it there".
 - Removing a source removes its copies, which would otherwise pass for witnesses. Sources at one level are in order of date.
 - However long a title or a name is, it covers no other text and doesn't widen the page, at any width from 360 pixels up. It wraps, except in a field or a row of the chart, which cuts it short. A name over a bar stops where the source's next bar begins, and of bars that begin together only the longest is named.
 - Tab reaches the name of each row of the timeline, which then lists that row's years.

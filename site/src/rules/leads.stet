@@ -15,7 +15,7 @@ pub data Lead {
   disputed_years: Int,
   // How many sources repeat a claim that began in it.
   repeaters: Int,
-  // A source that it may have copied, though it hasn't been nested there.
+  // A source in another line of descent that it may have copied.
   lookalike: Source?,
 }
 

@@ -1,7 +1,8 @@
 // Finds the source that one may have copied, though it counts as independent of it.
-import ./changes { outside_branch }
-import ./outline { Entry, Outline }
-import ./source { Source }
+import ./dates { DocumentDate }
+import ./outline { Outline }
+import ./source { Source, Tenure }
+import ./witnesses { is_repeating }
 
 pub fn lookalike(outline: Outline, at: Size) -> Source? {
   require at < outline.entries.size
@@ -16,15 +17,50 @@ pub fn lookalike(outline: Outline, at: Size) -> Source? {
     }
   }
 
-  source = outline.entries[at].source
-  if source.relied_on is not none { return none }
-  outside_branch(outline, source.id)
-    .filter(other => source.date.is_after(other.date) and share_a_claim(source, other))
-    .min_by(other => other.date.earliest())
+  mine = outline.entries[at]
+  own = mine.source.tenures.filter(tenure => not is_repeating(outline, mine, tenure.owner))
+  var echoed = List<Size>()
+  for other, theirs in outline.entries {
+    invariant every seen: Size {
+      echoed.has(seen) == (seen < other and echoes(outline, at, seen))
+    }
+
+    invariant every i, later in echoed {
+      every earlier in echoed[..i] { earlier < later }
+    }
+
+    is_before = mine.source.date.is_after(theirs.source.date)
+      or (other < at and not theirs.source.date.is_after(mine.source.date))
+    is_apart = (mine.above.first() else at) != (theirs.above.first() else other)
+    if is_before and is_apart and gives_any(theirs.source, own) { echoed.push(other) }
+  }
+
+  dates = echoed.map(other => outline.entries[other].source.date)
+  first = try first_of_earliest(dates)
+  prove is_earliest_echoed(outline, at, echoed[first])
+  prove every skipped in echoed[..first] { not is_earliest_echoed(outline, at, skipped) }
+  prove every higher in 0..echoed[first] { not is_earliest_echoed(outline, at, higher) }
+  outline.entries[echoed[first]].source
 }
 
-fn share_a_claim(one: Source, other: Source) -> Bool {
-  one.tenures.any(a => other.tenures.any(b => a.owner.key == b.owner.key and a.years == b.years))
+// The position of the first date that no other is certainly earlier than.
+fn first_of_earliest(dates: [DocumentDate]) -> Size? {
+  claim (result is none) == dates.is_empty()
+  claim if result is some(at) {
+    at < dates.size
+      and (every other in dates { not dates[at].is_after(other) })
+      and every skipped in dates[..at] {
+        any other in dates { skipped.is_after(other) }
+      }
+  }
+
+  // A date that's after any of them is after the one that's over soonest.
+  soonest = try dates.min_by(date => date.latest())
+  dates.find_where(date => not date.is_after(soonest))
+}
+
+fn gives_any(source: Source, claims: [Tenure]) -> Bool {
+  claims.any(a => source.tenures.any(b => a.years == b.years and a.owner.key == b.owner.key))
 }
 
 // A claim begins in the source at `at` with just the owner and years of one at `other`, which is in

@@ -1,6 +1,6 @@
 // The findings as plain text, to paste into a lot's file or an email.
 import ./contradictions { Contradiction, Side, contradictions }
-import ./leads { leads }
+import ./leads { Lead, leads }
 import ./outline { Outline }
 import ./shelf { Dossier }
 import ./source { SourceId }
@@ -19,7 +19,8 @@ pub fn report(dossier: Dossier, timeline: Timeline) -> Text {
 fn findings_text(dossier: Dossier, timeline: Timeline) -> Text {
   outline = dossier.outline
   told = tellings(outline)
-  worth_checking = leads(outline, told).filter(lead => lead.years_at_stake() > 0)
+  ranked = leads(outline, told)
+  worth_checking = ranked.filter(lead => lead.years_at_stake() > 0)
   doubted = outline.sources().filter(source => source.is_doubted)
   sections: List<Text> = [
     "{dossier.title}\n{verdict.headline(timeline)}\n\n",
@@ -33,6 +34,7 @@ fn findings_text(dossier: Dossier, timeline: Timeline) -> Text {
       "Most worth checking",
       worth_checking.map(lead => "{cite(outline, lead.source.id)}. {verdict.stakes(lead)}"),
     ),
+    section("Possibly a copy", ranked.filter_map(lead => describe_lookalike(outline, lead))),
     section("Doubted", doubted.map(source => cite(outline, source.id))),
   ]
 
@@ -47,6 +49,11 @@ fn section(heading: Str, lines: [Text]) -> Text {
 fn cite(outline: Outline, id: SourceId) -> Text {
   source = outline.find(id) else panic("a finding names a source of its outline")
   "{source.title} ({source.date.in_words()})"
+}
+
+fn describe_lookalike(outline: Outline, lead: Lead) -> Text? {
+  earlier = try lead.lookalike
+  "{cite(outline, lead.source.id)} has the very dates of {cite(outline, earlier.id)}"
 }
 
 fn describe_trail(outline: Outline, trail: Trail) -> Text {

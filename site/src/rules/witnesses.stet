@@ -18,7 +18,7 @@ pub fn Testimony.covers(self, owner: Owner, year: Int) -> Bool {
 
 // A source that names an owner whom one above it has named is repeating, whatever dates it gives.
 // That holds even if the one above is doubted, so a copy is never promoted to take its place.
-fn is_repeating(outline: Outline, entry: Entry, owner: Owner) -> Bool {
+pub fn is_repeating(outline: Outline, entry: Entry, owner: Owner) -> Bool {
   entry.above.any(up => outline.entries[up].source.names(owner))
 }
 

@@ -66,13 +66,16 @@ view Lookalikes(leads: [Lead]) {
             " has the very dates of "
             <SourceLink id={earlier.id}/>
           </p>
-          <button
-            class="small"
-            aria-label="Nest it there: {lead.source.title}"
-            on.click={desk.nest(lead.source.id, earlier.id)}
-          >
-            "Nest it there"
-          </button>
+          // A copy that left its own line would pass for a witness to what it took from there.
+          if lead.source.relied_on is none {
+            <button
+              class="small"
+              aria-label="Nest it there: {lead.source.title}"
+              on.click={desk.nest(lead.source.id, earlier.id)}
+            >
+              "Nest it there"
+            </button>
+          }
         </li>
       }
     </ul>
