@@ -122,3 +122,63 @@ test "the example's report has its one possible copy" {
     "- Online collectors' database (2019) has the very dates of Harcourt & Vane sale (11 Jul 1988)",
   ]
 }
+
+// Two sales under one letter each bring in Marsh.
+fn with_two_sales() -> List<Source> {
+  baron = held("Baron", 1950, 1968)
+  [
+    document(1, "1974", [baron], title: "Letter"),
+    document(2, "1990", [baron, held("Marsh", 1975, 1990)], under: 1, title: "Sale A"),
+    document(3, "1995", [held("Marsh", 1980, 1995)], under: 1, title: "Sale B"),
+  ]
+}
+
+test "two copies that are one witness are ranked together, until one is doubted" {
+  tab = open_with(with_two_sales())
+  expect reported(tab, "Most worth checking") == [
+    "- Letter (1974). It alone supports 19 years. Repeated by 1 source.",
+    "- Sale A (1990) and Sale B (1995). Together they alone support 11 years, as one witness.",
+    "- Sale A (1990). It alone supports 5 years.",
+    "- Sale B (1995). It alone supports 5 years.",
+  ]
+  tab.click("Show 1 more")
+  expect tab.texts(css(".leads li")) == [
+    "Letter It alone supports 19 years. Repeated by 1 source.",
+    "Sale A and Sale B Together they alone support 11 years, as one witness.",
+    "Sale A It alone supports 5 years.",
+    "Sale B It alone supports 5 years.",
+  ]
+  expect figures(tab) == [40, 40, 0, 0]
+
+  tab.click("Doubt Sale B")
+  expect tab.texts(css(".leads li")) == [
+    "Letter It alone supports 19 years. Repeated by 1 source.",
+    "Sale A It alone supports 16 years.",
+    "Sale B Clearing it would restore 5 years.",
+  ]
+}
+
+test "years that another line corroborates aren't theirs, and on a tie they come last" {
+  register = document(4, "2000", [held("Marsh", 1985, 1990)], title: "Register")
+  tab = open_with(with_two_sales() + [register])
+  tab.click("Show 1 more")
+  expect tab.texts(css(".leads li")) == [
+    "Letter It alone supports 19 years. Repeated by 1 source.",
+    "Sale A It alone supports 5 years.",
+    "Sale B It alone supports 5 years.",
+    "Sale A and Sale B Together they alone support 5 years, as one witness.",
+  ]
+}
+
+test "there's something to check when the only witness is two copies" {
+  marsh = held("Marsh", 1980, 1980)
+  tab = open_with([
+    document(1, "1974", title: "Letter"),
+    document(2, "1990", [marsh], under: 1, title: "Sale A"),
+    document(3, "1995", [marsh], under: 1, title: "Sale B"),
+  ])
+  expect tab.texts(css(".leads p")) == ["Together they alone support 1 year, as one witness."]
+
+  add_original(tab, "Register", "2000", "Marsh", "1980", "1980")
+  expect tab.texts(css(".leads p")) == ["No year depends on a single source."]
+}
