@@ -3,7 +3,7 @@
 import ./dates { Year }
 import ./outline { Outline }
 import ./samples { document, held }
-import ./source { Owner, Source, Tenure, Wording }
+import ./source { Owner, Source, SourceId, Tenure, Wording }
 
 // With so few owners and years, drawn claims often meet.
 pub type Early = Int where 1990 <= it <= 1996
@@ -30,11 +30,37 @@ pub fn ancestors(sources: [Source], source: Source) -> List<Source> {
   ancestors(sources, parent) + [parent]
 }
 
+// The original of a source's line of descent.
+pub fn top(sources: [Source], source: Source) -> SourceId {
+  ancestors(sources, source).first()?.id else source.id
+}
+
+// A source's claims about the owners that nothing above it names.
+pub fn own_claims(sources: [Source], source: Source) -> List<Tenure> {
+  source.tenures.filter(
+    tenure => not ancestors(sources, source).any(up => mentions(up, who(tenure.owner)))
+  )
+}
+
 pub fn has_year(tenure: Tenure, year: Int) -> Bool { tenure.years.from <= year <= tenure.years.to }
 
 // Whether what the source says of this owner comes from a doubted source, or through one.
 pub fn is_in_doubt(sources: [Source], source: Source, name: Name) -> Bool {
   source.is_doubted or ancestors(sources, source).any(up => up.is_doubted and mentions(up, name))
+}
+
+// Each claim that's testimony for this year, with its source, in the outline's order.
+pub fn testifying(sources: [Source], year: Int) -> List<(Source, Name)> {
+  sources.filter(source => not source.is_doubted).flat_map(source => {
+    own_claims(sources, source)
+      .filter(tenure => has_year(tenure, year))
+      .map(tenure => (source, who(tenure.owner)))
+  })
+}
+
+// Whether there's testimony, and it's all for one owner and from one line of descent.
+pub fn is_one_witness(sources: [Source], present: [(Source, Name)]) -> Bool {
+  Set.of(present.map(((source, name)) => (top(sources, source), name))).size == 1
 }
 
 pub data Spell { name: Name, way: Way, ends: (Early, Early), wording: Wording, circa: Bool }
@@ -60,6 +86,26 @@ pub fn drawn(sketches: [Sketch]) -> Outline {
         "{(parent?.date.year else 1996) + sketch.delay}",
         sketch.spells.first_items(4).map(spell => spell.tenure()),
         under: parent?.id,
+        is_doubted: sketch.luck == 3,
+      )
+    )
+  }
+
+  Outline.of(sources) catch _ { panic("a drawn outline keeps the rules") }
+}
+
+// The sources of `drawn` seldom have a sibling that brings in the same owner. These are mostly
+// copies of two originals that name nobody, and each has a claim.
+pub fn drawn_as_siblings(sketches: [(Spell, Sketch)]) -> Outline {
+  var sources: List<Source> = [document(0, "1996"), document(1, "1996", is_doubted: true)]
+  for (spell, sketch) in sketches.first_items(6) {
+    id = sources.size
+    sources.push(
+      document(
+        id,
+        "{1996 + id}",
+        [spell.tenure()][..] + sketch.spells.first_items(sketch.delay).map(more => more.tenure()),
+        under: [some(0), some(0), some(1), some(id - 1), none][sketch.back],
         is_doubted: sketch.luck == 3,
       )
     )

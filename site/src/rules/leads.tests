@@ -1,4 +1,4 @@
-import ./drawn { Sketch, ancestors, drawn, has_year, mentions, who }
+import ./drawn { Sketch, ancestors, drawn, has_year, mentions, own_claims, top, who }
 import ./samples { document, held }
 import ./tellings { tellings }
 
@@ -25,13 +25,6 @@ test "an original with the very dates of an earlier source may be a copy of it" 
     document(3, "1990", [held("Baron", 1950, 1967)]),
   ])
   expect found.map(lead => (lead.source.id, lead.lookalike?.id)) == [(1, none), (2, 1), (3, none)]
-}
-
-// A source's claims about the owners that nothing above it names.
-fn own_claims(sources: [Source], source: Source) -> List<Tenure> {
-  source.tenures.filter(
-    tenure => not ancestors(sources, source).any(up => mentions(up, who(tenure.owner)))
-  )
 }
 
 fn are_rivals(a: Tenure, b: Tenure) -> Bool {
@@ -90,10 +83,6 @@ fn model_lookalikes(sources: [Source]) -> List<(SourceId, SourceId)> {
   }
 
   found
-}
-
-fn top(sources: [Source], source: Source) -> SourceId {
-  ancestors(sources, source).first()?.id else source.id
 }
 
 fn expect_the_models_lookalikes(sources: [Source]) {

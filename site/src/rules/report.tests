@@ -1,3 +1,4 @@
+import ./drawn { Sketch, Spell, drawn_as_siblings, is_one_witness, testifying }
 import ./samples { document, held }
 
 test "a report has the findings, and ends with the warning" {
@@ -38,4 +39,23 @@ test "a report has the findings, and ends with the warning" {
 
     {verdict.caveat}
     """
+}
+
+test "each year that rests on one source, or one witness, is offered for checking once" (
+  sketches: List<(Spell, Sketch)>,
+) {
+  outline = drawn_as_siblings(sketches)
+  sources = outline.sources()
+  var lone_years = 0
+  for year in 1990..=1996 {
+    present = testifying(sources, year)
+    is_one_source = Set.of(present.map(((source, _)) => source.id)).size == 1
+    if is_one_source or is_one_witness(sources, present) { lone_years += 1 }
+  }
+
+  text = report(Dossier { id: 1, title: "Vase", outline }, Timeline.of(outline) else return)
+  offered = text.replace("alone supports ", "alone support ")
+    .lines()
+    .filter_map(line => (try line.cut_text("alone support ").1).cut(' ').0.to_int())
+  expect offered.sum() == lone_years
 }
