@@ -13,7 +13,6 @@ It's written in Stet, and runs in the browser with no server. Stet's pages are e
 
 Each says what the page does today, and then what it could do.
 
-- **Should "Most worth checking" rank a line of descent as well as a source?** If two copies of one original each bring in an owner, those years have one witness, but rest on neither copy alone. So neither is ranked for them. The two could be listed together.
 - **Should a file be refused for a date that hasn't come, or a blank title?** The form refuses both. A file that was written by hand can have them, and its future years count as supported.
 - **Should saved work outlast a crash?** A browser that's killed can lose the last minute of saves. Stet's `:unsent` area wouldn't, but an earlier release wouldn't find work that had been moved there.
 - **Should work that can't be read be offered as a download?** If one saved object is damaged, none opens. The text is kept in the browser, under "shelf.unread", where only its developer tools reach it.
@@ -108,6 +107,7 @@ Two rules are checked at run time, whenever a value is made or read from a file:
 - A contradiction names the sources that brought it in, and not their copies. A copy brings one in if it adds overlapping years, or runs on through a year in which its source only met the other owner in a sale. So a retelling can be in one, and so can a source that contradicts only itself. Neither makes a year disputed. That takes witnesses in two different sources, whether or not they descend from one original.
 - A copy drops a hedge if it's surer of some year than the nearest source above it that gave that year. If all its years are new, it's compared with the closest spell in the nearest source that names the owner.
 - Sources are ranked by the years that rest on them alone, plus the years in which another witness disputes them. A doubted source is ranked as if it had been cleared.
+- Years whose only testimony is for one owner, from two or more undoubted copies of one original, have an entry for that owner and original. It names the copies that testify in them, in the outline's order, and is ranked by those years. On a tie, such entries follow the single sources, in the order of their highest copies.
 - A line of descent is an original and all that's under it. A source is listed under "Possibly a copy", on the page and in the report, if a claim begins in it with exactly the owner and years of any claim in another line. The other source has to be certainly earlier, or higher in the outline where the dates can't tell. Of several, it's the highest that no other is certainly earlier than. The list is in the order of the sources' ranks, and neither doubt nor wording keeps a source off it. Being listed changes no count, and only an original is offered "Nest it there".
 - Removing a source removes its copies, which would otherwise pass for witnesses. Sources at one level are in order of date.
 - However long a title or a name is, it covers no other text and doesn't widen the page, at any width from 360 pixels up. It wraps, except in a field or a row of the chart, which cuts it short. A name over a bar stops where the source's next bar begins, and of bars that begin together only the longest is named.

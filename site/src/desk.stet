@@ -4,6 +4,7 @@ import text_search
 import extra/undo { History }
 import widgets/toasts
 import ./rules/changes
+import ./rules/checking { worth_checking }
 import ./rules/contradictions { contradictions }
 import ./rules/example
 import ./rules/leads { leads }
@@ -15,6 +16,7 @@ import ./rules/source { NameKey, Owner, Source, SourceId }
 import ./rules/tellings { tellings }
 import ./rules/timeline { Timeline }
 import ./rules/trails { trails }
+import ./rules/witnesses { testimony }
 
 const example_id = 1
 
@@ -45,6 +47,7 @@ pub live told = tellings(@outline)
 pub live timeline = Timeline.of(@outline)
 pub live scale = @timeline.map(found => Scale.around(found.years))
 pub live ranked_leads = leads(@outline, @told)
+pub live priorities = worth_checking(@ranked_leads, testimony(@outline))
 pub live disputes = contradictions(@told)
 pub live claim_trails = trails(@outline, @told)
 

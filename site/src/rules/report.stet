@@ -1,4 +1,5 @@
 // The findings as plain text, to paste into a lot's file or an email.
+import ./checking { Priority, worth_checking }
 import ./contradictions { Contradiction, Side, contradictions }
 import ./leads { Lead, leads }
 import ./outline { Outline }
@@ -8,6 +9,7 @@ import ./tellings { tellings }
 import ./timeline { Timeline }
 import ./trails { Trail, trails }
 import ./verdict
+import ./witnesses { testimony }
 
 pub fn report(dossier: Dossier, timeline: Timeline) -> Text {
   // The findings never leave the page without the warning.
@@ -20,7 +22,7 @@ fn findings_text(dossier: Dossier, timeline: Timeline) -> Text {
   outline = dossier.outline
   told = tellings(outline)
   ranked = leads(outline, told)
-  worth_checking = ranked.filter(lead => lead.years_at_stake() > 0)
+  priorities = worth_checking(ranked, testimony(outline))
   doubted = outline.sources().filter(source => source.is_doubted)
   sections: List<Text> = [
     "{dossier.title}\n{verdict.headline(timeline)}\n\n",
@@ -32,7 +34,7 @@ fn findings_text(dossier: Dossier, timeline: Timeline) -> Text {
     ),
     section(
       "Most worth checking",
-      worth_checking.map(lead => "{cite(outline, lead.source.id)}. {verdict.stakes(lead)}"),
+      priorities.map(priority => describe_priority(outline, priority)),
     ),
     section("Possibly a copy", ranked.filter_map(lead => describe_lookalike(outline, lead))),
     section("Doubted", doubted.map(source => cite(outline, source.id))),
@@ -49,6 +51,16 @@ fn section(heading: Str, lines: [Text]) -> Text {
 fn cite(outline: Outline, id: SourceId) -> Text {
   source = outline.find(id) else panic("a finding names a source of its outline")
   "{source.title} ({source.date.in_words()})"
+}
+
+fn describe_priority(outline: Outline, priority: Priority) -> Text {
+  match priority {
+    :alone(lead) => "{cite(outline, lead.source.id)}. {verdict.stakes(lead)}"
+    :together(shared) => {
+      copies = shared.copies.map(id => cite(outline, id))
+      "{copies.join(" and ")}. {verdict.shared_stakes(shared)}"
+    }
+  }
 }
 
 fn describe_lookalike(outline: Outline, lead: Lead) -> Text? {

@@ -1,4 +1,5 @@
 // What the page concludes. It counts years, and has no words for the object itself.
+import ./checking { SharedWitness }
 import ./leads { Lead }
 import ./timeline { Timeline }
 import ./trails { Trail }
@@ -37,6 +38,10 @@ pub fn stakes(lead: Lead) -> Text {
   }
 
   reasons.join(" ")
+}
+
+pub fn shared_stakes(shared: SharedWitness) -> Text {
+  "Together they alone support {shared.years.size.with_noun("year", "years")}, as one witness."
 }
 
 pub fn tally(trail: Trail) -> Text {

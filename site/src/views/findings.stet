@@ -1,7 +1,9 @@
 // What the researcher should look into next.
 import ../desk
+import ../rules/checking { Priority }
 import ../rules/contradictions { Contradiction, Side }
 import ../rules/leads { Lead }
+import ../rules/source { NameKey, SourceId }
 import ../rules/timeline { Run, Timeline }
 import ../rules/verdict
 import ./files { ReportButton }
@@ -24,7 +26,7 @@ view More(total: Int, edit shows_all: Bool) {
 
 pub view Findings(timeline: Timeline) {
   <div class="sheet findings">
-    <Leads leads={desk.ranked_leads.filter(lead => lead.years_at_stake() > 0)}/>
+    <Priorities all={desk.priorities}/>
     <Lookalikes leads={desk.ranked_leads.filter(lead => lead.lookalike is not none)}/>
     <Contradictions all={desk.disputes}/>
     <Gaps gaps={timeline.gaps()}/>
@@ -32,21 +34,39 @@ pub view Findings(timeline: Timeline) {
   </div>
 }
 
-view Leads(leads: [Lead]) {
+fn key_of(priority: Priority) -> (SourceId, NameKey?) {
+  match priority {
+    :alone(lead) => (lead.source.id, none)
+    :together(shared) => (shared.original, shared.owner)
+  }
+}
+
+view Priorities(all: [Priority]) {
   var shows_all = false
 
   <section class="leads">
     <h2>"Most worth checking"</h2>
-    if leads.is_empty() { <p class="muted">"No year depends on a single source."</p> }
+    if all.is_empty() { <p class="muted">"No year depends on a single source."</p> }
     <ol>
-      for lead in shown(leads, @shows_all) key lead.source.id {
+      for priority in shown(all, @shows_all) key key_of(priority) {
         <li>
-          <strong><SourceLink id={lead.source.id}/></strong>
-          <p>{verdict.stakes(lead)}</p>
+          match priority {
+            :alone(lead) => {
+              <strong><SourceLink id={lead.source.id}/></strong>
+              <p>{verdict.stakes(lead)}</p>
+            }
+            :together(shared) => {
+              for at, id in shared.copies key id {
+                if at > 0 { " and " }
+                <strong><SourceLink id={id}/></strong>
+              }
+              <p>{verdict.shared_stakes(shared)}</p>
+            }
+          }
         </li>
       }
     </ol>
-    <More total={leads.size} shows_all={edit @shows_all}/>
+    <More total={all.size} shows_all={edit @shows_all}/>
   </section>
 }
 
