@@ -88,6 +88,11 @@ The proofs are about the functions in site/src/rules/, for any outline. They tak
 - Proved: a source is found to be a possible copy just when a claim begins in it with the very owner and years of one in another line, in a source that's certainly earlier or, where the dates can't tell, higher. It's matched with the earliest of those, and of equals the highest.
 - Only tested: that each one that's found is listed, and just once, on the page and in the report.
 
+**A year with one witness is offered for checking.**
+
+- Proved: a year whose only testimony is for one owner, from one line of descent, counts toward an entry under "Most worth checking" that names the source of that testimony. An entry for several copies has just the years in which two or more of them are that only testimony, and just the copies that testify in those years.
+- Only tested: that an owner and original have just one such entry, the order of the entries and of their copies, their words, and the rest of what an entry for one source counts.
+
 **A retelling is blamed for what it changed.**
 
 - Proved: the years that it "adds" are just those that no source above it gave that owner. If it's surer of a year than the source it relied on, or drops that year's "circa", that's noted. A claim that's copied word for word from that source has no change noted.

@@ -2,7 +2,7 @@
 import ./lookalikes { lookalike }
 import ./outline { Outline }
 import ./source { Source, SourceId, Tenure }
-import ./tellings { Telling, count_sources }
+import ./tellings { Telling, are_all_told, count_sources }
 import ./witnesses { Testimony, testimony }
 
 // A source in which some claim first appears, and what's at stake in checking it.
@@ -10,27 +10,68 @@ pub data Lead {
   source: Source,
   // The years that it covers and no other witness does. Doubting it loses just these, and clearing
   // it of doubt brings them back.
-  sole_years: Int,
+  sole_years: Set<Int>,
   // The years in which another witness contradicts it.
-  disputed_years: Int,
+  disputed_years: Set<Int>,
   // How many sources repeat a claim that began in it.
   repeaters: Int,
   // A source in another line of descent that it may have copied.
   lookalike: Source?,
 }
 
-pub fn Lead.years_at_stake(self) -> Int { @sole_years + @disputed_years }
+pub fn Lead.years_at_stake(self) -> Int { @sole_years.size + @disputed_years.size }
 
 // The most years at stake come first.
 pub fn leads(outline: Outline, told: [Telling]) -> List<Lead> {
+  claim if are_all_told(outline, told) { has_all_sole_years(result, testimony(outline)) }
+
   given = testimony(outline)
-  List
-    .filled_by(outline.entries.size, at => lead(outline, at, told, given))
-    .filter_map(found => found)
-    .sorted_by(lead => (-lead.years_at_stake(), -lead.repeaters))
+  var found = List<Lead>()
+  for at in 0..outline.entries.size {
+    invariant every entry in outline.entries[..at] {
+      every telling in told {
+        if telling.source == entry.source.id and telling.is_first() {
+          any lead in found { counts_sole_years(lead, telling, given) }
+        }
+      }
+    }
+
+    if lead(outline, at, told, given) is some(one) { found.push(one) }
+  }
+
+  found.sorted_by(lead => (-lead.years_at_stake(), -lead.repeaters))
+}
+
+// A year that has testimony from just one source is counted for that source.
+pub spec fn has_all_sole_years(all: [Lead], given: [Testimony]) -> Bool {
+  every one in given {
+    every year in one.tenure.years.from..=one.tenure.years.to {
+      if is_sole_source(given, one.witness, year) {
+        any lead in all { lead.source.id == one.witness and lead.sole_years.has(year) }
+      }
+    }
+  }
+}
+
+spec fn is_sole_source(given: [Testimony], witness: SourceId, year: Int) -> Bool {
+  every one in given { one.witness == witness or not one.tenure.years.has(year) }
+}
+
+spec fn counts_sole_years(lead: Lead, telling: Telling, given: [Testimony]) -> Bool {
+  lead.source.id == telling.source
+    and every year in telling.tenure.years.from..=telling.tenure.years.to {
+      lead.sole_years.has(year) == is_sole_source(given, telling.source, year)
+    }
 }
 
 fn lead(outline: Outline, at: Size, told: [Telling], given: [Testimony]) -> Lead? {
+  require at < outline.entries.size
+  claim every telling in told {
+    if telling.source == outline.entries[at].source.id and telling.is_first() {
+      result is some(found) and counts_sole_years(found, telling, given)
+    }
+  }
+
   source = outline.entries[at].source
   own = told
     .filter(telling => telling.source == source.id and telling.is_first())
@@ -41,8 +82,8 @@ fn lead(outline: Outline, at: Size, told: [Telling], given: [Testimony]) -> Lead
   repeats = told.filter(telling => not telling.is_first() and telling.first_source() == source.id)
   Lead {
     source,
-    sole_years: count_years(own, (_, year) => not others.any(other => other.years.has(year))),
-    disputed_years: count_years(
+    sole_years: years_where(own, (_, year) => not others.any(other => other.years.has(year))),
+    disputed_years: years_where(
       own,
       (tenure, year) => others.any(other => other.years.has(year) and other.contradicts(tenure)),
     ),
@@ -52,7 +93,11 @@ fn lead(outline: Outline, at: Size, told: [Telling], given: [Testimony]) -> Lead
 }
 
 // A year counts once, even if two of the tenures have it.
-fn count_years(tenures: [Tenure], counts: fn(Tenure, Int) -> Bool) -> Int {
+fn years_where(tenures: [Tenure], counts: fn(Tenure, Int) -> Bool) -> Set<Int> {
+  claim every year: Int {
+    result.has(year) == any tenure in tenures { tenure.years.has(year) and counts(tenure, year) }
+  }
+
   var years = Set<Int>()
   for tenure in tenures {
     for year in tenure.years.from..=tenure.years.to {
@@ -60,5 +105,5 @@ fn count_years(tenures: [Tenure], counts: fn(Tenure, Int) -> Bool) -> Int {
     }
   }
 
-  years.size
+  years
 }

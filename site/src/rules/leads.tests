@@ -14,8 +14,9 @@ test "leads are ranked by the years at stake, and a mere copy isn't one" {
     document(3, "1966", [held("Restorer", 1963, 1966)]),
     document(4, "1990", [held("Ashby", 1981, 1990)], under: 2, is_doubted: true),
   ])
-  expect found.map(lead => (lead.source.id, lead.sole_years, lead.disputed_years, lead.repeaters))
-    == [(1, 21, 4, 1), (4, 10, 0, 0), (3, 0, 4, 0)]
+  expect found.map(
+    lead => (lead.source.id, lead.sole_years.size, lead.disputed_years.size, lead.repeaters)
+  ) == [(1, 21, 4, 1), (4, 10, 0, 0), (3, 0, 4, 0)]
 }
 
 test "an original with the very dates of an earlier source may be a copy of it" {
@@ -58,9 +59,9 @@ test "the leads and their order agree with a model" (sketches: List<Sketch>) {
     .filter(source => not own_claims(sources, source).is_empty())
     .map(source => (source.id, model_stakes(sources, source)))
     .sorted_by(((_, stakes)) => (-stakes.0 - stakes.1, -stakes.2))
-  expect leads_of(sources)
-      .map(lead => (lead.source.id, (lead.sole_years, lead.disputed_years, lead.repeaters)))
-    == expected
+  expect leads_of(sources).map(
+    lead => (lead.source.id, (lead.sole_years.size, lead.disputed_years.size, lead.repeaters))
+  ) == expected
 }
 
 // What each source may have copied, by the ids of both, in the outline's order.

@@ -124,7 +124,7 @@ fn check(outline: Outline) {
   for lead in leads(outline, tellings(outline)) {
     flipped = changes.with_doubt(outline, lead.source.id, not lead.source.is_doubted)
     gain = supported(flipped) - supported(outline)
-    expect gain == if lead.source.is_doubted { lead.sole_years } else { -lead.sole_years }
+    expect gain == if lead.source.is_doubted { lead.sole_years.size } else { -lead.sole_years.size }
   }
 }
 

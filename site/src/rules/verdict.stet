@@ -18,8 +18,8 @@ pub fn headline(timeline: Timeline) -> Text {
 // Why a source is worth checking.
 pub fn stakes(lead: Lead) -> Text {
   var reasons = List<Text>()
-  sole = lead.sole_years.with_noun("year", "years")
-  if lead.sole_years > 0 {
+  sole = lead.sole_years.size.with_noun("year", "years")
+  if lead.sole_years.size > 0 {
     reasons.push(
       if lead.source.is_doubted {
         "Clearing it would restore {sole}."
@@ -29,8 +29,8 @@ pub fn stakes(lead: Lead) -> Text {
     )
   }
 
-  if lead.disputed_years > 0 {
-    reasons.push("Others dispute {lead.disputed_years} of its years.")
+  if lead.disputed_years.size > 0 {
+    reasons.push("Others dispute {lead.disputed_years.size} of its years.")
   }
 
   if lead.repeaters > 0 {
