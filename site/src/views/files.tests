@@ -1,5 +1,10 @@
-import test_tabs { css, open_tab }
-import ../reading { figures, letter }
+import test_tabs { BrowserTab, css, open_blank_tab, open_tab }
+import ../reading { figures, letter, object_title }
+import ../rules/example
+import ../rules/outline { Outline }
+import ../rules/samples { document, held }
+import ../rules/shelf { Shelf }
+import ../rules/source { Source }
 
 with test_tabs
 
@@ -36,4 +41,59 @@ test "the report is of the object as it stands" {
   tab.click("Copy as a report")
   expect tab.copied()?.lines()[1]
     == "Sources claim 99 years of ownership. 43 have independent support."
+}
+
+fn vase(sources: [Source], title: Str = "Vase") -> Dossier {
+  Dossier { id: 7, title, outline: Outline.of(sources) }
+}
+
+fn open_as_file(tab: BrowserTab, dossier: Dossier) {
+  tab.add_file("vase.json", "application/json", json.encode(dossier).bytes)
+  tab.type(css("input[type=file]"), "vase.json")
+}
+
+fn future_letter() -> Source {
+  document(1, "2999", [held("Baron", 1950, 2999)], title: "Letter")
+}
+
+test "a file with a date that hasn't come, or a blank title, adds nothing and says why" {
+  tab = open_tab("/")
+  for (dossier, reason) in [
+    (vase([future_letter()]), "The date of “Letter” (2999) hasn't come yet."),
+    (vase([document(1, "1974", title: "   ")]), "A source dated 1974 has a blank title."),
+    (vase([document(1, "2999", title: "")]), "A source dated 2999 has a blank title."),
+    (vase([document(1, "1974")], title: ""), "The object has a blank title."),
+  ] {
+    open_as_file(tab, dossier)
+    expect tab.has_text(css(".toast", showing: reason), "“vase.json” wasn't opened. {reason}")
+    expect tab.is_disabled("Undo") and tab.stored(:local, "shelf") is none
+    tab.click("Dismiss")
+  }
+}
+
+// A test's clock starts at 09:00 UTC on 2027-03-01, which is the evening before in Honolulu.
+test "a file that's dated today opens, by the calendar where the person is" {
+  (tab, is_in_honolulu) = (open_blank_tab(), each(false, true))
+  tab.set_time_zone(if is_in_honolulu { "Pacific/Honolulu" } else { "Europe/London" })
+  tab.visit("/")
+  open_as_file(tab, vase([document(1, "2027-03-01")]))
+  expect (object_title(tab) == "Vase") == not is_in_honolulu
+}
+
+test "work that's already saved opens and can be changed, whatever its dates and titles" {
+  untitled = Dossier { ..vase([document(1, "1974", title: " ")], title: ""), id: 8 }
+  shelf = Shelf { dossiers: [vase([future_letter()]), untitled, example.dossier(9)] }
+  tab = open_blank_tab()
+  tab.store(:local, "shelf", json.encode(shelf))
+  tab.visit("/")
+  expect tab.texts(css(".whole .run")) == ["1950–2999: One witness"]
+  expect not tab.is_visible(css(".alert"))
+
+  tab.click("Doubt Letter")
+  tab.reload()
+  expect tab.texts(css(".whole .run")) == ["1950–2999: Only in doubted sources"]
+  tab.click("Objects")
+  expect tab.count(css("[role=menuitemradio]")) == 3
+  tab.click("Attic red-figure hydria")
+  expect figures(tab) == [99, 64, 23, 4]
 }
