@@ -1,6 +1,8 @@
 import test_tabs { BrowserTab, css, open_blank_tab, open_tab }
 import ../reading { figures, letter, object_title }
+import ../rules/dates { DocumentDate }
 import ../rules/example
+import ../rules/form { Form }
 import ../rules/outline { Outline }
 import ../rules/samples { document, held }
 import ../rules/shelf { Shelf }
@@ -96,4 +98,39 @@ test "work that's already saved opens and can be changed, whatever its dates and
   expect tab.count(css("[role=menuitemradio]")) == 3
   tab.click("Attic red-figure hydria")
   expect figures(tab) == [99, 64, 23, 4]
+}
+
+fn passes_the_form(source: Source) -> Bool {
+  _ = Form.of(source).read(DocumentDate { year: 2027, month: 3, day: 1 }) catch _ { return false }
+  true
+}
+
+// Opens the file, takes it back, and says whether it added anything.
+fn is_accepted(tab: BrowserTab, dossier: Dossier) -> Bool {
+  open_as_file(tab, dossier)
+  has_added = tab.is_enabled("Undo")
+  if has_added { tab.click("Undo") }
+  tab.click("Dismiss")
+  has_added
+}
+
+test "a file opens just when all that's in it could have been typed" {
+  set_time_limit(120s)
+  titles: List<Text> = ["", " ", "\t\n", "\u{a0}\u{3000}", "\u{feff}", " ? "]
+  dates: List<Text> = [
+    "2027", "2027-03", "2027-02-28", "2027-03-01", "2027-03-02", "2027-04", "2028",
+  ]
+  under = each(none, some(1))
+  tried = titles.map(title => document(2, "1980", under: under, title: title))
+    + dates.map(date => document(2, date, under: under, is_doubted: under is none))
+
+  tab = open_tab("/")
+  for source in tried {
+    dossier = vase([document(1, "1974"), source, document(3, "1990")])
+    expect is_accepted(tab, dossier) == passes_the_form(source)
+  }
+
+  for title in titles {
+    expect is_accepted(tab, vase([], title: title)) == (title == " ? ")
+  }
 }
