@@ -13,7 +13,6 @@ It's written in Stet, and runs in the browser with no server. Stet's pages are e
 
 Each says what the page does today, and then what it could do.
 
-- **Should a file be refused for a date that hasn't come, or a blank title?** The form refuses both. A file that was written by hand can have them, and its future years count as supported.
 - **Should saved work outlast a crash?** A browser that's killed can lose the last minute of saves. Stet's `:unsent` area wouldn't, but an earlier release wouldn't find work that had been moved there.
 - **Should work that can't be read be offered as a download?** If one saved object is damaged, none opens. The text is kept in the browser, under "shelf.unread", where only its developer tools reach it.
 
@@ -98,6 +97,11 @@ The proofs are about the functions in site/src/rules/, for any outline. They tak
 - Proved: the years that it "adds" are just those that no source above it gave that owner. If it's surer of a year than the source it relied on, or drops that year's "circa", that's noted. A claim that's copied word for word from that source has no change noted.
 - Only tested: which wording it's said to have dropped, hedges that come from higher up, and that no hedge is noted without cause in a claim that was altered.
 
+**A file gets no further than the form would.**
+
+- Proved: a file that can be read is found at fault just when it has a blank title or a source that's certainly later than today, and the fault that's reported is one that it has.
+- Only tested: that the form agrees on what's blank and what day it is, that a refused file adds nothing, and that such work still opens if it's already saved.
+
 All else is only tested. On drawn outlines of up to eight sources, slow models check the strip, the lanes, the totals, the contradictions, the changes of wording, the trails, the sources most worth checking, the possible copies and every kind of edit. The contradictions are also checked for each way in which two spells, a copy and a rival can meet within four years. The page, its forms, files, saving and drawing have tests with answers worked out by hand. Long titles and names are measured in Chromium, on the page at 15 widths from 360 to 1920 pixels, and in its dialogs, menus and messages at two.
 
 Two rules are checked at run time, whenever a value is made or read from a file: a claim's years have four digits and are in order, and a source doesn't speak for years after its date.
@@ -117,6 +121,7 @@ Two rules are checked at run time, whenever a value is made or read from a file:
 - Removing a source removes its copies, which would otherwise pass for witnesses. Sources at one level are in order of date.
 - However long a title or a name is, it covers no other text and doesn't widen the page, at any width from 360 pixels up. It wraps, except in a field or a row of the chart, which cuts it short. A name over a bar stops where the source's next bar begins, and of bars that begin together only the longest is named.
 - Tab reaches the name of each row of the timeline, which then lists that row's years.
+- A file is refused if a source's date hasn't come, by the form's rule, or if the object's title or a source's is blank. The message gives the first such fault. Work that's already saved in the browser opens whatever its dates and titles, and whatever the clock says.
 - An opened file becomes a new object. An Undo or a Redo opens the object that it changes, or names the one that it removes.
 - A change in another tab clears this tab's Undo. A form saves only what was changed in it. If another tab has changed the same part of that source, or removed it, the form says so and takes a second Save. A source's date and its claims are one part. Of two new titles for an object, the later stands.
 - The browser asks before the page is left with something typed in a dialog, or after a save has failed.

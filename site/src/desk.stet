@@ -1,4 +1,5 @@
 // The page's state: the saved dossiers, which one is open, and all that follows from it.
+import locale
 import storage
 import text_search
 import extra/undo { History }
@@ -6,6 +7,7 @@ import widgets/toasts
 import ./rules/changes
 import ./rules/checking { worth_checking }
 import ./rules/contradictions { contradictions }
+import ./rules/dates { DocumentDate }
 import ./rules/example
 import ./rules/leads { leads }
 import ./rules/outline { Outline, Refusal }
@@ -160,6 +162,11 @@ fn restore(shelf: Shelf) {
   if shown.dossiers.first_where(dossier => shelf.find(dossier.id) is none) is some(gone) {
     toasts.show("“{gone.title}” has been removed.")
   }
+}
+
+pub fn today() -> DocumentDate {
+  day = locale.local_date(Clock.now()) else panic("the clock is out of range")
+  DocumentDate.read("{day}") else panic("the clock is out of range")
 }
 
 // Ids are random, so that two tabs don't give out the same one.

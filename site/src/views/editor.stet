@@ -1,10 +1,8 @@
 // The dialog in which a source is entered or changed.
 import icons { Icon }
-import locale
 import widgets/dialog
 import ../desk
 import ../rules/changes
-import ../rules/dates { DocumentDate }
 import ../rules/form { Field, Form, Problem }
 import ../rules/outline { Refusal }
 import ../rules/revision { Overtaken, Revision }
@@ -31,11 +29,6 @@ pub fn add_copy_of(source: Source) {
 }
 
 pub fn edit_source(source: Source) { begin(Form.of(source), source) }
-
-fn today() -> DocumentDate {
-  day = locale.local_date(Clock.now()) else panic("the clock is out of range")
-  DocumentDate.read("{day}") else panic("the clock is out of range")
-}
 
 fn problem_of(refusal: Refusal) -> Problem {
   field: Field = if refusal is :from_the_future(_, _) { :date } else { :relied_on }
@@ -73,7 +66,7 @@ view SourceDialog(open: Session) {
   }
 
   fn save() {
-    source = @typed.read(today()) catch found { return show(found) }
+    source = @typed.read(desk.today()) catch found { return show(found) }
     put(source) catch failure {
       match failure {
         Refusal(refusal) => show(problem_of(refusal))

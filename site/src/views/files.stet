@@ -5,6 +5,7 @@ import json
 import uploads
 import widgets/toasts
 import ../desk
+import ../rules/opening
 import ../rules/report { report }
 import ../rules/shelf { Dossier }
 
@@ -13,15 +14,17 @@ action open_file(file: File) {
   queue if running
 
   text = await Files.read_text(file) else ""
-  if json.try_decode<Dossier>(text) is some(dossier) {
-    desk.add_dossier(Dossier { ..dossier, id: desk.new_id() })
-  } else {
-    toasts.show(
-      "“{Files.name(file)}” isn't a file from this page, or its sources break the rules.",
-      kind: :error,
-    )
+  dossier = json.try_decode<Dossier>(text)
+    else return refuse(file, "isn't a file from this page, or its sources break the rules.")
+
+  if opening.first_flaw(dossier, desk.today()) is some(flaw) {
+    return refuse(file, "wasn't opened. {opening.explain(flaw)}")
   }
+
+  desk.add_dossier(Dossier { ..dossier, id: desk.new_id() })
 }
+
+fn refuse(file: File, reason: Str) { toasts.show("“{Files.name(file)}” {reason}", kind: :error) }
 
 fn download() {
   dossier = desk.dossier else return
