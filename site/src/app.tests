@@ -82,7 +82,8 @@ test "the page says so if what was saved can't be read, and keeps that text" {
   tab.visit("/")
   expect tab.has_text(css(".alert"), "can't be read")
   tab.click("Doubt {letter}")
-  expect not tab.is_visible(css(".alert")) and tab.stored(:local, "shelf.unread") == "damaged"
+  expect tab.has_text(css(".alert"), "can't be read")
+    and tab.stored(:local, "shelf.unread") == "damaged"
 }
 
 test "the page says so if it can't save, and the work can still be downloaded" {
