@@ -1,5 +1,5 @@
-import test_tabs { BrowserTab, css, open_blank_tab }
-import ./reading { figures, letter }
+import test_tabs { BrowserTab, css, open_blank_tab, open_tab, wait }
+import ./reading { figures, letter, pick_from_menu }
 
 with test_tabs
 
@@ -56,4 +56,50 @@ test "work that an earlier release set aside is offered" {
   tab.visit("/")
   tab.click(button)
   expect downloaded(tab) == ["damaged"]
+}
+
+// Each step is taken in one of two tabs. A tab that's frozen doesn't hear of the damage before it
+// saves.
+type Harm = cut | garbled
+type Step = damage(Harm) | change | change_unaware | reload | press
+
+test "every unreadable text is offered in every tab until it's downloaded, and no longer" (
+  steps: List<(Step, Bool)>,
+) {
+  set_time_limit(120s)
+  tabs = [open_damaged("cut"), open_tab("/")]
+  var saved: Text? = "cut", set_aside = List<Text>(), owed: List<Text> = ["cut"]
+  for at, (step, is_second) in steps.first_items(10) {
+    tab = tabs[Int(is_second)]
+    match step {
+      :damage(harm) => if saved != harm.name {
+        tab.store(:local, "shelf", harm.name)
+        saved = harm.name
+        owed = owed.filter(text => set_aside.has(text) and text != harm.name) + [Text(harm.name)]
+      }
+      :change | :change_unaware => {
+        if step == :change_unaware and saved is none {
+          tab.store(:local, "shelf", "unheard {at}", is_heard: false)
+          saved = "unheard {at}"
+          owed.push("unheard {at}")
+        }
+
+        pick_from_menu(tab, "Add the example")
+        if saved.take() is some(text) { set_aside.push(text) }
+      }
+      :reload => tab.reload()
+      :press => if not owed.is_empty() {
+        before = downloaded(tab).size
+        tab.click(button)
+        wait(2s)
+        expect downloaded(tab)[before..].sorted() == owed.sorted()
+        owed.clear()
+      }
+    }
+
+    for shown in tabs {
+      expect shown.is_visible(button) == not owed.is_empty()
+      expect shown.is_visible(css(".alert")) == (saved is not none or not owed.is_empty())
+    }
+  }
 }
