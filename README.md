@@ -14,7 +14,6 @@ It's written in Stet, and runs in the browser with no server. Stet's pages are e
 Each says what the page does today, and then what it could do.
 
 - **Should saved work outlast a crash?** A browser that's killed can lose the last minute of saves. Stet's `:unsent` area wouldn't, but an earlier release wouldn't find work that had been moved there.
-- **Should work that can't be read be offered as a download?** If one saved object is damaged, none opens. The text is kept in the browser, under "shelf.unread", where only its developer tools reach it.
 
 ## Using it
 
@@ -123,13 +122,14 @@ Two rules are checked at run time, whenever a value is made or read from a file:
 - Tab reaches the name of each row of the timeline, which then lists that row's years.
 - A file is refused if a source's date hasn't come, by the form's rule, or if the object's title or a source's is blank. The message gives the first such fault. Work that's already saved in the browser opens whatever its dates and titles, and whatever the clock says.
 - An opened file becomes a new object. An Undo or a Redo opens the object that it changes, or names the one that it removes.
+- If the saved work can't be read, no object opens, and the page shows the example under a warning. "Download the unreadable work" gives that text unaltered. It's offered in every tab, through changes and reloads, until it's pressed. If work was damaged more than once meanwhile, each text is a file. The browser keeps them even then, under "shelf.unread".
 - A change in another tab clears this tab's Undo. A form saves only what was changed in it. If another tab has changed the same part of that source, or removed it, the form says so and takes a second Save. A source's date and its claims are one part. Of two new titles for an object, the later stands.
 - The browser asks before the page is left with something typed in a dialog, or after a save has failed.
 
 ## The code
 
 - site/src/rules/ has the rules, as plain functions. Begin with outline.stet and witnesses.stet, which have the main claims. The longer lemmas are in its proofs/ folder, and drawn.tests draws outlines for the models.
-- site/src/desk.stet has the state, and site/src/views/ draws it.
+- site/src/desk.stet has the state, site/src/unreadable.stet keeps track of damaged work, and site/src/views/ draws them.
 - saved/ records the types that are saved, and proofs/found/ the proofs that took a long search.
 
 It uses Stet's look, icons, tree_view, undo, uploads, dialog, menus, toasts, tooltips, combobox and shortcuts. These were left:

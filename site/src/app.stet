@@ -8,6 +8,7 @@ import ./rules/shelf { Dossier }
 import ./views/card { SourceCard }
 import ./views/chart
 import ./views/editor { Editor }
+import ./views/files { UnreadableWarning }
 import ./views/findings { Findings }
 import ./views/leave_guard { LeaveGuard }
 import ./views/masthead { Masthead }
@@ -43,11 +44,7 @@ view Page() {
   >
     <Masthead/>
     <main>
-      if desk.is_unreadable {
-        <p class="alert warning" role="alert">
-          "The work that was saved in this browser can't be read, so this is the example. If you downloaded your objects, open those files."
-        </p>
-      }
+      <UnreadableWarning/>
       if desk.dossier is some(dossier) {
         <Workspace key={dossier.id} dossier={dossier}/>
       } else {

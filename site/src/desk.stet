@@ -21,13 +21,14 @@ import ./rules/trails { trails }
 import ./rules/witnesses { testimony }
 
 const example_id = 1
+pub const shelf_key = "shelf"
 
 pub data ObjectDeleted {}
 pub const deleted_message = "This object was deleted in another tab."
 
 // An Undo from before another tab's change would erase that change.
 live store = storage.slot(
-  "shelf",
+  shelf_key,
   Shelf { dossiers: [example.dossier(example_id)] },
   on.outside_change: @history.clear(),
 )

@@ -58,19 +58,17 @@ test "work that an earlier release set aside is offered" {
   expect downloaded(tab) == ["damaged"]
 }
 
-// Each step is taken in one of two tabs. A tab that's frozen doesn't hear of the damage before it
-// saves.
 type Harm = cut | garbled
+
+// A tab that's frozen is unaware of the damage until it saves.
 type Step = damage(Harm) | change | change_unaware | reload | press
 
-test "every unreadable text is offered in every tab until it's downloaded, and no longer" (
-  steps: List<(Step, Bool)>,
-) {
-  set_time_limit(120s)
+// Every unreadable text has to be offered in both tabs until it's downloaded, and no longer.
+fn expect_offers_to_follow(steps: [Step]) {
   tabs = [open_damaged("cut"), open_tab("/")]
   var saved: Text? = "cut", set_aside = List<Text>(), owed: List<Text> = ["cut"]
-  for at, (step, is_second) in steps.first_items(10) {
-    tab = tabs[Int(is_second)]
+  for at, step in steps {
+    tab = tabs[Int(at % 3 == 2)]
     match step {
       :damage(harm) => if saved != harm.name {
         tab.store(:local, "shelf", harm.name)
@@ -102,4 +100,16 @@ test "every unreadable text is offered in every tab until it's downloaded, and n
       expect shown.is_visible(css(".alert")) == (saved is not none or not owed.is_empty())
     }
   }
+}
+
+test "the offer is right after each step that can follow another" {
+  set_time_limit(120s)
+  all: List<Step> = [:damage(:garbled), :damage(:cut), :change, :change_unaware, :reload, :press]
+  first = all[each(0..all.size)]
+  expect_offers_to_follow(all.flat_map(second => [first, second]))
+}
+
+test "a download isn't offered again by a reload or a change, but is if the damage comes back" {
+  set_time_limit(120s)
+  expect_offers_to_follow([:press, :reload, :change, :reload, :damage(:cut), :change, :press])
 }

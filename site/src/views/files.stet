@@ -8,6 +8,7 @@ import ../desk
 import ../rules/opening
 import ../rules/report { report }
 import ../rules/shelf { Dossier }
+import ../unreadable
 
 // A file is opened as a new object, so that it can't overwrite later work.
 action open_file(file: File) {
@@ -67,4 +68,23 @@ pub view ReportButton() {
   <button class="small" on.click={copy_report()}>
     <Icon name={icons.clipboard_list}/>"Copy as a report"
   </button>
+}
+
+pub view UnreadableWarning() {
+  if not desk.is_unreadable and unreadable.waiting.is_empty() { return }
+
+  <div class="alert warning unreadable" role="alert">
+    <p>
+      if desk.is_unreadable {
+        "The work that was saved in this browser can't be read, so this is the example. If you downloaded your objects, open those files."
+      } else {
+        "Work that was saved in this browser earlier can't be read, and has been set aside."
+      }
+    </p>
+    if not unreadable.waiting.is_empty() {
+      <button class="small" on.click={unreadable.download()}>
+        <Icon name={icons.download}/>"Download the unreadable work"
+      </button>
+    }
+  </div>
 }

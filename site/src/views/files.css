@@ -1,0 +1,2 @@
+.unreadable { display: flex; flex-wrap: wrap; align-items: center; gap: 0.5rem 1rem }
+.unreadable p { flex: 1 1 16rem; margin: 0 }
