@@ -1,5 +1,6 @@
 import test_tabs { css, open_blank_tab, open_tab }
-import ./reading { add_original, figures, letter, row, start_object, titles_at }
+import ./reading { add_original, figures, letter, open_with, row, start_object, strip, titles_at }
+import ./rules/samples { document, held }
 import ./rules/verdict
 
 with test_tabs
@@ -26,6 +27,14 @@ test "the timeline shows what stands behind each year" {
   ]
   expect tab.texts(css(".lane:nth-child(4) :is(.owner, .run)"))
     == ["Ashby Collection", "1974–1980: Only in retellings", "1981–1988: Two or more witnesses"]
+}
+
+test "a count of years has a comma, and a calendar year has none" {
+  tab = open_with([document(1, "2020", [held("Baron", 1000, 2020)], title: "Letter")])
+  expect tab.texts(css(".headline"))
+    == ["Sources claim 1,021 years of ownership. 1,021 have independent support."]
+  expect tab.texts(css(".figures dd")) == ["1,021 years", "1,021 years", "0 years", "0 years"]
+  expect strip(tab) == ["1000–2020: One witness"]
 }
 
 test "even an unbroken, corroborated history isn't called authentic" {
