@@ -1,4 +1,5 @@
 import test_tabs { css, open_blank_tab, open_tab }
+import unicode
 import ./reading { add_original, figures, letter, open_with, row, start_object, strip, titles_at }
 import ./rules/samples { document, held }
 import ./rules/verdict
@@ -35,6 +36,33 @@ test "a count of years has a comma, and a calendar year has none" {
     == ["Sources claim 1,021 years of ownership. 1,021 have independent support."]
   expect tab.texts(css(".figures dd")) == ["1,021 years", "1,021 years", "0 years", "0 years"]
   expect strip(tab) == ["1000–2020: One witness"]
+}
+
+test "so it is for every kind of count, all over the page and the report" {
+  (agreed, shared) = (held("Agreed", 3010, 4120), held("Shared", 6676, 8119))
+  tab = open_with([
+    document(1, "9674", [agreed, held("Rival", 4121, 5342)]),
+    document(2, "9674", [agreed, held("Other rival", 4121, 5342)]),
+    document(3, "9674", [held("Alone", 5343, 6675)]),
+    document(4, "9674", [shared], under: 3),
+    document(5, "9674", [shared], under: 3),
+    document(6, "9674", [held("Doubted", 8120, 9674)], is_doubted: true),
+  ])
+  tab.click("Show 2 more")
+  tab.click("Copy as a report")
+
+  // None of these is a year that's mentioned. Only the page gives the corroborated years.
+  counts: List<Text> = ["1,111", "1,222", "1,333", "1,444", "1,555", "5,110", "6,665"]
+  for (text, expected) in [(tab.screen(), counts[..]), (tab.copied() else "", counts[1..])] {
+    numbers = unicode
+      .split_where(text, char => not char.is_digit() and char != ',')
+      .map(number => Text(number.strip_suffix(",") else number))
+    expect counts.filter(count => numbers.has(count.replace(",", ""))) == []
+    expect Set.of(numbers.filter(number => number.has(','))) == Set.of(expected)
+  }
+
+  tab.resize(360, 740)
+  expect not tab.overflows_horizontally(css("html, .figures"))
 }
 
 test "even an unbroken, corroborated history isn't called authentic" {
