@@ -111,6 +111,7 @@ Two rules are checked at run time, whenever a value is made or read from a file:
 - Any other spelling is another owner until it's merged, even if it differs only by a period, a hyphen or an accent, or by Turkish İ for i or I for ı. It passes for a new claim, so the form says whether each claim is a repeat, and the pencil beside an owner merges two spellings.
 - Claims are in whole years, with both ends included. Two owners may share the year of a sale, but any other overlap is a contradiction.
 - A source's date is a year, a month or a day. 1974 is neither before nor after March 1974. A source can't speak for years after its date, and the form refuses a date that hasn't come.
+- A count of years has a comma from 1,000 up, and a calendar year never does.
 - The timeline runs from the earliest claimed year to the latest source. The dashed line is the 1970 UNESCO Convention, and affects no count.
 - A contradiction names the sources that brought it in, and not their copies. A copy brings one in if it adds overlapping years, or runs on through a year in which its source only met the other owner in a sale. So a retelling can be in one, and so can a source that contradicts only itself. Neither makes a year disputed. That takes witnesses in two different sources, whether or not they descend from one original.
 - A copy drops a hedge if it's surer of some year than the nearest source above it that gave that year. If all its years are new, it's compared with the closest spell in the nearest source that names the owner.

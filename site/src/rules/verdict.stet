@@ -11,7 +11,7 @@ pub fn headline(timeline: Timeline) -> Text {
   match timeline.supported_years() {
     0 => "{claimed} None has independent support."
     1 => "{claimed} 1 has independent support."
-    else => "{claimed} {timeline.supported_years()} have independent support."
+    else => "{claimed} {timeline.supported_years().with_commas()} have independent support."
   }
 }
 
@@ -30,7 +30,7 @@ pub fn stakes(lead: Lead) -> Text {
   }
 
   if lead.disputed_years.size > 0 {
-    reasons.push("Others dispute {lead.disputed_years.size} of its years.")
+    reasons.push("Others dispute {lead.disputed_years.size.with_commas()} of its years.")
   }
 
   if lead.repeaters > 0 {

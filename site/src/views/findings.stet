@@ -148,7 +148,7 @@ view Gaps(gaps: [Run]) {
           <span class="swatch is-{gap.standing.name}"></span>
           <strong>"{gap.years} "</strong>
           <p>"{gap.standing.label} "</p>
-          <small>"{gap.years.length()} yr"</small>
+          <small>"{gap.years.length().with_commas()} yr"</small>
         </li>
       }
     </ul>

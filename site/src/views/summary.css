@@ -37,6 +37,7 @@ rect { fill: none }
   h1 { font-size: 1.45rem }
   h1 small { display: block }
   .headline { font-size: 1.1rem }
-  .figures { gap: 0.5rem; justify-content: space-between }
+  .figures { flex-wrap: wrap; gap: 0.5rem; justify-content: space-between }
+  .figures > div { flex: 1 1 min-content; max-width: max-content }
   dd { font-size: 1.5rem }
 }

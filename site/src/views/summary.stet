@@ -33,7 +33,7 @@ view Figure(label: Str, years: Int, ...div) {
   <div ...>
     <dt>{label}</dt>
     <dd>
-      "{years}"
+      {years.with_commas()}
       <small>
         if years == 1 { " year" } else { " years" }
       </small>
