@@ -79,6 +79,19 @@ test "no long text spills out of its place, at any width" {
   }
 }
 
+test "nor do the titles of copies that are ranked together" {
+  (filler, marsh) = (fillers.join(""), held("Marsh", 1975, 1990))
+  tab = open_with([
+    document(1, "1974"),
+    document(2, "1990", [marsh], under: 1, title: "Sale A{filler}"),
+    document(3, "1995", [marsh], under: 1, title: "Sale B{filler}"),
+  ])
+  width = each(360, 1360)
+  tab.resize(width, 900)
+  expect tab.count(css(".leads .source-link")) == 2
+  expect_nothing_spills(tab, width)
+}
+
 // All that shows a title or a name over the page.
 type Overlay = form | suggestions | renaming | menu | question | tooltip | toast
 
