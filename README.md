@@ -9,12 +9,6 @@ It's written in Stet, and runs in the browser with no server. Stet's pages are e
     stet prove          # proves the claims
     stet release        # writes the site to site/dist
 
-## Open questions
-
-Each says what the page does today, and then what it could do.
-
-- **Should saved work outlast a crash?** A browser that's killed can lose the last minute of saves. Stet's `:unsent` area wouldn't, but an earlier release wouldn't find work that had been moved there.
-
 ## Using it
 
 It opens on an invented example. Press the **?** beside the dealer's letter, and 21 years of its history go. For your own work, press **New object**.
@@ -23,7 +17,7 @@ It opens on an invented example. Press the **?** beside the dealer's letter, and
 2. **Nest it** under the source that it relied on, by dragging or with "Relied on" in its form. **Add a copy** begins a new source with the claims of the one that's open.
 3. **Doubt** a source. The timeline is redrawn, with its gaps, its contradictions and the sources most worth checking.
 
-Below the outline, each claim is followed from where it first appears through each retelling that dropped a "said to be" or a "circa", or added years. Work is saved in the browser, and the last 100 changes can be undone until the page is reloaded. An object can be downloaded as a file, or copied as a plain report.
+Below the outline, each claim is followed from where it first appears through each retelling that dropped a "said to be" or a "circa", or added years. Work is saved in the browser, and the last 100 changes can be undone until the page is reloaded. A browser that's killed can lose the last minute of saves. An object can be downloaded as a file, or copied as a plain report.
 
 ## What counts as a witness
 
@@ -101,7 +95,7 @@ The proofs are about the functions in site/src/rules/, for any outline. They tak
 - Proved: a file that can be read is found at fault just when it has a blank title or a source that's certainly later than today, and the fault that's reported is one that it has.
 - Only tested: that the form agrees on what's blank and what day it is, that a refused file adds nothing, and that such work still opens if it's already saved.
 
-All else is only tested. On drawn outlines of up to eight sources, slow models check the strip, the lanes, the totals, the contradictions, the changes of wording, the trails, the sources most worth checking, the possible copies and every kind of edit. The contradictions are also checked for each way in which two spells, a copy and a rival can meet within four years. The page, its forms, files, saving and drawing have tests with answers worked out by hand. Long titles and names are measured in Chromium, on the page at 15 widths from 360 to 1920 pixels, and in its dialogs, menus and messages at two.
+All else is only tested. On drawn outlines of up to eight sources, slow models check the strip, the lanes, the totals, the contradictions, the changes of wording, the trails, the sources most worth checking, the possible copies and every kind of edit. The contradictions are also checked for each way in which two spells, a copy and a rival can meet within four years. The offer of unreadable work is checked against a model in two tabs, for each pair of steps among damage, a change, a reload and a press. The page, its forms, files, saving and drawing have tests with answers worked out by hand. Long titles and names are measured in Chromium, on the page at 15 widths from 360 to 1920 pixels, and in its dialogs, menus and messages at two.
 
 Two rules are checked at run time, whenever a value is made or read from a file: a claim's years have four digits and are in order, and a source doesn't speak for years after its date.
 
