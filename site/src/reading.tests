@@ -20,7 +20,8 @@ pub fn row(title: Str) -> Text { css(".source .title", text: title) }
 
 // The years that are claimed, supported, corroborated and disputed.
 pub fn figures(tab: BrowserTab) -> List<Int> {
-  tab.texts(css(".figures dd")).map(text => text.cut(' ').0.replace(",", "").to_int() else panic("not a number"))
+  tab.texts(css(".figures dd"))
+    .map(text => text.cut(' ').0.replace(",", "").to_int() else panic("not a number"))
 }
 
 pub fn strip(tab: BrowserTab) -> List<Text> { tab.texts(css(".whole .run")) }
