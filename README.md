@@ -93,7 +93,7 @@ The proofs are about the functions in site/src/rules/, for any outline. They tak
 **A file gets no further than the form would.**
 
 - Proved: a file that can be read is found at fault just when it has a blank title or a source that's certainly later than today, and the fault that's reported is one that it has.
-- Only tested: that the form agrees on what's blank and what day it is, that a refused file adds nothing, and that such work still opens if it's already saved.
+- Only tested: which titles are blank and what day it is, both as in the form, that a refused file adds nothing, and that such work still opens if it's already saved.
 
 All else is only tested. On drawn outlines of up to eight sources, slow models check the strip, the lanes, the totals, the contradictions, the changes of wording, the trails, the sources most worth checking, the possible copies and every kind of edit. The contradictions are also checked for each way in which two spells, a copy and a rival can meet within four years. The offer of unreadable work is checked against a model in two tabs, for each pair of steps among damage, a change, a reload and a press. The page, its forms, files, saving and drawing have tests with answers worked out by hand. Long titles and names are measured in Chromium, on the page at 15 widths from 360 to 1920 pixels, and in its dialogs, menus and messages at two.
 
