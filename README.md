@@ -14,17 +14,18 @@ It's written in Stet, and runs in the browser with no server. Stet's pages are e
 It opens on an invented example. Press the **?** beside the dealer's letter, and 21 years of its history go. For your own work, press **New object**.
 
 1. **Add a source**, with its date and who it says owned the object, when, and how confidently.
-2. **Nest it** under the source that it relied on, by dragging or with "Relied on" in its form. **Add a copy** begins a new source with the claims of the one that's open.
+2. **Nest it** under the source that it relied on, by dragging or with "Relied on" in its form. If it drew on others too, add them under "Also relied on". **Add a copy** begins a new source with the claims of the one that's open.
 3. **Doubt** a source. The timeline is redrawn, with its gaps, its contradictions and the sources most worth checking.
 
 Below the outline, each claim is followed from where it first appears through each retelling that dropped a "said to be" or a "circa", or added years. Work is saved in the browser, and the last 100 changes can be undone until the page is reloaded. A browser that's killed can lose the last minute of saves. An object can be downloaded as a file, or copied as a plain report.
 
 ## What counts as a witness
 
+- **"Above" a source is all that it relied on,** by any route and at any distance. It has one place in the outline, but the source that it's nested under counts no more than those that it also relied on.
 - **A copy is a witness only to an owner whom no source above it names,** as a sale catalog is to its own consignor. Years that it adds to an inherited claim have no support, even if it knew them at first hand. If it did, enter that knowledge as a separate original.
-- **Two copies of one original aren't independent,** even on a claim that the original didn't make. Together they're one witness.
-- **One witness is independent support,** however hedged its words. Years with two are shown apart, as corroborated. Years on which witnesses disagree still count as supported, and are shown apart too.
-- **A source that relied on two others is entered twice,** since it has one place in the outline. Each entry has the claims that it took from there. Its own claims go in only one of the two, since it would otherwise corroborate itself. The page points out the very same owner and years in two lines, but it can't tell that two entries are one source, so that's up to you.
+- **Two witnesses are independent if they share no original.** So two copies of one original are one witness, even on a claim that the original didn't make. Two originals stay independent though a later source cites both. An owner's tally is the most witnesses of which no two share an original.
+- **One witness is independent support,** however hedged its words. Years in which two of one owner's witnesses are independent are shown apart, as corroborated. Years on which witnesses disagree still count as supported, and are shown apart too.
+- **A repeated claim was taken from the nearest source that names its owner,** on each route that has one. It's in doubt if its own source is doubted, or if it's in doubt in every source that it was taken from.
 
 ## The rules, and what's proved
 
@@ -107,18 +108,25 @@ Two rules are checked at run time, whenever a value is made or read from a file:
 - A source's date is a year, a month or a day. 1974 is neither before nor after March 1974. A source can't speak for years after its date, and the form refuses a date that hasn't come.
 - A count of years has a comma from 1,000 up, and a calendar year never does.
 - The timeline runs from the earliest claimed year to the latest source. The dashed line is the 1970 UNESCO Convention, and affects no count.
-- A contradiction names the sources that brought it in, and not their copies. A copy brings one in if it adds overlapping years, or runs on through a year in which its source only met the other owner in a sale. So a retelling can be in one, and so can a source that contradicts only itself. Neither makes a year disputed. That takes witnesses in two different sources, whether or not they descend from one original.
-- A copy drops a hedge if it's surer of some year than the nearest source above it that gave that year. If all its years are new, it's compared with the closest spell in the nearest source that names the owner.
+- A source can also rely on any number of others, even one that's already above it, and each counts once. An original can't, so making it one is refused until they're taken out.
+- Nesting a source elsewhere, by a drag or in its form, keeps what it also relied on. If it's nested under one of those, the two change places.
+- "Copy the claims that it relied on" takes, from each of those sources, the claims about owners that the form doesn't have yet. A claim that two of them make in the same words is copied once.
+- A source's row counts the others that it also relied on, and their rows are marked while it's selected. Its card and the report's "Relied on several" give first the one that it's nested under, then the rest in the outline's order.
+- A contradiction names the sources that brought it in, and not their copies. A copy brings one in if it adds overlapping years, if it has them only from claims that are in doubt while its own isn't, or if it runs on through a year in which its source only met the other owner in a sale. So a retelling can be in one, and so can a source that contradicts only itself. Neither makes a year disputed. That takes witnesses in two different sources, whether or not they descend from one original.
+- A copy drops a hedge if it's surer of some year than the nearest source that gave that year, on every route that has one. Wording and "circa" are judged apart, and where the routes' wordings differ, it's the surest that was dropped. If all its years are new, it's compared with the closest spell in each source that it was taken from.
+- A claim that goes back to several sources is followed under each, and counts in each one's "Repeated by". The tally counts its source once.
 - Sources are ranked by the years that rest on them alone, plus the years in which another witness disputes them. A doubted source is ranked as if it had been cleared.
-- Years whose only testimony is for one owner, from two or more undoubted copies of one original, have an entry for that owner and original. It names the copies that testify in them, in the outline's order, and is ranked by those years. On a tie, such entries follow the single sources, in the order of their highest copies.
-- A line of descent is an original and all that's under it. A source is listed under "Possibly a copy", on the page and in the report, if a claim begins in it with exactly the owner and years of any claim in another line. The other source has to be certainly earlier, or higher in the outline where the dates can't tell. Of several, it's the highest that no other is certainly earlier than. The list is in the order of the sources' ranks, and neither doubt nor wording keeps a source off it. Being listed changes no count, and only an original is offered "Nest it there".
-- Removing a source removes its copies, which would otherwise pass for witnesses. Sources at one level are in order of date.
+- A year whose only testimony is for one owner, from two or more undoubted copies of which no two are independent, counts toward one shared entry. From the earliest on, each such year joins the first entry for that owner with which it still makes one witness, or else begins another. An entry names the owner and the copies that testify in its years, in the outline's order, and is ranked by those years. On a tie, such entries follow the single sources, in the order of their highest copies.
+- Two sources are in different lines of descent if they share no original. A source is listed under "Possibly a copy", on the page and in the report, if a claim begins in it with exactly the owner and years of any claim in another line. The other source has to be certainly earlier, or higher in the outline where the dates can't tell. Of several, it's the highest that no other is certainly earlier than. The list is in the order of the sources' ranks, and neither doubt nor wording keeps a source off it. Being listed changes no count. An original is offered "Nest it there", and a copy "It relied on that too".
+- Removing a source removes all that descend from it, which would otherwise pass for witnesses. The question counts them all, and names each that's nested under a source that stays. What's nested under a named one goes with it.
+- Sources at one level are in order of date. A title stays readable at any depth, since the rows stop indenting.
+- "Most worth checking", "Possibly a copy" and "Contradictions" fold after three entries.
 - However long a title or a name is, it covers no other text and doesn't widen the page, at any width from 360 pixels up. It wraps, except in a field or a row of the chart, which cuts it short. A name over a bar stops where the source's next bar begins, and of bars that begin together only the longest is named.
 - Tab reaches the name of each row of the timeline, which then lists that row's years.
 - A file is refused if a source's date hasn't come, by the form's rule, or if the object's title or a source's is blank. The message gives the first such fault. Work that's already saved in the browser opens whatever its dates and titles, and whatever the clock says.
 - An opened file becomes a new object. An Undo or a Redo opens the object that it changes, or names the one that it removes.
 - If the saved work can't be read, no object opens, and the page shows the example under a warning. "Download the unreadable work" gives that text unaltered. It's offered in every tab, through changes and reloads, until it's pressed. If work was damaged more than once meanwhile, each text is a file. The browser keeps them even then, under "shelf.unread".
-- A change in another tab clears this tab's Undo. A form saves only what was changed in it. If another tab has changed the same part of that source, or removed it, the form says so and takes a second Save. A source's date and its claims are one part. Of two new titles for an object, the later stands.
+- A change in another tab clears this tab's Undo. A form saves only what was changed in it. If another tab has changed the same part of that source, or removed it, the form says so and takes a second Save. A source's date and its claims are one part, and so are "Relied on" and "Also relied on". Of two new titles for an object, the later stands.
 - The browser asks before the page is left with something typed in a dialog, or after a save has failed.
 
 ## The code
