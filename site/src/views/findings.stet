@@ -104,13 +104,15 @@ view Lookalikes(leads: [Lead]) {
 }
 
 view Contradictions(all: [Contradiction]) {
+  var shows_all = false
+
   <section class="contradictions">
     <h2>"Contradictions"</h2>
     if all.is_empty() {
       <p class="muted">"None among the sources that you don't doubt."</p>
     }
     <ul>
-      for at, found in all key at {
+      for at, found in shown(all, @shows_all) key at {
         <li>
           <span class="swatch is-contested"></span>
           <div>
@@ -121,6 +123,7 @@ view Contradictions(all: [Contradiction]) {
         </li>
       }
     </ul>
+    <More total={all.size} shows_all={edit @shows_all}/>
   </section>
 }
 

@@ -82,6 +82,24 @@ test "a copy that runs on past a one-year owner is listed against that owner" {
   expect figures(tab) == [16, 11, 0, 0]
 }
 
+test "contradictions fold after three, and the report has them all" {
+  years: List<Year> = [1951, 1953, 1955, 1957, 1959]
+  count = each(3, 5)
+  tab = open_with([
+    document(1, "1974", [held("Baron", 1950, 1968)]),
+    document(2, "1975", years[..count].map(year => held("Dealer", year, year))),
+  ])
+  expect tab.texts(css(".contradictions strong")) == ["1951", "1953", "1955"]
+  expect reported(tab, "Contradictions")?.size == count
+  expect tab.is_visible(css(".contradictions .more")) == (count > 3)
+  if count == 3 { return }
+
+  tab.click("Show 2 more")
+  expect tab.texts(css(".contradictions strong")) == ["1951", "1953", "1955", "1957", "1959"]
+  tab.click("Show fewer")
+  expect tab.count(css(".contradictions li")) == 3
+}
+
 // The catalog is under the letter, and also has the invoice's owner.
 fn with_two_lines(marsh_until: Year) -> List<Source> {
   (baron, marsh) = (held("Baron", 1950, 1968), held("Marsh", 1975, marsh_until))
