@@ -23,18 +23,19 @@ fn findings_text(dossier: Dossier, timeline: Timeline) -> Text {
   told = tellings(outline)
   ranked = leads(outline, told)
   priorities = worth_checking(ranked, testimony(outline))
+  followed = trails(outline, told)
   doubted = outline.sources().filter(source => source.is_doubted)
   sections: List<Text> = [
     "{dossier.title}\n{verdict.headline(timeline)}\n\n",
     section("Year by year", timeline.overall.map(run => run.in_words())),
-    section("Claims", trails(outline, told).map(trail => describe_trail(outline, trail))),
+    section("Claims", followed.map(trail => describe_trail(outline, trail))),
     section(
       "Contradictions",
       contradictions(told).map(found => describe_contradiction(outline, found)),
     ),
     section(
       "Most worth checking",
-      priorities.map(priority => describe_priority(outline, priority)),
+      priorities.map(priority => describe_priority(outline, priority, followed)),
     ),
     section("Possibly a copy", ranked.filter_map(lead => describe_lookalike(outline, lead))),
     section("Doubted", doubted.map(source => cite(outline, source.id))),
@@ -53,12 +54,12 @@ fn cite(outline: Outline, id: SourceId) -> Text {
   "{source.title} ({source.date.in_words()})"
 }
 
-fn describe_priority(outline: Outline, priority: Priority) -> Text {
+fn describe_priority(outline: Outline, priority: Priority, followed: [Trail]) -> Text {
   match priority {
     :alone(lead) => "{cite(outline, lead.source.id)}. {verdict.stakes(lead)}"
     :together(shared) => {
       copies = shared.copies.map(id => cite(outline, id))
-      "{copies.join(" and ")}. {verdict.shared_stakes(shared)}"
+      "{copies.join(" and ")}. {verdict.shared_stakes(shared, followed)}"
     }
   }
 }

@@ -40,8 +40,12 @@ pub fn stakes(lead: Lead) -> Text {
   reasons.join(" ")
 }
 
-pub fn shared_stakes(shared: SharedWitness) -> Text {
-  "Together they alone support {shared.years.size.with_noun("year", "years")}, as one witness."
+// The copies may each spell the owner another way, so this takes the name from the owner's trail.
+pub fn shared_stakes(shared: SharedWitness, trails: [Trail]) -> Text {
+  trail = trails.first_where(trail => trail.owner.key == shared.owner)
+    else panic("every owner has a trail")
+  years = shared.years.size.with_noun("year", "years")
+  "Together they alone support {years} for {trail.owner.name}, as one witness."
 }
 
 pub fn tally(trail: Trail) -> Text {

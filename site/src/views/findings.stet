@@ -60,7 +60,7 @@ view Priorities(all: [Priority]) {
                 if at > 0 { " and " }
                 <strong><SourceLink id={id}/></strong>
               }
-              <p>{verdict.shared_stakes(shared)}</p>
+              <p>{verdict.shared_stakes(shared, desk.claim_trails)}</p>
             }
           }
         </li>

@@ -155,14 +155,14 @@ test "two copies that are one witness are ranked together, until one is doubted"
   tab = open_with(with_two_sales())
   expect reported(tab, "Most worth checking") == [
     "- Letter (1974). It alone supports 19 years. Repeated by 1 source.",
-    "- Sale A (1990) and Sale B (1995). Together they alone support 11 years, as one witness.",
+    "- Sale A (1990) and Sale B (1995). Together they alone support 11 years for Marsh, as one witness.",
     "- Sale A (1990). It alone supports 5 years.",
     "- Sale B (1995). It alone supports 5 years.",
   ]
   tab.click("Show 1 more")
   expect tab.texts(css(".leads li")) == [
     "Letter It alone supports 19 years. Repeated by 1 source.",
-    "Sale A and Sale B Together they alone support 11 years, as one witness.",
+    "Sale A and Sale B Together they alone support 11 years for Marsh, as one witness.",
     "Sale A It alone supports 5 years.",
     "Sale B It alone supports 5 years.",
   ]
@@ -184,7 +184,7 @@ test "years that another line corroborates aren't theirs, and on a tie they come
     "Letter It alone supports 19 years. Repeated by 1 source.",
     "Sale A It alone supports 5 years.",
     "Sale B It alone supports 5 years.",
-    "Sale A and Sale B Together they alone support 5 years, as one witness.",
+    "Sale A and Sale B Together they alone support 5 years for Marsh, as one witness.",
   ]
 }
 
@@ -195,8 +195,22 @@ test "there's something to check when the only witness is two copies" {
     document(2, "1990", [marsh], under: 1, title: "Sale A"),
     document(3, "1995", [marsh], under: 1, title: "Sale B"),
   ])
-  expect tab.texts(css(".leads p")) == ["Together they alone support 1 year, as one witness."]
+  expect tab.texts(css(".leads p"))
+    == ["Together they alone support 1 year for Marsh, as one witness."]
 
   add_original(tab, "Register", "2000", "Marsh", "1980", "1980")
   expect tab.texts(css(".leads p")) == ["No year depends on a single source."]
+}
+
+test "two entries for the same copies each name their owner, as the rest of the page spells it" {
+  tab = open_with([
+    document(1, "1974", title: "Letter"),
+    document(2, "1990", [held("MARSH", 1981, 1982), held("Cole", 1985, 1986)], under: 1),
+    document(3, "1995", [held("Marsh", 1980, 1982), held("Cole", 1985, 1986)], under: 1),
+  ])
+  expect tab.texts(css(".trail h3")) == ["Marsh", "Cole"]
+  expect tab.texts(css(".leads p"))[..2] == [
+    "Together they alone support 2 years for Marsh, as one witness.",
+    "Together they alone support 2 years for Cole, as one witness.",
+  ]
 }
