@@ -53,8 +53,9 @@ dialog, .floating-panel, .toast { overflow-wrap: anywhere }
 
 .margin { display: flex; flex-direction: column; gap: 1rem; grid-area: 1 / 2 / 3; align-self: stretch }
 
-/* The chart. Each row ends in a track of the same width, so a year is at one place in all of them. */
-.chart { container-type: inline-size; --track: 60cqw; --edge: 1rem }
+/* The chart. Each row ends in a track of the same width, so a year is at one place in all of them.
+   It leaves room for the title of a source at any depth. */
+.chart { container-type: inline-size; --track: min(60cqw, 100cqw - 21rem); --edge: 1rem }
 
 .chart-row {
   display: grid;

@@ -153,3 +153,23 @@ test "the names over a source's bars are apart, however its claims overlap" {
   expect_apart(names)
   expect names.size >= spans.size
 }
+
+test "a title can be read at any depth, and is clear of its bars" {
+  var sources: List<Source> = [document(0, "1971", [held("Baron", 1950, 1968)])]
+  for id in 1..40 {
+    sources.push(document(id, "{1971 + id}", under: id - 1, title: "Auction catalog {id}"))
+  }
+
+  tab = open_with(sources)
+  for width in [360, 390, 640, 641, 800, 1024, 1025, 1200, 1360, 1920] {
+    tab.resize(width, 4000)
+    expect tab.count(css(".source .title")) == 40
+    expect not tab.overflows_horizontally(css("html, .source .title"))
+    (last, track) = (css("[aria-level='40'] .about"), css("[aria-level='40'] .track"))
+    expect width <= 640 or not tab.bounding_box(last).overlaps(tab.bounding_box(track))
+
+    // The first levels are still told apart.
+    starts = tab.bounding_boxes(css(".source .year")).map(box => box.x)
+    for level in 1..=5 { expect starts[level] >= starts[level - 1] + 15.0 }
+  }
+}

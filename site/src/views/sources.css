@@ -22,7 +22,7 @@
 
 .sources :global(.tree-row[aria-selected="true"]) { background: color-mix(in srgb, var(--single) 13%, var(--card)) }
 /* A long chain of copies stops indenting before it crowds out the titles. */
-.sources :global(.tree-row)::before { max-width: 7rem }
+.sources :global(.tree-arrow) { padding-inline-start: calc(min(var(--depth), 5) * 1rem) }
 .sources :global(.tree-text) { flex: 1; min-width: 0 }
 .sources :global(.tree-buttons) { display: none }
 .source { flex: 1; min-width: 0 }
