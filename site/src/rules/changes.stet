@@ -1,7 +1,7 @@
 // The changes that a researcher can make to an outline. Each builds a new one, so a change that's
 // refused leaves nothing half done.
 import ./outline { Entry, Outline, Refusal, differs_only_by_doubt }
-import ./source { Owner, Source, SourceId, Tenure }
+import ./source { Owner, Source, SourceId, Tenure, others_after_move }
 
 // Whether the entry is the source that has this id, or descends from it.
 fn is_in_branch(outline: Outline, entry: Entry, id: SourceId) -> Bool {
@@ -10,12 +10,14 @@ fn is_in_branch(outline: Outline, entry: Entry, id: SourceId) -> Bool {
 
 // A source, and all that descends from it.
 pub fn branch(outline: Outline, id: SourceId) -> List<Source> {
-  outline.entries.filter(entry => is_in_branch(outline, entry, id)).map(entry => entry.source)
+  outline.in_order().filter(entry => is_in_branch(outline, entry, id)).map(entry => entry.source)
 }
 
 // Every source that's neither this one nor descended from it.
 pub fn outside_branch(outline: Outline, id: SourceId) -> List<Source> {
-  outline.entries.filter(entry => not is_in_branch(outline, entry, id)).map(entry => entry.source)
+  outline.in_order()
+    .filter(entry => not is_in_branch(outline, entry, id))
+    .map(entry => entry.source)
 }
 
 // `after` has this source, and every other one just as it was, and no more.
@@ -30,13 +32,13 @@ spec fn differs_only_by(before: Outline, after: Outline, changed: Source) -> Boo
 pub fn with_source(outline: Outline, source: Source) -> Outline {
   claim if succeeds { differs_only_by(outline, result, source) }
 
-  if source.relied_on == source.id
-      or branch(outline, source.id).any(own => source.relied_on == own.id) {
+  if source.relies_on(source.id)
+      or branch(outline, source.id).any(own => source.relies_on(own.id)) {
     fail Refusal.inside_itself
   }
 
   var sources = outline.sources()
-  if outline.position_of(source.id) is some(at) {
+  if sources.find_where(other => other.id == source.id) is some(at) {
     sources[at] = source
   } else {
     sources.push(source)
@@ -49,13 +51,49 @@ pub fn with_source(outline: Outline, source: Source) -> Outline {
 pub fn with_move(outline: Outline, id: SourceId, parent: SourceId?) -> Outline {
   claim if succeeds {
     any entry in outline.entries {
-      entry.source.id == id
-        and differs_only_by(outline, result, Source { ..entry.source, relied_on: parent })
+      entry.source.id == id and differs_only_by(outline, result, moved(entry.source, parent))
     }
   }
 
-  source = outline.find(id) else fail Refusal.missing
-  with_source(outline, Source { ..source, relied_on: parent })
+  with_source(outline, moved(outline.find(id) else fail Refusal.missing, parent))
+}
+
+pub fn moved(source: Source, parent: SourceId?) -> Source {
+  claim result == Source { ..source, relied_on: parent, also_relied_on: result.also_relied_on }
+
+  // Under one that it relied on, it relies on just what it did. Elsewhere it leaves its old parent.
+  claim every id: SourceId {
+    result.relies_on(id)
+      == if parent is some(to) and source.relies_on(to) {
+        source.relies_on(id)
+      } else {
+        parent == id or (source.relies_on(id) and source.relied_on != id)
+      }
+  }
+
+  also_relied_on = others_after_move(source.others(), source.relied_on, parent)
+  Source { ..source, relied_on: parent, also_relied_on }
+}
+
+// Says that a copy also relied on `other`.
+pub fn with_link(outline: Outline, id: SourceId, other: SourceId) -> Outline {
+  claim if succeeds {
+    any entry in outline.entries {
+      entry.source.id == id and differs_only_by(outline, result, linked(entry.source, other))
+    }
+  }
+
+  with_source(outline, linked(outline.find(id) else fail Refusal.missing, other))
+}
+
+pub fn linked(source: Source, other: SourceId) -> Source {
+  claim result == Source { ..source, also_relied_on: result.also_relied_on }
+  claim every id: SourceId {
+    result.relies_on(id) == (source.relies_on(id) or id == other)
+  }
+
+  if source.relies_on(other) { return source }
+  Source { ..source, also_relied_on: source.also_relied_on + [other] }
 }
 
 pub fn with_doubt(outline: Outline, id: SourceId, is_doubted: Bool) -> Outline {
@@ -118,8 +156,8 @@ fn renamed(source: Source, from: Owner, to: Owner) -> Source {
 spec fn is_renamed(before: Source, after: Source, from: Owner, to: Owner) -> Bool {
   (after.id, after.title, after.kind, after.date)
       == (before.id, before.title, before.kind, before.date)
-    and (after.relied_on, after.note, after.is_doubted)
-      == (before.relied_on, before.note, before.is_doubted)
+    and (after.relied_on, after.also_relied_on, after.note, after.is_doubted)
+      == (before.relied_on, before.also_relied_on, before.note, before.is_doubted)
     and after.tenures.size == before.tenures.size
     and every at, tenure in before.tenures {
       after.tenures[at] == Tenure {
@@ -133,6 +171,7 @@ pub fn explain(refusal: Refusal) -> Text {
   match refusal {
     :from_the_future(copier, original) => "“{copier.title}” ({copier.date.in_words()}) can't descend from “{original.title}” ({original.date.in_words()}), which is later."
     :inside_itself => "A source can't descend from itself or from one of its own copies."
+    :not_an_original(source) => "“{source.title}” can't be an original while it also relies on another source. Empty its “Also relied on” first, or nest it under one of those."
     :missing => "That source is no longer in the outline."
     :duplicate => "That source is already in the outline."
   }

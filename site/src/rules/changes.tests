@@ -1,4 +1,4 @@
-import ./drawn { Name, Sketch, Spell, Way, ancestors, drawn, who }
+import ./drawn { Link, Name, Sketch, Spell, Way, ancestors, drawn, who }
 import ./samples { document, held, owner }
 
 fn chain() -> Outline {
@@ -11,7 +11,7 @@ fn chain() -> Outline {
 }
 
 fn shape(outline: Outline) -> List<(Int, Int)> {
-  outline.entries.map(entry => (entry.source.id, entry.above.size))
+  outline.in_order().map(entry => (entry.source.id, entry.above.size))
 }
 
 test "a source moves with its copies" {
@@ -49,12 +49,47 @@ test "two names for one owner can be merged" {
     == ["BARON", "BARON", "Ashby"]
 }
 
+// 3 is under 1, and also relied on 2. 4 is under 3.
+fn two_lines() -> Outline {
+  Outline.of([
+    document(1, "1974"),
+    document(2, "1985"),
+    document(3, "1990", under: 1, also: [2]),
+    document(4, "2000", under: 3),
+    document(5, "1980"),
+  ])
+}
+
+test "a move keeps what a source also relied on, and under one of those the two change places" {
+  expect with_move(two_lines(), 3, 5).find(3)?.links() == [5, 2]
+  expect with_move(two_lines(), 3, 2).find(3)?.links() == [2, 1]
+  expect with_move(two_lines(), 3, 1) == two_lines()
+  expect with_move(two_lines(), 3, none) fails :not_an_original(Source { id: 3, .. })
+}
+
+test "a link is added once, and never to an original, a later source or a copy of its own" {
+  expect with_link(two_lines(), 4, 1).find(4)?.also_relied_on == [1]
+  expect with_link(two_lines(), 3, each(1, 2)) == two_lines()
+  expect with_link(two_lines(), 2, 1) fails :not_an_original(_)
+  expect with_link(two_lines(), 3, each(3, 4)) fails :inside_itself
+  expect with_link(two_lines(), 3, 9) fails :missing
+  expect with_source(two_lines(), document(2, "1991")) fails :from_the_future(
+    Source { id: 3, .. },
+    Source { id: 2, .. },
+  )
+}
+
+test "removing a source takes all that descend from it, wherever they're nested" {
+  expect shape(without_branch(two_lines(), 2)) == [(1, 0), (5, 0)]
+}
+
 // The proofs say what a change leaves if it's accepted. A plain list of sources says when it is.
 type Id = Int where 0 <= it <= 6
 type When = Int where 0 <= it <= 6
 
 type Edit =
-  | put(Id, When, List<Spell>, under: Id?)
+  | put(Id, When, List<Spell>, under: Id?, also: Id?)
+  | link(Id, to: Id)
   | nest(Id, under: Id?)
   | doubt(Id, Bool)
   | remove(Id)
@@ -62,13 +97,21 @@ type Edit =
 
 const dates: List<Text> = ["1996", "1997", "1997-03", "1997-06", "1997-06-09", "1998", "2002"]
 
-fn entered(id: Id, when: When, spells: [Spell], under: Id?) -> Source {
-  document(id, dates[when], spells.map(spell => spell.tenure()), under: under.map(up => Int(up)))
+fn entered(id: Id, when: When, spells: [Spell], under: Id?, also: Id?) -> Source {
+  document(
+    id,
+    dates[when],
+    spells.map(spell => spell.tenure()),
+    under: under.map(up => Int(up)),
+    also: if also is some(other) and also != under { [other] } else { [] },
+  )
 }
 
 fn edited(outline: Outline, change: Edit) -> Outline {
   match change {
-    :put(id, when, spells, under) => with_source(outline, entered(id, when, spells, under))
+    :put(id, when, spells, under, also) =>
+      with_source(outline, entered(id, when, spells, under, also))
+    :link(id, other) => with_link(outline, id, other)
     :nest(id, under) => with_move(outline, id, under.map(up => Int(up)))
     :doubt(id, is_doubted) => with_doubt(outline, id, is_doubted)
     :remove(id) => without_branch(outline, id)
@@ -81,12 +124,24 @@ fn edited(outline: Outline, change: Edit) -> Outline {
 fn asked_for(take sources: List<Source>, change: Edit) -> List<Source>? {
   var after = sources
   match change {
-    :put(id, when, spells, under) => {
+    :put(id, when, spells, under, also) => {
       after.retain(source => source.id != id)
-      after.push(entered(id, when, spells, under))
+      after.push(entered(id, when, spells, under, also))
     }
-    :nest(id, under) =>
-      after[try after.find_where(source => source.id == id)].relied_on = under.map(up => Int(up))
+    :link(id, other) => {
+      edit source = after[try after.find_where(one => one.id == id)]
+      if source.relied_on != Int(other) and not source.also_relied_on.has(other) {
+        source.also_relied_on.push(other)
+      }
+    }
+    :nest(id, under) => {
+      edit source = after[try after.find_where(one => one.id == id)]
+      if under is some(parent) and source.also_relied_on.find(parent) is some(at) {
+        source.also_relied_on[at] = source.relied_on else panic("an original has no links")
+      }
+
+      source.relied_on = under.map(up => Int(up))
+    }
     :doubt(id, is_doubted) =>
       after[try after.find_where(source => source.id == id)].is_doubted = is_doubted
     :remove(id) => after.retain(source => {
@@ -102,17 +157,23 @@ fn asked_for(take sources: List<Source>, change: Edit) -> List<Source>? {
   after
 }
 
-// Whether going up from the source comes to an original, and past nothing later.
+// Whether every way up from the source comes to an original, and past nothing later.
 fn has_a_place(sources: [Source], source: Source) -> Bool {
-  var parent_id = source.relied_on
+  if source.relied_on is none { return source.also_relied_on.is_empty() }
+  var reached: List<Source> = [source]
   for _ in sources {
-    id = parent_id else return true
-    parent = sources.first_where(other => other.id == id) else return false
-    if parent.date.earliest() > source.date.latest() { return false }
-    parent_id = parent.relied_on
+    var ids = Set<SourceId>()
+    for one in reached {
+      ids.extend(one.also_relied_on)
+      if one.relied_on is some(id) { ids.add(id) }
+    }
+
+    reached = sources.filter(other => ids.has(other.id))
+    if reached.size < ids.size { return false }
+    if reached.any(up => up.date.earliest() > source.date.latest()) { return false }
   }
 
-  false
+  reached.is_empty()
 }
 
 // The sources under `parent`, each followed by its copies, with the earliest first.
@@ -125,9 +186,10 @@ fn reading_order(sources: [Source], parent: SourceId?) -> List<Source> {
 
 test "an edit is refused only if it breaks a rule, and otherwise does just what it asks" (
   sketches: List<Sketch>,
+  links: List<Link>,
   edits: List<Edit>,
 ) {
-  var outline = drawn(sketches)
+  var outline = drawn(sketches, links: links)
   for change in edits {
     wanted = asked_for(outline.sources(), change)
     if wanted is some(sources) and sources.all(source => has_a_place(sources, source)) {

@@ -24,10 +24,21 @@ pub fn mentions(source: Source, name: Name) -> Bool {
   source.tenures.any(tenure => who(tenure.owner) == name)
 }
 
-// All that a source descends from, beginning with the original.
+pub fn parents(sources: [Source], source: Source) -> List<Source> {
+  sources.filter(other => source.relied_on == other.id or source.also_relied_on.has(other.id))
+}
+
+// Each way down from an original to the source, which is left out. An original has one empty route.
+pub fn routes(sources: [Source], source: Source) -> List<List<Source>> {
+  if source.relied_on is none { return [[]] }
+  parents(sources, source)
+    .flat_map(parent => routes(sources, parent).map(route => route + [parent]))
+}
+
+// All that a source descends from, in the order of `sources`.
 pub fn ancestors(sources: [Source], source: Source) -> List<Source> {
-  parent = sources.first_where(other => source.relied_on == other.id) else return []
-  ancestors(sources, parent) + [parent]
+  ids = routes(sources, source).flat_map(route => route.map(up => up.id))
+  sources.filter(other => ids.has(other.id))
 }
 
 // The original of a source's line of descent.
@@ -76,7 +87,27 @@ type Few = Int where 0 <= it <= 4
 // after that. One in five is doubted.
 pub data Sketch { spells: List<Spell>, back: Few, delay: Way, luck: Few }
 
-pub fn drawn(sketches: [Sketch]) -> Outline {
+// Two sources, by their places in the list. The later one also relied on the other, if it can.
+type Place = Int where 0 <= it <= 7
+pub type Link = (Place, Place)
+
+fn with_links(take unlinked: List<Source>, links: [Link]) -> Outline {
+  var sources = unlinked
+  for (a, b) in links.first_items(if sources.is_empty() { 0 } else { 10 }) {
+    (one, other) = (a % sources.size, b % sources.size)
+    (earlier, later) = (min(one, other), max(one, other))
+    if earlier != later
+        and sources[later].relied_on is some(parent)
+        and not (sources[later].also_relied_on + [parent]).has(earlier)
+        and sources[earlier].date.year <= sources[later].date.year {
+      sources[later].also_relied_on.push(earlier)
+    }
+  }
+
+  Outline.of(sources) catch _ { panic("a drawn outline keeps the rules") }
+}
+
+pub fn drawn(sketches: [Sketch], links: [Link] = []) -> Outline {
   var sources = List<Source>()
   for id, sketch in sketches.first_items(8) {
     parent = sources.get(id - sketch.back)
@@ -91,12 +122,12 @@ pub fn drawn(sketches: [Sketch]) -> Outline {
     )
   }
 
-  Outline.of(sources) catch _ { panic("a drawn outline keeps the rules") }
+  with_links(sources, links)
 }
 
 // The sources of `drawn` seldom have a sibling that brings in the same owner. These are mostly
 // copies of two originals that name nobody, and each has a claim.
-pub fn drawn_as_siblings(sketches: [(Spell, Sketch)]) -> Outline {
+pub fn drawn_as_siblings(sketches: [(Spell, Sketch)], links: [Link] = []) -> Outline {
   var sources: List<Source> = [document(0, "1996"), document(1, "1996", is_doubted: true)]
   for (spell, sketch) in sketches.first_items(6) {
     id = sources.size
@@ -111,7 +142,7 @@ pub fn drawn_as_siblings(sketches: [(Spell, Sketch)]) -> Outline {
     )
   }
 
-  Outline.of(sources) catch _ { panic("a drawn outline keeps the rules") }
+  with_links(sources, links)
 }
 
 // Every claim that gives this owner some of the years from 1990 to `last`.

@@ -1,10 +1,20 @@
-// The sources, each nested under the one that it relied on.
+// The sources, each below all those that it relied on.
 import extra/viewers/nesting
 import ./source { Source, SourceId }
 
-// `above` has the positions of all that the source descends from, beginning with the original.
-pub data Entry { source: Source, above: List<Size> }
+pub data Entry {
+  source: Source,
+  // Where it's shown, from the top of the outline down.
+  row: Size,
+  // The positions of the sources that it relied on.
+  parents: List<Size>,
+  // The positions of all that it descends from, by any route.
+  above: List<Size>,
+}
 
+// A source comes after all that it relied on in `entries`, though one of those may be shown lower
+// down. So whatever is listed for a person goes by `in_order`.
+//
 // Other files can't write `entries`, so these claims hold for every outline that there can be.
 pub type Outline { pub readonly entries: List<Entry> = [] }
   // No source descends from itself or from a later one, at any distance.
@@ -13,27 +23,46 @@ pub type Outline { pub readonly entries: List<Entry> = [] }
       up < at and not @entries[up].source.date.is_after(entry.source.date)
     }
   }
-  // What's above a source is the one that it relied on, and all that's above that.
-  claim every entry in @entries {
-    match entry.above.last() {
-      none => entry.source.relied_on is none
-      some(parent) => entry.source.relied_on == @entries[parent].source.id
-        and entry.above == @entries[parent].above + [parent]
-    }
+  // A source's parents are just those that it relied on.
+  claim every at, entry in @entries {
+    (every parent in entry.parents {
+      parent < at and entry.source.relies_on(@entries[parent].source.id)
+    })
+      and every id: SourceId {
+        if entry.source.relies_on(id) {
+          any parent in entry.parents { @entries[parent].source.id == id }
+        }
+      }
   }
-  // Every line of descent begins at an original.
-  claim every entry in @entries {
-    if entry.above.first() is some(top) { @entries[top].source.relied_on is none }
-  }
+  // What's above a source is its parents, and all that's above those.
+  claim every entry in @entries { is_all_above(@entries, entry.parents, entry.above) }
+  // An original relied on nothing.
+  claim every entry in @entries { not has_no_place(entry.source) }
   // No two sources have the same id.
   claim every at, entry in @entries {
     every earlier in 0..at { @entries[earlier].source.id != entry.source.id }
   }
 
+pub spec fn is_all_above(entries: [Entry], parents: [Size], above: [Size]) -> Bool {
+  (every parent in parents {
+    parent < entries.size
+      and above.has(parent)
+      and every up in entries[parent].above { above.has(up) }
+  })
+    and every up in above {
+      any parent in parents { parent == up or entries[parent].above.has(up) }
+    }
+}
+
+fn has_no_place(source: Source) -> Bool {
+  source.relied_on is none and not source.also_relied_on.is_empty()
+}
+
 // Why a source can't go where it was put.
 pub type Refusal =
   | from_the_future(copier: Source, original: Source)
   | inside_itself
+  | not_an_original(Source)
   | missing
   | duplicate
 
@@ -48,41 +77,75 @@ pub fn Outline.position_of(self, id: SourceId) -> Size? {
 
 pub fn Outline.find(self, id: SourceId) -> Source? { @entries[try @position_of(id)].source }
 
-// Whether the outline has this very source, with its date, its claims, its doubt and its parent.
+// Whether the outline has this very source, with its date, its claims, its doubt and its links.
 pub spec fn Outline.holds(self, source: Source) -> Bool {
   any entry in @entries { entry.source == source }
 }
 
-pub fn Outline.sources(self) -> List<Source> { @entries.map(entry => entry.source) }
+// The entries as they're read, from the top down.
+pub fn Outline.in_order(self) -> List<Entry> {
+  claim every entry: Entry { result.has(entry) == @entries.has(entry) }
 
-// The positions that would be above `source`, or none if what it relied on isn't here.
-pub fn Outline.line_above(self, source: Source) -> List<Size>? {
-  claim (result is none) == (source.relied_on is some(id) and @position_of(id) is none)
-
-  parent_id = source.relied_on else return []
-  parent = try @position_of(parent_id)
-  @entries[parent].above + [parent]
+  @entries.sorted_by(entry => entry.row)
 }
 
-pub fn Outline.add(edit self, source: Source) {
-  spec line = (old self).line_above(source)
-  spec is_in_order = line is some(above)
-    and every up in above { not (old @entries)[up].source.date.is_after(source.date) }
+pub fn Outline.sources(self) -> List<Source> {
+  claim every source: Source { result.has(source) == @holds(source) }
+
+  @in_order().map(entry => entry.source)
+}
+
+// The positions of these sources, and of all that they descend from.
+pub fn Outline.with_all_above(self, parents: [Size]) -> List<Size> {
+  require parents.all(parent => parent < @entries.size)
+  claim is_all_above(@entries, parents, result)
+
+  Set.of(parents.flat_map(parent => @entries[parent].above + [parent])).keys()
+}
+
+// The source relied on the one at `up`, or on one that descends from it.
+spec fn Outline.would_be_above(self, source: Source, up: Size) -> Bool {
+  any at, entry in @entries {
+    source.relies_on(entry.source.id) and (at == up or entry.above.has(up))
+  }
+}
+
+pub fn Outline.add(edit self, source: Source, row: Size) {
+  spec before = old self
+  spec has_its_parents = every id: SourceId {
+    if source.relies_on(id) { before.position_of(id) is not none }
+  }
+
+  spec is_in_order = every up, entry in before.entries {
+    if before.would_be_above(source, up) { not entry.source.date.is_after(source.date) }
+  }
 
   // Nothing is refused without cause.
-  claim succeeds == (is_in_order and (old self).position_of(source.id) is none)
-  claim if succeeds and line is some(above) { @entries == old @entries + [Entry { source, above }] }
-  claim if fails { identical(self, old self) }
+  claim succeeds
+    == (has_its_parents
+      and is_in_order
+      and before.position_of(source.id) is none
+      and (source.relied_on is not none or source.also_relied_on.is_empty()))
+  claim if succeeds {
+    @entries.last() is some(added)
+      and (added.source, added.row) == (source, row)
+      and @entries == before.entries + [added]
+  }
+
+  claim if fails { identical(self, before) }
 
   if @position_of(source.id) is not none { fail Refusal.duplicate }
-  above = @line_above(source) else fail Refusal.missing
+  if has_no_place(source) { fail Refusal.not_an_original(source) }
+  var parents = List<Size>()
+  for id in source.links() { parents.push(@position_of(id) else fail Refusal.missing) }
+  above = @with_all_above(parents)
 
-  // The parent alone won't do, since "1974" fits below June 1974 and above March 1974.
+  // The parents alone won't do, since "1974" fits below June 1974 and above March 1974.
   if above.last_where(up => @entries[up].source.date.is_after(source.date)) is some(later) {
     fail Refusal.from_the_future(source, @entries[later].source)
   }
 
-  @entries.push(Entry { source, above })
+  @entries.push(Entry { source, row, parents, above })
 }
 
 pub fn Outline.set_doubt(edit self, at: Size, is_doubted: Bool) {
@@ -99,27 +162,37 @@ pub spec fn differs_only_by_doubt(before: Outline, after: Outline, at: Size) -> 
   }
 }
 
-// Builds an outline from sources in any order. It has them as they're read, from the top down, and
-// with the earliest first among the copies of one source.
+// The sources from the top down, with the earliest first among those nested under one source.
+fn as_read(sources: [Source]) -> List<Source> {
+  claim every source: Source { result.has(source) == sources.has(source) }
+
+  by_date = sources.sorted_by(source => source.date.earliest())
+  parents = by_date.map(source => by_date.find_where(other => source.relied_on == other.id))
+  order = nesting.nest(parents.map(parent => parent.map(at => Size(at)))).order
+
+  // Every position is in the order once, so every source is there.
+  prove every at in 0..by_date.size { order.has(at) }
+  order.map(at => by_date[at])
+}
+
+// Builds an outline from sources in any order.
 pub fn Outline.of(sources: [Source]) -> Outline {
   claim if succeeds {
     every source: Source { result.holds(source) == sources.has(source) }
   }
 
-  by_date = sources.sorted_by(source => source.date.earliest())
-  parents = by_date.map(source => by_date.find_where(other => source.relied_on == other.id))
-  var outline = Outline()
-
-  // Every position is in the order once, so every source is added.
-  spec var added: [Size] = []
-  for at in nesting.nest(parents.map(parent => parent.map(at => Size(at)))).order {
-    invariant every earlier in added { earlier < by_date.size and outline.holds(by_date[earlier]) }
-
-    outline.add(by_date[at])
-    spec added += [at]
+  rows = as_read(sources)
+  var outline = Outline(), added = Set<SourceId>()
+  var waiting = List.filled_by(rows.size, row => Size(row))
+  while not waiting.is_empty() {
+    // If none can be added, they rely on each other or on a source that isn't here.
+    next = waiting.find_where(row => rows[row].links().all(id => added.has(id)))
+      else fail Refusal.missing
+    row = waiting.remove(next)
+    outline.add(rows[row], row)
+    added.add(rows[row].id)
   }
 
-  prove every at in 0..by_date.size { added.has(at) }
   outline
 }
 

@@ -19,6 +19,7 @@ pub fn document(
   date: Str,
   tenures: List<Tenure> = [],
   under: SourceId? = none,
+  also: List<SourceId> = [],
   is_doubted: Bool = false,
   title: Str? = none,
 ) -> Source {
@@ -27,6 +28,7 @@ pub fn document(
     title: title else "Source {id}",
     date: DocumentDate.read(date) else panic("not a date"),
     relied_on: under,
+    also_relied_on: also,
     tenures,
     is_doubted,
   }

@@ -70,13 +70,15 @@ pub table Kind | label: Str {
 
 pub type SourceId = Int
 
-// `relied_on` is the source that this one copied, which an original doesn't have.
+// `relied_on` is the source that this one is nested under, which an original doesn't have. That
+// only decides its place in the outline, so those in `also_relied_on` count just as much.
 pub data Source {
   key id: SourceId,
   title: Text,
   kind: Kind = :other,
   date: DocumentDate,
   relied_on: SourceId? = none,
+  also_relied_on: List<SourceId> = [],
   tenures: List<Tenure> = [],
   note: Text = "",
   is_doubted: Bool = false,
@@ -86,6 +88,33 @@ pub data Source {
 
 pub fn Source.names(self, owner: Owner) -> Bool {
   @tenures.any(tenure => tenure.owner.key == owner.key)
+}
+
+pub fn Source.relies_on(self, id: SourceId) -> Bool { @relied_on == id or @also_relied_on.has(id) }
+
+// What it relied on besides the source that it's nested under. A file may name one twice.
+pub fn Source.others(self) -> List<SourceId> {
+  claim every id: SourceId { result.has(id) == (@relies_on(id) and @relied_on != id) }
+
+  Set.of(@also_relied_on.filter(id => @relied_on != id)).keys()
+}
+
+// All that it relied on, once each, beginning with the source that it's nested under.
+pub fn Source.links(self) -> List<SourceId> {
+  claim every id: SourceId { result.has(id) == @relies_on(id) }
+
+  if @relied_on is some(parent) { [parent] + @others() } else { @others() }
+}
+
+// What a source also relied on once it has moved. Under one of `others`, the two change places.
+pub fn others_after_move(others: [SourceId], from: SourceId?, to: SourceId?) -> List<SourceId> {
+  claim every id: SourceId {
+    result.has(id)
+      == ((others.has(id) and to != id)
+        or (from == id and to is some(parent) and others.has(parent)))
+  }
+
+  others.filter_map(id => if to == id { from } else { id })
 }
 
 test "an owner is the same in any case and spacing" {

@@ -43,9 +43,8 @@ pub fn count_sources(all: [Telling]) -> Int { Set.of(all.map(telling => telling.
 pub fn tellings(outline: Outline) -> List<Telling> {
   claim are_all_told(outline, result)
 
-  outline.entries.flat_map(
-    entry => entry.source.tenures.map(tenure => trace_back(outline, entry, tenure))
-  )
+  outline.in_order()
+    .flat_map(entry => entry.source.tenures.map(tenure => trace_back(outline, entry, tenure)))
 }
 
 pub spec fn are_all_told(outline: Outline, told: [Telling]) -> Bool {

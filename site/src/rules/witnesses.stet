@@ -55,7 +55,7 @@ pub fn testimony(outline: Outline) -> List<Testimony> {
     result.has(given) == any entry in outline.entries { gives(outline, entry, given) }
   }
 
-  outline.entries.flat_map(entry => testimony_of(outline, entry))
+  outline.in_order().flat_map(entry => testimony_of(outline, entry))
 }
 
 spec fn gives(outline: Outline, entry: Entry, given: Testimony) -> Bool {
