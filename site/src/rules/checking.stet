@@ -3,9 +3,9 @@ import ./leads { Lead, has_all_sole_years }
 import ./source { NameKey, SourceId }
 import ./witnesses { Testimony }
 
-// Copies of one original that are the only testimony in some years, all of it for one owner.
+// Copies that are the only testimony in some years, all of it for one owner. No two of them are
+// independent, though they may have no original that's common to all.
 pub data SharedWitness {
-  original: SourceId,
   owner: NameKey,
   // Those that testify in these years, in the outline's order.
   copies: List<SourceId>,
@@ -24,12 +24,12 @@ fn Priority.years_at_stake(self) -> Int {
 // The most years at stake come first. The sort is stable, so on a tie the leads keep their order,
 // ahead of the shared witnesses.
 pub fn worth_checking(ranked: [Lead], given: [Testimony]) -> List<Priority> {
-  // A year whose only testimony is for one owner, from one line of descent, counts toward an entry
+  // A year whose only testimony is for one owner, and makes one witness, counts toward an entry
   // that names each of its sources.
   claim if has_all_sole_years(ranked, given) {
     every one in given {
       every year in one.tenure.years.from..=one.tenure.years.to {
-        if is_all_from(given, one.original, one.tenure.owner.key, year) {
+        if has_one_witness(given, year) {
           any priority in result { counts_toward(priority, one.witness, year) }
         }
       }
@@ -46,116 +46,108 @@ pub fn worth_checking(ranked: [Lead], given: [Testimony]) -> List<Priority> {
   (alone + together).sorted_by(priority => -priority.years_at_stake())
 }
 
-fn line_and_owner(one: Testimony) -> (SourceId, NameKey) { (one.original, one.tenure.owner.key) }
+// Some years, and all the testimony for them.
+data Pool { years: Set<Int>, testimony: List<Testimony> }
 
 fn shared_witnesses(given: [Testimony]) -> List<SharedWitness> {
   claim every one in given {
     every year in one.tenure.years.from..=one.tenure.years.to {
-      if is_shared(given, one.original, one.tenure.owner.key, year) {
+      if is_shared(given, year) {
         any shared in result { shared.years.has(year) and shared.copies.has(one.witness) }
       }
     }
   }
 
   claim every shared in result { is_exact(shared, given) }
-  claim result.all_distinct(shared => (shared.original, shared.owner))
 
-  var found = List<SharedWitness>()
-  for at, one in given {
-    invariant every seen in given[..at] {
-      every year in seen.tenure.years.from..=seen.tenure.years.to {
-        if is_shared(given, seen.original, seen.tenure.owner.key, year) {
-          any shared in found { (shared.original, shared.owner) == line_and_owner(seen) }
-        }
-      }
+  // No year is in two of them, and no two of them are one witness.
+  claim every year: Int { result.count(shared => shared.years.has(year)) <= 1 }
+  claim every a in result {
+    every b in result {
+      a.years == b.years or not are_one_witness_in(given, a.years, b.years)
     }
+  }
 
-    is_new = not found.any(shared => (shared.original, shared.owner) == line_and_owner(one))
-    if is_new and not shared_years(given, one).is_empty() {
-      found.push(shared_witness(given, one.original, one.tenure.owner.key))
+  pools(given)
+    .sorted_by(pool => given.find_where(one => pool.testimony.has(one)) else panic("it was given"))
+    .map(pool => shared_witness(given, pool))
+}
+
+// Each shared year joins the first pool with which it still makes one witness.
+fn pools(given: [Testimony]) -> List<Pool> {
+  first = given.map(one => one.tenure.years.from).min() else return []
+  last = given.map(one => one.tenure.years.to).max() else return []
+  var found = List<Pool>()
+  for year in first..=last {
+    present = given.filter(one => one.tenure.years.has(year))
+    if present.all(one => one.witness == present[0].witness) { continue }
+    if not are_one_witness(present, present) { continue }
+
+    if edit found.first_where(pool => are_one_witness(pool.testimony, present)) is some(pool) {
+      pool.years.add(year)
+      pool.testimony.append(present.filter(one => not pool.testimony.has(one)))
+    } else {
+      found.push(Pool { years: Set.of([Int(year)]), testimony: present })
     }
   }
 
   found
 }
 
-fn shared_witness(given: [Testimony], original: SourceId, owner: NameKey) -> SharedWitness {
-  claim result.original == original and result.owner == owner and is_exact(result, given)
-
-  own = given.filter(one => line_and_owner(one) == (original, owner))
-  years = Set.of(own.flat_map(one => shared_years(given, one)))
-  prove every year: Int { years.has(year) == is_shared(given, original, owner, year) }
-
-  var copies = List<SourceId>()
-  for at, one in own {
-    invariant every id: SourceId {
-      copies.has(id) == any seen in own[..at] { seen.witness == id and is_in_any(seen, years) }
-    }
-
-    if not copies.has(one.witness) and is_in_any(one, years) { copies.push(one.witness) }
-  }
-
-  SharedWitness { original, owner, copies, years }
+fn are_one_witness(these: [Testimony], those: [Testimony]) -> Bool {
+  these.all(a => those.all(b => a.is_for(b.tenure.owner) and not a.is_independent_of(b)))
 }
 
-fn is_in_any(one: Testimony, years: Set<Int>) -> Bool {
-  claim result == any year in years { one.tenure.years.has(year) }
-
-  for year in years {
-    if one.tenure.years.has(year) { return true }
+fn shared_witness(given: [Testimony], pool: Pool) -> SharedWitness {
+  SharedWitness {
+    owner: pool.testimony[0].tenure.owner.key,
+    copies: Set.of(given.filter(one => pool.testimony.has(one)).map(one => one.witness)).keys(),
+    years: pool.years,
   }
-
-  false
 }
 
-// Its years in which another source of its line gives its owner, and there's no other testimony.
-fn shared_years(given: [Testimony], one: Testimony) -> List<Int> {
-  claim if given.has(one) {
-    every year: Int {
-      result.has(year)
-        == (one.tenure.years.has(year)
-          and is_shared(given, one.original, one.tenure.owner.key, year))
+// Any testimony for the year is for one owner, and no two of its sources are independent.
+spec fn has_one_witness(given: [Testimony], year: Int) -> Bool {
+  every a in given {
+    every b in given {
+      if a.tenure.years.has(year) and b.tenure.years.has(year) { are_as_one(a, b) }
     }
   }
-
-  fellows = given.filter(
-    other => other.witness != one.witness and line_and_owner(other) == line_and_owner(one)
-  )
-  strangers = given.filter(other => line_and_owner(other) != line_and_owner(one))
-  var years = List<Int>()
-  for year in one.tenure.years.from..=one.tenure.years.to {
-    if fellows.any(other => other.tenure.years.has(year))
-        and not strangers.any(other => other.tenure.years.has(year)) {
-      years.push(year)
-    }
-  }
-
-  years
 }
 
-// Any testimony for the year is for this owner, and from this original's line of descent.
-spec fn is_all_from(given: [Testimony], original: SourceId, owner: NameKey, year: Int) -> Bool {
-  every one in given {
-    not one.tenure.years.has(year) or (one.original == original and one.tenure.owner.key == owner)
-  }
+spec fn are_as_one(a: Testimony, b: Testimony) -> Bool {
+  a.tenure.owner.key == b.tenure.owner.key and any id in a.originals { b.originals.has(id) }
 }
 
-spec fn is_shared(given: [Testimony], original: SourceId, owner: NameKey, year: Int) -> Bool {
-  is_all_from(given, original, owner, year) and any a in given {
+spec fn is_shared(given: [Testimony], year: Int) -> Bool {
+  has_one_witness(given, year) and any a in given {
     any b in given {
       a.witness != b.witness and a.tenure.years.has(year) and b.tenure.years.has(year)
     }
   }
 }
 
+spec fn is_in_any(one: Testimony, years: Set<Int>) -> Bool {
+  any year in years { one.tenure.years.has(year) }
+}
+
+spec fn are_one_witness_in(given: [Testimony], these: Set<Int>, those: Set<Int>) -> Bool {
+  every a in given {
+    every b in given {
+      if is_in_any(a, these) and is_in_any(b, those) { are_as_one(a, b) }
+    }
+  }
+}
+
 spec fn is_exact(shared: SharedWitness, given: [Testimony]) -> Bool {
-  (every year: Int {
-    shared.years.has(year) == is_shared(given, shared.original, shared.owner, year)
-  })
+  (every year in shared.years { is_shared(given, year) })
+    and are_one_witness_in(given, shared.years, shared.years)
+    and (every one in given {
+      if is_in_any(one, shared.years) { one.tenure.owner.key == shared.owner }
+    })
     and every id: SourceId {
-      shared.copies.has(id) == any one in given {
-        one.witness == id and any year in shared.years { one.tenure.years.has(year) }
-      }
+      shared.copies.has(id)
+        == any one in given { one.witness == id and is_in_any(one, shared.years) }
     }
 }
 

@@ -41,9 +41,19 @@ pub fn ancestors(sources: [Source], source: Source) -> List<Source> {
   sources.filter(other => ids.has(other.id))
 }
 
-// The original of a source's line of descent.
-pub fn top(sources: [Source], source: Source) -> SourceId {
-  ancestors(sources, source).first()?.id else source.id
+pub fn originals(sources: [Source], source: Source) -> List<SourceId> {
+  routes(sources, source).map(route => route.first()?.id else source.id)
+}
+
+pub fn share_an_original(sources: [Source], one: Source, other: Source) -> Bool {
+  originals(sources, one).any(id => originals(sources, other).has(id))
+}
+
+// The most of these witnesses of which no two share an original.
+pub fn most_apart(sources: [Source], witnesses: [Source]) -> Int {
+  first = witnesses.first() else return 0
+  apart = witnesses.filter(other => not share_an_original(sources, first, other))
+  max(1 + most_apart(sources, apart), most_apart(sources, witnesses[1..]))
 }
 
 // A source's claims about the owners that nothing above it names.
@@ -69,9 +79,10 @@ pub fn testifying(sources: [Source], year: Int) -> List<(Source, Name)> {
   })
 }
 
-// Whether there's testimony, and it's all for one owner and from one line of descent.
+// Whether there's testimony, and it's all for one owner and makes one witness.
 pub fn is_one_witness(sources: [Source], present: [(Source, Name)]) -> Bool {
-  Set.of(present.map(((source, name)) => (top(sources, source), name))).size == 1
+  Set.of(present.map(((_, name)) => name)).size == 1
+    and most_apart(sources, Set.of(present.map(((source, _)) => source)).keys()) == 1
 }
 
 pub data Spell { name: Name, way: Way, ends: (Early, Early), wording: Wording, circa: Bool }
@@ -143,6 +154,32 @@ pub fn drawn_as_siblings(sketches: [(Spell, Sketch)], links: [Link] = []) -> Out
   }
 
   with_links(sources, links)
+}
+
+type Top = Int where 0 <= it <= 3
+
+// Nor do drawn witnesses often have several originals. Each of these drew on up to three of four
+// originals that name nobody, and most give the same owner.
+pub data Compiler { spell: Spell, under: Top, also: List<Top>, luck: Few }
+
+pub fn drawn_as_compilers(compilers: [Compiler]) -> Outline {
+  var sources = List.filled_by(4, id => document(id, "1996"))
+  for at, one in compilers.first_items(6) {
+    spell = if one.luck == 4 { one.spell } else { Spell { ..one.spell, name: :ann } }
+    others = one.also.first_items(2).map(id => Int(id)).filter(id => id != one.under)
+    sources.push(
+      document(
+        4 + at,
+        "{1997 + at}",
+        [spell.tenure()],
+        under: Int(one.under),
+        also: Set.of(others).keys(),
+        is_doubted: one.luck == 3,
+      )
+    )
+  }
+
+  Outline.of(sources) catch _ { panic("a drawn outline keeps the rules") }
 }
 
 // Every claim that gives this owner some of the years from 1990 to `last`.

@@ -1,6 +1,6 @@
 // The sources that are most worth checking, since the most depends on them.
 import ./lookalikes { lookalike }
-import ./outline { Outline }
+import ./outline { Entry, Outline }
 import ./source { Source, SourceId, Tenure }
 import ./tellings { Telling, are_all_told, count_sources }
 import ./witnesses { Testimony, testimony }
@@ -15,7 +15,7 @@ pub data Lead {
   disputed_years: Set<Int>,
   // How many sources repeat a claim that began in it.
   repeaters: Int,
-  // A source in another line of descent that it may have copied.
+  // A source that it may have copied, though they share no original.
   lookalike: Source?,
 }
 
@@ -27,16 +27,17 @@ pub fn leads(outline: Outline, told: [Telling]) -> List<Lead> {
 
   given = testimony(outline)
   var found = List<Lead>()
-  for at in 0..outline.entries.size {
-    invariant every entry in outline.entries[..at] {
+  in_order = outline.in_order()
+  for at, entry in in_order {
+    invariant every done in in_order[..at] {
       every telling in told {
-        if telling.source == entry.source.id and telling.is_first() {
+        if telling.source == done.source.id and telling.is_first() {
           any lead in found { counts_sole_years(lead, telling, given) }
         }
       }
     }
 
-    if lead(outline, at, told, given) is some(one) { found.push(one) }
+    if lead(outline, entry, told, given) is some(one) { found.push(one) }
   }
 
   found.sorted_by(lead => (-lead.years_at_stake(), -lead.repeaters))
@@ -64,15 +65,15 @@ spec fn counts_sole_years(lead: Lead, telling: Telling, given: [Testimony]) -> B
     }
 }
 
-fn lead(outline: Outline, at: Size, told: [Telling], given: [Testimony]) -> Lead? {
-  require at < outline.entries.size
+fn lead(outline: Outline, entry: Entry, told: [Telling], given: [Testimony]) -> Lead? {
+  proved require outline.entries.has(entry)
   claim every telling in told {
-    if telling.source == outline.entries[at].source.id and telling.is_first() {
+    if telling.source == entry.source.id and telling.is_first() {
       result is some(found) and counts_sole_years(found, telling, given)
     }
   }
 
-  source = outline.entries[at].source
+  source = entry.source
   own = told
     .filter(telling => telling.source == source.id and telling.is_first())
     .map(telling => telling.tenure)
@@ -88,7 +89,7 @@ fn lead(outline: Outline, at: Size, told: [Telling], given: [Testimony]) -> Lead
       (tenure, year) => others.any(other => other.years.has(year) and other.contradicts(tenure)),
     ),
     repeaters: count_sources(repeats),
-    lookalike: lookalike(outline, at),
+    lookalike: lookalike(outline, entry),
   }
 }
 

@@ -1,4 +1,6 @@
-import ./drawn { Sketch, ancestors, drawn, has_year, mentions, own_claims, top, who }
+import ./drawn {
+  Link, Sketch, ancestors, drawn, has_year, mentions, own_claims, share_an_original, who,
+}
 import ./samples { document, held }
 import ./tellings { tellings }
 
@@ -74,7 +76,7 @@ fn model_lookalikes(sources: [Source]) -> List<(SourceId, SourceId)> {
         source.date.is_after(other.date) or (place < at and not other.date.is_after(source.date))
       is_shared = own_claims(sources, source)
         .any(a => other.tenures.any(b => who(a.owner) == who(b.owner) and a.years == b.years))
-      if is_before and is_shared and top(sources, source) != top(sources, other) {
+      if is_before and is_shared and not share_an_original(sources, source, other) {
         echoed.push(other)
       }
     }
@@ -91,8 +93,12 @@ fn expect_the_models_lookalikes(sources: [Source]) {
   expect listed.sorted() == model_lookalikes(sources).sorted()
 }
 
-test "each source that echoes another line is pointed to the earliest" (sketches: List<Sketch>) {
+test "each source that echoes another line is pointed to the earliest" (
+  sketches: List<Sketch>,
+  links: List<Link>,
+) {
   expect_the_models_lookalikes(drawn(sketches).sources())
+  expect_the_models_lookalikes(drawn(sketches, links: links).sources())
 }
 
 // Drawn outlines seldom have the very same claim three times, and their dates have no months.
@@ -100,18 +106,19 @@ test "so it is for three sources with one claim, however they're dated and neste
   dates: List<Text> = ["1996", "1997", "1997-03", "1997-06"]
   claims: List<Tenure> = [held("Ann Lee", 1990, 1993)]
   tops = [document(4, "1996"), document(5, "1997-03")]
-  var ways = List<(Text, SourceId?)>()
+  var ways = List<(Text, SourceId?, List<SourceId>)>()
   for date in dates {
-    for under in [none, some(4), some(5)] { ways.push((date, under)) }
+    for under in [none, some(4), some(5)] { ways.push((date, under, [])) }
+    ways.push((date, 4, [5]))
   }
 
   for a in ways {
     for b in ways {
       for c in ways {
         three = [
-          document(1, a.0, claims, under: a.1),
-          document(2, b.0, claims, under: b.1),
-          document(3, c.0, claims, under: c.1),
+          document(1, a.0, claims, under: a.1, also: a.2),
+          document(2, b.0, claims, under: b.1, also: b.2),
+          document(3, c.0, claims, under: c.1, also: c.2),
         ]
         outline = Outline.of(tops[..] + three) catch _ { continue }
         expect_the_models_lookalikes(outline.sources())

@@ -1,86 +1,58 @@
 // Finds the source that one may have copied, though it counts as independent of it.
-import ./dates { DocumentDate }
-import ./outline { Outline }
+import ./independence { are_independent }
+import ./outline { Entry, Outline }
 import ./source { Source, Tenure }
-import ./witnesses { is_repeating }
+import ./witnesses { is_repeating, originals_of }
 
-pub fn lookalike(outline: Outline, at: Size) -> Source? {
-  require at < outline.entries.size
-  claim (result is none) == every other, _ in outline.entries { not echoes(outline, at, other) }
+pub fn lookalike(outline: Outline, mine: Entry) -> Source? {
+  proved require outline.entries.has(mine)
+  claim (result is none) == every theirs in outline.entries { not echoes(outline, mine, theirs) }
 
   // It's the highest of those that no other is certainly earlier than.
   claim if result is some(found) {
-    any chosen, entry in outline.entries {
-      entry.source == found
-        and is_earliest_echoed(outline, at, chosen)
-        and every higher in 0..chosen { not is_earliest_echoed(outline, at, higher) }
+    any chosen in outline.entries {
+      chosen.source == found
+        and is_earliest_echoed(outline, mine, chosen)
+        and every other in outline.entries {
+          other.row >= chosen.row or not is_earliest_echoed(outline, mine, other)
+        }
     }
   }
 
-  mine = outline.entries[at]
   own = mine.source.tenures.filter(tenure => not is_repeating(outline, mine, tenure.owner))
-  var echoed = List<Size>()
-  for other, theirs in outline.entries {
-    invariant every seen: Size {
-      echoed.has(seen) == (seen < other and echoes(outline, at, seen))
-    }
-
-    invariant every i, later in echoed {
-      every earlier in echoed[..i] { earlier < later }
-    }
-
+  originals = originals_of(outline, mine)
+  echoed = outline.entries.filter(theirs => {
     is_before = mine.source.date.is_after(theirs.source.date)
-      or (other < at and not theirs.source.date.is_after(mine.source.date))
-    is_apart = (mine.above.first() else at) != (theirs.above.first() else other)
-    if is_before and is_apart and gives_any(theirs.source, own) { echoed.push(other) }
-  }
-
-  dates = echoed.map(other => outline.entries[other].source.date)
-  first = try first_of_earliest(dates)
-  prove is_earliest_echoed(outline, at, echoed[first])
-  prove every skipped in echoed[..first] { not is_earliest_echoed(outline, at, skipped) }
-  prove every higher in 0..echoed[first] { not is_earliest_echoed(outline, at, higher) }
-  outline.entries[echoed[first]].source
-}
-
-// The position of the first date that no other is certainly earlier than.
-fn first_of_earliest(dates: [DocumentDate]) -> Size? {
-  claim (result is none) == dates.is_empty()
-  claim if result is some(at) {
-    at < dates.size
-      and (every other in dates { not dates[at].is_after(other) })
-      and every skipped in dates[..at] {
-        any other in dates { skipped.is_after(other) }
-      }
-  }
+      or (theirs.row < mine.row and not theirs.source.date.is_after(mine.source.date))
+    is_before
+      and gives_any(theirs.source, own)
+      and are_independent(originals, originals_of(outline, theirs))
+  })
 
   // A date that's after any of them is after the one that's over soonest.
-  soonest = try dates.min_by(date => date.latest())
-  dates.find_where(date => not date.is_after(soonest))
+  soonest = try echoed.min_by(theirs => theirs.source.date.latest())
+  earliest = echoed.filter(theirs => not theirs.source.date.is_after(soonest.source.date))
+  earliest.min_by(theirs => theirs.row)?.source
 }
 
 fn gives_any(source: Source, claims: [Tenure]) -> Bool {
   claims.any(a => source.tenures.any(b => a.years == b.years and a.owner.key == b.owner.key))
 }
 
-// A claim begins in the source at `at` with just the owner and years of one at `other`, which is in
-// another line of descent, and is certainly earlier or, where the dates can't tell, higher.
-pub spec fn echoes(outline: Outline, at: Size, other: Size) -> Bool {
-  at < outline.entries.size and other < outline.entries.size and {
-    (mine, theirs) = (outline.entries[at], outline.entries[other])
-    (mine.above.first() else at) != (theirs.above.first() else other)
-      and (mine.source.date.is_after(theirs.source.date)
-        or (other < at and not theirs.source.date.is_after(mine.source.date)))
-      and any a in mine.source.tenures {
-        (every up in mine.above { not outline.entries[up].source.names(a.owner) })
-          and any b in theirs.source.tenures { a.owner.key == b.owner.key and a.years == b.years }
-      }
-  }
+// A claim begins in `mine` with just the owner and years of one in `theirs`, which shares no
+// original with it, and is certainly earlier or, where the dates can't tell, higher.
+pub spec fn echoes(outline: Outline, mine: Entry, theirs: Entry) -> Bool {
+  are_independent(originals_of(outline, mine), originals_of(outline, theirs))
+    and (mine.source.date.is_after(theirs.source.date)
+      or (theirs.row < mine.row and not theirs.source.date.is_after(mine.source.date)))
+    and any a in mine.source.tenures {
+      (every up in mine.above { not outline.entries[up].source.names(a.owner) })
+        and any b in theirs.source.tenures { a.owner.key == b.owner.key and a.years == b.years }
+    }
 }
 
-spec fn is_earliest_echoed(outline: Outline, at: Size, other: Size) -> Bool {
-  echoes(outline, at, other) and every rival, entry in outline.entries {
-    not (echoes(outline, at, rival)
-      and outline.entries[other].source.date.is_after(entry.source.date))
+spec fn is_earliest_echoed(outline: Outline, mine: Entry, theirs: Entry) -> Bool {
+  echoes(outline, mine, theirs) and every rival in outline.entries {
+    not (echoes(outline, mine, rival) and theirs.source.date.is_after(rival.source.date))
   }
 }

@@ -1,7 +1,10 @@
 // Compares the rules with a slow model, which is written from the brief and follows `relied_on`
 // by itself, over outlines that random edits have built.
 import ./changes
-import ./drawn { Early, Name, Sketch, Way, ancestors, drawn, is_in_doubt, mentions, who }
+import ./drawn {
+  Compiler, Early, Name, Sketch, Way, ancestors, drawn, drawn_as_compilers, is_in_doubt, mentions,
+  originals, who,
+}
 import ./leads { leads }
 import ./outline { Outline }
 import ./samples { document, held }
@@ -37,7 +40,15 @@ fn apply(outline: Outline, step: Step) -> Outline {
   }
 }
 
-data Said { id: Int, top: Int, name: Name, from: Int, to: Int, is_copied: Bool, is_doubted: Bool }
+data Said {
+  id: Int,
+  tops: List<Int>,
+  name: Name,
+  from: Int,
+  to: Int,
+  is_copied: Bool,
+  is_doubted: Bool,
+}
 
 fn said_of(sources: [Source], year: Int) -> List<Said> {
   sources.flat_map(source => {
@@ -46,7 +57,7 @@ fn said_of(sources: [Source], year: Int) -> List<Said> {
       .filter(tenure => tenure.years.from <= year <= tenure.years.to)
       .map(tenure => Said {
         id: source.id,
-        top: line.first()?.id else source.id,
+        tops: originals(sources, source),
         name: who(tenure.owner),
         from: tenure.years.from,
         to: tenure.years.to,
@@ -68,7 +79,9 @@ fn model_standing(sources: [Source], year: Int, name: Name?) -> Standing {
     return :contested
   }
 
-  if witnesses.any(a => witnesses.any(b => a.name == b.name and a.top != b.top)) {
+  if witnesses.any(
+    a => witnesses.any(b => a.name == b.name and a.tops.all(id => not b.tops.has(id)))
+  ) {
     return :corroborated
   }
 
@@ -146,6 +159,10 @@ test "the timeline agrees with the model after any edits" (steps: List<Step>) {
 
 test "the timeline of any outline agrees with the model" (sketches: List<Sketch>) {
   check(drawn(sketches))
+}
+
+test "so it does when each witness drew on several originals" (compilers: List<Compiler>) {
+  check(drawn_as_compilers(compilers))
 }
 
 test "nesting an original never adds a supported or a disputed year" (sketches: List<Sketch>) {

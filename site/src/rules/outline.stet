@@ -36,8 +36,14 @@ pub type Outline { pub readonly entries: List<Entry> = [] }
   }
   // What's above a source is its parents, and all that's above those.
   claim every entry in @entries { is_all_above(@entries, entry.parents, entry.above) }
-  // An original relied on nothing.
-  claim every entry in @entries { not has_no_place(entry.source) }
+  // An original relied on nothing, and every other source descends from one.
+  claim every entry in @entries {
+    if entry.source.relied_on is none {
+      entry.source.also_relied_on.is_empty()
+    } else {
+      any up in entry.above { @entries[up].source.relied_on is none }
+    }
+  }
   // No two sources have the same id.
   claim every at, entry in @entries {
     every earlier in 0..at { @entries[earlier].source.id != entry.source.id }
@@ -52,10 +58,6 @@ pub spec fn is_all_above(entries: [Entry], parents: [Size], above: [Size]) -> Bo
     and every up in above {
       any parent in parents { parent == up or entries[parent].above.has(up) }
     }
-}
-
-fn has_no_place(source: Source) -> Bool {
-  source.relied_on is none and not source.also_relied_on.is_empty()
 }
 
 // Why a source can't go where it was put.
@@ -135,7 +137,10 @@ pub fn Outline.add(edit self, source: Source, row: Size) {
   claim if fails { identical(self, before) }
 
   if @position_of(source.id) is not none { fail Refusal.duplicate }
-  if has_no_place(source) { fail Refusal.not_an_original(source) }
+  if source.relied_on is none and not source.also_relied_on.is_empty() {
+    fail Refusal.not_an_original(source)
+  }
+
   var parents = List<Size>()
   for id in source.links() { parents.push(@position_of(id) else fail Refusal.missing) }
   above = @with_all_above(parents)

@@ -1,4 +1,6 @@
-import ./drawn { Sketch, Spell, drawn_as_siblings, is_one_witness, testifying }
+import ./drawn {
+  Compiler, Link, Sketch, Spell, drawn_as_compilers, drawn_as_siblings, is_one_witness, testifying,
+}
 import ./samples { document, held }
 
 test "a report has the findings, and ends with the warning" {
@@ -43,8 +45,15 @@ test "a report has the findings, and ends with the warning" {
 
 test "each year that rests on one source, or one witness, is offered for checking once" (
   sketches: List<(Spell, Sketch)>,
+  links: List<Link>,
+  compilers: List<Compiler>,
 ) {
-  outline = drawn_as_siblings(sketches)
+  expect_offered_once(drawn_as_siblings(sketches))
+  expect_offered_once(drawn_as_siblings(sketches, links: links))
+  expect_offered_once(drawn_as_compilers(compilers))
+}
+
+fn expect_offered_once(outline: Outline) {
   sources = outline.sources()
   var lone_years = 0
   for year in 1990..=1996 {

@@ -3,7 +3,7 @@ import ./dates { Span, Year }
 import ./outline { Outline }
 import ./source { Owner }
 import ./tellings { Telling, owners, tellings }
-import ./witnesses { Testimony, count_witnesses, testimony }
+import ./witnesses { Testimony, testimony }
 
 part proofs/totals
 
@@ -103,11 +103,11 @@ spec fn has_dispute(given: [Testimony], rivals: [Testimony], year: Int) -> Bool 
   }
 }
 
-// Witnesses from two different originals agree on an owner.
+// Two witnesses that share no original agree on an owner.
 spec fn has_agreement(given: [Testimony], year: Int) -> Bool {
   any a in given {
     any b in given {
-      a.tenure.years.has(year) and b.covers(a.tenure.owner, year) and a.original != b.original
+      a.tenure.years.has(year) and b.covers(a.tenure.owner, year) and a.is_independent_of(b)
     }
   }
 }
@@ -214,7 +214,7 @@ fn standing(year: Int, given: [Testimony], rivals: [Testimony], told: [Telling])
   claim if result == :corroborated {
     any a in given {
       any b in given {
-        a.tenure.years.has(year) and b.covers(a.tenure.owner, year) and a.original != b.original
+        a.tenure.years.has(year) and b.covers(a.tenure.owner, year) and a.is_independent_of(b)
       }
     }
   }
@@ -223,7 +223,7 @@ fn standing(year: Int, given: [Testimony], rivals: [Testimony], told: [Telling])
 
   present = given.filter(one => one.tenure.years.has(year))
   if present.any(one => is_disputed(one, year, rivals)) { return :contested }
-  if present.any(one => count_witnesses(present, one.tenure.owner, year) >= 2) {
+  if present.any(a => present.any(b => b.is_for(a.tenure.owner) and a.is_independent_of(b))) {
     return :corroborated
   }
 

@@ -1,14 +1,18 @@
 // Who counts as a witness. All the support that the page shows is counted here.
 import ./changes
+import ./independence { Originals, are_independent, most, most_independent }
 import ./outline { Entry, Outline, differs_only_by_doubt }
 import ./source { Owner, Source, SourceId, Tenure }
 
 part proofs/adding
 part proofs/nesting
 
-// A claim that `witness` is the first in its line of descent to make, and that isn't in doubt.
-// `original` is the source at the top of that line, which may be the witness itself.
-pub data Testimony { witness: SourceId, original: SourceId, tenure: Tenure }
+// A claim that `witness` makes about an owner whom nothing above it names, and that isn't in doubt.
+pub data Testimony { witness: SourceId, originals: Originals, tenure: Tenure }
+
+pub fn Testimony.is_independent_of(self, other: Testimony) -> Bool {
+  are_independent(@originals, other.originals)
+}
 
 pub fn Testimony.is_for(self, owner: Owner) -> Bool { @tenure.owner.key == owner.key }
 
@@ -22,17 +26,22 @@ pub fn is_repeating(outline: Outline, entry: Entry, owner: Owner) -> Bool {
   entry.above.any(up => outline.entries[up].source.names(owner))
 }
 
-fn original_of(outline: Outline, entry: Entry) -> SourceId {
-  // It relied on nothing, and it's this source or one above it.
+pub fn originals_of(outline: Outline, entry: Entry) -> Originals {
+  // They relied on nothing, and are this source or above it.
   claim if outline.entries.has(entry) {
-    any at, top in outline.entries {
-      top.source.id == result
-        and top.source.relied_on is none
-        and (top == entry or entry.above.has(at))
+    every id: SourceId {
+      result.has(id) == any at, top in outline.entries {
+        top.source.id == id
+          and top.source.relied_on is none
+          and (top == entry or entry.above.has(at))
+      }
     }
   }
 
-  if entry.above.first() is some(top) { outline.entries[top].source.id } else { entry.source.id }
+  if entry.source.relied_on is none { return [entry.source.id] }
+  entry.above
+    .filter(up => outline.entries[up].source.relied_on is none)
+    .map(up => outline.entries[up].source.id)
 }
 
 fn testimony_of(outline: Outline, entry: Entry) -> List<Testimony> {
@@ -45,7 +54,7 @@ fn testimony_of(outline: Outline, entry: Entry) -> List<Testimony> {
     .filter(tenure => not is_repeating(outline, entry, tenure.owner))
     .map(tenure => Testimony {
       witness: entry.source.id,
-      original: original_of(outline, entry),
+      originals: originals_of(outline, entry),
       tenure,
     })
 }
@@ -60,7 +69,7 @@ pub fn testimony(outline: Outline) -> List<Testimony> {
 
 spec fn gives(outline: Outline, entry: Entry, given: Testimony) -> Bool {
   given.witness == entry.source.id
-    and given.original == original_of(outline, entry)
+    and given.originals == originals_of(outline, entry)
     and entry.source.tenures.has(given.tenure)
     and not entry.source.is_doubted
     and every up in entry.above {
@@ -70,29 +79,32 @@ spec fn gives(outline: Outline, entry: Entry, given: Testimony) -> Bool {
     }
 }
 
-// How many independent witnesses say that `owner` had the object in `year`. Those that descend from
-// one original aren't independent of each other, so together they count as one.
-pub fn count_witnesses(all: [Testimony], owner: Owner, year: Int) -> Size {
+// How many witnesses say that `owner` had the object in `year`: the most of which no two share an
+// original.
+pub fn count_witnesses(all: [Testimony], owner: Owner, year: Int) -> Int {
+  claim result == most(originals_for(all, owner, year))
   claim (result >= 1) == any given in all { given.covers(owner, year) }
   claim (result >= 2) == any a in all {
     any b in all {
-      a.covers(owner, year) and b.covers(owner, year) and a.original != b.original
+      a.covers(owner, year) and b.covers(owner, year) and a.is_independent_of(b)
     }
   }
 
-  originals_for(all, owner, year).size
+  most_independent(originals_for(all, owner, year))
 }
 
-fn originals_for(all: [Testimony], owner: Owner, year: Int) -> Set<SourceId> {
-  claim every id: SourceId {
-    result.has(id) == any given in all { given.covers(owner, year) and given.original == id }
+fn originals_for(all: [Testimony], owner: Owner, year: Int) -> List<Originals> {
+  claim every ids: Originals {
+    result.has(ids) == any given in all { given.covers(owner, year) and given.originals == ids }
   }
 
-  Set.of(all.filter(given => given.covers(owner, year)).map(given => given.original))
+  all.filter(given => given.covers(owner, year)).map(given => given.originals)
 }
 
 // How many independent witnesses speak for `owner` at all, whichever years they give.
-pub fn tally_witnesses(all: [Testimony], owner: Owner) -> Size {
+pub fn tally_witnesses(all: [Testimony], owner: Owner) -> Int {
+  claim result == most(originals_ever(all, owner))
+
   // No year has more, and a year that they all speak for has just as many.
   claim every year: Int { count_witnesses(all, owner, year) <= result }
   claim every year: Int {
@@ -104,32 +116,19 @@ pub fn tally_witnesses(all: [Testimony], owner: Owner) -> Size {
   claim (result >= 1) == any given in all { given.is_for(owner) }
   claim (result >= 2) == any a in all {
     any b in all {
-      a.is_for(owner) and b.is_for(owner) and a.original != b.original
+      a.is_for(owner) and b.is_for(owner) and a.is_independent_of(b)
     }
   }
 
-  ever = originals_ever(all, owner)
-  prove every year: Int { count_witnesses(all, owner, year) <= ever.size } by {
-    pigeonhole(originals_for(all, owner, year).items(), id => id, ever.items())
-  }
-
-  prove every year: Int {
-    if every given in all { given.is_for(owner) == given.covers(owner, year) } {
-      ever.size <= count_witnesses(all, owner, year)
-    }
-  } by {
-    pigeonhole(ever.items(), id => id, originals_for(all, owner, year).items())
-  }
-
-  ever.size
+  most_independent(originals_ever(all, owner))
 }
 
-fn originals_ever(all: [Testimony], owner: Owner) -> Set<SourceId> {
-  claim every id: SourceId {
-    result.has(id) == any given in all { given.is_for(owner) and given.original == id }
+fn originals_ever(all: [Testimony], owner: Owner) -> List<Originals> {
+  claim every ids: Originals {
+    result.has(ids) == any given in all { given.is_for(owner) and given.originals == ids }
   }
 
-  Set.of(all.filter(given => given.is_for(owner)).map(given => given.original))
+  all.filter(given => given.is_for(owner)).map(given => given.originals)
 }
 
 // Adding a source at the end that repeats an owner leaves that owner's witnesses as they were, in
@@ -166,7 +165,7 @@ pub proof fn copies_never_corroborate(outline: Outline, owner: Owner, year: Int)
   claim count_witnesses(testimony(outline), owner, year) <= 1
   claim tally_witnesses(testimony(outline), owner) <= 1
 
-  prove every at in 0..outline.entries.size {
-    original_of(outline, outline.entries[at]) == outline.entries[0].source.id
+  prove every entry in outline.entries {
+    originals_of(outline, entry).has(outline.entries[0].source.id)
   }
 }

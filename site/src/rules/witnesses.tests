@@ -1,7 +1,8 @@
+import ./drawn { Compiler, Link, Name, Sketch, drawn, drawn_as_compilers, most_apart, testifying }
 import ./samples { document, held, owner }
 import ./source { Source }
 
-fn witnesses(sources: [Source], name: Str, year: Int) -> Size {
+fn witnesses(sources: [Source], name: Str, year: Int) -> Int {
   count_witnesses(testimony(Outline.of(sources)), owner(name), year)
 }
 
@@ -52,4 +53,35 @@ test "two copies of one original aren't independent, even on a claim that it did
     document(3, "1989", [held("Ashby", 1979, 1988)], under: 1),
   ]
   expect witnesses(sources, "Ashby", 1980) == 1
+}
+
+test "two originals stay independent though a later source cites both" {
+  baron: List<Tenure> = [held("Baron", 1950, 1968)]
+  sources = [
+    document(1, "1974", baron),
+    document(2, "1980", baron),
+    document(3, "1990", baron, under: 1, also: [2]),
+  ]
+  expect witnesses(sources, "Baron", 1960) == 2
+}
+
+test "each year's witnesses, and each owner's, are counted as a model counts them" (
+  sketches: List<Sketch>,
+  links: List<Link>,
+  compilers: List<Compiler>,
+) {
+  for outline in [drawn(sketches, links: links), drawn_as_compilers(compilers)] {
+    (sources, given) = (outline.sources(), testimony(outline))
+    for name in Name.all {
+      var ever = Set<Source>()
+      for year in 1990..=1996 {
+        present = sources.filter(source => testifying(sources, year).has((source, name)))
+        expect count_witnesses(given, owner(name.spellings[0]), year)
+          == most_apart(sources, present)
+        ever.extend(present)
+      }
+
+      expect tally_witnesses(given, owner(name.spellings[0])) == most_apart(sources, ever.keys())
+    }
+  }
 }

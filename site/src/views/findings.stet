@@ -3,7 +3,7 @@ import ../desk
 import ../rules/checking { Priority }
 import ../rules/contradictions { Contradiction, Side }
 import ../rules/leads { Lead }
-import ../rules/source { NameKey, SourceId }
+import ../rules/source { SourceId }
 import ../rules/timeline { Run, Timeline }
 import ../rules/verdict
 import ./files { ReportButton }
@@ -34,10 +34,11 @@ pub view Findings(timeline: Timeline) {
   </div>
 }
 
-fn key_of(priority: Priority) -> (SourceId, NameKey?) {
+// No two shared witnesses have a year in common.
+fn key_of(priority: Priority) -> (SourceId?, Int?) {
   match priority {
     :alone(lead) => (lead.source.id, none)
-    :together(shared) => (shared.original, shared.owner)
+    :together(shared) => (none, shared.years.keys().min())
   }
 }
 

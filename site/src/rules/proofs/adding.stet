@@ -54,7 +54,11 @@ proof fn is_under_the_same(before: Outline, after: Outline, was_at: Size, now_at
 
   require was.source.id == now.source.id
 
-  claim was.source == now.source and original_of(after, now) == original_of(before, was)
+  claim was.source == now.source
+  claim every id: SourceId {
+    originals_of(after, now).has(id) == originals_of(before, was).has(id)
+  }
+
   claim every owner: Owner {
     is_named_above(after, now, owner) == is_named_above(before, was, owner)
   }
@@ -95,19 +99,4 @@ proof fn has_the_same_witnesses(before: Outline, after: Outline, owner: Owner, y
   } by {
     if before.position_of(given.witness) is not none { gives_the_same(before, after, given) }
   }
-
-  // So the same originals stand behind the claim.
-  prove every id: SourceId {
-    originals_for(testimony(after), owner, year).has(id)
-      == originals_for(testimony(before), owner, year).has(id)
-  }
-
-  prove originals_for(testimony(after), owner, year)
-    == originals_for(testimony(before), owner, year)
-  prove every id: SourceId {
-    originals_ever(testimony(after), owner).has(id)
-      == originals_ever(testimony(before), owner).has(id)
-  }
-
-  prove originals_ever(testimony(after), owner) == originals_ever(testimony(before), owner)
 }
