@@ -1,4 +1,4 @@
-import ./drawn { Name, Sketch, all_spells, ancestors, drawn, has_year, is_in_doubt, who }
+import ./drawn { Link, Name, Sketch, all_spells, ancestors, drawn, has_year, is_in_doubt, who }
 import ./samples { document, held }
 import ./source { Source, Tenure }
 
@@ -59,13 +59,24 @@ test "a copy that joins two spells contradicts the owner who came between them" 
   ]) == ["1960–1961: 1 and 2"]
 }
 
+test "a copy that still stands takes over the contradiction of a source that's doubted" {
+  is_doubted = each(false, true)
+  expect listed([
+    document(1, "1974", [held("Baron", 1950, 1968)], is_doubted: is_doubted),
+    document(2, "1980", [held("Baron", 1960, 1968)]),
+    document(3, "1990", [held("Baron", 1950, 1968)], under: 1, also: [2]),
+    document(4, "1958", [held("Caruso", 1952, 1956)]),
+  ]) == [if is_doubted { "1952–1956: 4 and 3" } else { "1952–1956: 4 and 1" }]
+}
+
 // A slow model, which looks at every two claims in every year. `earlier` has the claims about the
-// same owner in the sources above.
+// same owner in the sources above, where they aren't in doubt.
 data Said { id: Int, name: Name, tenure: Tenure, earlier: List<Tenure> }
 
 fn undoubted(sources: [Source]) -> List<Said> {
   sources.flat_map(source => {
-    above = ancestors(sources, source).flat_map(up => up.tenures)
+    above = ancestors(sources, source)
+      .flat_map(up => up.tenures.filter(tenure => not is_in_doubt(sources, up, who(tenure.owner))))
     source.tenures
       .filter(tenure => not is_in_doubt(sources, source, who(tenure.owner)))
       .map(tenure => Said {
@@ -130,8 +141,10 @@ fn check(outline: Outline) {
 
 test "every overlap of two owners is listed once, with those who brought it in" (
   sketches: List<Sketch>,
+  links: List<Link>,
 ) {
   check(drawn(sketches))
+  check(drawn(sketches, links: links))
 }
 
 // Drawn claims seldom meet in just one year, so this tries every way in which four can meet.
@@ -152,8 +165,11 @@ test "every overlap is listed, however a copy joins or stretches two spells" {
   }
 }
 
-test "copying a source word for word changes no contradiction" (sketches: List<Sketch>) {
-  sources = drawn(sketches).sources()
+test "copying a source word for word changes no contradiction" (
+  sketches: List<Sketch>,
+  links: List<Link>,
+) {
+  sources = drawn(sketches, links: links).sources()
   for source in sources {
     expect listed(sources + [document(99, "2020", source.tenures, under: source.id)])
       == listed(sources)

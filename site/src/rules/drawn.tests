@@ -65,9 +65,21 @@ pub fn own_claims(sources: [Source], source: Source) -> List<Tenure> {
 
 pub fn has_year(tenure: Tenure, year: Int) -> Bool { tenure.years.from <= year <= tenure.years.to }
 
-// Whether what the source says of this owner comes from a doubted source, or through one.
+// The nearest source that names the owner, on each route that has one.
+pub fn taken_from(sources: [Source], source: Source, name: Name) -> List<Source> {
+  routes(sources, source).filter_map(route => route.last_where(up => mentions(up, name)))
+}
+
 pub fn is_in_doubt(sources: [Source], source: Source, name: Name) -> Bool {
-  source.is_doubted or ancestors(sources, source).any(up => up.is_doubted and mentions(up, name))
+  nearest = taken_from(sources, source, name)
+  source.is_doubted
+    or (not nearest.is_empty() and nearest.all(up => is_in_doubt(sources, up, name)))
+}
+
+// The sources above in which a claim about the owner first appears.
+pub fn beginnings(sources: [Source], source: Source, name: Name) -> List<Source> {
+  ancestors(sources, source)
+    .filter(up => mentions(up, name) and taken_from(sources, up, name).is_empty())
 }
 
 // Each claim that's testimony for this year, with its source, in the outline's order.

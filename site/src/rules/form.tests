@@ -72,7 +72,7 @@ test "the form keeps any source's claims, and traces them as the outline does" (
     form = Form.of(source)
     expect form.read(today) == Source { ..source, is_doubted: false }
     for telling in tellings(outline).filter(telling => telling.source == source.id) {
-      expect form.first_told(outline, telling.tenure.owner)?.id == telling.via.first()
+      expect form.first_told(outline, telling.tenure.owner)?.id == telling.origins.first()
     }
   }
 }

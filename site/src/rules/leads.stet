@@ -80,7 +80,7 @@ fn lead(outline: Outline, entry: Entry, told: [Telling], given: [Testimony]) -> 
   if own.is_empty() { return none }
 
   others = given.filter(one => one.witness != source.id).map(one => one.tenure)
-  repeats = told.filter(telling => not telling.is_first() and telling.first_source() == source.id)
+  repeats = told.filter(telling => telling.origins.has(source.id))
   Lead {
     source,
     sole_years: years_where(own, (_, year) => not others.any(other => other.years.has(year))),

@@ -55,8 +55,12 @@ fn model_stakes(sources: [Source], source: Source) -> (Int, Int, Int) {
   (sole, disputed, repeaters)
 }
 
-test "the leads and their order agree with a model" (sketches: List<Sketch>) {
-  sources = drawn(sketches).sources()
+test "the leads and their order agree with a model" (sketches: List<Sketch>, links: List<Link>) {
+  expect_the_models_leads(drawn(sketches).sources())
+  expect_the_models_leads(drawn(sketches, links: links).sources())
+}
+
+fn expect_the_models_leads(sources: [Source]) {
   expected = sources
     .filter(source => not own_claims(sources, source).is_empty())
     .map(source => (source.id, model_stakes(sources, source)))

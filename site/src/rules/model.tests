@@ -2,8 +2,8 @@
 // by itself, over outlines that random edits have built.
 import ./changes
 import ./drawn {
-  Compiler, Early, Name, Sketch, Way, ancestors, drawn, drawn_as_compilers, is_in_doubt, mentions,
-  originals, who,
+  Compiler, Early, Link, Name, Sketch, Way, ancestors, drawn, drawn_as_compilers, is_in_doubt,
+  mentions, originals, who,
 }
 import ./leads { leads }
 import ./outline { Outline }
@@ -19,6 +19,7 @@ type When = Int where 0 <= it <= 4
 type Step =
   | put(Id, When, List<(Name, Way, Early, Early)>, Id?)
   | nest(Id, Id?)
+  | link(Id, Id)
   | doubt(Id, Bool)
   | remove(Id)
 
@@ -35,6 +36,7 @@ fn apply(outline: Outline, step: Step) -> Outline {
       )
     }
     :nest(id, under) => changes.with_move(outline, id, under.map(up => Int(up)))
+    :link(id, other) => changes.with_link(outline, id, other)
     :doubt(id, is_doubted) => changes.with_doubt(outline, id, is_doubted)
     :remove(id) => changes.without_branch(outline, id)
   }
@@ -157,16 +159,23 @@ test "the timeline agrees with the model after any edits" (steps: List<Step>) {
   }
 }
 
-test "the timeline of any outline agrees with the model" (sketches: List<Sketch>) {
+test "the timeline of any outline agrees with the model" (
+  sketches: List<Sketch>,
+  links: List<Link>,
+) {
   check(drawn(sketches))
+  check(drawn(sketches, links: links))
 }
 
 test "so it does when each witness drew on several originals" (compilers: List<Compiler>) {
   check(drawn_as_compilers(compilers))
 }
 
-test "nesting an original never adds a supported or a disputed year" (sketches: List<Sketch>) {
-  outline = drawn(sketches)
+test "nesting an original never adds a supported or a disputed year" (
+  sketches: List<Sketch>,
+  links: List<Link>,
+) {
+  outline = drawn(sketches, links: links)
   before = Timeline.of(outline) else return
   for original in outline.sources().filter(source => source.relied_on is none) {
     for parent in outline.sources() {

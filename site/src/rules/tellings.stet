@@ -1,7 +1,9 @@
 // Traces each claim back to where it first appears, and notes how it changed on the way.
 import ./dates { Span }
 import ./outline { Entry, Outline }
+import ./routes { Sought, is_nearest, nearest }
 import ./source { NameKey, Owner, Source, SourceId, Tenure, Wording }
+import ./witnesses { is_repeating }
 
 // A way in which a copy is more confident than what it copied.
 pub type Growth = firmer(from: Wording, to: Wording) | lost_circa | added(years: Span)
@@ -21,21 +23,18 @@ pub Growth is Shown {
 pub data Telling {
   source: SourceId,
   tenure: Tenure,
-  // The sources above it that name the same owner, beginning with the one where the claim first
-  // appears.
-  via: List<SourceId>,
-  // Whether this source, or one of those, is doubted.
+  // The sources above it in which the claim first appears, in the outline's order.
+  origins: List<SourceId>,
+  // Whether this source is doubted, or the claim is in doubt in all that it was taken from.
   is_doubted: Bool,
-  // The spells that those sources gave the owner.
+  // The spells that the sources above gave the owner, where those claims aren't in doubt.
   inherited: List<Span>,
   // Its years that the claim didn't have when it first appeared.
   stretch: List<Span>,
   growth: List<Growth>,
 }
 
-pub fn Telling.is_first(self) -> Bool { @via.is_empty() }
-
-pub fn Telling.first_source(self) -> SourceId { @via.first() else @source }
+pub fn Telling.is_first(self) -> Bool { @origins.is_empty() }
 
 pub fn count_sources(all: [Telling]) -> Int { Set.of(all.map(telling => telling.source)).size }
 
@@ -43,105 +42,190 @@ pub fn count_sources(all: [Telling]) -> Int { Set.of(all.map(telling => telling.
 pub fn tellings(outline: Outline) -> List<Telling> {
   claim are_all_told(outline, result)
 
-  outline.in_order()
-    .flat_map(entry => entry.source.tenures.map(tenure => trace_back(outline, entry, tenure)))
+  doubts = doubts_in(outline)
+  List
+    .filled_by(outline.entries.size, at => Size(at))
+    .sorted_by(at => outline.entries[at].row)
+    .flat_map(at => {
+      outline.entries[at].source.tenures.map(tenure => trace_back(outline, at, tenure, doubts))
+    })
 }
 
 pub spec fn are_all_told(outline: Outline, told: [Telling]) -> Bool {
   (every telling in told {
-    any entry in outline.entries { tells(outline, entry, telling) }
+    any at, _ in outline.entries { tells(outline, at, telling) }
   })
-    and every entry in outline.entries {
+    and every at, entry in outline.entries {
       every tenure in entry.source.tenures {
-        any telling in told { telling.tenure == tenure and tells(outline, entry, telling) }
+        any telling in told { telling.tenure == tenure and tells(outline, at, telling) }
       }
     }
 }
 
-// The telling is one of this source's claims. It's in doubt just when it passed through a doubted
-// source, and it first appears here just when nothing above names its owner.
-pub spec fn tells(outline: Outline, entry: Entry, telling: Telling) -> Bool {
-  owner = telling.tenure.owner
-  telling.source == entry.source.id
-    and entry.source.tenures.has(telling.tenure)
-    and (every years in telling.inherited { is_spell_above(outline, entry, owner, years) })
-    and telling.is_first()
-      == (every up in entry.above { not outline.entries[up].source.names(owner) })
-    and telling.is_doubted
-      == (entry.source.is_doubted or any up in entry.above {
-        outline.entries[up].source.is_doubted and outline.entries[up].source.names(owner)
-      })
+// The telling is one of this source's claims. It's in doubt just when it should be, and it first
+// appears here just when nothing above names its owner.
+pub spec fn tells(outline: Outline, at: Size, telling: Telling) -> Bool {
+  at < outline.entries.size and {
+    (entry, owner) = (outline.entries[at], telling.tenure.owner)
+    telling.source == entry.source.id
+      and entry.source.tenures.has(telling.tenure)
+      and (every years in telling.inherited { is_undoubted_above(outline, entry, owner, years) })
+      and telling.is_first()
+        == (every up in entry.above { not outline.entries[up].source.names(owner) })
+      and telling.is_doubted == is_in_doubt(outline, at, owner.key)
+  }
 }
 
-spec fn is_spell_above(outline: Outline, entry: Entry, owner: Owner, years: Span) -> Bool {
+// The source is doubted, or it took the claim from others and it's in doubt in every one of them.
+pub spec fn is_in_doubt(outline: Outline, at: Size, owner: NameKey) -> Bool {
+  decreases at
+
+  sought = Sought { owner }
+  at < outline.entries.size
+    and (outline.entries[at].source.is_doubted
+      or ((any up in 0..at { is_nearest(outline, at, up, sought) }) and every up in 0..at {
+        not is_nearest(outline, at, up, sought) or is_in_doubt(outline, up, owner)
+      }))
+}
+
+// The claims that are in doubt, by their source's position and their owner.
+type Doubts = Set<(Size, NameKey)>
+
+spec fn are_right(doubts: Doubts, outline: Outline, until: Size) -> Bool {
+  every at, entry in outline.entries {
+    every tenure in entry.source.tenures {
+      at >= until
+        or doubts.has((at, tenure.owner.key)) == is_in_doubt(outline, at, tenure.owner.key)
+    }
+  }
+}
+
+fn doubts_in(outline: Outline) -> Doubts {
+  claim are_right(result, outline, outline.entries.size)
+
+  var doubts = Doubts()
+  for at, entry in outline.entries {
+    for tenure in entry.source.tenures {
+      owner = tenure.owner.key
+      taken_from = nearest(outline, at, Sought { owner })
+      if entry.source.is_doubted
+          or (not taken_from.is_empty() and taken_from.all(up => doubts.has((up, owner)))) {
+        doubts.add((at, owner))
+      }
+    }
+  }
+
+  doubts
+}
+
+spec fn is_undoubted_above(outline: Outline, entry: Entry, owner: Owner, years: Span) -> Bool {
   any up in entry.above {
-    any spell in outline.entries[up].source.tenures {
+    not is_in_doubt(outline, up, owner.key) and any spell in outline.entries[up].source.tenures {
       spell.owner.key == owner.key and spell.years == years
     }
   }
 }
 
-fn trace_back(outline: Outline, entry: Entry, tenure: Tenure) -> Telling {
-  proved require outline.entries.has(entry) and entry.source.tenures.has(tenure)
-  claim result.tenure == tenure and tells(outline, entry, result)
+fn trace_back(outline: Outline, at: Size, tenure: Tenure, doubts: Doubts) -> Telling {
+  proved require at < outline.entries.size and outline.entries[at].source.tenures.has(tenure)
+  proved require are_right(doubts, outline, outline.entries.size)
+  claim result.tenure == tenure and tells(outline, at, result)
 
-  // The years that it's said to add are just those of a retelling that no source above it gave.
-  claim every year: Int {
-    adds(result.growth, year)
-      == (not result.is_first()
-        and tenure.years.has(year)
-        and not is_given_above(outline, entry, tenure.owner, year))
-  }
-
-  // One that's surer of a year than the source it relied on is said to have dropped the hedge.
-  claim if entry.above.last() is some(up) {
-    notes_hedges(result.growth, tenures_of(outline.entries[up].source, tenure.owner), tenure)
-  }
-
-  // A source that copies a claim word for word is never accused of changing it.
-  claim if entry.above.last() is some(up) and outline.entries[up].source.tenures.has(tenure) {
-    result.growth.is_empty()
-  }
-
-  earlier = named_above(outline, entry, tenure.owner)
-  line = earlier.map(source => tenures_of(source, tenure.owner))
-  inherited = all_years(line)
-  prove every up in entry.above {
-    if outline.entries[up].source.names(tenure.owner) {
-      line.has(tenures_of(outline.entries[up].source, tenure.owner))
-    }
-  }
-
-  prove every spells in line {
-    any up in entry.above {
-      spells == tenures_of(outline.entries[up].source, tenure.owner)
-    }
-  }
-
-  prove every year: Int {
-    if is_given_above(outline, entry, tenure.owner, year) {
-      any spells in line {
-        any spell in spells { spell.years.has(year) }
-      }
-    }
-  }
-
-  prove every year: Int {
-    (any spell in inherited { spell.has(year) })
-      == is_given_above(outline, entry, tenure.owner, year)
-  }
-
-  prove every years in inherited { is_spell_above(outline, entry, tenure.owner, years) }
-
+  (entry, owner) = (outline.entries[at], tenure.owner)
+  origins = first_told(outline, entry.above, owner)
+  undoubted = entry.above.filter(up => not doubts.has((up, owner.key)))
+  first_years = origins.flat_map(source => tenures_of(source, owner)).map(spell => spell.years)
   Telling {
     source: entry.source.id,
     tenure,
-    via: earlier.map(source => source.id),
-    is_doubted: entry.source.is_doubted or earlier.any(source => source.is_doubted),
-    inherited,
-    stretch: if line.first() is some(first) { tenure.years.without(years_of(first)) } else { [] },
-    growth: growth(line, inherited, tenure),
+    origins: origins.map(source => source.id),
+    is_doubted: doubts.has((at, owner.key)),
+    inherited: spells_in(outline, undoubted, owner).map(spell => spell.years),
+    stretch: if origins.is_empty() { [] } else { tenure.years.without(first_years) },
+    growth: growth(outline, at, tenure),
   }
+}
+
+// Those of the sources at these positions in which a claim about the owner first appears.
+pub fn first_told(outline: Outline, among: [Size], owner: Owner) -> List<Source> {
+  require among.all(at => at < outline.entries.size)
+  claim every source: Source {
+    result.has(source) == any at in among {
+      outline.entries[at].source == source
+        and source.names(owner)
+        and every up in outline.entries[at].above { not outline.entries[up].source.names(owner) }
+    }
+  }
+
+  among
+    .filter(at => {
+      outline.entries[at].source.names(owner)
+        and not is_repeating(outline, outline.entries[at], owner)
+    })
+    .sorted_by(at => outline.entries[at].row)
+    .map(at => outline.entries[at].source)
+}
+
+fn tenures_of(source: Source, owner: Owner) -> List<Tenure> {
+  claim every tenure: Tenure {
+    result.has(tenure) == (source.tenures.has(tenure) and tenure.owner.key == owner.key)
+  }
+
+  source.tenures.filter(tenure => tenure.owner.key == owner.key)
+}
+
+// All that the sources at these positions say of the owner.
+fn spells_in(outline: Outline, among: [Size], owner: Owner) -> List<Tenure> {
+  proved require every at in among { at < outline.entries.size }
+  claim every spell: Tenure {
+    result.has(spell)
+      == (spell.owner.key == owner.key
+        and any at in among { outline.entries[at].source.tenures.has(spell) })
+  }
+
+  among.flat_map(at => tenures_of(outline.entries[at].source, owner))
+}
+
+fn growth(outline: Outline, at: Size, tenure: Tenure) -> List<Growth> {
+  proved require at < outline.entries.size
+
+  spec entry = outline.entries[at]
+  spec years = tenure.years
+
+  // The years that it's said to add are just those of a retelling that no source above it gave.
+  claim every year: Int {
+    adds(result, year)
+      == ((any up in entry.above { outline.entries[up].source.names(tenure.owner) })
+        and years.has(year)
+        and not is_given_above(outline, entry, tenure.owner, year))
+  }
+
+  // Unless all its years are new, it drops a hedge just when it's surer of one on every route.
+  claim if any year in years.from..=years.to {
+    is_given_above(outline, entry, tenure.owner, year)
+  } {
+    (any change in result { change is :firmer(_, _) })
+        == was_hedged(outline, at, tenure, spell => Int(spell.wording) < Int(tenure.wording))
+      and result.has(:lost_circa)
+        == (not tenure.is_approximate
+          and was_hedged(outline, at, tenure, spell => spell.is_approximate))
+  }
+
+  // A source that copies a claim word for word, from any that it relied on, is never accused.
+  claim if any parent in entry.parents { outline.entries[parent].source.tenures.has(tenure) } {
+    result.is_empty()
+  }
+
+  earlier = spells_in(outline, outline.entries[at].above, tenure.owner)
+  if earlier.is_empty() { return [] }
+  added = tenure.years.without(earlier.map(spell => spell.years))
+  compared: List<List<Tenure>> = if added == [tenure.years] {
+    [closest_spells(outline, at, tenure)]
+  } else {
+    nearest_spells(outline, at, tenure, added)
+  }
+
+  dropped_hedges(compared, tenure) + added.map(span => Growth.added(span))
 }
 
 spec fn is_given_above(outline: Outline, entry: Entry, owner: Owner, year: Int) -> Bool {
@@ -156,158 +240,86 @@ spec fn adds(growth: [Growth], year: Int) -> Bool {
   any change in growth { change is :added(years) and years.has(year) }
 }
 
-spec fn notes_hedges(growth: [Growth], copied: [Tenure], retold: Tenure) -> Bool {
-  every year in retold.years.from..=retold.years.to {
-    if any spell in copied { spell.years.has(year) } {
-      was_less_sure = every spell in copied {
-        not spell.years.has(year) or Int(spell.wording) < Int(retold.wording)
-      }
+// The spell gives the owner this year, in the nearest source that does on some route.
+spec fn is_nearest_spell(
+  outline: Outline,
+  at: Size,
+  owner: Owner,
+  year: Int,
+  spell: Tenure,
+) -> Bool {
+  spell.owner.key == owner.key and spell.years.has(year) and any up, entry in outline.entries {
+    is_nearest(outline, at, up, Sought { owner: owner.key, year })
+      and entry.source.tenures.has(spell)
+  }
+}
 
-      was_circa = every spell in copied { not spell.years.has(year) or spell.is_approximate }
-      (not was_less_sure or any change in growth { change is :firmer(_, _) })
-        and (not was_circa or retold.is_approximate or growth.has(:lost_circa))
+// Some year of the retelling was given above, and on every route only with a hedge.
+spec fn was_hedged(
+  outline: Outline,
+  at: Size,
+  retold: Tenure,
+  is_hedged: fn(Tenure) -> Bool,
+) -> Bool {
+  at < outline.entries.size and any year in retold.years.from..=retold.years.to {
+    is_given_above(outline, outline.entries[at], retold.owner, year) and every spell: Tenure {
+      not is_nearest_spell(outline, at, retold.owner, year, spell) or is_hedged(spell)
     }
   }
 }
 
-fn named_above(outline: Outline, entry: Entry, owner: Owner) -> List<Source> {
-  proved require outline.entries.has(entry)
-  claim every source in result {
-    source.names(owner) and any up in entry.above { outline.entries[up].source == source }
-  }
+// For each year that the claim didn't add, the spells in which the nearest sources gave it. A
+// source may have several spells for one owner, so whole spells can't be compared.
+fn nearest_spells(outline: Outline, at: Size, tenure: Tenure, added: [Span]) -> List<List<Tenure>> {
+  proved require at < outline.entries.size
 
-  claim every up in entry.above {
-    if outline.entries[up].source.names(owner) { result.has(outline.entries[up].source) }
-  }
-
-  claim if entry.above.last() is some(up) and outline.entries[up].source.names(owner) {
-    result.last() == outline.entries[up].source
-  }
-
-  entry.above.map(up => outline.entries[up].source).filter(source => source.names(owner))
-}
-
-fn all_years(line: [List<Tenure>]) -> List<Span> {
-  claim every spells in line {
-    every spell in spells { result.has(spell.years) }
-  }
-
-  claim every years in result {
-    any spells in line {
-      any spell in spells { spell.years == years }
-    }
-  }
-
-  line.flat_map(years_of)
-}
-
-fn tenures_of(source: Source, owner: Owner) -> List<Tenure> {
-  claim every tenure: Tenure {
-    result.has(tenure) == (source.tenures.has(tenure) and tenure.owner.key == owner.key)
-  }
-
-  source.tenures.filter(tenure => tenure.owner.key == owner.key)
-}
-
-fn years_of(spells: List<Tenure>) -> List<Span> { spells.map(spell => spell.years) }
-
-// `line` has the spells that each source above gave the owner, with the nearest source last.
-fn growth(line: [List<Tenure>], inherited: [Span], tenure: Tenure) -> List<Growth> {
-  claim every year: Int {
-    adds(result, year)
-      == (not line.is_empty()
-        and tenure.years.has(year)
-        and not any spell in inherited { spell.has(year) })
-  }
-
-  claim if line.last() is some(nearest) and nearest.has(tenure) and inherited.has(tenure.years) {
-    result.is_empty()
-  }
-
-  claim if line.last() is some(nearest) and every spell in nearest { inherited.has(spell.years) } {
-    notes_hedges(result, nearest, tenure)
-  }
-
-  nearest = line.last() else return []
-  added = tenure.years.without(inherited)
-  hedges = if added == [tenure.years] {
-    closest = closest_spell(nearest, tenure.years)
-    dropped_hedges([[closest]], closest.years, tenure)
-  } else {
-    dropped_hedges(line, tenure.years, tenure)
-  }
-
-  hedges + added.map(years => Growth.added(years))
-}
-
-// A claim whose years are all new has no year to be compared in, so this spell stands for it.
-fn closest_spell(spells: [Tenure], years: Span) -> Tenure {
-  spells.min_by(spell => max(spell.years.from - years.to, years.from - spell.years.to))
-    else panic("the source names this owner")
-}
-
-spec fn is_nearest_to_give(line: [List<Tenure>], at: Size, year: Int) -> Bool {
-  at < line.size
-    and (any spell in line[at] { spell.years.has(year) })
-    and every later in at + 1..line.size {
-      every spell in line[later] { not spell.years.has(year) }
-    }
-}
-
-spec fn is_only_circa(line: [List<Tenure>], year: Int) -> Bool {
-  any at, spells in line {
-    is_nearest_to_give(line, at, year)
-      and every spell in spells { not spell.years.has(year) or spell.is_approximate }
-  }
-}
-
-spec fn is_less_sure(line: [List<Tenure>], year: Int, wording: Wording) -> Bool {
-  any at, spells in line {
-    is_nearest_to_give(line, at, year) and every spell in spells {
-      not spell.years.has(year) or Int(spell.wording) < Int(wording)
-    }
-  }
-}
-
-// How the retelling is surer than `line` was of any of these years.
-fn dropped_hedges(line: [List<Tenure>], years: Span, retold: Tenure) -> List<Growth> {
-  claim every change in result { change is not :added(_) }
-  claim result.has(:lost_circa)
-    == (not retold.is_approximate
-      and any year in years.from..=years.to { is_only_circa(line, year) })
-  claim (any change in result { change is :firmer(_, _) })
-    == any year in years.from..=years.to { is_less_sure(line, year, retold.wording) }
-
-  var found = List<Growth>()
-  weakest = Wording.all.first_where(wording => {
-    Int(wording) < Int(retold.wording)
-      and was_hedged(line, years, spell => Int(spell.wording) <= Int(wording))
-  })
-
-  if weakest is some(wording) { found.push(:firmer(wording, retold.wording)) }
-  if not retold.is_approximate and was_hedged(line, years, spell => spell.is_approximate) {
-    found.push(:lost_circa)
+  var found = List<List<Tenure>>()
+  for year in tenure.years.from..=tenure.years.to {
+    if added.any(years => years.has(year)) { continue }
+    givers = nearest(outline, at, Sought { owner: tenure.owner.key, year })
+    found.push(spells_in(outline, givers, tenure.owner).filter(spell => spell.years.has(year)))
   }
 
   found
 }
 
-// Whether the nearest source to give one of these years gave it only with a hedge. A source may
-// have several spells for one owner, so whole spells can't be compared.
-fn was_hedged(line: [List<Tenure>], years: Span, is_hedged: fn(Tenure) -> Bool) -> Bool {
-  claim result == any year in years.from..=years.to {
-    any at, spells in line {
-      is_nearest_to_give(line, at, year)
-        and every spell in spells { not spell.years.has(year) or is_hedged(spell) }
-    }
+// A claim whose years are all new has no year to be compared in. So the closest spell stands for
+// it, in each source that it was taken from.
+fn closest_spells(outline: Outline, at: Size, tenure: Tenure) -> List<Tenure> {
+  years = tenure.years
+  nearest(outline, at, Sought { owner: tenure.owner.key }).map(up => {
+    tenures_of(outline.entries[up].source, tenure.owner)
+        .min_by(spell => max(spell.years.from - years.to, years.from - spell.years.to))
+      else panic("the source names this owner")
+  })
+}
+
+// How the retelling is surer than all the spells in one of these lists.
+fn dropped_hedges(compared: [List<Tenure>], retold: Tenure) -> List<Growth> {
+  claim every change in result { change is not :added(_) }
+  claim result.has(:lost_circa)
+    == (not retold.is_approximate and any spells in compared {
+      every spell in spells { spell.is_approximate }
+    })
+
+  claim (any change in result { change is :firmer(_, _) })
+    == (retold.wording != :rumored and any spells in compared {
+      every spell in spells { Int(spell.wording) < Int(retold.wording) }
+    })
+
+  var found = List<Growth>()
+  weakest = Wording.all.first_where(wording => {
+    Int(wording) < Int(retold.wording)
+      and compared.any(spells => spells.all(spell => Int(spell.wording) <= Int(wording)))
+  })
+
+  if weakest is some(wording) { found.push(:firmer(wording, retold.wording)) }
+  if not retold.is_approximate
+      and compared.any(spells => spells.all(spell => spell.is_approximate)) {
+    found.push(:lost_circa)
   }
 
-  for year in years.from..=years.to {
-    nearest = line.last_where(spells => spells.any(spell => spell.years.has(year))) else continue
-    if nearest.all(spell => not spell.years.has(year) or is_hedged(spell)) { return true }
-  }
-
-  false
+  found
 }
 
 // Each owner once, in the order in which they're said to have had the object.

@@ -1,4 +1,4 @@
-import ./drawn { Sketch, Spell, ancestors, drawn, has_year, is_in_doubt, mentions, who }
+import ./drawn { Link, Sketch, Spell, beginnings, drawn, has_year, routes, taken_from, who }
 import ./samples { document, held }
 
 fn growth_in(sources: [Source]) -> List<List<Text>> {
@@ -20,7 +20,7 @@ test "each step of a retelling is blamed for just what it changed" {
   ]
 
   last = tellings(Outline.of(sources))[3]
-  expect last.first_source() == 1 and last.via == [1, 2, 3]
+  expect last.origins == [1]
   expect last.stretch == [Span { from: 1932, to: 1949 }, Span { from: 1969, to: 1970 }]
 }
 
@@ -92,36 +92,81 @@ test "a copy that moves a spell to other years is compared with the closest one"
   ]) == [[], [], ["drops “said to be”", "adds 1953–1954"], ["adds 1943–1944"]]
 }
 
+test "a claim from two sources is compared with both, and goes back to both" {
+  sources = [
+    document(1, "1974", [held("Baron", 1950, 1968, wording: :rumored)]),
+    document(2, "1980", [held("Baron", 1960, 1970)]),
+    document(3, "1990", [held("Baron", 1945, 1970)], under: 2, also: [1]),
+    document(4, "1991", [held("Baron", 1960, 1968)], under: 1, also: [2]),
+  ]
+  expect growth_in(sources) == [[], [], [], ["drops “said to be”", "adds 1945–1949"]]
+  last = tellings(Outline.of(sources))[3]
+  expect last.origins == [1, 2] and last.stretch == [Span { from: 1945, to: 1949 }]
+}
+
+test "a claim that was also taken from higher up doesn't rest on the source in between" {
+  also: List<SourceId> = if each(false, true) { [1] } else { [] }
+  all = tellings(Outline.of([
+    document(1, "1974", [held("Baron", 1950, 1968)]),
+    document(2, "1980", [held("Baron", 1950, 1968, wording: :rumored)], under: 1, is_doubted: true),
+    document(3, "1990", [held("Baron", 1950, 1968)], under: 2, also: also),
+  ]))
+  expect all[2].is_doubted == also.is_empty() and all[2].growth.is_empty() != also.is_empty()
+}
+
+test "a route that doesn't name the owner clears no doubt" {
+  all = tellings(Outline.of([
+    document(1, "1974", [held("Baron", 1950, 1968)], is_doubted: true),
+    document(2, "1980"),
+    document(3, "1990", [held("Baron", 1950, 1968)], under: 2, also: [1]),
+  ]))
+  expect all[1].is_doubted
+}
+
 const by_confidence = [Wording.rumored, Wording.probable, Wording.certain]
 
 fn rank(wording: Wording) -> Int { by_confidence.find(wording) else panic("not in the list") }
 
-// A slow model of one telling. `line` has what each source above it says of the same owner.
-fn check(telling: Telling, line: [List<Tenure>]) {
-  tenure = telling.tenure
+fn spells_like(tenure: Tenure, source: Source) -> List<Tenure> {
+  source.tenures.filter(spell => who(spell.owner) == who(tenure.owner))
+}
+
+// A slow model of one telling, which looks along every route in every year.
+fn check(telling: Telling, sources: [Source], source: Source) {
+  (tenure, name) = (telling.tenure, who(telling.tenure.owner))
+  firsts = beginnings(sources, source, name)
+  expect telling.origins == firsts.map(up => up.id)
+  expect telling.is_doubted == drawn.is_in_doubt(sources, source, name)
+
   var ranks = List<Int>(), was_circa = false
   for year in 1989..=1997 {
-    said = line.map(spells => spells.filter(spell => has_year(spell, year)))
-    is_retold = has_year(tenure, year) and not line.is_empty()
-    is_added = is_retold and said.all(spells => spells.is_empty())
-    expect telling.growth.count(change => change is :added(years) and years.has(year))
-      == if is_added { 1 } else { 0 }
-    expect telling.stretch.count(years => years.has(year))
-      == if is_retold and said[0].is_empty() { 1 } else { 0 }
+    nearest = routes(sources, source).flat_map(route => {
+      said = route.map(up => spells_like(tenure, up).filter(spell => has_year(spell, year)))
+      said.last_where(spells => not spells.is_empty()) else []
+    })
 
-    if is_retold and said.last_where(spells => not spells.is_empty()) is some(nearest) {
-      ranks.push(nearest.map(spell => rank(spell.wording)).max() else panic("it isn't empty"))
+    is_retold = has_year(tenure, year) and not firsts.is_empty()
+    expect telling.growth.count(change => change is :added(years) and years.has(year))
+      == Int(is_retold and nearest.is_empty())
+    was_first = firsts.any(up => spells_like(tenure, up).any(spell => has_year(spell, year)))
+    expect telling.stretch.count(years => years.has(year)) == Int(is_retold and not was_first)
+
+    if is_retold and nearest.map(spell => rank(spell.wording)).max() is some(surest) {
+      ranks.push(surest)
       if nearest.all(spell => spell.is_approximate) { was_circa = true }
     }
   }
 
   // A claim whose years are all new is compared with the first of the spells that are closest.
-  if ranks.is_empty() and line.last() is some(spells) {
-    closest = spells.sorted_by(
-      spell => max(spell.years.from - tenure.years.to, tenure.years.from - spell.years.to)
-    )[0]
-    ranks.push(rank(closest.wording))
-    was_circa = closest.is_approximate
+  closest = taken_from(sources, source, name).map(
+    up => spells_like(tenure, up)
+      .sorted_by(
+        spell => max(spell.years.from - tenure.years.to, tenure.years.from - spell.years.to)
+      )[0]
+  )
+  if ranks.is_empty() and closest.map(spell => rank(spell.wording)).max() is some(surest) {
+    ranks.push(surest)
+    was_circa = closest.all(spell => spell.is_approximate)
   }
 
   var dropped = List<Growth>()
@@ -139,17 +184,17 @@ fn check_all(outline: Outline) {
     == sources.flat_map(source => source.tenures.map(tenure => (source.id, tenure)))
   for source in sources {
     for telling in all.filter(telling => telling.source == source.id) {
-      name = who(telling.tenure.owner)
-      line = ancestors(sources, source).filter(up => mentions(up, name))
-      expect telling.via == line.map(up => up.id)
-      expect telling.is_doubted == is_in_doubt(sources, source, name)
-      check(telling, line.map(up => up.tenures.filter(tenure => who(tenure.owner) == name)))
+      check(telling, sources, source)
     }
   }
 }
 
-test "every dropped hedge and added year is listed, and nothing else is" (sketches: List<Sketch>) {
+test "every dropped hedge and added year is listed, and nothing else is" (
+  sketches: List<Sketch>,
+  links: List<Link>,
+) {
   check_all(drawn(sketches))
+  check_all(drawn(sketches, links: links))
 }
 
 // With one owner in one line of descent, nearly every claim is a retelling.
@@ -162,10 +207,29 @@ test "every change is listed along a chain of copies" (chain: List<List<Spell>>)
   })))
 }
 
-test "a word-for-word copy is never accused of a change" (sketches: List<Sketch>) {
-  sources = drawn(sketches).sources()
+test "so it is where one owner's claim has come by many routes" (
+  sketches: List<Sketch>,
+  links: List<Link>,
+) {
+  of_one_owner = sketches.map(sketch => Sketch {
+    ..sketch,
+    spells: sketch.spells.map(spell => Spell { ..spell, name: :ann }),
+    delay: 0,
+  })
+
+  check_all(drawn(of_one_owner, links: links))
+}
+
+test "a word-for-word copy is never accused of a change" (
+  sketches: List<Sketch>,
+  links: List<Link>,
+) {
+  sources = drawn(sketches, links: links).sources()
   for source in sources {
-    all = tellings(Outline.of(sources + [document(99, "2020", source.tenures, under: source.id)]))
-    expect all.filter(telling => telling.source == 99).all(telling => telling.growth.is_empty())
+    for parent in sources {
+      copied = document(99, "2020", source.tenures, under: parent.id, also: [source.id])
+      all = tellings(Outline.of(sources + [copied]))
+      expect all.filter(telling => telling.source == 99).all(telling => telling.growth.is_empty())
+    }
   }
 }

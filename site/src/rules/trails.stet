@@ -47,14 +47,14 @@ pub fn trails(outline: Outline, told: [Telling]) -> List<Trail> {
 }
 
 fn origin(outline: Outline, source: Source, owner: Owner, about: [Telling]) -> Origin? {
-  line = about.filter(telling => telling.first_source() == source.id)
-  if line.is_empty() { return none }
+  first = about.filter(telling => telling.source == source.id and telling.is_first())
+  if first.is_empty() { return none }
   Origin {
     source,
     is_earliest: not outline.entries.any(
       entry => entry.source.names(owner) and source.date.is_after(entry.source.date)
     ),
-    first: line.filter(telling => telling.is_first()),
-    repeats: line.filter(telling => not telling.is_first()),
+    first,
+    repeats: about.filter(telling => telling.origins.has(source.id)),
   }
 }

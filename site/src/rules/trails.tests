@@ -1,4 +1,4 @@
-import ./drawn { Name, Sketch, ancestors, drawn, mentions, who }
+import ./drawn { Link, Name, Sketch, beginnings, drawn, mentions, most_apart, who }
 import ./samples { document, held }
 import ./tellings { tellings }
 
@@ -21,13 +21,12 @@ test "witnesses to different years of one owner are all in the tally" {
   expect trails(outline, tellings(outline)).map(trail => trail.witnesses) == [2]
 }
 
-// The source where a claim about this owner first appears, on the way down to `source`.
-fn beginning(sources: [Source], source: Source, name: Name) -> Source {
-  ancestors(sources, source).first_where(up => mentions(up, name)) else source
+test "each owner's trail agrees with a model" (sketches: List<Sketch>, links: List<Link>) {
+  check(drawn(sketches))
+  check(drawn(sketches, links: links))
 }
 
-test "each owner's trail agrees with a model" (sketches: List<Sketch>) {
-  outline = drawn(sketches)
+fn check(outline: Outline) {
   (sources, told) = (outline.sources(), tellings(outline))
   all = trails(outline, told)
   for name in Name.all {
@@ -35,21 +34,17 @@ test "each owner's trail agrees with a model" (sketches: List<Sketch>) {
     expect all.count(trail => who(trail.owner) == name) == min(naming.size, 1)
     trail = all.first_where(trail => who(trail.owner) == name) else continue
 
-    firsts = naming.filter(source => beginning(sources, source, name) == source)
-    tops = firsts
-      .filter(source => not source.is_doubted)
-      .map(source => ancestors(sources, source).first()?.id else source.id)
-    expect (trail.sources, trail.witnesses) == (naming.size, Set.of(tops).size)
+    firsts = naming.filter(source => beginnings(sources, source, name).is_empty())
+    witnesses = most_apart(sources, firsts.filter(source => not source.is_doubted))
+    expect (trail.sources, trail.witnesses) == (naming.size, witnesses)
     expect trail.origins.map(found => found.source) == firsts.sorted_by(source => source.date.year)
     expect trail.origins.any(found => found.is_earliest)
 
-    // Every claim is under the source where it began, and each repeater is shown or counted.
+    // Every claim is under each source where it began, and each repeater is shown or counted.
     about = told.filter(telling => who(telling.tenure.owner) == name)
     for found in trail.origins {
       repeaters = naming
-        .filter(
-          source => source != found.source and beginning(sources, source, name) == found.source
-        )
+        .filter(source => beginnings(sources, source, name).has(found.source))
         .map(source => source.id)
       grown = about.filter(telling => repeaters.has(telling.source) and telling.growth != [])
       expect found.first == about.filter(telling => telling.source == found.source.id)

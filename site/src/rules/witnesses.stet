@@ -23,7 +23,10 @@ pub fn Testimony.covers(self, owner: Owner, year: Int) -> Bool {
 // A source that names an owner whom one above it has named is repeating, whatever dates it gives.
 // That holds even if the one above is doubted, so a copy is never promoted to take its place.
 pub fn is_repeating(outline: Outline, entry: Entry, owner: Owner) -> Bool {
-  entry.above.any(up => outline.entries[up].source.names(owner))
+  claim result == any up in entry.above { outline.entries[up].source.names(owner) }
+
+  // The nearest are last, and the likeliest to name the owner.
+  entry.above.last_where(up => outline.entries[up].source.names(owner)) is not none
 }
 
 pub fn originals_of(outline: Outline, entry: Entry) -> Originals {

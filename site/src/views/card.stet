@@ -6,7 +6,7 @@ import ../rules/changes
 import ../rules/source { Source }
 import ../rules/tellings { Telling }
 import ./editor
-import ./link { SourceLink }
+import ./link { SourceLink, SourceLinks }
 import ./trails { Badges }
 
 action remove(source: Source) {
@@ -75,7 +75,7 @@ view Claim(telling: Telling) {
   <li>
     <p><strong>{telling.tenure.owner.name}</strong> ", {telling.tenure.phrase()}"</p>
     if not telling.is_first() {
-      <p class="descent">"Goes back to " <SourceLink id={telling.first_source()}/></p>
+      <p class="descent">"Goes back to " <SourceLinks ids={telling.origins}/></p>
     }
     <p class="badges">
       if telling.is_first() { <span class="badge primary">"starts here "</span> }

@@ -9,3 +9,11 @@ pub view SourceLink(id: SourceId) {
     {source.title}
   </button>
 }
+
+// A title may have a comma in it, so they're all joined by "and".
+pub view SourceLinks(ids: [SourceId]) {
+  for at, id in ids key id {
+    if at > 0 { " and " }
+    <SourceLink id={id}/>
+  }
+}

@@ -80,27 +80,7 @@ proof fn was_told_above(outline: Outline, told: [Telling], later: Telling, spell
   claim any earlier in told { hands_down(outline, earlier, spell, later) }
 
   spec at = place(outline, later)
-  prove at < outline.entries.size and tells(outline, outline.entries[at], later)
-  has_all_above(outline, at)
-  prove every up in outline.entries[at].above {
-    every earlier in told {
-      if tells(outline, outline.entries[up], earlier)
-          and earlier.tenure.owner.key == later.tenure.owner.key {
-        not earlier.is_doubted and place(outline, earlier) == up
-      }
-    }
-  }
-}
-
-// Whatever is above a source's ancestor is above the source too.
-proof fn has_all_above(outline: Outline, at: Size) {
-  decreases at
-  require at < outline.entries.size
-  claim every up in outline.entries[at].above {
-    every higher in outline.entries[up].above { outline.entries[at].above.has(higher) }
-  }
-
-  if outline.entries[at].above.last() is some(parent) { has_all_above(outline, parent) }
+  prove at < outline.entries.size and tells(outline, at, later)
 }
 
 // The rest are for the claims on the way from clashes to contradictions.
