@@ -7,10 +7,11 @@ import ./drawn {
 }
 import ./leads { leads }
 import ./outline { Outline }
-import ./samples { document, held }
+import ./samples { document, held, owner }
 import ./source { Source }
 import ./tellings { tellings }
 import ./timeline { Run, Standing, Timeline }
+import ./witnesses { count_witnesses, tally_witnesses, testimony }
 
 // With so few ids and dates, random steps often meet.
 type Id = Int where 0 <= it <= 5
@@ -186,6 +187,53 @@ test "nesting an original never adds a supported or a disputed year" (
         (was, now) = (standing_in(before.overall, year), standing_in(after.overall, year))
         expect was.is_supported or not now.is_supported
         expect was == :contested or now != :contested
+      }
+    }
+  }
+}
+
+// Each owner's witnesses in each year, and last their tally.
+fn counts(outline: Outline) -> List<Int> {
+  given = testimony(outline)
+  Name.all.map(name => owner(name.spellings[0])).flat_map(named => {
+    List.filled_by(7, at => count_witnesses(given, named, 1990 + at))
+      + [tally_witnesses(given, named)]
+  })
+}
+
+test "saying that a source also relied on another never gives an owner more witnesses" (
+  sketches: List<Sketch>,
+  links: List<Link>,
+  compilers: List<Compiler>,
+) {
+  for outline in [drawn(sketches, links: links), drawn_as_compilers(compilers)] {
+    before = counts(outline)
+    for source in outline.sources() {
+      for other in outline.sources() {
+        linked = changes.with_link(outline, source.id, other.id) catch _ { continue }
+        for at, count in counts(linked) { expect count <= before[at] }
+      }
+    }
+  }
+}
+
+// The strip, which has the totals, and then each owner's lane.
+fn standings_of(outline: Outline) -> List<List<Run>> {
+  timeline = Timeline.of(outline) else return []
+  lanes = timeline.lanes.sorted_by(lane => Int(who(lane.owner)))
+  [timeline.overall][..] + lanes.map(lane => lane.runs)
+}
+
+test "which of its sources a copy is nested under changes no standing and no count" (
+  sketches: List<Sketch>,
+  links: List<Link>,
+  compilers: List<Compiler>,
+) {
+  for outline in [drawn(sketches, links: links), drawn_as_compilers(compilers)] {
+    for source in outline.sources() {
+      for other in source.also_relied_on {
+        moved = changes.with_move(outline, source.id, other)
+        expect standings_of(moved) == standings_of(outline) and counts(moved) == counts(outline)
       }
     }
   }
