@@ -71,3 +71,14 @@ pub fn add_original(tab: BrowserTab, title: Str, date: Str, owner: Str, from: St
   type_source(tab, title, date, owner, from, to)
   tab.click("Save")
 }
+
+pub fn open_form_of(tab: BrowserTab, title: Str) {
+  tab.click(row(title))
+  tab.click("Edit")
+}
+
+// In the open form, adds a source such as "Letter (1974)" to "Also relied on".
+pub fn also_rely_on(tab: BrowserTab, label: Str) {
+  tab.type("Also relied on", label)
+  tab.click(css("[role=option]", text: label))
+}

@@ -2,7 +2,8 @@
 import unicode
 import ./dates { DocumentDate, Span, Year }
 import ./outline { Outline }
-import ./source { Kind, Owner, Source, SourceId, Tenure, Wording }
+import ./source { Kind, Owner, Source, SourceId, Tenure, Wording, others_after_move }
+import ./tellings
 
 pub data Row {
   key id: Int,
@@ -19,6 +20,7 @@ pub data Form {
   kind: Kind = :catalog,
   date: Text = "",
   relied_on: SourceId? = none,
+  also_relied_on: List<SourceId> = [],
   rows: List<Row> = [Row { id: 0 }],
   next_row: Int = 1,
   note: Text = "",
@@ -35,11 +37,27 @@ pub fn Form.of(source: Source) -> Form {
     kind: source.kind,
     date: "{source.date}",
     relied_on: source.relied_on,
+    also_relied_on: source.others(),
     note: source.note,
   }
 
-  form.copy_claims(source)
+  form.copy_claims([source])
   form
+}
+
+pub fn Form.nest_under(edit self, parent: SourceId?) {
+  @also_relied_on = others_after_move(@also_relied_on, @relied_on, parent)
+  @relied_on = parent
+}
+
+// The positions of the sources that it relied on, of those that are still in the outline.
+fn Form.parents(self, outline: Outline) -> List<Size> {
+  ids = if @relied_on is some(id) { [id] + @also_relied_on } else { @also_relied_on }
+  ids.filter_map(id => outline.position_of(id))
+}
+
+pub fn Form.sources_relied_on(self, outline: Outline) -> List<Source> {
+  @parents(outline).map(at => outline.entries[at].source)
 }
 
 pub fn Form.add_row(edit self) {
@@ -53,13 +71,25 @@ fn Form.names(self, owner: Owner) -> Bool {
   @rows.any(row => Owner.named(row.owner)?.key == owner.key)
 }
 
-// A source's claims about the owners that the form doesn't have yet.
-pub fn Form.claims_to_copy(self, source: Source) -> List<Tenure> {
-  source.tenures.filter(tenure => not @names(tenure.owner))
+// These sources' claims about the owners that the form doesn't have yet. One that several of them
+// make in the same words is taken once.
+pub fn Form.claims_to_copy(self, sources: [Source]) -> List<Tenure> {
+  var found = List<Tenure>()
+  for source in sources {
+    found.append(source.tenures.filter(tenure => {
+      not found.any(known => says_the_same(known, tenure)) and not @names(tenure.owner)
+    }))
+  }
+
+  found
 }
 
-pub fn Form.copy_claims(edit self, source: Source) {
-  for tenure in @claims_to_copy(source) {
+fn says_the_same(one: Tenure, other: Tenure) -> Bool {
+  one.owner.key == other.owner.key and one == Tenure { ..other, owner: one.owner }
+}
+
+pub fn Form.copy_claims(edit self, sources: [Source]) {
+  for tenure in @claims_to_copy(sources) {
     @rows.retain(row => not row.is_blank())
     @rows.push(Row {
       id: @next_row,
@@ -74,12 +104,9 @@ pub fn Form.copy_claims(edit self, source: Source) {
   }
 }
 
-// The source above this one where a claim about the owner first appears, if there is one.
-pub fn Form.first_told(self, outline: Outline, owner: Owner) -> Source? {
-  parent = try outline.position_of(try @relied_on)
-  (outline.entries[parent].above + [parent])
-    .map(up => outline.entries[up].source)
-    .first_where(source => source.names(owner))
+// The sources above this one in which a claim about the owner first appears.
+pub fn Form.first_told(self, outline: Outline, owner: Owner) -> List<Source> {
+  tellings.first_told(outline, outline.with_all_above(@parents(outline)), owner)
 }
 
 // Fails with the first Problem. Rows that were left blank are dropped.
@@ -102,6 +129,7 @@ pub fn Form.read(self, today: DocumentDate) -> Source {
     kind: @kind,
     date,
     relied_on: @relied_on,
+    also_relied_on: @also_relied_on,
     tenures,
     note: unicode.trim(@note),
   }

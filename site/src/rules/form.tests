@@ -1,4 +1,4 @@
-import ./drawn { Sketch, drawn }
+import ./drawn { Link, Sketch, drawn }
 import ./example
 import ./samples { document, held, owner }
 import ./tellings { tellings }
@@ -53,26 +53,39 @@ test "each mistake points at its field" {
 
 test "copying claims leaves alone those that have been typed" {
   var form = filled("1940", "1960", name: "baron")
-  form.copy_claims(document(2, "1974", [held("Baron", 1950, 1968), held("Dealer", 1968, 1974)]))
+  form.copy_claims([document(2, "1974", [held("Baron", 1950, 1968), held("Dealer", 1968, 1974)])])
   expect form.read(today).tenures == [held("baron", 1940, 1960), held("Dealer", 1968, 1974)]
+}
+
+test "claims are copied from every source, and those in the same words once" {
+  (baron, hedged) = (held("Baron", 1950, 1968), held("Baron", 1950, 1968, wording: :rumored))
+  var form = Form { id: 1, title: "Catalog", date: "1990" }
+  form.copy_claims([
+    document(2, "1974", [baron]),
+    document(3, "1975", [held("BARON", 1950, 1968), held("Marsh", 1970, 1975)]),
+    document(4, "1976", [hedged]),
+  ])
+  expect form.read(today).tenures == [baron, held("Marsh", 1970, 1975), hedged]
 }
 
 test "a claim is traced past the source that the form relies on" {
   (form, outline) = (Form { id: 99, relied_on: 4 }, example.dossier(1).outline)
-  expect form.first_told(outline, owner("Reiss Gallery"))?.id == 1
-  expect form.first_told(outline, owner("Ashby Collection"))?.id == 4
-  expect form.first_told(outline, owner("Caruso workshop")) is none
+  expect form.first_told(outline, owner("Reiss Gallery")).map(first => first.id) == [1]
+  expect form.first_told(outline, owner("Ashby Collection")).map(first => first.id) == [4]
+  expect form.first_told(outline, owner("Caruso workshop")) == []
 }
 
 test "the form keeps any source's claims, and traces them as the outline does" (
   sketches: List<Sketch>,
+  links: List<Link>,
 ) {
-  outline = drawn(sketches)
+  outline = drawn(sketches, links: links)
   for source in outline.sources() {
     form = Form.of(source)
     expect form.read(today) == Source { ..source, is_doubted: false }
     for telling in tellings(outline).filter(telling => telling.source == source.id) {
-      expect form.first_told(outline, telling.tenure.owner)?.id == telling.origins.first()
+      expect form.first_told(outline, telling.tenure.owner).map(first => first.id)
+        == telling.origins
     }
   }
 }

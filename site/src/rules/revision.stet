@@ -2,7 +2,7 @@
 import ./changes
 import ./dates { DocumentDate }
 import ./outline { Outline }
-import ./source { Source, Tenure }
+import ./source { Source, SourceId, Tenure }
 
 // The source that a form began with, and what the person made of it.
 pub data Revision { before: Source, after: Source }
@@ -22,10 +22,15 @@ fn is_clash<T: Equal>(before: T, after: T, now: T) -> Bool {
 // The date and the claims go together, since a source can't speak for years after its date.
 fn dated_claims(source: Source) -> (DocumentDate, List<Tenure>) { (source.date, source.tenures) }
 
+// So does all that it relied on, since an original can't also rely on another.
+fn descent(source: Source) -> (SourceId?, List<SourceId>) {
+  (source.relied_on, source.also_relied_on)
+}
+
 fn Revision.clashes_with(self, now: Source) -> Bool {
   is_clash(@before.title, @after.title, now.title)
     or is_clash(@before.kind, @after.kind, now.kind)
-    or is_clash(@before.relied_on, @after.relied_on, now.relied_on)
+    or is_clash(descent(@before), descent(@after), descent(now))
     or is_clash(@before.note, @after.note, now.note)
     or is_clash(dated_claims(@before), dated_claims(@after), dated_claims(now))
 }
@@ -39,11 +44,13 @@ fn Revision.onto(self, now: Source) -> Source {
   }
 
   (date, tenures) = revised(dated_claims(@before), dated_claims(@after), dated_claims(now))
+  (relied_on, also_relied_on) = revised(descent(@before), descent(@after), descent(now))
   Source {
     ..now,
     title: revised(@before.title, @after.title, now.title),
     kind: revised(@before.kind, @after.kind, now.kind),
-    relied_on: revised(@before.relied_on, @after.relied_on, now.relied_on),
+    relied_on,
+    also_relied_on,
     note: revised(@before.note, @after.note, now.note),
     date,
     tenures,
@@ -56,6 +63,8 @@ spec fn has_changes(saved: Source, before: Source, after: Source) -> Bool {
     and (after.kind == before.kind or saved.kind == after.kind)
     and (after.date == before.date or saved.date == after.date)
     and (after.relied_on == before.relied_on or saved.relied_on == after.relied_on)
+    and (after.also_relied_on == before.also_relied_on
+      or saved.also_relied_on == after.also_relied_on)
     and (after.tenures == before.tenures or saved.tenures == after.tenures)
     and (after.note == before.note or saved.note == after.note)
 }

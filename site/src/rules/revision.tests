@@ -34,3 +34,24 @@ test "two changes are both kept, unless they're to one part, when the second nee
   // The same change in both tabs needs none.
   expect saving(after, after, letter) == after
 }
+
+test "what a source also relied on is one part with what it's nested under" {
+  before = document(1, "1974", under: 2)
+  linked = Source { ..before, also_relied_on: [3] }
+  cases: List<(Source, Source, Source?)> = [
+    (linked, changed(before, :title, 0), some(changed(linked, :title, 0))),
+    (changed(before, :title, 0), linked, some(changed(linked, :title, 0))),
+    (linked, Source { ..before, relied_on: none }, none),
+    (Source { ..before, relied_on: 3 }, linked, none),
+  ]
+  for (after, now, saved) in cases {
+    outline = Outline.of([now, document(2, "1960"), document(3, "1961")])
+    revision = Revision { before, after }
+    if saved is none {
+      expect with_revision(outline, revision, before) fails Overtaken { .. }
+      expect with_revision(outline, revision, now).find(1) == after
+    } else {
+      expect with_revision(outline, revision, before).find(1) == saved
+    }
+  }
+}

@@ -76,10 +76,11 @@ pub view ClaimFields(edit row: Row, number: Int, form: Form, problem: Problem?, 
     // A name that's spelled another way would pass for a new claim, so say which this is.
     <small class="lineage">
       if Owner.named(@row.owner) is some(owner) {
-        if form.first_told(desk.outline, owner) is some(first) {
-          "Repeats a claim from “{first.title}”, and adds no witness."
-        } else {
+        firsts = form.first_told(desk.outline, owner).map(first => "“{first.title}”")
+        if firsts.is_empty() {
           "This claim starts here."
+        } else {
+          "Repeats a claim from {firsts.join(" and ")}, and adds no witness."
         }
       }
     </small>

@@ -9,6 +9,7 @@ import ../rules/revision { Overtaken, Revision }
 import ../rules/source { Kind, Source }
 import ./claim_fields { ClaimFields, ProblemNote, field_id }
 import ./leave_guard { LeaveGuard }
+import ./link_fields { LinkFields }
 
 // What the open dialog began with. It belongs to one dossier, which another tab might delete.
 // `before` is the source that's being edited, or none for a new one.
@@ -24,7 +25,7 @@ pub fn add_source() { begin(Form { id: desk.new_id() }, none) }
 
 pub fn add_copy_of(source: Source) {
   var start = Form { id: desk.new_id(), relied_on: source.id }
-  start.copy_claims(source)
+  start.copy_claims([source])
   begin(start, none)
 }
 
@@ -53,7 +54,7 @@ view SourceDialog(open: Session) {
   var seen = open.before
 
   live heading = if open.before is none { "Add a source" } else { "Edit the source" }
-  live parent = if @typed.relied_on is some(id) { desk.outline.find(id) } else { none }
+  live relied_on = @typed.sources_relied_on(desk.outline)
 
   fn show(found: Problem) {
     @problem = found
@@ -128,18 +129,7 @@ view SourceDialog(open: Session) {
             aria-invalid={@problem?.field == :date}
           />
         </label>
-        <label class="span-2">
-          "Relied on"
-          <select id="relied-on" value={edit @typed.relied_on}>
-            <option value="">"Nothing here: it's an original"</option>
-            if @typed.relied_on is some(id) and @parent is none {
-              <option value="{id}">"A source that has been removed"</option>
-            }
-            for source in changes.outside_branch(desk.outline, @typed.id) {
-              <option value="{source.id}">"{source.title} ({source.date.year})"</option>
-            }
-          </select>
-        </label>
+        <LinkFields form={edit @typed} on.change={@problem = none}/>
       </div>
       <ProblemNote problem={@problem} fields={[:title, :date, :relied_on]}/>
       <fieldset>
@@ -165,8 +155,8 @@ view SourceDialog(open: Session) {
           >
             <Icon name={icons.plus}/>"Add a claim"
           </button>
-          if @parent is some(relied_on) and not @typed.claims_to_copy(relied_on).is_empty() {
-            <button type="button" class="small ghost" on.click={@typed.copy_claims(relied_on)}>
+          if not @typed.claims_to_copy(@relied_on).is_empty() {
+            <button type="button" class="small ghost" on.click={@typed.copy_claims(@relied_on)}>
               <Icon name={icons.copy_plus}/>"Copy the claims that it relied on"
             </button>
           }

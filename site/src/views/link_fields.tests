@@ -1,0 +1,94 @@
+import test_tabs { BrowserTab, css, open_tab }
+import ../reading { also_rely_on, figures, open_form_of, open_with, row, titles_at }
+import ../rules/samples { document, held }
+
+with test_tabs
+
+fn open_three_originals() -> BrowserTab {
+  open_with([
+    document(1, "1974", [held("Baron", 1950, 1968)], title: "Letter"),
+    document(2, "1975", [held("Baron", 1950, 1968)], under: 1, title: "List"),
+    document(3, "1985", [held("Marsh", 1975, 1985)], title: "Invoice"),
+    document(4, "1986", [held("Baron", 1960, 1968)], title: "Register"),
+    document(5, "1990", [held("Marsh", 1975, 1985)], under: 2, title: "Catalog"),
+    document(6, "2000", under: 5, title: "Sale"),
+  ])
+}
+
+fn chips(tab: BrowserTab) -> List<Text> {
+  labels: List<Text> = ["Letter (1974)", "List (1975)", "Invoice (1985)", "Register (1986)"]
+  labels.filter(label => tab.is_visible("Remove: {label}"))
+}
+
+test "links are added and removed in the form, each once, and saved and undone as one change" {
+  tab = open_three_originals()
+  open_form_of(tab, "Catalog")
+  tab.type("Also relied on", "(")
+  expect tab.texts(css("[role=option]")) == ["Letter (1974)", "Invoice (1985)", "Register (1986)"]
+
+  for label in ["Invoice (1985)", "Letter (1974)"] { also_rely_on(tab, label) }
+  tab.type("Also relied on", "(")
+  expect tab.texts(css("[role=option]")) == ["Register (1986)"]
+  tab.press("escape")
+  tab.click("Save")
+  expect figures(tab) == [30, 30, 9, 0] and titles_at(tab, 3) == ["Catalog"]
+
+  tab.click("Edit")
+  expect chips(tab) == ["Letter (1974)", "Invoice (1985)"]
+  tab.click("Remove: Invoice (1985)")
+  tab.click("Save")
+  expect figures(tab) == [30, 30, 20, 0]
+  tab.click("Undo")
+  expect figures(tab) == [30, 30, 9, 0]
+  tab.click("Undo")
+  expect figures(tab) == [30, 30, 20, 0] and tab.is_disabled("Undo")
+}
+
+test "a link can be added by the keys, without saving the form" {
+  tab = open_three_originals()
+  open_form_of(tab, "Catalog")
+  tab.type("Also relied on", "invo")
+  tab.press("down")
+  tab.press("enter")
+  expect chips(tab) == ["Invoice (1985)"] and tab.is_disabled("Undo")
+}
+
+test "claims are copied from all that it relied on, and traced through them all" {
+  tab = open_three_originals()
+  tab.click(row("List"))
+  tab.click("Add a copy")
+  tab.click("Remove claim 1")
+  for label in ["Invoice (1985)", "Register (1986)"] { also_rely_on(tab, label) }
+  tab.click("Copy the claims that it relied on")
+  expect [1, 2, 3].map(number => "{tab.value("Owner {number}")} {tab.value("From {number}")}")
+    == ["Baron 1950", "Marsh 1975", "Baron 1960"]
+  expect tab.texts(css(".lineage"))[..2] == [
+    "Repeats a claim from “Letter” and “Register”, and adds no witness.",
+    "Repeats a claim from “Invoice”, and adds no witness.",
+  ]
+  expect not tab.is_visible("Copy the claims that it relied on")
+}
+
+test "nested in the form under one that it also relied on, the two change places" {
+  tab = open_three_originals()
+  open_form_of(tab, "Catalog")
+  also_rely_on(tab, "Invoice (1985)")
+  tab.type("Relied on", "Invoice (1985)")
+  expect chips(tab) == ["List (1975)"]
+  tab.type("Relied on", "Register (1986)")
+  expect chips(tab) == ["List (1975)"]
+}
+
+test "a link isn't saved if another tab has removed its source meanwhile" {
+  (one, other) = (open_three_originals(), open_tab("/"))
+  open_form_of(one, "Catalog")
+  also_rely_on(one, "Invoice (1985)")
+  other.click(row("Invoice"))
+  other.click("Remove")
+  one.click("Save")
+  expect one.texts(css(".problem")) == ["That source is no longer in the outline."]
+  one.click("Remove: A source that has been removed")
+  expect not one.is_visible(css(".problem"))
+  one.click("Save")
+  expect not one.is_visible(css(".editor"))
+}
