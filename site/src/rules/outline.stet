@@ -97,6 +97,14 @@ pub fn Outline.sources(self) -> List<Source> {
   @in_order().map(entry => entry.source)
 }
 
+// What a source relied on: first the one that it's nested under, then the rest from the top down.
+pub fn Outline.relied_on_by(self, id: SourceId) -> List<SourceId> {
+  entry = @entries[@position_of(id) else return []]
+  entry.parents
+    .sorted_by(at => (entry.source.relied_on != @entries[at].source.id, @entries[at].row))
+    .map(at => @entries[at].source.id)
+}
+
 // The positions of these sources, and of all that they descend from.
 pub fn Outline.with_all_above(self, parents: [Size]) -> List<Size> {
   require parents.all(parent => parent < @entries.size)

@@ -24,6 +24,7 @@ fn findings_text(dossier: Dossier, timeline: Timeline) -> Text {
   ranked = leads(outline, told)
   priorities = worth_checking(ranked, testimony(outline))
   followed = trails(outline, told)
+  several = outline.sources().filter(source => not source.others().is_empty())
   doubted = outline.sources().filter(source => source.is_doubted)
   sections: List<Text> = [
     "{dossier.title}\n{verdict.headline(timeline)}\n\n",
@@ -38,6 +39,7 @@ fn findings_text(dossier: Dossier, timeline: Timeline) -> Text {
       priorities.map(priority => describe_priority(outline, priority, followed)),
     ),
     section("Possibly a copy", ranked.filter_map(lead => describe_lookalike(outline, lead))),
+    section("Relied on several", several.map(source => describe_links(outline, source.id))),
     section("Doubted", doubted.map(source => cite(outline, source.id))),
   ]
 
@@ -67,6 +69,10 @@ fn describe_priority(outline: Outline, priority: Priority, followed: [Trail]) ->
 fn describe_lookalike(outline: Outline, lead: Lead) -> Text? {
   earlier = try lead.lookalike
   "{cite(outline, lead.source.id)} has the very dates of {cite(outline, earlier.id)}"
+}
+
+fn describe_links(outline: Outline, id: SourceId) -> Text {
+  "{cite(outline, id)} relied on {outline.relied_on_by(id).map(up => cite(outline, up)).join(" and ")}"
 }
 
 fn describe_trail(outline: Outline, trail: Trail) -> Text {

@@ -6,7 +6,7 @@ import ../rules/changes
 import ../rules/source { Source }
 import ../rules/tellings { Telling }
 import ./editor
-import ./link { SourceLink, SourceLinks }
+import ./link { SourceLinks }
 import ./trails { Badges }
 
 action remove(source: Source) {
@@ -42,8 +42,8 @@ pub view SourceCard(source: Source) {
       </button>
     </header>
     <p class="descent">
-      if source.relied_on is some(parent) {
-        "Relied on " <SourceLink id={parent}/>
+      if source.relied_on is not none {
+        "Relied on " <SourceLinks ids={desk.outline.relied_on_by(source.id)}/>
       } else {
         "An original: it relied on no other source here."
       }

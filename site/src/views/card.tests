@@ -1,5 +1,8 @@
 import test_tabs { css, open_tab }
-import ../reading { add_original, figures, letter, row, start_object, titles_at }
+import ../reading {
+  add_original, figures, letter, open_with, reported, row, start_object, titles_at,
+}
+import ../rules/samples { document, held }
 
 with test_tabs
 
@@ -17,6 +20,24 @@ test "a source's card says where it got each claim" {
   expect tab.texts(css(".source-card h2")) == ["Harcourt & Vane sale"]
   tab.press("escape")
   expect not tab.is_visible(css(".source-card"))
+}
+
+test "the card and the report name all that a source relied on, with its parent first" {
+  baron = held("Baron", 1950, 1968)
+  tab = open_with([
+    document(1, "1974", [baron], title: "Letter"),
+    document(2, "1988", [baron], under: 1, title: "List"),
+    document(3, "1980", [baron], title: "Register"),
+    document(4, "1985", title: "Invoice"),
+    document(5, "1990", [baron], under: 4, also: [3, 2, 4, 3], title: "Catalog"),
+  ])
+  expect reported(tab, "Relied on several")
+    == ["- Catalog (1990) relied on Invoice (1985) and List (1988) and Register (1980)"]
+  tab.click(row("Catalog"))
+  expect tab.texts(css(".source-card > .descent")) == ["Relied on Invoice and List and Register"]
+  expect tab.texts(css(".source-card li")) == ["Baron, 1950–1968 Goes back to Letter and Register"]
+  tab.click(css(".source-card > .descent button", text: "Register"))
+  expect tab.texts(css(".source-card h2")) == ["Register"]
 }
 
 test "a source can be doubted from its card, and that can be undone and redone" {

@@ -21,6 +21,7 @@
 }
 
 .sources :global(.tree-row[aria-selected="true"]) { background: color-mix(in srgb, var(--single) 13%, var(--card)) }
+.sources :global(.tree-row):has(.marked), .mark { background: color-mix(in srgb, var(--single) 7%, var(--card)); box-shadow: inset 3px 0 var(--single) }
 /* A long chain of copies stops indenting before it crowds out the titles. */
 .sources :global(.tree-arrow) { padding-inline-start: calc(min(var(--depth), 5) * 1rem) }
 .sources :global(.tree-text) { flex: 1; min-width: 0 }
@@ -30,7 +31,9 @@
 
 .about { display: flex; align-items: center; gap: 0.45rem; font-size: 0.85rem }
 .year { font-size: 0.75rem; font-variant-numeric: tabular-nums; color: var(--muted-foreground) }
-.title { flex: 1; overflow: hidden; text-overflow: ellipsis; white-space: nowrap }
+.words { display: grid; flex: 1; grid-template-columns: minmax(0, 1fr); line-height: 1.25 }
+.title, .also { overflow: hidden; text-overflow: ellipsis; white-space: nowrap }
+.also { font-size: 0.68rem; line-height: 1.15; color: var(--primary-text) }
 .original .title { font-weight: 600 }
 .doubted .title { text-decoration: line-through; color: var(--muted-foreground) }
 .doubt { flex: none; border-radius: 50% }

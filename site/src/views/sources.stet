@@ -11,6 +11,8 @@ import ../rules/tellings { Telling }
 import ./chart { Bar, Track }
 import ./editor
 
+const marked_label = "The selected source also relied on this"
+
 fn source_id(row_id: Str) -> SourceId { row_id.to_int() else panic("a row's id is its source's") }
 
 pub view Sources() {
@@ -54,6 +56,9 @@ pub view Sources() {
     <li><span class="swatch telling"></span>"Repeated"</li>
     <li><span class="swatch is-retold"></span>"Years added in the retelling"</li>
     <li><span class="swatch is-doubted"></span>"Passes through a doubted source"</li>
+    if not desk.also_relied_on.is_empty() {
+      <li><span class="swatch mark"></span>{marked_label}</li>
+    }
   </ul>
 }
 
@@ -70,10 +75,24 @@ pub view NoSources() {
 }
 
 view SourceRow(source: Source) {
-  <div class="source" class.original={source.relied_on is none} class.doubted={source.is_doubted}>
+  live others = source.others().size
+  live is_marked = desk.also_relied_on.has(source.id)
+
+  <div
+    class="source"
+    class.original={source.relied_on is none}
+    class.doubted={source.is_doubted}
+    class.marked={@is_marked}
+  >
     <span class="about">
       <span class="year">"{source.date.year} "</span>
-      <span class="title" title={source.title}>{source.title}</span>
+      <span class="words">
+        <span class="title" title={source.title}>{source.title}</span>
+        if @others > 0 {
+          <small class="also">" also relied on {@others.with_noun("other", "others")}"</small>
+        }
+        if @is_marked { <span class="sr-only">" {marked_label}"</span> }
+      </span>
       <button
         class="doubt ghost icon small"
         tabindex="-1"

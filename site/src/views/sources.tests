@@ -1,5 +1,6 @@
 import test_tabs { css, open_tab }
-import ../reading { figures, letter, row, strip, titles_at }
+import ../reading { figures, letter, open_with, row, strip, titles_at }
+import ../rules/samples { document }
 
 with test_tabs
 
@@ -112,4 +113,23 @@ test "a claim that passed through a doubted source is drawn as doubted" {
   ]
   expect tab.texts(css("[aria-level='3'] .telling.first"))
     == ["Ashby Collection, 1981–1988: starts here"]
+}
+
+test "a row says that its source also relied on others, and selecting it marks theirs" {
+  tab = open_with([
+    document(1, "1974", title: "Letter"),
+    document(2, "1985", title: "Invoice"),
+    document(3, "1986", title: "Register"),
+    document(4, "1990", under: 1, also: [3, 2], title: "Catalog"),
+    document(5, "2000", under: 4, also: [1], title: "Sale"),
+  ])
+  expect tab.texts(css(".source .also")) == ["also relied on 2 others", "also relied on 1 other"]
+  expect tab.count(css(".marked")) == 0
+
+  tab.click(row("Catalog"))
+  expect tab.texts(css(".marked .title")) == ["Invoice", "Register"]
+  tab.click(row("Sale"))
+  expect tab.texts(css(".marked .title")) == ["Letter"]
+  tab.click("Close")
+  expect tab.count(css(".marked")) == 0
 }
