@@ -193,6 +193,10 @@ pub fn nest(id: SourceId, parent: SourceId?) {
   change_or_explain(@shown_id, outline => changes.with_move(outline, id, parent))
 }
 
+pub fn link(id: SourceId, other: SourceId) {
+  change_or_explain(@shown_id, outline => changes.with_link(outline, id, other))
+}
+
 pub fn remove_branch(dossier_id: Int, id: SourceId) {
   change_or_explain(dossier_id, outline => changes.without_branch(outline, id))
 }

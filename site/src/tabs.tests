@@ -1,7 +1,7 @@
 // What happens to a change when another tab has made one meanwhile.
 import json
 import test_tabs { BrowserTab, css, open_blank_tab, open_tab }
-import ./reading { add_original, figures, letter, pick_from_menu, row, type_source }
+import ./reading { add_original, figures, letter, open_with, pick_from_menu, row, type_source }
 import ./rules/changes
 import ./rules/example
 import ./rules/outline { Outline }
@@ -228,4 +228,24 @@ test "a form warns once before it replaces another tab's change, or undoes its r
   expect saved(tab) == [theirs] and tab.value("Title") == "The letter"
   tab.click("Save")
   expect saved(tab)[0].outline.sources() == [Source { ..source, title: "The letter" }]
+}
+
+test "a link in a tab that missed a save is added to what was saved, or refused with a reason" {
+  marsh: List<Tenure> = [held("Marsh", 1975, 1985)]
+  others = [document(1, "1974"), document(2, "1985", marsh), document(3, "1980")]
+  catalog = document(4, "1990", marsh, under: 1, title: "Catalog")
+  tab = open_with(others[..] + [catalog])
+
+  is_original = each(false, true)
+  theirs = if is_original {
+    Source { ..catalog, relied_on: none }
+  } else {
+    Source { ..catalog, also_relied_on: [3] }
+  }
+
+  outline = Outline.of(others[..] + [theirs])
+  save_elsewhere(tab, [Dossier { id: 1, title: "Vase", outline }], is_heard: false)
+  tab.click("It relied on that too: Catalog")
+  expect saved(tab)[0].outline.find(4)?.links() == if is_original { [] } else { [1, 3, 2] }
+  expect tab.is_visible(css(".toast", showing: "can't be an original")) == is_original
 }

@@ -13,6 +13,13 @@ pub fn branch(outline: Outline, id: SourceId) -> List<Source> {
   outline.in_order().filter(entry => is_in_branch(outline, entry, id)).map(entry => entry.source)
 }
 
+// Those that descend from a source but are nested under one that doesn't, so the outline doesn't
+// show that they'd go with it.
+pub fn nested_elsewhere(outline: Outline, id: SourceId) -> List<Source> {
+  all = branch(outline, id)
+  all.filter(source => source.id != id and not all.any(other => source.relied_on == other.id))
+}
+
 // Every source that's neither this one nor descended from it.
 pub fn outside_branch(outline: Outline, id: SourceId) -> List<Source> {
   outline.in_order()

@@ -9,6 +9,20 @@ import ./editor
 import ./link { SourceLinks }
 import ./trails { Badges }
 
+fn removal_detail(elsewhere: [Source]) -> Text {
+  why = "Left behind, a copy would pass for a witness."
+  if elsewhere.is_empty() { return "{why} To keep one, move it elsewhere first." }
+
+  titles = elsewhere.map(source => "“{source.title}”").join(" and ")
+  where_they_are = if elsewhere.size == 1 {
+    "is nested elsewhere, and all that's under it"
+  } else {
+    "are nested elsewhere, and all that's under them"
+  }
+
+  "That includes {titles}, which {where_they_are}. {why} To keep one, change what it relied on first."
+}
+
 action remove(source: Source) {
   skip if running
 
@@ -18,7 +32,7 @@ action remove(source: Source) {
   if copies > 0 {
     is_sure = await dialog.confirm(
       "Remove “{source.title}” and its {copies.with_noun("copy", "copies")}?",
-      detail: "Left behind, a copy would pass for a witness. To keep one, move it elsewhere first.",
+      detail: removal_detail(changes.nested_elsewhere(desk.outline, source.id)),
       accept: "Remove them",
       is_destructive: true,
     )

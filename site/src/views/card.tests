@@ -68,6 +68,24 @@ test "removing a source asks before it takes its copies" {
   expect titles_at(tab, 6) == ["Our draft for lot 42"]
 }
 
+test "the question names each copy that's nested under a source that stays" {
+  tab = open_with([
+    document(1, "1974", title: "Letter"),
+    document(2, "1985", title: "Invoice"),
+    document(3, "1986", under: 2, also: [1], title: "Receipt"),
+    document(4, "1990", under: 1, also: [3], title: "Catalog"),
+    document(5, "1991", under: 1, also: [4], title: "Review"),
+    document(6, "2000", under: 4, title: "Sale"),
+  ])
+  tab.click(row("Invoice"))
+  tab.click("Remove")
+  expect tab.is_visible("Remove “Invoice” and its 4 copies?")
+  expect tab.has_text(
+    css("dialog"),
+    "That includes “Catalog” and “Review”, which are nested elsewhere, and all that's under them.",
+  )
+}
+
 test "two tabs keep each other's changes, and Undo can't erase the other's" {
   (one, other) = (open_tab("/"), open_tab("/"))
   one.click("Doubt {letter}")

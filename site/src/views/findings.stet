@@ -96,6 +96,14 @@ view Lookalikes(leads: [Lead]) {
             >
               "Nest it there"
             </button>
+          } else {
+            <button
+              class="small"
+              aria-label="It relied on that too: {lead.source.title}"
+              on.click={desk.link(lead.source.id, earlier.id)}
+            >
+              "It relied on that too"
+            </button>
           }
         </li>
       }

@@ -113,7 +113,8 @@ fn with_two_lines(marsh_until: Year) -> List<Source> {
 
 test "a copy with the very dates of a source in another line is pointed out, and left there" {
   tab = open_with(with_two_lines(1985))
-  expect tab.texts(css(".lookalikes li")) == ["Catalog has the very dates of Invoice"]
+  expect tab.texts(css(".lookalikes li"))
+    == ["Catalog has the very dates of Invoice It relied on that too"]
   expect reported(tab, "Possibly a copy")
     == ["- Catalog (1990) has the very dates of Invoice (1985)"]
   expect figures(tab) == [30, 30, 11, 0]

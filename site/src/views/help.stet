@@ -17,17 +17,21 @@ pub view HelpButton() {
       <dl>
         <dt>"Repeating adds no witness"</dt>
         <dd>
-          "A source is a witness only to owners whom no source above it names. Years that a copy adds to a claim have no support, and sources that descend from one original count as one."
+          "A source is a witness only to owners whom no source above it names. Years that a copy adds to a claim have no support, and two witnesses are independent only if they share no original."
+        </dd>
+        <dt>"A source can rely on several"</dt>
+        <dd>
+          "Nest it under one, and add the rest under “Also relied on” in its form. They're all above it, and which one it's nested under changes no count. Two originals stay independent though a later source cites both. An owner's tally is the most witnesses of which no two share an original."
         </dd>
         <dt>"No source descends from a later one"</dt>
-        <dd>"A move or a date that would make it so is refused."</dd>
+        <dd>"A move, a link or a date that would make it so is refused."</dd>
         <dt>"Doubt removes only what passes through"</dt>
         <dd>
-          "A doubted source stops being a witness, and its copies don't take its place. What they added about other owners still stands."
+          "A doubted source stops being a witness, and its copies don't take its place. What they added about other owners still stands. A claim that was taken from several sources is in doubt only if it's in doubt in them all."
         </dd>
         <dt>"Supported doesn't mean true"</dt>
         <dd>
-          "A year is supported if it has at least one witness, and corroborated if two agree. {verdict.caveat}"
+          "A year is supported if it has at least one witness, and corroborated if two independent ones agree. {verdict.caveat}"
         </dd>
       </dl>
       <p class="muted">
