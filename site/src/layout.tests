@@ -46,8 +46,15 @@ fn open_filled_with(filler: Str) -> BrowserTab {
   (baron, gallery) = ("Baron{filler}", "Gallery{filler}")
   sources = [
     document(1, "1974", [held(baron, 1950, 1968, wording: :rumored), held(gallery, 1968, 1974)]),
-    document(2, "1988", [held(baron, 1930, 1968), held("Ashby{filler}", 1960, 1988)], under: 1),
+    document(
+      2,
+      "1988",
+      [held(baron, 1930, 1968), held("Ashby{filler}", 1960, 1988)],
+      under: 1,
+      also: [4],
+    ),
     document(3, "1990", [held(gallery, 1968, 1974)]),
+    document(4, "1980", [held(baron, 1960, 1968)]),
   ]
   open_with(
     sources.map(source => Source { ..source, title: source.title + filler, note: filler }),
@@ -93,7 +100,7 @@ test "nor do the titles of copies that are ranked together" {
 }
 
 // All that shows a title or a name over the page.
-type Overlay = form | suggestions | renaming | menu | question | tooltip | toast
+type Overlay = form | suggestions | links | removal | renaming | menu | question | tooltip | toast
 
 fn show(tab: BrowserTab, overlay: Overlay, filler: Str) {
   match overlay {
@@ -110,6 +117,17 @@ fn show(tab: BrowserTab, overlay: Overlay, filler: Str) {
       tab.click("Add a source")
       tab.type("Owner 1", "Baron")
       expect tab.has_text(css(".floating-panel"), filler)
+    }
+    :links => {
+      tab.click(css("[aria-level='2'] .title"))
+      tab.click("Edit")
+      tab.type("Also relied on", "Source")
+      expect tab.has_text(css(".others"), filler) and tab.has_text(css(".floating-panel"), filler)
+    }
+    :removal => {
+      tab.click(css(".source .title", showing: "Source 4"))
+      tab.click("Remove")
+      expect tab.has_text(css("dialog"), "nested elsewhere")
     }
     :renaming => tab.click("Rename or merge Baron{filler}")
     :menu => tab.click("Objects")
