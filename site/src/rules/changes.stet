@@ -28,7 +28,7 @@ pub fn outside_branch(outline: Outline, id: SourceId) -> List<Source> {
 }
 
 // `after` has this source, and every other one just as it was, and no more.
-spec fn differs_only_by(before: Outline, after: Outline, changed: Source) -> Bool {
+pub spec fn differs_only_by(before: Outline, after: Outline, changed: Source) -> Bool {
   every source: Source {
     after.holds(source)
       == if source.id == changed.id { source == changed } else { before.holds(source) }
@@ -57,50 +57,45 @@ pub fn with_source(outline: Outline, source: Source) -> Outline {
 // Nests a source and its copies under `parent`, or with none makes it an original.
 pub fn with_move(outline: Outline, id: SourceId, parent: SourceId?) -> Outline {
   claim if succeeds {
-    any entry in outline.entries {
-      entry.source.id == id and differs_only_by(outline, result, moved(entry.source, parent))
+    outline.find(id) is some(source) and any now in result.entries {
+      is_moved(source, now.source, parent) and differs_only_by(outline, result, now.source)
     }
   }
 
-  with_source(outline, moved(outline.find(id) else fail Refusal.missing, parent))
+  source = outline.find(id) else fail Refusal.missing
+  also_relied_on = others_after_move(source.others(), source.relied_on, parent)
+  with_source(outline, Source { ..source, relied_on: parent, also_relied_on })
 }
 
-pub fn moved(source: Source, parent: SourceId?) -> Source {
-  claim result == Source { ..source, relied_on: parent, also_relied_on: result.also_relied_on }
-
-  // Under one that it relied on, it relies on just what it did. Elsewhere it leaves its old parent.
-  claim every id: SourceId {
-    result.relies_on(id)
-      == if parent is some(to) and source.relies_on(to) {
-        source.relies_on(id)
-      } else {
-        parent == id or (source.relies_on(id) and source.relied_on != id)
-      }
-  }
-
-  also_relied_on = others_after_move(source.others(), source.relied_on, parent)
-  Source { ..source, relied_on: parent, also_relied_on }
+// Under one that it relied on, it relies on just what it did. Elsewhere it leaves its old parent.
+pub spec fn is_moved(before: Source, after: Source, parent: SourceId?) -> Bool {
+  after == Source { ..before, relied_on: parent, also_relied_on: after.also_relied_on }
+    and every id: SourceId {
+      after.relies_on(id)
+        == if parent is some(to) and before.relies_on(to) {
+          before.relies_on(id)
+        } else {
+          parent == id or (before.relies_on(id) and before.relied_on != id)
+        }
+    }
 }
 
 // Says that a copy also relied on `other`.
 pub fn with_link(outline: Outline, id: SourceId, other: SourceId) -> Outline {
   claim if succeeds {
-    any entry in outline.entries {
-      entry.source.id == id and differs_only_by(outline, result, linked(entry.source, other))
+    outline.find(id) is some(source) and any now in result.entries {
+      is_linked(source, now.source, other) and differs_only_by(outline, result, now.source)
     }
   }
 
-  with_source(outline, linked(outline.find(id) else fail Refusal.missing, other))
+  var source = outline.find(id) else fail Refusal.missing
+  if not source.relies_on(other) { source.also_relied_on.push(other) }
+  with_source(outline, source)
 }
 
-pub fn linked(source: Source, other: SourceId) -> Source {
-  claim result == Source { ..source, also_relied_on: result.also_relied_on }
-  claim every id: SourceId {
-    result.relies_on(id) == (source.relies_on(id) or id == other)
-  }
-
-  if source.relies_on(other) { return source }
-  Source { ..source, also_relied_on: source.also_relied_on + [other] }
+spec fn is_linked(before: Source, after: Source, other: SourceId) -> Bool {
+  after == Source { ..before, also_relied_on: after.also_relied_on }
+    and every id: SourceId { after.relies_on(id) == (before.relies_on(id) or id == other) }
 }
 
 pub fn with_doubt(outline: Outline, id: SourceId, is_doubted: Bool) -> Outline {
@@ -141,7 +136,12 @@ pub fn with_owner_renamed(outline: Outline, from: Owner, to: Owner) -> Outline {
       }
   }
 
-  Outline.of(outline.sources().map(source => renamed(source, from, to)))
+  sources = outline.sources().map(source => renamed(source, from, to))
+  prove every entry in outline.entries {
+    any source in sources { is_renamed(entry.source, source, from, to) }
+  }
+
+  Outline.of(sources)
 }
 
 fn renamed(source: Source, from: Owner, to: Owner) -> Source {

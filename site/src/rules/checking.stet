@@ -3,13 +3,15 @@ import ./leads { Lead, has_all_sole_years }
 import ./source { NameKey, SourceId }
 import ./witnesses { Testimony }
 
+part proofs/pools
+
 // Copies that are the only testimony in some years, all of it for one owner. No two of them are
 // independent, though they may have no original that's common to all.
 pub data SharedWitness {
   owner: NameKey,
   // Those that testify in these years, in the outline's order.
   copies: List<SourceId>,
-  years: Set<Int>,
+  years: List<Int>,
 }
 
 pub type Priority = alone(Lead) | together(SharedWitness)
@@ -47,7 +49,7 @@ pub fn worth_checking(ranked: [Lead], given: [Testimony]) -> List<Priority> {
 }
 
 // Some years, and all the testimony for them.
-data Pool { years: Set<Int>, testimony: List<Testimony> }
+data Pool { years: List<Int>, testimony: List<Testimony> }
 
 fn shared_witnesses(given: [Testimony]) -> List<SharedWitness> {
   claim every one in given {
@@ -62,43 +64,145 @@ fn shared_witnesses(given: [Testimony]) -> List<SharedWitness> {
 
   // No year is in two of them, and no two of them are one witness.
   claim every year: Int { result.count(shared => shared.years.has(year)) <= 1 }
-  claim every a in result {
-    every b in result {
-      a.years == b.years or not are_one_witness_in(given, a.years, b.years)
-    }
+  claim every i, a in result {
+    every j, b in result { i == j or not are_one_witness_in(given, a.years, b.years) }
   }
 
-  pools(given)
-    .sorted_by(pool => given.find_where(one => pool.testimony.has(one)) else panic("it was given"))
-    .map(pool => shared_witness(given, pool))
-}
+  unordered = pools(given)
+  spec as_found = unordered
+  in_order = unordered.sorted_by(
+    pool => given.find_where(one => pool.testimony.has(one)) else panic("it was given")
+  )
+  prove every pool in in_order { is_sound(pool, given) }
+  prove every year: Int {
+    in_order.count(pool => pool.years.has(year)) == Int(is_shared(given, year))
+  }
 
-// Each shared year joins the first pool with which it still makes one witness.
-fn pools(given: [Testimony]) -> List<Pool> {
-  first = given.map(one => one.tenure.years.from).min() else return []
-  last = given.map(one => one.tenure.years.to).max() else return []
-  var found = List<Pool>()
-  for year in first..=last {
-    present = given.filter(one => one.tenure.years.has(year))
-    if present.all(one => one.witness == present[0].witness) { continue }
-    if not are_one_witness(present, present) { continue }
+  prove are_apart(in_order) by {
+    permutation_all_pairs(
+      in_order,
+      as_found,
+      (a, b) => not are_all_as_one(a.testimony, b.testimony),
+    )
+  }
 
-    if edit found.first_where(pool => are_one_witness(pool.testimony, present)) is some(pool) {
-      pool.years.add(year)
-      pool.testimony.append(present.filter(one => not pool.testimony.has(one)))
-    } else {
-      found.push(Pool { years: Set.of([Int(year)]), testimony: present })
+  var found = List<SharedWitness>()
+  for at, pool in in_order {
+    invariant found.size == at and every done, shared in found {
+      shared.years == in_order[done].years and is_exact(shared, given)
+    }
+
+    invariant every year: Int {
+      found.count(shared => shared.years.has(year))
+        == in_order[..at].count(done => done.years.has(year))
+    }
+
+    found.push(shared_witness(given, pool))
+  }
+
+  prove every a in in_order {
+    every b in in_order {
+      if are_one_witness_in(given, a.years, b.years) { are_all_as_one(a.testimony, b.testimony) }
+    }
+  } by {
+    prove every one in a.testimony { given.has(one) and is_in_any(one, a.years) }
+    prove every one in b.testimony { given.has(one) and is_in_any(one, b.years) }
+  }
+
+  prove every year: Int {
+    if is_shared(given, year) {
+      any shared in found { shared.years.has(year) }
     }
   }
 
   found
 }
 
+// Each shared year joins the first pool with which it still makes one witness.
+fn pools(given: [Testimony]) -> List<Pool> {
+  claim every pool in result { is_sound(pool, given) }
+  claim every year: Int {
+    result.count(pool => pool.years.has(year)) == Int(is_shared(given, year))
+  }
+
+  claim are_apart(result)
+
+  first = given.map(one => one.tenure.years.from).min() else return []
+  last = given.map(one => one.tenure.years.to).max() else return []
+  var found = List<Pool>()
+  for year in Int(first)..last + 1 {
+    invariant every pool in found { is_sound(pool, given) }
+    invariant every done: Int {
+      found.count(pool => pool.years.has(done)) == Int(done < year and is_shared(given, done))
+    }
+
+    invariant are_apart(found)
+
+    present = shared_testimony(given, year) else continue
+    add_year(edit found, given, year, present)
+  }
+
+  found
+}
+
+// The year's testimony, if it's from two or more sources that are one witness.
+fn shared_testimony(given: [Testimony], year: Int) -> List<Testimony>? {
+  claim (result is not none) == is_shared(given, year)
+  claim if result is some(present) { is_all_for(present, given, year) }
+
+  present = given.filter(one => one.tenure.years.has(year))
+  has_several = present.any(one => one.witness != present[0].witness)
+  if has_several and are_one_witness(present, present) { present } else { none }
+}
+
+fn add_year(edit found: List<Pool>, given: [Testimony], year: Int, present: List<Testimony>) {
+  proved require is_shared(given, year) and is_all_for(present, given, year) and are_apart(found)
+  proved require every pool in found { is_sound(pool, given) and not pool.years.has(year) }
+  claim every pool in found { is_sound(pool, given) }
+  claim are_apart(found)
+  claim every other: Int {
+    found.count(pool => pool.years.has(other))
+      == (old found).count(pool => pool.years.has(other)) + Int(other == year)
+  }
+
+  if found.find_where(pool => are_one_witness(pool.testimony, present)) is some(at) {
+    found[at].take_in(given, year, present)
+  } else {
+    found.push(Pool { years: [year], testimony: present })
+  }
+}
+
+fn Pool.take_in(edit self, given: [Testimony], year: Int, present: [Testimony]) {
+  proved require is_sound(self, given)
+    and is_shared(given, year)
+    and is_all_for(present, given, year)
+  proved require are_all_as_one(@testimony, present) and not @years.has(year)
+  claim is_sound(self, given)
+  claim every other: Int {
+    @years.has(other) == (other == year or (old @years).has(other))
+  }
+
+  claim every one in old @testimony { @testimony.has(one) }
+
+  @years.push(year)
+  @testimony.append(present.filter(one => not @testimony.has(one)))
+}
+
 fn are_one_witness(these: [Testimony], those: [Testimony]) -> Bool {
-  these.all(a => those.all(b => a.is_for(b.tenure.owner) and not a.is_independent_of(b)))
+  claim result == are_all_as_one(these, those)
+
+  // Most often one original is common to them all, which saves trying each pair.
+  first = these.first() else return true
+  first.originals.any(id => {
+    these.all(one => one.is_for(first.tenure.owner) and one.originals.has(id))
+      and those.all(one => one.is_for(first.tenure.owner) and one.originals.has(id))
+  }) or these.all(a => those.all(b => a.is_for(b.tenure.owner) and not a.is_independent_of(b)))
 }
 
 fn shared_witness(given: [Testimony], pool: Pool) -> SharedWitness {
+  proved require is_sound(pool, given)
+  claim result.years == pool.years and is_exact(result, given)
+
   SharedWitness {
     owner: pool.testimony[0].tenure.owner.key,
     copies: Set.of(given.filter(one => pool.testimony.has(one)).map(one => one.witness)).keys(),
@@ -127,11 +231,11 @@ spec fn is_shared(given: [Testimony], year: Int) -> Bool {
   }
 }
 
-spec fn is_in_any(one: Testimony, years: Set<Int>) -> Bool {
+spec fn is_in_any(one: Testimony, years: [Int]) -> Bool {
   any year in years { one.tenure.years.has(year) }
 }
 
-spec fn are_one_witness_in(given: [Testimony], these: Set<Int>, those: Set<Int>) -> Bool {
+spec fn are_one_witness_in(given: [Testimony], these: [Int], those: [Int]) -> Bool {
   every a in given {
     every b in given {
       if is_in_any(a, these) and is_in_any(b, those) { are_as_one(a, b) }
@@ -140,7 +244,8 @@ spec fn are_one_witness_in(given: [Testimony], these: Set<Int>, those: Set<Int>)
 }
 
 spec fn is_exact(shared: SharedWitness, given: [Testimony]) -> Bool {
-  (every year in shared.years { is_shared(given, year) })
+  shared.years.all_distinct(year => year)
+    and (every year in shared.years { is_shared(given, year) })
     and are_one_witness_in(given, shared.years, shared.years)
     and (every one in given {
       if is_in_any(one, shared.years) { one.tenure.owner.key == shared.owner }

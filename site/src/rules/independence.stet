@@ -25,7 +25,9 @@ pub spec fn best_choice(all: [Originals]) -> [Originals] {
   claim is_choice(result, all)
 
   first = all.first() else return []
-  with_it = best_choice(all[1..].filter(other => are_independent(first, other))) + [first]
+  beside_it = best_choice(all[1..].filter(other => are_independent(first, other)))
+  prove first.has(first[0]) and not beside_it.has(first)
+  with_it = beside_it + [first]
   without_it = best_choice(all[1..])
   if with_it.size > without_it.size { with_it } else { without_it }
 }
@@ -54,10 +56,16 @@ fn search(witnesses: List<Originals>, to_beat: Int, edit searched: Searched) -> 
 
   var left = witnesses, taken = 0, best = to_beat
   while least_entangled(left) is some(next) {
+    invariant max(best, taken + most(left)) == max(to_beat, most(witnesses))
+    invariant every group, limit in searched { most(group) <= limit }
+
     rest = left.filter(other => are_independent(next, other))
 
     // If all that it shuts out share one original, no other of them could do better.
-    if next.any(id => left.all(other => other.has(id) or are_independent(next, other))) {
+    if next.first_where(id => left.all(other => other.has(id) or are_independent(next, other)))
+        is some(common) {
+      proof taking_adds_one(next, left, rest)
+      proof one_for_an_original(common, left, rest)
       left = rest
       taken += 1
       continue
@@ -67,7 +75,9 @@ fn search(witnesses: List<Originals>, to_beat: Int, edit searched: Searched) -> 
     best = taken + 1 + search(rest, best - taken - 1, edit searched)
 
     // One that has all of its originals could have been swapped for it.
-    left = left.filter(other => not next.all(id => other.has(id)))
+    others = left.filter(other => not next.all(id => other.has(id)))
+    proof with_it_or_without(next, left, rest, others)
+    left = others
   }
 
   best = max(best, taken)
@@ -102,7 +112,15 @@ fn room_for(witnesses: [Originals]) -> Int {
   claim most(witnesses) <= result
 
   fewest = witnesses.map(one => Set.of(one).size).min() else return 0
-  Set.of(witnesses.flat_map(one => one)).size / fewest
+  pool = Set.of(witnesses.flat_map(one => one)).keys()
+  prove every one in witnesses { pool.count(id => one.has(id)) >= fewest } by {
+    prove every id in one { pool.has(id) }
+    prove every id in Set.of(one).keys() { pool.filter(other => one.has(other)).has(id) }
+    pigeonhole(Set.of(one).keys(), id => id, pool.filter(id => one.has(id)))
+  }
+
+  proof fits(best_choice(witnesses), witnesses, pool, fewest)
+  pool.size / fewest
 }
 
 // Picks originals until every witness descends from one. Each has room for one independent witness.
@@ -110,8 +128,14 @@ fn originals_to_meet(witnesses: [Originals]) -> Int {
   claim most(witnesses) <= result
 
   var left = witnesses.list(), picked = 0
-  while uses(left).map((id, count) => (count, id)).max() is some((_, busiest)) {
-    left = left.filter(one => not one.has(busiest))
+  while not left.is_empty() {
+    invariant most(witnesses) <= picked + most(left)
+
+    (_, busiest) =
+      uses(left).map((id, count) => (count, id)).max() else panic("each has an original")
+    rest = left.filter(one => not one.has(busiest))
+    proof one_for_an_original(busiest, left, rest)
+    left = rest
     picked += 1
   }
 

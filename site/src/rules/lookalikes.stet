@@ -2,7 +2,7 @@
 import ./independence { are_independent }
 import ./outline { Entry, Outline }
 import ./source { Source, Tenure }
-import ./witnesses { is_repeating, originals_of }
+import ./witnesses { is_repeating }
 
 pub fn lookalike(outline: Outline, mine: Entry) -> Source? {
   proved require outline.entries.has(mine)
@@ -20,19 +20,26 @@ pub fn lookalike(outline: Outline, mine: Entry) -> Source? {
   }
 
   own = mine.source.tenures.filter(tenure => not is_repeating(outline, mine, tenure.owner))
-  originals = originals_of(outline, mine)
   echoed = outline.entries.filter(theirs => {
     is_before = mine.source.date.is_after(theirs.source.date)
       or (theirs.row < mine.row and not theirs.source.date.is_after(mine.source.date))
     is_before
       and gives_any(theirs.source, own)
-      and are_independent(originals, originals_of(outline, theirs))
+      and are_independent(mine.originals, theirs.originals)
   })
+
+  prove every theirs in outline.entries { echoed.has(theirs) == echoes(outline, mine, theirs) }
 
   // A date that's after any of them is after the one that's over soonest.
   soonest = try echoed.min_by(theirs => theirs.source.date.latest())
   earliest = echoed.filter(theirs => not theirs.source.date.is_after(soonest.source.date))
-  earliest.min_by(theirs => theirs.row)?.source
+  prove every theirs in outline.entries {
+    earliest.has(theirs) == is_earliest_echoed(outline, mine, theirs)
+  }
+
+  highest = try earliest.min_by(theirs => theirs.row)
+  prove outline.entries.has(highest) and is_earliest_echoed(outline, mine, highest)
+  highest.source
 }
 
 fn gives_any(source: Source, claims: [Tenure]) -> Bool {
@@ -42,7 +49,7 @@ fn gives_any(source: Source, claims: [Tenure]) -> Bool {
 // A claim begins in `mine` with just the owner and years of one in `theirs`, which shares no
 // original with it, and is certainly earlier or, where the dates can't tell, higher.
 pub spec fn echoes(outline: Outline, mine: Entry, theirs: Entry) -> Bool {
-  are_independent(originals_of(outline, mine), originals_of(outline, theirs))
+  (every id in mine.originals { not theirs.originals.has(id) })
     and (mine.source.date.is_after(theirs.source.date)
       or (theirs.row < mine.row and not theirs.source.date.is_after(mine.source.date)))
     and any a in mine.source.tenures {

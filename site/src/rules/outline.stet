@@ -1,5 +1,6 @@
 // The sources, each below all those that it relied on.
 import extra/viewers/nesting
+import ./independence { Originals }
 import ./source { Source, SourceId }
 
 pub data Entry {
@@ -10,6 +11,7 @@ pub data Entry {
   parents: List<Size>,
   // The positions of all that it descends from, by any route.
   above: List<Size>,
+  originals: Originals,
 }
 
 // A source comes after all that it relied on in `entries`, though one of those may be shown lower
@@ -36,12 +38,12 @@ pub type Outline { pub readonly entries: List<Entry> = [] }
   }
   // What's above a source is its parents, and all that's above those.
   claim every entry in @entries { is_all_above(@entries, entry.parents, entry.above) }
-  // An original relied on nothing, and every other source descends from one.
+  // An original relied on nothing, and is its own. Any other source's originals are those above it.
   claim every entry in @entries {
     if entry.source.relied_on is none {
-      entry.source.also_relied_on.is_empty()
+      entry.source.also_relied_on.is_empty() and entry.originals == [entry.source.id]
     } else {
-      any up in entry.above { @entries[up].source.relied_on is none }
+      are_originals_among(@entries, entry.above, entry.originals)
     }
   }
   // No two sources have the same id.
@@ -60,6 +62,18 @@ pub spec fn is_all_above(entries: [Entry], parents: [Size], above: [Size]) -> Bo
     }
 }
 
+pub spec fn are_originals_among(entries: [Entry], above: [Size], ids: [SourceId]) -> Bool {
+  (every up in above {
+    up < entries.size
+      and (entries[up].source.relied_on is not none or ids.has(entries[up].source.id))
+  })
+    and every id in ids {
+      any up in above {
+        entries[up].source.relied_on is none and entries[up].source.id == id
+      }
+    }
+}
+
 // Why a source can't go where it was put.
 pub type Refusal =
   | from_the_future(copier: Source, original: Source)
@@ -67,6 +81,23 @@ pub type Refusal =
   | not_an_original(Source)
   | missing
   | duplicate
+
+// Whatever is above a source's ancestor is above the source too.
+pub proof fn has_all_above(outline: Outline, at: Size) {
+  decreases at
+  require at < outline.entries.size
+  claim every up in outline.entries[at].above {
+    every higher in outline.entries[up].above { outline.entries[at].above.has(higher) }
+  }
+
+  prove every parent in outline.entries[at].parents {
+    every up in outline.entries[parent].above {
+      every higher in outline.entries[up].above { outline.entries[parent].above.has(higher) }
+    }
+  } by {
+    has_all_above(outline, parent)
+  }
+}
 
 pub fn Outline.new() -> Outline { Outline {} }
 
@@ -91,6 +122,17 @@ pub fn Outline.in_order(self) -> List<Entry> {
   @entries.sorted_by(entry => entry.row)
 }
 
+// The same, by their positions.
+pub fn Outline.positions_in_order(self) -> List<Size> {
+  claim every at in result { at < @entries.size }
+  claim every at in 0..@entries.size { result.has(at) }
+
+  var positions = List<Size>()
+  for at, _ in @entries { positions.push(at) }
+  prove every at in 0..@entries.size { positions[at] == at }
+  positions.sorted_by(at => @entries[at].row)
+}
+
 pub fn Outline.sources(self) -> List<Source> {
   claim every source: Source { result.has(source) == @holds(source) }
 
@@ -111,6 +153,20 @@ pub fn Outline.with_all_above(self, parents: [Size]) -> List<Size> {
   claim is_all_above(@entries, parents, result)
 
   Set.of(parents.flat_map(parent => @entries[parent].above + [parent])).keys()
+}
+
+fn Outline.originals_among(self, parents: [Size], above: [Size]) -> List<SourceId> {
+  proved require is_all_above(@entries, parents, above)
+  claim parents.is_empty() or not result.is_empty()
+  claim are_originals_among(@entries, above, result)
+
+  prove if not parents.is_empty() {
+    any up in above { @entries[up].source.relied_on is none }
+  } by {
+    prove @entries[parents[0]].originals.has(@entries[parents[0]].originals[0])
+  }
+
+  above.filter(up => @entries[up].source.relied_on is none).map(up => @entries[up].source.id)
 }
 
 // The source relied on the one at `up`, or on one that descends from it.
@@ -152,13 +208,17 @@ pub fn Outline.add(edit self, source: Source, row: Size) {
   var parents = List<Size>()
   for id in source.links() { parents.push(@position_of(id) else fail Refusal.missing) }
   above = @with_all_above(parents)
+  prove every at, entry in @entries { parents.has(at) == source.relies_on(entry.source.id) }
+  prove every up, _ in @entries { above.has(up) == before.would_be_above(source, up) }
 
   // The parents alone won't do, since "1974" fits below June 1974 and above March 1974.
   if above.last_where(up => @entries[up].source.date.is_after(source.date)) is some(later) {
     fail Refusal.from_the_future(source, @entries[later].source)
   }
 
-  @entries.push(Entry { source, row, parents, above })
+  originals =
+    Originals(if source.relied_on is none { [source.id] } else { @originals_among(parents, above) })
+  @entries.push(Entry { source, row, parents, above, originals })
 }
 
 pub fn Outline.set_doubt(edit self, at: Size, is_doubted: Bool) {
@@ -198,12 +258,16 @@ pub fn Outline.of(sources: [Source]) -> Outline {
   var outline = Outline(), added = Set<SourceId>()
   var waiting = List.filled_by(rows.size, row => Size(row))
   while not waiting.is_empty() {
+    invariant every row in waiting { row < rows.size }
+    invariant every row, source in rows { waiting.has(row) or outline.holds(source) }
+    invariant every entry in outline.entries { rows.has(entry.source) }
+
     // If none can be added, they rely on each other or on a source that isn't here.
     next = waiting.find_where(row => rows[row].links().all(id => added.has(id)))
       else fail Refusal.missing
-    row = waiting.remove(next)
-    outline.add(rows[row], row)
-    added.add(rows[row].id)
+    ready = waiting.remove(next)
+    outline.add(rows[ready], ready)
+    added.add(rows[ready].id)
   }
 
   outline

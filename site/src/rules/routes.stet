@@ -41,12 +41,39 @@ pub fn nearest(outline: Outline, at: Size, sought: Sought) -> List<Size> {
 
   var found = List<Size>(), seen = Set<Size>(), waiting = outline.entries[at].parents
   while waiting.pop() is some(up) {
+    invariant every next in waiting { is_reached(outline, at, next, sought) }
+    invariant every done in seen {
+      is_reached(outline, at, done, sought)
+        and (sought.is_in(outline.entries[done].source)
+          or every next in outline.entries[done].parents { seen.has(next) or waiting.has(next) })
+    }
+
+    invariant every next in outline.entries[at].parents { seen.has(next) or waiting.has(next) }
+    invariant every done in seen {
+      found.has(done) == sought.is_in(outline.entries[done].source)
+    }
+
+    invariant every done in found { seen.has(done) }
+
     if not seen.add(up) { continue }
     if sought.is_in(outline.entries[up].source) {
       found.push(up)
     } else {
+      proof goes_on(outline, at, up, sought)
       waiting.extend(outline.entries[up].parents)
     }
+  }
+
+  prove every up: Size {
+    if is_reached(outline, at, up, sought) { seen.has(up) }
+  } by {
+    has_all_reached(outline, at, up, seen, sought)
+  }
+
+  prove every up in outline.entries[at].above {
+    if sought.is_in(outline.entries[up].source) { not found.is_empty() }
+  } by {
+    has_a_nearest(outline, at, up, sought)
   }
 
   found

@@ -1,9 +1,11 @@
 // Traces each claim back to where it first appears, and notes how it changed on the way.
 import ./dates { Span }
-import ./outline { Entry, Outline }
+import ./outline { Entry, Outline, has_all_above }
 import ./routes { Sought, is_nearest, nearest }
 import ./source { NameKey, Owner, Source, SourceId, Tenure, Wording }
 import ./witnesses { is_repeating }
+
+part proofs/retelling
 
 // A way in which a copy is more confident than what it copied.
 pub type Growth = firmer(from: Wording, to: Wording) | lost_circa | added(years: Span)
@@ -43,12 +45,33 @@ pub fn tellings(outline: Outline) -> List<Telling> {
   claim are_all_told(outline, result)
 
   doubts = doubts_in(outline)
-  List
-    .filled_by(outline.entries.size, at => Size(at))
-    .sorted_by(at => outline.entries[at].row)
-    .flat_map(at => {
-      outline.entries[at].source.tenures.map(tenure => trace_back(outline, at, tenure, doubts))
-    })
+  var told = List<Telling>()
+  positions = outline.positions_in_order()
+  for row, at in positions {
+    invariant every telling in told {
+      any source_at, _ in outline.entries { tells(outline, source_at, telling) }
+    }
+
+    invariant every done in positions[..row] {
+      every tenure in outline.entries[done].source.tenures {
+        any telling in told { telling.tenure == tenure and tells(outline, done, telling) }
+      }
+    }
+
+    told.append(tellings_of(outline, at, doubts))
+  }
+
+  told
+}
+
+fn tellings_of(outline: Outline, at: Size, doubts: Doubts) -> List<Telling> {
+  proved require at < outline.entries.size and are_right(doubts, outline, outline.entries.size)
+  claim every telling in result { tells(outline, at, telling) }
+  claim every tenure in outline.entries[at].source.tenures {
+    any telling in result { telling.tenure == tenure }
+  }
+
+  outline.entries[at].source.tenures.map(tenure => trace_back(outline, at, tenure, doubts))
 }
 
 pub spec fn are_all_told(outline: Outline, told: [Telling]) -> Bool {
@@ -80,6 +103,18 @@ pub spec fn tells(outline: Outline, at: Size, telling: Telling) -> Bool {
 pub spec fn is_in_doubt(outline: Outline, at: Size, owner: NameKey) -> Bool {
   decreases at
 
+  // Doubt only ever comes from the source itself, or from one above it that names the owner.
+  claim if result {
+    at < outline.entries.size
+      and (outline.entries[at].source.is_doubted or any up in 0..at {
+        outline.entries[at].above.has(up)
+          and outline.entries[up].source.is_doubted
+          and Sought { owner }.is_in(outline.entries[up].source)
+      })
+  }
+
+  proof if at < outline.entries.size { has_all_above(outline, at) }
+
   sought = Sought { owner }
   at < outline.entries.size
     and (outline.entries[at].source.is_doubted
@@ -91,31 +126,39 @@ pub spec fn is_in_doubt(outline: Outline, at: Size, owner: NameKey) -> Bool {
 // The claims that are in doubt, by their source's position and their owner.
 type Doubts = Set<(Size, NameKey)>
 
-spec fn are_right(doubts: Doubts, outline: Outline, until: Size) -> Bool {
-  every at, entry in outline.entries {
-    every tenure in entry.source.tenures {
-      at >= until
-        or doubts.has((at, tenure.owner.key)) == is_in_doubt(outline, at, tenure.owner.key)
-    }
-  }
-}
-
 fn doubts_in(outline: Outline) -> Doubts {
   claim are_right(result, outline, outline.entries.size)
 
   var doubts = Doubts()
   for at, entry in outline.entries {
-    for tenure in entry.source.tenures {
-      owner = tenure.owner.key
-      taken_from = nearest(outline, at, Sought { owner })
-      if entry.source.is_doubted
-          or (not taken_from.is_empty() and taken_from.all(up => doubts.has((up, owner)))) {
-        doubts.add((at, owner))
+    invariant are_right(doubts, outline, at)
+
+    for done, tenure in entry.source.tenures {
+      invariant are_right(doubts, outline, at)
+      invariant every seen in entry.source.tenures[..done] {
+        if is_in_doubt(outline, at, seen.owner.key) { doubts.has((at, seen.owner.key)) }
+      }
+
+      if comes_in_doubt(outline, at, tenure.owner.key, doubts) {
+        doubts.add((at, tenure.owner.key))
       }
     }
   }
 
   doubts
+}
+
+fn comes_in_doubt(outline: Outline, at: Size, owner: NameKey, doubts: Doubts) -> Bool {
+  proved require at < outline.entries.size and are_right(doubts, outline, at)
+  claim result == is_in_doubt(outline, at, owner)
+
+  if outline.entries[at].source.is_doubted { return true }
+  taken_from = nearest(outline, at, Sought { owner })
+  prove every up in taken_from {
+    up < at and doubts.has((up, owner)) == is_in_doubt(outline, up, owner)
+  }
+
+  not taken_from.is_empty() and taken_from.all(up => doubts.has((up, owner)))
 }
 
 spec fn is_undoubted_above(outline: Outline, entry: Entry, owner: Owner, years: Span) -> Bool {
@@ -130,17 +173,29 @@ fn trace_back(outline: Outline, at: Size, tenure: Tenure, doubts: Doubts) -> Tel
   proved require at < outline.entries.size and outline.entries[at].source.tenures.has(tenure)
   proved require are_right(doubts, outline, outline.entries.size)
   claim result.tenure == tenure and tells(outline, at, result)
+  claim result.growth == growth(outline, at, tenure)
 
   (entry, owner) = (outline.entries[at], tenure.owner)
   origins = first_told(outline, entry.above, owner)
   undoubted = entry.above.filter(up => not doubts.has((up, owner.key)))
   first_years = origins.flat_map(source => tenures_of(source, owner)).map(spell => spell.years)
+  inherited = spells_in(outline, undoubted, owner)
+  prove every spell in inherited { is_undoubted_above(outline, entry, owner, spell.years) }
+  prove every up in entry.above {
+    if outline.entries[up].source.names(owner) { not origins.is_empty() }
+  } by {
+    began_somewhere(outline, up, owner)
+    has_all_above(outline, at)
+  }
+
+  prove origins.is_empty()
+    == every up in entry.above { not outline.entries[up].source.names(owner) }
   Telling {
     source: entry.source.id,
     tenure,
     origins: origins.map(source => source.id),
     is_doubted: doubts.has((at, owner.key)),
-    inherited: spells_in(outline, undoubted, owner).map(spell => spell.years),
+    inherited: inherited.map(spell => spell.years),
     stretch: if origins.is_empty() { [] } else { tenure.years.without(first_years) },
     growth: growth(outline, at, tenure),
   }
@@ -205,7 +260,8 @@ fn growth(outline: Outline, at: Size, tenure: Tenure) -> List<Growth> {
     is_given_above(outline, entry, tenure.owner, year)
   } {
     (any change in result { change is :firmer(_, _) })
-        == was_hedged(outline, at, tenure, spell => Int(spell.wording) < Int(tenure.wording))
+        == (tenure.wording != :rumored
+          and was_hedged(outline, at, tenure, spell => Int(spell.wording) < Int(tenure.wording)))
       and result.has(:lost_circa)
         == (not tenure.is_approximate
           and was_hedged(outline, at, tenure, spell => spell.is_approximate))
@@ -217,15 +273,66 @@ fn growth(outline: Outline, at: Size, tenure: Tenure) -> List<Growth> {
   }
 
   earlier = spells_in(outline, outline.entries[at].above, tenure.owner)
-  if earlier.is_empty() { return [] }
-  added = tenure.years.without(earlier.map(spell => spell.years))
-  compared: List<List<Tenure>> = if added == [tenure.years] {
-    [closest_spells(outline, at, tenure)]
-  } else {
-    nearest_spells(outline, at, tenure, added)
+  prove earlier.is_empty()
+    == every up in entry.above { not outline.entries[up].source.names(tenure.owner) }
+  prove every year: Int {
+    (any spell in earlier { spell.years.has(year) })
+      == is_given_above(outline, entry, tenure.owner, year)
   }
 
-  dropped_hedges(compared, tenure) + added.map(span => Growth.added(span))
+  if earlier.is_empty() { return [] }
+  added = tenure.years.without(earlier.map(spell => spell.years))
+  prove every year: Int {
+    (any span in added { span.has(year) })
+      == (years.has(year) and not is_given_above(outline, entry, tenure.owner, year))
+  }
+
+  compared = nearest_spells(outline, at, tenure, added)
+  hedges = if compared.is_empty() {
+    dropped_hedges([closest_spells(outline, at, tenure)], tenure)
+  } else {
+    dropped_hedges(compared, tenure)
+  }
+
+  prove if any parent in entry.parents { outline.entries[parent].source.tenures.has(tenure) } {
+    added.is_empty() and hedges.is_empty()
+  } by {
+    prove every year in years.from..=years.to {
+      is_given_above(outline, entry, tenure.owner, year)
+        and is_nearest_spell(outline, at, tenure.owner, year, tenure)
+    }
+
+    prove not compared.is_empty() and every spells in compared { spells.has(tenure) }
+    prove every span in added { span.has(span.from) and not years.has(span.from) }
+    prove every change in hedges { false }
+  }
+
+  prove if any year in years.from..=years.to {
+    is_given_above(outline, entry, tenure.owner, year)
+  } {
+    not compared.is_empty()
+  }
+
+  proof compares_each_year(outline, at, tenure, added, compared, spell => spell.is_approximate)
+  proof compares_each_year(
+    outline,
+    at,
+    tenure,
+    added,
+    compared,
+    spell => Int(spell.wording) < Int(tenure.wording),
+  )
+
+  spec dropped = hedges
+  changes = hedges + added.map(span => Growth.added(span))
+  prove every year: Int {
+    adds(changes, year) == any span in added { span.has(year) }
+  }
+
+  prove changes.has(:lost_circa) == dropped.has(:lost_circa)
+  prove (any change in changes { change is :firmer(_, _) })
+    == any change in dropped { change is :firmer(_, _) }
+  changes
 }
 
 spec fn is_given_above(outline: Outline, entry: Entry, owner: Owner, year: Int) -> Bool {
@@ -272,15 +379,23 @@ spec fn was_hedged(
 // source may have several spells for one owner, so whole spells can't be compared.
 fn nearest_spells(outline: Outline, at: Size, tenure: Tenure, added: [Span]) -> List<List<Tenure>> {
   proved require at < outline.entries.size
+  claim has_each_year(outline, at, tenure, added, result)
 
   var found = List<List<Tenure>>()
   for year in tenure.years.from..=tenure.years.to {
     if added.any(years => years.has(year)) { continue }
-    givers = nearest(outline, at, Sought { owner: tenure.owner.key, year })
-    found.push(spells_in(outline, givers, tenure.owner).filter(spell => spell.years.has(year)))
+    found.push(nearest_in(outline, at, tenure.owner, year))
   }
 
   found
+}
+
+fn nearest_in(outline: Outline, at: Size, owner: Owner, year: Int) -> List<Tenure> {
+  proved require at < outline.entries.size
+  claim are_nearest(outline, at, owner, year, result)
+
+  givers = nearest(outline, at, Sought { owner: owner.key, year })
+  spells_in(outline, givers, owner).filter(spell => spell.years.has(year))
 }
 
 // A claim whose years are all new has no year to be compared in. So the closest spell stands for

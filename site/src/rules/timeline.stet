@@ -1,10 +1,16 @@
 // What stands behind each year of the object's history.
+import ./changes
 import ./dates { Span, Year }
 import ./outline { Outline }
-import ./source { Owner }
-import ./tellings { Telling, owners, tellings }
-import ./witnesses { Testimony, testimony }
+import ./routes { Sought, is_nearest, is_reached }
+import ./source { NameKey, Owner, Source, SourceId }
+import ./tellings { Telling, are_all_told, is_in_doubt, owners, tellings, tells }
+import ./witnesses {
+  Testimony, adds_no_support, counts_the_same, is_all_testimony, is_kept, keeps_descent, testimony,
+  was_all_there, was_as_independent,
+}
 
+part proofs/swapping
 part proofs/totals
 
 // The best that can be said of a year is that two witnesses agree on it.
@@ -60,6 +66,12 @@ pub fn Timeline.of(outline: Outline) -> Timeline? {
   // A lone source is the only witness.
   prove if outline.entries.size == 1 {
     every one in given { one.witness == outline.entries[0].source.id }
+  }
+
+  prove every entry in outline.entries {
+    if not entry.source.tenures.is_empty() {
+      any telling in told { telling.tenure == entry.source.tenures[0] }
+    }
   }
 
   years = Span {

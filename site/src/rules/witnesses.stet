@@ -1,7 +1,9 @@
 // Who counts as a witness. All the support that the page shows is counted here.
 import ./changes
-import ./independence { Originals, are_independent, most, most_independent }
-import ./outline { Entry, Outline, differs_only_by_doubt }
+import ./independence {
+  Originals, are_independent, has_no_more, has_one_or_two, is_part, most, most_independent,
+}
+import ./outline { Entry, Outline, differs_only_by_doubt, has_all_above }
 import ./source { Owner, Source, SourceId, Tenure }
 
 part proofs/adding
@@ -23,28 +25,8 @@ pub fn Testimony.covers(self, owner: Owner, year: Int) -> Bool {
 // A source that names an owner whom one above it has named is repeating, whatever dates it gives.
 // That holds even if the one above is doubted, so a copy is never promoted to take its place.
 pub fn is_repeating(outline: Outline, entry: Entry, owner: Owner) -> Bool {
-  claim result == any up in entry.above { outline.entries[up].source.names(owner) }
-
   // The nearest are last, and the likeliest to name the owner.
   entry.above.last_where(up => outline.entries[up].source.names(owner)) is not none
-}
-
-pub fn originals_of(outline: Outline, entry: Entry) -> Originals {
-  // They relied on nothing, and are this source or above it.
-  claim if outline.entries.has(entry) {
-    every id: SourceId {
-      result.has(id) == any at, top in outline.entries {
-        top.source.id == id
-          and top.source.relied_on is none
-          and (top == entry or entry.above.has(at))
-      }
-    }
-  }
-
-  if entry.source.relied_on is none { return [entry.source.id] }
-  entry.above
-    .filter(up => outline.entries[up].source.relied_on is none)
-    .map(up => outline.entries[up].source.id)
 }
 
 fn testimony_of(outline: Outline, entry: Entry) -> List<Testimony> {
@@ -55,24 +37,24 @@ fn testimony_of(outline: Outline, entry: Entry) -> List<Testimony> {
   if entry.source.is_doubted { return [] }
   entry.source.tenures
     .filter(tenure => not is_repeating(outline, entry, tenure.owner))
-    .map(tenure => Testimony {
-      witness: entry.source.id,
-      originals: originals_of(outline, entry),
-      tenure,
-    })
+    .map(tenure => Testimony { witness: entry.source.id, originals: entry.originals, tenure })
 }
 
 pub fn testimony(outline: Outline) -> List<Testimony> {
-  claim every given: Testimony {
-    result.has(given) == any entry in outline.entries { gives(outline, entry, given) }
-  }
+  claim is_all_testimony(outline, result)
 
   outline.in_order().flat_map(entry => testimony_of(outline, entry))
 }
 
+pub spec fn is_all_testimony(outline: Outline, all: [Testimony]) -> Bool {
+  every given: Testimony {
+    all.has(given) == any entry in outline.entries { gives(outline, entry, given) }
+  }
+}
+
 spec fn gives(outline: Outline, entry: Entry, given: Testimony) -> Bool {
   given.witness == entry.source.id
-    and given.originals == originals_of(outline, entry)
+    and given.originals == entry.originals
     and entry.source.tenures.has(given.tenure)
     and not entry.source.is_doubted
     and every up in entry.above {
@@ -85,7 +67,7 @@ spec fn gives(outline: Outline, entry: Entry, given: Testimony) -> Bool {
 // How many witnesses say that `owner` had the object in `year`: the most of which no two share an
 // original.
 pub fn count_witnesses(all: [Testimony], owner: Owner, year: Int) -> Int {
-  claim result == most(originals_for(all, owner, year))
+  claim result == most_in_year(all, owner, year)
   claim (result >= 1) == any given in all { given.covers(owner, year) }
   claim (result >= 2) == any a in all {
     any b in all {
@@ -93,10 +75,15 @@ pub fn count_witnesses(all: [Testimony], owner: Owner, year: Int) -> Int {
     }
   }
 
-  most_independent(originals_for(all, owner, year))
+  proof has_one_or_two(originals_for(all, owner, year))
+  most_independent(all.filter(given => given.covers(owner, year)).map(given => given.originals))
 }
 
-fn originals_for(all: [Testimony], owner: Owner, year: Int) -> List<Originals> {
+pub spec fn most_in_year(all: [Testimony], owner: Owner, year: Int) -> Int {
+  most(originals_for(all, owner, year))
+}
+
+spec fn originals_for(all: [Testimony], owner: Owner, year: Int) -> [Originals] {
   claim every ids: Originals {
     result.has(ids) == any given in all { given.covers(owner, year) and given.originals == ids }
   }
@@ -106,7 +93,7 @@ fn originals_for(all: [Testimony], owner: Owner, year: Int) -> List<Originals> {
 
 // How many independent witnesses speak for `owner` at all, whichever years they give.
 pub fn tally_witnesses(all: [Testimony], owner: Owner) -> Int {
-  claim result == most(originals_ever(all, owner))
+  claim result == most_ever(all, owner)
 
   // No year has more, and a year that they all speak for has just as many.
   claim every year: Int { count_witnesses(all, owner, year) <= result }
@@ -123,10 +110,27 @@ pub fn tally_witnesses(all: [Testimony], owner: Owner) -> Int {
     }
   }
 
-  most_independent(originals_ever(all, owner))
+  spec ever = originals_ever(all, owner)
+  proof has_one_or_two(ever)
+  prove every year: Int { most(originals_for(all, owner, year)) <= most(ever) } by {
+    is_part(originals_for(all, owner, year), ever)
+  }
+
+  prove every year: Int {
+    if every given in all { given.is_for(owner) == given.covers(owner, year) } {
+      most(ever) <= most(originals_for(all, owner, year))
+    }
+  } by {
+    prove every one in ever { originals_for(all, owner, year).has(one) }
+    is_part(ever, originals_for(all, owner, year))
+  }
+
+  most_independent(all.filter(given => given.is_for(owner)).map(given => given.originals))
 }
 
-fn originals_ever(all: [Testimony], owner: Owner) -> List<Originals> {
+pub spec fn most_ever(all: [Testimony], owner: Owner) -> Int { most(originals_ever(all, owner)) }
+
+spec fn originals_ever(all: [Testimony], owner: Owner) -> [Originals] {
   claim every ids: Originals {
     result.has(ids) == any given in all { given.is_for(owner) and given.originals == ids }
   }
@@ -145,11 +149,16 @@ pub proof fn repeating_adds_no_witness(
 ) {
   require after.entries == before.entries + [added]
   require any up in added.above { after.entries[up].source.names(owner) }
-  claim count_witnesses(testimony(after), owner, year)
-    == count_witnesses(testimony(before), owner, year)
-  claim tally_witnesses(testimony(after), owner) == tally_witnesses(testimony(before), owner)
+  claim if testimony(before) returns was and testimony(after) returns now {
+    counts_the_same(was, now, owner, year)
+  }
 
   has_the_same_witnesses(before, after, owner, year)
+}
+
+pub spec fn counts_the_same(was: [Testimony], now: [Testimony], owner: Owner, year: Int) -> Bool {
+  most_in_year(now, owner, year) == most_in_year(was, owner, year)
+    and most_ever(now, owner) == most_ever(was, owner)
 }
 
 // Doubting a source takes away its own testimony, and neither takes nor adds any other.
@@ -160,6 +169,12 @@ pub proof fn doubt_removes_only_its_own(before: Outline, after: Outline, at: Siz
     testimony(after).has(given)
       == (testimony(before).has(given) and given.witness != before.entries[at].source.id)
   }
+
+  prove every i, entry in before.entries {
+    every given: Testimony {
+      gives(after, after.entries[i], given) == (i != at and gives(before, entry, given))
+    }
+  }
 }
 
 // However many copies there are, and whatever they say, one original never yields two witnesses.
@@ -168,7 +183,9 @@ pub proof fn copies_never_corroborate(outline: Outline, owner: Owner, year: Int)
   claim count_witnesses(testimony(outline), owner, year) <= 1
   claim tally_witnesses(testimony(outline), owner) <= 1
 
-  prove every entry in outline.entries {
-    originals_of(outline, entry).has(outline.entries[0].source.id)
+  prove every entry in outline.entries { entry.originals.has(outline.entries[0].source.id) } by {
+    prove entry.originals.has(entry.originals[0])
   }
+
+  prove every given in testimony(outline) { given.originals.has(outline.entries[0].source.id) }
 }

@@ -38,7 +38,7 @@ pub view Findings(timeline: Timeline) {
 fn key_of(priority: Priority) -> (SourceId?, Int?) {
   match priority {
     :alone(lead) => (lead.source.id, none)
-    :together(shared) => (none, shared.years.keys().min())
+    :together(shared) => (none, shared.years.first())
   }
 }
 

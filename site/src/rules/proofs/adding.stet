@@ -14,22 +14,21 @@ pub proof fn saving_a_repeat_adds_no_witness(
 
   spec parent = before.entries[parent_at]
 
-  require added.relied_on == parent.source.id
+  require added.relies_on(parent.source.id)
   require parent.source.names(owner) or is_named_above(before, parent, owner)
 
-  claim if changes.with_source(before, added) returns after {
-    count_witnesses(testimony(after), owner, year)
-        == count_witnesses(testimony(before), owner, year)
-      and tally_witnesses(testimony(after), owner) == tally_witnesses(testimony(before), owner)
+  claim if changes.with_source(before, added) returns after
+      and testimony(before) returns was
+      and testimony(after) returns now {
+    counts_the_same(was, now, owner, year)
   }
 
   if changes.with_source(before, added) returns after {
+    prove keeps_links(before, after)
     prove every now in after.entries {
       if now.source == added { is_named_above(after, now, owner) }
     } by {
-      if now.source == added and now.above.last() is some(now_at) {
-        is_under_the_same(before, after, parent_at, now_at)
-      }
+      inherits_the_name(before, after, parent_at, now, owner)
     }
 
     has_the_same_witnesses(before, after, owner, year)
@@ -44,42 +43,30 @@ spec fn has_all_of(after: Outline, before: Outline) -> Bool {
   every was in before.entries { after.holds(was.source) }
 }
 
-// A source has the same sources above it, whatever their positions now are.
-proof fn is_under_the_same(before: Outline, after: Outline, was_at: Size, now_at: Size) {
-  decreases was_at
-  require has_all_of(after, before) and was_at < before.entries.size and now_at < after.entries.size
+// An owner who was named in or above a source is named above any that now relies on it.
+proof fn inherits_the_name(
+  before: Outline,
+  after: Outline,
+  parent_at: Size,
+  now: Entry,
+  owner: Owner,
+) {
+  require keeps_links(before, after) and parent_at < before.entries.size and after.entries.has(now)
 
-  spec was = before.entries[was_at]
-  spec now = after.entries[now_at]
+  spec parent = before.entries[parent_at]
 
-  require was.source.id == now.source.id
+  require now.source.relies_on(parent.source.id)
+  require parent.source.names(owner) or is_named_above(before, parent, owner)
 
-  claim was.source == now.source
-  claim every id: SourceId {
-    originals_of(after, now).has(id) == originals_of(before, was).has(id)
-  }
+  claim is_named_above(after, now, owner)
 
-  claim every owner: Owner {
-    is_named_above(after, now, owner) == is_named_above(before, was, owner)
-  }
-
-  prove was.source == now.source
-  if was.above.last() is some(parent) and now.above.last() is some(new_parent) {
-    is_under_the_same(before, after, parent, new_parent)
-  }
-}
-
-proof fn gives_the_same(before: Outline, after: Outline, given: Testimony) {
-  require has_all_of(after, before) and before.position_of(given.witness) is not none
-  claim (any now in after.entries { gives(after, now, given) })
-    == any was in before.entries { gives(before, was, given) }
-
-  if before.position_of(given.witness) is some(was_at)
-      and after.position_of(given.witness) is some(now_at) {
-    is_under_the_same(before, after, was_at, now_at)
-    prove is_named_above(after, after.entries[now_at], given.tenure.owner)
-      == is_named_above(before, before.entries[was_at], given.tenure.owner)
-    prove gives(after, after.entries[now_at], given) == gives(before, before.entries[was_at], given)
+  if now.parents.first_where(at => after.entries[at].source.id == parent.source.id)
+      is some(now_at) {
+    prove now.above.has(now_at) and after.entries[now_at].source.tenures == parent.source.tenures
+    if parent.above.first_where(up => before.entries[up].source.names(owner)) is some(up) {
+      keeps_its_line(before, after, parent_at, now_at, up)
+      prove is_named_above(after, after.entries[now_at], owner)
+    }
   }
 }
 
@@ -89,14 +76,15 @@ proof fn has_the_same_witnesses(before: Outline, after: Outline, owner: Owner, y
     before.holds(now.source) or is_named_above(after, now, owner)
   }
 
-  claim count_witnesses(testimony(after), owner, year)
-    == count_witnesses(testimony(before), owner, year)
-  claim tally_witnesses(testimony(after), owner) == tally_witnesses(testimony(before), owner)
+  claim if testimony(before) returns was and testimony(after) returns now {
+    counts_the_same(was, now, owner, year)
+  }
 
-  // The sources that were there give what they gave, and a new one gives nothing for this owner.
-  prove every given: Testimony {
-    if given.is_for(owner) { testimony(after).has(given) == testimony(before).has(given) }
-  } by {
-    if before.position_of(given.witness) is not none { gives_the_same(before, after, given) }
+  // The sources that were there are as they were, and a new one gives nothing for this owner.
+  prove keeps_links(before, after) and keeps_links(after, before)
+
+  if testimony(before) returns was and testimony(after) returns now {
+    gains_no_witness(before, after, was, now, owner, year)
+    gains_no_witness(after, before, now, was, owner, year)
   }
 }

@@ -1,0 +1,75 @@
+// The steps from what the code works out about a retelling to what it claims.
+part of tellings
+
+// It has just the claims that are in doubt, of the sources before `until`.
+spec fn are_right(doubts: Doubts, outline: Outline, until: Size) -> Bool {
+  (every key in doubts { is_in_doubt(outline, key.0, key.1) })
+    and every at, entry in outline.entries {
+      every tenure in entry.source.tenures {
+        if at < until and is_in_doubt(outline, at, tenure.owner.key) {
+          doubts.has((at, tenure.owner.key))
+        }
+      }
+    }
+}
+
+// A claim first appears in the source that makes it, or in one above.
+proof fn began_somewhere(outline: Outline, at: Size, owner: Owner) {
+  decreases at
+  require at < outline.entries.size and outline.entries[at].source.names(owner)
+  claim any first, entry in outline.entries {
+    (first == at or outline.entries[at].above.has(first))
+      and entry.source.names(owner)
+      and every up in entry.above { not outline.entries[up].source.names(owner) }
+  }
+
+  if outline.entries[at].above.first_where(up => outline.entries[up].source.names(owner))
+      is some(up) {
+    began_somewhere(outline, up, owner)
+    has_all_above(outline, at)
+  }
+}
+
+spec fn are_nearest(outline: Outline, at: Size, owner: Owner, year: Int, spells: [Tenure]) -> Bool {
+  every spell: Tenure {
+    spells.has(spell) == is_nearest_spell(outline, at, owner, year, spell)
+  }
+}
+
+spec fn has_each_year(
+  outline: Outline,
+  at: Size,
+  tenure: Tenure,
+  added: [Span],
+  compared: [List<Tenure>],
+) -> Bool {
+  (every spells in compared {
+    any year in tenure.years.from..=tenure.years.to {
+      (every years in added { not years.has(year) })
+        and are_nearest(outline, at, tenure.owner, year, spells)
+    }
+  })
+    and every year in tenure.years.from..=tenure.years.to {
+      (any years in added { years.has(year) })
+        or any spells in compared { are_nearest(outline, at, tenure.owner, year, spells) }
+    }
+}
+
+proof fn compares_each_year(
+  outline: Outline,
+  at: Size,
+  tenure: Tenure,
+  added: [Span],
+  compared: [List<Tenure>],
+  is_hedged: fn(Tenure) -> Bool,
+) {
+  require at < outline.entries.size and has_each_year(outline, at, tenure, added, compared)
+  require every year in tenure.years.from..=tenure.years.to {
+    (any span in added { span.has(year) })
+      != is_given_above(outline, outline.entries[at], tenure.owner, year)
+  }
+
+  claim was_hedged(outline, at, tenure, is_hedged) == any spells in compared {
+    every spell in spells { is_hedged(spell) }
+  }
+}
