@@ -136,8 +136,6 @@ fn pools(given: [Testimony]) -> List<Pool> {
       found.count(pool => pool.years.has(done)) == Int(done < year and is_shared(given, done))
     }
 
-    invariant are_apart(found)
-
     present = shared_testimony(given, year) else continue
     add_year(edit found, given, year, present)
   }

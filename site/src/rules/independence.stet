@@ -57,7 +57,6 @@ fn search(witnesses: List<Originals>, to_beat: Int, edit searched: Searched) -> 
   var left = witnesses, taken = 0, best = to_beat
   while least_entangled(left) is some(next) {
     invariant max(best, taken + most(left)) == max(to_beat, most(witnesses))
-    invariant every group, limit in searched { most(group) <= limit }
 
     rest = left.filter(other => are_independent(next, other))
 

@@ -129,7 +129,6 @@ pub fn Outline.positions_in_order(self) -> List<Size> {
 
   var positions = List<Size>()
   for at, _ in @entries { positions.push(at) }
-  prove every at in 0..@entries.size { positions[at] == at }
   positions.sorted_by(at => @entries[at].row)
 }
 
@@ -162,8 +161,6 @@ fn Outline.originals_among(self, parents: [Size], above: [Size]) -> List<SourceI
 
   prove if not parents.is_empty() {
     any up in above { @entries[up].source.relied_on is none }
-  } by {
-    prove @entries[parents[0]].originals.has(@entries[parents[0]].originals[0])
   }
 
   above.filter(up => @entries[up].source.relied_on is none).map(up => @entries[up].source.id)
@@ -258,9 +255,7 @@ pub fn Outline.of(sources: [Source]) -> Outline {
   var outline = Outline(), added = Set<SourceId>()
   var waiting = List.filled_by(rows.size, row => Size(row))
   while not waiting.is_empty() {
-    invariant every row in waiting { row < rows.size }
     invariant every row, source in rows { waiting.has(row) or outline.holds(source) }
-    invariant every entry in outline.entries { rows.has(entry.source) }
 
     // If none can be added, they rely on each other or on a source that isn't here.
     next = waiting.find_where(row => rows[row].links().all(id => added.has(id)))

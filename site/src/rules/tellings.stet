@@ -48,10 +48,6 @@ pub fn tellings(outline: Outline) -> List<Telling> {
   var told = List<Telling>()
   positions = outline.positions_in_order()
   for row, at in positions {
-    invariant every telling in told {
-      any source_at, _ in outline.entries { tells(outline, source_at, telling) }
-    }
-
     invariant every done in positions[..row] {
       every tenure in outline.entries[done].source.tenures {
         any telling in told { telling.tenure == tenure and tells(outline, done, telling) }
@@ -131,8 +127,6 @@ fn doubts_in(outline: Outline) -> Doubts {
 
   var doubts = Doubts()
   for at, entry in outline.entries {
-    invariant are_right(doubts, outline, at)
-
     for done, tenure in entry.source.tenures {
       invariant are_right(doubts, outline, at)
       invariant every seen in entry.source.tenures[..done] {

@@ -183,9 +183,7 @@ pub proof fn copies_never_corroborate(outline: Outline, owner: Owner, year: Int)
   claim count_witnesses(testimony(outline), owner, year) <= 1
   claim tally_witnesses(testimony(outline), owner) <= 1
 
-  prove every entry in outline.entries { entry.originals.has(outline.entries[0].source.id) } by {
-    prove entry.originals.has(entry.originals[0])
-  }
+  prove every entry in outline.entries { entry.originals.has(outline.entries[0].source.id) }
 
   prove every given in testimony(outline) { given.originals.has(outline.entries[0].source.id) }
 }

@@ -45,12 +45,6 @@ pub proof fn has_no_more(now: [Originals], was: [Originals], became: fn(SourceId
     prove traced[at].has(traced[at][0])
   }
 
-  prove every i in 0..chosen.size {
-    every j in 0..chosen.size {
-      i == j or (are_independent(traced[i], traced[j]) and traced[i] != traced[j])
-    }
-  }
-
   none_is_better(traced, was)
 }
 
@@ -68,12 +62,6 @@ pub proof fn counts_lone_originals(all: [Originals], distinct: [Originals]) {
   require distinct.all_distinct(one => one) and every one in distinct { all.has(one) }
   claim most(all) == distinct.size
 
-  prove every a in distinct {
-    every b in distinct { a == b or are_independent(a, b) }
-  } by {
-    prove a == [a[0]] and b == [b[0]]
-  }
-
   none_is_better(distinct, all)
   pigeonhole(best_choice(all), one => one, distinct)
 }
@@ -85,17 +73,13 @@ pub proof fn has_one_or_two(all: [Originals]) {
     any b in all { are_independent(a, b) }
   }
 
-  if all.first() is some(first) { none_is_better([first], all) }
   prove every a in all {
     every b in all {
       if are_independent(a, b) { most(all) >= 2 }
     }
   } by {
-    prove not b.has(a[0])
     none_is_better([a, b], all)
   }
-
-  prove if most(all) >= 2 { are_independent(best_choice(all)[0], best_choice(all)[1]) }
 }
 
 proof fn taking_adds_one(next: Originals, all: [Originals], rest: [Originals]) {
@@ -152,10 +136,6 @@ proof fn fits(chosen: [Originals], all: [Originals], pool: [SourceId], fewest: I
   if chosen.last() is some(last) {
     spec left = pool.filter(id => not last.has(id))
     spec others = chosen[..chosen.size - 1]
-    prove every one in others { are_independent(one, last) }
-    prove every one in others {
-      left.count(id => one.has(id)) == pool.count(id => one.has(id))
-    }
 
     fits(others, all, left, fewest)
   }

@@ -163,7 +163,6 @@ proof fn testified_before(before: Outline, after: Outline, was: [Testimony], giv
   if after.position_of(given.witness) is some(now_at)
       and before.position_of(given.witness) is some(was_at) {
     spec entry = before.entries[was_at]
-    prove gives(after, after.entries[now_at], given)
     prove every up in entry.above { has_above(after, now_at, before.entries[up].source.id) } by {
       keeps_its_line(before, after, was_at, now_at, up)
     }
@@ -173,8 +172,6 @@ proof fn testified_before(before: Outline, after: Outline, was: [Testimony], giv
     prove every id in earlier.originals { given.originals.has(top_of(after, id)) } by {
       shares_its_top(after, now_at, id)
     }
-
-    prove was.has(earlier) and stood_as(after, earlier, given)
   }
 }
 
@@ -263,7 +260,6 @@ pub proof fn was_as_independent(
     and is_all_testimony(after, now)
   claim was_all_there(was, now)
 
-  prove keeps_links(before, after)
   prove every given in now {
     any earlier in was { stood_as(after, earlier, given) }
   } by {

@@ -48,13 +48,8 @@ pub proof fn has_a_nearest(outline: Outline, at: Size, up: Size, sought: Sought)
   if outline.entries[at].parents.first_where(
     parent => parent == up or outline.entries[parent].above.has(up)
   ) is some(through) {
-    if sought.is_in(outline.entries[through].source) {
-      prove is_nearest(outline, at, through, sought)
-    } else {
+    if not sought.is_in(outline.entries[through].source) {
       has_a_nearest(outline, through, up, sought)
-      prove every near in 0..through {
-        if is_nearest(outline, through, near, sought) { is_nearest(outline, at, near, sought) }
-      }
     }
   }
 }

@@ -83,7 +83,6 @@ proof fn swapping_keeps_links(before: Outline, after: Outline, source: Source, p
   claim has_the_same_links(before, after)
 
   if after.find(source.id) is some(moved) {
-    prove changes.is_moved(source, moved, parent) and changes.differs_only_by(before, after, moved)
     prove is_kept(source, moved) and is_kept(moved, source) and source.date == moved.date
     prove every now in after.entries {
       now.source == moved or (now.source.id != source.id and before.holds(now.source))
@@ -94,8 +93,6 @@ proof fn swapping_keeps_links(before: Outline, after: Outline, source: Source, p
     }
 
     prove every was in before.entries { is_kept(was.source, was.source) }
-    prove keeps_descent(before, after)
-    prove keeps_descent(after, before)
   }
 }
 
@@ -167,7 +164,6 @@ proof fn is_still_in_doubt(
   claim is_in_doubt(after, now_at, owner)
 
   spec sought = Sought { owner }
-  prove after.entries[now_at].source.is_doubted == before.entries[was_at].source.is_doubted
   if not before.entries[was_at].source.is_doubted {
     prove every was_up in 0..was_at {
       if is_nearest(before, was_at, was_up, sought) {
@@ -249,10 +245,6 @@ proof fn is_judged_alike(
   require are_the_same_case(was, now, was_told, now_told)
   require was_all_there(was_rivals, now_rivals) and was_all_there(now_rivals, was_rivals)
   claim deserved(year, was, was_rivals, was_told) == deserved(year, now, now_rivals, now_told)
-
-  prove has_dispute(was, was_rivals, year) == has_dispute(now, now_rivals, year)
-  prove has_agreement(was, year) == has_agreement(now, year)
-  prove has_witness(was, year) == has_witness(now, year)
 }
 
 proof fn has_lanes_alike(
