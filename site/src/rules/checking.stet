@@ -182,8 +182,12 @@ fn Pool.take_in(edit self, given: [Testimony], year: Int, present: [Testimony]) 
 
   claim every one in old @testimony { @testimony.has(one) }
 
+  // Most of it was there for the year before, which is quicker to see.
+  latest = @years[@years.size - 1]
   @years.push(year)
-  @testimony.append(present.filter(one => not @testimony.has(one)))
+  @testimony.append(
+    present.filter(one => not (one.tenure.years.has(latest) or @testimony.has(one)))
+  )
 }
 
 fn are_one_witness(these: [Testimony], those: [Testimony]) -> Bool {
