@@ -191,3 +191,15 @@ test "a title can be read at any depth, and is clear of its bars" {
     for level in 1..=5 { expect starts[level] >= starts[level - 1] + 15.0 }
   }
 }
+
+test "the line that says a source also relied on others is clear of the names over its bars" {
+  tab = open_with([
+    document(1, "1974"),
+    document(2, "1975"),
+    document(3, "1988", [held("Baron {sale}", 1950, 1988)], under: 1, also: [2]),
+  ])
+  tab.resize(each(1360, 360), 900)
+  boxes = tab.bounding_boxes(css("[aria-level='2'] :is(.title, .also, .bar-name)"))
+  expect boxes.size == 3
+  expect_apart(boxes)
+}

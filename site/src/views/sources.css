@@ -65,6 +65,6 @@
 @media (max-width: 40rem) {
   .sources-header { justify-content: space-between }
   .sources-header p { order: 1 }
-  .sources :global(.tree-row) { height: 3.6rem; padding-inline-end: var(--edge); padding-bottom: 1.5rem }
+  .sources :global(.tree-row) { height: 3.9rem; padding-inline-end: var(--edge); padding-bottom: 1.95rem }
   .source :global(.track) { top: auto; height: 1.8rem }
 }
