@@ -50,9 +50,10 @@ test "work that was saved earlier is counted by the same rule" {
   tab.visit("/")
   expect figures(tab) == [39, 19, 0, 0]
 
-  // Each source keeps the name as it wrote it.
+  // Each source keeps the name as it wrote it, and only gains an empty list of links.
   tab.click("Download this object")
-  expect tab.downloads().map(file => file.text()) == [json.pretty(earlier_work)]
+  now = earlier_work.replace(`"tenures":`, `"also_relied_on":[],"tenures":`)
+  expect tab.downloads().map(file => file.text()) == [json.pretty(now)]
 }
 
 test "two originals agree on an owner, whether the apostrophe is straight or curly" {
