@@ -79,6 +79,17 @@ pub fn Timeline.of(outline: Outline) -> Timeline? {
     to: try outline.entries.map(entry => entry.source.date.year).max(),
   }
 
+  prove every entry in outline.entries {
+    every tenure in entry.source.tenures {
+      any telling in told { telling.tenure == tenure }
+    }
+  }
+
+  prove every telling in told {
+    any entry in outline.entries { entry.source.tenures.has(telling.tenure) }
+  }
+
+  prove spans(years, outline)
   overall = runs(years, given, given, told)
   proof takes_two_to_dispute(overall, given)
   Timeline { years, overall, lanes: owners(told).map(owner => lane(years, owner, given, told)) }
