@@ -34,24 +34,34 @@ The proofs are about the functions in site/src/rules/, for any outline. They tak
 **Repeating a claim never adds an independent witness.**
 
 - Proved: the witnesses to an owner are just the undoubted sources that name that owner when nothing above them does. Adding a source which repeats an owner, anywhere in the outline, leaves that owner's count the same, in every year and in the tally under "Where each claim first appears". One original and its copies never make two witnesses.
-- Proved: the tally is never below the owner's count in any year, and equals it in a year that all of that owner's testimony covers. It's 0 just when the owner has no witness, and 2 or more just when witnesses descend from two originals.
-- Proved: nesting an original under another source, or removing a source, makes no source a witness to anything new, and raises no owner's count or tally. Moving a copy out from under its source can, as it should.
+- Proved: an owner's count in a year, and their tally, is the most witnesses of which no two share an original. There are that many, and no choice has more. The tally is never below the count in any year, and equals it in a year that all of that owner's testimony covers. It's 0 just when the owner has no witness, and 2 or more just when two of them share no original.
+- Proved: saying that a source also relied on others, nesting an original under another source, or removing a source, makes no source a witness to anything new, and raises no owner's count or tally. Moving a copy out from under its source, or taking a link out, can, as it should.
 - Only tested: matching owners by their names, on names that are drawn in any case, spacing and apostrophes, and with each invisible character.
+
+**Which of its sources a copy is nested under changes no count.**
+
+- Proved, of such a move that's accepted: the timeline has the same years and the same four totals, no year of the strip or of an owner's lane changes its standing, and each owner's count and tally stay the same.
+- Only tested: that it's always accepted, and that the form's "Relied on" does as a drag does.
+
+**Earlier work opens with the same counts.**
+
+- Proved: where each witness has one original, the count is the number of their originals, as it always was.
+- Only tested: that work with no links reads as it did, and the rest of its findings.
 
 **A source can't descend from a later one.**
 
-- Proved: no outline can have a source below a later one, at any distance, or below itself. That covers dragging, editing and opening a file. Adding one source to the end of an outline is refused only for a later source above it, a missing parent or a repeated id.
-- Only tested: that a move or an edit is refused only if it breaks a rule, and that a removal or a merge never is. Each of those builds the whole outline again, in an order that isn't proved.
+- Proved: no outline can have a source below a later one, by any route and at any distance, or below itself. Nor can it have a link to a source that isn't there, or an original that also relied on another. That covers dragging, editing and opening a file. Adding one source to the end of an outline is refused only for one of those reasons, or for a repeated id.
+- Only tested: that a move, a link or an edit is refused only if it breaks a rule, and that a removal or a merge never is. Each of those builds the whole outline again, in an order that isn't proved.
 
 **A change loses nothing else.**
 
-- Proved, of a change that's accepted: a move changes only what that source relied on, and an edit only that source. A removal takes just the source and its copies. A merge changes only the two owners' names. Every other source keeps its claims, its doubt and what it relied on, and none appears. Putting an object on the shelf leaves the others as they were.
+- Proved, of a change that's accepted: a move changes only where that source is nested, and it keeps all that it also relied on. Under one of those, it keeps its old parent too. "It relied on that too" adds just that link, and an edit changes only that source. A removal takes just the source and all that descend from it. A merge changes only the two owners' names. Every other source keeps its claims, its doubt and what it relied on, and none appears. Putting an object on the shelf leaves the others as they were.
 - Proved, of an edit that's saved to a source that's still there: what was changed in the form is kept, and so is the source's doubt. What another tab changed in it meanwhile is kept too, unless the person has been warned. A source that was removed doesn't come back without a warning.
-- Only tested: that the form warns only when it has to, and that the form, a file and the browser's storage give back what was put in. Each kind of change is also tested against another tab's save and deletion, to see that it's made to the newest work and in its own object.
+- Only tested: which sources the question before a removal names, that the form warns only when it has to, and that the form, a file and the browser's storage give back what was put in. Each kind of change is also tested against another tab's save and deletion, to see that it's made to the newest work and in its own object.
 
 **Doubting a source removes only the support that passes through it.**
 
-- Proved: doubting changes nothing else in the outline, takes away that source's own testimony, and neither takes nor adds any other. So its copies never take its place. A claim counts as "in doubt" just when its source is doubted, or one above it that names the same owner is.
+- Proved: doubting changes nothing else in the outline, takes away that source's own testimony, and neither takes nor adds any other. So its copies never take its place. A claim counts as "in doubt" just when its source is doubted, or it was taken from others and is in doubt in every one of them. So it never is unless its source is doubted, or one above it that names the same owner is.
 
 **The page never declares an object authentic.** It has no such verdict, and its summary always says so.
 
@@ -74,29 +84,31 @@ The proofs are about the functions in site/src/rules/, for any outline. They tak
 **A claim "first appears" where nothing is known to be earlier.**
 
 - Proved: a source that begins a claim is called the earliest just when no source that names that owner is certainly earlier. So two of one date both are.
-- Only tested: which sources are listed as beginning it.
+- Only tested: which sources are listed as beginning it, and which retellings are followed and counted under each.
 
 **A repetition across two lines of descent is pointed out.**
 
-- Proved: a source is found to be a possible copy just when a claim begins in it with the very owner and years of one in another line, in a source that's certainly earlier or, where the dates can't tell, higher. It's matched with the earliest of those, and of equals the highest.
-- Only tested: that each one that's found is listed, and just once, on the page and in the report.
+- Proved: a source is found to be a possible copy just when a claim begins in it with the very owner and years of one in a source that shares no original with it, and that's certainly earlier or, where the dates can't tell, higher. It's matched with the earliest of those, and of equals the highest.
+- Only tested: which of two sources is the higher, and that each one that's found is listed, and just once, on the page and in the report.
 
 **A year with one witness is offered for checking.**
 
-- Proved: a year whose only testimony is for one owner, from one line of descent, counts toward an entry under "Most worth checking" that names the source of that testimony. An entry for several copies has just the years in which two or more of them are that only testimony, and just the copies that testify in those years.
-- Only tested: that an owner and original have just one such entry, the order of the entries and of their copies, their words, and the rest of what an entry for one source counts.
+- Proved: a year whose only testimony is for one owner, and makes one witness, counts toward an entry under "Most worth checking" that names the source of that testimony. An entry for several copies has only years in which two or more of them are that only testimony, and just the copies that testify in those years, of which no two are independent. No year is in two such entries, and no two of them together would be one witness.
+- Only tested: that a year isn't also counted for a single source, which entry it joins when two would do, the order of the entries and of their copies, their words, and the rest of what an entry for one source counts.
 
 **A retelling is blamed for what it changed.**
 
-- Proved: the years that it "adds" are just those that no source above it gave that owner. If it's surer of a year than the source it relied on, or drops that year's "circa", that's noted. A claim that's copied word for word from that source has no change noted.
-- Only tested: which wording it's said to have dropped, hedges that come from higher up, and that no hedge is noted without cause in a claim that was altered.
+- Proved: the years that it "adds" are just those that no source above it gave that owner. Unless all its years are new, it's said to drop a wording or a "circa" just when it's surer of some year than the nearest source that gave that year, on every route that has one. A claim that's copied word for word from any source that it relied on has no change noted.
+- Only tested: which wording it's said to have dropped, and the hedges of a claim whose years are all new.
 
 **A file gets no further than the form would.**
 
 - Proved: a file that can be read is found at fault just when it has a blank title or a source that's certainly later than today, and the fault that's reported is one that it has.
 - Only tested: which titles are blank and what day it is, both as in the form, that a refused file adds nothing, and that such work still opens if it's already saved.
 
-All else is only tested. On drawn outlines of up to eight sources, slow models check the strip, the lanes, the totals, the contradictions, the changes of wording, the trails, the sources most worth checking, the possible copies and every kind of edit. The contradictions are also checked for each way in which two spells, a copy and a rival can meet within four years. The offer of unreadable work is checked against a model in two tabs, for each pair of steps among damage, a change, a reload and a press. The page, its forms, files, saving and drawing have tests with answers worked out by hand. Long titles and names are measured in Chromium, on the page at 15 widths from 360 to 1920 pixels, and in its dialogs, menus and messages at two.
+All else is only tested. On drawn outlines of up to ten sources, with links and without, slow models that follow each route check the strip, the lanes, the totals, the contradictions, the changes of wording, the trails, the sources most worth checking, the possible copies and every kind of edit. The contradictions are also checked for each way in which two spells, a copy and a rival can meet within four years. The offer of unreadable work is checked against a model in two tabs, for each pair of steps among damage, a change, a reload and a press. The page, its forms, files, saving and drawing have tests with answers worked out by hand. Long titles and names are measured in Chromium, on the page at 15 widths from 360 to 1920 pixels, and in its dialogs, menus and messages at two.
+
+No quick way is known to find every tally, so it's searched for. A page with 100 witnesses to one owner, each drawn at random on up to four of 40 originals, redraws at once. With 200 on 80 it hung for over 30 seconds. Repeats cost nothing there, however many routes they came by.
 
 Two rules are checked at run time, whenever a value is made or read from a file: a claim's years have four digits and are in order, and a source doesn't speak for years after its date.
 
@@ -119,7 +131,7 @@ Two rules are checked at run time, whenever a value is made or read from a file:
 - A year whose only testimony is for one owner, from two or more undoubted copies of which no two are independent, counts toward one shared entry. From the earliest on, each such year joins the first entry for that owner with which it still makes one witness, or else begins another. An entry names the owner and the copies that testify in its years, in the outline's order, and is ranked by those years. On a tie, such entries follow the single sources, in the order of their highest copies.
 - Two sources are in different lines of descent if they share no original. A source is listed under "Possibly a copy", on the page and in the report, if a claim begins in it with exactly the owner and years of any claim in another line. The other source has to be certainly earlier, or higher in the outline where the dates can't tell. Of several, it's the highest that no other is certainly earlier than. The list is in the order of the sources' ranks, and neither doubt nor wording keeps a source off it. Being listed changes no count. An original is offered "Nest it there", and a copy "It relied on that too".
 - Removing a source removes all that descend from it, which would otherwise pass for witnesses. The question counts them all, and names each that's nested under a source that stays. What's nested under a named one goes with it.
-- Sources at one level are in order of date. A title stays readable at any depth, since the rows stop indenting.
+- Sources at one level are in order of date. A title stays readable at any depth, since the rows stop indenting after five levels.
 - "Most worth checking", "Possibly a copy" and "Contradictions" fold after three entries.
 - However long a title or a name is, it covers no other text and doesn't widen the page, at any width from 360 pixels up. It wraps, except in a field or a row of the chart, which cuts it short. A name over a bar stops where the source's next bar begins, and of bars that begin together only the longest is named.
 - Tab reaches the name of each row of the timeline, which then lists that row's years.
@@ -131,11 +143,11 @@ Two rules are checked at run time, whenever a value is made or read from a file:
 
 ## The code
 
-- site/src/rules/ has the rules, as plain functions. Begin with outline.stet and witnesses.stet, which have the main claims. The longer lemmas are in its proofs/ folder, and drawn.tests draws outlines for the models.
+- site/src/rules/ has the rules, as plain functions. Begin with outline.stet and witnesses.stet, which have the main claims. routes.stet finds the nearest source on each route, and independence.stet searches for the tally. The longer lemmas are in its proofs/ folder, and drawn.tests draws outlines for the models.
 - site/src/desk.stet has the state, site/src/unreadable.stet keeps track of damaged work, and site/src/views/ draws them.
 - saved/ records the types that are saved, and proofs/found/ the proofs that took a long search.
 
-It uses Stet's look, icons, tree_view, undo, uploads, dialog, menus, toasts, tooltips, combobox and shortcuts. These were left:
+It uses Stet's look, icons, tree_view, undo, uploads, dialog, menus, toasts, tooltips, combobox with its MultiSelect, and shortcuts. These were left:
 
 - data_table, since the rows here are a tree and a chart on one axis, and the findings are short sentences.
 - sortable, since sources are nested and not put in order.

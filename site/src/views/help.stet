@@ -27,7 +27,7 @@ pub view HelpButton() {
         <dd>"A move, a link or a date that would make it so is refused."</dd>
         <dt>"Doubt removes only what passes through"</dt>
         <dd>
-          "A doubted source stops being a witness, and its copies don't take its place. What they added about other owners still stands. A claim that was taken from several sources is in doubt only if it's in doubt in them all."
+          "A doubted source stops being a witness, and its copies don't take its place. What they added about other owners still stands. A claim that was taken from several sources inherits doubt only if it's in doubt in them all."
         </dd>
         <dt>"Supported doesn't mean true"</dt>
         <dd>
