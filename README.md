@@ -9,6 +9,10 @@ It's written in Stet, and runs in the browser with no server. Stet's pages are e
     stet prove          # proves the claims
     stet release        # writes the site to site/dist
 
+## Open question
+
+**Should "Remove only this one" ever make a witness of a copy?** Its ticket keeps every copy, and counts again from what's left. But two catalogs that repeat one letter would then corroborate each other once the letter had gone, and a lone copy would vouch for what it only repeated, even from a doubted source. That breaks "Repeating a claim never adds an independent witness", by which a removal makes no new witness and raises no count. So the rule is kept, and just those removals are refused, with the reason. In the example, they're the dealer's letter and the two sales. Allowing a lone copy to take its source's place would need that rule to be loosened.
+
 ## Using it
 
 It opens on an invented example. Press the **?** beside the dealer's letter, and 21 years of its history go. For your own work, press **New object**.
@@ -130,10 +134,13 @@ Two rules are checked at run time, whenever a value is made or read from a file:
 - Sources are ranked by the years that rest on them alone, plus the years in which another witness disputes them. A doubted source is ranked as if it had been cleared.
 - A year whose only testimony is for one owner, from two or more undoubted copies of which no two are independent, counts toward one shared entry. From the earliest on, each such year joins the first entry for that owner with which it still makes one witness, or else begins another. An entry names the owner and the copies that testify in its years, in the outline's order, and is ranked by those years. On a tie, such entries follow the single sources, in the order of their highest copies.
 - Two sources are in different lines of descent if they share no original. A source is listed under "Possibly a copy", on the page and in the report, if a claim begins in it with exactly the owner and years of any claim in another line. The other source has to be certainly earlier, or higher in the outline where the dates can't tell. Of several, it's the highest that no other is certainly earlier than. The list is in the order of the sources' ranks, and neither doubt nor wording keeps a source off it. Being listed changes no count. An original is offered "Nest it there", and a copy "It relied on that too".
-- Removing a source removes all that descend from it, which would otherwise pass for witnesses. The question counts them all, and names each that's nested under a source that stays. What's nested under a named one goes with it.
-- Sources at one level are in order of date. A title stays readable at any depth, since the rows stop indenting after five levels.
+- A source with no copies is removed without a question. Otherwise "Remove them" takes all that descend from it. The question counts them all, and names each that's nested under a source that stays. What's nested under a named one goes with it.
+- "Remove only this one" takes just that source, with its claims and its note. Each source that relied on it directly then relies on all that it relied on, once each. No other source is lost or changes its title, date, claims, note or doubt, and each descends from just those that it did, less that one.
+- A copy that was nested under it moves to the source that it was nested under. If it was an original, the copy goes under the highest of those that it also relied on, as the outline stood before, or with none becomes an original. A source that had it under "Also relied on" stays where it is.
+- That removal is refused if the source has gone meanwhile, if a copy would become a witness to a claim that it only repeated, or if an owner's tally, or their count in any year, would rise. The message names the owner. A doubted copy is no witness, so it's no cause for a refusal. To remove a source that was entered twice, nest it under its twin first.
+- Sources at one level are in order of date. A title stays readable at any depth, since the rows stop indenting after five levels. From the sixth level on, where rows all have the same indent, each says which source it's under, and wraps both titles to show them whole.
+- However long a title or a name is, it covers no other text and doesn't widen the page, at any width from 360 pixels up. It wraps, except in a field or in any other row of the chart, which cuts it short. A name over a bar stops where the source's next bar begins, and of bars that begin together only the longest is named.
 - "Most worth checking", "Possibly a copy" and "Contradictions" fold after three entries.
-- However long a title or a name is, it covers no other text and doesn't widen the page, at any width from 360 pixels up. It wraps, except in a field or a row of the chart, which cuts it short. A name over a bar stops where the source's next bar begins, and of bars that begin together only the longest is named.
 - Tab reaches the name of each row of the timeline, which then lists that row's years.
 - A file is refused if a source's date hasn't come, by the form's rule, or if the object's title or a source's is blank. The message gives the first such fault. Work that's already saved in the browser opens whatever its dates and titles, and whatever the clock says.
 - An opened file becomes a new object. An Undo or a Redo opens the object that it changes, or names the one that it removes.
