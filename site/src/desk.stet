@@ -11,6 +11,7 @@ import ./rules/dates { DocumentDate }
 import ./rules/example
 import ./rules/leads { leads }
 import ./rules/outline { Outline, Refusal }
+import ./rules/removal { FalseSupport }
 import ./rules/revision { Revision, revised, with_revision }
 import ./rules/scale { Scale }
 import ./rules/shelf { Dossier, Shelf }
@@ -124,10 +125,11 @@ fn change_outline<E>(dossier_id: Int, changed: pure fn(Outline) -> Outline fails
   change_dossier(dossier_id, dossier => Dossier { ..dossier, outline: changed(dossier.outline) })
 }
 
-fn change_or_explain(dossier_id: Int, changed: pure fn(Outline) -> Outline fails Refusal) {
+fn change_or_explain(dossier_id: Int, changed: pure fn(Outline) -> Outline fails Refusal | FalseSupport) {
   change_outline(dossier_id, changed) catch failure {
     message: Text = match failure {
       Refusal(refusal) => changes.explain(refusal)
+      FalseSupport(support) => removal.explain(support)
       ObjectDeleted(_) => deleted_message
     }
 
@@ -199,6 +201,10 @@ pub fn link(id: SourceId, other: SourceId) {
 
 pub fn remove_branch(dossier_id: Int, id: SourceId) {
   change_or_explain(dossier_id, outline => changes.without_branch(outline, id))
+}
+
+pub fn remove_source(dossier_id: Int, id: SourceId) {
+  change_or_explain(dossier_id, outline => removal.without_source(outline, id))
 }
 
 pub fn rename_owner(from: Owner, to: Owner) {

@@ -25,17 +25,18 @@ test "a removal isn't made in another object if its own is deleted while the pag
 }
 
 // Every way to change an object, the press that completes it, and whether that's in a dialog.
-table Deed | last_press: Str                              | has_dialog: Bool {
-  doubt    | "Doubt Our draft for lot 42"                 | false
-  nest     | "Nest it there: Online collectors' database" | false
-  undo     | "Undo"                                       | false
-  redo     | "Redo"                                       | false
-  add      | "Save"                                       | true
-  revise   | "Save"                                       | true
-  remove   | "Remove them"                                | true
-  merge    | "Merge"                                      | true
-  rename   | "Save"                                       | true
-  delete   | "Delete"                                     | true
+table Deed   | last_press: Str                              | has_dialog: Bool {
+  doubt      | "Doubt Our draft for lot 42"                 | false
+  nest       | "Nest it there: Online collectors' database" | false
+  undo       | "Undo"                                       | false
+  redo       | "Redo"                                       | false
+  add        | "Save"                                       | true
+  revise     | "Save"                                       | true
+  remove     | "Remove them"                                | true
+  remove_one | "Remove only this one"                       | true
+  merge      | "Merge"                                      | true
+  rename     | "Save"                                       | true
+  delete     | "Delete"                                     | true
 }
 
 // Does all but the last press.
@@ -54,6 +55,7 @@ fn begin(tab: BrowserTab, deed: Deed) {
       tab.click(row("Harcourt & Vane sale"))
       tab.click("Remove")
     }
+    :remove_one => for press in [row("Gods and Water exhibition"), "Remove"] { tab.click(press) }
     :merge => {
       tab.click("Rename or merge Geneva collector")
       tab.type("Name", "Lindqvist Foundation")

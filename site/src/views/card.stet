@@ -1,46 +1,12 @@
 // The source that's selected: what it says, where it got that, and what can be done with it.
 import icons { Icon }
-import widgets/dialog
 import ../desk
-import ../rules/changes
 import ../rules/source { Source }
 import ../rules/tellings { Telling }
 import ./editor
 import ./link { SourceLinks }
+import ./removal
 import ./trails { Badges }
-
-fn removal_detail(elsewhere: [Source]) -> Text {
-  why = "Left behind, a copy would pass for a witness."
-  if elsewhere.is_empty() { return "{why} To keep one, move it elsewhere first." }
-
-  titles = elsewhere.map(source => "“{source.title}”").join(" and ")
-  where_they_are = if elsewhere.size == 1 {
-    "is nested elsewhere, and all that's under it"
-  } else {
-    "are nested elsewhere, and all that's under them"
-  }
-
-  "That includes {titles}, which {where_they_are}. {why} To keep one, change what it relied on first."
-}
-
-action remove(source: Source) {
-  skip if running
-
-  // Another object may be showing by the time that the question is answered.
-  dossier_id = copy desk.shown_id
-  copies = changes.branch(desk.outline, source.id).size - 1
-  if copies > 0 {
-    is_sure = await dialog.confirm(
-      "Remove “{source.title}” and its {copies.with_noun("copy", "copies")}?",
-      detail: removal_detail(changes.nested_elsewhere(desk.outline, source.id)),
-      accept: "Remove them",
-      is_destructive: true,
-    )
-    if not is_sure { return }
-  }
-
-  desk.remove_branch(dossier_id, source.id)
-}
 
 pub view SourceCard(source: Source) {
   live told = desk.told.filter(telling => telling.source == source.id)
@@ -77,7 +43,7 @@ pub view SourceCard(source: Source) {
         class="ghost icon small end"
         aria-label="Remove"
         data-tip="Remove"
-        on.click={remove(source)}
+        on.click={removal.remove(source)}
       >
         <Icon name={icons.trash_2}/>
       </button>
