@@ -1,6 +1,7 @@
 import test_tabs { BrowserTab, css, open_tab }
-import ../reading { figures, letter, open_with, row, titles_at }
+import ../reading { figures, letter, open_with, reported, row, titles_at, type_source }
 import ../rules/samples { document, held }
+import ../rules/source { SourceId, Tenure }
 
 with test_tabs
 
@@ -94,4 +95,139 @@ test "a catalog that was entered twice can go once it's nested under its twin" {
   remove_only(tab, "Catalog again")
   expect titles_at(tab, 1) == ["Catalog"] and titles_at(tab, 2) == ["Sale"]
   expect figures(tab) == [19, 19, 0, 0]
+}
+
+fn open_chain() -> BrowserTab {
+  baron = held("Baron", 1945, 1968)
+  draft = document(4, "2020", [baron], under: 3, is_doubted: true, title: "Draft")
+  open_with([
+    document(1, "1974", [held("Baron", 1950, 1968)], title: "Letter"),
+    document(2, "1990", [baron, held("Cole", 1985, 1990)], under: 1, title: "Catalog"),
+    document(3, "2000", [baron], under: 2, title: "Sale"),
+    Source { ..draft, note: "Ask the consignor." },
+  ])
+}
+
+fn expect_chain_without_catalog(tab: BrowserTab) {
+  expect [1, 2, 3].map(level => titles_at(tab, level).join(", ")) == ["Letter", "Sale", "Draft"]
+  expect figures(tab) == [24, 19, 0, 0] and tab.texts(css(".lane .owner")) == ["Baron"]
+  tab.click(row("Sale"))
+  expect tab.texts(css(".source-card li"))
+    == ["Baron, 1945–1968 Goes back to Letter adds 1945–1949"]
+  tab.click(row("Draft"))
+  expect tab.texts(css(".source-card .note")) == ["Ask the consignor."]
+  expect tab.texts(css(".doubted .title")) == ["Draft"]
+}
+
+test "the copies keep their doubt and their notes, and the removal is saved" {
+  tab = open_chain()
+  expect figures(tab) == [30, 25, 0, 0]
+  ask_about(tab, "Catalog")
+  tab.click("Remove them")
+  expect tab.texts(css(".source .title")) == ["Letter"]
+  tab.click("Undo")
+
+  remove_only(tab, "Catalog")
+  expect_chain_without_catalog(tab)
+  tab.reload()
+  expect_chain_without_catalog(tab)
+}
+
+fn both_claims() -> List<Tenure> { [held("Baron", 1950, 1968), held("Marsh", 1975, 1985)] }
+
+fn open_with_letter_and_invoice(others: List<Source>) -> BrowserTab {
+  open_with(
+    others + [
+      document(1, "1974", [both_claims()[0]], title: "Letter"),
+      document(2, "1985", [both_claims()[1]], title: "Invoice"),
+    ]
+  )
+}
+
+test "a copy relies on all that its source did, once each" {
+  also: List<SourceId> = if each(false, true) { [1, 2] } else { [] }
+  tab = open_with_letter_and_invoice([
+    document(3, "1990", both_claims(), under: 1, also: [2], title: "Catalog"),
+    document(4, "2000", both_claims(), under: 3, also: also, title: "Sale"),
+  ])
+  expect figures(tab) == [30, 30, 0, 0]
+  remove_only(tab, "Catalog")
+  expect figures(tab) == [30, 30, 0, 0]
+  expect reported(tab, "Relied on several")
+    == ["- Sale (2000) relied on Letter (1974) and Invoice (1985)"]
+}
+
+test "so does one that's nested elsewhere, and it stays there" {
+  tab = open_with_letter_and_invoice([
+    document(3, "1990", both_claims(), under: 1, also: [2], title: "Catalog"),
+    document(4, "2000", both_claims(), under: 5, also: [3], title: "Sale"),
+    document(5, "1980", title: "Register"),
+  ])
+  expect figures(tab) == [30, 30, 0, 0]
+  remove_only(tab, "Catalog")
+  expect tab.texts(css(".source .title")) == ["Letter", "Register", "Sale", "Invoice"]
+  expect figures(tab) == [30, 30, 0, 0]
+  expect reported(tab, "Relied on several")
+    == ["- Sale (2000) relied on Register (1980) and Letter (1974) and Invoice (1985)"]
+}
+
+fn photograph() -> Source {
+  document(9, "1942", [held("Caruso", 1940, 1942)], title: "Photograph")
+}
+
+test "an original's copy goes under the highest that it also relied on" {
+  tab = open_with_letter_and_invoice([
+    photograph(),
+    document(3, "1990", both_claims(), under: 9, also: [2, 1], title: "Catalog"),
+  ])
+  expect figures(tab) == [33, 33, 0, 0]
+  remove_only(tab, "Photograph")
+  expect tab.texts(css(".source .title")) == ["Letter", "Catalog", "Invoice"]
+  expect figures(tab) == [30, 30, 0, 0]
+  expect reported(tab, "Relied on several")
+    == ["- Catalog (1990) relied on Letter (1974) and Invoice (1985)"]
+}
+
+test "with none, it's an original" {
+  catalog = document(3, "1990", [held("Cole", 1985, 1990)], under: 9, title: "Catalog")
+  tab = open_with([photograph(), catalog])
+  expect figures(tab) == [9, 9, 0, 0]
+  remove_only(tab, "Photograph")
+  expect titles_at(tab, 1) == ["Catalog"] and figures(tab) == [6, 6, 0, 0]
+}
+
+// Another tab adds a copy of Catalog, with one claim.
+fn add_review_elsewhere(owner: Str, from: Str, to: Str) {
+  other = open_tab("/")
+  type_source(other, "Review", "2005", owner, from, to)
+  other.type("Relied on", "Catalog (1990)")
+  other.click("Save")
+}
+
+test "a copy that another tab adds while the page asks is kept too" {
+  tab = open_chain()
+  ask_about(tab, "Catalog")
+  add_review_elsewhere("Baron", "1950", "1968")
+  tab.click("Remove only this one")
+  expect titles_at(tab, 1) == ["Letter"] and titles_at(tab, 2) == ["Sale", "Review"]
+}
+
+test "and if it would pass for a witness, the removal is refused" {
+  tab = open_chain()
+  ask_about(tab, "Catalog")
+  add_review_elsewhere("Cole", "1985", "1990")
+  tab.click("Remove only this one")
+  expect tab.has_text(css(".toast"), "“Review” only repeats its claim about Cole")
+  expect titles_at(tab, 2) == ["Catalog"]
+}
+
+test "the page says so if another tab has removed the source meanwhile" {
+  (tab, other) = (open_chain(), open_tab("/"))
+  ask_about(tab, "Catalog")
+  ask_about(other, "Catalog")
+  other.click(each("Remove them", "Remove only this one"))
+  theirs = other.stored(:local, "shelf")
+  tab.click("Remove only this one")
+  expect tab.has_text(css(".toast"), "That source is no longer in the outline.")
+  expect tab.stored(:local, "shelf") == theirs and tab.is_disabled("Undo")
 }
