@@ -203,3 +203,91 @@ test "the line that says a source also relied on others is clear of the names ov
   expect boxes.size == 3
   expect_apart(boxes)
 }
+
+// 75 characters, of which only the last tells one source from another.
+fn numbered(id: Int) -> Text { "{sale[..73]}S{id}" }
+
+fn expect_buttons_in_sight(tab: BrowserTab, width: Int, height: Int) {
+  window = BoundingBox { x: 0.0, y: 0.0, width: F64(width), height: F64(height) }
+  (buttons, frame) = (tab.bounding_boxes(css("dialog button")), tab.bounding_box(css("dialog")))
+  expect buttons.size == 3
+    and buttons.all(box => is_inside(box, frame))
+    and is_inside(frame, window)
+  expect_apart(buttons)
+  expect_nothing_spills(tab, width)
+}
+
+test "a deep row shows its own long title and its parent's, before and after that's removed" {
+  tab = open_with(
+    List.filled_by(
+      8,
+      at => document(
+        at + 1,
+        "{1971 + at}",
+        [held("Baron", 1950, 1968)],
+        under: if at == 0 { none } else { min(at, 6) },
+        title: numbered(at + 1),
+      ),
+    )
+  )
+  width = each(1360, 390)
+  tab.resize(width, 1600)
+  expect tab.texts(css("[aria-level='7'] .words"))
+    == [7, 8].map(id => "{numbered(id)} under {numbered(6)}")
+
+  parts = css(".deep :is(.title, .under)")
+  expect not tab.overflows_horizontally(parts)
+  expect_apart(tab.bounding_boxes(css(".deep :is(.title, .under, .doubt, .bar-name)")))
+  expect_apart(tab.bounding_boxes(css(".deep :is(.title, .under, .doubt, .telling)")))
+  rows = tab.bounding_boxes(css("[role=treeitem]:has(.deep)"))
+  for at, box in tab.bounding_boxes(parts) { expect is_inside(box, rows[at / 2]) }
+  expect_nothing_spills(tab, width)
+
+  tab.click(css(".source .title", text: numbered(6)))
+  tab.resize(width, 700)
+  tab.click("Remove")
+  expect_buttons_in_sight(tab, width, 700)
+  tab.click("Remove only this one")
+  tab.resize(width, 1600)
+  expect tab.texts(css("[aria-level='6'] .words"))
+    == [7, 8].map(id => "{numbered(id)} under {numbered(5)}")
+  expect not tab.overflows_horizontally(parts)
+  expect_nothing_spills(tab, width)
+}
+
+test "rows that have grown can still be reached by the keys, and dragged" {
+  tab = open_with(
+    List.filled_by(
+      60,
+      id => document(
+        id,
+        "{1950 + id}",
+        under: if id == 0 { none } else { id - 1 },
+        title: numbered(id),
+      ),
+    )
+  )
+  tab.resize(1360, 800)
+  tab.click(css("[aria-level='1'] .title"))
+  tab.press("end")
+  wait(1s)
+  last = css("[aria-level='60'] .title")
+  expect is_inside(tab.bounding_box(last), BoundingBox {
+    x: 0.0,
+    y: 0.0,
+    width: 1360.0,
+    height: 800.0,
+  })
+
+  tab.drag(last, css("[aria-level='57'] .title"))
+  expect tab.texts(css(".source .words")).last() == "{numbered(59)} under {numbered(56)}"
+}
+
+test "the question's buttons stay in sight, however many titles it quotes" {
+  copies = List.filled_by(20, at => document(at + 2, "1990", under: 1, also: [0], title: sale))
+  tab = open_with(copies + [document(0, "1970"), document(1, "1971")])
+  tab.click(css(".source .title", text: "Source 0"))
+  tab.click("Remove")
+  tab.resize(360, 600)
+  expect_buttons_in_sight(tab, 360, 600)
+}

@@ -33,7 +33,13 @@
 .year { font-size: 0.75rem; font-variant-numeric: tabular-nums; color: var(--muted-foreground) }
 .words { display: grid; flex: 1; grid-template-columns: minmax(0, 1fr); line-height: 1.25 }
 .title, .also { overflow: hidden; text-overflow: ellipsis; white-space: nowrap }
-.also { font-size: 0.68rem; line-height: 1.15; color: var(--primary-text) }
+.also, .under { font-size: 0.68rem; line-height: 1.15; color: var(--primary-text) }
+.under { color: var(--muted-foreground) }
+
+/* The deepest rows have the least room, and two titles to show, so they grow to fit. */
+.sources :global(.tree-row):has(.deep) { height: auto }
+.deep .words { padding-block: 0.25rem }
+.deep :is(.title, .under) { white-space: normal; overflow-wrap: anywhere }
 .original .title { font-weight: 600 }
 .doubted .title { text-decoration: line-through; color: var(--muted-foreground) }
 .doubt { flex: none; border-radius: 50% }

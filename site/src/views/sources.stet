@@ -13,6 +13,9 @@ import ./editor
 
 const marked_label = "The selected source also relied on this"
 
+// Rows this deep and deeper all have the same indent in sources.css.
+const last_indent = 5
+
 fn source_id(row_id: Str) -> SourceId { row_id.to_int() else panic("a row's id is its source's") }
 
 pub view Sources() {
@@ -48,7 +51,9 @@ pub view Sources() {
     on.move={desk.nest(source_id(value.id), value.parent.map(id => source_id(id)))}
   >
     view text(row) {
-      if desk.outline.find(source_id(row.id)) is some(source) { <SourceRow source={source}/> }
+      if desk.outline.find(source_id(row.id)) is some(source) {
+        <SourceRow source={source} is_deep={row.depth >= last_indent}/>
+      }
     }
   </movable.Movable>
   <ul class="legend" aria-label="Key to the sources">
@@ -74,7 +79,7 @@ pub view NoSources() {
   </div>
 }
 
-view SourceRow(source: Source) {
+view SourceRow(source: Source, is_deep: Bool) {
   live others = source.others().size
   live is_marked = desk.also_relied_on.has(source.id)
 
@@ -83,11 +88,15 @@ view SourceRow(source: Source) {
     class.original={source.relied_on is none}
     class.doubted={source.is_doubted}
     class.marked={@is_marked}
+    class.deep={is_deep}
   >
     <span class="about">
       <span class="year">"{source.date.year} "</span>
       <span class="words">
         <span class="title" title={source.title}>{source.title}</span>
+        if is_deep and source.relied_on is some(id) and desk.outline.find(id) is some(parent) {
+          <small class="under">" under {parent.title}"</small>
+        }
         if @others > 0 {
           <small class="also">" also relied on {@others.with_noun("other", "others")}"</small>
         }

@@ -133,3 +133,19 @@ test "a row says that its source also relied on others, and selecting it marks t
   tab.click("Close")
   expect tab.count(css(".marked")) == 0
 }
+
+test "a row that's too deep to indent says what it's under" {
+  var sources = [document(1, "1971", title: "S1")].list()
+  for id in 2..=7 {
+    sources.push(document(id, "{1970 + id}", under: id - 1, title: "S{id}"))
+  }
+
+  tab = open_with(sources + [document(8, "1978", under: 6, also: [2], title: "S8")])
+  tab.resize(1360, 1000)
+  expect tab.texts(css(".source .words"))[4..]
+    == ["S5", "S6 under S5", "S7 under S6", "S8 under S6 also relied on 1 other"]
+
+  tab.drag(row("S7"), row("S4"))
+  expect tab.texts(css(".source .words"))[5..]
+    == ["S6 under S5", "S8 under S6 also relied on 1 other", "S7"]
+}
