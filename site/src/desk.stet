@@ -125,7 +125,10 @@ fn change_outline<E>(dossier_id: Int, changed: pure fn(Outline) -> Outline fails
   change_dossier(dossier_id, dossier => Dossier { ..dossier, outline: changed(dossier.outline) })
 }
 
-fn change_or_explain(dossier_id: Int, changed: pure fn(Outline) -> Outline fails Refusal | FalseSupport) {
+fn change_or_explain(
+  dossier_id: Int,
+  changed: pure fn(Outline) -> Outline fails Refusal | FalseSupport,
+) {
   change_outline(dossier_id, changed) catch failure {
     message: Text = match failure {
       Refusal(refusal) => changes.explain(refusal)

@@ -140,6 +140,10 @@ pub fn Outline.sources(self) -> List<Source> {
 
 // What a source relied on: first the one that it's nested under, then the rest from the top down.
 pub fn Outline.relied_on_by(self, id: SourceId) -> List<SourceId> {
+  claim if @find(id) is some(source) {
+    every other: SourceId { result.has(other) == source.relies_on(other) }
+  }
+
   entry = @entries[@position_of(id) else return []]
   entry.parents
     .sorted_by(at => (entry.source.relied_on != @entries[at].source.id, @entries[at].row))

@@ -83,7 +83,7 @@ pub spec fn most_in_year(all: [Testimony], owner: Owner, year: Int) -> Int {
   most(originals_for(all, owner, year))
 }
 
-spec fn originals_for(all: [Testimony], owner: Owner, year: Int) -> [Originals] {
+pub spec fn originals_for(all: [Testimony], owner: Owner, year: Int) -> [Originals] {
   claim every ids: Originals {
     result.has(ids) == any given in all { given.covers(owner, year) and given.originals == ids }
   }
@@ -130,7 +130,7 @@ pub fn tally_witnesses(all: [Testimony], owner: Owner) -> Int {
 
 pub spec fn most_ever(all: [Testimony], owner: Owner) -> Int { most(originals_ever(all, owner)) }
 
-spec fn originals_ever(all: [Testimony], owner: Owner) -> [Originals] {
+pub spec fn originals_ever(all: [Testimony], owner: Owner) -> [Originals] {
   claim every ids: Originals {
     result.has(ids) == any given in all { given.is_for(owner) and given.originals == ids }
   }

@@ -65,7 +65,12 @@ pub proof fn removing_adds_no_support(before: Outline, id: SourceId, owner: Owne
 }
 
 // No source has become a witness to anything, and the owner has no more independent ones.
-spec fn has_no_more_support(was: [Testimony], now: [Testimony], owner: Owner, year: Int) -> Bool {
+pub spec fn has_no_more_support(
+  was: [Testimony],
+  now: [Testimony],
+  owner: Owner,
+  year: Int,
+) -> Bool {
   (every given in now {
     any earlier in was {
       earlier.witness == given.witness and earlier.tenure == given.tenure
@@ -106,7 +111,7 @@ spec fn top_of(outline: Outline, id: SourceId) -> SourceId {
   outline.entries[at].originals[0]
 }
 
-spec fn has_above(outline: Outline, at: Size, id: SourceId) -> Bool {
+pub spec fn has_above(outline: Outline, at: Size, id: SourceId) -> Bool {
   at < outline.entries.size
     and any up in outline.entries[at].above { outline.entries[up].source.id == id }
 }
