@@ -75,8 +75,6 @@ proof fn loses_no_ancestor(
   require other != removed.id and has_above(before, was_at, other)
   claim has_above(after, now_at, other)
 
-  prove is_relinked(before.entries[was_at].source, after.entries[now_at].source, removed)
-
   if parent_toward(before, was_at, other) is some(parent)
       and (if before.entries[parent].source.id == removed.id {
         parent_toward(before, parent, other)
@@ -117,7 +115,6 @@ proof fn gains_no_ancestor(
     } else if before.entries[was_at].parents.first_where(
       up => before.entries[up].source.id == removed.id
     ) is some(gone) {
-      has_its_parent_above(before, gone, id)
       inherits_ancestor(before, was_at, gone, id)
     }
 
@@ -126,7 +123,6 @@ proof fn gains_no_ancestor(
           is some(through)
         and id != other {
       gains_no_ancestor(before, after, removed, through, parent, other)
-      inherits_ancestor(before, was_at, through, other)
     }
   }
 }

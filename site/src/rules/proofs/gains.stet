@@ -16,19 +16,10 @@ proof fn has_nothing_new(owner: Owner, was: [Testimony], now: [Testimony]) {
   }
 }
 
+// Two spellings of one owner have the same counts.
 proof fn counts_by_key(owner: Owner, same: Owner, was: [Testimony], now: [Testimony]) {
   require same.key == owner.key and not has_more(same, was, now)
   claim not has_more(owner, was, now)
-
-  is_part(originals_ever(now, owner), originals_ever(now, same))
-  is_part(originals_ever(was, same), originals_ever(was, owner))
-  prove every year: Int {
-    most_in_year(now, owner, year) <= most_in_year(was, owner, year)
-  } by {
-    is_part(originals_for(now, owner, year), originals_for(now, same, year))
-    is_part(originals_for(was, same, year), originals_for(was, owner, year))
-    prove most_in_year(now, same, year) <= most_in_year(was, same, year)
-  }
 }
 
 spec fn has_all_turns(years: [Int], owner: Owner, all: [Testimony]) -> Bool {
@@ -54,9 +45,6 @@ proof fn rises_at_a_turn(
 
   if years.filter(turn => turn <= year).max() is some(last) {
     prove years.has(last) and last <= year and every turn in years { turn <= last or turn > year }
-    prove every given in now {
-      if given.covers(owner, year) { given.covers(owner, last) }
-    }
 
     prove every given in was {
       if given.covers(owner, last) { given.covers(owner, year) }
@@ -65,7 +53,6 @@ proof fn rises_at_a_turn(
     is_part(originals_for(now, owner, year), originals_for(now, owner, last))
     is_part(originals_for(was, owner, last), originals_for(was, owner, year))
   } else {
-    prove every given in now { not given.covers(owner, year) }
     is_part(originals_for(now, owner, year), originals_for(was, owner, year))
   }
 }
