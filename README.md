@@ -39,7 +39,8 @@ The proofs are about the functions in site/src/rules/, for any outline. They tak
 
 - Proved: the witnesses to an owner are just the undoubted sources that name that owner when nothing above them does. Adding a source which repeats an owner, anywhere in the outline, leaves that owner's count the same, in every year and in the tally under "Where each claim first appears". One original and its copies never make two witnesses.
 - Proved: an owner's count in a year, and their tally, is the most witnesses of which no two share an original. There are that many, and no choice has more. The tally is never below the count in any year, and equals it in a year that all of that owner's testimony covers. It's 0 just when the owner has no witness, and 2 or more just when two of them share no original.
-- Proved: saying that a source also relied on others, nesting an original under another source, or removing a source, makes no source a witness to anything new, and raises no owner's count or tally. Moving a copy out from under its source, or taking a link out, can, as it should.
+- Proved: saying that a source also relied on others, nesting an original under another source, or removing a source with its copies, makes no source a witness to anything new, and raises no owner's count or tally. Moving a copy out from under its source, or taking a link out, can, as it should.
+- Checked on every call: that "Remove only this one" makes no new witness and raises no count or tally either. It's refused if it would. Proved: that check passes just when there's no such gain, for any owner in any year.
 - Only tested: matching owners by their names, on names that are drawn in any case, spacing and apostrophes, and with each invisible character.
 
 **Which of its sources a copy is nested under changes no count.**
@@ -55,11 +56,13 @@ The proofs are about the functions in site/src/rules/, for any outline. They tak
 **A source can't descend from a later one.**
 
 - Proved: no outline can have a source below a later one, by any route and at any distance, or below itself. Nor can it have a link to a source that isn't there, or an original that also relied on another. That covers dragging, editing and opening a file. Adding one source to the end of an outline is refused only for one of those reasons, or for a repeated id.
-- Only tested: that a move, a link or an edit is refused only if it breaks a rule, and that a removal or a merge never is. Each of those builds the whole outline again, in an order that isn't proved.
+- Only tested: that a move, a link or an edit is refused only if it breaks a rule, that "Remove them" or a merge never is, and that "Remove only this one" is refused only for the reasons under Smaller rules. Each of those builds the whole outline again, in an order that isn't proved.
 
 **A change loses nothing else.**
 
-- Proved, of a change that's accepted: a move changes only where that source is nested, and it keeps all that it also relied on. Under one of those, it keeps its old parent too. "It relied on that too" adds just that link, and an edit changes only that source. A removal takes just the source and all that descend from it. A merge changes only the two owners' names. Every other source keeps its claims, its doubt and what it relied on, and none appears. Putting an object on the shelf leaves the others as they were.
+- Proved, of a change that's accepted: a move changes only where that source is nested, and it keeps all that it also relied on. Under one of those, it keeps its old parent too. "It relied on that too" adds just that link, and an edit changes only that source. "Remove them" takes just the source and all that descend from it. A merge changes only the two owners' names. Every other source keeps its claims, its doubt and what it relied on, and none appears. Putting an object on the shelf leaves the others as they were.
+- Proved, of a "Remove only this one" that's accepted: that source goes, no other does, and none appears. Each keeps its title, kind, date, claims, note and doubt, and descends from just those that it did, less that one. One that relied on it directly relies on what it relied on in its place, and the rest don't change at all. A copy that was nested under it is under its parent, if it had one, and no other is nested anew.
+- Only tested: that an original's copy goes under the highest that it also relied on, and that each link is kept just once.
 - Proved, of an edit that's saved to a source that's still there: what was changed in the form is kept, and so is the source's doubt. What another tab changed in it meanwhile is kept too, unless the person has been warned. A source that was removed doesn't come back without a warning.
 - Only tested: which sources the question before a removal names, that the form warns only when it has to, and that the form, a file and the browser's storage give back what was put in. Each kind of change is also tested against another tab's save and deletion, to see that it's made to the newest work and in its own object.
 
@@ -137,7 +140,7 @@ Two rules are checked at run time, whenever a value is made or read from a file:
 - A source with no copies is removed without a question. Otherwise "Remove them" takes all that descend from it. The question counts them all, and names each that's nested under a source that stays. What's nested under a named one goes with it.
 - "Remove only this one" takes just that source, with its claims and its note. Each source that relied on it directly then relies on all that it relied on, once each. No other source is lost or changes its title, date, claims, note or doubt, and each descends from just those that it did, less that one.
 - A copy that was nested under it moves to the source that it was nested under. If it was an original, the copy goes under the highest of those that it also relied on, as the outline stood before, or with none becomes an original. A source that had it under "Also relied on" stays where it is.
-- That removal is refused if the source has gone meanwhile, if a copy would become a witness to a claim that it only repeated, or if an owner's tally, or their count in any year, would rise. The message names the owner. A doubted copy is no witness, so it's no cause for a refusal. To remove a source that was entered twice, nest it under its twin first.
+- That removal is refused if the source has gone meanwhile, if a copy would become a witness to a claim that it only repeated, or if an owner's tally, or their count in any year, would rise. The message names the owner. A doubted copy is no witness, so it's no cause for a refusal, though it can become one if its doubt is cleared afterward. To remove a source that was entered twice, nest it under its twin first.
 - Sources at one level are in order of date. A title stays readable at any depth, since the rows stop indenting after five levels. From the sixth level on, where rows all have the same indent, each says which source it's under, and wraps both titles to show them whole.
 - However long a title or a name is, it covers no other text and doesn't widen the page, at any width from 360 pixels up. It wraps, except in a field or in any other row of the chart, which cuts it short. A name over a bar stops where the source's next bar begins, and of bars that begin together only the longest is named.
 - "Most worth checking", "Possibly a copy" and "Contradictions" fold after three entries.
@@ -150,7 +153,7 @@ Two rules are checked at run time, whenever a value is made or read from a file:
 
 ## The code
 
-- site/src/rules/ has the rules, as plain functions. Begin with outline.stet and witnesses.stet, which have the main claims. routes.stet finds the nearest source on each route, and independence.stet searches for the tally. The longer lemmas are in its proofs/ folder, and drawn.tests draws outlines for the models.
+- site/src/rules/ has the rules, as plain functions. Begin with outline.stet and witnesses.stet, which have the main claims. routes.stet finds the nearest source on each route, independence.stet searches for the tally, and removal.stet takes out one source and keeps its copies. The longer lemmas are in its proofs/ folder, and drawn.tests draws outlines for the models.
 - site/src/desk.stet has the state, site/src/unreadable.stet keeps track of damaged work, and site/src/views/ draws them.
 - saved/ records the types that are saved, and proofs/found/ the proofs that took a long search.
 
