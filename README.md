@@ -33,24 +33,26 @@ Below the outline, each claim is followed from where it first appears through ea
 
 ## The rules, and what's proved
 
-The proofs are about the functions in site/src/rules/, for any outline. They take owners as already matched by name, and say nothing of a call that panics or runs out of memory. That the page calls those functions, and shows and saves their answers, is only tested.
+The proofs are about the functions in site/src/rules/, for any outline. They take owners as already matched by name, and say nothing of a call that panics or runs out of memory. What's proved of a change is what it does if it's accepted. That the page gives those functions what was typed or pressed, and shows and saves their answers, is only tested. REVIEWS.md has two known bugs there.
+
+Below, a *link* says that one source relied on another, and *testimony* is what a witness claims. An owner's *count* is their number of independent witnesses in one year, and their *tally* is the number whichever years they speak for. Two owners are *seller and buyer* if one's last year is the other's first.
 
 **Repeating a claim never adds an independent witness.**
 
-- Proved: the witnesses to an owner are just the undoubted sources that name that owner when nothing above them does. Adding a source which repeats an owner, anywhere in the outline, leaves that owner's count the same, in every year and in the tally under "Where each claim first appears". One original and its copies never make two witnesses.
-- Proved: an owner's count in a year, and their tally, is the most witnesses of which no two share an original. There are that many, and no choice has more. The tally is never below the count in any year, and equals it in a year that all of that owner's testimony covers. It's 0 just when the owner has no witness, and 2 or more just when two of them share no original.
-- Proved: saying that a source also relied on others, nesting an original under another source, or removing a source with its copies, makes no source a witness to anything new, and raises no owner's count or tally. Moving a copy out from under its source, or taking a link out, can, as it should.
-- Checked on every call: that "Remove only this one" makes no new witness and raises no count or tally either. It's refused if it would. Proved: that check passes just when there's no such gain, for any owner in any year.
+- Proved: the witnesses to an owner are just the undoubted sources that name that owner when nothing above them does. Adding a source which repeats an owner, anywhere in the outline, changes neither that owner's tally nor their count in any year. One original and its copies never make two witnesses.
+- Proved: an owner's count in a year, and their tally, is the most witnesses of which no two share an original. The tally is never below the count in any year, and equals it in a year that all of that owner's testimony covers. It's 0 just when the owner has no witness, and 2 or more just when two of them share no original.
+- Proved: adding a link, nesting an original under another source, or removing a source with its copies makes no new witness, and raises no count or tally. Other changes can, with no warning: moving a copy out from under its source, taking a link out, or taking a claim out of a source that was copied.
+- Checked on every call: "Remove only this one" is refused if it would make a new witness, or raise a count or a tally. That check is proved exact, but it leaves out doubted copies. If their doubt is cleared afterward, they can be witnesses to what they only repeated, and can corroborate each other.
 - Only tested: matching owners by their names, on names that are drawn in any case, spacing and apostrophes, and with each invisible character.
 
 **Which of its sources a copy is nested under changes no count.**
 
-- Proved, of such a move that's accepted: the timeline has the same years and the same four totals, no year of the strip or of an owner's lane changes its standing, and each owner's count and tally stay the same.
-- Only tested: that it's always accepted, and that the form's "Relied on" does as a drag does.
+- Proved, when a copy is moved under another source that it already relied on: the timeline has the same years and the same four totals, no year of the strip or of an owner's lane changes its standing, and each owner's count and tally stay the same.
+- Only tested: that such a move is always accepted.
 
 **Earlier work opens with the same counts.**
 
-- Proved: where each witness has one original, the count is the number of their originals, as it always was.
+- Proved: where each witness has one original, the count is the number of different originals, as it was before a source could rely on several.
 - Only tested: that work with no links reads as it did, and the rest of its findings.
 
 **A source can't descend from a later one.**
@@ -60,11 +62,14 @@ The proofs are about the functions in site/src/rules/, for any outline. They tak
 
 **A change loses nothing else.**
 
-- Proved, of a change that's accepted: a move changes only where that source is nested, and it keeps all that it also relied on. Under one of those, it keeps its old parent too. "It relied on that too" adds just that link, and an edit changes only that source. "Remove them" takes just the source and all that descend from it. A merge changes only the two owners' names. Every other source keeps its claims, its doubt and what it relied on, and none appears. Putting an object on the shelf leaves the others as they were.
-- Proved, of a "Remove only this one" that's accepted: that source goes, no other does, and none appears. Each keeps its title, kind, date, claims, note and doubt, and descends from just those that it did, less that one. One that relied on it directly relies on what it relied on in its place, and the rest don't change at all. A copy that was nested under it is under its parent, if it had one, and no other is nested anew.
-- Only tested: that an original's copy goes under the highest that it also relied on, and that each link is kept just once.
-- Proved, of an edit that's saved to a source that's still there: what was changed in the form is kept, and so is the source's doubt. What another tab changed in it meanwhile is kept too, unless the person has been warned. A source that was removed doesn't come back without a warning.
-- Only tested: which sources the question before a removal names, that the form warns only when it has to, and that the form, a file and the browser's storage give back what was put in. Each kind of change is also tested against another tab's save and deletion, to see that it's made to the newest work and in its own object.
+- Proved: a drag changes only where that source is nested, and keeps all that it also relied on. Dragged under one of those, it keeps a link to its old parent. "It relied on that too" adds just that link. A merge changes only the two owners' names. None of these changes anything else, or adds a source. Saving one object leaves the others as they were.
+- Only tested: that "Relied on" in the form does as a drag does, when it's picked in one step. With the arrow keys, it can lose a link.
+- Proved: "Remove them" takes just the source and all that descend from it at the time of the press.
+- Only tested: which sources its question counts and names. It misses those that another tab adds meanwhile.
+- Proved: "Remove only this one" takes that source and no other, and adds none. Each that's left keeps its title, kind, date, claims, note and doubt, and descends from just those that it did, less the removed one. Its direct copies take over its links, and no other source changes. Only those that were nested under it move, and they go under its parent if it had one.
+- Only tested: that a removed original's copy goes under the highest source that it also relied on, and that each link is kept just once.
+- Proved: saving an edit keeps what was changed in the form, and the source's doubt. It keeps what another tab changed in that source meanwhile, unless the person has been warned. A source that was removed doesn't come back without a warning.
+- Only tested: that saving an edit leaves the other sources alone, though that's proved of the step that stores the source. Also, that the form warns only when it has to, and that the form, a file and the browser's storage give back what was put in. Each kind of change is also tested against another tab's save and deletion, to see that it's made to the newest work and in its own object.
 
 **Doubting a source removes only the support that passes through it.**
 
@@ -90,27 +95,28 @@ The proofs are about the functions in site/src/rules/, for any outline. They tak
 
 **A claim "first appears" where nothing is known to be earlier.**
 
-- Proved: a source that begins a claim is called the earliest just when no source that names that owner is certainly earlier. So two of one date both are.
+- Proved: a source that begins a claim is marked "first appears" just when no source that names that owner is certainly earlier. So two of one date can both be.
 - Only tested: which sources are listed as beginning it, and which retellings are followed and counted under each.
 
 **A repetition across two lines of descent is pointed out.**
 
-- Proved: a source is found to be a possible copy just when a claim begins in it with the very owner and years of one in a source that shares no original with it, and that's certainly earlier or, where the dates can't tell, higher. It's matched with the earliest of those, and of equals the highest.
+- Proved: a source is a possible copy just when a claim begins in it that has the very owner and years of a claim in an earlier source, and the two share no original. Where the dates can't tell, the higher in the outline counts as earlier. Of several such sources, it's matched with the earliest, and of equals the highest.
 - Only tested: which of two sources is the higher, and that each one that's found is listed, and just once, on the page and in the report.
 
 **A year with one witness is offered for checking.**
 
-- Proved: a year whose only testimony is for one owner, and makes one witness, counts toward an entry under "Most worth checking" that names the source of that testimony. An entry for several copies has only years in which two or more of them are that only testimony, and just the copies that testify in those years, of which no two are independent. No year is in two such entries, and no two of them together would be one witness.
+- Proved: a year whose only testimony is for one owner, and makes one witness, counts toward an entry under "Most worth checking" that names the source of that testimony.
+- Proved: where several copies make that one witness, their entry has only years that rest on two or more of them and on nothing else. It names just the copies that testify in those years, and no two of those are independent. No year is in two such entries, and no two entries together would be one witness.
 - Only tested: that a year isn't also counted for a single source, which entry it joins when two would do, the order of the entries and of their copies, their words, and the rest of what an entry for one source counts.
 
 **A retelling is blamed for what it changed.**
 
 - Proved: the years that it "adds" are just those that no source above it gave that owner. Unless all its years are new, it's said to drop a wording or a "circa" just when it's surer of some year than the nearest source that gave that year, on every route that has one. A claim that's copied word for word from any source that it relied on has no change noted.
-- Only tested: which wording it's said to have dropped, and the hedges of a claim whose years are all new.
+- Only tested: which wording it's said to have dropped, the hedges of a claim whose years are all new, and the years that its row draws as "added in the retelling". Those are all that it has gained since the claim first appeared.
 
 **A file gets no further than the form would.**
 
-- Proved: a file that can be read is found at fault just when it has a blank title or a source that's certainly later than today, and the fault that's reported is one that it has.
+- Proved: a file that can be read, and keeps the rules above, is refused just when it has a blank title or a source that's certainly later than today. The fault that's reported is one that it has.
 - Only tested: which titles are blank and what day it is, both as in the form, that a refused file adds nothing, and that such work still opens if it's already saved.
 
 All else is only tested. On drawn outlines of up to ten sources, with links and without, slow models that follow each route check the strip, the lanes, the totals, the contradictions, the changes of wording, the trails, the sources most worth checking, the possible copies and every kind of edit. The contradictions are also checked for each way in which two spells, a copy and a rival can meet within four years. The offer of unreadable work is checked against a model in two tabs, for each pair of steps among damage, a change, a reload and a press. The page, its forms, files, saving and drawing have tests with answers worked out by hand. Long titles and names are measured in Chromium, on the page at 15 widths from 360 to 1920 pixels, and in its dialogs, menus and messages at two.
