@@ -38,3 +38,45 @@ Each of these was tried. README.md allows them, but they could hurt a user.
 - Double presses, Undo's keys behind a dialog, repeated Escapes in a form, and 150 random steps.
 - Full storage, in one tab and in two. If another tab saves meanwhile, the first can't save even once there's room, but it keeps its work on the screen and goes on warning.
 - A chain of 120 long titles at 1360 and 390 pixels. With 300 sources of six claims each, a load and a lone removal each took under half a second.
+
+## 2027-01-09, a second review, at 49b09bd
+
+The code is the same as above, so that review's bugs stand. This one looked at dragging, touch, the form's fields, files and printing. It found three more bugs, all seen in Chromium on the released site. The totals are as above.
+
+### Bugs
+
+**3. On a phone, a source that's dropped on the top half of an original's title becomes an original, and a repeat becomes a witness.**
+
+- Input: Letter (1974), Catalog (1990) under it and Sale (2000) under that, each giving Baron 1950–1968. The totals are 19, 19, 0 and 0. At 390 pixels wide, drag Sale with a finger, and let go on the word "Letter", 2 pixels above its middle.
+- Right answer: Sale is under Letter, and the totals don't change. The page says "Drag a source onto the one it relied on", and that's what the same drop does with a mouse at 641 and 1360 pixels.
+- What it did: Sale became an original, and the totals are 19, 19, **19** and 0. There's no message, only a line above Letter's row during the drag. A mouse does the same at 390 and 640 pixels. Where the original has no copies, a drop on the bar of its claim does it too.
+
+**4. Save drops a source that's typed in "Also relied on" but not picked, and a repeat becomes a witness.**
+
+- Input: two originals, Register (1970): Cole 1940–1945, and Letter (1974): Baron 1950–1968. Add Sale (2000) under Register. Type "Letter (1974)" in "Also relied on", and press Tab. Give Baron 1950–1968 as its claim, and Save. The field still reads "Letter (1974)", and looks just like "Relied on" above it.
+- Right answer: the link is saved, with totals of 25, 25, 0 and 0, as when Enter is pressed in place of Tab. Or else the form says that it wasn't taken. README.md says that the form gives back what was put in.
+- What it did: the form closed with no message and no link, and the totals are 25, 25, **19** and 0. The only signs are "This claim starts here" in the form, and Sale under "Possibly a copy" afterward. Pressing Save straight after typing loses the link too.
+- If that text is all that was typed, a reload doesn't ask first, though README.md says that the browser asks "with something typed in a dialog".
+
+**5. A double click on Save replaces another tab's change before the warning can be read.**
+
+- Input: open Letter's form at 1360 pixels, and type the note "mine". In another tab, save the note "theirs" on Letter. Back in the first, double-click the middle of Save. Gaps of 80, 150 and 250 ms were tried.
+- Right answer: the warning stays, and "theirs" is kept until the person has seen it and chosen. README.md says that an edit keeps another tab's change "unless the person has been warned".
+- What it did: the warning showed only between the two clicks. The form closed, and the note is "mine" in both tabs, with no message in either. The other tab's Undo is cleared. This tab's Undo brings "theirs" back until a reload, but nothing says that it's needed. A source that the other tab had removed comes back in the same way.
+
+**Also, like bug 2: the question before an object is deleted goes stale.** Open "Delete this object…" on an empty object, and add a source to it in another tab. The question still reads "Delete “Vase 1” and its 0 sources?", and Delete takes that source too.
+
+### For the owner to decide
+
+- **At full width, too, half of each row doesn't nest.** A drop on a row's top or bottom quarter makes the source that row's sibling, with no message, unless it's the bottom of an open branch. In the example, drag Marlowe's spring sale to 9 pixels above or below the middle of the Lindqvist register's row. It becomes an original, and the totals go from 99, 64, 23 and 4 to 99, 88, 44 and 4. So they do if it's let go on the key under the outline. Rows are in order of date, so a drop between them never reorders. Should a drag that makes an original say so?
+- **An opened file can't be told from the object that it was downloaded from.** Both have the same title in "Objects", and no message says that a second was added. The wrong one could be edited or deleted.
+- **The report leaves out the lot.** The example's has its title, but not "Lot 42". Nor does its "Claims" mark those that are in doubt, as the page does. Their source is listed under "Doubted", at the end.
+- **An object with a very long title wasn't downloaded.** With 300 Latin letters, or 240 characters of Greek, the browser canceled the download, and the page said nothing. That was Chromium on Linux with no window, and one with a window may ask for another name.
+
+### What else was tried, and held
+
+- About 8,000 random clicks, keys and drags in two tabs, with no exception and no unreadable work. In the 81 saves that were checked, the title, "Relied on", claims and note were stored as the form showed them.
+- A tab that was frozen, or that came back by the Back button, after another's change. Moves by the keys, and drops on the findings or the lanes.
+- Thai, Arabic, Persian, German and Turkish locales, and today's date in the first and last time zones. Typing with an input method. Titles, names and notes with half a surrogate pair, a NUL, a direction mark or HTML.
+- Downloads with slashes and quotes in the title, each opened twice at once. A window of 667 by 320. Printing 300 sources, for which every row is drawn.
+- 300 objects of 20 sources, 100 sources that span up to 900 years, and 136 witnesses on every pair of 17 originals: a load or a doubt took half a second at most. With 120 sources that each relied on all before them, it took just over a second.
