@@ -1,6 +1,8 @@
-import test_tabs { BrowserTab, css, open_tab, wait }
+import json
+import test_tabs { BoundingBox, BrowserTab, becomes_true, css, open_tab, wait }
 import ../reading { figures, open_with, row, titles_at }
 import ../rules/samples { document, held }
+import ../rules/shelf { Shelf }
 
 with test_tabs
 
@@ -96,4 +98,119 @@ test "a drop near a row's edge in the example nests the source there, or is refu
   drop(tab, :mouse, register, whole_row(sale), 150.0, 1.0)
   expect tab.has_text(css(".toast"), "can't descend from “{sale}”")
   expect figures(tab) == [99, 64, 23, 4] and tab.is_disabled("Undo")
+}
+
+const arrow_of_branch = "[role=treeitem]:has([title='Source 7']) .tree-arrow"
+
+// Rows of every kind: an original alone, an open branch, a closed one, a last copy, and one that
+// has grown because it's deep. Draft is later than them all, so any can take it.
+fn open_every_kind_of_row(width: Int) -> BrowserTab {
+  baron = held("Baron", 1950, 1968)
+  chain = List.filled_by(
+    6,
+    at => document(at, "{1971 + at}", [baron], under: if at > 0 { at - 1 } else { none }),
+  )
+  tab = open_with(
+    chain + [
+      document(6, "1980"),
+      document(7, "1981", [baron]),
+      document(8, "1982", under: 7),
+      document(9, "1990"),
+      document(10, "1991", under: 9),
+      document(11, "2020", [baron], under: 10, title: "Draft"),
+    ]
+  )
+  tab.resize(width, 1600)
+  tab.click(css(arrow_of_branch))
+  tab
+}
+
+fn parent_of_draft(tab: BrowserTab) -> Text? {
+  shelf = json.decode<Shelf>(tab.stored(:local, "shelf") else panic("nothing is saved"))
+  outline = shelf.dossiers[0].outline
+  outline.find(try outline.find(11)?.relied_on)?.title
+}
+
+fn is_within(x: F64, y: F64, box: BoundingBox) -> Bool {
+  box.x <= x < box.x + box.width and box.y <= y < box.y + box.height
+}
+
+test "wherever it's let go, a source goes under the row that's there and marked, or else stays" {
+  set_time_limit(120s)
+  (width, hand) = each((360, Hand.finger), (640, Hand.mouse), (641, Hand.mouse), (1360, Hand.mouse))
+  tab = open_every_kind_of_row(width)
+  (tree, titles) = (tab.bounding_box(css("[role=tree]")), tab.texts(css(".source .title")))
+  boxes = tab.bounding_boxes(css("[role=treeitem]"))
+  expect titles.size == 11 and not titles.has("Source 8")
+
+  // Each row is tried at a corner, its middle and the far corner, and so is all around the outline.
+  var points =
+    [(-4.0, 20.0), (tree.width + 4.0, 20.0), (99.0, -4.0), (99.0, tree.height + 4.0)].list()
+  for box in boxes {
+    top = box.y - tree.y
+    points.push((1.5, top + 1.5))
+    points.push((box.width / 2.0, top + box.height / 2.0))
+    points.push((box.width - 1.5, top + box.height - 1.5))
+  }
+
+  for (x, y) in points {
+    there = boxes.find_where(box => is_within(tree.x + x, tree.y + y, box)).map(at => titles[at])
+    taker = if there == "Draft" { none } else { there }
+    hold(tab, hand, "Draft", css("[role=tree]"), x, y)
+    marked = tab.texts(css(".takes-drop .title"))
+    let_go(tab, hand)
+    expect parent_of_draft(tab) == (taker else "Source 10")
+    expect marked == if taker is some(title) { [title] } else { [] }
+
+    if tab.is_enabled("Undo") { tab.click("Undo") }
+    if tab.is_visible(row("Source 8")) { tab.click(css(arrow_of_branch)) }
+  }
+}
+
+// The rest of what a drag does, which was the tree's own.
+test "a closed branch opens when a source is held over it, and shows one that's dropped on it" {
+  tab = open_every_kind_of_row(1360)
+  hold(tab, :mouse, "Draft", row("Source 7"), 20.0, 8.0)
+  expect not tab.is_visible(row("Source 8"))
+  if each(false, true) {
+    wait(2s)
+    expect tab.is_visible(row("Source 8"))
+  }
+
+  tab.pointer_up()
+  expect titles_at(tab, 2) == ["Source 1", "Source 8", "Draft", "Source 10"]
+  expect tab.has_text(css("body"), "Moved Draft") and not tab.is_visible(css(".source-card"))
+  tab.press("enter")
+  expect tab.texts(css(".source-card h2")) == ["Draft"]
+}
+
+test "nothing comes of a drop on a source's own copy, or of a drag that's interrupted" {
+  tab = open_chain(390)
+  drop(tab, :mouse, "Letter", row("Sale"), 20.0, 8.0)
+  hold(tab, :finger, "Sale", row("Letter"), 20.0, 8.0)
+  tab.cancel_touch()
+  expect tab.is_disabled("Undo") and tab.count(css(".toast, .takes-drop")) == 0
+}
+
+test "a long outline scrolls while a source is held at the window's edge" {
+  set_time_limit(120s)
+  hand = each(Hand.mouse, Hand.finger)
+  originals = List.filled_by(60, id => document(id, "1990"))
+  tab = open_with(
+    originals + [document(60, "1980"), document(61, "1990", under: 60, title: "Draft")]
+  )
+  tab.resize(390, 700)
+  hold(tab, hand, "Draft", row("Draft"), 20.0, 695.0 - tab.bounding_box(row("Draft")).y)
+  expect becomes_true(30s, () => {
+    tab.is_visible(row("Source 59")) and tab.bounding_box(row("Source 59")).y < 600.0
+  })
+
+  if hand == :mouse {
+    tab.point_at(row("Source 59"), 20.0, 8.0)
+  } else {
+    tab.finger_move(row("Source 59"), 20.0, 8.0)
+  }
+
+  let_go(tab, hand)
+  expect tab.texts(css(".source .title")).last() == "Draft" and titles_at(tab, 2) == ["Draft"]
 }
