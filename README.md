@@ -134,6 +134,7 @@ Two rules are checked at run time, whenever a value is made or read from a file:
 - A count of years has a comma from 1,000 up, and a calendar year never does.
 - The timeline runs from the earliest claimed year to the latest source. The dashed line is the 1970 UNESCO Convention, and affects no count.
 - A source can also rely on any number of others, even one that's already above it, and each counts once. An original can't, so making it one is refused until they're taken out.
+- A source that's dropped anywhere on a row is nested under it, or the page says why it can't be. The row that will take it is outlined meanwhile. A drop on its own row, on one that's nested under it or anywhere else changes nothing, so only the form and the keys make an original.
 - Nesting a source elsewhere, by a drag or in its form, keeps what it also relied on. If it's nested under one of those, the two change places.
 - "Copy the claims that it relied on" takes, from each of those sources, the claims about owners that the form doesn't have yet. A claim that two of them make in the same words is copied once.
 - A source's row counts the others that it also relied on, and their rows are marked while it's selected. Its card and the report's "Relied on several" give first the one that it's nested under, then the rest in the outline's order.
@@ -163,9 +164,10 @@ Two rules are checked at run time, whenever a value is made or read from a file:
 - site/src/desk.stet has the state, site/src/unreadable.stet keeps track of damaged work, and site/src/views/ draws them.
 - saved/ records the types that are saved, and proofs/found/ the proofs that took a long search.
 
-It uses Stet's look, icons, tree_view, undo, uploads, dialog, menus, toasts, tooltips, combobox with its MultiSelect, and shortcuts. These were left:
+It uses Stet's look, icons, tree_view, sortable's dragging, undo, uploads, dialog, menus, toasts, tooltips, combobox with its MultiSelect, and shortcuts. These were left:
 
 - data_table, since the rows here are a tree and a chart on one axis, and the findings are short sentences.
-- sortable, since sources are nested and not put in order.
+- sortable's lists, since sources are nested and not put in order.
+- tree_view's Movable, since it also drops between rows and past the last, and can't be told not to. Its steps for the keys are used.
 - panes and tabs, since the findings should stay beside the timeline while a source is doubted.
 - diff_view, since a retelling differs in years and wording, which aren't kept as text.

@@ -95,7 +95,9 @@ test "a drop near a row's edge in the example nests the source there, or is refu
     tab.click("Undo")
   }
 
-  drop(tab, :mouse, register, whole_row(sale), 150.0, 1.0)
+  hold(tab, :mouse, register, whole_row(sale), 150.0, 1.0)
+  expect tab.count(css(".takes-drop")) == 0
+  tab.pointer_up()
   expect tab.has_text(css(".toast"), "can't descend from “{sale}”")
   expect figures(tab) == [99, 64, 23, 4] and tab.is_disabled("Undo")
 }
@@ -167,7 +169,6 @@ test "wherever it's let go, a source goes under the row that's there and marked,
   }
 }
 
-// The rest of what a drag does, which was the tree's own.
 test "a closed branch opens when a source is held over it, and shows one that's dropped on it" {
   tab = open_every_kind_of_row(1360)
   hold(tab, :mouse, "Draft", row("Source 7"), 20.0, 8.0)
@@ -189,7 +190,10 @@ test "nothing comes of a drop on a source's own copy, or of a drag that's interr
   drop(tab, :mouse, "Letter", row("Sale"), 20.0, 8.0)
   hold(tab, :finger, "Sale", row("Letter"), 20.0, 8.0)
   tab.cancel_touch()
-  expect tab.is_disabled("Undo") and tab.count(css(".toast, .takes-drop")) == 0
+  hold(tab, :mouse, "Sale", row("Letter"), 20.0, 8.0)
+  tab.press("escape")
+  tab.pointer_up()
+  expect tab.is_disabled("Undo") and tab.count(css(".toast, .takes-drop, .source-card")) == 0
 }
 
 test "a long outline scrolls while a source is held at the window's edge" {

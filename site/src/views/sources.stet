@@ -1,37 +1,20 @@
 // The outline of sources. Each row draws its claims on the timeline's axis, so a claim can be seen
 // to stretch as it's copied down the page.
 import icons { Icon }
-import extra/tree_view
-import extra/tree_view/movable
-import extra/viewers/trees
 import ../desk
 import ../rules/scale { Scale, room_for_name }
-import ../rules/source { Source, SourceId }
+import ../rules/source { Source }
 import ../rules/tellings { Telling }
 import ./chart { Bar, Track }
 import ./editor
+import ./source_tree { SourceTree, source_id }
 
 const marked_label = "The selected source also relied on this"
 
 // Rows this deep and deeper all have the same indent in sources.css.
 const last_indent = 5
 
-fn source_id(row_id: Str) -> SourceId { row_id.to_int() else panic("a row's id is its source's") }
-
 pub view Sources() {
-  live content = trees.from_records(
-    desk.outline.sources(),
-    source => trees.Item { id: "{source.id}", label: source.title, starts_open: true },
-    source => source.relied_on.map(id => "{id}"),
-  )
-  live selected = desk.selected.map(source => "{source.id}")
-  live tree = tree_view.tree(
-    @content,
-    selected: @selected,
-    selects_branches: true,
-    on.select: desk.select(source_id(value)),
-  )
-
   <header class="sources-header">
     <h2>"Who copied whom"</h2>
     <p>
@@ -43,19 +26,13 @@ pub view Sources() {
       <Icon name={icons.plus}/>"Add a source"
     </button>
   </header>
-  <movable.Movable
-    tree={@tree}
-    label="Sources"
-    class="sources"
-    into_leaves
-    on.move={desk.nest(source_id(value.id), value.parent.map(id => source_id(id)))}
-  >
+  <SourceTree class="sources">
     view text(row) {
       if desk.outline.find(source_id(row.id)) is some(source) {
         <SourceRow source={source} is_deep={row.depth >= last_indent}/>
       }
     }
-  </movable.Movable>
+  </SourceTree>
   <ul class="legend" aria-label="Key to the sources">
     <li><span class="swatch telling first"></span>"Claim starts here"</li>
     <li><span class="swatch telling"></span>"Repeated"</li>
