@@ -1,6 +1,7 @@
 import test_tabs { BrowserTab, css, open_tab }
-import ../reading { also_rely_on, figures, open_form_of, open_with, row, titles_at }
+import ../reading { also_rely_on, figures, open_form_of, open_with, row, titles_at, type_source }
 import ../rules/samples { document, held }
+import ../rules/source { Source }
 
 with test_tabs
 
@@ -91,4 +92,53 @@ test "a link isn't saved if another tab has removed its source meanwhile" {
   expect not one.is_visible(css(".problem"))
   one.click("Save")
   expect not one.is_visible(css(".editor"))
+}
+
+fn register_and_letter() -> List<Source> {
+  [
+    document(1, "1970", [held("Cole", 1940, 1945)], title: "Register"),
+    document(2, "1974", [held("Baron", 1950, 1968)], title: "Letter"),
+  ]
+}
+
+fn begin_sale() -> BrowserTab {
+  tab = open_with(register_and_letter())
+  type_source(tab, "Sale", "2000", "Baron", "1950", "1968")
+  tab.type("Relied on", "Register (1970)")
+  tab
+}
+
+test "text that wasn't picked keeps the form open, until a source is picked" {
+  set_time_limit(120s)
+  (tab, text) = (begin_sale(), each("Letter (1974)", "Let", "zzz"))
+  tab.type("Also relied on", text)
+  if each(false, true) { tab.press("tab") }
+  tab.click("Save")
+  expect tab.texts(css(".problem"))
+    == ["Pick a source from the list under “Also relied on”, or clear the text there."]
+  expect ["Title", "Owner 1", "Also relied on"].map(field => tab.value(field))
+    == ["Sale", "Baron", text]
+  expect tab.is_focused("Also relied on") and tab.is_disabled("Undo")
+
+  also_rely_on(tab, "Letter (1974)")
+  expect not tab.is_visible(css(".problem"))
+  tab.click("Save")
+  expect figures(tab) == [25, 25, 0, 0] and titles_at(tab, 2) == ["Sale"]
+}
+
+test "or until it's cleared, and spaces don't count" {
+  tab = begin_sale()
+  tab.type("Also relied on", "Let")
+  tab.click("Save")
+  tab.type("Also relied on", each("", " \u{a0} "))
+  tab.click("Save")
+  expect figures(tab) == [25, 25, 19, 0] and not tab.is_visible(css(".editor"))
+}
+
+test "such text counts as something typed when the page is left" {
+  (tab, text) = (open_with(register_and_letter()), each("Let", "  "))
+  tab.click("Add a source")
+  tab.type("Also relied on", text)
+  tab.reload()
+  expect tab.browser_messages() == if text == "Let" { ["Leave site?"] } else { [] }
 }
