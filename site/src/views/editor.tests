@@ -1,5 +1,6 @@
 import test_tabs { BrowserTab, css, open_tab, role }
-import ../reading { figures, letter, row, strip, titles_at }
+import ../reading { figures, letter, open_form_of, open_with, row, strip, titles_at }
+import ../rules/samples { document, held }
 
 with test_tabs
 
@@ -128,4 +129,41 @@ test "the browser asks before a reload loses a half-filled form" {
   start_invoice(tab)
   tab.reload()
   expect tab.browser_messages() == ["Leave site?"]
+}
+
+const text_fields = ".editor :is(input:not([type=checkbox]), textarea)"
+
+// Opens a source's form, and goes by Tab to one of the fields that take text.
+fn go_to_field(tab: BrowserTab, number: Int) -> Text {
+  tab.click(css("[aria-level='2'] .title"))
+  tab.click("Edit")
+  focused = css("{text_fields}:focus")
+  for _ in 0..number {
+    tab.press("tab")
+    while tab.count(focused) == 0 { tab.press("tab") }
+  }
+
+  focused
+}
+
+test "text in any field is saved or refused with a reason, and isn't lost by a reload unasked" {
+  set_time_limit(120s)
+  tab = open_with([
+    document(1, "1940"),
+    document(2, "1945", title: "Letter of 1960"),
+    document(3, "1990", [held("Baron", 1950, 1968)], under: 1),
+  ])
+  open_form_of(tab, "Source 3")
+  fields = tab.count(css(text_fields))
+  tab.click("Cancel")
+
+  // A year is something that any of them might be given.
+  number = each(0..fields)
+  tab.type(go_to_field(tab, number), "1960")
+  tab.reload()
+  expect tab.browser_messages() == ["Leave site?"]
+
+  tab.type(go_to_field(tab, number), "1960")
+  tab.click("Save")
+  if not tab.is_visible(css(".problem")) { expect tab.value(go_to_field(tab, number)) == "1960" }
 }
