@@ -136,6 +136,7 @@ Two rules are checked at run time, whenever a value is made or read from a file:
 - A source can also rely on any number of others, even one that's already above it, and each counts once. An original can't, so making it one is refused until they're taken out.
 - A source that's dropped anywhere on a row is nested under it, or the page says why it can't be. The row that will take it is outlined meanwhile. A drop on its own row, on one that's nested under it or anywhere else changes nothing, so only the form and the keys make an original.
 - Nesting a source elsewhere, by a drag or in its form, keeps what it also relied on. If it's nested under one of those, the two change places.
+- While "Also relied on" holds text that hasn't been picked, other than spaces, Save is refused and says to pick a source or clear the text. Such text counts as something typed when the form or the page is left.
 - "Copy the claims that it relied on" takes, from each of those sources, the claims about owners that the form doesn't have yet. A claim that two of them make in the same words is copied once.
 - A source's row counts the others that it also relied on, and their rows are marked while it's selected. Its card and the report's "Relied on several" give first the one that it's nested under, then the rest in the outline's order.
 - A contradiction names the sources that brought it in, and not their copies. A copy brings one in if it adds overlapping years, if it has them only from claims that are in doubt while its own isn't, or if it runs on through a year in which its source only met the other owner in a sale. So a retelling can be in one, and so can a source that contradicts only itself. Neither makes a year disputed. That takes witnesses in two different sources, whether or not they descend from one original.

@@ -21,13 +21,15 @@ pub data Form {
   date: Text = "",
   relied_on: SourceId? = none,
   also_relied_on: List<SourceId> = [],
+  // What's typed in "Also relied on" and hasn't been picked, without the spaces around it.
+  unpicked: Text = "",
   rows: List<Row> = [Row { id: 0 }],
   next_row: Int = 1,
   note: Text = "",
 }
 
 // The field that has to be mended. A claim's fields go by the id of their row.
-pub type Field = title | date | relied_on | owner(Int) | from(Int) | to(Int)
+pub type Field = title | date | relied_on | also_relied_on | owner(Int) | from(Int) | to(Int)
 pub data Problem { field: Field, message: Text }
 
 pub fn Form.of(source: Source) -> Form {
@@ -120,6 +122,13 @@ pub fn Form.read(self, today: DocumentDate) -> Source {
     else fail Problem { field: :date, message: "Write the date as 1974, 1974-03 or 1974-03-12." }
   if date.is_after(today) {
     fail Problem { field: :date, message: "That date hasn't come yet." }
+  }
+
+  if not @unpicked.is_empty() {
+    fail Problem {
+      field: :also_relied_on,
+      message: "Pick a source from the list under “Also relied on”, or clear the text there.",
+    }
   }
 
   tenures = @rows.filter(row => not row.is_blank()).map(row => row.read(date))

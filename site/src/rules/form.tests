@@ -43,6 +43,11 @@ test "each mistake points at its field" {
     ..,
   }
 
+  expect Form { ..filled("1950", "1960"), unpicked: "Let" }.read(today) fails Problem {
+    field: :also_relied_on,
+    ..,
+  }
+
   expect filled("1950", "1960", name: "").read(today) fails Problem { field: :owner(5), .. }
   expect filled("", "1960").read(today) fails Problem { field: :from(5), .. }
   expect filled("50", "1960").read(today) fails Problem { field: :from(5), .. }

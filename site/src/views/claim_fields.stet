@@ -10,6 +10,7 @@ pub fn field_id(field: Field) -> HtmlName {
     :title => "title"
     :date => "date"
     :relied_on => "relied-on"
+    :also_relied_on => "also-relied-on"
     :owner(row) => "owner-{row}"
     :from(row) => "from-{row}"
     :to(row) => "to-{row}"

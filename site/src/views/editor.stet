@@ -129,9 +129,9 @@ view SourceDialog(open: Session) {
             aria-invalid={@problem?.field == :date}
           />
         </label>
-        <LinkFields form={edit @typed} on.change={@problem = none}/>
+        <LinkFields form={edit @typed} problem={@problem} on.change={@problem = none}/>
       </div>
-      <ProblemNote problem={@problem} fields={[:title, :date, :relied_on]}/>
+      <ProblemNote problem={@problem} fields={[:title, :date, :relied_on, :also_relied_on]}/>
       <fieldset>
         <legend>"Who it says owned the object"</legend>
         for at, row in @typed.rows {

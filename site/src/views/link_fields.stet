@@ -1,9 +1,10 @@
 // The editor's fields for what a source relied on.
 import text_search
+import unicode
 import widgets/combobox
 import ../desk
 import ../rules/changes
-import ../rules/form { Form }
+import ../rules/form { Form, Problem }
 import ../rules/source { Source, SourceId }
 
 const removed = "A source that has been removed"
@@ -18,13 +19,12 @@ fn id_of(option: combobox.Option) -> SourceId {
   option.value.to_int() else panic("an option's value is its source's id")
 }
 
-pub view LinkFields(edit form: Form, on.change) {
-  var query = ""
-
+pub view LinkFields(edit form: Form, problem: Problem?, on.change) {
   live id = @form.id
   live candidates = changes.outside_branch(desk.outline, @id)
   live matches = @candidates.filter(
-    source => @form.relied_on != source.id and text_search.contains(label_of(source), @query)
+    source => @form.relied_on != source.id
+      and text_search.contains(label_of(source), @form.unpicked)
   )
 
   <label class="nested">
@@ -41,11 +41,12 @@ pub view LinkFields(edit form: Form, on.change) {
     <label for="also-relied-on">"Also relied on"</label>
     <combobox.MultiSelect
       id="also-relied-on"
+      aria-invalid={problem?.field == :also_relied_on}
       placeholder="Add a source"
       chosen={@form.also_relied_on.map(option_for)}
       options={@matches.map(source => option_for(source.id))}
       no_options="No other source fits."
-      on.search={@query = value}
+      on.search={@form.unpicked = unicode.trim(value)}
       on.change={
         @form.also_relied_on = value.map(id_of)
         on.change()

@@ -30,6 +30,7 @@ test "links are added and removed in the form, each once, and saved and undone a
   for label in ["Invoice (1985)", "Letter (1974)"] { also_rely_on(tab, label) }
   tab.type("Also relied on", "(")
   expect tab.texts(css("[role=option]")) == ["Register (1986)"]
+  tab.type("Also relied on", "")
   tab.press("escape")
   tab.click("Save")
   expect figures(tab) == [30, 30, 9, 0] and titles_at(tab, 3) == ["Catalog"]
@@ -141,4 +142,26 @@ test "such text counts as something typed when the page is left" {
   tab.type("Also relied on", text)
   tab.reload()
   expect tab.browser_messages() == if text == "Let" { ["Leave site?"] } else { [] }
+}
+
+type Afterward = escape | enter | come_back | remove_chip | pick | nest_there
+
+test "whatever is done after typing, Save is refused just when the field still shows text" {
+  set_time_limit(120s)
+  tab = open_three_originals()
+  open_form_of(tab, "Catalog")
+  also_rely_on(tab, "Invoice (1985)")
+  tab.type("Also relied on", "Let")
+  match Afterward.all[each(0..Afterward.all.size)] {
+    :escape => tab.press("escape")
+    :enter => tab.press("enter")
+    :come_back => for field in ["Title", "Also relied on"] { tab.click(field) }
+    :remove_chip => tab.click("Remove: Invoice (1985)")
+    :pick => for key in ["down", "enter"] { tab.press(key) }
+    :nest_there => tab.type("Relied on", "Letter (1974)")
+  }
+
+  has_text = tab.value("Also relied on") != ""
+  tab.click("Save")
+  expect tab.is_visible(css(".problem")) == has_text and tab.is_disabled("Undo") == has_text
 }
