@@ -1,5 +1,7 @@
 import test_tabs { BrowserTab, css, open_tab }
-import ../reading { also_rely_on, figures, open_form_of, open_with, row, titles_at, type_source }
+import ../reading {
+  also_rely_on, figures, open_form_of, open_with, reported, row, titles_at, type_source,
+}
 import ../rules/samples { document, held }
 import ../rules/source { Source }
 
@@ -164,4 +166,36 @@ test "whatever is done after typing, Save is refused just when the field still s
   has_text = tab.value("Also relied on") != ""
   tab.click("Save")
   expect tab.is_visible(css(".problem")) == has_text and tab.is_disabled("Undo") == has_text
+}
+
+// Sale is under Register and also relied on Letter, whose claim it repeats.
+fn edit_linked_sale() -> BrowserTab {
+  tab = open_with(
+    register_and_letter() + [
+      document(3, "1985", [held("Marsh", 1975, 1985)], title: "Invoice"),
+      document(4, "2000", [held("Baron", 1950, 1968)], under: 1, also: [2], title: "Sale"),
+    ]
+  )
+  open_form_of(tab, "Sale")
+  tab
+}
+
+fn step_through(tab: BrowserTab, keys: Str) {
+  tab.focus("Relied on")
+  for key in keys.split(' ') { tab.press(key) }
+}
+
+test "the entries that the arrow keys pass in “Relied on” make no difference" {
+  set_time_limit(120s)
+  (keys, links) = each(
+    ("down down", "Invoice (1985) and Letter (1974)"),
+    ("down", "Letter (1974) and Register (1970)"),
+    ("down down up up", "Register (1970) and Letter (1974)"),
+    ("up down", "Register (1970) and Letter (1974)"),
+  )
+  tab = edit_linked_sale()
+  step_through(tab, keys)
+  tab.click("Save")
+  expect reported(tab, "Relied on several") == ["- Sale (2000) relied on {links}"]
+  expect figures(tab) == [36, 36, 0, 0]
 }
