@@ -1,3 +1,4 @@
+import ./changes
 import ./drawn { Link, Sketch, drawn }
 import ./example
 import ./samples { document, held, owner }
@@ -92,5 +93,79 @@ test "the form keeps any source's claims, and traces them as the outline does" (
       expect form.first_told(outline, telling.tenure.owner).map(first => first.id)
         == telling.origins
     }
+  }
+}
+
+type Id = Int where 1 <= it <= 4
+
+// What a person can do in "Relied on" and "Also relied on".
+type Touch = pick(Id?) | add(Id) | take_out(Id)
+
+fn linked(parent: Id?, others: [Id]) -> Source {
+  also = if parent is none { [] } else { others.map(id => Int(id)) }
+  document(9, "2000", under: parent.map(id => Int(id)), also: also)
+}
+
+fn saved_after(source: Source, touches: [Touch]) -> Source {
+  var form = Form.of(source)
+  for touch in touches {
+    shown = form.read(today)
+    match touch {
+      :pick(id) => form.nest_under(id.map(parent => Int(parent)))
+      :add(id) => if not shown.relies_on(id) { form.also_relied_on = shown.others() + [Int(id)] }
+      :take_out(id) => form.also_relied_on = shown.others().filter(other => other != id)
+    }
+  }
+
+  form.read(today)
+}
+
+test "wherever “Relied on” ends up, the links are those of a drag there" (
+  parent: Id?,
+  others: List<Id>,
+  passed: List<Id?>,
+  last: Id,
+) {
+  source = linked(parent, others)
+  outline = Outline.of(List.filled_by(4, at => document(at + 1, "1970")) + [source])
+  saved = saved_after(source, passed.map(id => Touch.pick(id)) + [Touch.pick(last)])
+  expect saved.links() == changes.with_move(outline, 9, Int(last)).find(9)?.links()
+}
+
+test "entries that are passed make no difference, whatever is added or taken out between" (
+  parent: Id?,
+  others: List<Id>,
+  touches: List<Touch>,
+) {
+  var direct = List<Touch>()
+  for touch in touches {
+    if touch is :pick(_) and direct.last() is some(:pick(_)) { _ = direct.pop() }
+    direct.push(touch)
+  }
+
+  expect saved_after(linked(parent, others), touches) == saved_after(linked(parent, others), direct)
+}
+
+test "a link goes only if it's taken out by hand, and then stays out" (
+  parent: Id?,
+  others: List<Id>,
+  touches: List<Touch>,
+  passed: List<Id?>,
+  out: Id,
+) {
+  source = linked(parent, others)
+  var kept = source.others()
+  for at, touch in touches {
+    shown = saved_after(source, touches[..at])
+    if touch is :add(id) and not shown.relies_on(id) { kept.push(id) }
+    if touch is :take_out(id) and shown.others().has(id) { kept.retain(other => other != id) }
+  }
+
+  saved = saved_after(source, touches)
+  expect kept.all(id => saved.relies_on(id))
+
+  later = touches + [Touch.take_out(out)] + passed.map(id => Touch.pick(id))
+  if saved.others().has(out) {
+    expect not saved_after(source, later).also_relied_on.has(out)
   }
 }
