@@ -136,6 +136,7 @@ Two rules are checked at run time, whenever a value is made or read from a file:
 - A source can also rely on any number of others, even one that's already above it, and each counts once. An original can't, so making it one is refused until they're taken out.
 - A source that's dropped anywhere on a row is nested under it, or the page says why it can't be. The row that will take it is outlined meanwhile. A drop on its own row, on one that's nested under it or anywhere else changes nothing, so only the form and the keys make an original.
 - Nesting a source elsewhere, by a drag or in its form, keeps what it also relied on. If it's nested under one of those, the two change places.
+- In the form, only where "Relied on" ends up counts, and what's added to "Also relied on" or taken out of it by hand stands. If it ends on one of those, the source that takes that one's place is what "Relied on" was when the form opened, or when that one was added.
 - While "Also relied on" holds text that hasn't been picked, other than spaces, Save is refused and says to pick a source or clear the text. Such text counts as something typed when the form or the page is left.
 - "Copy the claims that it relied on" takes, from each of those sources, the claims about owners that the form doesn't have yet. A claim that two of them make in the same words is copied once.
 - A source's row counts the others that it also relied on, and their rows are marked while it's selected. Its card and the report's "Relied on several" give first the one that it's nested under, then the rest in the outline's order.

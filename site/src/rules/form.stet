@@ -2,7 +2,7 @@
 import unicode
 import ./dates { DocumentDate, Span, Year }
 import ./outline { Outline }
-import ./source { Kind, Owner, Source, SourceId, Tenure, Wording, others_after_move }
+import ./source { Kind, Owner, Source, SourceId, Tenure, Wording }
 import ./tellings
 
 pub data Row {
@@ -14,13 +14,18 @@ pub data Row {
   is_approximate: Bool = false,
 }
 
+// A source that was put in "Also relied on". While "Relied on" is that very source, its place goes
+// to `partner`, which is what "Relied on" was when it was put there.
+pub data Other { id: SourceId, partner: SourceId? }
+
+// "Relied on" changes nothing else here, so the entries that the arrow keys pass leave no trace.
 pub data Form {
   id: SourceId,
   title: Text = "",
   kind: Kind = :catalog,
   date: Text = "",
   relied_on: SourceId? = none,
-  also_relied_on: List<SourceId> = [],
+  others: List<Other> = [],
   // What's typed in "Also relied on" and hasn't been picked, without the spaces around it.
   unpicked: Text = "",
   rows: List<Row> = [Row { id: 0 }],
@@ -39,7 +44,7 @@ pub fn Form.of(source: Source) -> Form {
     kind: source.kind,
     date: "{source.date}",
     relied_on: source.relied_on,
-    also_relied_on: source.others(),
+    others: source.others().map(id => Other { id, partner: source.relied_on }),
     note: source.note,
   }
 
@@ -47,14 +52,47 @@ pub fn Form.of(source: Source) -> Form {
   form
 }
 
-pub fn Form.nest_under(edit self, parent: SourceId?) {
-  @also_relied_on = others_after_move(@also_relied_on, @relied_on, parent)
-  @relied_on = parent
+// What "Also relied on" shows, and saves.
+pub fn Form.also_relied_on(self) -> List<SourceId> {
+  claim every id: SourceId {
+    result.has(id)
+      == (@relied_on != id and any other in @others {
+        other.id == id or (@relied_on == other.id and other.partner == id)
+      })
+  }
+
+  ids = @others.filter_map(other => if @relied_on == other.id { other.partner } else { other.id })
+  Set.of(ids.filter(id => @relied_on != id)).keys()
+}
+
+// Takes what "Also relied on" holds once a source has been added or taken out by hand.
+pub fn Form.set_also_relied_on(edit self, chosen: [SourceId]) {
+  claim if @also_relied_on() returns now {
+    every id: SourceId { now.has(id) == (chosen.has(id) and @relied_on != id) }
+  }
+
+  shown = @also_relied_on()
+  taken_out = shown.filter(id => not chosen.has(id))
+  kept = @others.filter(other => not taken_out.has(other.id)).map(other => {
+    if other.partner is some(id) and taken_out.has(id) {
+      Other { ..other, partner: none }
+    } else {
+      other
+    }
+  })
+
+  partner = if kept.first_where(other => @relied_on == other.id) is some(swapped) {
+    swapped.partner
+  } else {
+    @relied_on
+  }
+
+  @others = kept + chosen.filter(id => not shown.has(id)).map(id => Other { id, partner })
 }
 
 // The positions of the sources that it relied on, of those that are still in the outline.
 fn Form.parents(self, outline: Outline) -> List<Size> {
-  ids = if @relied_on is some(id) { [id] + @also_relied_on } else { @also_relied_on }
+  ids = if @relied_on is some(id) { [id] + @also_relied_on() } else { @also_relied_on() }
   ids.filter_map(id => outline.position_of(id))
 }
 
@@ -138,7 +176,7 @@ pub fn Form.read(self, today: DocumentDate) -> Source {
     kind: @kind,
     date,
     relied_on: @relied_on,
-    also_relied_on: @also_relied_on,
+    also_relied_on: @also_relied_on(),
     tenures,
     note: unicode.trim(@note),
   }

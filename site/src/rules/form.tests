@@ -111,9 +111,9 @@ fn saved_after(source: Source, touches: [Touch]) -> Source {
   for touch in touches {
     shown = form.read(today)
     match touch {
-      :pick(id) => form.nest_under(id.map(parent => Int(parent)))
-      :add(id) => if not shown.relies_on(id) { form.also_relied_on = shown.others() + [Int(id)] }
-      :take_out(id) => form.also_relied_on = shown.others().filter(other => other != id)
+      :pick(id) => form.relied_on = id.map(parent => Int(parent))
+      :add(id) => if not shown.relies_on(id) { form.set_also_relied_on(shown.others() + [Int(id)]) }
+      :take_out(id) => form.set_also_relied_on(shown.others().filter(other => other != id))
     }
   }
 

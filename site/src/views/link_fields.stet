@@ -29,7 +29,7 @@ pub view LinkFields(edit form: Form, problem: Problem?, on.change) {
 
   <label class="nested">
     "Relied on"
-    <select id="relied-on" value={@form.relied_on} on.change={@form.nest_under(value)}>
+    <select id="relied-on" value={edit @form.relied_on}>
       <option value="">"Nothing here: it's an original"</option>
       if @form.relied_on is some(parent) and desk.outline.find(parent) is none {
         <option value="{parent}">{removed}</option>
@@ -43,12 +43,12 @@ pub view LinkFields(edit form: Form, problem: Problem?, on.change) {
       id="also-relied-on"
       aria-invalid={problem?.field == :also_relied_on}
       placeholder="Add a source"
-      chosen={@form.also_relied_on.map(option_for)}
+      chosen={@form.also_relied_on().map(option_for)}
       options={@matches.map(source => option_for(source.id))}
       no_options="No other source fits."
       on.search={@form.unpicked = unicode.trim(value)}
       on.change={
-        @form.also_relied_on = value.map(id_of)
+        @form.set_also_relied_on(value.map(id_of))
         on.change()
       }
     />

@@ -80,7 +80,7 @@ test "nested in the form under one that it also relied on, the two change places
   tab.type("Relied on", "Invoice (1985)")
   expect chips(tab) == ["List (1975)"]
   tab.type("Relied on", "Register (1986)")
-  expect chips(tab) == ["List (1975)"]
+  expect chips(tab) == ["Invoice (1985)"]
 }
 
 test "a link isn't saved if another tab has removed its source meanwhile" {
@@ -198,4 +198,27 @@ test "the entries that the arrow keys pass in “Relied on” make no difference
   tab.click("Save")
   expect reported(tab, "Relied on several") == ["- Sale (2000) relied on {links}"]
   expect figures(tab) == [36, 36, 0, 0]
+}
+
+test "what's taken out or added by hand stands, and a passed link is still kept" {
+  tab = edit_linked_sale()
+  step_through(tab, "down")
+  tab.click("Remove: Register (1970)")
+  step_through(tab, "down up")
+  expect tab.count(css(".chip")) == 0
+  step_through(tab, "down")
+  also_rely_on(tab, "Register (1970)")
+  step_through(tab, "up up down down")
+  tab.click("Save")
+  expect reported(tab, "Relied on several")
+    == ["- Sale (2000) relied on Invoice (1985) and Register (1970) and Letter (1974)"]
+}
+
+test "a new source's link changes places with what “Relied on” was when it was added" {
+  tab = begin_sale()
+  also_rely_on(tab, "Letter (1974)")
+  step_through(tab, "down")
+  tab.click("Save")
+  expect reported(tab, "Relied on several")
+    == ["- Sale (2000) relied on Letter (1974) and Register (1970)"]
 }
