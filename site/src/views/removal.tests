@@ -231,3 +231,29 @@ test "the page says so if another tab has removed the source meanwhile" {
   expect tab.has_text(css(".toast"), "That source is no longer in the outline.")
   expect tab.stored(:local, "shelf") == theirs and tab.is_disabled("Undo")
 }
+
+test "doubt doesn't get round the refusal, since it can be cleared" {
+  set_time_limit(120s)
+  baron = held("Baron", 1950, 1968)
+  sources = [
+    document(1, "1974", [baron], is_doubted: each(false, true), title: "Letter"),
+    document(2, "1990", [baron], under: 1, is_doubted: true, title: "Catalog"),
+    document(3, "2000", [baron], under: 1, is_doubted: true, title: "Sale"),
+  ]
+  tab = open_with(sources[..each(3, 2)])
+  before = tab.stored(:local, "shelf")
+  remove_only(tab, "Letter")
+  expect tab.has_text(css(".toast"), "“Catalog” only repeats its claim about Baron")
+  expect tab.stored(:local, "shelf") == before and tab.is_disabled("Undo")
+}
+
+test "a doubted copy that repeats nothing can become an original, and stays doubted" {
+  cole = held("Cole", 1985, 1990)
+  tab = open_with([
+    photograph(),
+    document(3, "1990", [cole], under: 9, is_doubted: true, title: "Catalog"),
+  ])
+  remove_only(tab, "Photograph")
+  expect titles_at(tab, 1) == ["Catalog"] and tab.texts(css(".doubted .title")) == ["Catalog"]
+  expect figures(tab) == [6, 0, 0, 0]
+}
