@@ -3,7 +3,7 @@ import ./independence { is_part }
 import ./outline { Outline, Refusal, has_all_above }
 import ./source { Owner, Source, SourceId }
 import ./witnesses {
-  Testimony, count_witnesses, has_above, has_no_more_support, most_ever, most_in_year,
+  Testimony, count_witnesses, has_above, has_no_more_support, is_repeating, most_ever, most_in_year,
   originals_ever, originals_for, tally_witnesses, testimony,
 }
 
@@ -26,10 +26,24 @@ pub fn without_source(outline: Outline, id: SourceId) -> Outline {
     adds_nothing(was, now)
   }
 
+  claim if succeeds { keeps_every_repeat(outline, result) }
+
   removed = outline.find(id) else fail Refusal.missing
   after = with_others_relinked(outline, removed)
   refuse_any_gain(removed, after, testimony(outline), testimony(after))
   after
+}
+
+// A claim that was a repeat still is one. Doubt has no part in that, so no later doubt or clearing
+// can make it a witness.
+spec fn keeps_every_repeat(before: Outline, after: Outline) -> Bool {
+  every was in before.entries {
+    every now in after.entries {
+      now.source.id != was.source.id or every tenure in now.source.tenures {
+        if is_repeating(before, was, tenure.owner) { is_repeating(after, now, tenure.owner) }
+      }
+    }
+  }
 }
 
 // Every other source is still there, and no more.

@@ -153,10 +153,14 @@ fn adds_support(before: [Source], after: [Source]) -> Bool {
   false
 }
 
+fn cleared(sources: [Source]) -> List<Source> {
+  sources.map(source => Source { ..source, is_doubted: false })
+}
+
 fn expect_as_asked(outline: Outline, removed: Source) {
   sources = outline.sources()
   wanted = asked_for(sources, removed)
-  if adds_support(sources, wanted) {
+  if adds_support(sources, wanted) or adds_support(cleared(sources), cleared(wanted)) {
     expect without_source(outline, removed.id) fails :new_witness(_, _, _) | :more_witnesses(_, _)
     return
   }
