@@ -9,10 +9,6 @@ It's written in Stet, and runs in the browser with no server. Stet's pages are e
     stet prove          # proves the claims
     stet release        # writes the site to site/dist
 
-## Open question
-
-**Should "Remove only this one" ever make a witness of a copy?** Its ticket keeps every copy, and counts again from what's left. But two catalogs that repeat one letter would then corroborate each other once the letter had gone, and a lone copy would vouch for what it only repeated, even from a doubted source. That breaks "Repeating a claim never adds an independent witness", by which a removal makes no new witness and raises no count. So the rule is kept, and just those removals are refused, with the reason. In the example, they're the dealer's letter and the two sales. Allowing a lone copy to take its source's place would need that rule to be loosened.
-
 ## Using it
 
 It opens on an invented example. Press the **?** beside the dealer's letter, and 21 years of its history go. For your own work, press **New object**.
@@ -42,7 +38,7 @@ Below, a *link* says that one source relied on another, and *testimony* is what 
 - Proved: the witnesses to an owner are just the undoubted sources that name that owner when nothing above them does. Adding a source which repeats an owner, anywhere in the outline, changes neither that owner's tally nor their count in any year. One original and its copies never make two witnesses.
 - Proved: an owner's count in a year, and their tally, is the most witnesses of which no two share an original. The tally is never below the count in any year, and equals it in a year that all of that owner's testimony covers. It's 0 just when the owner has no witness, and 2 or more just when two of them share no original.
 - Proved: adding a link, nesting an original under another source, or removing a source with its copies makes no new witness, and raises no count or tally. Other changes can, with no warning: moving a copy out from under its source, taking a link out, or taking a claim out of a source that was copied.
-- Checked on every call: "Remove only this one" is refused if it would make a new witness, or raise a count or a tally. That check is proved exact, but it leaves out doubted copies. If their doubt is cleared afterward, they can be witnesses to what they only repeated, and can corroborate each other.
+- Checked on every call: "Remove only this one" is refused if it would make a new witness, or raise a count or a tally, either with the doubts as they are or with every doubt cleared. That check is proved exact. It's also proved that a removal which passes it leaves every repeat a repeat, so no later doubt or clearing can make one a witness. Counts aren't compared for any other mix of doubts.
 - Only tested: matching owners by their names, on names that are drawn in any case, spacing and apostrophes, and with each invisible character.
 
 **Which of its sources a copy is nested under changes no count.**
@@ -149,7 +145,7 @@ Two rules are checked at run time, whenever a value is made or read from a file:
 - A source with no copies is removed without a question. Otherwise "Remove them" takes all that descend from it. The question counts them all, and names each that's nested under a source that stays. What's nested under a named one goes with it.
 - "Remove only this one" takes just that source, with its claims and its note. Each source that relied on it directly then relies on all that it relied on, once each. No other source is lost or changes its title, date, claims, note or doubt, and each descends from just those that it did, less that one.
 - A copy that was nested under it moves to the source that it was nested under. If it was an original, the copy goes under the highest of those that it also relied on, as the outline stood before, or with none becomes an original. A source that had it under "Also relied on" stays where it is.
-- That removal is refused if the source has gone meanwhile, if a copy would become a witness to a claim that it only repeated, or if an owner's tally, or their count in any year, would rise. The message names the owner. A doubted copy is no witness, so it's no cause for a refusal, though it can become one if its doubt is cleared afterward. To remove a source that was entered twice, nest it under its twin first.
+- That removal is refused if the source has gone meanwhile, if a copy would become a witness to a claim that it only repeated, or if an owner's tally, or their count in any year, would rise. It's also refused whenever it would be with every doubt cleared, so not even a lone or doubted copy takes its source's place. The message names the owner. To remove a source that was entered twice, nest it under its twin first.
 - Sources at one level are in order of date. A title stays readable at any depth, since the rows stop indenting after five levels. From the sixth level on, where rows all have the same indent, each says which source it's under, and wraps both titles to show them whole.
 - However long a title or a name is, it covers no other text and doesn't widen the page, at any width from 360 pixels up. It wraps, except in a field or in any other row of the chart, which cuts it short. A name over a bar stops where the source's next bar begins, and of bars that begin together only the longest is named.
 - "Most worth checking", "Possibly a copy" and "Contradictions" fold after three entries.

@@ -110,6 +110,27 @@ pub fn with_doubt(outline: Outline, id: SourceId, is_doubted: Bool) -> Outline {
   changed
 }
 
+pub fn with_no_doubt(outline: Outline) -> Outline {
+  claim is_cleared(outline, result, outline.entries.size)
+
+  var cleared = outline
+  for at, _ in outline.entries {
+    invariant is_cleared(outline, cleared, at)
+
+    cleared.set_doubt(at, false)
+  }
+
+  cleared
+}
+
+// The first `count` sources aren't doubted, and nothing else has changed.
+pub spec fn is_cleared(before: Outline, after: Outline, count: Int) -> Bool {
+  after.entries.size == before.entries.size and every at, entry in before.entries {
+    is_doubted = at >= count and entry.source.is_doubted
+    after.entries[at] == Entry { ..entry, source: Source { ..entry.source, is_doubted } }
+  }
+}
+
 // A source's copies go with it. If they stayed, each would pass for a witness to what it copied.
 pub fn without_branch(outline: Outline, id: SourceId) -> Outline {
   claim if succeeds {

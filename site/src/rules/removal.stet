@@ -1,10 +1,11 @@
 // Removing one source, and keeping its copies.
+import ./changes { is_cleared, with_no_doubt }
 import ./independence { is_part }
-import ./outline { Outline, Refusal, has_all_above }
+import ./outline { Entry, Outline, Refusal, has_all_above }
 import ./source { Owner, Source, SourceId }
 import ./witnesses {
-  Testimony, count_witnesses, has_above, has_no_more_support, is_repeating, most_ever, most_in_year,
-  originals_ever, originals_for, tally_witnesses, testimony,
+  Testimony, count_witnesses, has_above, has_no_more_support, is_all_testimony, most_ever,
+  most_in_year, originals_ever, originals_for, tally_witnesses, testimony,
 }
 
 part proofs/descent
@@ -16,7 +17,7 @@ pub type FalseSupport =
   | more_witnesses(removed: Source, owner: Owner)
 
 // Repeating a claim never adds an independent witness. Without their source its copies might pass
-// for one, and then the removal is refused.
+// for one, now or once their doubt is cleared, and then the removal is refused.
 pub fn without_source(outline: Outline, id: SourceId) -> Outline {
   claim if succeeds {
     outline.find(id) is some(removed) and lacks_only(outline, result, removed)
@@ -26,11 +27,22 @@ pub fn without_source(outline: Outline, id: SourceId) -> Outline {
     adds_nothing(was, now)
   }
 
+  claim if succeeds
+      and testimony(with_no_doubt(outline)) returns was
+      and testimony(with_no_doubt(result)) returns now {
+    adds_nothing(was, now)
+  }
+
   claim if succeeds { keeps_every_repeat(outline, result) }
 
   removed = outline.find(id) else fail Refusal.missing
   after = with_others_relinked(outline, removed)
   refuse_any_gain(removed, after, testimony(outline), testimony(after))
+
+  (cleared_before, cleared_after) = (with_no_doubt(outline), with_no_doubt(after))
+  (could_be, would_be) = (testimony(cleared_before), testimony(cleared_after))
+  refuse_any_gain(removed, after, could_be, would_be)
+  proof repeats_stay(outline, after, cleared_before, cleared_after, could_be, would_be)
   after
 }
 
@@ -40,10 +52,14 @@ spec fn keeps_every_repeat(before: Outline, after: Outline) -> Bool {
   every was in before.entries {
     every now in after.entries {
       now.source.id != was.source.id or every tenure in now.source.tenures {
-        if is_repeating(before, was, tenure.owner) { is_repeating(after, now, tenure.owner) }
+        if repeats(before, was, tenure.owner) { repeats(after, now, tenure.owner) }
       }
     }
   }
+}
+
+spec fn repeats(outline: Outline, entry: Entry, owner: Owner) -> Bool {
+  any up in entry.above { outline.entries[up].source.names(owner) }
 }
 
 // Every other source is still there, and no more.

@@ -63,20 +63,28 @@ test "a copy doesn't become a witness to what it repeated, even from afar or fro
   expect links_without(sources, 2) fails :new_witness(Source { id: 2, .. }, Source { id: 4, .. }, _)
 }
 
-test "a source can go if its copy has the claim from another too, or is doubted" {
+test "a source can go if its copy has the claim from another too, but not because that's doubted" {
   baron = held("Baron", 1950, 1968)
   twins = [document(1, "1974", [baron]), document(2, "1974", [baron])]
   expect links_without(twins[..] + [document(3, "1990", [baron], under: 2, also: [1])], 2)
     == [(1, none, []), (3, 1, [])]
-  expect links_without(twins[..] + [document(3, "1990", [baron], under: 2, is_doubted: true)], 2)
-    == [(1, none, []), (3, none, [])]
+  expect links_without(
+    twins[..] + [document(3, "1990", [baron], under: 2, is_doubted: true)],
+    2,
+  ) fails :new_witness(_, Source { id: 3, .. }, _)
 }
 
 test "two copies don't become independent witnesses to one owner, even in different years" {
   sources = [
     document(1, "1942"),
     document(2, "1990", [held("Cole", 1980, 1984)], under: 1),
-    document(3, "1991", [held("Cole", each(1984, 1985), 1990)], under: 1),
+    document(
+      3,
+      "1991",
+      [held("Cole", each(1984, 1985), 1990)],
+      under: 1,
+      is_doubted: each(false, true),
+    ),
   ]
   expect links_without(sources, 1) fails :more_witnesses(Source { id: 1, .. }, _)
 }
@@ -93,6 +101,22 @@ test "nor does one year gain a witness while the tally stays the same" {
     document(6, "1990", [held("Cole", 1950, 1955)], under: 2),
   ]
   expect links_without(sources, 0) fails :more_witnesses(_, _)
+}
+
+test "a gain that only shows while others are doubted is refused too" {
+  // With 5 and 6 cleared, there would be two witnesses both before and after.
+  cole = held("Cole", 1980, 1985)
+  sources = [
+    document(0, "1940"),
+    document(1, "1941"),
+    document(2, "1942"),
+    document(3, "1990", [cole], under: 0, also: [1]),
+    document(4, "1990", [cole], under: 0, also: [2]),
+    document(5, "1990", [cole], under: 1, is_doubted: true),
+    document(6, "1990", [cole], under: 2, is_doubted: true),
+  ]
+  expect links_without(sources, 0) fails :more_witnesses(_, _)
+  expect links_without(cleared(sources), 0) succeeds
 }
 
 test "copies that speak for different owners can become originals" {

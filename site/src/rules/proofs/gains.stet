@@ -56,3 +56,43 @@ proof fn rises_at_a_turn(
     is_part(originals_for(now, owner, year), originals_for(was, owner, year))
   }
 }
+
+// With no doubt, each claim is either testimony or a repeat. So if there's no new testimony, no
+// repeat has stopped being one.
+proof fn repeats_stay(
+  before: Outline,
+  after: Outline,
+  cleared_before: Outline,
+  cleared_after: Outline,
+  was: [Testimony],
+  now: [Testimony],
+) {
+  require is_cleared(before, cleared_before, before.entries.size)
+  require is_cleared(after, cleared_after, after.entries.size)
+  require is_all_testimony(cleared_before, was) and is_all_testimony(cleared_after, now)
+  require adds_nothing(was, now)
+  claim keeps_every_repeat(before, after)
+
+  prove every at, entry in after.entries {
+    every tenure in entry.source.tenures {
+      repeats(after, entry, tenure.owner)
+        or now.has(Testimony { witness: entry.source.id, originals: entry.originals, tenure })
+    }
+  } by {
+    prove cleared_after.entries[at].source.tenures.has(tenure)
+  }
+
+  prove every given in now {
+    any earlier in was {
+      earlier.witness == given.witness and earlier.tenure == given.tenure
+    }
+  } by {
+    prove has_no_more_support(was, now, given.tenure.owner, 0)
+  }
+
+  prove every given in was {
+    every entry in before.entries {
+      entry.source.id != given.witness or not repeats(before, entry, given.tenure.owner)
+    }
+  }
+}
