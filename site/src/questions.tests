@@ -1,0 +1,89 @@
+// What a removal takes when another tab has made a change since its question was asked.
+import json
+import test_tabs { BrowserTab, css, open_tab }
+import ./reading { add_original, also_rely_on, open_form_of, open_with, pick_from_menu, row }
+import ./rules/outline { Outline }
+import ./rules/samples { document }
+import ./rules/shelf { Dossier, Shelf }
+import ./rules/source { Source }
+
+with test_tabs
+
+fn two_lines() -> List<Source> {
+  [
+    document(1, "1974", title: "Letter"),
+    document(2, "1990", under: 1, title: "Catalog"),
+    document(3, "2000", under: 2, title: "Sale"),
+    document(4, "1995", title: "Register"),
+    document(5, "2020", under: 4, title: "Draft"),
+  ]
+}
+
+fn press_remove(tab: BrowserTab, title: Str) {
+  tab.click(row(title))
+  tab.click("Remove")
+}
+
+fn heading(tab: BrowserTab) -> Text { tab.texts(css("dialog h2")).join(", ") }
+
+fn save_elsewhere(tab: BrowserTab, sources: [Source], is_heard: Bool) {
+  dossier = Dossier { id: 1, title: "Vase", outline: Outline.of(sources) }
+  tab.store(:local, "shelf", json.encode(Shelf { dossiers: [dossier] }), is_heard: is_heard)
+}
+
+fn saved(tab: BrowserTab) -> List<Source> {
+  shelf = json.decode<Shelf>(tab.stored(:local, "shelf") else panic("nothing is saved"))
+  shelf.dossiers.flat_map(dossier => dossier.outline.sources())
+}
+
+fn saved_titles(tab: BrowserTab) -> List<Text> { saved(tab).map(source => source.title) }
+
+test "a source that another tab links meanwhile isn't removed until it's counted and named" {
+  (tab, other) = (open_with(two_lines()), open_tab("/"))
+  press_remove(tab, "Catalog")
+  expect heading(tab) == "Remove “Catalog” and its 1 copy?"
+  open_form_of(other, "Draft")
+  also_rely_on(other, "Catalog (1990)")
+  other.click("Save")
+
+  tab.click("Remove them")
+  expect saved(tab).size == 5 and heading(tab) == "Remove “Catalog” and its 2 copies?"
+  expect tab.has_text(css("dialog"), "That includes “Draft”") and tab.is_focused("Cancel")
+  expect tab.has_text(css("dialog"), "Nothing has been removed")
+  tab.click("Remove them")
+  expect saved_titles(tab) == ["Letter", "Register"] and heading(tab) == ""
+}
+
+test "“Remove them” says so if the source has gone meanwhile" {
+  (tab, other) = (open_with(two_lines()), open_tab("/"))
+  press_remove(tab, "Catalog")
+  press_remove(other, "Catalog")
+  other.click("Remove them")
+  theirs = other.stored(:local, "shelf")
+  tab.click("Remove them")
+  expect tab.texts(css(".toast")).any(text => text.contains("no longer in the outline"))
+  expect tab.stored(:local, "shelf") == theirs and tab.is_disabled("Undo") and heading(tab) == ""
+}
+
+test "a tab that missed a source's first copy asks before it removes them" {
+  tab = open_with(two_lines()[..1])
+  save_elsewhere(tab, two_lines()[..2], false)
+  press_remove(tab, "Letter")
+  expect saved_titles(tab) == ["Letter", "Catalog"]
+  expect heading(tab) == "Remove “Letter” and its 1 copy?"
+  expect tab.texts(css(".source .title")) == ["Letter", "Catalog"]
+  tab.click("Remove them")
+  expect saved(tab) == []
+}
+
+test "an object isn't deleted until its question has counted the source that another tab added" {
+  (tab, other) = (open_with([]), open_tab("/"))
+  pick_from_menu(tab, "Delete this object…")
+  expect heading(tab) == "Delete “Vase” and its 0 sources?"
+  add_original(other, "Letter", "1974", "Baron", "1950", "1968")
+  tab.click("Delete")
+  expect saved_titles(tab) == ["Letter"] and heading(tab) == "Delete “Vase” and its 1 source?"
+  expect tab.has_text(css("dialog"), "Nothing has been deleted")
+  tab.click("Delete")
+  expect tab.is_visible("There's no object on the desk")
+}
