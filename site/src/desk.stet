@@ -11,6 +11,7 @@ import ./rules/dates { DocumentDate }
 import ./rules/example
 import ./rules/leads { leads }
 import ./rules/outline { Outline, Refusal }
+import ./rules/question { Question, without_asked }
 import ./rules/removal { FalseSupport }
 import ./rules/revision { Revision, revised, with_revision }
 import ./rules/scale { Scale }
@@ -102,9 +103,7 @@ pub fn add_dossier(added: Dossier) {
   open(added.id)
 }
 
-pub fn delete_dossier(id: Int) {
-  change_shelf(shelf => shelf.dossiers.retain(dossier => dossier.id != id))
-}
+pub fn delete_dossier(asked: Dossier) { change_shelf(shelf => shelf.delete(asked)) }
 
 // Two dossiers can have the same ids for their sources, so a change names the one that it's for.
 fn change_dossier<E>(id: Int, changed: pure fn(Dossier) -> Dossier fails E) {
@@ -202,8 +201,8 @@ pub fn link(id: SourceId, other: SourceId) {
   change_or_explain(@shown_id, outline => changes.with_link(outline, id, other))
 }
 
-pub fn remove_branch(dossier_id: Int, id: SourceId) {
-  change_or_explain(dossier_id, outline => changes.without_branch(outline, id))
+pub fn remove_branch(dossier_id: Int, asked: Question) {
+  change_or_explain(dossier_id, outline => without_asked(outline, asked))
 }
 
 pub fn remove_source(dossier_id: Int, id: SourceId) {

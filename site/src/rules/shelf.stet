@@ -31,3 +31,16 @@ pub fn Shelf.put(edit self, dossier: Dossier) {
     @dossiers.push(dossier)
   }
 }
+
+// `asked` is the dossier whose sources the question counted.
+pub fn Shelf.delete(edit self, asked: Dossier) {
+  // No source goes that wasn't counted.
+  claim every dossier in old @dossiers {
+    @dossiers.has(dossier)
+      or (dossier.id == asked.id and every entry in dossier.outline.entries {
+        any counted in asked.outline.entries { counted.source.id == entry.source.id }
+      })
+  }
+
+  @dossiers.retain(dossier => dossier.id != asked.id)
+}

@@ -25,7 +25,7 @@ action delete(dossier: Dossier) {
     accept: "Delete",
     is_destructive: true,
   ) {
-    desk.delete_dossier(dossier.id)
+    desk.delete_dossier(dossier)
   }
 }
 

@@ -1,21 +1,19 @@
 // The question before a source that has copies is removed.
 import widgets/dialog
 import ../desk
-import ../rules/changes
+import ../rules/question { Question }
 import ../rules/source { Source }
 
 // How things stood when it was asked. Another tab may remove the source, or its whole object,
 // before it's answered.
-data Question { dossier_id: Int, source: Source, copies: Int, elsewhere: List<Source> }
+data Asking { dossier_id: Int, question: Question }
 
-var question: Question? = none
+var asking: Asking? = none
 
 pub fn remove(source: Source) {
-  copies = changes.branch(desk.outline, source.id).size - 1
-  if copies == 0 { return desk.remove_branch(desk.shown_id, source.id) }
-
-  elsewhere = changes.nested_elsewhere(desk.outline, source.id)
-  @question = Question { dossier_id: desk.shown_id, source, copies, elsewhere }
+  question = Question.about(desk.outline, source)
+  if question.copies.is_empty() { return desk.remove_branch(desk.shown_id, question) }
+  @asking = Asking { dossier_id: desk.shown_id, question }
 }
 
 fn about_all(elsewhere: [Source]) -> Text {
@@ -43,28 +41,29 @@ fn about_only_this(source: Source) -> Text {
 }
 
 pub view RemovalQuestion() {
-  asked = @question else return
-  title = "Remove “{asked.source.title}” and its {asked.copies.with_noun("copy", "copies")}?"
+  Asking { dossier_id, question } = @asking else return
+  title =
+    "Remove “{question.source.title}” and its {question.copies.size.with_noun("copy", "copies")}?"
 
   <dialog.AlertDialog
     aria-label={title}
     aria-describedby="removal-choices"
     class="removal"
-    on.close={@question = none}
+    on.close={@asking = none}
   >
     <div class="words">
       <h2>{title}</h2>
       <div id="removal-choices" class="muted">
-        <p>{about_all(asked.elsewhere)}</p>
-        <p>{about_only_this(asked.source)}</p>
+        <p>{about_all(question.named)}</p>
+        <p>{about_only_this(question.source)}</p>
       </div>
     </div>
     <footer>
-      <button autofocus on.click={@question = none}>"Cancel"</button>
+      <button autofocus on.click={@asking = none}>"Cancel"</button>
       <button
         on.click={
-          @question = none
-          desk.remove_source(asked.dossier_id, asked.source.id)
+          @asking = none
+          desk.remove_source(dossier_id, question.source.id)
         }
       >
         "Remove only this one"
@@ -72,8 +71,8 @@ pub view RemovalQuestion() {
       <button
         class="danger"
         on.click={
-          @question = none
-          desk.remove_branch(asked.dossier_id, asked.source.id)
+          @asking = none
+          desk.remove_branch(dossier_id, question)
         }
       >
         "Remove them"
