@@ -60,8 +60,8 @@ Below, a *link* says that one source relied on another, and *testimony* is what 
 
 - Proved: a drag changes only where that source is nested, and keeps all that it also relied on. Dragged under one of those, it keeps a link to its old parent. "It relied on that too" adds just that link. A merge changes only the two owners' names. None of these changes anything else, or adds a source. Saving one object leaves the others as they were.
 - Only tested: that "Relied on" in the form does as a drag does, when it's picked in one step. With the arrow keys, it can lose a link.
-- Proved: "Remove them" takes just the source and all that descend from it at the time of the press.
-- Only tested: which sources its question counts and names. It misses those that another tab adds meanwhile.
+- Proved: "Remove them" takes just the source and all that descend from it. Each of those was counted by the question that it answers, and named if it's nested under a source that stays. Deleting an object takes no other object, and no source that its question didn't count.
+- Only tested: that the words on screen are that question's, that it counts no more than would go when it's asked, and that it's asked afresh only when it has left a source out.
 - Proved: "Remove only this one" takes that source and no other, and adds none. Each that's left keeps its title, kind, date, claims, note and doubt, and descends from just those that it did, less the removed one. Its direct copies take over its links, and no other source changes. Only those that were nested under it move, and they go under its parent if it had one.
 - Only tested: that a removed original's copy goes under the highest source that it also relied on, and that each link is kept just once.
 - Proved: saving an edit keeps what was changed in the form, and the source's doubt. It keeps what another tab changed in that source meanwhile, unless the person has been warned. A source that was removed doesn't come back without a warning.
@@ -143,6 +143,7 @@ Two rules are checked at run time, whenever a value is made or read from a file:
 - A year whose only testimony is for one owner, from two or more undoubted copies of which no two are independent, counts toward one shared entry. From the earliest on, each such year joins the first entry for that owner with which it still makes one witness, or else begins another. An entry names the owner and the copies that testify in its years, in the outline's order, and is ranked by those years. On a tie, such entries follow the single sources, in the order of their highest copies.
 - Two sources are in different lines of descent if they share no original. A source is listed under "Possibly a copy", on the page and in the report, if a claim begins in it with exactly the owner and years of any claim in another line. The other source has to be certainly earlier, or higher in the outline where the dates can't tell. Of several, it's the highest that no other is certainly earlier than. The list is in the order of the sources' ranks, and neither doubt nor wording keeps a source off it. Being listed changes no count. An original is offered "Nest it there", and a copy "It relied on that too".
 - A source with no copies is removed without a question. Otherwise "Remove them" takes all that descend from it. The question counts them all, and names each that's nested under a source that stays. What's nested under a named one goes with it.
+- If another tab has since added a source that a question would have to count or name, "Remove them" or "Delete" takes nothing, and the page asks afresh. So does "Remove" on a source that has gained its first copy in a save that this tab missed. If the source has already gone, the page says so.
 - "Remove only this one" takes just that source, with its claims and its note. Each source that relied on it directly then relies on all that it relied on, once each. No other source is lost or changes its title, date, claims, note or doubt, and each descends from just those that it did, less that one.
 - A copy that was nested under it moves to the source that it was nested under. If it was an original, the copy goes under the highest of those that it also relied on, as the outline stood before, or with none becomes an original. A source that had it under "Also relied on" stays where it is.
 - That removal is refused if the source has gone meanwhile, if a copy would become a witness to a claim that it only repeated, or if an owner's tally, or their count in any year, would rise. It's also refused whenever it would be with every doubt cleared, so not even a lone or doubted copy takes its source's place. The message names the owner. To remove a source that was entered twice, nest it under its twin first.

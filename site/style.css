@@ -21,6 +21,7 @@ html { scroll-padding-top: 6rem }
 
 h2 { margin: 0; font: 600 1.1rem/1.2 var(--font-heading); letter-spacing: 0 }
 dialog h2 { font-size: 1.4rem }
+dialog.confirm h2 + p { margin-top: 0.75rem }
 
 /* These quote titles and names, which may have no space to wrap at. */
 dialog, .floating-panel, .toast { overflow-wrap: anywhere }

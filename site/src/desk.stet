@@ -11,7 +11,7 @@ import ./rules/dates { DocumentDate }
 import ./rules/example
 import ./rules/leads { leads }
 import ./rules/outline { Outline, Refusal }
-import ./rules/question { Question, without_asked }
+import ./rules/question { Outgrown, Question, without_asked }
 import ./rules/removal { FalseSupport }
 import ./rules/revision { Revision, revised, with_revision }
 import ./rules/scale { Scale }
@@ -135,9 +135,11 @@ fn change_or_explain(
       ObjectDeleted(_) => deleted_message
     }
 
-    toasts.show(message, kind: :warning, duration: 8s)
+    warn(message)
   }
 }
+
+fn warn(message: Str) { toasts.show(message, kind: :warning, duration: 8s) }
 
 pub fn undo() {
   var shelf = copy @store.value
@@ -201,8 +203,15 @@ pub fn link(id: SourceId, other: SourceId) {
   change_or_explain(@shown_id, outline => changes.with_link(outline, id, other))
 }
 
+// Fails with Outgrown if the question has to be asked afresh.
 pub fn remove_branch(dossier_id: Int, asked: Question) {
-  change_or_explain(dossier_id, outline => without_asked(outline, asked))
+  change_outline(dossier_id, outline => without_asked(outline, asked)) catch failure {
+    match failure {
+      Refusal(refusal) => warn(changes.explain(refusal))
+      ObjectDeleted(_) => warn(deleted_message)
+      Outgrown(outgrown) => fail outgrown
+    }
+  }
 }
 
 pub fn remove_source(dossier_id: Int, id: SourceId) {

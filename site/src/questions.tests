@@ -1,6 +1,6 @@
 // What a removal takes when another tab has made a change since its question was asked.
 import json
-import test_tabs { BrowserTab, css, open_tab }
+import test_tabs { BrowserTab, css, open_tab, wait }
 import ./reading { add_original, also_rely_on, open_form_of, open_with, pick_from_menu, row }
 import ./rules/outline { Outline }
 import ./rules/samples { document }
@@ -86,4 +86,19 @@ test "an object isn't deleted until its question has counted the source that ano
   expect tab.has_text(css("dialog"), "Nothing has been deleted")
   tab.click("Delete")
   expect tab.is_visible("There's no object on the desk")
+}
+
+test "a double click doesn't answer the question that its first click brings up" {
+  (tab, is_object) = (open_with(two_lines()), each(true, false))
+  if is_object { pick_from_menu(tab, "Delete this object…") } else { press_remove(tab, "Catalog") }
+  button = if is_object { "Delete" } else { "Remove them" }
+
+  // The second and third questions are of one size, so the button stays under the pointer.
+  added = [document(6, "2021", under: 3), document(7, "2022", under: 3)]
+  save_elsewhere(tab, two_lines() + added[..1], true)
+  tab.click(button)
+  save_elsewhere(tab, two_lines() + added[..], true)
+  wait(2s)
+  tab.double_click(button)
+  expect saved(tab).size == 7 and tab.has_text(css("dialog"), "Nothing has been")
 }

@@ -139,12 +139,22 @@ fn without_new_ids(dossiers: [Dossier]) -> List<(Text, Text, List<Source>)> {
 
 // Makes a change while another tab makes its own. That has to end just as it does if this tab opens
 // after the other's change, and has no steps from before it to undo or redo.
-fn expect_as_if_in_turn(deed: Deed, elsewhere: fn(Dossier) -> Dossier, is_heard: Bool) {
+fn expect_as_if_in_turn(
+  deed: Deed,
+  elsewhere: fn(Dossier) -> Dossier,
+  is_heard: Bool,
+  asks_afresh: Bool = false,
+) {
   tab = open_first_of_twins()
   begin(tab, deed)
   theirs = saved(tab).map(elsewhere)
   save_elsewhere(tab, theirs, is_heard: is_heard)
   if tab.is_enabled(deed.last_press) { tab.click(deed.last_press) }
+  if asks_afresh {
+    expect saved(tab) == theirs
+    tab.click(deed.last_press)
+  }
+
   at_once = saved(tab)
 
   save_elsewhere(tab, theirs)
@@ -168,7 +178,8 @@ fn with_photograph(dossier: Dossier) -> Dossier {
 
 test "every change in a tab that missed a save is made to what was saved" {
   set_time_limit(120s)
-  expect_as_if_in_turn(Deed.all[each(0..Deed.all.size)], with_photograph, false)
+  deed = Deed.all[each(0..Deed.all.size)]
+  expect_as_if_in_turn(deed, with_photograph, false, asks_afresh: deed == :delete)
 }
 
 test "Undo takes back only this tab's change, after it has missed another's" {

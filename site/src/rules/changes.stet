@@ -10,6 +10,12 @@ fn is_in_branch(outline: Outline, entry: Entry, id: SourceId) -> Bool {
 
 // A source, and all that descends from it.
 pub fn branch(outline: Outline, id: SourceId) -> List<Source> {
+  claim every source: Source {
+    result.has(source) == any entry in outline.entries {
+      entry.source == source and is_in_branch(outline, entry, id)
+    }
+  }
+
   outline.in_order().filter(entry => is_in_branch(outline, entry, id)).map(entry => entry.source)
 }
 

@@ -19,13 +19,25 @@ fn add_example() { desk.add_dossier(example.dossier(desk.new_id())) }
 action delete(dossier: Dossier) {
   skip if running
 
-  sources = dossier.outline.entries.size.with_noun("source", "sources")
-  if await dialog.confirm(
-    "Delete “{dossier.title}” and its {sources}?",
-    accept: "Delete",
-    is_destructive: true,
-  ) {
-    desk.delete_dossier(dossier)
+  var asked = dossier, detail = ""
+  loop {
+    sources = asked.outline.entries.size.with_noun("source", "sources")
+    if not await dialog.confirm(
+      "Delete “{asked.title}” and its {sources}?",
+      detail: detail,
+      accept: "Delete",
+      is_destructive: true,
+    ) {
+      return
+    }
+
+    desk.delete_dossier(asked) catch grown {
+      asked = grown.now
+      detail = "Nothing has been deleted, since another tab has added a source."
+      continue
+    }
+
+    return
   }
 }
 

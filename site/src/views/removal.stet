@@ -4,16 +4,23 @@ import ../desk
 import ../rules/question { Question }
 import ../rules/source { Source }
 
-// How things stood when it was asked. Another tab may remove the source, or its whole object,
-// before it's answered.
-data Asking { dossier_id: Int, question: Question }
+// How things stood when it was asked. Another tab may add a copy, or remove the source or its whole
+// object, before it's answered.
+data Asking { dossier_id: Int, question: Question, is_afresh: Bool = false }
 
 var asking: Asking? = none
 
 pub fn remove(source: Source) {
   question = Question.about(desk.outline, source)
-  if question.copies.is_empty() { return desk.remove_branch(desk.shown_id, question) }
+  if question.copies.is_empty() { return remove_all(desk.shown_id, question) }
   @asking = Asking { dossier_id: desk.shown_id, question }
+}
+
+fn remove_all(dossier_id: Int, question: Question) {
+  @asking = none
+  desk.remove_branch(dossier_id, question) catch outgrown {
+    @asking = Asking { dossier_id, question: outgrown.now, is_afresh: true }
+  }
 }
 
 fn about_all(elsewhere: [Source]) -> Text {
@@ -41,11 +48,13 @@ fn about_only_this(source: Source) -> Text {
 }
 
 pub view RemovalQuestion() {
-  Asking { dossier_id, question } = @asking else return
+  Asking { dossier_id, question, is_afresh } = @asking else return
   title =
     "Remove “{question.source.title}” and its {question.copies.size.with_noun("copy", "copies")}?"
 
+  // A fresh question is a new dialog, so it begins at Cancel and a double click can't answer it.
   <dialog.AlertDialog
+    key={question}
     aria-label={title}
     aria-describedby="removal-choices"
     class="removal"
@@ -54,6 +63,11 @@ pub view RemovalQuestion() {
     <div class="words">
       <h2>{title}</h2>
       <div id="removal-choices" class="muted">
+        if is_afresh {
+          <p class="warning">
+            "Nothing has been removed, since another tab has changed what would go."
+          </p>
+        }
         <p>{about_all(question.named)}</p>
         <p>{about_only_this(question.source)}</p>
       </div>
@@ -68,15 +82,7 @@ pub view RemovalQuestion() {
       >
         "Remove only this one"
       </button>
-      <button
-        class="danger"
-        on.click={
-          @asking = none
-          desk.remove_branch(dossier_id, question)
-        }
-      >
-        "Remove them"
-      </button>
+      <button class="danger" on.click={remove_all(dossier_id, question)}>"Remove them"</button>
     </footer>
   </dialog.AlertDialog>
 }

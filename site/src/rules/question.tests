@@ -1,0 +1,37 @@
+import ./drawn { Link, Sketch, drawn }
+import ./samples { document }
+
+test "a question that's up to date is never asked again" (
+  sketches: List<Sketch>,
+  links: List<Link>,
+) {
+  outline = drawn(sketches, links: links)
+  for source in outline.sources() {
+    expect without_asked(outline, Question.about(outline, source))
+      == changes.without_branch(outline, source.id)
+  }
+}
+
+// What's left if the question is asked about 1 and its copy 3, and `copies` then take 3's place.
+fn left_after(copies: List<Source>) -> List<SourceId> {
+  originals: List<Source> = [document(1, "1974"), document(2, "1975")]
+  before = Outline.of(originals + [document(3, "1990", under: 1)])
+  without_asked(Outline.of(originals + copies), Question.about(before, originals[0]))
+    .sources()
+    .map(source => source.id)
+}
+
+test "it's asked again for another copy, though there are just as many" {
+  expect left_after([document(4, "1990", under: 1)]) fails Outgrown { .. }
+}
+
+test "and for a counted copy that's now nested elsewhere, which it has to name" {
+  expect left_after([document(3, "1990", under: 2, also: [1])]) fails Outgrown {
+    now: Question { named: [Source { id: 3, .. }], .. },
+  }
+}
+
+test "but not for a copy that has been edited, or that's no longer one" {
+  expect left_after([document(3, "1991", under: 1, title: "Sale")]) == [2]
+  expect left_after([document(3, "1990", under: 2)]) == [2, 3]
+}
