@@ -117,23 +117,17 @@ pub fn with_doubt(outline: Outline, id: SourceId, is_doubted: Bool) -> Outline {
 }
 
 pub fn with_no_doubt(outline: Outline) -> Outline {
-  claim is_cleared(outline, result, outline.entries.size)
+  claim is_cleared(outline, result)
 
   var cleared = outline
-  for at, _ in outline.entries {
-    invariant is_cleared(outline, cleared, at)
-
-    cleared.set_doubt(at, false)
-  }
-
+  for at, _ in outline.entries { cleared.set_doubt(at, false) }
   cleared
 }
 
-// The first `count` sources aren't doubted, and nothing else has changed.
-pub spec fn is_cleared(before: Outline, after: Outline, count: Int) -> Bool {
+// No source is doubted, and nothing else has changed.
+pub spec fn is_cleared(before: Outline, after: Outline) -> Bool {
   after.entries.size == before.entries.size and every at, entry in before.entries {
-    is_doubted = at >= count and entry.source.is_doubted
-    after.entries[at] == Entry { ..entry, source: Source { ..entry.source, is_doubted } }
+    after.entries[at] == Entry { ..entry, source: Source { ..entry.source, is_doubted: false } }
   }
 }
 

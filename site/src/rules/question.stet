@@ -52,12 +52,5 @@ pub fn without_asked(outline: Outline, asked: Question) -> Outline {
     every source in gone { source.id != kept.source.id }
   }
 
-  prove every source in gone {
-    if source.id != asked.source.id
-        and any kept in after.entries { source.relied_on == kept.source.id } {
-      now.named.has(source)
-    }
-  }
-
   after
 }

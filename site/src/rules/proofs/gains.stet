@@ -67,8 +67,7 @@ proof fn repeats_stay(
   was: [Testimony],
   now: [Testimony],
 ) {
-  require is_cleared(before, cleared_before, before.entries.size)
-  require is_cleared(after, cleared_after, after.entries.size)
+  require is_cleared(before, cleared_before) and is_cleared(after, cleared_after)
   require is_all_testimony(cleared_before, was) and is_all_testimony(cleared_after, now)
   require adds_nothing(was, now)
   claim keeps_every_repeat(before, after)
