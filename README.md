@@ -29,7 +29,7 @@ Below the outline, each claim is followed from where it first appears through ea
 
 ## The rules, and what's proved
 
-The proofs are about the functions in site/src/rules/, for any outline. They take owners as already matched by name, and say nothing of a call that panics or runs out of memory. What's proved of a change is what it does if it's accepted. That the page gives those functions what was typed or pressed, and shows and saves their answers, is only tested. REVIEWS.md has two known bugs there.
+The proofs are about the functions in site/src/rules/, for any outline. They take owners as already matched by name, and say nothing of a call that panics or runs out of memory. What's proved of a change is what it does if it's accepted. That the page gives those functions what was typed or pressed, and shows and saves their answers, is only tested.
 
 Below, a *link* says that one source relied on another, and *testimony* is what a witness claims. An owner's *count* is their number of independent witnesses in one year, and their *tally* is the number whichever years they speak for. Two owners are *seller and buyer* if one's last year is the other's first.
 
@@ -59,12 +59,14 @@ Below, a *link* says that one source relied on another, and *testimony* is what 
 **A change loses nothing else.**
 
 - Proved: a drag changes only where that source is nested, and keeps all that it also relied on. Dragged under one of those, it keeps a link to its old parent. "It relied on that too" adds just that link. A merge changes only the two owners' names. None of these changes anything else, or adds a source. Saving one object leaves the others as they were.
-- Only tested: that "Relied on" in the form does as a drag does, when it's picked in one step. With the arrow keys, it can lose a link.
+- Only tested: which row a drop lands on, with a mouse or a finger, and that a drop anywhere else changes nothing.
+- Proved: once a source has been added to the form's "Also relied on" or taken out of it, that holds just those that were chosen, less the one in "Relied on".
+- Only tested: that "Relied on" does as one drag does, whichever entries were passed, that it neither loses a link nor brings back one that was taken out, and that text which wasn't picked stops a Save.
 - Proved: "Remove them" takes just the source and all that descend from it. Each of those was counted by the question that it answers, and named if it's nested under a source that stays. Deleting an object takes no other object, and no source that its question didn't count.
 - Only tested: that the words on screen are that question's, that it counts no more than would go when it's asked, and that it's asked afresh only when it has left a source out.
 - Proved: "Remove only this one" takes that source and no other, and adds none. Each that's left keeps its title, kind, date, claims, note and doubt, and descends from just those that it did, less the removed one. Its direct copies take over its links, and no other source changes. Only those that were nested under it move, and they go under its parent if it had one.
 - Only tested: that a removed original's copy goes under the highest source that it also relied on, and that each link is kept just once.
-- Proved: saving an edit keeps what was changed in the form, and the source's doubt. It keeps what another tab changed in that source meanwhile, unless the person has been warned. A source that was removed doesn't come back without a warning.
+- Proved: saving an edit keeps what was changed in the form, and the source's doubt. It keeps what another tab changed in that source meanwhile, unless the person has been warned. A source that was removed doesn't come back without a warning. But a double click on Save can pass the warning about another tab's change before it's read.
 - Only tested: that saving an edit leaves the other sources alone, though that's proved of the step that stores the source. Also, that the form warns only when it has to, and that the form, a file and the browser's storage give back what was put in. Each kind of change is also tested against another tab's save and deletion, to see that it's made to the newest work and in its own object.
 
 **Doubting a source removes only the support that passes through it.**
@@ -117,7 +119,7 @@ Below, a *link* says that one source relied on another, and *testimony* is what 
 
 All else is only tested. On drawn outlines of up to ten sources, with links and without, slow models that follow each route check the strip, the lanes, the totals, the contradictions, the changes of wording, the trails, the sources most worth checking, the possible copies and every kind of edit. The contradictions are also checked for each way in which two spells, a copy and a rival can meet within four years. The offer of unreadable work is checked against a model in two tabs, for each pair of steps among damage, a change, a reload and a press. The page, its forms, files, saving and drawing have tests with answers worked out by hand. Long titles and names are measured in Chromium, on the page at 15 widths from 360 to 1920 pixels, and in its dialogs, menus and messages at two.
 
-No quick way is known to find every tally, so it's searched for. A page with 100 witnesses to one owner, each drawn at random on up to four of 40 originals, redraws at once. With 200 on 80 it hung for over 30 seconds. Repeats cost nothing there, however many routes they came by.
+No quick way is known to find every tally, so it's searched for. A page with 100 witnesses to one owner, each drawn at random on up to four of 40 originals, redraws at once. With 200 on 80 it hung for over 30 seconds. Repeats cost nothing there, however many routes they came by. "Remove only this one" searches among doubted witnesses too.
 
 Two rules are checked at run time, whenever a value is made or read from a file: a claim's years have four digits and are in order, and a source doesn't speak for years after its date.
 
@@ -130,7 +132,7 @@ Two rules are checked at run time, whenever a value is made or read from a file:
 - A count of years has a comma from 1,000 up, and a calendar year never does.
 - The timeline runs from the earliest claimed year to the latest source. The dashed line is the 1970 UNESCO Convention, and affects no count.
 - A source can also rely on any number of others, even one that's already above it, and each counts once. An original can't, so making it one is refused until they're taken out.
-- A source that's dropped anywhere on a row is nested under it, or the page says why it can't be. The row that will take it is outlined meanwhile. A drop on its own row, on one that's nested under it or anywhere else changes nothing, so only the form and the keys make an original.
+- A source that's dropped anywhere on another's row is nested under it, or the page says why it can't be. The row that will take it is outlined meanwhile. A drop on its own row, on one that's nested under it or anywhere else changes nothing, so no drag makes an original. The form and the keys can.
 - Nesting a source elsewhere, by a drag or in its form, keeps what it also relied on. If it's nested under one of those, the two change places.
 - In the form, only where "Relied on" ends up counts, and what's added to "Also relied on" or taken out of it by hand stands. If it ends on one of those, the source that takes that one's place is what "Relied on" was when the form opened, or when that one was added.
 - While "Also relied on" holds text that hasn't been picked, other than spaces, Save is refused and says to pick a source or clear the text. Such text counts as something typed when the form or the page is left.
@@ -159,7 +161,7 @@ Two rules are checked at run time, whenever a value is made or read from a file:
 
 ## The code
 
-- site/src/rules/ has the rules, as plain functions. Begin with outline.stet and witnesses.stet, which have the main claims. routes.stet finds the nearest source on each route, independence.stet searches for the tally, and removal.stet takes out one source and keeps its copies. The longer lemmas are in its proofs/ folder, and drawn.tests draws outlines for the models.
+- site/src/rules/ has the rules, as plain functions. Begin with outline.stet and witnesses.stet, which have the main claims. routes.stet finds the nearest source on each route, independence.stet searches for the tally, removal.stet takes out one source and keeps its copies, and question.stet holds "Remove them" to its question. The longer lemmas are in its proofs/ folder, and drawn.tests draws outlines for the models.
 - site/src/desk.stet has the state, site/src/unreadable.stet keeps track of damaged work, and site/src/views/ draws them.
 - saved/ records the types that are saved, and proofs/found/ the proofs that took a long search.
 
