@@ -1,6 +1,8 @@
 import test_tabs { css, open_blank_tab, open_tab }
 import unicode
-import ./reading { add_original, figures, letter, open_with, row, start_object, strip, titles_at }
+import ./helpers/acting { add_original, start_object }
+import ./helpers/reading { figures, letter, row, strip, titles_at }
+import ./helpers/storing { open_with, open_with_text }
 import ./rules/samples { document, held }
 import ./rules/verdict
 
@@ -114,9 +116,7 @@ test "nothing that a person does at random breaks the page" {
 }
 
 test "the page says so if what was saved can't be read, and keeps that text" {
-  tab = open_blank_tab()
-  tab.store(:local, "shelf", "damaged")
-  tab.visit("/")
+  tab = open_with_text("damaged")
   expect tab.has_text(css(".alert"), "can't be read")
   tab.click("Doubt {letter}")
   expect tab.has_text(css(".alert"), "can't be read")

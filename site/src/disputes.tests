@@ -1,6 +1,7 @@
 // Which years the page shows as disputed.
 import test_tabs { BrowserTab, css, open_tab }
-import ./reading { add_original, figures, start_object, strip, type_source }
+import ./helpers/acting { add_original, start_object, type_source }
+import ./helpers/reading { figures, strip }
 
 with test_tabs
 

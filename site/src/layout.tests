@@ -1,8 +1,10 @@
 // Long titles and names have to stay where they belong.
 import test_tabs { BoundingBox, BrowserTab, css, role, wait }
-import ./reading { open_with, pick_from_menu }
+import ./helpers/acting { open_file, pick_from_menu }
+import ./helpers/storing { open_with, open_with_objects, vase }
 import ./rules/dates { Year }
 import ./rules/samples { document, held }
+import ./rules/shelf { Dossier }
 import ./rules/source { Source }
 
 with test_tabs
@@ -56,10 +58,9 @@ fn open_filled_with(filler: Str) -> BrowserTab {
     document(3, "1990", [held(gallery, 1968, 1974)]),
     document(4, "1980", [held(baron, 1960, 1968)]),
   ]
-  open_with(
-    sources.map(source => Source { ..source, title: source.title + filler, note: filler }),
-    title: "Vase{filler}",
-  )
+  filled = sources.map(source => Source { ..source, title: source.title + filler, note: filler })
+  title = "Vase{filler}"
+  open_with_objects([Dossier { ..vase(filled, title: title), description: title }])
 }
 
 // Whatever text is drawn is in one of these. The chart's rows cut theirs short inside them.
@@ -140,8 +141,7 @@ fn show(tab: BrowserTab, overlay: Overlay, filler: Str) {
       expect tab.has_text(role(:tooltip), filler)
     }
     :toast => {
-      tab.add_file("Vase{filler}.json", "application/json", "".bytes)
-      tab.type(css("input[type=file]"), "Vase{filler}.json")
+      open_file(tab, "".bytes, name: "Vase{filler}.json")
       expect tab.has_text(css(".toast"), filler)
     }
   }

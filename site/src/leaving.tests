@@ -1,6 +1,7 @@
 // The browser asks before the page is left just when that would lose something.
 import test_tabs { BrowserTab, open_tab }
-import ./reading { letter, pick_from_menu, row }
+import ./helpers/acting { open_form_of, pick_from_menu }
+import ./helpers/reading { letter }
 
 with test_tabs
 
@@ -10,7 +11,7 @@ type Place = new_source | source | new_object | object | owner | full_storage
 fn go_to(tab: BrowserTab, place: Place) {
   match place {
     :new_source => tab.click("Add a source")
-    :source => for press in [row(letter), "Edit"] { tab.click(press) }
+    :source => open_form_of(tab, letter)
     :new_object => tab.click("New object")
     :object => pick_from_menu(tab, "Rename this object…")
     :owner => tab.click("Rename or merge Reiss Gallery")

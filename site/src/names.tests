@@ -1,7 +1,9 @@
 // Which names the page takes for one owner.
 import json
-import test_tabs { BrowserTab, css, open_blank_tab, open_tab, role }
-import ./reading { add_original, figures, start_object, strip, type_source }
+import test_tabs { BrowserTab, css, open_tab, role }
+import ./helpers/acting { add_original, open_file, start_object, type_source }
+import ./helpers/reading { figures, strip }
+import ./helpers/storing { open_with_text }
 
 with test_tabs
 
@@ -37,17 +39,14 @@ const earlier_work = `{"id":5,"title":"Vase","description":"","sources":[{"id":9
 
 test "a file that was downloaded earlier is counted by the same rule" {
   tab = open_tab("/")
-  tab.add_file("vase.json", "application/json", earlier_work.bytes)
-  tab.type(css("input[type=file]"), "vase.json")
+  open_file(tab, earlier_work.bytes)
   tab.click("Doubt Letter")
   expect figures(tab) == [39, 0, 0, 0]
   expect strip(tab) == ["1930–1968: Only in doubted sources", "1969–1988: No source"]
 }
 
 test "work that was saved earlier is counted by the same rule" {
-  tab = open_blank_tab()
-  tab.store(:local, "shelf", "\{\"dossiers\":[{earlier_work}]}")
-  tab.visit("/")
+  tab = open_with_text("\{\"dossiers\":[{earlier_work}]}")
   expect figures(tab) == [39, 19, 0, 0]
 
   // Each source keeps the name as it wrote it, and only gains an empty list of links.

@@ -1,10 +1,8 @@
 // What a removal takes when another tab has made a change since its question was asked.
-import json
 import test_tabs { BrowserTab, css, open_tab, wait }
-import ./reading { add_original, also_rely_on, open_form_of, open_with, pick_from_menu, row }
-import ./rules/outline { Outline }
+import ./helpers/acting { add_original, also_rely_on, open_form_of, pick_from_menu, press_remove }
+import ./helpers/storing { open_with, save_elsewhere, saved_sources, vase }
 import ./rules/samples { document }
-import ./rules/shelf { Dossier, Shelf }
 import ./rules/source { Source }
 
 with test_tabs
@@ -19,24 +17,9 @@ fn two_lines() -> List<Source> {
   ]
 }
 
-fn press_remove(tab: BrowserTab, title: Str) {
-  tab.click(row(title))
-  tab.click("Remove")
-}
-
 fn heading(tab: BrowserTab) -> Text { tab.texts(css("dialog h2")).join(", ") }
 
-fn save_elsewhere(tab: BrowserTab, sources: [Source], is_heard: Bool) {
-  dossier = Dossier { id: 1, title: "Vase", outline: Outline.of(sources) }
-  tab.store(:local, "shelf", json.encode(Shelf { dossiers: [dossier] }), is_heard: is_heard)
-}
-
-fn saved(tab: BrowserTab) -> List<Source> {
-  shelf = json.decode<Shelf>(tab.stored(:local, "shelf") else panic("nothing is saved"))
-  shelf.dossiers.flat_map(dossier => dossier.outline.sources())
-}
-
-fn saved_titles(tab: BrowserTab) -> List<Text> { saved(tab).map(source => source.title) }
+fn saved_titles(tab: BrowserTab) -> List<Text> { saved_sources(tab).map(source => source.title) }
 
 test "a source that another tab links meanwhile isn't removed until it's counted and named" {
   (tab, other) = (open_with(two_lines()), open_tab("/"))
@@ -47,7 +30,7 @@ test "a source that another tab links meanwhile isn't removed until it's counted
   other.click("Save")
 
   tab.click("Remove them")
-  expect saved(tab).size == 5 and heading(tab) == "Remove “Catalog” and its 2 copies?"
+  expect saved_sources(tab).size == 5 and heading(tab) == "Remove “Catalog” and its 2 copies?"
   expect tab.has_text(css("dialog"), "That includes “Draft”") and tab.is_focused("Cancel")
   expect tab.has_text(css("dialog"), "Nothing has been removed")
   tab.click("Remove them")
@@ -67,13 +50,13 @@ test "“Remove them” says so if the source has gone meanwhile" {
 
 test "a tab that missed a source's first copy asks before it removes them" {
   tab = open_with(two_lines()[..1])
-  save_elsewhere(tab, two_lines()[..2], false)
+  save_elsewhere(tab, [vase(two_lines()[..2])], is_heard: false)
   press_remove(tab, "Letter")
   expect saved_titles(tab) == ["Letter", "Catalog"]
   expect heading(tab) == "Remove “Letter” and its 1 copy?"
   expect tab.texts(css(".source .title")) == ["Letter", "Catalog"]
   tab.click("Remove them")
-  expect saved(tab) == []
+  expect saved_sources(tab) == []
 }
 
 test "an object isn't deleted until its question has counted the source that another tab added" {
@@ -95,10 +78,10 @@ test "a double click doesn't answer the question that its first click brings up"
 
   // The second and third questions are of one size, so the button stays under the pointer.
   added = [document(6, "2021", under: 3), document(7, "2022", under: 3)]
-  save_elsewhere(tab, two_lines() + added[..1], true)
+  save_elsewhere(tab, [vase(two_lines() + added[..1])])
   tab.click(button)
-  save_elsewhere(tab, two_lines() + added[..], true)
+  save_elsewhere(tab, [vase(two_lines() + added[..])])
   wait(2s)
   tab.double_click(button)
-  expect saved(tab).size == 7 and tab.has_text(css("dialog"), "Nothing has been")
+  expect saved_sources(tab).size == 7 and tab.has_text(css("dialog"), "Nothing has been")
 }

@@ -1,6 +1,8 @@
 // A source that relied on several others, from end to end.
 import test_tabs { BrowserTab, css, open_tab }
-import ./reading { also_rely_on, figures, open_form_of, open_with, reported, row, strip, titles_at }
+import ./helpers/acting { also_rely_on, copy_from_report, open_file, open_form_of, press_remove }
+import ./helpers/reading { figures, row, strip, titles_at }
+import ./helpers/storing { open_with }
 import ./rules/dates { Year }
 import ./rules/samples { document, held }
 import ./rules/source { Source, SourceId, Tenure }
@@ -18,11 +20,6 @@ fn with_invoice(also: List<SourceId>) -> List<Source> {
   ]
 }
 
-fn open_file(tab: BrowserTab, contents: [u8]) {
-  tab.add_file("vase.json", "application/json", contents)
-  tab.type(css("input[type=file]"), "vase.json")
-}
-
 fn tally_of(tab: BrowserTab, owner: Str) -> Text {
   at = tab.texts(css(".trail h3")).find(owner) else panic("nobody has that name")
   tab.texts(css(".tally"))[at]
@@ -38,14 +35,14 @@ fn expect_invoice_linked(tab: BrowserTab) {
   expect figures(tab) == [35, 35, 0, 0] and not tab.is_visible(css(".lookalikes"))
   expect tab.texts(css(".leads li"))
     .has("Invoice It alone supports 10 years. Repeated by 1 source.")
-  expect reported(tab, "Relied on several")
+  expect copy_from_report(tab, "Relied on several")
     == ["- Catalog (1990) relied on Letter (1974) and Invoice (1985)"]
 }
 
 test "what a catalog took from an invoice stops passing for fresh testimony" {
   tab = open_with(with_invoice([]))
   tab.resize(1360, 1000)
-  expect figures(tab) == [35, 35, 11, 0] and reported(tab, "Relied on several") is none
+  expect figures(tab) == [35, 35, 11, 0] and copy_from_report(tab, "Relied on several") is none
   expect tab.texts(css(".lookalikes p")) == ["Catalog has the very dates of Invoice"]
   tab.click("It relied on that too: Catalog")
   expect_invoice_linked(tab)
@@ -59,7 +56,7 @@ test "what a catalog took from an invoice stops passing for fresh testimony" {
 
   tab.drag(row("Catalog"), row("Invoice"))
   expect tab.texts(css(".source .title")) == ["Letter", "Invoice", "Catalog"]
-  expect reported(tab, "Relied on several")
+  expect copy_from_report(tab, "Relied on several")
     == ["- Catalog (1990) relied on Invoice (1985) and Letter (1974)"]
   expect figures(tab) == [35, 35, 0, 0]
   tab.click("Doubt Invoice")
@@ -101,7 +98,7 @@ test "a claim from two sources is in doubt only once both are" {
   expect tab.texts(claim_bar) == ["Baron, 1945–1968: repeated"] and figures(tab) == [24, 14, 0, 0]
   expect strip(tab).filter(run => run.ends_with("retellings"))
     == ["1945–1951: Only in retellings", "1957–1959: Only in retellings"]
-  expect reported(tab, "Contradictions")
+  expect copy_from_report(tab, "Contradictions")
     == ["- 1952–1956: Caruso in Daybook (1958), but Baron in Catalog (1990)"]
 
   tab.click("Doubt Register")
@@ -226,8 +223,7 @@ test "nor is a file with such a link opened" {
 test "removing a source takes a copy that's nested elsewhere, unless the link is taken out first" {
   tab = open_with(with_invoice([2]) + [document(4, "2000", under: 3, title: "Sale")])
   titles = css(".source .title")
-  tab.click(row("Invoice"))
-  tab.click("Remove")
+  press_remove(tab, "Invoice")
   expect tab.is_visible("Remove “Invoice” and its 2 copies?")
   expect tab.has_text(css("dialog"), "That includes “Catalog”, which is nested elsewhere")
   tab.click("Remove them")
@@ -238,8 +234,7 @@ test "removing a source takes a copy that's nested elsewhere, unless the link is
   open_form_of(tab, "Catalog")
   tab.click("Remove: Invoice (1985)")
   tab.click("Save")
-  tab.click(row("Invoice"))
-  tab.click("Remove")
+  press_remove(tab, "Invoice")
   expect tab.texts(titles) == ["Letter", "Catalog", "Sale"]
 }
 

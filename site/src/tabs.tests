@@ -1,10 +1,13 @@
 // What happens to a change when another tab has made one meanwhile.
 import json
-import test_tabs { BrowserTab, css, open_blank_tab, open_tab }
-import ./reading { add_original, figures, letter, open_with, pick_from_menu, row, type_source }
+import test_tabs { BrowserTab, css, open_tab }
+import ./helpers/acting {
+  add_original, delete_object, open_form_of, pick_from_menu, press_remove, type_source,
+}
+import ./helpers/reading { figures, letter, row }
+import ./helpers/storing { open_with, open_with_objects, save_elsewhere, saved, vase }
 import ./rules/changes
 import ./rules/example
-import ./rules/outline { Outline }
 import ./rules/samples { document, held }
 import ./rules/shelf { Dossier, Shelf }
 import ./rules/source { Source, Tenure }
@@ -14,11 +17,9 @@ with test_tabs
 test "a removal isn't made in another object if its own is deleted while the page asks" {
   one = open_tab("/")
   pick_from_menu(one, "Add the example")
-  one.click(row(letter))
-  one.click("Remove")
+  press_remove(one, letter)
   other = open_tab("/")
-  pick_from_menu(other, "Delete this object…")
-  other.click("Delete")
+  delete_object(other)
   one.click("Remove them")
   expect one.count(css(".source")) == 10
   expect one.has_text(css(".toast"), "This object was deleted in another tab.")
@@ -47,15 +48,11 @@ fn begin(tab: BrowserTab, deed: Deed) {
     :redo => for press in ["Doubt {letter}", "Undo"] { tab.click(press) }
     :add => type_source(tab, "Invoice", "1993", "Depot", "1990", "1993")
     :revise => {
-      tab.click(row(letter))
-      tab.click("Edit")
+      open_form_of(tab, letter)
       tab.type("Title", "The letter")
     }
-    :remove => {
-      tab.click(row("Harcourt & Vane sale"))
-      tab.click("Remove")
-    }
-    :remove_one => for press in [row("Gods and Water exhibition"), "Remove"] { tab.click(press) }
+    :remove => press_remove(tab, "Harcourt & Vane sale")
+    :remove_one => press_remove(tab, "Gods and Water exhibition")
     :merge => {
       tab.click("Rename or merge Geneva collector")
       tab.type("Name", "Lindqvist Foundation")
@@ -68,22 +65,9 @@ fn begin(tab: BrowserTab, deed: Deed) {
   }
 }
 
-// Saves as another tab would. A tab that's frozen, or whose own save has failed, doesn't hear of
-// it.
-fn save_elsewhere(tab: BrowserTab, dossiers: List<Dossier>, is_heard: Bool = true) {
-  tab.store(:local, "shelf", json.encode(Shelf { dossiers }), is_heard: is_heard)
-}
-
-fn saved(tab: BrowserTab) -> List<Dossier> {
-  json.decode<Shelf>(tab.stored(:local, "shelf") else panic("nothing is saved")).dossiers
-}
-
 // The two objects have the same ids for their sources, as two openings of one file do.
 fn open_first_of_twins() -> BrowserTab {
-  tab = open_blank_tab()
-  save_elsewhere(tab, [example.dossier(1), example.dossier(2)])
-  tab.visit("/")
-  tab
+  open_with_objects([example.dossier(1), example.dossier(2)])
 }
 
 test "no change to an object that's deleted meanwhile touches any other" {
@@ -202,8 +186,7 @@ test "a step that's refused for a missed save can't be taken by Redo either" {
 
 test "saving a new title doesn't make an original of a source that was nested meanwhile" {
   (one, other) = (open_tab("/"), open_tab("/"))
-  one.click(row("Online collectors' database"))
-  one.click("Edit")
+  open_form_of(one, "Online collectors' database")
   other.click("Nest it there: Online collectors' database")
   one.type("Title", "The database")
   one.click("Save")
@@ -234,7 +217,7 @@ test "a form warns once before it replaces another tab's change, or undoes its r
   begin(tab, :revise)
   source = example.dossier(1).outline.find(1) else panic("it's the letter")
   sources: List<Source> = if is_removed { [] } else { [Source { ..source, title: "Theirs" }] }
-  theirs = Dossier { id: 1, title: "Vase", outline: Outline.of(sources) }
+  theirs = vase(sources)
   save_elsewhere(tab, [theirs])
   tab.click("Save")
   expect tab.has_text(css(".problem"), if is_removed { "put it back" } else { "replace that" })
@@ -256,8 +239,7 @@ test "a link in a tab that missed a save is added to what was saved, or refused 
     Source { ..catalog, also_relied_on: [3] }
   }
 
-  outline = Outline.of(others[..] + [theirs])
-  save_elsewhere(tab, [Dossier { id: 1, title: "Vase", outline }], is_heard: false)
+  save_elsewhere(tab, [vase(others[..] + [theirs])], is_heard: false)
   tab.click("It relied on that too: Catalog")
   expect saved(tab)[0].outline.find(4)?.links() == if is_original { [] } else { [1, 3, 2] }
   expect tab.is_visible(css(".toast", showing: "can't be an original")) == is_original

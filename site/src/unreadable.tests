@@ -1,21 +1,16 @@
 import test_tabs { BrowserTab, css, open_blank_tab, open_tab, wait }
-import ./reading { figures, letter, pick_from_menu }
+import ./helpers/acting { pick_from_menu }
+import ./helpers/reading { figures, letter }
+import ./helpers/storing { open_with_text }
 
 with test_tabs
 
 const button = "Download the unreadable work"
 
-fn open_damaged(text: Str) -> BrowserTab {
-  tab = open_blank_tab()
-  tab.store(:local, "shelf", text)
-  tab.visit("/")
-  tab
-}
-
 fn downloaded(tab: BrowserTab) -> List<Text> { tab.downloads().map(file => file.text()) }
 
 test "unreadable work is offered through a change and a reload, until it's downloaded" {
-  tab = open_damaged("damaged")
+  tab = open_with_text("damaged")
   expect tab.has_text(css(".alert"), "can't be read")
   expect tab.texts(css(".alert button")) == [button]
 
@@ -34,7 +29,7 @@ test "unreadable work is offered through a change and a reload, until it's downl
 
 test "the text is given unaltered, whatever it is" {
   text = each("", "\u{feff} \{\"dossiers\": [\r\n\t\u{0}Éssen’s 🏺 \n", `{"dossiers": 3}`)
-  tab = open_damaged(text)
+  tab = open_with_text(text)
   if each(false, true) { tab.click("Doubt {letter}") }
   tab.click(button)
   expect tab.downloads().map(file => file.body) == [text.bytes.list()]
@@ -65,7 +60,7 @@ type Step = damage(Harm) | change | change_unaware | reload | press
 
 // Every unreadable text has to be offered in both tabs until it's downloaded, and no longer.
 fn expect_offers_to_follow(steps: [Step]) {
-  tabs = [open_damaged("cut"), open_tab("/")]
+  tabs = [open_with_text("cut"), open_tab("/")]
   var saved: Text? = "cut", set_aside = List<Text>(), owed: List<Text> = ["cut"]
   for at, step in steps {
     tab = tabs[Int(at % 3 == 2)]

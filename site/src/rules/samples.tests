@@ -33,3 +33,13 @@ pub fn document(
     is_doubted,
   }
 }
+
+// Letter, Catalog under it and Sale under that, which all make the same claim.
+pub fn chain() -> List<Source> {
+  baron = held("Baron", 1950, 1968)
+  [
+    document(1, "1974", [baron], title: "Letter"),
+    document(2, "1990", [baron], under: 1, title: "Catalog"),
+    document(3, "2000", [baron], under: 2, title: "Sale"),
+  ]
+}

@@ -1,7 +1,7 @@
 import test_tabs { css, open_tab }
-import ../reading {
-  add_original, figures, letter, open_with, reported, row, start_object, titles_at,
-}
+import ../helpers/acting { add_original, copy_from_report, press_remove, start_object }
+import ../helpers/reading { figures, letter, row, titles_at }
+import ../helpers/storing { open_with }
 import ../rules/samples { document, held }
 
 with test_tabs
@@ -31,7 +31,7 @@ test "the card and the report name all that a source relied on, with its parent 
     document(4, "1985", title: "Invoice"),
     document(5, "1990", [baron], under: 4, also: [3, 2, 4, 3], title: "Catalog"),
   ])
-  expect reported(tab, "Relied on several")
+  expect copy_from_report(tab, "Relied on several")
     == ["- Catalog (1990) relied on Invoice (1985) and List (1988) and Register (1980)"]
   tab.click(row("Catalog"))
   expect tab.texts(css(".source-card > .descent")) == ["Relied on Invoice and List and Register"]
@@ -54,8 +54,7 @@ test "a source can be doubted from its card, and that can be undone and redone" 
 
 test "removing a source asks before it takes its copies" {
   tab = open_tab("/")
-  tab.click(row(letter))
-  tab.click("Remove")
+  press_remove(tab, letter)
   expect tab.is_visible("Remove “{letter}” and its 6 copies?")
   tab.click("Cancel")
   expect tab.count(css(".source")) == 10
@@ -77,8 +76,7 @@ test "the question names each copy that's nested under a source that stays" {
     document(5, "1991", under: 1, also: [4], title: "Review"),
     document(6, "2000", under: 4, title: "Sale"),
   ])
-  tab.click(row("Invoice"))
-  tab.click("Remove")
+  press_remove(tab, "Invoice")
   expect tab.is_visible("Remove “Invoice” and its 4 copies?")
   expect tab.has_text(
     css("dialog"),

@@ -1,5 +1,7 @@
 import test_tabs { BrowserTab, css, open_tab, role }
-import ../reading { figures, letter, open_form_of, open_with, row, strip, titles_at }
+import ../helpers/acting { open_form_of, press_remove }
+import ../helpers/reading { figures, letter, row, strip, titles_at }
+import ../helpers/storing { open_with }
 import ../rules/samples { document, held }
 
 with test_tabs
@@ -75,8 +77,7 @@ test "a mistake is explained at its field, and nothing that was typed is lost" {
 
 test "a source can't be redated to after its copies, and isn't offered them to rely on" {
   tab = open_tab("/")
-  tab.click(row(letter))
-  tab.click("Edit")
+  open_form_of(tab, letter)
   expect tab.count(css("#relied-on option")) == 4
   tab.type("Date", "1980")
   tab.click("Save")
@@ -117,8 +118,7 @@ test "a copy isn't saved if another tab has removed its source meanwhile" {
   one.click("Add a copy")
   one.type("Title", "A blog")
   one.type("Date", "2020")
-  other.click(row("Vases in Private Hands"))
-  other.click("Remove")
+  press_remove(other, "Vases in Private Hands")
   one.click("Save")
   expect one.texts(css(".problem")) == ["That source is no longer in the outline."]
   expect one.is_visible(css(".editor")) and one.count(css(".source")) == 9

@@ -1,11 +1,12 @@
 import test_tabs { BrowserTab, css, open_blank_tab, open_tab }
-import ../reading { figures, letter, object_title }
+import ../helpers/acting { open_file }
+import ../helpers/reading { figures, letter, object_title }
+import ../helpers/storing { open_with_objects, vase }
 import ../rules/dates { DocumentDate }
 import ../rules/example
 import ../rules/form { Form }
-import ../rules/outline { Outline }
 import ../rules/samples { document, held }
-import ../rules/shelf { Shelf }
+import ../rules/shelf
 import ../rules/source { Source }
 
 with test_tabs
@@ -14,11 +15,10 @@ test "a downloaded object opens in another browser, beside what's there" {
   tab = open_tab("/")
   tab.click("Doubt {letter}")
   tab.click("Download this object")
-  [saved] = tab.downloads() else panic("expected one download")
+  [download] = tab.downloads() else panic("expected one download")
 
   other = open_tab("/", browser: "colleague")
-  other.add_file("vase.json", "application/json", saved.body)
-  other.type(css("input[type=file]"), "vase.json")
+  open_file(other, download.body)
   expect figures(other) == [99, 43, 23, 0]
   other.click("Objects")
   expect other.count(css("[role=menuitemradio]")) == 2
@@ -27,13 +27,11 @@ test "a downloaded object opens in another browser, beside what's there" {
 test "a file that's damaged or breaks the rules changes nothing" {
   backward = `{"id": 1, "title": "Vase", "sources": [{"id": 1, "title": "A", "date": "1980"}, {"id": 2, "title": "B", "date": "1979", "relied_on": 1}]}`
   tab = open_tab("/")
-  tab.add_file("bad.json", "application/json", each(backward, "", "\{}").bytes)
-  tab.type(css("input[type=file]"), "bad.json")
+  open_file(tab, each(backward, "", "\{}").bytes, name: "bad.json")
   expect tab.has_text(css(".toast"), "“bad.json” isn't a file from this page")
     and tab.is_disabled("Undo")
 
-  tab.add_file("good.json", "application/json", backward.replace("1979", "1981").bytes)
-  tab.type(css("input[type=file]"), "good.json")
+  open_file(tab, backward.replace("1979", "1981").bytes, name: "good.json")
   expect tab.texts(css(".source .title")) == ["A", "B"]
 }
 
@@ -43,15 +41,6 @@ test "the report is of the object as it stands" {
   tab.click("Copy as a report")
   expect tab.copied()?.lines()[1]
     == "Sources claim 99 years of ownership. 43 have independent support."
-}
-
-fn vase(sources: [Source], title: Str = "Vase") -> Dossier {
-  Dossier { id: 7, title, outline: Outline.of(sources) }
-}
-
-fn open_as_file(tab: BrowserTab, dossier: Dossier) {
-  tab.add_file("vase.json", "application/json", json.encode(dossier).bytes)
-  tab.type(css("input[type=file]"), "vase.json")
 }
 
 fn future_letter() -> Source {
@@ -66,7 +55,7 @@ test "a file with a date that hasn't come, or a blank title, adds nothing and sa
     (vase([document(1, "2999", title: "")]), "A source dated 2999 has a blank title."),
     (vase([document(1, "1974")], title: ""), "The object has a blank title."),
   ] {
-    open_as_file(tab, dossier)
+    open_file(tab, json.encode(dossier).bytes)
     expect tab.has_text(css(".toast", showing: reason), "“vase.json” wasn't opened. {reason}")
     expect tab.is_disabled("Undo") and tab.stored(:local, "shelf") is none
     tab.click("Dismiss")
@@ -78,16 +67,14 @@ test "a file that's dated today opens, by the calendar where the person is" {
   (tab, is_in_honolulu) = (open_blank_tab(), each(false, true))
   tab.set_time_zone(if is_in_honolulu { "Pacific/Honolulu" } else { "Europe/London" })
   tab.visit("/")
-  open_as_file(tab, vase([document(1, "2027-03-01")]))
+  open_file(tab, json.encode(vase([document(1, "2027-03-01")])).bytes)
   expect (object_title(tab) == "Vase") == not is_in_honolulu
 }
 
 test "work that's already saved opens and can be changed, whatever its dates and titles" {
   untitled = Dossier { ..vase([document(1, "1974", title: " ")], title: ""), id: 8 }
-  shelf = Shelf { dossiers: [vase([future_letter()]), untitled, example.dossier(9)] }
-  tab = open_blank_tab()
-  tab.store(:local, "shelf", json.encode(shelf))
-  tab.visit("/")
+  from_the_future = Dossier { ..vase([future_letter()]), id: 7 }
+  tab = open_with_objects([from_the_future, untitled, example.dossier(9)])
   expect tab.texts(css(".whole .run")) == ["1950–2999: One witness"]
   expect not tab.is_visible(css(".alert"))
 
@@ -107,7 +94,7 @@ fn passes_the_form(source: Source) -> Bool {
 
 // Opens the file, takes it back, and says whether it added anything.
 fn is_accepted(tab: BrowserTab, dossier: Dossier) -> Bool {
-  open_as_file(tab, dossier)
+  open_file(tab, json.encode(dossier).bytes)
   has_added = tab.is_enabled("Undo")
   if has_added { tab.click("Undo") }
   tab.click("Dismiss")

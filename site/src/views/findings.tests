@@ -1,5 +1,7 @@
 import test_tabs { css, open_tab }
-import ../reading { add_original, figures, letter, open_with, reported, start_object, type_source }
+import ../helpers/acting { add_original, copy_from_report, start_object, type_source }
+import ../helpers/reading { figures, letter }
+import ../helpers/storing { open_with }
 import ../rules/dates { Year }
 import ../rules/samples { document, held }
 import ../rules/source { Source }
@@ -90,7 +92,7 @@ test "contradictions fold after three, and the report has them all" {
     document(2, "1975", years[..count].map(year => held("Dealer", year, year))),
   ])
   expect tab.texts(css(".contradictions strong")) == ["1951", "1953", "1955"]
-  expect reported(tab, "Contradictions")?.size == count
+  expect copy_from_report(tab, "Contradictions")?.size == count
   expect tab.is_visible(css(".contradictions .more")) == (count > 3)
   if count == 3 { return }
 
@@ -115,14 +117,14 @@ test "a copy with the very dates of a source in another line is pointed out, and
   tab = open_with(with_two_lines(1985))
   expect tab.texts(css(".lookalikes li"))
     == ["Catalog has the very dates of Invoice It relied on that too"]
-  expect reported(tab, "Possibly a copy")
+  expect copy_from_report(tab, "Possibly a copy")
     == ["- Catalog (1990) has the very dates of Invoice (1985)"]
   expect figures(tab) == [30, 30, 11, 0]
 }
 
 test "a copy whose dates differ by a year isn't pointed out" {
   tab = open_with(with_two_lines(1986))
-  expect not tab.is_visible(css(".lookalikes")) and reported(tab, "Possibly a copy") is none
+  expect not tab.is_visible(css(".lookalikes")) and copy_from_report(tab, "Possibly a copy") is none
 }
 
 test "a letter that was entered twice is pointed out, and can be nested" {
@@ -137,7 +139,7 @@ test "a letter that was entered twice is pointed out, and can be nested" {
 }
 
 test "the example's report has its one possible copy" {
-  expect reported(open_tab("/"), "Possibly a copy") == [
+  expect copy_from_report(open_tab("/"), "Possibly a copy") == [
     "- Online collectors' database (2019) has the very dates of Harcourt & Vane sale (11 Jul 1988)",
   ]
 }
@@ -154,7 +156,7 @@ fn with_two_sales() -> List<Source> {
 
 test "two copies that are one witness are ranked together, until one is doubted" {
   tab = open_with(with_two_sales())
-  expect reported(tab, "Most worth checking") == [
+  expect copy_from_report(tab, "Most worth checking") == [
     "- Letter (1974). It alone supports 19 years. Repeated by 1 source.",
     "- Sale A (1990) and Sale B (1995). Together they alone support 11 years for Marsh, as one witness.",
     "- Sale A (1990). It alone supports 5 years.",

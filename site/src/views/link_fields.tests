@@ -1,7 +1,7 @@
 import test_tabs { BrowserTab, css, open_tab }
-import ../reading {
-  also_rely_on, figures, open_form_of, open_with, reported, row, titles_at, type_source,
-}
+import ../helpers/acting { also_rely_on, copy_from_report, open_form_of, press_remove, type_source }
+import ../helpers/reading { figures, row, titles_at }
+import ../helpers/storing { open_with }
 import ../rules/samples { document, held }
 import ../rules/source { Source }
 
@@ -87,8 +87,7 @@ test "a link isn't saved if another tab has removed its source meanwhile" {
   (one, other) = (open_three_originals(), open_tab("/"))
   open_form_of(one, "Catalog")
   also_rely_on(one, "Invoice (1985)")
-  other.click(row("Invoice"))
-  other.click("Remove")
+  press_remove(other, "Invoice")
   one.click("Save")
   expect one.texts(css(".problem")) == ["That source is no longer in the outline."]
   one.click("Remove: A source that has been removed")
@@ -196,7 +195,7 @@ test "the entries that the arrow keys pass in “Relied on” make no difference
   tab = edit_linked_sale()
   step_through(tab, keys)
   tab.click("Save")
-  expect reported(tab, "Relied on several") == ["- Sale (2000) relied on {links}"]
+  expect copy_from_report(tab, "Relied on several") == ["- Sale (2000) relied on {links}"]
   expect figures(tab) == [36, 36, 0, 0]
 }
 
@@ -210,7 +209,7 @@ test "what's taken out or added by hand stands, and a passed link is still kept"
   also_rely_on(tab, "Register (1970)")
   step_through(tab, "up up down down")
   tab.click("Save")
-  expect reported(tab, "Relied on several")
+  expect copy_from_report(tab, "Relied on several")
     == ["- Sale (2000) relied on Invoice (1985) and Register (1970) and Letter (1974)"]
 }
 
@@ -219,6 +218,6 @@ test "a new source's link changes places with what “Relied on” was when it w
   also_rely_on(tab, "Letter (1974)")
   step_through(tab, "down")
   tab.click("Save")
-  expect reported(tab, "Relied on several")
+  expect copy_from_report(tab, "Relied on several")
     == ["- Sale (2000) relied on Letter (1974) and Register (1970)"]
 }

@@ -1,7 +1,6 @@
-import test_tabs { BrowserTab, css, open_tab, wait }
-import ../reading {
-  add_original, figures, letter, object_title, pick_from_menu, row, start_object, strip,
-}
+import test_tabs { css, open_tab, wait }
+import ../helpers/acting { add_original, delete_object, pick_from_menu, start_object }
+import ../helpers/reading { figures, letter, object_title, row, strip }
 
 with test_tabs
 
@@ -43,8 +42,7 @@ test "an object needs a name, and keeps its sources when it's renamed" {
 test "deleting the last object leaves an empty desk, and can be undone" {
   tab = open_tab("/")
   tab.click("Doubt {letter}")
-  pick_from_menu(tab, "Delete this object…")
-  tab.click("Delete")
+  delete_object(tab)
   expect tab.is_visible("There's no object on the desk")
   tab.click("Undo")
   expect figures(tab) == [99, 43, 23, 0]
@@ -76,8 +74,7 @@ test "a source isn't saved into another object if its own is deleted meanwhile" 
   one.type("Title", "Photograph")
   one.type("Date", "1961")
   other = open_tab("/")
-  pick_from_menu(other, "Delete this object…")
-  other.click("Delete")
+  delete_object(other)
   one.click("Save")
   expect one.texts(css(".problem")) == ["This object was deleted in another tab."]
   expect other.count(css(".source")) == 10
@@ -89,11 +86,6 @@ test "a source's card closes when another object is opened" {
   expect tab.is_visible(css(".source-card"))
   pick_from_menu(tab, "Add the example")
   expect not tab.is_visible(css(".source-card"))
-}
-
-fn delete_object(tab: BrowserTab) {
-  pick_from_menu(tab, "Delete this object…")
-  tab.click("Delete")
 }
 
 test "a source's card stays open when it's doubted, after another object was deleted" {

@@ -1,17 +1,14 @@
 import test_tabs { BrowserTab, css, open_tab }
-import ../reading { figures, letter, open_with, reported, row, titles_at, type_source }
+import ../helpers/acting { copy_from_report, press_remove, type_source }
+import ../helpers/reading { figures, letter, levels, row, titles_at }
+import ../helpers/storing { open_with }
 import ../rules/samples { document, held }
 import ../rules/source { SourceId, Tenure }
 
 with test_tabs
 
-fn ask_about(tab: BrowserTab, title: Str) {
-  tab.click(row(title))
-  tab.click("Remove")
-}
-
 fn remove_only(tab: BrowserTab, title: Str) {
-  ask_about(tab, title)
+  press_remove(tab, title)
   tab.click("Remove only this one")
 }
 
@@ -19,7 +16,7 @@ const stock_list = "Reiss Gallery stock list"
 
 test "the question says what each button does, and begins at the one that does nothing" {
   tab = open_tab("/")
-  ask_about(tab, stock_list)
+  press_remove(tab, stock_list)
   expect tab.texts(css("dialog :is(h2, p, button)")) == [
     "Remove “{stock_list}” and its 5 copies?",
     "“Remove them” takes it and all that descend from it.",
@@ -32,7 +29,7 @@ test "the question says what each button does, and begins at the one that does n
   tab.press("escape")
   expect tab.count(css("dialog")) == 0 and tab.is_disabled("Undo") and tab.is_focused("Remove")
 
-  ask_about(tab, letter)
+  press_remove(tab, letter)
   expect tab.has_text(css("dialog"), "A copy that relied on nothing else becomes an original.")
 }
 
@@ -97,7 +94,7 @@ test "a catalog that was entered twice can go once it's nested under its twin" {
   expect figures(tab) == [19, 19, 0, 0]
 }
 
-fn open_chain() -> BrowserTab {
+fn open_catalog_that_adds_cole() -> BrowserTab {
   baron = held("Baron", 1945, 1968)
   draft = document(4, "2020", [baron], under: 3, is_doubted: true, title: "Draft")
   open_with([
@@ -108,8 +105,8 @@ fn open_chain() -> BrowserTab {
   ])
 }
 
-fn expect_chain_without_catalog(tab: BrowserTab) {
-  expect [1, 2, 3].map(level => titles_at(tab, level).join(", ")) == ["Letter", "Sale", "Draft"]
+fn expect_only_catalog_gone(tab: BrowserTab) {
+  expect levels(tab) == ["Letter", "Sale", "Draft"]
   expect figures(tab) == [24, 19, 0, 0] and tab.texts(css(".lane .owner")) == ["Baron"]
   tab.click(row("Sale"))
   expect tab.texts(css(".source-card li"))
@@ -120,17 +117,17 @@ fn expect_chain_without_catalog(tab: BrowserTab) {
 }
 
 test "the copies keep their doubt and their notes, and the removal is saved" {
-  tab = open_chain()
+  tab = open_catalog_that_adds_cole()
   expect figures(tab) == [30, 25, 0, 0]
-  ask_about(tab, "Catalog")
+  press_remove(tab, "Catalog")
   tab.click("Remove them")
   expect tab.texts(css(".source .title")) == ["Letter"]
   tab.click("Undo")
 
   remove_only(tab, "Catalog")
-  expect_chain_without_catalog(tab)
+  expect_only_catalog_gone(tab)
   tab.reload()
-  expect_chain_without_catalog(tab)
+  expect_only_catalog_gone(tab)
 }
 
 fn both_claims() -> List<Tenure> { [held("Baron", 1950, 1968), held("Marsh", 1975, 1985)] }
@@ -153,7 +150,7 @@ test "a copy relies on all that its source did, once each" {
   expect figures(tab) == [30, 30, 0, 0]
   remove_only(tab, "Catalog")
   expect figures(tab) == [30, 30, 0, 0]
-  expect reported(tab, "Relied on several")
+  expect copy_from_report(tab, "Relied on several")
     == ["- Sale (2000) relied on Letter (1974) and Invoice (1985)"]
 }
 
@@ -167,7 +164,7 @@ test "so does one that's nested elsewhere, and it stays there" {
   remove_only(tab, "Catalog")
   expect tab.texts(css(".source .title")) == ["Letter", "Register", "Sale", "Invoice"]
   expect figures(tab) == [30, 30, 0, 0]
-  expect reported(tab, "Relied on several")
+  expect copy_from_report(tab, "Relied on several")
     == ["- Sale (2000) relied on Register (1980) and Letter (1974) and Invoice (1985)"]
 }
 
@@ -184,7 +181,7 @@ test "an original's copy goes under the highest that it also relied on" {
   remove_only(tab, "Photograph")
   expect tab.texts(css(".source .title")) == ["Letter", "Catalog", "Invoice"]
   expect figures(tab) == [30, 30, 0, 0]
-  expect reported(tab, "Relied on several")
+  expect copy_from_report(tab, "Relied on several")
     == ["- Catalog (1990) relied on Letter (1974) and Invoice (1985)"]
 }
 
@@ -205,16 +202,16 @@ fn add_review_elsewhere(owner: Str, from: Str, to: Str) {
 }
 
 test "a copy that another tab adds while the page asks is kept too" {
-  tab = open_chain()
-  ask_about(tab, "Catalog")
+  tab = open_catalog_that_adds_cole()
+  press_remove(tab, "Catalog")
   add_review_elsewhere("Baron", "1950", "1968")
   tab.click("Remove only this one")
   expect titles_at(tab, 1) == ["Letter"] and titles_at(tab, 2) == ["Sale", "Review"]
 }
 
 test "and if it would pass for a witness, the removal is refused" {
-  tab = open_chain()
-  ask_about(tab, "Catalog")
+  tab = open_catalog_that_adds_cole()
+  press_remove(tab, "Catalog")
   add_review_elsewhere("Cole", "1985", "1990")
   tab.click("Remove only this one")
   expect tab.has_text(css(".toast"), "“Review” only repeats its claim about Cole")
@@ -222,9 +219,9 @@ test "and if it would pass for a witness, the removal is refused" {
 }
 
 test "the page says so if another tab has removed the source meanwhile" {
-  (tab, other) = (open_chain(), open_tab("/"))
-  ask_about(tab, "Catalog")
-  ask_about(other, "Catalog")
+  (tab, other) = (open_catalog_that_adds_cole(), open_tab("/"))
+  press_remove(tab, "Catalog")
+  press_remove(other, "Catalog")
   other.click(each("Remove them", "Remove only this one"))
   theirs = other.stored(:local, "shelf")
   tab.click("Remove only this one")

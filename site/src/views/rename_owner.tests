@@ -1,12 +1,12 @@
 import test_tabs { css, open_tab }
-import ../reading { figures, row }
+import ../helpers/acting { open_form_of }
+import ../helpers/reading { figures }
 
 with test_tabs
 
 test "a copy that spells an owner differently stops being a witness once the names are merged" {
   tab = open_tab("/")
-  tab.click(row("Our draft for lot 42"))
-  tab.click("Edit")
+  open_form_of(tab, "Our draft for lot 42")
   tab.type("Owner 1", "The Aldenhoven collection")
   tab.click("Save")
   expect figures(tab)[1] == 93

@@ -1,8 +1,7 @@
-import json
 import test_tabs { BoundingBox, BrowserTab, becomes_true, css, open_tab, wait }
-import ../reading { figures, open_with, row, titles_at }
-import ../rules/samples { document, held }
-import ../rules/shelf { Shelf }
+import ../helpers/reading { figures, levels, row, titles_at }
+import ../helpers/storing { open_with, saved }
+import ../rules/samples { chain, document, held }
 
 with test_tabs
 
@@ -39,18 +38,9 @@ fn drop(tab: BrowserTab, hand: Hand, title: Str, target: Str, x: F64, y: F64) {
 }
 
 fn open_chain(width: Int) -> BrowserTab {
-  baron = held("Baron", 1950, 1968)
-  tab = open_with([
-    document(1, "1974", [baron], title: "Letter"),
-    document(2, "1990", [baron], under: 1, title: "Catalog"),
-    document(3, "2000", [baron], under: 2, title: "Sale"),
-  ])
+  tab = open_with(chain())
   tab.resize(width, 1400)
   tab
-}
-
-fn levels(tab: BrowserTab) -> List<Text> {
-  [1, 2, 3].map(level => titles_at(tab, level).join(", "))
 }
 
 test "a drop on a row's title, its bar or its edge nests the source there, and any other does nothing" {
@@ -108,12 +98,12 @@ const arrow_of_branch = "[role=treeitem]:has([title='Source 7']) .tree-arrow"
 // has grown because it's deep. Draft is later than them all, so any can take it.
 fn open_every_kind_of_row(width: Int) -> BrowserTab {
   baron = held("Baron", 1950, 1968)
-  chain = List.filled_by(
+  deep_line = List.filled_by(
     6,
     at => document(at, "{1971 + at}", [baron], under: if at > 0 { at - 1 } else { none }),
   )
   tab = open_with(
-    chain + [
+    deep_line + [
       document(6, "1980"),
       document(7, "1981", [baron]),
       document(8, "1982", under: 7),
@@ -128,8 +118,7 @@ fn open_every_kind_of_row(width: Int) -> BrowserTab {
 }
 
 fn parent_of_draft(tab: BrowserTab) -> Text? {
-  shelf = json.decode<Shelf>(tab.stored(:local, "shelf") else panic("nothing is saved"))
-  outline = shelf.dossiers[0].outline
+  outline = saved(tab)[0].outline
   outline.find(try outline.find(11)?.relied_on)?.title
 }
 

@@ -1,5 +1,6 @@
 import test_tabs { css, open_tab }
-import ../reading { figures, letter, open_with, row, strip, titles_at }
+import ../helpers/reading { figures, letter, row, strip, titles_at }
+import ../helpers/storing { open_with }
 import ../rules/samples { document }
 
 with test_tabs

@@ -1,5 +1,6 @@
 import test_tabs { css, open_tab }
-import ../reading { add_original, letter, start_object }
+import ../helpers/acting { add_original, start_object }
+import ../helpers/reading { letter }
 
 with test_tabs
 
