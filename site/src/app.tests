@@ -2,7 +2,7 @@ import test_tabs { css, open_blank_tab, open_tab }
 import unicode
 import ./helpers/acting { add_original, start_object }
 import ./helpers/reading { figures, letter, row, strip, titles_at }
-import ./helpers/storing { open_with, open_with_text }
+import ./helpers/storing { open_with }
 import ./rules/samples { document, held }
 import ./rules/verdict
 
@@ -113,14 +113,6 @@ test "the page fits a phone" {
 test "nothing that a person does at random breaks the page" {
   set_time_limit(120s)
   open_tab("/").run_random_steps(120)
-}
-
-test "the page says so if what was saved can't be read, and keeps that text" {
-  tab = open_with_text("damaged")
-  expect tab.has_text(css(".alert"), "can't be read")
-  tab.click("Doubt {letter}")
-  expect tab.has_text(css(".alert"), "can't be read")
-    and tab.stored(:local, "shelf.unread") == "damaged"
 }
 
 test "the page says so if it can't save, and the work can still be downloaded" {

@@ -14,6 +14,16 @@ import ./rules/source { Source, Tenure }
 
 with test_tabs
 
+test "two tabs keep each other's changes, and Undo can't erase the other's" {
+  (one, other) = (open_tab("/"), open_tab("/"))
+  one.click("Doubt {letter}")
+  other.click("Doubt Our draft for lot 42")
+  expect figures(one) == [99, 28, 23, 0] and figures(other) == [99, 28, 23, 0]
+  expect one.is_disabled("Undo")
+  other.click("Undo")
+  expect figures(one) == [99, 43, 23, 0]
+}
+
 test "a removal isn't made in another object if its own is deleted while the page asks" {
   one = open_tab("/")
   pick_from_menu(one, "Add the example")

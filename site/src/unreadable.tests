@@ -9,6 +9,14 @@ const button = "Download the unreadable work"
 
 fn downloaded(tab: BrowserTab) -> List<Text> { tab.downloads().map(file => file.text()) }
 
+test "the page says so if what was saved can't be read, and keeps that text" {
+  tab = open_with_text("damaged")
+  expect tab.has_text(css(".alert"), "can't be read")
+  tab.click("Doubt {letter}")
+  expect tab.has_text(css(".alert"), "can't be read")
+    and tab.stored(:local, "shelf.unread") == "damaged"
+}
+
 test "unreadable work is offered through a change and a reload, until it's downloaded" {
   tab = open_with_text("damaged")
   expect tab.has_text(css(".alert"), "can't be read")

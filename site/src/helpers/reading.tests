@@ -1,7 +1,8 @@
 // Ways for a test to read the page, and to point at its parts. None of them changes anything.
 import test_tabs { BrowserTab, css }
 
-// The title of the example's first original.
+// The titles of the example, and of the original that most of its sources go back to.
+pub const hydria = "Attic red-figure hydria"
 pub const letter = "Letter from the dealer Anton Reiss"
 
 pub fn row(title: Str) -> Text { css(".source .title", text: title) }

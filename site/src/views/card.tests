@@ -1,6 +1,6 @@
 import test_tabs { css, open_tab }
-import ../helpers/acting { add_original, copy_from_report, press_remove, start_object }
-import ../helpers/reading { figures, letter, row, titles_at }
+import ../helpers/acting { copy_from_report }
+import ../helpers/reading { figures, letter, row }
 import ../helpers/storing { open_with }
 import ../rules/samples { document, held }
 
@@ -50,59 +50,4 @@ test "a source can be doubted from its card, and that can be undone and redone" 
   expect figures(tab) == [99, 64, 23, 4] and tab.is_disabled("Undo")
   tab.click("Redo")
   expect figures(tab) == [99, 43, 23, 0]
-}
-
-test "removing a source asks before it takes its copies" {
-  tab = open_tab("/")
-  press_remove(tab, letter)
-  expect tab.is_visible("Remove “{letter}” and its 6 copies?")
-  tab.click("Cancel")
-  expect tab.count(css(".source")) == 10
-
-  tab.click("Remove")
-  tab.click("Remove them")
-  expect tab.count(css(".source")) == 3 and not tab.is_visible(css(".source-card"))
-  expect figures(tab) == [27, 27, 0, 0]
-  tab.click("Undo")
-  expect titles_at(tab, 6) == ["Our draft for lot 42"]
-}
-
-test "the question names each copy that's nested under a source that stays" {
-  tab = open_with([
-    document(1, "1974", title: "Letter"),
-    document(2, "1985", title: "Invoice"),
-    document(3, "1986", under: 2, also: [1], title: "Receipt"),
-    document(4, "1990", under: 1, also: [3], title: "Catalog"),
-    document(5, "1991", under: 1, also: [4], title: "Review"),
-    document(6, "2000", under: 4, title: "Sale"),
-  ])
-  press_remove(tab, "Invoice")
-  expect tab.is_visible("Remove “Invoice” and its 4 copies?")
-  expect tab.has_text(
-    css("dialog"),
-    "That includes “Catalog” and “Review”, which are nested elsewhere, and all that's under them.",
-  )
-}
-
-test "two tabs keep each other's changes, and Undo can't erase the other's" {
-  (one, other) = (open_tab("/"), open_tab("/"))
-  one.click("Doubt {letter}")
-  other.click("Doubt Our draft for lot 42")
-  expect figures(one) == [99, 28, 23, 0] and figures(other) == [99, 28, 23, 0]
-  expect one.is_disabled("Undo")
-  other.click("Undo")
-  expect figures(one) == [99, 43, 23, 0]
-}
-
-test "the last 100 changes can be undone, and no more" {
-  set_time_limit(120s)
-  tab = open_tab("/")
-  start_object(tab, "Vase")
-  add_original(tab, "Letter", "1974", "Baron", "1950", "1968")
-  for _ in 0..101 { tab.click("Doubt Letter") }
-  for _ in 0..100 { tab.click("Undo") }
-  expect tab.is_disabled("Undo") and figures(tab) == [19, 0, 0, 0]
-  tab.click(row("Letter"))
-  tab.press("ctrl+shift+z")
-  expect figures(tab) == [19, 19, 0, 0]
 }

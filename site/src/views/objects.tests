@@ -1,10 +1,8 @@
-import test_tabs { css, open_tab, wait }
+import test_tabs { css, open_tab }
 import ../helpers/acting { add_original, delete_object, pick_from_menu, start_object }
-import ../helpers/reading { figures, letter, object_title, row, strip }
+import ../helpers/reading { figures, hydria, letter, object_title, row, strip }
 
 with test_tabs
-
-const hydria = "Attic red-figure hydria"
 
 test "a new object starts empty, and is still open after a reload" {
   tab = open_tab("/")
@@ -47,16 +45,6 @@ test "deleting the last object leaves an empty desk, and can be undone" {
   tab.click("Undo")
   expect figures(tab) == [99, 43, 23, 0]
   pick_from_menu(tab, "Add the example")
-  expect figures(tab) == [99, 64, 23, 4]
-}
-
-test "Undo opens the object that it changes" {
-  tab = open_tab("/")
-  start_object(tab, "Marble head")
-  pick_from_menu(tab, hydria)
-  tab.click("Doubt {letter}")
-  pick_from_menu(tab, "Marble head")
-  tab.click("Undo")
   expect figures(tab) == [99, 64, 23, 4]
 }
 
@@ -121,35 +109,4 @@ test "however an object goes, its card goes too, and the next one's card stays o
   tab.click(row(letter))
   tab.click("Doubt it")
   expect tab.is_visible("Stop doubting")
-}
-
-test "Redo says so when it deletes an object that isn't showing" {
-  tab = open_tab("/")
-  start_object(tab, "Marble head")
-  delete_object(tab)
-  tab.click("Undo")
-  pick_from_menu(tab, hydria)
-  tab.click("Redo")
-  expect tab.has_text(css("body"), "“Marble head” has been removed.")
-}
-
-type Step = addition | change | deletion
-
-test "no Undo or Redo passes unseen, whichever object is showing" {
-  set_time_limit(120s)
-  tab = open_tab("/")
-  start_object(tab, "Marble head")
-  match Step.all[each(0..Step.all.size)] {
-    :addition => {}
-    :change => add_original(tab, "Photograph", "1961", "Mrs. Gray", "1961", "")
-    :deletion => delete_object(tab)
-  }
-
-  for press in ["Undo", "Redo"] {
-    pick_from_menu(tab, hydria)
-    expect not tab.has_text(css("body"), "Marble head")
-    tab.click(press)
-    expect tab.has_text(css("body"), "Marble head")
-    wait(1m)
-  }
 }

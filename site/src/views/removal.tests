@@ -14,6 +14,21 @@ fn remove_only(tab: BrowserTab, title: Str) {
 
 const stock_list = "Reiss Gallery stock list"
 
+test "removing a source asks before it takes its copies" {
+  tab = open_tab("/")
+  press_remove(tab, letter)
+  expect tab.is_visible("Remove “{letter}” and its 6 copies?")
+  tab.click("Cancel")
+  expect tab.count(css(".source")) == 10
+
+  tab.click("Remove")
+  tab.click("Remove them")
+  expect tab.count(css(".source")) == 3 and not tab.is_visible(css(".source-card"))
+  expect figures(tab) == [27, 27, 0, 0]
+  tab.click("Undo")
+  expect titles_at(tab, 6) == ["Our draft for lot 42"]
+}
+
 test "the question says what each button does, and begins at the one that does nothing" {
   tab = open_tab("/")
   press_remove(tab, stock_list)
@@ -31,6 +46,23 @@ test "the question says what each button does, and begins at the one that does n
 
   press_remove(tab, letter)
   expect tab.has_text(css("dialog"), "A copy that relied on nothing else becomes an original.")
+}
+
+test "the question names each copy that's nested under a source that stays" {
+  tab = open_with([
+    document(1, "1974", title: "Letter"),
+    document(2, "1985", title: "Invoice"),
+    document(3, "1986", under: 2, also: [1], title: "Receipt"),
+    document(4, "1990", under: 1, also: [3], title: "Catalog"),
+    document(5, "1991", under: 1, also: [4], title: "Review"),
+    document(6, "2000", under: 4, title: "Sale"),
+  ])
+  press_remove(tab, "Invoice")
+  expect tab.is_visible("Remove “Invoice” and its 4 copies?")
+  expect tab.has_text(
+    css("dialog"),
+    "That includes “Catalog” and “Review”, which are nested elsewhere, and all that's under them.",
+  )
 }
 
 test "the stock list goes alone, and what it changed is laid to its copies" {

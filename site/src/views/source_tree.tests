@@ -1,5 +1,5 @@
 import test_tabs { BoundingBox, BrowserTab, becomes_true, css, open_tab, wait }
-import ../helpers/reading { figures, levels, row, titles_at }
+import ../helpers/reading { figures, letter, levels, row, titles_at }
 import ../helpers/storing { open_with, saved }
 import ../rules/samples { chain, document, held }
 
@@ -41,6 +41,32 @@ fn open_chain(width: Int) -> BrowserTab {
   tab = open_with(chain())
   tab.resize(width, 1400)
   tab
+}
+
+test "a source that's dragged onto the one it copied is no longer a second witness" {
+  tab = open_tab("/")
+  tab.resize(1360, 1000)
+  tab.drag(row("Online collectors' database"), row("Harcourt & Vane sale"))
+  expect titles_at(tab, 4) == ["Gods and Water exhibition", "Online collectors' database"]
+  expect figures(tab) == [99, 64, 15, 4]
+}
+
+test "a source that's dragged onto a later one stays where it was, and the page says why" {
+  tab = open_tab("/")
+  tab.resize(1360, 1000)
+  tab.drag(row(letter), row("Lindqvist accession register"))
+  expect tab.has_text(
+    css(".toast"),
+    "“{letter}” (12 Mar 1974) can't descend from “Lindqvist accession register” (2010), which is later.",
+  )
+  expect titles_at(tab, 1).has(letter)
+}
+
+test "a source stays in sight when it's nested under one that had no copies" {
+  tab = open_tab("/")
+  tab.resize(1360, 1000)
+  tab.drag(row("Online collectors' database"), row("Lindqvist accession register"))
+  expect titles_at(tab, 2) == ["Reiss Gallery stock list", "Online collectors' database"]
 }
 
 test "a drop on a row's title, its bar or its edge nests the source there, and any other does nothing" {
@@ -172,6 +198,17 @@ test "a closed branch opens when a source is held over it, and shows one that's 
   expect tab.has_text(css("body"), "Moved Draft") and not tab.is_visible(css(".source-card"))
   tab.press("enter")
   expect tab.texts(css(".source-card h2")) == ["Draft"]
+}
+
+test "a drag that's given up changes nothing" {
+  tab = open_tab("/")
+  tab.resize(1360, 1000)
+  tab.hover(row("Online collectors' database"))
+  tab.pointer_down()
+  for x in [30.0, 40.0] { tab.point_at(row("Harcourt & Vane sale"), x, 9.0) }
+  tab.press("escape")
+  tab.pointer_up()
+  expect titles_at(tab, 1).has("Online collectors' database") and tab.is_disabled("Undo")
 }
 
 test "nothing comes of a drop on a source's own copy, or of a drag that's interrupted" {

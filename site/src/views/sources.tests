@@ -51,32 +51,6 @@ test "doubting a mere copy takes no support away" {
   ]
 }
 
-test "a source that's dragged onto the one it copied is no longer a second witness" {
-  tab = open_tab("/")
-  tab.resize(1360, 1000)
-  tab.drag(row("Online collectors' database"), row("Harcourt & Vane sale"))
-  expect titles_at(tab, 4) == ["Gods and Water exhibition", "Online collectors' database"]
-  expect figures(tab) == [99, 64, 15, 4]
-}
-
-test "a source that's dragged onto a later one stays where it was, and the page says why" {
-  tab = open_tab("/")
-  tab.resize(1360, 1000)
-  tab.drag(row(letter), row("Lindqvist accession register"))
-  expect tab.has_text(
-    css(".toast"),
-    "“{letter}” (12 Mar 1974) can't descend from “Lindqvist accession register” (2010), which is later.",
-  )
-  expect titles_at(tab, 1).has(letter)
-}
-
-test "a source stays in sight when it's nested under one that had no copies" {
-  tab = open_tab("/")
-  tab.resize(1360, 1000)
-  tab.drag(row("Online collectors' database"), row("Lindqvist accession register"))
-  expect titles_at(tab, 2) == ["Reiss Gallery stock list", "Online collectors' database"]
-}
-
 test "a claim is drawn under the same years of the timeline, at any depth" {
   tab = open_tab("/")
   tab.resize(each(1360, 390), 1600)
@@ -91,17 +65,6 @@ test "a claim is drawn under the same years of the timeline, at any depth" {
 
   added = tab.bounding_boxes(css("[aria-level='6'] .stretch"))[0]
   expect (added.x - track.x).abs() < 1.0 and (added.width - track.width * 29.0 / 106.0).abs() < 1.0
-}
-
-test "a drag that's given up changes nothing" {
-  tab = open_tab("/")
-  tab.resize(1360, 1000)
-  tab.hover(row("Online collectors' database"))
-  tab.pointer_down()
-  for x in [30.0, 40.0] { tab.point_at(row("Harcourt & Vane sale"), x, 9.0) }
-  tab.press("escape")
-  tab.pointer_up()
-  expect titles_at(tab, 1).has("Online collectors' database") and tab.is_disabled("Undo")
 }
 
 test "a claim that passed through a doubted source is drawn as doubted" {
