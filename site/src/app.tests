@@ -40,7 +40,7 @@ test "a count of years has a comma, and a calendar year has none" {
   expect strip(tab) == ["1000–2020: One witness"]
 }
 
-test "so it is for every kind of count, all over the page and the report" {
+test "every kind of count has its comma, all over the page and the report" {
   (agreed, shared) = (held("Agreed", 3010, 4120), held("Shared", 6676, 8119))
   tab = open_with([
     document(1, "9674", [agreed, held("Rival", 4121, 5342)]),
@@ -125,7 +125,7 @@ test "the page says so if it can't save, and the work can still be downloaded" {
   expect tab.downloads().size == 1 and tab.browser_messages() == []
 }
 
-test "the vase has the same years, with the earliest at its foot" {
+test "the vase shows the timeline's years, with the earliest at its foot" {
   tab = open_tab("/")
   whole = tab.bounding_box(css(".vase .plaster"))
   band = tab.bounding_box(css(".vase .band-contested"))

@@ -87,7 +87,7 @@ test "no long text spills out of its place, at any width" {
   }
 }
 
-test "nor do the titles of copies that are ranked together" {
+test "the long titles of copies that are ranked together don't spill out of their place" {
   (filler, marsh) = (fillers.join(""), held("Marsh", 1975, 1990))
   tab = open_with([
     document(1, "1974"),
@@ -283,7 +283,7 @@ test "rows that have grown can still be reached by the keys, and dragged" {
   expect tab.texts(css(".source .words")).last() == "{numbered(59)} under {numbered(56)}"
 }
 
-test "the question's buttons stay in sight, however many titles it quotes" {
+test "the removal question's buttons stay in sight, however many titles it quotes" {
   copies = List.filled_by(20, at => document(at + 2, "1990", under: 1, also: [0], title: sale))
   tab = open_with(copies + [document(0, "1970"), document(1, "1971")])
   tab.click(css(".source .title", text: "Source 0"))

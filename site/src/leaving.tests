@@ -41,7 +41,7 @@ test "the browser asks just when there's work that isn't saved" {
   expect tab.browser_messages() == ["Leave site?"]
 }
 
-test "it doesn't ask once the work has been saved" {
+test "the browser doesn't ask before a reload once the work has been saved" {
   tab = open_tab("/")
   go_to(tab, :full_storage)
   work_in(tab, :full_storage)

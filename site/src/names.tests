@@ -37,7 +37,7 @@ test "a copy that spaces an owner's initials differently is no witness" {
 // The page wrote this while it took the two names for two owners.
 const earlier_work = `{"id":5,"title":"Vase","description":"","sources":[{"id":9,"title":"Letter","kind":"catalog","date":"1974","tenures":[{"owner":"J. P. Morgan","years":{"from":1950,"to":1968},"wording":"certain","is_approximate":false}],"note":"","is_doubted":false},{"id":3,"title":"Catalog","kind":"catalog","date":"1988","relied_on":9,"tenures":[{"owner":"J.P. Morgan","years":{"from":1930,"to":1968},"wording":"certain","is_approximate":false}],"note":"","is_doubted":false}]}`
 
-test "a file that was downloaded earlier is counted by the same rule" {
+test "two spacings of a name are one owner in a file that was downloaded earlier" {
   tab = open_tab("/")
   open_file(tab, earlier_work.bytes)
   tab.click("Doubt Letter")
@@ -45,7 +45,7 @@ test "a file that was downloaded earlier is counted by the same rule" {
   expect strip(tab) == ["1930–1968: Only in doubted sources", "1969–1988: No source"]
 }
 
-test "work that was saved earlier is counted by the same rule" {
+test "two spacings of a name are one owner in work that was saved earlier" {
   tab = open_with_text("\{\"dossiers\":[{earlier_work}]}")
   expect figures(tab) == [39, 19, 0, 0]
 
@@ -64,7 +64,7 @@ test "two originals agree on an owner, whether the apostrophe is straight or cur
   expect tab.texts(css(".contradictions p")) == ["None among the sources that you don't doubt."]
 }
 
-test "any other spelling is another owner until it's merged" {
+test "a name that's spelled with other letters is another owner until it's merged" {
   tab = type_catalog_naming("Pierpont Morgan")
   tab.click("Save")
   expect figures(tab) == [39, 39, 0, 19] and tab.count(css(".lane")) == 2

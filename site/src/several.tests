@@ -184,7 +184,7 @@ test "a form that would break the order of descent is refused, and changes nothi
   expect tab.stored(:local, "shelf") == before and tab.is_disabled("Undo")
 }
 
-test "so is such a move" {
+test "a move under a source's own copy, or one that makes an original with links, is refused" {
   tab = open_for_refusals()
   tab.drag(row("Y"), row("Z"))
   expect tab.has_text(css(".toast"), "can't descend from itself or from one of its own copies")
@@ -195,7 +195,7 @@ test "so is such a move" {
   expect tab.has_text(css(".toast"), not_an_original) and tab.is_disabled("Undo")
 }
 
-test "nor is a file with such a link opened" {
+test "a file isn't opened if one of its links breaks the order of descent" {
   tab = open_tab("/")
   letter = `{"id": 1, "title": "Letter", "date": "1974"}`
   memo = `{"id": 2, "title": "Memo", "date": "1974-05"}`

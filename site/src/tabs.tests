@@ -186,7 +186,7 @@ test "Undo takes back only this tab's change, after it has missed another's" {
   expect saved(tab) == theirs and tab.is_disabled("Undo")
 }
 
-test "a step that's refused for a missed save can't be taken by Redo either" {
+test "an Undo that's refused for a missed save leaves nothing to undo or redo" {
   tab = open_first_of_twins()
   tab.click("Doubt {letter}")
   save_elsewhere(tab, saved(tab).map(with_photograph), is_heard: false)

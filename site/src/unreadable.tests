@@ -35,7 +35,7 @@ test "unreadable work is offered through a change and a reload, until it's downl
   expect tab.stored(:local, "shelf.unread") == "damaged"
 }
 
-test "the text is given unaltered, whatever it is" {
+test "unreadable work is downloaded unaltered, whatever its text is" {
   text = each("", "\u{feff} \{\"dossiers\": [\r\n\t\u{0}Éssen’s 🏺 \n", `{"dossiers": 3}`)
   tab = open_with_text(text)
   if each(false, true) { tab.click("Doubt {letter}") }
@@ -43,7 +43,7 @@ test "the text is given unaltered, whatever it is" {
   expect tab.downloads().map(file => file.body) == [text.bytes.list()]
 }
 
-test "it's offered while the storage is full, and after a save has failed" {
+test "unreadable work is offered while the storage is full, and after a save has failed" {
   tab = open_blank_tab()
   tab.store(:local, "shelf", "damaged")
   tab.set_storage_full(true)
@@ -105,7 +105,7 @@ fn expect_offers_to_follow(steps: [Step]) {
   }
 }
 
-test "the offer is right after each step that can follow another" {
+test "the offer of unreadable work is right after each step that can follow another" {
   set_time_limit(120s)
   all: List<Step> = [:damage(:garbled), :damage(:cut), :change, :change_unaware, :reload, :press]
   first = all[each(0..all.size)]

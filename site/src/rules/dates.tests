@@ -7,7 +7,7 @@ test "a date is a year, a month or a day" {
   expect "{date("1974-3-2")}" == "1974-03-02"
 }
 
-test "anything else isn't a date" {
+test "text that isn't a real year, month or day isn't a date" {
   for text in ["", "74", "c. 1974", "1974-", "1974-13", "1974-02-30", "1974-1-1-1", "-1974"] {
     expect DocumentDate.read(text) is none
   }

@@ -132,7 +132,7 @@ test "wherever “Relied on” ends up, the links are those of a drag there" (
   expect saved.links() == changes.with_move(outline, 9, Int(last)).find(9)?.links()
 }
 
-test "entries that are passed make no difference, whatever is added or taken out between" (
+test "entries passed in “Relied on” make no difference, whatever is added or taken out between" (
   parent: Id?,
   others: List<Id>,
   touches: List<Touch>,

@@ -106,7 +106,7 @@ test "each source that echoes another line is pointed to the earliest" (
 }
 
 // Drawn outlines seldom have the very same claim three times, and their dates have no months.
-test "so it is for three sources with one claim, however they're dated and nested" {
+test "three sources with one claim are pointed to the earliest, however they're dated and nested" {
   dates: List<Text> = ["1996", "1997", "1997-03", "1997-06"]
   claims: List<Tenure> = [held("Ann Lee", 1990, 1993)]
   tops = [document(4, "1996"), document(5, "1997-03")]

@@ -21,17 +21,17 @@ fn left_after(copies: List<Source>) -> List<SourceId> {
     .map(source => source.id)
 }
 
-test "it's asked again for another copy, though there are just as many" {
+test "a removal asks afresh about another copy, though there are just as many" {
   expect left_after([document(4, "1990", under: 1)]) fails Outgrown { .. }
 }
 
-test "and for a counted copy that's now nested elsewhere, which it has to name" {
+test "a removal asks afresh about a counted copy that's now nested elsewhere, to name it" {
   expect left_after([document(3, "1990", under: 2, also: [1])]) fails Outgrown {
     now: Question { named: [Source { id: 3, .. }], .. },
   }
 }
 
-test "but not for a copy that has been edited, or that's no longer one" {
+test "a removal doesn't ask afresh about a copy that has been edited, or that's no longer one" {
   expect left_after([document(3, "1991", under: 1, title: "Sale")]) == [2]
   expect left_after([document(3, "1990", under: 2)]) == [2, 3]
 }

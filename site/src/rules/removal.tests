@@ -37,7 +37,7 @@ test "an original's copy goes under the highest that it also relied on, or becom
     == [(2, none, []), (3, 2, []), (5, 3, [4]), (4, none, []), (6, none, [])]
 }
 
-test "a source that also relied on it stays where it's nested" {
+test "a source that also relied on the removed one stays where it's nested" {
   sources = [
     document(1, "1974"),
     document(2, "1980"),
@@ -89,7 +89,7 @@ test "two copies don't become independent witnesses to one owner, even in differ
   expect links_without(sources, 1) fails :more_witnesses(Source { id: 1, .. }, _)
 }
 
-test "nor does one year gain a witness while the tally stays the same" {
+test "a lone removal is refused if one year would gain a witness, though the tally wouldn't" {
   // 5 and 6 make a tally of 2, and with 3 or 4 there can't be more.
   sources = [
     document(0, "1940"),
@@ -103,7 +103,7 @@ test "nor does one year gain a witness while the tally stays the same" {
   expect links_without(sources, 0) fails :more_witnesses(_, _)
 }
 
-test "a gain that only shows while others are doubted is refused too" {
+test "a lone removal is refused for a gain that only shows while others are doubted" {
   // With 5 and 6 cleared, there would be two witnesses both before and after.
   cole = held("Cole", 1980, 1985)
   sources = [

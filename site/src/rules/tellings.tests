@@ -207,7 +207,7 @@ test "every change is listed along a chain of copies" (chain: List<List<Spell>>)
   })))
 }
 
-test "so it is where one owner's claim has come by many routes" (
+test "every change is listed where one owner's claim has come by many routes" (
   sketches: List<Sketch>,
   links: List<Link>,
 ) {

@@ -179,7 +179,7 @@ test "two copies that are one witness are ranked together, until one is doubted"
   ]
 }
 
-test "years that another line corroborates aren't theirs, and on a tie they come last" {
+test "two copies aren't ranked by years that another line corroborates, and come last on a tie" {
   register = document(4, "2000", [held("Marsh", 1985, 1990)], title: "Register")
   tab = open_with(with_two_sales() + [register])
   tab.click("Show 1 more")

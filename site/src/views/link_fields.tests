@@ -73,7 +73,7 @@ test "claims are copied from all that it relied on, and traced through them all"
   expect not tab.is_visible("Copy the claims that it relied on")
 }
 
-test "nested in the form under one that it also relied on, the two change places" {
+test "setting “Relied on” to a source in “Also relied on” makes the two change places" {
   tab = open_three_originals()
   open_form_of(tab, "Catalog")
   also_rely_on(tab, "Invoice (1985)")
@@ -128,7 +128,7 @@ test "text that wasn't picked keeps the form open, until a source is picked" {
   expect figures(tab) == [25, 25, 0, 0] and titles_at(tab, 2) == ["Sale"]
 }
 
-test "or until it's cleared, and spaces don't count" {
+test "the form saves once text that wasn't picked is cleared, and spaces don't count" {
   tab = begin_sale()
   tab.type("Also relied on", "Let")
   tab.click("Save")
@@ -137,7 +137,7 @@ test "or until it's cleared, and spaces don't count" {
   expect figures(tab) == [25, 25, 19, 0] and not tab.is_visible(css(".editor"))
 }
 
-test "such text counts as something typed when the page is left" {
+test "text that wasn't picked counts as something typed when the page is left" {
   (tab, text) = (open_with(register_and_letter()), each("Let", "  "))
   tab.click("Add a source")
   tab.type("Also relied on", text)

@@ -101,7 +101,7 @@ test "a letter isn't removed from over two catalogs that would then corroborate 
   expect tab.stored(:local, "shelf") == before and tab.is_disabled("Undo")
 }
 
-test "nor is the one original that two witnesses share" {
+test "the one original that two witnesses share isn't removed alone" {
   cole = held("Cole", 1985, 1990)
   tab = open_with([
     document(1, "1942", title: "Photograph"),
@@ -148,7 +148,7 @@ fn expect_only_catalog_gone(tab: BrowserTab) {
   expect tab.texts(css(".doubted .title")) == ["Draft"]
 }
 
-test "the copies keep their doubt and their notes, and the removal is saved" {
+test "a lone removal keeps the copies' doubt and their notes, and is saved" {
   tab = open_catalog_that_adds_cole()
   expect figures(tab) == [30, 25, 0, 0]
   press_remove(tab, "Catalog")
@@ -173,7 +173,7 @@ fn open_with_letter_and_invoice(others: List<Source>) -> BrowserTab {
   )
 }
 
-test "a copy relies on all that its source did, once each" {
+test "after a lone removal, a copy relies on all that its source did, once each" {
   also: List<SourceId> = if each(false, true) { [1, 2] } else { [] }
   tab = open_with_letter_and_invoice([
     document(3, "1990", both_claims(), under: 1, also: [2], title: "Catalog"),
@@ -186,7 +186,7 @@ test "a copy relies on all that its source did, once each" {
     == ["- Sale (2000) relied on Letter (1974) and Invoice (1985)"]
 }
 
-test "so does one that's nested elsewhere, and it stays there" {
+test "a copy that's nested elsewhere takes over a removed source's links, and stays there" {
   tab = open_with_letter_and_invoice([
     document(3, "1990", both_claims(), under: 1, also: [2], title: "Catalog"),
     document(4, "2000", both_claims(), under: 5, also: [3], title: "Sale"),
@@ -204,7 +204,7 @@ fn photograph() -> Source {
   document(9, "1942", [held("Caruso", 1940, 1942)], title: "Photograph")
 }
 
-test "an original's copy goes under the highest that it also relied on" {
+test "a removed original's copy goes under the highest that it also relied on" {
   tab = open_with_letter_and_invoice([
     photograph(),
     document(3, "1990", both_claims(), under: 9, also: [2, 1], title: "Catalog"),
@@ -217,7 +217,7 @@ test "an original's copy goes under the highest that it also relied on" {
     == ["- Catalog (1990) relied on Letter (1974) and Invoice (1985)"]
 }
 
-test "with none, it's an original" {
+test "a removed original's copy that relied on nothing else becomes an original" {
   catalog = document(3, "1990", [held("Cole", 1985, 1990)], under: 9, title: "Catalog")
   tab = open_with([photograph(), catalog])
   expect figures(tab) == [9, 9, 0, 0]
@@ -233,7 +233,7 @@ fn add_review_elsewhere(owner: Str, from: Str, to: Str) {
   other.click("Save")
 }
 
-test "a copy that another tab adds while the page asks is kept too" {
+test "a lone removal keeps a copy that another tab adds while the page asks" {
   tab = open_catalog_that_adds_cole()
   press_remove(tab, "Catalog")
   add_review_elsewhere("Baron", "1950", "1968")
@@ -241,7 +241,7 @@ test "a copy that another tab adds while the page asks is kept too" {
   expect titles_at(tab, 1) == ["Letter"] and titles_at(tab, 2) == ["Sale", "Review"]
 }
 
-test "and if it would pass for a witness, the removal is refused" {
+test "a lone removal is refused if a copy that another tab has added would pass for a witness" {
   tab = open_catalog_that_adds_cole()
   press_remove(tab, "Catalog")
   add_review_elsewhere("Cole", "1985", "1990")
@@ -261,7 +261,7 @@ test "the page says so if another tab has removed the source meanwhile" {
   expect tab.stored(:local, "shelf") == theirs and tab.is_disabled("Undo")
 }
 
-test "doubt doesn't get round the refusal, since it can be cleared" {
+test "doubt doesn't get round the refusal of a lone removal, since it can be cleared" {
   set_time_limit(120s)
   baron = held("Baron", 1950, 1968)
   sources = [
