@@ -1,6 +1,6 @@
 import test_tabs { css, open_blank_tab, open_tab }
 import unicode
-import ./helpers/acting { add_original, start_object }
+import ./helpers/acting { add_original, start_object, type_source }
 import ./helpers/reading { figures, letter, row, strip, titles_at }
 import ./helpers/storing { open_with }
 import ./rules/samples { document, held }
@@ -13,6 +13,29 @@ test "the first visit shows what the example comes down to" {
   expect tab.texts(css(".headline"))
     == ["Sources claim 99 years of ownership. 64 have independent support."]
   expect tab.texts(css(".figures dd")) == ["99 years", "64 years", "23 years", "4 years"]
+}
+
+test "the example in README.md runs as it's shown there" {
+  tab = open_tab("/")
+  tab.resize(1360, 1000)
+  start_object(tab, "Vase")
+  type_source(tab, "Letter", "1974", "Baron", "1950", "1968")
+  tab.type("Wording 1", "said to be")
+  tab.click("Save")
+  add_original(tab, "Catalog", "1990", "Baron", "1945", "1968")
+  expect figures(tab) == [24, 24, 19, 0]
+
+  tab.drag(row("Catalog"), row("Letter"))
+  expect figures(tab) == [24, 19, 0, 0]
+  expect tab.texts(css(".trail li")) == [
+    "1974 Letter said to be 1950–1968 first appears",
+    "1990 Catalog 1945–1968 drops “said to be” adds 1945–1949",
+  ]
+
+  tab.click("Doubt Letter")
+  expect figures(tab) == [24, 0, 0, 0]
+  expect tab.texts(css(".leads li"))
+    == ["Letter Clearing it would restore 19 years. Repeated by 1 source."]
 }
 
 test "the timeline shows what stands behind each year" {

@@ -1,8 +1,11 @@
 // What a removal takes when another tab has made a change since its question was asked.
 import test_tabs { BrowserTab, css, open_tab, wait }
-import ./helpers/acting { add_original, also_rely_on, open_form_of, pick_from_menu, press_remove }
+import ./helpers/acting {
+  add_original, also_rely_on, delete_object, open_form_of, pick_from_menu, press_remove,
+}
+import ./helpers/reading { figures, hydria, levels, object_title }
 import ./helpers/storing { open_with, save_elsewhere, saved_sources, vase }
-import ./rules/samples { document }
+import ./rules/samples { chain, document, held }
 import ./rules/source { Source }
 
 with test_tabs
@@ -37,6 +40,32 @@ test "a source that another tab links meanwhile isn't removed until it's counted
   expect saved_titles(tab) == ["Letter", "Register"] and heading(tab) == ""
 }
 
+fn chain_with_review() -> List<Source> {
+  chain() + [document(4, "2005", [held("Baron", 1950, 1968)], under: 2, title: "Review")]
+}
+
+test "a question that's asked afresh can be answered by “Remove only this one”, as one change" {
+  tab = open_with(chain())
+  press_remove(tab, "Catalog")
+  save_elsewhere(tab, [vase(chain_with_review())])
+  tab.click("Remove them")
+  expect heading(tab) == "Remove “Catalog” and its 2 copies?"
+  tab.click("Remove only this one")
+  expect levels(tab) == ["Letter", "Sale, Review", ""] and figures(tab) == [19, 19, 0, 0]
+  tab.click("Undo")
+  expect levels(tab) == ["Letter", "Catalog", "Sale, Review"] and tab.is_disabled("Undo")
+}
+
+test "“Remove them” doesn't ask afresh if it would take less than it said" {
+  (tab, other) = (open_with(chain()), open_tab("/"))
+  press_remove(tab, "Catalog")
+  open_form_of(other, "Sale")
+  other.type("Relied on", "Letter (1974)")
+  other.click("Save")
+  tab.click("Remove them")
+  expect heading(tab) == "" and levels(tab) == ["Letter", "Sale", ""]
+}
+
 test "“Remove them” says so if the source has gone meanwhile" {
   (tab, other) = (open_with(two_lines()), open_tab("/"))
   press_remove(tab, "Catalog")
@@ -69,6 +98,20 @@ test "an object isn't deleted until its question has counted the source that ano
   expect tab.has_text(css("dialog"), "Nothing has been deleted")
   tab.click("Delete")
   expect tab.is_visible("There's no object on the desk")
+}
+
+test "an object keeps all its sources if the question that's asked afresh is canceled" {
+  tab = open_with(chain())
+  pick_from_menu(tab, "Delete this object…")
+  save_elsewhere(tab, [vase(chain_with_review())])
+  tab.click("Delete")
+  expect heading(tab) == "Delete “Vase” and its 4 sources?"
+  tab.click("Cancel")
+  expect tab.count(css(".source")) == 4 and tab.is_disabled("Undo")
+
+  delete_object(tab)
+  tab.click("See the example")
+  expect object_title(tab).starts_with(hydria) and figures(tab) == [99, 64, 23, 4]
 }
 
 test "a double click doesn't answer the question that its first click brings up" {

@@ -168,7 +168,9 @@ test "the timeline of any outline agrees with the model" (
   check(drawn(sketches, links: links))
 }
 
-test "the timeline agrees with the model when each witness drew on several originals" (compilers: List<Compiler>) {
+test "the timeline agrees with the model when each witness drew on several originals" (
+  compilers: List<Compiler>,
+) {
   check(drawn_as_compilers(compilers))
 }
 

@@ -1,4 +1,7 @@
 import test_tabs { BrowserTab, css, open_tab, role, wait }
+import ../helpers/storing { open_with }
+import ../rules/dates { Year }
+import ../rules/samples { document, held }
 
 with test_tabs
 
@@ -29,4 +32,12 @@ test "whatever a tooltip tells the mouse, the keyboard can find out too" {
 
   // Any other is on something that Tab reaches, or in a source's row, whose card says the same.
   expect tab.count(css("[data-tip]:not(.run, button, [tabindex='0'], :has(input), .source *)")) == 0
+}
+
+test "the UNESCO line and its entry in the key show only if the years run across 1970" {
+  (from, last_in_key, lines) = each((1969, "UNESCO, 1970", 1), (1971, "No source", 0))
+  tab = open_with([document(1, "1990", [held("Cole", Year(from), 1990)], title: "Invoice")])
+  expect tab.count(css(".whole .unesco")) == lines
+  expect tab.texts(css("[aria-label='Key'] li")).last() == last_in_key
+  expect tab.texts(css(".gaps p")) == ["None between the first claim and the latest source."]
 }

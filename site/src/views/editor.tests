@@ -2,7 +2,7 @@ import test_tabs { BrowserTab, css, open_tab, role }
 import ../helpers/acting { open_form_of, press_remove }
 import ../helpers/reading { figures, letter, row, strip, titles_at }
 import ../helpers/storing { open_with }
-import ../rules/samples { document, held }
+import ../rules/samples { chain, document, held }
 
 with test_tabs
 
@@ -73,6 +73,29 @@ test "a mistake is explained at its field, and nothing that was typed is lost" {
     "“Shipping invoice” (May 1993) can't descend from “Lindqvist accession register” (2010), which is later.",
   ]
   expect tab.value("Owner 1") == "Freeport depot" and figures(tab) == [99, 64, 23, 4]
+}
+
+test "Save names one mistake at a time, from the top of the form down" {
+  tab = open_with(chain())
+  tab.click("Add a source")
+  for (field, text) in [("Also relied on", "zzz"), ("Owner 1", "Baron"), ("From 1", "50")] {
+    tab.type(field, text)
+  }
+
+  for (problem, field, mended) in [
+    ("Give the source a title.", "Title", "Review"),
+    ("Write the date as 1974, 1974-03 or 1974-03-12.", "Date", "2020"),
+    (
+      "Pick a source from the list under “Also relied on”, or clear the text there.",
+      "Also relied on",
+      "",
+    ),
+    ("Write a year with four digits.", "From 1", "1950"),
+  ] {
+    tab.click("Save")
+    expect tab.texts(css(".problem")) == [problem]
+    tab.type(field, mended)
+  }
 }
 
 test "a source can't be redated to after its copies, and isn't offered them to rely on" {

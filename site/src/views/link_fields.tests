@@ -213,6 +213,17 @@ test "what's taken out or added by hand stands, and a passed link is still kept"
     == ["- Sale (2000) relied on Invoice (1985) and Register (1970) and Letter (1974)"]
 }
 
+test "a source's old parent that's added to “Also relied on” can change places like any other" {
+  tab = edit_linked_sale()
+  tab.type("Relied on", "Invoice (1985)")
+  also_rely_on(tab, "Register (1970)")
+  tab.type("Relied on", "Register (1970)")
+  expect chips(tab) == ["Letter (1974)", "Invoice (1985)"] and tab.count(css(".chip")) == 2
+  tab.click("Save")
+  expect tab.texts(css(".source-card > .descent")) == ["Relied on Register and Letter and Invoice"]
+  expect figures(tab) == [36, 36, 0, 0]
+}
+
 test "a new source's link changes places with what “Relied on” was when it was added" {
   tab = begin_sale()
   also_rely_on(tab, "Letter (1974)")

@@ -92,11 +92,22 @@ test "a drop on a row's title, its bar or its edge nests the source there, and a
   }
 }
 
-test "the keys can still make an original" {
+test "a drop on the source that it's already under changes nothing, and gives no warning" {
   tab = open_chain(1360)
+  tab.drag(row("Sale"), row("Catalog"))
+  expect levels(tab) == ["Letter", "Catalog", "Sale"]
+  expect tab.count(css(".toast")) == 0 and tab.is_disabled("Undo")
+}
+
+test "the keys can make an original, and a screen reader is told of each move" {
+  tab = open_chain(1360)
+  news = css(".sr-only[role=status]", showing: "Moved")
   tab.click(row("Sale"))
-  for _ in 0..2 { tab.press("alt+shift+left") }
-  expect levels(tab) == ["Letter, Sale", "Catalog", ""]
+  tab.press("alt+shift+left")
+  expect tab.texts(news) == ["Moved Sale under Letter."]
+  tab.press("alt+shift+left")
+  expect tab.texts(news) == ["Moved Sale, which is now an original."]
+  expect levels(tab) == ["Letter, Sale", "Catalog", ""] and figures(tab) == [19, 19, 19, 0]
 }
 
 test "a drop near a row's edge in the example nests the source there, or is refused" {
