@@ -9,7 +9,7 @@
   --paper: light-dark(#f6f0e5, #171311);
   --corroborated: light-dark(#35241d, #f6d9bd);
   --single: #c8693c;
-  --contested: light-dark(#7b3fa0, #b98ae0);
+  --disputed: light-dark(#7b3fa0, #b98ae0);
   --retold: #d9a21b;
   --doubted: light-dark(#a39d95, #7a746d);
 }
@@ -109,7 +109,7 @@ dialog, .floating-panel, .toast { overflow-wrap: anywhere }
 /* Support is solid, and anything less has a pattern, so that color isn't the only sign. */
 .is-corroborated { background: var(--corroborated) }
 .is-single { background: var(--single) }
-.is-contested { background: repeating-linear-gradient(90deg, var(--contested) 0 4px, var(--card) 0 5px) }
+.is-disputed { background: repeating-linear-gradient(90deg, var(--disputed) 0 4px, var(--card) 0 5px) }
 
 .is-retold {
   background: repeating-linear-gradient(135deg, var(--retold) 0 2px, color-mix(in srgb, var(--retold) 18%, var(--card)) 0 5px);

@@ -151,7 +151,7 @@ test "the page says so if it can't save, and the work can still be downloaded" {
 test "the vase shows the timeline's years, with the earliest at its foot" {
   tab = open_tab("/")
   whole = tab.bounding_box(css(".vase .plaster"))
-  band = tab.bounding_box(css(".vase .band-contested"))
+  band = tab.bounding_box(css(".vase .band-disputed"))
 
   // 1963 to 1966 are 4 of the 106 years, and 60 come after them.
   expect (band.y - whole.y - whole.height * 60.0 / 106.0).abs() < 1.0

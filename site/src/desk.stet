@@ -53,7 +53,7 @@ pub live timeline = Timeline.of(@outline)
 pub live scale = @timeline.map(found => Scale.around(found.years))
 pub live ranked_leads = leads(@outline, @told)
 pub live priorities = worth_checking(@ranked_leads, testimony(@outline))
-pub live disputes = contradictions(@told)
+pub live listed_contradictions = contradictions(@told)
 pub live claim_trails = trails(@outline, @told)
 
 pub live selected = if @selection is some((dossier_id, id)) and dossier_id == @shown_id {

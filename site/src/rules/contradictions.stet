@@ -1,4 +1,5 @@
-// Finds the years in which sources give the object two owners at once.
+// Finds the years in which claims give the object two owners at once. Any two claims can contradict
+// each other, while a year is only disputed, in timeline.stet, if they're two sources' testimony.
 import ./dates { Span }
 import ./outline { Outline }
 import ./source { Owner }
@@ -12,8 +13,8 @@ pub data Contradiction { years: Span, one: Side, other: Side }
 
 data Clash { years: Span, one: Telling, other: Telling }
 
-// Lists each dispute between two owners once, however many sources take part. It names those that
-// brought it in and not their copies, and claims that are in doubt contradict nothing.
+// Lists each contradiction between two owners once, however many sources take part. It names those
+// that brought it in and not their copies, and claims that are in doubt contradict nothing.
 pub fn contradictions(told: [Telling]) -> List<Contradiction> {
   // Nothing is listed without cause.
   claim every found in result { has_cause(found, told) }

@@ -30,7 +30,7 @@ test "a copy that stretches a claim into someone else's years contradicts them" 
   ]) == ["1932–1935: 2 and 4"]
 }
 
-test "witnesses who take the same side of a dispute are listed together" {
+test "witnesses who take the same side of a contradiction are listed together" {
   expect listed([
     document(1, "1974", [held("Baron", 1950, 1968)]),
     document(2, "1975", [held("Restorer", 1963, 1966)]),

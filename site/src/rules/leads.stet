@@ -11,7 +11,7 @@ pub data Lead {
   // The years that it covers and no other witness does. Doubting it loses just these, and clearing
   // it of doubt brings them back.
   sole_years: Set<Int>,
-  // The years in which another witness contradicts it.
+  // The years in which another witness disputes it.
   disputed_years: Set<Int>,
   // How many sources repeat a claim that began in it.
   repeaters: Int,

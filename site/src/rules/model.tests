@@ -79,7 +79,7 @@ fn model_standing(sources: [Source], year: Int, name: Name?) -> Standing {
   if witnesses.any(
     a => rivals.any(b => a.id != b.id and a.name != b.name and a.to > b.from and b.to > a.from)
   ) {
-    return :contested
+    return :disputed
   }
 
   if witnesses.any(
@@ -129,7 +129,7 @@ fn check(outline: Outline) {
   expect standings == modeled
   expect timeline.claimed_years() == modeled.count(standing => standing != :unclaimed)
   expect timeline.supported_years()
-    == modeled.count(standing => standing is :single | :corroborated | :contested)
+    == modeled.count(standing => standing is :single | :corroborated | :disputed)
   for standing in Standing.all {
     expect timeline.years_of(standing) == modeled.count(other => other == standing)
   }
@@ -188,7 +188,7 @@ test "nesting an original never adds a supported or a disputed year" (
       for year in 1990..=1996 {
         (was, now) = (standing_in(before.overall, year), standing_in(after.overall, year))
         expect was.is_supported or not now.is_supported
-        expect was == :contested or now != :contested
+        expect was == :disputed or now != :disputed
       }
     }
   }

@@ -17,7 +17,7 @@ part proofs/totals
 pub table Standing | label: Str                | is_supported: Bool {
   corroborated     | "Two or more witnesses"   | true
   single           | "One witness"             | true
-  contested        | "Witnesses disagree"      | true
+  disputed         | "Witnesses disagree"      | true
   retold           | "Only in retellings"      | false
   doubted          | "Only in doubted sources" | false
   unclaimed        | "No source"               | false
@@ -58,7 +58,7 @@ pub fn Timeline.of(outline: Outline) -> Timeline? {
 
   // Nobody is sent looking for a second document that doesn't exist.
   claim if result is some(timeline) and outline.entries.size == 1 {
-    every run in timeline.overall { run.standing != :contested }
+    every run in timeline.overall { run.standing != :disputed }
   }
 
   (given, told) = (testimony(outline), tellings(outline))
@@ -136,7 +136,7 @@ spec fn has_agreement(given: [Testimony], year: Int) -> Bool {
 }
 
 spec fn deserved(year: Int, given: [Testimony], rivals: [Testimony], told: [Telling]) -> Standing {
-  if has_dispute(given, rivals, year) { return :contested }
+  if has_dispute(given, rivals, year) { return :disputed }
   if has_agreement(given, year) { return :corroborated }
   if has_witness(given, year) { return :single }
   if every telling in told { not telling.tenure.years.has(year) } { return :unclaimed }
@@ -189,7 +189,7 @@ spec fn are_at_odds(a: Testimony, b: Testimony, year: Int) -> Bool {
 spec fn marks_disputes(runs: [Run], given: [Testimony], rivals: [Testimony]) -> Bool {
   every run in runs {
     every year in run.years.from..=run.years.to {
-      (run.standing == :contested) == any a in given {
+      (run.standing == :disputed) == any a in given {
         any b in rivals { are_at_odds(a, b, year) }
       }
     }
@@ -201,12 +201,12 @@ proof fn takes_two_to_dispute(runs: [Run], given: [Testimony]) {
   claim if every a in given {
     every b in given { a.witness == b.witness }
   } {
-    every run in runs { run.standing != :contested }
+    every run in runs { run.standing != :disputed }
   }
 
   // Every run has a first year, which settles it.
   prove every run in runs {
-    (run.standing == :contested) == has_dispute(given, given, run.years.from)
+    (run.standing == :disputed) == has_dispute(given, given, run.years.from)
   }
 }
 
@@ -230,7 +230,7 @@ fn lane(years: Span, owner: Owner, given: [Testimony], told: [Telling]) -> Lane 
 // testimony that might contradict it.
 fn standing(year: Int, given: [Testimony], rivals: [Testimony], told: [Telling]) -> Standing {
   claim result.is_supported == any one in given { one.tenure.years.has(year) }
-  claim (result == :contested) == any a in given {
+  claim (result == :disputed) == any a in given {
     any b in rivals { are_at_odds(a, b, year) }
   }
 
@@ -245,7 +245,7 @@ fn standing(year: Int, given: [Testimony], rivals: [Testimony], told: [Telling])
   claim result == deserved(year, given, rivals, told)
 
   present = given.filter(one => one.tenure.years.has(year))
-  if present.any(one => is_disputed(one, year, rivals)) { return :contested }
+  if present.any(one => is_disputed(one, year, rivals)) { return :disputed }
   if present.any(a => present.any(b => b.is_for(a.tenure.owner) and a.is_independent_of(b))) {
     return :corroborated
   }

@@ -20,15 +20,15 @@ test "every standing shows where it should" {
     "1950–1954 single",
     "1955 corroborated",
     "1956–1962 single",
-    "1963–1966 contested",
+    "1963–1966 disputed",
     "1967–1974 single",
     "1975–1979 unclaimed",
     "1980–1985 doubted",
     "1986–1990 unclaimed",
   ]
   expect found.lanes.map(lane => lane.owner.name) == ["Baron", "Restorer", "Dealer", "Ashby"]
-  expect described(found.lanes[1].runs) == ["1963–1966 contested"]
-  expect (found.claimed_years(), found.supported_years(), found.years_of(:contested)) == (41, 25, 4)
+  expect described(found.lanes[1].runs) == ["1963–1966 disputed"]
+  expect (found.claimed_years(), found.supported_years(), found.years_of(:disputed)) == (41, 25, 4)
 }
 
 test "a seller and a buyer who meet in one year neither disagree nor corroborate" {

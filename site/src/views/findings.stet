@@ -28,7 +28,7 @@ pub view Findings(timeline: Timeline) {
   <div class="sheet findings">
     <Priorities all={desk.priorities}/>
     <Lookalikes leads={desk.ranked_leads.filter(lead => lead.lookalike is not none)}/>
-    <Contradictions all={desk.disputes}/>
+    <Contradictions all={desk.listed_contradictions}/>
     <Gaps gaps={timeline.gaps()}/>
     <section><ReportButton/></section>
   </div>
@@ -123,7 +123,7 @@ view Contradictions(all: [Contradiction]) {
     <ul>
       for at, found in shown(all, @shows_all) key at {
         <li>
-          <span class="swatch is-contested"></span>
+          <span class="swatch is-disputed"></span>
           <div>
             <strong>"{found.years}"</strong>
             <Account side={found.one}/>

@@ -24,7 +24,7 @@ dd small { font: 0.75rem var(--font-sans); color: var(--muted-foreground) }
 rect { fill: none }
 .band-corroborated { fill: var(--corroborated) }
 .band-single { fill: var(--single) }
-.band-contested { fill: var(--contested) }
+.band-disputed { fill: var(--disputed) }
 
 @media (max-width: 70rem) {
   .summary { grid-template-columns: auto minmax(0, 1fr) }

@@ -23,7 +23,7 @@ pub view Summary(dossier: Dossier, timeline: Timeline?) {
         <Figure label="Claimed" years={found.claimed_years()}/>
         <Figure label="Supported" years={found.supported_years()} class="main"/>
         <Figure label="of which corroborated" years={found.years_of(:corroborated)}/>
-        <Figure label="of which disputed" years={found.years_of(:contested)}/>
+        <Figure label="of which disputed" years={found.years_of(:disputed)}/>
       </dl>
     }
   </section>

@@ -50,7 +50,7 @@ spec fn are_alike(one: Timeline, other: Timeline) -> Bool {
     and one.claimed_years() == other.claimed_years()
     and one.supported_years() == other.supported_years()
     and one.years_of(:corroborated) == other.years_of(:corroborated)
-    and one.years_of(:contested) == other.years_of(:contested)
+    and one.years_of(:disputed) == other.years_of(:disputed)
     and agree(one.overall, other.overall)
     and (every a in one.lanes {
       every b in other.lanes { a.owner.key != b.owner.key or agree(a.runs, b.runs) }

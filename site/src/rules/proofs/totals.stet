@@ -8,7 +8,7 @@ pub proof fn totals_are_right(outline: Outline, timeline: Timeline) {
   spec given = testimony(outline)
   claim timeline.claimed_years() == all_years().count(year => is_claimed(outline, year))
   claim timeline.supported_years() == all_years().count(year => has_witness(given, year))
-  claim timeline.years_of(:contested) == all_years().count(year => has_dispute(given, given, year))
+  claim timeline.years_of(:disputed) == all_years().count(year => has_dispute(given, given, year))
   claim timeline.years_of(:corroborated)
     == all_years().count(year => has_agreement(given, year) and not has_dispute(given, given, year))
 
@@ -33,7 +33,7 @@ pub proof fn totals_are_right(outline: Outline, timeline: Timeline) {
 
   counts_all(timeline, standing => standing != :unclaimed, year => is_claimed(outline, year))
   counts_all(timeline, standing => standing.is_supported, year => has_witness(given, year))
-  counts_all(timeline, standing => standing == :contested, year => has_dispute(given, given, year))
+  counts_all(timeline, standing => standing == :disputed, year => has_dispute(given, given, year))
   counts_all(
     timeline,
     standing => standing == :corroborated,
@@ -43,7 +43,7 @@ pub proof fn totals_are_right(outline: Outline, timeline: Timeline) {
 
 // The summary says "of which", so no figure can be more than the one that it's part of.
 pub proof fn totals_are_parts(timeline: Timeline) {
-  claim timeline.years_of(:corroborated) + timeline.years_of(:contested)
+  claim timeline.years_of(:corroborated) + timeline.years_of(:disputed)
     <= timeline.supported_years()
     <= timeline.claimed_years()
 
@@ -56,7 +56,7 @@ spec fn length_where(runs: [Run], test: fn(Standing) -> Bool) -> Int {
 
 proof fn are_parts(runs: [Run]) {
   claim length_where(runs, standing => standing == :corroborated)
-      + length_where(runs, standing => standing == :contested)
+      + length_where(runs, standing => standing == :disputed)
     <= length_where(runs, standing => standing.is_supported)
     <= length_where(runs, standing => standing != :unclaimed)
 
@@ -76,7 +76,7 @@ spec fn counts_right(outline: Outline, year: Year, standing: Standing) -> Bool {
   given = testimony(outline)
   (standing != :unclaimed) == is_claimed(outline, year)
     and standing.is_supported == has_witness(given, year)
-    and (standing == :contested) == has_dispute(given, given, year)
+    and (standing == :disputed) == has_dispute(given, given, year)
     and (standing == :corroborated)
       == (has_agreement(given, year) and not has_dispute(given, given, year))
 }
