@@ -31,7 +31,7 @@ pub fn worth_checking(ranked: [Lead], given: [Testimony]) -> List<Priority> {
   claim if has_all_sole_years(ranked, given) {
     every one in given {
       every year in one.tenure.years.from..=one.tenure.years.to {
-        if has_one_witness(given, year) {
+        if year_has_one_witness(given, year) {
           any priority in result { counts_toward(priority, one.witness, year) }
         }
       }
@@ -65,7 +65,9 @@ fn shared_witnesses(given: [Testimony]) -> List<SharedWitness> {
   // No year is in two of them, and no two of them are one witness.
   claim every year: Int { result.count(shared => shared.years.has(year)) <= 1 }
   claim every i, a in result {
-    every j, b in result { i == j or not are_one_witness_in(given, a.years, b.years) }
+    every j, b in result {
+      i == j or not years_share_their_witness(given, a.years, b.years)
+    }
   }
 
   unordered = pools(given)
@@ -82,7 +84,7 @@ fn shared_witnesses(given: [Testimony]) -> List<SharedWitness> {
     permutation_all_pairs(
       in_order,
       as_found,
-      (a, b) => not are_all_as_one(a.testimony, b.testimony),
+      (a, b) => not groups_are_one_witness(a.testimony, b.testimony),
     )
   }
 
@@ -102,7 +104,9 @@ fn shared_witnesses(given: [Testimony]) -> List<SharedWitness> {
 
   prove every a in in_order {
     every b in in_order {
-      if are_one_witness_in(given, a.years, b.years) { are_all_as_one(a.testimony, b.testimony) }
+      if years_share_their_witness(given, a.years, b.years) {
+        groups_are_one_witness(a.testimony, b.testimony)
+      }
     }
   } by {
     prove every one in a.testimony { given.has(one) and is_in_any(one, a.years) }
@@ -150,7 +154,7 @@ fn shared_testimony(given: [Testimony], year: Int) -> List<Testimony>? {
 
   present = given.filter(one => one.tenure.years.has(year))
   has_several = present.any(one => one.witness != present[0].witness)
-  if has_several and are_one_witness(present, present) { present } else { none }
+  if has_several and can_be_pooled(present, present) { present } else { none }
 }
 
 fn add_year(edit found: List<Pool>, given: [Testimony], year: Int, present: List<Testimony>) {
@@ -163,7 +167,7 @@ fn add_year(edit found: List<Pool>, given: [Testimony], year: Int, present: List
       == (old found).count(pool => pool.years.has(other)) + Int(other == year)
   }
 
-  if found.find_where(pool => are_one_witness(pool.testimony, present)) is some(at) {
+  if found.find_where(pool => can_be_pooled(pool.testimony, present)) is some(at) {
     found[at].take_in(given, year, present)
   } else {
     found.push(Pool { years: [year], testimony: present })
@@ -174,7 +178,7 @@ fn Pool.take_in(edit self, given: [Testimony], year: Int, present: [Testimony]) 
   proved require is_sound(self, given)
     and is_shared(given, year)
     and is_all_for(present, given, year)
-  proved require are_all_as_one(@testimony, present) and not @years.has(year)
+  proved require groups_are_one_witness(@testimony, present) and not @years.has(year)
   claim is_sound(self, given)
   claim every other: Int {
     @years.has(other) == (other == year or (old @years).has(other))
@@ -190,8 +194,8 @@ fn Pool.take_in(edit self, given: [Testimony], year: Int, present: [Testimony]) 
   )
 }
 
-fn are_one_witness(these: [Testimony], those: [Testimony]) -> Bool {
-  claim result == are_all_as_one(these, those)
+fn can_be_pooled(these: [Testimony], those: [Testimony]) -> Bool {
+  claim result == groups_are_one_witness(these, those)
 
   // Most often one original is common to them all, which saves trying each pair.
   first = these.first() else return true
@@ -212,23 +216,32 @@ fn shared_witness(given: [Testimony], pool: Pool) -> SharedWitness {
   }
 }
 
-// Any testimony for the year is for one owner, and no two of its sources are independent.
-spec fn has_one_witness(given: [Testimony], year: Int) -> Bool {
+// Both are for one owner, and they aren't independent. The next three ask this of many pairs.
+spec fn pair_is_one_witness(a: Testimony, b: Testimony) -> Bool {
+  a.tenure.owner.key == b.tenure.owner.key and any id in a.originals { b.originals.has(id) }
+}
+
+// Each of these is one witness with each of those.
+spec fn groups_are_one_witness(these: [Testimony], those: [Testimony]) -> Bool {
+  every a in these {
+    every b in those { pair_is_one_witness(a, b) }
+  }
+}
+
+// All the testimony for this year is one witness.
+spec fn year_has_one_witness(given: [Testimony], year: Int) -> Bool {
   every a in given {
     every b in given {
-      if a.tenure.years.has(year) and b.tenure.years.has(year) { are_as_one(a, b) }
+      if a.tenure.years.has(year) and b.tenure.years.has(year) { pair_is_one_witness(a, b) }
     }
   }
 }
 
-spec fn are_as_one(a: Testimony, b: Testimony) -> Bool {
-  a.tenure.owner.key == b.tenure.owner.key and any id in a.originals { b.originals.has(id) }
-}
-
-spec fn is_shared(given: [Testimony], year: Int) -> Bool {
-  has_one_witness(given, year) and any a in given {
-    any b in given {
-      a.witness != b.witness and a.tenure.years.has(year) and b.tenure.years.has(year)
+// The testimony for these years is one witness with the testimony for those.
+spec fn years_share_their_witness(given: [Testimony], these: [Int], those: [Int]) -> Bool {
+  every a in given {
+    every b in given {
+      if is_in_any(a, these) and is_in_any(b, those) { pair_is_one_witness(a, b) }
     }
   }
 }
@@ -237,10 +250,11 @@ spec fn is_in_any(one: Testimony, years: [Int]) -> Bool {
   any year in years { one.tenure.years.has(year) }
 }
 
-spec fn are_one_witness_in(given: [Testimony], these: [Int], those: [Int]) -> Bool {
-  every a in given {
-    every b in given {
-      if is_in_any(a, these) and is_in_any(b, those) { are_as_one(a, b) }
+// The year has one witness, which is made of two or more sources.
+spec fn is_shared(given: [Testimony], year: Int) -> Bool {
+  year_has_one_witness(given, year) and any a in given {
+    any b in given {
+      a.witness != b.witness and a.tenure.years.has(year) and b.tenure.years.has(year)
     }
   }
 }
@@ -248,7 +262,7 @@ spec fn are_one_witness_in(given: [Testimony], these: [Int], those: [Int]) -> Bo
 spec fn is_exact(shared: SharedWitness, given: [Testimony]) -> Bool {
   shared.years.all_distinct(year => year)
     and (every year in shared.years { is_shared(given, year) })
-    and are_one_witness_in(given, shared.years, shared.years)
+    and years_share_their_witness(given, shared.years, shared.years)
     and (every one in given {
       if is_in_any(one, shared.years) { one.tenure.owner.key == shared.owner }
     })

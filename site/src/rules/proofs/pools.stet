@@ -7,12 +7,6 @@ spec fn is_all_for(present: [Testimony], given: [Testimony], year: Int) -> Bool 
   }
 }
 
-spec fn are_all_as_one(these: [Testimony], those: [Testimony]) -> Bool {
-  every a in these {
-    every b in those { are_as_one(a, b) }
-  }
-}
-
 spec fn is_sound(pool: Pool, given: [Testimony]) -> Bool {
   not pool.testimony.is_empty()
     and pool.years.all_distinct(year => year)
@@ -20,11 +14,13 @@ spec fn is_sound(pool: Pool, given: [Testimony]) -> Bool {
     and (every one: Testimony {
       pool.testimony.has(one) == (given.has(one) and is_in_any(one, pool.years))
     })
-    and are_all_as_one(pool.testimony, pool.testimony)
+    and groups_are_one_witness(pool.testimony, pool.testimony)
 }
 
 spec fn are_apart(all: [Pool]) -> Bool {
   every i, a in all {
-    every j, b in all { i == j or not are_all_as_one(a.testimony, b.testimony) }
+    every j, b in all {
+      i == j or not groups_are_one_witness(a.testimony, b.testimony)
+    }
   }
 }
