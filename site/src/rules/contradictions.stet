@@ -1,6 +1,6 @@
 // Finds the years in which claims give the object two owners at once. Any two claims can contradict
 // each other, while a year is only disputed, in timeline.stet, if they're two sources' testimony.
-import ./dates { Span }
+import ./dates { Span, overlap_in }
 import ./outline { Outline }
 import ./source { Owner }
 import ./tellings { Telling, are_all_told, tellings, tells }
@@ -130,11 +130,6 @@ fn Contradiction.join(edit self, clash: Clash) {
       side.tellings.push(telling)
     }
   }
-}
-
-// Both claims have the year, and not just as that of a sale from one owner to the other.
-spec fn overlap_in(one: Span, other: Span, year: Int) -> Bool {
-  one.has(year) and other.has(year) and one.to != other.from and other.to != one.from
 }
 
 spec fn conflict_in(one: Telling, other: Telling, year: Int) -> Bool {

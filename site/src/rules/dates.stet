@@ -58,6 +58,11 @@ pub fn Span.without(self, others: [Span]) -> List<Span> {
 // so one owner may end in the year when the other begins.
 pub fn Span.collides_with(self, other: Span) -> Bool { @from < other.to and other.from < @to }
 
+// Both spans have the year, and not just as that of a sale from one owner to the other.
+pub spec fn overlap_in(one: Span, other: Span, year: Int) -> Bool {
+  one.has(year) and other.has(year) and one.to != other.from and other.to != one.from
+}
+
 pub Span is Shown {
   fn text(self) -> Text {
     if @from == @to { "{@from}" } else { "{@from}–{@to}" }

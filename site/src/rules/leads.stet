@@ -26,6 +26,16 @@ pub fn leads(outline: Outline, told: [Telling]) -> List<Lead> {
   claim if are_all_told(outline, told) { has_all_sole_years(result, testimony(outline)) }
 
   given = testimony(outline)
+
+  // All testimony is told where its claim first appears.
+  prove if are_all_told(outline, told) {
+    every one in given {
+      any telling in told {
+        telling.source == one.witness and telling.tenure == one.tenure and telling.is_first()
+      }
+    }
+  }
+
   var found = List<Lead>()
   in_order = outline.in_order()
   for at, entry in in_order {

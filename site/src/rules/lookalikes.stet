@@ -2,7 +2,7 @@
 import ./independence { are_independent }
 import ./outline { Entry, Outline }
 import ./source { Source, Tenure }
-import ./witnesses { is_repeating }
+import ./witnesses { is_named_above, is_repeating }
 
 pub fn lookalike(outline: Outline, mine: Entry) -> Source? {
   proved require outline.entries.has(mine)
@@ -53,7 +53,7 @@ pub spec fn echoes(outline: Outline, mine: Entry, theirs: Entry) -> Bool {
     and (mine.source.date.is_after(theirs.source.date)
       or (theirs.row < mine.row and not theirs.source.date.is_after(mine.source.date)))
     and any a in mine.source.tenures {
-      (every up in mine.above { not outline.entries[up].source.names(a.owner) })
+      not is_named_above(outline, mine, a.owner)
         and any b in theirs.source.tenures { a.owner.key == b.owner.key and a.years == b.years }
     }
 }

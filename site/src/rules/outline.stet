@@ -236,6 +236,13 @@ pub spec fn differs_only_by_doubt(before: Outline, after: Outline, at: Size) -> 
   }
 }
 
+// A change builds the outline again, so a source may have another position afterward.
+pub spec fn is_same_source(before: Outline, after: Outline, was_at: Size, now_at: Size) -> Bool {
+  was_at < before.entries.size
+    and now_at < after.entries.size
+    and before.entries[was_at].source.id == after.entries[now_at].source.id
+}
+
 // The sources from the top down, with the earliest first among those nested under one source.
 fn as_read(sources: [Source]) -> List<Source> {
   claim every source: Source { result.has(source) == sources.has(source) }

@@ -1,11 +1,11 @@
 // Removing one source, and keeping its copies.
 import ./changes { is_cleared, with_no_doubt }
 import ./independence { is_part }
-import ./outline { Entry, Outline, Refusal, has_all_above }
+import ./outline { Entry, Outline, Refusal, has_all_above, is_same_source }
 import ./source { Owner, Source, SourceId }
 import ./witnesses {
-  Testimony, count_witnesses, has_above, has_no_more_support, is_all_testimony, most_ever,
-  most_in_year, originals_ever, originals_for, tally_witnesses, testimony,
+  Testimony, count_witnesses, has_above, has_no_more_support, is_all_testimony, is_named_above,
+  most_ever, most_in_year, originals_ever, originals_for, tally_witnesses, testimony,
 }
 
 part proofs/descent
@@ -52,14 +52,10 @@ spec fn keeps_every_repeat(before: Outline, after: Outline) -> Bool {
   every was in before.entries {
     every now in after.entries {
       now.source.id != was.source.id or every tenure in now.source.tenures {
-        if repeats(before, was, tenure.owner) { repeats(after, now, tenure.owner) }
+        if is_named_above(before, was, tenure.owner) { is_named_above(after, now, tenure.owner) }
       }
     }
   }
-}
-
-spec fn repeats(outline: Outline, entry: Entry, owner: Owner) -> Bool {
-  any up in entry.above { outline.entries[up].source.names(owner) }
 }
 
 // Every other source is still there, and no more.

@@ -3,7 +3,7 @@ import ./dates { Span }
 import ./outline { Entry, Outline, has_all_above }
 import ./routes { Sought, is_nearest, nearest }
 import ./source { NameKey, Owner, Source, SourceId, Tenure, Wording }
-import ./witnesses { is_repeating }
+import ./witnesses { is_named_above, is_repeating }
 
 part proofs/retelling
 
@@ -89,8 +89,7 @@ pub spec fn tells(outline: Outline, at: Size, telling: Telling) -> Bool {
     telling.source == entry.source.id
       and entry.source.tenures.has(telling.tenure)
       and (every years in telling.inherited { is_undoubted_above(outline, entry, owner, years) })
-      and telling.is_first()
-        == (every up in entry.above { not outline.entries[up].source.names(owner) })
+      and telling.is_first() != is_named_above(outline, entry, owner)
       and telling.is_doubted == is_in_doubt(outline, at, owner.key)
   }
 }
@@ -182,8 +181,7 @@ fn trace_back(outline: Outline, at: Size, tenure: Tenure, doubts: Doubts) -> Tel
     has_all_above(outline, at)
   }
 
-  prove origins.is_empty()
-    == every up in entry.above { not outline.entries[up].source.names(owner) }
+  prove origins.is_empty() != is_named_above(outline, entry, owner)
   Telling {
     source: entry.source.id,
     tenure,
@@ -202,7 +200,7 @@ pub fn first_told(outline: Outline, among: [Size], owner: Owner) -> List<Source>
     result.has(source) == any at in among {
       outline.entries[at].source == source
         and source.names(owner)
-        and every up in outline.entries[at].above { not outline.entries[up].source.names(owner) }
+        and not is_named_above(outline, outline.entries[at], owner)
     }
   }
 
@@ -244,7 +242,7 @@ fn growth(outline: Outline, at: Size, tenure: Tenure) -> List<Growth> {
   // The years that it's said to add are just those of a retelling that no source above it gave.
   claim every year: Int {
     adds(result, year)
-      == ((any up in entry.above { outline.entries[up].source.names(tenure.owner) })
+      == (is_named_above(outline, entry, tenure.owner)
         and years.has(year)
         and not is_given_above(outline, entry, tenure.owner, year))
   }
@@ -267,8 +265,7 @@ fn growth(outline: Outline, at: Size, tenure: Tenure) -> List<Growth> {
   }
 
   earlier = spells_in(outline, outline.entries[at].above, tenure.owner)
-  prove earlier.is_empty()
-    == every up in entry.above { not outline.entries[up].source.names(tenure.owner) }
+  prove earlier.is_empty() != is_named_above(outline, entry, tenure.owner)
   prove every year: Int {
     (any spell in earlier { spell.years.has(year) })
       == is_given_above(outline, entry, tenure.owner, year)

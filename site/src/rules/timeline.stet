@@ -1,7 +1,7 @@
 // What stands behind each year of the object's history.
 import ./changes
-import ./dates { Span, Year }
-import ./outline { Outline }
+import ./dates { Span, Year, overlap_in }
+import ./outline { Outline, is_same_source }
 import ./routes { Sought, is_nearest, is_reached }
 import ./source { NameKey, Owner, Source, SourceId }
 import ./tellings { Telling, are_all_told, is_in_doubt, owners, tellings, tells }
@@ -176,13 +176,9 @@ spec fn is_faithful(runs: [Run], given: [Testimony]) -> Bool {
 
 // Two different sources give the object two owners in this year, and not just by a sale in it.
 spec fn are_at_odds(a: Testimony, b: Testimony, year: Int) -> Bool {
-  (one, other) = (a.tenure.years, b.tenure.years)
   a.witness != b.witness
     and a.tenure.owner.key != b.tenure.owner.key
-    and one.has(year)
-    and other.has(year)
-    and one.to != other.from
-    and other.to != one.from
+    and overlap_in(a.tenure.years, b.tenure.years, year)
 }
 
 // A run is shown as disputed just when, in each of its years, a rival is at odds with a witness.

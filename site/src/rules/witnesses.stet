@@ -24,7 +24,15 @@ pub fn Testimony.covers(self, owner: Owner, year: Int) -> Bool {
 
 // A source that names an owner whom one above it has named is repeating, whatever dates it gives.
 // That holds even if the one above is doubted, so a copy is never promoted to take its place.
+pub spec fn is_named_above(outline: Outline, entry: Entry, owner: Owner) -> Bool {
+  any up in entry.above {
+    any earlier in outline.entries[up].source.tenures { earlier.owner.key == owner.key }
+  }
+}
+
 pub fn is_repeating(outline: Outline, entry: Entry, owner: Owner) -> Bool {
+  claim if outline.entries.has(entry) { result == is_named_above(outline, entry, owner) }
+
   // The nearest are last, and the likeliest to name the owner.
   entry.above.last_where(up => outline.entries[up].source.names(owner)) is not none
 }
@@ -57,11 +65,7 @@ spec fn gives(outline: Outline, entry: Entry, given: Testimony) -> Bool {
     and given.originals == entry.originals
     and entry.source.tenures.has(given.tenure)
     and not entry.source.is_doubted
-    and every up in entry.above {
-      every earlier in outline.entries[up].source.tenures {
-        earlier.owner.key != given.tenure.owner.key
-      }
-    }
+    and not is_named_above(outline, entry, given.tenure.owner)
 }
 
 // How many witnesses say that `owner` had the object in `year`: the most of which no two share an
@@ -148,7 +152,7 @@ pub proof fn repeating_adds_no_witness(
   year: Int,
 ) {
   require after.entries == before.entries + [added]
-  require any up in added.above { after.entries[up].source.names(owner) }
+  require is_named_above(after, added, owner)
   claim if testimony(before) returns was and testimony(after) returns now {
     counts_the_same(was, now, owner, year)
   }

@@ -35,10 +35,6 @@ pub proof fn saving_a_repeat_adds_no_witness(
   }
 }
 
-spec fn is_named_above(outline: Outline, entry: Entry, owner: Owner) -> Bool {
-  any up in entry.above { outline.entries[up].source.names(owner) }
-}
-
 spec fn has_all_of(after: Outline, before: Outline) -> Bool {
   every was in before.entries { after.holds(was.source) }
 }

@@ -30,12 +30,6 @@ spec fn descends_from(outline: Outline, id: SourceId, other: SourceId) -> Bool {
   outline.position_of(id) is some(at) and has_above(outline, at, other)
 }
 
-spec fn are_one_source(before: Outline, after: Outline, was_at: Size, now_at: Size) -> Bool {
-  was_at < before.entries.size
-    and now_at < after.entries.size
-    and before.entries[was_at].source.id == after.entries[now_at].source.id
-}
-
 // The parent by way of which a source descends from `other`.
 spec fn parent_toward(outline: Outline, at: Size, other: SourceId) -> Size? {
   claim if has_above(outline, at, other) { result is not none }
@@ -71,7 +65,7 @@ proof fn loses_no_ancestor(
 ) {
   decreases was_at
   require before.holds(removed) and lacks_only(before, after, removed)
-  require are_one_source(before, after, was_at, now_at)
+  require is_same_source(before, after, was_at, now_at)
   require other != removed.id and has_above(before, was_at, other)
   claim has_above(after, now_at, other)
 
@@ -102,7 +96,7 @@ proof fn gains_no_ancestor(
 ) {
   decreases now_at
   require before.holds(removed) and lacks_only(before, after, removed)
-  require are_one_source(before, after, was_at, now_at) and has_above(after, now_at, other)
+  require is_same_source(before, after, was_at, now_at) and has_above(after, now_at, other)
   claim has_above(before, was_at, other)
 
   prove is_relinked(before.entries[was_at].source, after.entries[now_at].source, removed)

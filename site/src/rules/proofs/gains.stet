@@ -74,7 +74,7 @@ proof fn repeats_stay(
 
   prove every at, entry in after.entries {
     every tenure in entry.source.tenures {
-      repeats(after, entry, tenure.owner)
+      is_named_above(after, entry, tenure.owner)
         or now.has(Testimony { witness: entry.source.id, originals: entry.originals, tenure })
     }
   } by {
@@ -91,7 +91,7 @@ proof fn repeats_stay(
 
   prove every given in was {
     every entry in before.entries {
-      entry.source.id != given.witness or not repeats(before, entry, given.tenure.owner)
+      entry.source.id != given.witness or not is_named_above(before, entry, given.tenure.owner)
     }
   }
 }

@@ -20,7 +20,7 @@ proof fn began_somewhere(outline: Outline, at: Size, owner: Owner) {
   claim any first, entry in outline.entries {
     (first == at or outline.entries[at].above.has(first))
       and entry.source.names(owner)
-      and every up in entry.above { not outline.entries[up].source.names(owner) }
+      and not is_named_above(outline, entry, owner)
   }
 
   if outline.entries[at].above.first_where(up => outline.entries[up].source.names(owner))

@@ -96,12 +96,6 @@ proof fn swapping_keeps_links(before: Outline, after: Outline, source: Source, p
   }
 }
 
-spec fn is_same(before: Outline, after: Outline, was_at: Size, now_at: Size) -> Bool {
-  was_at < before.entries.size
-    and now_at < after.entries.size
-    and before.entries[was_at].source.id == after.entries[now_at].source.id
-}
-
 proof fn is_still_reached(
   before: Outline,
   after: Outline,
@@ -113,7 +107,8 @@ proof fn is_still_reached(
 ) {
   decreases was_at
   require has_the_same_links(before, after) and is_reached(before, was_at, was_up, sought)
-  require is_same(before, after, was_at, now_at) and is_same(before, after, was_up, now_up)
+  require is_same_source(before, after, was_at, now_at)
+    and is_same_source(before, after, was_up, now_up)
   claim is_reached(after, now_at, now_up, sought)
 
   if before.entries[was_at].parents.first_where(parent => {
@@ -122,9 +117,9 @@ proof fn is_still_reached(
         and is_reached(before, parent, was_up, sought))
   }) is some(through) {
     prove after.entries[now_at].source.relies_on(before.entries[through].source.id)
-    if after.entries[now_at].parents.first_where(parent => is_same(before, after, through, parent))
-          is some(still)
-        and through != was_up {
+    if after.entries[now_at].parents.first_where(
+      parent => is_same_source(before, after, through, parent)
+    ) is some(still) and through != was_up {
       prove after.entries[still].source.tenures == before.entries[through].source.tenures
       is_still_reached(before, after, through, still, was_up, now_up, sought)
     }
@@ -139,10 +134,10 @@ proof fn is_still_nearest(
   was_up: Size,
   sought: Sought,
 ) {
-  require has_the_same_links(before, after) and is_same(before, after, was_at, now_at)
+  require has_the_same_links(before, after) and is_same_source(before, after, was_at, now_at)
   require is_nearest(before, was_at, was_up, sought)
   claim any now_up in 0..now_at {
-    is_same(before, after, was_up, now_up) and is_nearest(after, now_at, now_up, sought)
+    is_same_source(before, after, was_up, now_up) and is_nearest(after, now_at, now_up, sought)
   }
 
   if after.position_of(before.entries[was_up].source.id) is some(now_up) {
@@ -159,7 +154,7 @@ proof fn is_still_in_doubt(
   owner: NameKey,
 ) {
   decreases was_at
-  require has_the_same_links(before, after) and is_same(before, after, was_at, now_at)
+  require has_the_same_links(before, after) and is_same_source(before, after, was_at, now_at)
   require is_in_doubt(before, was_at, owner)
   claim is_in_doubt(after, now_at, owner)
 
