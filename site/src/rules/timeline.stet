@@ -6,8 +6,8 @@ import ./routes { Sought, is_nearest, is_reached }
 import ./source { NameKey, Owner, Source, SourceId }
 import ./tellings { Telling, are_all_told, is_in_doubt, owners, tellings, tells }
 import ./witnesses {
-  Testimony, adds_no_support, counts_the_same, is_all_testimony, is_kept, keeps_descent, testimony,
-  was_all_there, was_as_independent,
+  Testimony, adds_no_support, counts_the_same, is_kept, keeps_descent, testimony, was_all_there,
+  was_as_independent,
 }
 
 part proofs/swapping
@@ -23,6 +23,47 @@ pub table Standing | label: Str                | is_supported: Bool {
   unclaimed        | "No source"               | false
 }
 
+// The rule for a year's standing. It goes by the testimony that's `given` and the claims that are
+// `told`, which are everyone's for the strip and one owner's for a lane. `rivals` is the testimony
+// that might dispute it, which is always everyone's.
+spec fn deserved(year: Int, given: [Testimony], rivals: [Testimony], told: [Telling]) -> Standing {
+  if has_dispute(given, rivals, year) { return :disputed }
+  if has_agreement(given, year) { return :corroborated }
+  if has_witness(given, year) { return :single }
+  if every telling in told { not telling.tenure.years.has(year) } { return :unclaimed }
+  if every telling in told { telling.is_doubted or not telling.tenure.years.has(year) } {
+    :doubted
+  } else {
+    :retold
+  }
+}
+
+spec fn has_dispute(given: [Testimony], rivals: [Testimony], year: Int) -> Bool {
+  any a in given {
+    any b in rivals { are_at_odds(a, b, year) }
+  }
+}
+
+// Two different sources give the object two owners in this year, and not just by a sale in it.
+spec fn are_at_odds(a: Testimony, b: Testimony, year: Int) -> Bool {
+  a.witness != b.witness
+    and a.tenure.owner.key != b.tenure.owner.key
+    and overlap_in(a.tenure.years, b.tenure.years, year)
+}
+
+// Two witnesses that share no original agree on an owner.
+spec fn has_agreement(given: [Testimony], year: Int) -> Bool {
+  any a in given {
+    any b in given {
+      a.tenure.years.has(year) and b.covers(a.tenure.owner, year) and a.is_independent_of(b)
+    }
+  }
+}
+
+spec fn has_witness(given: [Testimony], year: Int) -> Bool {
+  any one in given { one.tenure.years.has(year) }
+}
+
 pub data Run { years: Span, standing: Standing }
 
 pub fn Run.in_words(self) -> Text { "{@years}: {@standing.label}" }
@@ -34,12 +75,6 @@ pub data Timeline { years: Span, overall: List<Run>, lanes: List<Lane> }
 
 // Returns none if no source makes a claim.
 pub fn Timeline.of(outline: Outline) -> Timeline? {
-  claim if result is some(timeline) { is_faithful(timeline.overall, testimony(outline)) }
-  claim if result is some(timeline) {
-    marks_disputes(timeline.overall, testimony(outline), testimony(outline))
-      and every lane in timeline.lanes { marks_its_disputes(lane, testimony(outline)) }
-  }
-
   // The strip has every claimed year, in order and once, with the standing that it deserves.
   claim (result is none) == every entry in outline.entries { entry.source.tenures.is_empty() }
   claim if result is some(timeline) {
@@ -91,8 +126,27 @@ pub fn Timeline.of(outline: Outline) -> Timeline? {
 
   prove spans(years, outline)
   overall = runs(years, given, given, told)
-  proof takes_two_to_dispute(overall, given)
+  proof takes_two_to_dispute(overall, given, told)
   Timeline { years, overall, lanes: owners(told).map(owner => lane(years, owner, given, told)) }
+}
+
+// Each year of each run has the standing that it deserves.
+spec fn is_judged(runs: [Run], given: [Testimony], rivals: [Testimony], told: [Telling]) -> Bool {
+  every run in runs {
+    every year in run.years.from..=run.years.to {
+      run.standing == deserved(year, given, rivals, told)
+    }
+  }
+}
+
+// The lane is judged by what's said of its owner, and is blank just where nothing is.
+spec fn shows_its_owner(lane: Lane, years: Span, given: [Testimony], told: [Telling]) -> Bool {
+  own_given = given.filter(one => one.tenure.owner.key == lane.owner.key)
+  own_told = told.filter(telling => telling.tenure.owner.key == lane.owner.key)
+  is_judged(lane.runs, own_given, given, own_told) and every year in years.from..=years.to {
+    (any run in lane.runs { run.years.has(year) })
+      == (deserved(year, own_given, given, own_told) != :unclaimed)
+  }
 }
 
 // The years go from the first that anyone claims to the latest source, so no claim is outside them.
@@ -116,84 +170,8 @@ spec fn fills(runs: [Run], from: Int, to: Int) -> Bool {
   }
 }
 
-spec fn has_witness(given: [Testimony], year: Int) -> Bool {
-  any one in given { one.tenure.years.has(year) }
-}
-
-spec fn has_dispute(given: [Testimony], rivals: [Testimony], year: Int) -> Bool {
-  any a in given {
-    any b in rivals { are_at_odds(a, b, year) }
-  }
-}
-
-// Two witnesses that share no original agree on an owner.
-spec fn has_agreement(given: [Testimony], year: Int) -> Bool {
-  any a in given {
-    any b in given {
-      a.tenure.years.has(year) and b.covers(a.tenure.owner, year) and a.is_independent_of(b)
-    }
-  }
-}
-
-spec fn deserved(year: Int, given: [Testimony], rivals: [Testimony], told: [Telling]) -> Standing {
-  if has_dispute(given, rivals, year) { return :disputed }
-  if has_agreement(given, year) { return :corroborated }
-  if has_witness(given, year) { return :single }
-  if every telling in told { not telling.tenure.years.has(year) } { return :unclaimed }
-  if every telling in told { telling.is_doubted or not telling.tenure.years.has(year) } {
-    :doubted
-  } else {
-    :retold
-  }
-}
-
-spec fn is_judged(runs: [Run], given: [Testimony], rivals: [Testimony], told: [Telling]) -> Bool {
-  every run in runs {
-    every year in run.years.from..=run.years.to {
-      run.standing == deserved(year, given, rivals, told)
-    }
-  }
-}
-
-// The lane is judged by what's said of its owner, and is blank just where nothing is.
-spec fn shows_its_owner(lane: Lane, years: Span, given: [Testimony], told: [Telling]) -> Bool {
-  own_given = given.filter(one => one.tenure.owner.key == lane.owner.key)
-  own_told = told.filter(telling => telling.tenure.owner.key == lane.owner.key)
-  is_judged(lane.runs, own_given, given, own_told) and every year in years.from..=years.to {
-    (any run in lane.runs { run.years.has(year) })
-      == (deserved(year, own_given, given, own_told) != :unclaimed)
-  }
-}
-
-// A run is shown as supported just when each of its years has a witness.
-spec fn is_faithful(runs: [Run], given: [Testimony]) -> Bool {
-  every run in runs {
-    every year in run.years.from..=run.years.to {
-      run.standing.is_supported == any one in given { one.tenure.years.has(year) }
-    }
-  }
-}
-
-// Two different sources give the object two owners in this year, and not just by a sale in it.
-spec fn are_at_odds(a: Testimony, b: Testimony, year: Int) -> Bool {
-  a.witness != b.witness
-    and a.tenure.owner.key != b.tenure.owner.key
-    and overlap_in(a.tenure.years, b.tenure.years, year)
-}
-
-// A run is shown as disputed just when, in each of its years, a rival is at odds with a witness.
-spec fn marks_disputes(runs: [Run], given: [Testimony], rivals: [Testimony]) -> Bool {
-  every run in runs {
-    every year in run.years.from..=run.years.to {
-      (run.standing == :disputed) == any a in given {
-        any b in rivals { are_at_odds(a, b, year) }
-      }
-    }
-  }
-}
-
-proof fn takes_two_to_dispute(runs: [Run], given: [Testimony]) {
-  require marks_disputes(runs, given, given)
+proof fn takes_two_to_dispute(runs: [Run], given: [Testimony], told: [Telling]) {
+  require is_judged(runs, given, given, told)
   claim if every a in given {
     every b in given { a.witness == b.witness }
   } {
@@ -206,12 +184,7 @@ proof fn takes_two_to_dispute(runs: [Run], given: [Testimony]) {
   }
 }
 
-spec fn marks_its_disputes(lane: Lane, given: [Testimony]) -> Bool {
-  marks_disputes(lane.runs, given.filter(one => one.tenure.owner.key == lane.owner.key), given)
-}
-
 fn lane(years: Span, owner: Owner, given: [Testimony], told: [Telling]) -> Lane {
-  claim marks_its_disputes(result, given)
   claim result.owner == owner and shows_its_owner(result, years, given, told)
 
   own_given = given.filter(one => one.tenure.owner.key == owner.key)
@@ -222,22 +195,7 @@ fn lane(years: Span, owner: Owner, given: [Testimony], told: [Telling]) -> Lane 
   }
 }
 
-// Judges a year by the testimony that's `given` and the claims that are `told`. `rivals` is the
-// testimony that might contradict it.
 fn standing(year: Int, given: [Testimony], rivals: [Testimony], told: [Telling]) -> Standing {
-  claim result.is_supported == any one in given { one.tenure.years.has(year) }
-  claim (result == :disputed) == any a in given {
-    any b in rivals { are_at_odds(a, b, year) }
-  }
-
-  claim if result == :corroborated {
-    any a in given {
-      any b in given {
-        a.tenure.years.has(year) and b.covers(a.tenure.owner, year) and a.is_independent_of(b)
-      }
-    }
-  }
-
   claim result == deserved(year, given, rivals, told)
 
   present = given.filter(one => one.tenure.years.has(year))
@@ -265,7 +223,6 @@ fn is_disputed(one: Testimony, year: Int, rivals: [Testimony]) -> Bool {
 
 // Joins neighboring years that have the same standing.
 fn runs(years: Span, given: [Testimony], rivals: [Testimony], told: [Telling]) -> List<Run> {
-  claim is_faithful(result, given) and marks_disputes(result, given, rivals)
   claim fills(result, years.from, years.to) and is_judged(result, given, rivals, told)
   claim every year in years.from..=years.to {
     any run in result { run.years.has(year) }
