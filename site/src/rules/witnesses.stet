@@ -142,22 +142,39 @@ pub spec fn originals_ever(all: [Testimony], owner: Owner) -> [Originals] {
   all.filter(given => given.is_for(owner)).map(given => given.originals)
 }
 
-// Adding a source at the end that repeats an owner leaves that owner's witnesses as they were, in
-// every year and in the tally. proofs/adding.stet has the same for a source that the page saves.
-pub proof fn repeating_adds_no_witness(
+// Repeating a claim never adds an independent witness. When the page saves a new source that
+// repeats an owner, anywhere in the outline, that owner's tally and their count in every year stay
+// as they were.
+pub proof fn saving_a_repeat_adds_no_witness(
   before: Outline,
-  after: Outline,
-  added: Entry,
+  added: Source,
+  parent_at: Size,
   owner: Owner,
   year: Int,
 ) {
-  require after.entries == before.entries + [added]
-  require is_named_above(after, added, owner)
-  claim if testimony(before) returns was and testimony(after) returns now {
+  require before.position_of(added.id) is none and parent_at < before.entries.size
+
+  spec parent = before.entries[parent_at]
+
+  require added.relies_on(parent.source.id)
+  require parent.source.names(owner) or is_named_above(before, parent, owner)
+
+  claim if changes.with_source(before, added) returns after
+      and testimony(before) returns was
+      and testimony(after) returns now {
     counts_the_same(was, now, owner, year)
   }
 
-  has_the_same_witnesses(before, after, owner, year)
+  if changes.with_source(before, added) returns after {
+    prove keeps_links(before, after)
+    prove every now in after.entries {
+      if now.source == added { is_named_above(after, now, owner) }
+    } by {
+      inherits_the_name(before, after, parent_at, now, owner)
+    }
+
+    has_the_same_witnesses(before, after, owner, year)
+  }
 }
 
 pub spec fn counts_the_same(was: [Testimony], now: [Testimony], owner: Owner, year: Int) -> Bool {

@@ -1,39 +1,6 @@
-// The page adds a source by building its outline again, so the others may all change places.
+// The steps to saving_a_repeat_adds_no_witness. The page adds a source by building its outline
+// again, so the others may all change places.
 part of witnesses
-
-// Saving a source that repeats an owner leaves that owner's witnesses as they were, in every year
-// and in the tally, wherever in the outline it goes.
-pub proof fn saving_a_repeat_adds_no_witness(
-  before: Outline,
-  added: Source,
-  parent_at: Size,
-  owner: Owner,
-  year: Int,
-) {
-  require before.position_of(added.id) is none and parent_at < before.entries.size
-
-  spec parent = before.entries[parent_at]
-
-  require added.relies_on(parent.source.id)
-  require parent.source.names(owner) or is_named_above(before, parent, owner)
-
-  claim if changes.with_source(before, added) returns after
-      and testimony(before) returns was
-      and testimony(after) returns now {
-    counts_the_same(was, now, owner, year)
-  }
-
-  if changes.with_source(before, added) returns after {
-    prove keeps_links(before, after)
-    prove every now in after.entries {
-      if now.source == added { is_named_above(after, now, owner) }
-    } by {
-      inherits_the_name(before, after, parent_at, now, owner)
-    }
-
-    has_the_same_witnesses(before, after, owner, year)
-  }
-}
 
 spec fn has_all_of(after: Outline, before: Outline) -> Bool {
   every was in before.entries { after.holds(was.source) }
@@ -66,6 +33,7 @@ proof fn inherits_the_name(
   }
 }
 
+// Sources that only repeat an owner change none of their counts, however they were added.
 proof fn has_the_same_witnesses(before: Outline, after: Outline, owner: Owner, year: Int) {
   require has_all_of(after, before)
   require every now in after.entries {
