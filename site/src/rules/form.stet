@@ -1,9 +1,9 @@
 // A source as it's being typed, and the checks that turn it into one.
 import unicode
+import ./beginnings
 import ./dates { DocumentDate, Span, Year }
 import ./outline { Outline }
 import ./source { Kind, Owner, Source, SourceId, Tenure, Wording }
-import ./tellings
 
 pub data Row {
   key id: Int,
@@ -146,7 +146,7 @@ pub fn Form.copy_claims(edit self, sources: [Source]) {
 
 // The sources above this one in which a claim about the owner first appears.
 pub fn Form.first_told(self, outline: Outline, owner: Owner) -> List<Source> {
-  tellings.first_told(outline, outline.with_all_above(@parents(outline)), owner)
+  beginnings.first_told(outline, outline.with_all_above(@parents(outline)), owner)
 }
 
 // Fails with the first Problem. Rows that were left blank are dropped.

@@ -1,7 +1,7 @@
 // Removing one source, and keeping its copies.
 import ./changes { is_cleared, with_no_doubt }
 import ./independence { is_part }
-import ./outline { Entry, Outline, Refusal, has_all_above, is_same_source }
+import ./outline { Outline, Refusal, has_all_above, is_same_source }
 import ./source { Owner, Source, SourceId }
 import ./witnesses {
   Testimony, count_witnesses, has_above, has_no_more_support, is_all_testimony, is_named_above,

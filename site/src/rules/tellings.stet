@@ -1,9 +1,11 @@
 // Traces each claim back to where it first appears, and notes how it changed on the way.
+import ./beginnings { began_somewhere, first_told }
 import ./dates { Span }
+import ./doubt { Doubts, are_right, doubts_in, is_in_doubt }
 import ./outline { Entry, Outline, has_all_above }
 import ./routes { Sought, is_nearest, nearest }
-import ./source { NameKey, Owner, Source, SourceId, Tenure, Wording }
-import ./witnesses { is_named_above, is_repeating }
+import ./source { Owner, Source, SourceId, Tenure, Wording }
+import ./witnesses { is_named_above }
 
 part proofs/retelling
 
@@ -94,66 +96,6 @@ pub spec fn tells(outline: Outline, at: Size, telling: Telling) -> Bool {
   }
 }
 
-// The source is doubted, or it took the claim from others and it's in doubt in every one of them.
-pub spec fn is_in_doubt(outline: Outline, at: Size, owner: NameKey) -> Bool {
-  decreases at
-
-  // Doubt only ever comes from the source itself, or from one above it that names the owner.
-  claim if result {
-    at < outline.entries.size
-      and (outline.entries[at].source.is_doubted or any up in 0..at {
-        outline.entries[at].above.has(up)
-          and outline.entries[up].source.is_doubted
-          and Sought { owner }.is_in(outline.entries[up].source)
-      })
-  }
-
-  proof if at < outline.entries.size { has_all_above(outline, at) }
-
-  sought = Sought { owner }
-  at < outline.entries.size
-    and (outline.entries[at].source.is_doubted
-      or ((any up in 0..at { is_nearest(outline, at, up, sought) }) and every up in 0..at {
-        not is_nearest(outline, at, up, sought) or is_in_doubt(outline, up, owner)
-      }))
-}
-
-// The claims that are in doubt, by their source's position and their owner.
-type Doubts = Set<(Size, NameKey)>
-
-fn doubts_in(outline: Outline) -> Doubts {
-  claim are_right(result, outline, outline.entries.size)
-
-  var doubts = Doubts()
-  for at, entry in outline.entries {
-    for done, tenure in entry.source.tenures {
-      invariant are_right(doubts, outline, at)
-      invariant every seen in entry.source.tenures[..done] {
-        if is_in_doubt(outline, at, seen.owner.key) { doubts.has((at, seen.owner.key)) }
-      }
-
-      if comes_in_doubt(outline, at, tenure.owner.key, doubts) {
-        doubts.add((at, tenure.owner.key))
-      }
-    }
-  }
-
-  doubts
-}
-
-fn comes_in_doubt(outline: Outline, at: Size, owner: NameKey, doubts: Doubts) -> Bool {
-  proved require at < outline.entries.size and are_right(doubts, outline, at)
-  claim result == is_in_doubt(outline, at, owner)
-
-  if outline.entries[at].source.is_doubted { return true }
-  taken_from = nearest(outline, at, Sought { owner })
-  prove every up in taken_from {
-    up < at and doubts.has((up, owner)) == is_in_doubt(outline, up, owner)
-  }
-
-  not taken_from.is_empty() and taken_from.all(up => doubts.has((up, owner)))
-}
-
 spec fn is_undoubted_above(outline: Outline, entry: Entry, owner: Owner, years: Span) -> Bool {
   any up in entry.above {
     not is_in_doubt(outline, up, owner.key) and any spell in outline.entries[up].source.tenures {
@@ -191,26 +133,6 @@ fn trace_back(outline: Outline, at: Size, tenure: Tenure, doubts: Doubts) -> Tel
     stretch: if origins.is_empty() { [] } else { tenure.years.without(first_years) },
     growth: growth(outline, at, tenure),
   }
-}
-
-// Those of the sources at these positions in which a claim about the owner first appears.
-pub fn first_told(outline: Outline, among: [Size], owner: Owner) -> List<Source> {
-  require among.all(at => at < outline.entries.size)
-  claim every source: Source {
-    result.has(source) == any at in among {
-      outline.entries[at].source == source
-        and source.names(owner)
-        and not is_named_above(outline, outline.entries[at], owner)
-    }
-  }
-
-  among
-    .filter(at => {
-      outline.entries[at].source.names(owner)
-        and not is_repeating(outline, outline.entries[at], owner)
-    })
-    .sorted_by(at => outline.entries[at].row)
-    .map(at => outline.entries[at].source)
 }
 
 fn tenures_of(source: Source, owner: Owner) -> List<Tenure> {
@@ -426,30 +348,4 @@ fn dropped_hedges(compared: [List<Tenure>], retold: Tenure) -> List<Growth> {
   }
 
   found
-}
-
-// Each owner once, in the order in which they're said to have had the object.
-pub fn owners(all: [Telling]) -> List<Owner> {
-  claim result.all_distinct(owner => owner.key)
-  claim every telling in all {
-    any owner in result { owner.key == telling.tenure.owner.key }
-  }
-
-  claim every owner in result {
-    any telling in all { owner == telling.tenure.owner }
-  }
-
-  var found = Map<NameKey, Owner>()
-  for telling in all.sorted_by(
-    told => (not told.is_first(), told.tenure.years.from, told.tenure.years.to)
-  ) {
-    invariant every key, owner in found { owner.key == key }
-    invariant every _, owner in found {
-      any told in all { owner == told.tenure.owner }
-    }
-
-    _ = found.get_or_insert(telling.tenure.owner.key, telling.tenure.owner)
-  }
-
-  found.values()
 }

@@ -39,24 +39,6 @@ test "a copy is compared with the right one of two spells" {
   ]) == [[], [], [], []]
 }
 
-test "doubt reaches only the claims that passed through the doubted source" {
-  all = tellings(Outline.of([
-    document(1, "1974", [held("Baron", 1950, 1968)]),
-    document(2, "1980", [held("Baron", 1950, 1968)], under: 1, is_doubted: true),
-    document(3, "1988", [held("Baron", 1950, 1968), held("Ashby", 1979, 1988)], under: 2),
-    document(4, "1990", [held("Baron", 1950, 1968)], under: 1),
-  ]))
-  expect all.map(telling => telling.is_doubted) == [false, true, true, false, false]
-}
-
-test "owners are in the order of their first tellings" {
-  all = tellings(Outline.of([
-    document(1, "1988", [held("Ashby", 1979, 1988), held("Baron", 1950, 1968)]),
-    document(2, "1990", [held("ASHBY", 1900, 1988)], under: 1),
-  ]))
-  expect owners(all).map(owner => owner.name) == ["Baron", "Ashby"]
-}
-
 test "a word-for-word copy of a spell that's partly certain hasn't grown" {
   spells = [held("Baron", 1950, 1968, wording: :rumored, circa: true), held("Baron", 1955, 1960)]
   expect growth_in([
@@ -102,25 +84,6 @@ test "a claim from two sources is compared with both, and goes back to both" {
   expect growth_in(sources) == [[], [], [], ["drops “said to be”", "adds 1945–1949"]]
   last = tellings(Outline.of(sources))[3]
   expect last.origins == [1, 2] and last.stretch == [Span { from: 1945, to: 1949 }]
-}
-
-test "a claim that was also taken from higher up doesn't rest on the source in between" {
-  also: List<SourceId> = if each(false, true) { [1] } else { [] }
-  all = tellings(Outline.of([
-    document(1, "1974", [held("Baron", 1950, 1968)]),
-    document(2, "1980", [held("Baron", 1950, 1968, wording: :rumored)], under: 1, is_doubted: true),
-    document(3, "1990", [held("Baron", 1950, 1968)], under: 2, also: also),
-  ]))
-  expect all[2].is_doubted == also.is_empty() and all[2].growth.is_empty() != also.is_empty()
-}
-
-test "a route that doesn't name the owner clears no doubt" {
-  all = tellings(Outline.of([
-    document(1, "1974", [held("Baron", 1950, 1968)], is_doubted: true),
-    document(2, "1980"),
-    document(3, "1990", [held("Baron", 1950, 1968)], under: 2, also: [1]),
-  ]))
-  expect all[1].is_doubted
 }
 
 const by_confidence = [Wording.rumored, Wording.probable, Wording.certain]

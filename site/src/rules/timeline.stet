@@ -1,10 +1,12 @@
 // What stands behind each year of the object's history.
 import ./changes
 import ./dates { Span, Year, overlap_in }
+import ./doubt { is_in_doubt }
 import ./outline { Outline, is_same_source }
+import ./owners { owners }
 import ./routes { Sought, is_nearest, is_reached }
 import ./source { NameKey, Owner, Source, SourceId }
-import ./tellings { Telling, are_all_told, is_in_doubt, owners, tellings, tells }
+import ./tellings { Telling, are_all_told, tellings, tells }
 import ./witnesses {
   Testimony, adds_no_support, counts_the_same, is_kept, keeps_descent, testimony, was_all_there,
   was_as_independent,

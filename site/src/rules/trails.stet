@@ -1,7 +1,8 @@
 // Gathers the tellings by owner, to follow each claim from where it began.
 import ./outline { Outline }
+import ./owners { owners }
 import ./source { Owner, Source }
-import ./tellings { Telling, count_sources, owners }
+import ./tellings { Telling, count_sources }
 import ./witnesses { tally_witnesses, testimony }
 
 // A source in which a claim first appears, with what it said and all that came of that.

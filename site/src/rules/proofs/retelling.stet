@@ -1,35 +1,6 @@
 // The steps from what the code works out about a retelling to what it claims.
 part of tellings
 
-// It has just the claims that are in doubt, of the sources before `until`.
-spec fn are_right(doubts: Doubts, outline: Outline, until: Size) -> Bool {
-  (every key in doubts { is_in_doubt(outline, key.0, key.1) })
-    and every at, entry in outline.entries {
-      every tenure in entry.source.tenures {
-        if at < until and is_in_doubt(outline, at, tenure.owner.key) {
-          doubts.has((at, tenure.owner.key))
-        }
-      }
-    }
-}
-
-// A claim first appears in the source that makes it, or in one above.
-proof fn began_somewhere(outline: Outline, at: Size, owner: Owner) {
-  decreases at
-  require at < outline.entries.size and outline.entries[at].source.names(owner)
-  claim any first, entry in outline.entries {
-    (first == at or outline.entries[at].above.has(first))
-      and entry.source.names(owner)
-      and not is_named_above(outline, entry, owner)
-  }
-
-  if outline.entries[at].above.first_where(up => outline.entries[up].source.names(owner))
-      is some(up) {
-    began_somewhere(outline, up, owner)
-    has_all_above(outline, at)
-  }
-}
-
 spec fn are_nearest(outline: Outline, at: Size, owner: Owner, year: Int, spells: [Tenure]) -> Bool {
   every spell: Tenure {
     spells.has(spell) == is_nearest_spell(outline, at, owner, year, spell)
