@@ -1,7 +1,7 @@
 // The sources, each below all those that it relied on.
 import extra/viewers/nesting
 import ./independence { Originals }
-import ./source { Source, SourceId }
+import ./source { Owner, Source, SourceId, Tenure }
 
 pub data Entry {
   source: Source,
@@ -156,6 +156,18 @@ pub fn Outline.with_all_above(self, parents: [Size]) -> List<Size> {
   claim is_all_above(@entries, parents, result)
 
   Set.of(parents.flat_map(parent => @entries[parent].above + [parent])).keys()
+}
+
+// All that the sources at these positions say of the owner.
+pub fn Outline.spells_in(self, among: [Size], owner: Owner) -> List<Tenure> {
+  proved require every at in among { at < @entries.size }
+  claim every spell: Tenure {
+    result.has(spell)
+      == (spell.owner.key == owner.key
+        and any at in among { @entries[at].source.tenures.has(spell) })
+  }
+
+  among.flat_map(at => @entries[at].source.tenures_of(owner))
 }
 
 fn Outline.originals_among(self, parents: [Size], above: [Size]) -> List<SourceId> {

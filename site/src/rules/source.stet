@@ -90,6 +90,14 @@ pub fn Source.names(self, owner: Owner) -> Bool {
   @tenures.any(tenure => tenure.owner.key == owner.key)
 }
 
+pub fn Source.tenures_of(self, owner: Owner) -> List<Tenure> {
+  claim every tenure: Tenure {
+    result.has(tenure) == (@tenures.has(tenure) and tenure.owner.key == owner.key)
+  }
+
+  @tenures.filter(tenure => tenure.owner.key == owner.key)
+}
+
 pub fn Source.relies_on(self, id: SourceId) -> Bool { @relied_on == id or @also_relied_on.has(id) }
 
 // What it relied on besides the source that it's nested under. A file may name one twice.

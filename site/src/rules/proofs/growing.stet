@@ -1,5 +1,5 @@
 // The steps from what the code works out about a retelling to what it claims.
-part of tellings
+part of growth
 
 spec fn are_nearest(outline: Outline, at: Size, owner: Owner, year: Int, spells: [Tenure]) -> Bool {
   every spell: Tenure {
