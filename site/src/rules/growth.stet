@@ -3,7 +3,7 @@ import ./dates { Span }
 import ./outline { Entry, Outline }
 import ./routes { Sought, is_nearest, nearest }
 import ./source { Owner, Tenure, Wording }
-import ./witnesses { is_named_above }
+import ./witnesses { is_named_above, is_repeating }
 
 part proofs/growing
 
@@ -36,122 +36,40 @@ pub fn growth(outline: Outline, at: Size, tenure: Tenure) -> List<Growth> {
   }
 
   // Unless all its years are new, it drops a hedge just when it's surer of one on every route.
-  claim if any year in years.from..=years.to {
-    is_given_above(outline, entry, tenure.owner, year)
-  } {
-    (any change in result { change is :firmer(_, _) })
-        == (tenure.wording != :rumored
-          and was_hedged(outline, at, tenure, spell => Int(spell.wording) < Int(tenure.wording)))
-      and result.has(:lost_circa)
-        == (not tenure.is_approximate
-          and was_hedged(outline, at, tenure, spell => spell.is_approximate))
-  }
+  claim notes_each_dropped_hedge(outline, at, tenure, result)
 
   // A source that copies a claim word for word, from any that it relied on, is never accused.
-  claim if any parent in entry.parents { outline.entries[parent].source.tenures.has(tenure) } {
-    result.is_empty()
-  }
+  claim if is_word_for_word(outline, at, tenure) { result.is_empty() }
+
+  if not is_repeating(outline, outline.entries[at], tenure.owner) { return [] }
+  added = added_years(outline, at, tenure)
+  dropped_hedges(outline, at, tenure, added) + added.map(span => Growth.added(span))
+}
+
+fn added_years(outline: Outline, at: Size, tenure: Tenure) -> List<Span> {
+  proved require at < outline.entries.size
+  claim are_new_years(outline, at, tenure, result)
+  claim if is_word_for_word(outline, at, tenure) { result.is_empty() }
 
   earlier = outline.spells_in(outline.entries[at].above, tenure.owner)
-  prove earlier.is_empty() != is_named_above(outline, entry, tenure.owner)
-  prove every year: Int {
-    (any spell in earlier { spell.years.has(year) })
-      == is_given_above(outline, entry, tenure.owner, year)
-  }
-
-  if earlier.is_empty() { return [] }
   added = tenure.years.without(earlier.map(spell => spell.years))
-  prove every year: Int {
-    (any span in added { span.has(year) })
-      == (years.has(year) and not is_given_above(outline, entry, tenure.owner, year))
-  }
+  proof a_copy_adds_nothing(outline, at, tenure, added)
+  added
+}
+
+fn dropped_hedges(outline: Outline, at: Size, tenure: Tenure, added: [Span]) -> List<Growth> {
+  proved require are_new_years(outline, at, tenure, added)
+  claim notes_each_dropped_hedge(outline, at, tenure, result)
+  claim every change in result { change is not :added(_) }
+  claim if is_word_for_word(outline, at, tenure) { result.is_empty() }
 
   compared = nearest_spells(outline, at, tenure, added)
-  hedges = if compared.is_empty() {
-    dropped_hedges([closest_spells(outline, at, tenure)], tenure)
-  } else {
-    dropped_hedges(compared, tenure)
+  proof compares_each_year(outline, at, tenure, added, compared)
+  if compared.is_empty() {
+    return compare_hedges([closest_spells(outline, at, tenure)], tenure)
   }
 
-  prove if any parent in entry.parents { outline.entries[parent].source.tenures.has(tenure) } {
-    added.is_empty() and hedges.is_empty()
-  } by {
-    prove every year in years.from..=years.to {
-      is_given_above(outline, entry, tenure.owner, year)
-        and is_nearest_spell(outline, at, tenure.owner, year, tenure)
-    }
-
-    prove not compared.is_empty() and every spells in compared { spells.has(tenure) }
-    prove every span in added { span.has(span.from) and not years.has(span.from) }
-    prove every change in hedges { false }
-  }
-
-  prove if any year in years.from..=years.to {
-    is_given_above(outline, entry, tenure.owner, year)
-  } {
-    not compared.is_empty()
-  }
-
-  proof compares_each_year(outline, at, tenure, added, compared, spell => spell.is_approximate)
-  proof compares_each_year(
-    outline,
-    at,
-    tenure,
-    added,
-    compared,
-    spell => Int(spell.wording) < Int(tenure.wording),
-  )
-
-  spec dropped = hedges
-  changes = hedges + added.map(span => Growth.added(span))
-  prove every year: Int {
-    adds(changes, year) == any span in added { span.has(year) }
-  }
-
-  prove changes.has(:lost_circa) == dropped.has(:lost_circa)
-  prove (any change in changes { change is :firmer(_, _) })
-    == any change in dropped { change is :firmer(_, _) }
-  changes
-}
-
-spec fn is_given_above(outline: Outline, entry: Entry, owner: Owner, year: Int) -> Bool {
-  any up in entry.above {
-    any spell in outline.entries[up].source.tenures {
-      spell.owner.key == owner.key and spell.years.has(year)
-    }
-  }
-}
-
-spec fn adds(growth: [Growth], year: Int) -> Bool {
-  any change in growth { change is :added(years) and years.has(year) }
-}
-
-// The spell gives the owner this year, in the nearest source that does on some route.
-spec fn is_nearest_spell(
-  outline: Outline,
-  at: Size,
-  owner: Owner,
-  year: Int,
-  spell: Tenure,
-) -> Bool {
-  spell.owner.key == owner.key and spell.years.has(year) and any up, entry in outline.entries {
-    is_nearest(outline, at, up, Sought { owner: owner.key, year })
-      and entry.source.tenures.has(spell)
-  }
-}
-
-// Some year of the retelling was given above, and on every route only with a hedge.
-spec fn was_hedged(
-  outline: Outline,
-  at: Size,
-  retold: Tenure,
-  is_hedged: fn(Tenure) -> Bool,
-) -> Bool {
-  at < outline.entries.size and any year in retold.years.from..=retold.years.to {
-    is_given_above(outline, outline.entries[at], retold.owner, year) and every spell: Tenure {
-      not is_nearest_spell(outline, at, retold.owner, year, spell) or is_hedged(spell)
-    }
-  }
+  compare_hedges(compared, tenure)
 }
 
 // For each year that the claim didn't add, the spells in which the nearest sources gave it. A
@@ -189,7 +107,7 @@ fn closest_spells(outline: Outline, at: Size, tenure: Tenure) -> List<Tenure> {
 }
 
 // How the retelling is surer than all the spells in one of these lists.
-fn dropped_hedges(compared: [List<Tenure>], retold: Tenure) -> List<Growth> {
+fn compare_hedges(compared: [List<Tenure>], retold: Tenure) -> List<Growth> {
   claim every change in result { change is not :added(_) }
   claim result.has(:lost_circa)
     == (not retold.is_approximate and any spells in compared {
@@ -214,4 +132,69 @@ fn dropped_hedges(compared: [List<Tenure>], retold: Tenure) -> List<Growth> {
   }
 
   found
+}
+
+spec fn adds(growth: [Growth], year: Int) -> Bool {
+  any change in growth { change is :added(years) and years.has(year) }
+}
+
+spec fn is_given_above(outline: Outline, entry: Entry, owner: Owner, year: Int) -> Bool {
+  any up in entry.above {
+    any spell in outline.entries[up].source.tenures {
+      spell.owner.key == owner.key and spell.years.has(year)
+    }
+  }
+}
+
+spec fn notes_each_dropped_hedge(
+  outline: Outline,
+  at: Size,
+  tenure: Tenure,
+  changes: [Growth],
+) -> Bool {
+  at < outline.entries.size
+    and if any year in tenure.years.from..=tenure.years.to {
+      is_given_above(outline, outline.entries[at], tenure.owner, year)
+    } {
+      (any change in changes { change is :firmer(_, _) })
+          == (tenure.wording != :rumored
+            and was_hedged(outline, at, tenure, spell => Int(spell.wording) < Int(tenure.wording)))
+        and changes.has(:lost_circa)
+          == (not tenure.is_approximate
+            and was_hedged(outline, at, tenure, spell => spell.is_approximate))
+    }
+}
+
+// Some year of the retelling was given above, and on every route only with a hedge.
+spec fn was_hedged(
+  outline: Outline,
+  at: Size,
+  retold: Tenure,
+  is_hedged: fn(Tenure) -> Bool,
+) -> Bool {
+  at < outline.entries.size and any year in retold.years.from..=retold.years.to {
+    is_given_above(outline, outline.entries[at], retold.owner, year) and every spell: Tenure {
+      not is_nearest_spell(outline, at, retold.owner, year, spell) or is_hedged(spell)
+    }
+  }
+}
+
+// The spell gives the owner this year, in the nearest source that does on some route.
+spec fn is_nearest_spell(
+  outline: Outline,
+  at: Size,
+  owner: Owner,
+  year: Int,
+  spell: Tenure,
+) -> Bool {
+  spell.owner.key == owner.key and spell.years.has(year) and any up, entry in outline.entries {
+    is_nearest(outline, at, up, Sought { owner: owner.key, year })
+      and entry.source.tenures.has(spell)
+  }
+}
+
+spec fn is_word_for_word(outline: Outline, at: Size, tenure: Tenure) -> Bool {
+  at < outline.entries.size and any parent in outline.entries[at].parents {
+    outline.entries[parent].source.tenures.has(tenure)
+  }
 }
