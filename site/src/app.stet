@@ -13,7 +13,7 @@ import ./views/findings { Findings }
 import ./views/leave_guard { LeaveGuard }
 import ./views/masthead { Masthead }
 import ./views/objects
-import ./views/removal { RemovalQuestion }
+import ./views/removal { RemovalDialog }
 import ./views/sources { NoSources, Sources }
 import ./views/summary { Summary }
 import ./views/trails { Trails }
@@ -54,7 +54,7 @@ view Page() {
     </main>
     <objects.ObjectDialog/>
     <Editor/>
-    <RemovalQuestion/>
+    <RemovalDialog/>
     <LeaveGuard has_unsaved_work={desk.has_failed_to_save}/>
     <dialog.ConfirmDialog/>
     <toasts.ToastList/>

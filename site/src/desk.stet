@@ -11,7 +11,7 @@ import ./rules/dates { DocumentDate }
 import ./rules/example
 import ./rules/leads { leads }
 import ./rules/outline { Outline, Refusal }
-import ./rules/question { Outgrown, Question, without_asked }
+import ./rules/question { DeletionQuestion, RemovalQuestion, delete_from, without_asked }
 import ./rules/removal { FalseSupport }
 import ./rules/revision { Revision, revised, with_revision }
 import ./rules/scale { Scale }
@@ -103,7 +103,10 @@ pub fn add_dossier(added: Dossier) {
   open(added.id)
 }
 
-pub fn delete_dossier(asked: Dossier) { change_shelf(shelf => shelf.delete(asked)) }
+// Fails with Outdated if the question has to be asked afresh.
+pub fn delete_dossier(asked: DeletionQuestion) {
+  change_shelf(shelf => delete_from(edit shelf, asked))
+}
 
 // Two dossiers can have the same ids for their sources, so a change names the one that it's for.
 fn change_dossier<E>(id: Int, changed: pure fn(Dossier) -> Dossier fails E) {
@@ -124,22 +127,22 @@ fn change_outline<E>(dossier_id: Int, changed: pure fn(Outline) -> Outline fails
   change_dossier(dossier_id, dossier => Dossier { ..dossier, outline: changed(dossier.outline) })
 }
 
-fn change_or_explain(
+// Tells the person why a change is refused. Any other failure is left to the caller.
+fn change_or_explain<E>(
   dossier_id: Int,
-  changed: pure fn(Outline) -> Outline fails Refusal | FalseSupport,
+  changed: pure fn(Outline) -> Outline fails Refusal | FalseSupport | E,
 ) {
   change_outline(dossier_id, changed) catch failure {
     message: Text = match failure {
       Refusal(refusal) => changes.explain(refusal)
       FalseSupport(support) => removal.explain(support)
       ObjectDeleted(_) => deleted_message
+      else => fail failure
     }
 
-    warn(message)
+    toasts.show(message, kind: :warning, duration: 8s)
   }
 }
-
-fn warn(message: Str) { toasts.show(message, kind: :warning, duration: 8s) }
 
 pub fn undo() {
   var shelf = copy @store.value
@@ -203,15 +206,9 @@ pub fn link(id: SourceId, other: SourceId) {
   change_or_explain(@shown_id, outline => changes.with_link(outline, id, other))
 }
 
-// Fails with Outgrown if the question has to be asked afresh.
-pub fn remove_branch(dossier_id: Int, asked: Question) {
-  change_outline(dossier_id, outline => without_asked(outline, asked)) catch failure {
-    match failure {
-      Refusal(refusal) => warn(changes.explain(refusal))
-      ObjectDeleted(_) => warn(deleted_message)
-      Outgrown(outgrown) => fail outgrown
-    }
-  }
+// Fails with Outdated if the question has to be asked afresh.
+pub fn remove_branch(dossier_id: Int, asked: RemovalQuestion) {
+  change_or_explain(dossier_id, outline => without_asked(outline, asked))
 }
 
 pub fn remove_source(dossier_id: Int, id: SourceId) {

@@ -7,7 +7,7 @@ test "a question that's up to date is never asked again" (
 ) {
   outline = drawn(sketches, links: links)
   for source in outline.sources() {
-    expect without_asked(outline, Question.about(outline, source))
+    expect without_asked(outline, RemovalQuestion.about(outline, source))
       == changes.without_branch(outline, source.id)
   }
 }
@@ -16,22 +16,36 @@ test "a question that's up to date is never asked again" (
 fn left_after(copies: List<Source>) -> List<SourceId> {
   originals: List<Source> = [document(1, "1974"), document(2, "1975")]
   before = Outline.of(originals + [document(3, "1990", under: 1)])
-  without_asked(Outline.of(originals + copies), Question.about(before, originals[0]))
+  without_asked(Outline.of(originals + copies), RemovalQuestion.about(before, originals[0]))
     .sources()
     .map(source => source.id)
 }
 
 test "a removal asks afresh about another copy, though there are just as many" {
-  expect left_after([document(4, "1990", under: 1)]) fails Outgrown { .. }
+  expect left_after([document(4, "1990", under: 1)]) fails Outdated { .. }
 }
 
 test "a removal asks afresh about a counted copy that's now nested elsewhere, to name it" {
-  expect left_after([document(3, "1990", under: 2, also: [1])]) fails Outgrown {
-    now: Question { named: [Source { id: 3, .. }], .. },
+  expect left_after([document(3, "1990", under: 2, also: [1])]) fails Outdated {
+    now: RemovalQuestion { named: [Source { id: 3, .. }], .. },
   }
 }
 
 test "a removal doesn't ask afresh about a copy that has been edited, or that's no longer one" {
   expect left_after([document(3, "1991", under: 1, title: "Sale")]) == [2]
   expect left_after([document(3, "1990", under: 2)]) == [2, 3]
+}
+
+fn with_sources(id: Int, ids: [Int]) -> Dossier {
+  Dossier { id, title: "Vase", outline: Outline.of(ids.map(source => document(source, "1974"))) }
+}
+
+test "a dossier is deleted unless it has a source that wasn't counted, however many it has" {
+  var shelf = Shelf { dossiers: [with_sources(1, [1, 3]), with_sources(2, [4])] }
+  expect delete_from(edit shelf, DeletionQuestion.about(with_sources(1, [1, 2]))) fails Outdated {
+    ..,
+  }
+
+  delete_from(edit shelf, DeletionQuestion.about(with_sources(1, [1, 2, 3])))
+  expect shelf.dossiers == [with_sources(2, [4])]
 }

@@ -31,30 +31,3 @@ pub fn Shelf.put(edit self, dossier: Dossier) {
     @dossiers.push(dossier)
   }
 }
-
-// The dossier has gained a source since the question about deleting it.
-pub data Grown { now: Dossier }
-
-fn Dossier.counts_all_of(self, now: Dossier) -> Bool {
-  now.outline.entries.all(entry => @outline.position_of(entry.source.id) is not none)
-}
-
-// `asked` is the dossier whose sources the question counted.
-pub fn Shelf.delete(edit self, asked: Dossier) {
-  // No source goes that wasn't counted.
-  claim every dossier in old @dossiers {
-    @dossiers.has(dossier)
-      or (dossier.id == asked.id and every entry in dossier.outline.entries {
-        any counted in asked.outline.entries { counted.source.id == entry.source.id }
-      })
-  }
-
-  claim if fails { identical(self, old self) } else { @find(asked.id) is none }
-
-  if @dossiers.first_where(now => now.id == asked.id and not asked.counts_all_of(now))
-      is some(now) {
-    fail Grown { now }
-  }
-
-  @dossiers.retain(dossier => dossier.id != asked.id)
-}

@@ -1,6 +1,5 @@
 import ./drawn { Link, Sketch, drawn }
 import ./example
-import ./samples { document }
 
 test "a dossier reads back as it was written" {
   expect json.try_decode<Dossier>(json.encode(example.dossier(1))) == example.dossier(1)
@@ -26,15 +25,4 @@ test "what was saved before a source could rely on several reads as it did" (
   dossier = Dossier { id: 1, title: "Vase", outline: drawn(sketches) }
   earlier = json.encode(dossier).replace(`"also_relied_on":[],`, "")
   expect not earlier.contains("also_relied_on") and json.try_decode<Dossier>(earlier) == dossier
-}
-
-fn with_sources(id: Int, ids: [Int]) -> Dossier {
-  Dossier { id, title: "Vase", outline: Outline.of(ids.map(source => document(source, "1974"))) }
-}
-
-test "a dossier is deleted unless it has a source that wasn't counted, however many it has" {
-  var shelf = Shelf { dossiers: [with_sources(1, [1, 3]), with_sources(2, [4])] }
-  expect shelf.delete(with_sources(1, [1, 2])) fails Grown { .. }
-  shelf.delete(with_sources(1, [1, 2, 3]))
-  expect shelf.dossiers == [with_sources(2, [4])]
 }

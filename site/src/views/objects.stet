@@ -7,6 +7,7 @@ import widgets/toasts
 import ../desk
 import ../rules/example
 import ../rules/outline { Outline }
+import ../rules/question { DeletionQuestion }
 import ../rules/shelf { Dossier }
 import ./leave_guard { LeaveGuard }
 
@@ -19,9 +20,9 @@ fn add_example() { desk.add_dossier(example.dossier(desk.new_id())) }
 action delete(dossier: Dossier) {
   skip if running
 
-  var asked = dossier, detail = ""
+  var asked = DeletionQuestion.about(dossier), detail = ""
   loop {
-    sources = asked.outline.entries.size.with_noun("source", "sources")
+    sources = asked.sources.size.with_noun("source", "sources")
     if not await dialog.confirm(
       "Delete “{asked.title}” and its {sources}?",
       detail: detail,
@@ -31,8 +32,8 @@ action delete(dossier: Dossier) {
       return
     }
 
-    desk.delete_dossier(asked) catch grown {
-      asked = grown.now
+    desk.delete_dossier(asked) catch outdated {
+      asked = outdated.now
       detail = "Nothing has been deleted, since another tab has added a source."
       continue
     }

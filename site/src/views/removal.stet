@@ -1,25 +1,25 @@
 // The question before a source that has copies is removed.
 import widgets/dialog
 import ../desk
-import ../rules/question { Question }
+import ../rules/question { RemovalQuestion }
 import ../rules/source { Source }
 
 // How things stood when it was asked. Another tab may add a copy, or remove the source or its whole
 // object, before it's answered.
-data Asking { dossier_id: Int, question: Question, is_afresh: Bool = false }
+data Asking { dossier_id: Int, question: RemovalQuestion, is_afresh: Bool = false }
 
 var asking: Asking? = none
 
 pub fn remove(source: Source) {
-  question = Question.about(desk.outline, source)
+  question = RemovalQuestion.about(desk.outline, source)
   if question.copies.is_empty() { return remove_all(desk.shown_id, question) }
   @asking = Asking { dossier_id: desk.shown_id, question }
 }
 
-fn remove_all(dossier_id: Int, question: Question) {
+fn remove_all(dossier_id: Int, question: RemovalQuestion) {
   @asking = none
-  desk.remove_branch(dossier_id, question) catch outgrown {
-    @asking = Asking { dossier_id, question: outgrown.now, is_afresh: true }
+  desk.remove_branch(dossier_id, question) catch outdated {
+    @asking = Asking { dossier_id, question: outdated.now, is_afresh: true }
   }
 }
 
@@ -47,7 +47,7 @@ fn about_only_this(source: Source) -> Text {
   "“Remove only this one” takes it with its claims and its note, and keeps its copies. {copies} It's refused if a copy would then pass for a new or independent witness."
 }
 
-pub view RemovalQuestion() {
+pub view RemovalDialog() {
   Asking { dossier_id, question, is_afresh } = @asking else return
   title =
     "Remove “{question.source.title}” and its {question.copies.size.with_noun("copy", "copies")}?"
