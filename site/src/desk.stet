@@ -11,7 +11,7 @@ import ./rules/dates { DocumentDate }
 import ./rules/example
 import ./rules/leads { leads }
 import ./rules/outline { Outline, Refusal }
-import ./rules/question { DeletionQuestion, RemovalQuestion, delete_from, without_asked }
+import ./rules/question { DeletionQuestion, RemovalQuestion, delete_from, without_them }
 import ./rules/removal { FalseSupport }
 import ./rules/revision { Revision, revised, with_revision }
 import ./rules/scale { Scale }
@@ -207,12 +207,12 @@ pub fn link(id: SourceId, other: SourceId) {
 }
 
 // Fails with Outdated if the question has to be asked afresh.
-pub fn remove_branch(dossier_id: Int, asked: RemovalQuestion) {
-  change_or_explain(dossier_id, outline => without_asked(outline, asked))
+pub fn remove_them(dossier_id: Int, asked: RemovalQuestion) {
+  change_or_explain(dossier_id, outline => without_them(outline, asked))
 }
 
-pub fn remove_source(dossier_id: Int, id: SourceId) {
-  change_or_explain(dossier_id, outline => removal.without_source(outline, id))
+pub fn remove_only_this_one(dossier_id: Int, id: SourceId) {
+  change_or_explain(dossier_id, outline => removal.without_only_this_one(outline, id))
 }
 
 pub fn rename_owner(from: Owner, to: Owner) {

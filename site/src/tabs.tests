@@ -43,8 +43,8 @@ table Deed   | last_press: Str                              | has_dialog: Bool {
   redo       | "Redo"                                       | false
   add        | "Save"                                       | true
   revise     | "Save"                                       | true
-  remove     | "Remove them"                                | true
-  remove_one | "Remove only this one"                       | true
+  remove_them | "Remove them"                                | true
+  remove_only | "Remove only this one"                       | true
   merge      | "Merge"                                      | true
   rename     | "Save"                                       | true
   delete     | "Delete"                                     | true
@@ -61,8 +61,8 @@ fn begin(tab: BrowserTab, deed: Deed) {
       open_form_of(tab, letter)
       tab.type("Title", "The letter")
     }
-    :remove => press_remove(tab, "Harcourt & Vane sale")
-    :remove_one => press_remove(tab, "Gods and Water exhibition")
+    :remove_them => press_remove(tab, "Harcourt & Vane sale")
+    :remove_only => press_remove(tab, "Gods and Water exhibition")
     :merge => {
       tab.click("Rename or merge Geneva collector")
       tab.type("Name", "Lindqvist Foundation")

@@ -26,7 +26,8 @@ fn RemovalQuestion.covers(self, now: RemovalQuestion) -> Bool {
     and now.named.all(source => @named.any(named => named.id == source.id))
 }
 
-pub fn without_asked(outline: Outline, asked: RemovalQuestion) -> Outline {
+// What "Remove them" does. "Remove only this one" is in removal.stet, and never has to ask afresh.
+pub fn without_them(outline: Outline, asked: RemovalQuestion) -> Outline {
   claim if succeeds {
     outline.find(asked.source.id) is not none
       and result == changes.without_branch(outline, asked.source.id)

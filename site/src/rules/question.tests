@@ -7,7 +7,7 @@ test "a question that's up to date is never asked again" (
 ) {
   outline = drawn(sketches, links: links)
   for source in outline.sources() {
-    expect without_asked(outline, RemovalQuestion.about(outline, source))
+    expect without_them(outline, RemovalQuestion.about(outline, source))
       == changes.without_branch(outline, source.id)
   }
 }
@@ -16,7 +16,7 @@ test "a question that's up to date is never asked again" (
 fn left_after(copies: List<Source>) -> List<SourceId> {
   originals: List<Source> = [document(1, "1974"), document(2, "1975")]
   before = Outline.of(originals + [document(3, "1990", under: 1)])
-  without_asked(Outline.of(originals + copies), RemovalQuestion.about(before, originals[0]))
+  without_them(Outline.of(originals + copies), RemovalQuestion.about(before, originals[0]))
     .sources()
     .map(source => source.id)
 }

@@ -1,4 +1,4 @@
-// Removing one source, and keeping its copies.
+// What "Remove only this one" does: it takes one source, and keeps its copies.
 import ./changes { is_cleared, with_no_doubt }
 import ./independence { is_part }
 import ./outline { Outline, Refusal, has_all_above, is_same_source }
@@ -18,7 +18,7 @@ pub type FalseSupport =
 
 // Repeating a claim never adds an independent witness. Without their source its copies might pass
 // for one, now or once their doubt is cleared, and then the removal is refused.
-pub fn without_source(outline: Outline, id: SourceId) -> Outline {
+pub fn without_only_this_one(outline: Outline, id: SourceId) -> Outline {
   claim if succeeds {
     outline.find(id) is some(removed) and lacks_only(outline, result, removed)
   }

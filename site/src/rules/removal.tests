@@ -6,7 +6,7 @@ import ./samples { document, held }
 
 // Each source from the top down, with the one that it's nested under and its "Also relied on".
 fn links_without(sources: [Source], id: SourceId) -> List<(Int, Int?, List<Int>)> {
-  without_source(Outline.of(sources), id)
+  without_only_this_one(Outline.of(sources), id)
     .sources()
     .map(source => (source.id, source.relied_on, source.also_relied_on))
 }
@@ -185,11 +185,12 @@ fn expect_as_asked(outline: Outline, removed: Source) {
   sources = outline.sources()
   wanted = asked_for(sources, removed)
   if adds_support(sources, wanted) or adds_support(cleared(sources), cleared(wanted)) {
-    expect without_source(outline, removed.id) fails :new_witness(_, _, _) | :more_witnesses(_, _)
+    expect without_only_this_one(outline, removed.id) fails :new_witness(_, _, _)
+      | :more_witnesses(_, _)
     return
   }
 
-  after = without_source(outline, removed.id).sources()
+  after = without_only_this_one(outline, removed.id).sources()
   expect in_one_order(after) == in_one_order(wanted)
   for source in after {
     was = outline.find(source.id) else panic("no source appears")

@@ -43,7 +43,7 @@ pub view SourceCard(source: Source) {
         class="ghost icon small end"
         aria-label="Remove"
         data-tip="Remove"
-        on.click={removal.remove(source)}
+        on.click={removal.ask_or_remove(source)}
       >
         <Icon name={icons.trash_2}/>
       </button>

@@ -10,20 +10,26 @@ data Asking { dossier_id: Int, question: RemovalQuestion, is_afresh: Bool = fals
 
 var asking: Asking? = none
 
-pub fn remove(source: Source) {
+// The card's Remove. A source with no copies goes at once, as if "Remove them" had been pressed.
+pub fn ask_or_remove(source: Source) {
   question = RemovalQuestion.about(desk.outline, source)
-  if question.copies.is_empty() { return remove_all(desk.shown_id, question) }
+  if question.copies.is_empty() { return remove_them(desk.shown_id, question) }
   @asking = Asking { dossier_id: desk.shown_id, question }
 }
 
-fn remove_all(dossier_id: Int, question: RemovalQuestion) {
+fn remove_them(dossier_id: Int, question: RemovalQuestion) {
   @asking = none
-  desk.remove_branch(dossier_id, question) catch outdated {
+  desk.remove_them(dossier_id, question) catch outdated {
     @asking = Asking { dossier_id, question: outdated.now, is_afresh: true }
   }
 }
 
-fn about_all(elsewhere: [Source]) -> Text {
+fn remove_only_this_one(dossier_id: Int, source: Source) {
+  @asking = none
+  desk.remove_only_this_one(dossier_id, source.id)
+}
+
+fn about_them(elsewhere: [Source]) -> Text {
   all = "“Remove them” takes it and all that descend from it."
   if elsewhere.is_empty() { return all }
 
@@ -37,7 +43,7 @@ fn about_all(elsewhere: [Source]) -> Text {
   "{all} That includes {titles}, which {where_they_are}."
 }
 
-fn about_only_this(source: Source) -> Text {
+fn about_only_this_one(source: Source) -> Text {
   copies = if source.relied_on is none {
     "A copy that relied on nothing else becomes an original."
   } else {
@@ -68,21 +74,16 @@ pub view RemovalDialog() {
             "Nothing has been removed, since another tab has changed what would go."
           </p>
         }
-        <p>{about_all(question.named)}</p>
-        <p>{about_only_this(question.source)}</p>
+        <p>{about_them(question.named)}</p>
+        <p>{about_only_this_one(question.source)}</p>
       </div>
     </div>
     <footer>
       <button autofocus on.click={@asking = none}>"Cancel"</button>
-      <button
-        on.click={
-          @asking = none
-          desk.remove_source(dossier_id, question.source.id)
-        }
-      >
+      <button on.click={remove_only_this_one(dossier_id, question.source)}>
         "Remove only this one"
       </button>
-      <button class="danger" on.click={remove_all(dossier_id, question)}>"Remove them"</button>
+      <button class="danger" on.click={remove_them(dossier_id, question)}>"Remove them"</button>
     </footer>
   </dialog.AlertDialog>
 }

@@ -8,11 +8,11 @@ pub proof fn removing_one_keeps_descent(
   other: SourceId,
 ) {
   require kept != id
-  claim if without_source(before, id) returns after {
+  claim if without_only_this_one(before, id) returns after {
     descends_from(after, kept, other) == (other != id and descends_from(before, kept, other))
   }
 
-  if without_source(before, id) returns after
+  if without_only_this_one(before, id) returns after
       and before.find(id) is some(removed)
       and before.position_of(kept) is some(was_at)
       and after.position_of(kept) is some(now_at) {
