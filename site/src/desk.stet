@@ -62,7 +62,7 @@ pub live selected = if @selection is some((dossier_id, id)) and dossier_id == @s
   none
 }
 
-pub live also_relied_on = if @selected is some(source) { source.others() } else { [] }
+pub live selected_also_relied_on = if @selected is some(source) { source.others() } else { [] }
 
 pub live is_unreadable = @store.is_unreadable
 pub live has_failed_to_save = @store.has_failed

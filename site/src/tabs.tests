@@ -36,18 +36,18 @@ test "a removal isn't made in another object if its own is deleted while the pag
 }
 
 // Every way to change an object, the press that completes it, and whether that's in a dialog.
-table Deed   | last_press: Str                              | has_dialog: Bool {
-  doubt      | "Doubt Our draft for lot 42"                 | false
-  nest       | "Nest it there: Online collectors' database" | false
-  undo       | "Undo"                                       | false
-  redo       | "Redo"                                       | false
-  add        | "Save"                                       | true
-  revise     | "Save"                                       | true
+table Deed    | last_press: Str                              | has_dialog: Bool {
+  doubt       | "Doubt Our draft for lot 42"                 | false
+  nest        | "Nest it there: Online collectors' database" | false
+  undo        | "Undo"                                       | false
+  redo        | "Redo"                                       | false
+  add         | "Save"                                       | true
+  revise      | "Save"                                       | true
   remove_them | "Remove them"                                | true
   remove_only | "Remove only this one"                       | true
-  merge      | "Merge"                                      | true
-  rename     | "Save"                                       | true
-  delete     | "Delete"                                     | true
+  merge       | "Merge"                                      | true
+  rename      | "Save"                                       | true
+  delete      | "Delete"                                     | true
 }
 
 // Does all but the last press.

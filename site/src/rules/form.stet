@@ -14,18 +14,25 @@ pub data Row {
   is_approximate: Bool = false,
 }
 
-// A source that was put in "Also relied on". While "Relied on" is that very source, its place goes
-// to `partner`, which is what "Relied on" was when it was put there.
-pub data Other { id: SourceId, partner: SourceId? }
+// A place in "Also relied on", which shows its `source`.
+//
+// Setting "Relied on" to that source makes the two change places, as a drag does, so that no link
+// is lost. But the arrow keys set it to every entry that they pass, and a swap that was really made
+// at each would shuffle the links. So a slot stays as it is, and just shows `stand_in` meanwhile:
+// the source that "Relied on" would otherwise lose.
+pub data Slot { source: SourceId, stand_in: SourceId? }
 
-// "Relied on" changes nothing else here, so the entries that the arrow keys pass leave no trace.
+fn Slot.shown(self, relied_on: SourceId?) -> SourceId? {
+  if relied_on == @source { @stand_in } else { @source }
+}
+
 pub data Form {
   id: SourceId,
   title: Text = "",
   kind: Kind = :catalog,
   date: Text = "",
   relied_on: SourceId? = none,
-  others: List<Other> = [],
+  slots: List<Slot> = [],
   // What's typed in "Also relied on" and hasn't been picked, without the spaces around it.
   unpicked: Text = "",
   rows: List<Row> = [Row { id: 0 }],
@@ -44,7 +51,7 @@ pub fn Form.of(source: Source) -> Form {
     kind: source.kind,
     date: "{source.date}",
     relied_on: source.relied_on,
-    others: source.others().map(id => Other { id, partner: source.relied_on }),
+    slots: source.others().map(id => Slot { source: id, stand_in: source.relied_on }),
     note: source.note,
   }
 
@@ -54,15 +61,16 @@ pub fn Form.of(source: Source) -> Form {
 
 // What "Also relied on" shows, and saves.
 pub fn Form.also_relied_on(self) -> List<SourceId> {
-  claim every id: SourceId {
-    result.has(id)
-      == (@relied_on != id and any other in @others {
-        other.id == id or (@relied_on == other.id and other.partner == id)
-      })
-  }
+  claim every id: SourceId { result.has(id) == @shows(id) }
 
-  ids = @others.filter_map(other => if @relied_on == other.id { other.partner } else { other.id })
+  ids = @slots.filter_map(slot => slot.shown(@relied_on))
   Set.of(ids.filter(id => @relied_on != id)).keys()
+}
+
+spec fn Form.shows(self, id: SourceId) -> Bool {
+  @relied_on != id and any slot in @slots {
+    slot.source == id or (@relied_on == slot.source and slot.stand_in == id)
+  }
 }
 
 // Takes what "Also relied on" holds once a source has been added or taken out by hand.
@@ -72,22 +80,33 @@ pub fn Form.set_also_relied_on(edit self, chosen: [SourceId]) {
   }
 
   shown = @also_relied_on()
-  taken_out = shown.filter(id => not chosen.has(id))
-  kept = @others.filter(other => not taken_out.has(other.id)).map(other => {
-    if other.partner is some(id) and taken_out.has(id) {
-      Other { ..other, partner: none }
-    } else {
-      other
-    }
-  })
+  @take_out(shown.filter(id => not chosen.has(id)))
+  @give_slots(chosen.filter(id => not shown.has(id)))
+}
 
-  partner = if kept.first_where(other => @relied_on == other.id) is some(swapped) {
-    swapped.partner
-  } else {
-    @relied_on
+// A source that's taken out loses its slot. It stops standing in as well, or it would come back
+// when "Relied on" is next set to that slot's source.
+fn Form.take_out(edit self, ids: [SourceId]) {
+  proved require every id in ids { @relied_on != id }
+  claim @relied_on == old @relied_on
+  claim every id: SourceId { @shows(id) == ((old self).shows(id) and not ids.has(id)) }
+
+  @slots = @slots.filter(slot => not ids.has(slot.source)).map(slot => {
+    if slot.stand_in is some(id) and ids.has(id) { Slot { ..slot, stand_in: none } } else { slot }
+  })
+}
+
+// A new slot's stand-in is the source in "Relied on". But if that has a slot to go back to, it
+// can't be lost, and the one at risk is the one that's standing in for it.
+fn Form.give_slots(edit self, ids: [SourceId]) {
+  claim @relied_on == old @relied_on
+  claim every id: SourceId {
+    @shows(id) == ((old self).shows(id) or (ids.has(id) and @relied_on != id))
   }
 
-  @others = kept + chosen.filter(id => not shown.has(id)).map(id => Other { id, partner })
+  own_slot = @slots.first_where(slot => @relied_on == slot.source)
+  stand_in = if own_slot is some(slot) { slot.stand_in } else { @relied_on }
+  @slots.append(ids.map(source => Slot { source, stand_in }))
 }
 
 // The positions of the sources that it relied on, of those that are still in the outline.

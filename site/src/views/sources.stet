@@ -38,7 +38,7 @@ pub view Sources() {
     <li><span class="swatch telling"></span>"Repeated"</li>
     <li><span class="swatch is-retold"></span>"Years added in the retelling"</li>
     <li><span class="swatch is-doubted"></span>"Passes through a doubted source"</li>
-    if not desk.also_relied_on.is_empty() {
+    if not desk.selected_also_relied_on.is_empty() {
       <li><span class="swatch mark"></span>{marked_label}</li>
     }
   </ul>
@@ -58,7 +58,7 @@ pub view NoSources() {
 
 view SourceRow(source: Source, is_deep: Bool) {
   live others = source.others().size
-  live is_marked = desk.also_relied_on.has(source.id)
+  live is_marked = desk.selected_also_relied_on.has(source.id)
 
   <div
     class="source"
