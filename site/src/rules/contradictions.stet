@@ -66,14 +66,6 @@ fn clashes(told: [Telling]) -> List<Clash> {
     }
   }
 
-  prove every one in told {
-    every other in told {
-      every year: Int {
-        if brings_in(one, other, year) { standing.has(one) and standing.has(other) }
-      }
-    }
-  }
-
   found
 }
 

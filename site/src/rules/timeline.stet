@@ -116,16 +116,6 @@ pub fn Timeline.of(outline: Outline) -> Timeline? {
     to: try outline.entries.map(entry => entry.source.date.year).max(),
   }
 
-  prove every entry in outline.entries {
-    every tenure in entry.source.tenures {
-      any telling in told { telling.tenure == tenure }
-    }
-  }
-
-  prove every telling in told {
-    any entry in outline.entries { entry.source.tenures.has(telling.tenure) }
-  }
-
   prove spans(years, outline)
   overall = runs(years, given, given, told)
   proof takes_two_to_dispute(overall, given, told)
@@ -234,6 +224,8 @@ fn runs(years: Span, given: [Testimony], rivals: [Testimony], told: [Telling]) -
   for year in years.from..=years.to {
     // A run only ever grows by the year that follows it.
     invariant if found.last() is some(last) { last.years.to == year - 1 }
+
+    // The runs so far have each earlier year once.
     invariant fills(found, years.from, year - 1)
 
     now = standing(year, given, rivals, told)

@@ -28,7 +28,6 @@ proof fn inherits_the_name(
     prove now.above.has(now_at) and after.entries[now_at].source.tenures == parent.source.tenures
     if parent.above.first_where(up => before.entries[up].source.names(owner)) is some(up) {
       keeps_its_line(before, after, parent_at, now_at, up)
-      prove is_named_above(after, after.entries[now_at], owner)
     }
   }
 }

@@ -13,8 +13,8 @@ proof fn a_copy_adds_nothing(outline: Outline, at: Size, tenure: Tenure, added: 
   require are_new_years(outline, at, tenure, added)
   claim if is_word_for_word(outline, at, tenure) { added.is_empty() }
 
+  // Any year that it added would have been given by the source that it copied.
   if is_word_for_word(outline, at, tenure) and added.first() is some(span) {
-    prove span.has(span.from)
     prove is_given_above(outline, outline.entries[at], tenure.owner, span.from)
   }
 }

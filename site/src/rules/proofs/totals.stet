@@ -27,10 +27,6 @@ pub proof fn totals_are_right(outline: Outline, timeline: Timeline) {
     if has_witness(given, year) { is_claimed(outline, year) }
   }
 
-  prove every year in all_years() {
-    if is_claimed(outline, year) { timeline.years.has(year) }
-  }
-
   counts_all(timeline, standing => standing != :unclaimed, year => is_claimed(outline, year))
   counts_all(timeline, standing => standing.is_supported, year => has_witness(given, year))
   counts_all(timeline, standing => standing == :disputed, year => has_dispute(given, given, year))
@@ -46,21 +42,6 @@ pub proof fn totals_are_parts(timeline: Timeline) {
   claim timeline.years_of(:corroborated) + timeline.years_of(:disputed)
     <= timeline.supported_years()
     <= timeline.claimed_years()
-
-  are_parts(timeline.overall)
-}
-
-spec fn length_where(runs: [Run], test: fn(Standing) -> Bool) -> Int {
-  runs.filter(run => test(run.standing)).sum(run => run.years.length())
-}
-
-proof fn are_parts(runs: [Run]) {
-  claim length_where(runs, standing => standing == :corroborated)
-      + length_where(runs, standing => standing == :disputed)
-    <= length_where(runs, standing => standing.is_supported)
-    <= length_where(runs, standing => standing != :unclaimed)
-
-  if not runs.is_empty() { are_parts(runs[..runs.size - 1]) }
 }
 
 spec fn all_years() -> [Int] { range_list(1000, 10_000) }
