@@ -70,7 +70,7 @@ Each rule says how it's checked, and "Tested" means that it's only tested.
 
 ### The timeline
 
-- Proved: the main strip has every year from the earliest claim to the latest source, once and in order, with the right one of the key's six standings. One witness supports a year, however hedged its words, and years that a repeat adds have no support.
+- Proved: the main strip has every year from the earliest claim to the latest source, once and in order, with the right one of the key's six standings. One witness supports a year, however hedged its words, and a repeat gives no support to the years that it adds.
 - Proved: a year is disputed just when the testimony of two different sources overlaps in it, even if they share an original. It still counts as supported. An object with one source has no disputed year.
 - Proved: each owner has one lane, which shows their own standing in each year that's claimed for them, and is blank in the others. A dispute there needs one of its two sources to speak for that owner.
 - Proved: the totals count the years that some source claims, that have a witness, that have two independent witnesses to one owner and no dispute, and that are disputed. The last two together never exceed the supported years, nor those the claimed.
@@ -136,7 +136,7 @@ Each rule says how it's checked, and "Tested" means that it's only tested.
 
 - Stet's pages are experimental. This one has only been tried in Chromium, and touch only with a simulated finger.
 - Some changes make new witnesses with no warning: moving a copy out from under its source, taking out a link, or taking a claim out of a source that was copied.
-- Years that a copy adds to a claim have no support even if it knew them at first hand. Enter such knowledge as a separate original.
+- A copy is no witness to the years that it adds to a claim, even if it knew them at first hand. Enter such knowledge as a separate original.
 - "Remove only this one" compares counts with today's doubts and with none, and not with other mixes. To remove a source that was entered twice, nest it under its twin first, though the refusal doesn't suggest that.
 - Names that look alike can be two owners, as with a non-breaking hyphen, or ´ for an apostrophe.
 - Two owners who each have only the same one year are taken for a sale.
